@@ -1,0 +1,111 @@
+// A wolf's call is a few moves, one after another. This file turns them into the contour that's
+// sung.
+import ./contour { cents_per_semitone }
+
+pub table Kind | label: Str   | direction: Int | is_break: Bool {
+  rise         | "Rise"       | 1              | false
+  fall         | "Fall"       | -1             | false
+  break_up     | "Break up"   | 1              | true
+  break_down   | "Break down" | -1             | true
+  hold         | "Hold"       | 0              | false
+}
+
+// A change of this many cents in one tick is heard as a jump, and anything less as a slide.
+const smallest_break = 300
+
+pub data Move { kind: Kind, semitones: Int, ticks: Int } where is_singable(kind, semitones, ticks)
+
+pub fn is_singable(kind: Kind, semitones: Int, ticks: Int) -> Bool {
+  match kind {
+    :rise | :fall => 3 <= semitones <= 12 and 10 <= ticks <= 70
+    :break_up | :break_down => 3 <= semitones <= 12 and ticks == 1
+    :hold => semitones == 0 and 10 <= ticks <= 70
+  }
+}
+
+// `start` is in semitones above the bottom of the sky.
+pub data Call { start: u8, moves: List<Move> } where are_separate(moves)
+
+// Two rises in a row would be heard as one, so neighbors have to differ.
+pub fn are_separate(moves: [Move]) -> Bool {
+  moves.size > 0 and every i in 1..moves.size { moves[i - 1].kind != moves[i].kind }
+}
+
+// The moves that a listener would find in a contour, knowing nothing of how it was made.
+pub spec fn kinds_heard(pitches: [Int]) -> [Kind] {
+  if pitches.size < 2 { return [] }
+  last = pitches.size - 1
+  earlier = kinds_heard(pitches[..last])
+  kind = kind_of_step(pitches[last] - pitches[last - 1])
+  if earlier.last() == kind and not kind.is_break { earlier } else { earlier + [kind] }
+}
+
+spec fn kind_of_step(cents: Int) -> Kind {
+  if cents >= smallest_break { return :break_up }
+  if cents <= -smallest_break { return :break_down }
+  if cents > 0 { :rise } else if cents < 0 { :fall } else { :hold }
+}
+
+pub fn Call.contour(self) -> List<Int> {
+  // What's sung has every move of the call, in order, and no others.
+  claim kinds_heard(result) == @moves.map(move => move.kind)
+
+  var pitches: List<Int> = [Int(@start) * cents_per_semitone]
+  for index, move in @moves {
+    invariant pitches.size > 0 and kinds_heard(pitches) == @moves[..index].map(sung => sung.kind)
+
+    move.sing(edit pitches)
+  }
+
+  pitches
+}
+
+// The tick at which each move starts, and then the one at which the last ends.
+pub fn Call.joints(self) -> List<Int> {
+  List.filled_by(@moves.size + 1, count => @moves[..count].sum(move => move.ticks))
+}
+
+fn Move.sing(self, edit pitches: List<Int>) {
+  proved require pitches.size > 0 and kinds_heard(pitches).last() != @kind
+  claim pitches.size == old pitches.size + @ticks
+  claim kinds_heard(pitches) == kinds_heard(old pitches) + [@kind]
+
+  for tick in 0..@ticks {
+    invariant pitches.size == old pitches.size + tick
+    invariant if tick == 0 { pitches == old pitches }
+    invariant if tick > 0 { kinds_heard(pitches) == kinds_heard(old pitches) + [@kind] }
+
+    spec before = pitches
+    pitches.push(pitches[pitches.size - 1] + @step(tick))
+    prove pitches[..pitches.size - 1] == before
+  }
+}
+
+// How many cents the pitch changes by during one tick of the move.
+fn Move.step(self, tick: Int) -> Int {
+  require 0 <= tick < @ticks
+  claim kind_of_step(result) == @kind
+
+  if not @kind.is_break {
+    proof swoops_slide(tick, @ticks)
+  }
+
+  @kind.direction * @semitones * (percent_done(tick + 1, @ticks) - percent_done(tick, @ticks))
+}
+
+// A swoop eases in and out. It also gains one percent each tick, so it never stalls into a hold.
+fn percent_done(tick: Int, ticks: Int) -> Int {
+  tick + (100 - ticks) * tick * tick * (3 * ticks - 2 * tick) / (ticks * ticks * ticks)
+}
+
+proof fn swoops_slide(tick: Int, ticks: Int) {
+  require 10 <= ticks <= 70 and 0 <= tick < ticks
+  claim 1 <= percent_done(tick + 1, ticks) - percent_done(tick, ticks) <= 24
+
+  before = tick * tick * (3 * ticks - 2 * tick)
+  after = (tick + 1) * (tick + 1) * (3 * ticks - 2 * (tick + 1))
+  whole = ticks * ticks * ticks
+  prove 0 <= after - before <= 2 * ticks * ticks
+  prove 0 <= (100 - ticks) * after - (100 - ticks) * before <= 20 * whole
+  prove 0 <= (100 - ticks) * after / whole - (100 - ticks) * before / whole <= 21
+}

@@ -1,0 +1,13 @@
+// Calls and drawings that several files' tests share.
+import ./call { Call, Move }
+
+pub fn rise(semitones: Int, ticks: Int) -> Move { Move { kind: :rise, semitones, ticks } }
+pub fn fall(semitones: Int, ticks: Int) -> Move { Move { kind: :fall, semitones, ticks } }
+pub fn hold(ticks: Int) -> Move { Move { kind: :hold, semitones: 0, ticks } }
+pub fn break_up(semitones: Int) -> Move { Move { kind: :break_up, semitones, ticks: 1 } }
+pub fn break_down(semitones: Int) -> Move { Move { kind: :break_down, semitones, ticks: 1 } }
+
+// Its corners are (0, 700), (30, 1700), (59, 1700), (60, 1200) and (100, 500).
+pub fn classic() -> Call {
+  Call { start: 7, moves: [rise(10, 30), hold(29), break_down(5), fall(7, 40)] }
+}
