@@ -24,3 +24,9 @@ pub fn span(contour: [Int]) -> Int {
 
 expect span([300, 900, -100, 0]) == 1000
 expect span([700]) == 0
+
+// Whether `moved` is `contour` with every pitch raised by `cents`, or lowered if that's negative.
+pub spec fn is_transposed(contour: [Int], moved: [Int], cents: Int) -> Bool {
+  moved.size == contour.size
+    and every tick in 0..contour.size { moved[tick] == contour[tick] + cents }
+}

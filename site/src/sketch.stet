@@ -1,0 +1,106 @@
+// A sketch is the ink that the listener has put on the sky, with at most one pitch for each tick.
+
+import ./contour { is_transposed, sky_ticks }
+
+pub type Tick = Int where 0 <= it <= sky_ticks
+
+// A pitch may be above or below the sky. Stopping it at the edge would flatten the top of a shape
+// that was only drawn too high.
+pub data Spot { tick: Tick, pitch: Int }
+
+pub type Sketch { ink: List<Int?> }
+  claim @ink.size == sky_ticks + 1
+
+pub fn Sketch.new() -> Sketch { Sketch { ink: List.filled(sky_ticks + 1, none) } }
+
+// Draws a straight line, in either direction. It replaces any ink that those ticks had.
+pub fn Sketch.with_line(self, from: Spot, to: Spot) -> Sketch {
+  Sketch { ink: List.filled_by(@ink.size, tick => ink_after_line(@ink[tick], tick, from, to)) }
+}
+
+fn ink_after_line(ink: Int?, tick: Int, from: Spot, to: Spot) -> Int? {
+  if tick == to.tick { return to.pitch }
+  if tick < min(from.tick, to.tick) or tick > max(from.tick, to.tick) { return ink }
+  from.pitch + (to.pitch - from.pitch) * (tick - from.tick) / (to.tick - from.tick)
+}
+
+// The tick at which the contour starts.
+pub fn Sketch.start(self) -> Int { @ink.find_where(pitch => pitch is not none) else 0 }
+
+// The ink that's furthest to the right.
+pub fn Sketch.tip(self) -> Spot? {
+  tick = try @ink.find_last_where(pitch => pitch is not none)
+  Spot { tick, pitch: try @ink[tick] }
+}
+
+// The pitches from the first ink to the last. The pitch holds across a gap and then jumps, so
+// lifting the pen is a way to draw a break.
+pub fn Sketch.contour(self) -> List<Int> {
+  claim result == held(@ink).0[..held(@ink).1]
+
+  var pitches = List<Int>(), inked_size = 0
+  for tick, ink in @ink {
+    invariant (pitches, inked_size) == held(@ink[..tick])
+
+    prove @ink[..tick + 1][..tick] == @ink[..tick]
+    pitch = ink else pitches.last() else continue
+    pitches.push(pitch)
+    if ink is not none { inked_size = pitches.size }
+  }
+
+  pitches.truncate(inked_size)
+  pitches
+}
+
+// The pitches from the first ink onward, and how many of them come before the pen's last lift, in
+// a form that suits induction.
+spec fn held(ink: [Int?]) -> ([Int], Int) {
+  claim 0 <= result.1 <= result.0.size
+
+  last = ink.last() else return ([], 0)
+  (pitches, inked_size) = held(ink[..ink.size - 1])
+  if last is some(pitch) { return (pitches + [pitch], pitches.size + 1) }
+  (pitches + pitches[max(pitches.size - 1, 0)..], inked_size)
+}
+
+spec fn is_ink_transposed(ink: [Int?], moved: [Int?], cents: Int) -> Bool {
+  moved.size == ink.size
+    and every tick in 0..ink.size { moved[tick] == ink[tick].map(pitch => pitch + cents) }
+}
+
+// The same stroke, made higher up, leaves the same ink higher up.
+pub proof fn strokes_transpose(
+  low: Sketch,
+  high: Sketch,
+  from: Spot,
+  to: Spot,
+  high_from: Spot,
+  high_to: Spot,
+  cents: Int,
+) {
+  require is_ink_transposed(low.ink, high.ink, cents)
+  require high_from.tick == from.tick and high_from.pitch == from.pitch + cents
+  require high_to.tick == to.tick and high_to.pitch == to.pitch + cents
+  claim is_ink_transposed(
+    low.with_line(from, to).ink,
+    high.with_line(high_from, high_to).ink,
+    cents,
+  )
+}
+
+// The same ink, higher up, gives the same contour higher up.
+pub proof fn contours_transpose(low: Sketch, high: Sketch, cents: Int) {
+  require is_ink_transposed(low.ink, high.ink, cents)
+  claim is_transposed(low.contour(), high.contour(), cents)
+
+  held_ink_transposes(low.ink, high.ink, cents)
+}
+
+proof fn held_ink_transposes(low: [Int?], high: [Int?], cents: Int) {
+  require is_ink_transposed(low, high, cents)
+  claim is_transposed(held(low).0, held(high).0, cents) and held(low).1 == held(high).1
+
+  if low.size > 0 {
+    held_ink_transposes(low[..low.size - 1], high[..high.size - 1], cents)
+  }
+}

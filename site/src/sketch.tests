@@ -1,0 +1,29 @@
+fn at(tick: Tick, pitch: Int) -> Spot { Spot { tick, pitch } }
+
+test "a blank sketch has no contour" { expect Sketch().contour() == [] and Sketch().tip() is none }
+
+test "a quick stroke inks every tick that it passes, whichever way it goes" {
+  (from, to) = each((at(10, 100), at(14, 500)), (at(14, 500), at(10, 100)))
+  sketch = Sketch().with_line(from, to)
+  expect sketch.contour() == [100, 200, 300, 400, 500]
+  expect sketch.start() == 10 and sketch.tip() == at(14, 500)
+}
+
+test "drawing over part of a line replaces just that part" {
+  sketch = Sketch().with_line(at(0, 0), at(4, 0)).with_line(at(1, 700), at(2, 800))
+  expect sketch.contour() == [0, 700, 800, 0, 0]
+}
+
+test "lifting the pen makes a break" {
+  sketch = Sketch().with_line(at(3, 800), at(4, 900)).with_line(at(7, 200), at(8, 100))
+  expect sketch.contour() == [800, 900, 900, 900, 200, 100]
+}
+
+test "a stroke straight down makes a break" {
+  sketch = Sketch().with_line(at(0, 900), at(2, 900)).with_line(at(2, 900), at(2, 300))
+  expect sketch.contour() == [900, 900, 300]
+}
+
+test "ink goes on above the top of the sky" {
+  expect Sketch().with_line(at(123, 2300), at(125, 2900)).contour() == [2300, 2600, 2900]
+}
