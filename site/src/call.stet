@@ -23,12 +23,15 @@ pub fn is_singable(kind: Kind, semitones: Int, ticks: Int) -> Bool {
   }
 }
 
+pub const most_moves = 8
+
 // `start` is in semitones above the bottom of the sky.
-pub data Call { start: u8, moves: List<Move> } where are_separate(moves)
+pub data Call { start: u8, moves: List<Move> }
+  where 1 <= moves.size <= most_moves and are_separate(moves)
 
 // Two rises in a row would be heard as one, so neighbors have to differ.
 pub fn are_separate(moves: [Move]) -> Bool {
-  moves.size > 0 and every i in 1..moves.size { moves[i - 1].kind != moves[i].kind }
+  every i in 1..moves.size { moves[i - 1].kind != moves[i].kind }
 }
 
 // The moves that a listener would find in a contour, knowing nothing of how it was made.

@@ -17,5 +17,5 @@ test "the gentlest and steepest slides are heard as slides, and the smallest bre
   claim kinds_heard(call.contour()) == [:rise, :fall, :break_up, :hold]
 }
 
-expect not are_separate([])
+expect are_separate([rise(3, 20), hold(10), rise(9, 20)])
 expect not are_separate([rise(3, 20), rise(9, 20)])

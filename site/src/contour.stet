@@ -25,6 +25,32 @@ pub fn span(contour: [Int]) -> Int {
 expect span([300, 900, -100, 0]) == 1000
 expect span([700]) == 0
 
+// Heights and times are compared as shares of a whole, in thousandths.
+pub const whole = 1000
+
+// A line that covers less than this is nearly flat, and its wobbles shouldn't be magnified.
+const least_span = 2 * cents_per_semitone
+
+// A contour's bare shape: how far each pitch is from the first, as a share of the span.
+pub fn outline(contour: [Int]) -> List<Int> {
+  scale = max(span(contour), least_span)
+  contour.map(pitch => (pitch - contour[0]) * whole / scale)
+}
+
+expect outline([500, 900, 100]) == [0, 500, -500]
+expect outline([500, 510, 500]) == [0, 50, 0]
+
+// The value that's `part / parts` of the way along, which may be between two ticks.
+pub fn value_along(values: [Int], part: Int, parts: Int) -> Int {
+  position = (values.size - 1) * part
+  (tick, rest) = (position / parts, position % parts)
+  if rest == 0 { return values[tick] }
+  values[tick] + (values[tick + 1] - values[tick]) * rest / parts
+}
+
+expect value_along([0, 100, 500], 3, 4) == 300
+expect value_along([0, 100, 500], 4, 4) == 500
+
 // Whether `moved` is `contour` with every pitch raised by `cents`, or lowered if that's negative.
 pub spec fn is_transposed(contour: [Int], moved: [Int], cents: Int) -> Bool {
   moved.size == contour.size

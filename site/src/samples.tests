@@ -11,3 +11,14 @@ pub fn break_down(semitones: Int) -> Move { Move { kind: :break_down, semitones,
 pub fn classic() -> Call {
   Call { start: 7, moves: [rise(10, 30), hold(29), break_down(5), fall(7, 40)] }
 }
+
+// A drawing made of straight lines between corners, each of which is a tick and a pitch.
+pub fn through(corners: [(Int, Int)]) -> List<Int> {
+  var pitches: List<Int> = [corners[0].1]
+  for index in 1..corners.size {
+    ((start, from), (end, to)) = (corners[index - 1], corners[index])
+    for tick in 1..=end - start { pitches.push(from + (to - from) * tick / (end - start)) }
+  }
+
+  pitches
+}

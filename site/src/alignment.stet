@@ -1,0 +1,96 @@
+// Stretches a drawing in time to fit a call, by cutting it into one piece for each move.
+//
+// The cuts follow the drawing's own corners, and a piece may go the wrong way. Plain time warping
+// would hide a reversed move inside its neighbor, and the review could never name the mistake.
+
+import ./call { Call }
+import ./contour { outline, value_along, whole }
+
+// A piece is compared with its move at the points that divide it into this many parts.
+const parts = 5
+
+// Costs are in thousandths of the outline's height.
+const cost_of_reversing = 120
+
+// What the search knows of a move. `progress` has the share of `change` made after each part.
+data Target { change: Int, progress: List<Int>, ends_at: Int, is_break: Bool }
+
+// The cheapest way found to end a move at some tick, and the tick where that move starts.
+data Route { cost: Int, start: Int }
+
+// The tick of the drawing at which each move starts, and then the drawing's last tick.
+pub fn find_cuts(call: Call, drawing: [Int]) -> List<Int> {
+  require drawing.size > call.moves.size
+
+  heights = outline(drawing)
+  var routes: List<List<Route?>> = [[Route { cost: 0, start: 0 }]]
+  for index, target in targets(call) {
+    routes.push(
+      List.filled_by(heights.size, end => cheapest_route(routes[index], target, heights, end))
+    )
+  }
+
+  var cuts: List<Int> = [heights.size - 1]
+  for to_tick in reverse routes[1..] {
+    route = to_tick[cuts[0]] else panic("the drawing has a tick for every move")
+    cuts.insert(0, route.start)
+  }
+
+  cuts
+}
+
+fn targets(call: Call) -> List<Target> {
+  heights = outline(call.contour())
+  joints = call.joints()
+  List.filled_by(call.moves.size, index => {
+    piece = heights[joints[index]..=joints[index + 1]]
+    Target {
+      change: change_over(piece),
+      progress: List.filled_by(parts, part => progress_along(piece, part)),
+      ends_at: joints[index + 1] * whole / (heights.size - 1),
+      is_break: call.moves[index].kind.is_break,
+    }
+  })
+}
+
+pub fn change_over(piece: [Int]) -> Int { piece[piece.size - 1] - piece[0] }
+
+fn progress_along(piece: [Int], part: Int) -> Int {
+  if change_over(piece) == 0 { return whole * part / parts }
+  (value_along(piece, part, parts) - piece[0]) * whole / change_over(piece)
+}
+
+fn cheapest_route(earlier: [Route?], target: Target, heights: [Int], end: Int) -> Route? {
+  var best: Route? = none
+  for start in 0..min(end, earlier.size) {
+    before = earlier[start] else continue
+    cost = before.cost
+      + misfit(target, heights[start..=end])
+      + mistiming(target, start, end, heights.size - 1)
+    if best is some(route) and route.cost <= cost { continue }
+    best = Route { cost, start }
+  }
+
+  best
+}
+
+// How far a piece is from being one move of the right size, either curved like the call or
+// straight.
+fn misfit(target: Target, piece: [Int]) -> Int {
+  change = change_over(piece)
+  var cost = min((change - target.change).abs(), (change + target.change).abs() + cost_of_reversing)
+  for part in 1..parts {
+    drawn = value_along(piece, part, parts) - piece[0]
+    curved = change * target.progress[part] / whole
+    straight = change * part / parts
+    cost += min((drawn - curved).abs(), (drawn - straight).abs())
+  }
+
+  cost
+}
+
+// Where the shape leaves a choice, a move ends when the call's does, and a break is brief.
+fn mistiming(target: Target, start: Int, end: Int, ticks: Int) -> Int {
+  drift = (end * whole / ticks - target.ends_at).abs() / 3
+  if target.is_break { drift + (end - start) * whole / ticks } else { drift }
+}

@@ -1,0 +1,28 @@
+import ./samples { classic, through }
+
+test "an exact copy is cut at the call's own joints" {
+  expect find_cuts(classic(), classic().contour()) == [0, 30, 59, 60, 100]
+}
+
+test "a drawing with other timing is cut at its own corners" {
+  drawing = through([(0, 700), (10, 1700), (50, 1700), (51, 1200), (70, 500)])
+  expect find_cuts(classic(), drawing) == [0, 10, 50, 51, 70]
+}
+
+test "a break that goes the wrong way is still matched with the break" {
+  drawing = through([(0, 700), (30, 1700), (70, 1700), (71, 2200), (100, 1500)])
+  expect find_cuts(classic(), drawing) == [0, 30, 70, 71, 100]
+}
+
+test "a flat line is cut by the call's timing" {
+  expect find_cuts(classic(), through([(0, 900), (100, 900)])) == [0, 30, 59, 60, 100]
+}
+
+test "any scribble is shared out in order, with a tick or more for each move" (
+  scribble: List<i16>,
+) {
+  drawing = scribble.map(pitch => Int(pitch)) + [0, 0, 0, 0, 0]
+  cuts = find_cuts(classic(), drawing)
+  expect cuts.size == 5 and cuts[0] == 0 and cuts[4] == drawing.size - 1
+  for index in 0..4 { expect cuts[index] < cuts[index + 1] }
+}
