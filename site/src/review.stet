@@ -1,0 +1,141 @@
+// Scores a drawing against a call, and says what became of each move.
+
+import ./alignment { change_over, find_cuts }
+import ./call { Call, Move, kinds_heard }
+import ./contour { is_transposed, outline, span, value_along, whole }
+import ./verdict { Extent, Verdict, judge }
+
+// Half a second, which is also more than a tick for each move of the longest call.
+pub const shortest_drawing = 13
+
+pub data Note { move: Move, verdict: Verdict, drawn_cents: Int, drawn_ticks: Int }
+
+// Each score is out of 100. `cuts` divides the drawing into a piece for each note.
+pub data Review { shape: Int, range: Int, timing: Int, notes: List<Note>, cuts: List<Int> }
+
+pub table Skill | label: Str | pass_mark: Int {
+  shape         | "Shape"    | 70
+  range         | "Range"    | 50
+  timing        | "Timing"   | 50
+}
+
+pub fn Review.score(self, skill: Skill) -> Int {
+  match skill {
+    :shape => @shape
+    :range => @range
+    :timing => @timing
+  }
+}
+
+pub fn Review.is_good_copy(self) -> Bool {
+  Skill.all.all(skill => @score(skill) >= skill.pass_mark)
+}
+
+pub fn compare(call: Call, drawing: [Int]) -> Review {
+  require drawing.size >= shortest_drawing
+
+  // The moves that are listed are exactly those in the pitches that the wolf sings, in order.
+  claim result.notes.map(note => note.move) == call.moves
+  claim result.notes.map(note => note.move.kind) == kinds_heard(call.contour())
+
+  // Nobody is told that they copied a call well when they missed one of its moves.
+  claim if result.is_good_copy() {
+    every note in result.notes { note.verdict is not :flattened | :reversed }
+  }
+
+  compare_grounded(call, grounded(drawing))
+}
+
+// Moving a drawing up or down changes nothing in its review, so it never lowers the shape score.
+pub proof fn height_is_ignored(call: Call, drawing: [Int], higher: [Int], cents: Int) {
+  require drawing.size >= shortest_drawing and is_transposed(drawing, higher, cents)
+  claim if compare(call, drawing) returns low and compare(call, higher) returns high { high == low }
+
+  prove grounded(higher) == grounded(drawing)
+}
+
+// The drawing, moved to start at zero. Scoring sees only this.
+fn grounded(drawing: [Int]) -> List<Int> { drawing.map(pitch => pitch - drawing[0]) }
+
+fn compare_grounded(call: Call, drawing: [Int]) -> Review {
+  pitches = call.contour()
+  sung = CutLine { heights: outline(pitches), cuts: call.joints() }
+  drawn = CutLine { heights: outline(drawing), cuts: find_cuts(call, drawing) }
+  notes = List.filled_by(call.moves.size, index => {
+    move = call.moves[index]
+    (start, end) = (drawn.cuts[index], drawn.cuts[index + 1])
+    Note {
+      move,
+      verdict: judge(move.kind, sung.extent(index), drawn.extent(index)),
+      drawn_cents: drawing[end] - drawing[start],
+      drawn_ticks: end - start,
+    }
+  })
+
+  Review {
+    shape: closeness(sung, drawn) * least_credit(notes) / 100,
+    range: percent_alike(span(pitches), span(drawing)),
+    timing: timing_score(sung, drawn),
+    notes,
+    cuts: drawn.cuts,
+  }
+}
+
+// An outline that's been cut into a piece for each move.
+data CutLine { heights: List<Int>, cuts: List<Int> }
+
+fn CutLine.ticks(self) -> Int { @heights.size - 1 }
+
+fn CutLine.piece_count(self) -> Int { @cuts.size - 1 }
+
+fn CutLine.piece(self, index: Int) -> [Int] { @heights[@cuts[index]..=@cuts[index + 1]] }
+
+fn CutLine.extent(self, index: Int) -> Extent {
+  piece = @piece(index)
+  Extent { change: change_over(piece), time: (piece.size - 1) * whole / @ticks() }
+}
+
+fn least_credit(notes: [Note]) -> Int { notes.map(note => note.verdict.credit).min() else 100 }
+
+// How near the aligned outlines are, out of 100. The gap between two lines of one shape is the same
+// all along, so this measures how much the gap varies.
+fn closeness(sung: CutLine, drawn: CutLine) -> Int {
+  claim 0 <= result <= 100
+
+  gaps = aligned_gaps(sung, drawn)
+  usual_gap = gaps.sum() / gaps.size
+  mean_error = gaps.sum(gap => (gap - usual_gap).abs()) / gaps.size
+
+  // The mean alone would overlook a brief swoop that the call doesn't have.
+  (100 - mean_error / 8 - span(gaps) / 40).clamp(0, 100)
+}
+
+// Each move has the same number of samples, so a break counts for as much as a long swoop.
+const samples_per_move = 40
+
+fn aligned_gaps(sung: CutLine, drawn: CutLine) -> List<Int> {
+  var gaps = List<Int>()
+  for index in 0..sung.piece_count() {
+    for sample in 0..=samples_per_move {
+      wanted = value_along(sung.piece(index), sample, samples_per_move)
+      gaps.push(value_along(drawn.piece(index), sample, samples_per_move) - wanted)
+    }
+  }
+
+  gaps
+}
+
+// Timing is mostly how the time is shared among the moves, and partly the length of the whole.
+fn timing_score(sung: CutLine, drawn: CutLine) -> Int {
+  var misplaced = 0
+  for index in 0..sung.piece_count() {
+    misplaced += (sung.extent(index).time - drawn.extent(index).time).abs()
+  }
+
+  rhythm = max(100 - misplaced * 100 / whole, 0)
+  rhythm * (100 + percent_alike(sung.ticks(), drawn.ticks())) / 200
+}
+
+fn percent_alike(a: Int, b: Int) -> Int {
+  if a == b { 100 } else { 100 * min(a, b) / max(a, b) }
+}
