@@ -1,5 +1,6 @@
 // A wolf's call is a few moves, one after another. This file turns them into the contour that's
 // sung.
+import json { Json }
 import ./contour { cents_per_semitone }
 
 pub table Kind | label: Str   | direction: Int | is_break: Bool {
@@ -9,6 +10,8 @@ pub table Kind | label: Str   | direction: Int | is_break: Bool {
   break_down   | "Break down" | -1             | true
   hold         | "Hold"       | 0              | false
 }
+
+Kind is Json
 
 // A change of this many cents in one tick is heard as a jump, and anything less as a slide.
 const smallest_break = 300

@@ -1,5 +1,8 @@
 // Calls and drawings that several files' tests share.
 import ./call { Call, Move }
+import ./ear { Ear }
+import ./review { Note }
+import ./verdict { Verdict }
 
 pub fn rise(semitones: Int, ticks: Int) -> Move { Move { kind: :rise, semitones, ticks } }
 pub fn fall(semitones: Int, ticks: Int) -> Move { Move { kind: :fall, semitones, ticks } }
@@ -21,4 +24,10 @@ pub fn through(corners: [(Int, Int)]) -> List<Int> {
   }
 
   pitches
+}
+
+pub fn ear_after(tries: [(Move, Verdict)]) -> Ear {
+  var ear = Ear()
+  ear.learn(tries.map(((move, verdict)) => Note { move, verdict, drawn_cents: 0, drawn_ticks: 1 }))
+  ear
 }

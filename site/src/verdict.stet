@@ -1,5 +1,6 @@
 // What became of one move of a call in the listener's drawing.
 
+import json { Json }
 import ./call { Kind }
 
 // `credit` is the most that a drawing with this in it can score for shape.
@@ -12,6 +13,8 @@ pub table Verdict | credit: Int | is_miss: Bool {
   flattened       | 65          | true
   reversed        | 50          | true
 }
+
+Verdict is Json
 
 // A move as it was sung or drawn. Its change is in thousandths of that line's height, and its time
 // is in thousandths of that line's length.
