@@ -53,7 +53,7 @@ fn targets(call: Call) -> List<Target> {
   })
 }
 
-pub fn change_over(piece: [Int]) -> Int { piece[piece.size - 1] - piece[0] }
+fn change_over(piece: [Int]) -> Int { piece[piece.size - 1] - piece[0] }
 
 fn progress_along(piece: [Int], part: Int) -> Int {
   if change_over(piece) == 0 { return whole * part / parts }

@@ -1,9 +1,9 @@
 // Scores a drawing against a call, and says what became of each move.
 
-import ./alignment { change_over, find_cuts }
+import ./alignment { find_cuts }
 import ./call { Call, Move, kinds_heard }
 import ./contour { is_transposed, outline, span, value_along, whole }
-import ./verdict { Extent, Verdict, judge }
+import ./verdict { Piece, Verdict, judge }
 
 // Half a second, which is also more than a tick for each move of the longest call.
 pub const shortest_drawing = 13
@@ -61,14 +61,19 @@ fn compare_grounded(call: Call, drawing: [Int]) -> Review {
   pitches = call.contour()
   sung = CutLine { heights: outline(pitches), cuts: call.joints() }
   drawn = CutLine { heights: outline(drawing), cuts: find_cuts(call, drawing) }
+  changes = List.filled_by(
+    call.moves.size,
+    index => drawing[drawn.cuts[index + 1]] - drawing[drawn.cuts[index]],
+  )
+  semitone = changes.sum(cents => cents.abs()) / max(call.moves.sum(move => move.semitones), 1)
   notes = List.filled_by(call.moves.size, index => {
-    move = call.moves[index]
-    (start, end) = (drawn.cuts[index], drawn.cuts[index + 1])
+    (move, cents) = (call.moves[index], changes[index])
+    piece = Piece { cents, time: drawn.share_of_time(index), sung_time: sung.share_of_time(index) }
     Note {
       move,
-      verdict: judge(move.kind, sung.extent(index), drawn.extent(index)),
-      drawn_cents: drawing[end] - drawing[start],
-      drawn_ticks: end - start,
+      verdict: judge(move, piece, semitone),
+      drawn_cents: cents,
+      drawn_ticks: drawn.piece(index).size - 1,
     }
   })
 
@@ -90,10 +95,7 @@ fn CutLine.piece_count(self) -> Int { @cuts.size - 1 }
 
 fn CutLine.piece(self, index: Int) -> [Int] { @heights[@cuts[index]..=@cuts[index + 1]] }
 
-fn CutLine.extent(self, index: Int) -> Extent {
-  piece = @piece(index)
-  Extent { change: change_over(piece), time: (piece.size - 1) * whole / @ticks() }
-}
+fn CutLine.share_of_time(self, index: Int) -> Int { (@piece(index).size - 1) * whole / @ticks() }
 
 fn least_credit(notes: [Note]) -> Int { notes.map(note => note.verdict.credit).min() else 100 }
 
@@ -129,7 +131,7 @@ fn aligned_gaps(sung: CutLine, drawn: CutLine) -> List<Int> {
 fn timing_score(sung: CutLine, drawn: CutLine) -> Int {
   var misplaced = 0
   for index in 0..sung.piece_count() {
-    misplaced += (sung.extent(index).time - drawn.extent(index).time).abs()
+    misplaced += (sung.share_of_time(index) - drawn.share_of_time(index)).abs()
   }
 
   rhythm = max(100 - misplaced * 100 / whole, 0)

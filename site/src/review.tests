@@ -1,4 +1,4 @@
-import ./samples { classic, through }
+import ./samples { break_down, classic, rise, through }
 
 fn scores(drawing: [Int]) -> (Int, Int, Int) {
   review = compare(classic(), drawing)
@@ -55,6 +55,21 @@ test "one mistake is pinned on its own move" {
     == [:caught, :drifted, :caught, :caught]
   expect verdicts([(0, 700), (40, 1700), (41, 1200), (100, 500)])
     == [:caught, :skipped, :caught, :caught]
+}
+
+test "the tremor in a flat line isn't taken for a move" {
+  shaky = verdicts([(0, 900), (30, 980), (59, 980), (60, 940), (100, 890)])
+  expect shaky == [:flattened, :caught, :flattened, :flattened]
+}
+
+test "a reversed move that makes the drawing taller doesn't make the others look flat" {
+  call = Call {
+    start: 3,
+    moves: [rise(12, 30), break_down(12), rise(12, 30), break_down(12), rise(4, 30)],
+  }
+
+  drawing = through([(0, 0), (30, 1200), (31, 2400), (61, 3600), (62, 4800), (92, 5200)])
+  expect compare(call, drawing).notes[4].verdict == :caught
 }
 
 test "a swoop that the call doesn't have spoils a copy" {

@@ -1,7 +1,8 @@
 // What became of one move of a call in the listener's drawing.
 
 import json { Json }
-import ./call { Kind }
+import ./call { Move }
+import ./contour { cents_per_semitone }
 
 // `credit` is the most that a drawing with this in it can score for shape.
 pub table Verdict | credit: Int | is_miss: Bool {
@@ -16,25 +17,35 @@ pub table Verdict | credit: Int | is_miss: Bool {
 
 Verdict is Json
 
-// A move as it was sung or drawn. Its change is in thousandths of that line's height, and its time
-// is in thousandths of that line's length.
-pub data Extent { change: Int, time: Int }
+// The piece of a drawing that's matched with a move. `time` is its share of the drawing and
+// `sung_time` is the move's share of the call, both in thousandths.
+pub data Piece { cents: Int, time: Int, sung_time: Int }
 
 const longest_break = 90
 const briefest_slide = 30
-const widest_drift = 200
 
-pub fn judge(kind: Kind, sung: Extent, drawn: Extent) -> Verdict {
-  if kind == :hold {
-    if drawn.change.abs() > widest_drift { return :drifted }
-    return if drawn.time < sung.time / 4 { :skipped } else { :caught }
+// `semitone` is how many cents the drawing as a whole gives to one of the call's semitones. Judging
+// by that leaves a drawing that's too tall or too short all over to the score for range.
+pub fn judge(move: Move, drawn: Piece, semitone: Int) -> Verdict {
+  // A move that was drawn level or the wrong way is always a miss.
+  claim if move.kind != :hold and drawn.cents * move.kind.direction <= 0 { result.is_miss }
+  claim if result == :reversed { drawn.cents * move.kind.direction < 0 }
+
+  if move.kind == :hold {
+    if is_beyond(drawn.cents.abs(), semitone * 5 / 2) { return :drifted }
+    return if drawn.time < drawn.sung_time / 4 { :skipped } else { :caught }
   }
 
-  wanted = sung.change * kind.direction
-  made = drawn.change * kind.direction
-  if made < -wanted / 4 { return :reversed }
-  if made <= wanted / 3 { return :flattened }
-  if kind.is_break and drawn.time > longest_break { return :smoothed }
-  if not kind.is_break and drawn.time < min(briefest_slide, sung.time / 2) { return :jumped }
-  :caught
+  wanted = move.semitones * semitone
+  made = drawn.cents * move.kind.direction
+  if is_beyond(-made, wanted / 4) { return :reversed }
+  if not is_beyond(made, wanted / 3) { return :flattened }
+  if move.kind.is_break {
+    return if drawn.time > longest_break { :smoothed } else { :caught }
+  }
+
+  if drawn.time < min(briefest_slide, drawn.sung_time / 2) { :jumped } else { :caught }
 }
+
+// Less than a semitone is only a tremor, however small the drawing is.
+fn is_beyond(cents: Int, limit: Int) -> Bool { cents > max(limit, cents_per_semitone) }

@@ -1,0 +1,102 @@
+import ./contour { sky_cents, sky_ticks }
+import ./samples { break_down, break_up, classic, ear_after, fall, hold, rise, through }
+
+fn call_for(seed: Int, known: [Call], ear: Ear) -> Call {
+  var rng = random.new(seed)
+  fresh_call(edit rng, known, ear) else panic("no call was found")
+}
+
+fn pack_of_calls(seed: Int, ear: Ear) -> List<Call> {
+  var calls = List<Call>()
+  for index in 0..8 { calls.push(call_for(seed * 8 + index, calls, ear)) }
+  calls
+}
+
+test "the same tune, higher, slower or with its hold left out, isn't clearly different" {
+  moves: List<Move> = each(
+    classic().moves,
+    [rise(5, 12), hold(60), break_down(3), fall(4, 12)],
+    [rise(10, 30), break_down(5), fall(7, 40)],
+  )
+  expect not are_clearly_different(classic(), Call { start: 9, moves })
+}
+
+test "the same arch with a small break added isn't clearly different" {
+  arch = Call { start: 3, moves: [rise(12, 40), fall(12, 40)] }
+  notched = Call { start: 3, moves: [rise(12, 40), break_down(3), fall(9, 40)] }
+  expect not are_clearly_different(arch, notched)
+}
+
+test "a dip is clearly different from an arch" {
+  expect are_clearly_different(classic(), Call { start: 19, moves: [fall(9, 40), rise(9, 40)] })
+}
+
+test "whatever the weakness, a whole pack's calls are found, and fit in the sky" {
+  weak_move = each(rise(5, 20), fall(5, 20), break_up(5), break_down(5), hold(20))
+  for call in pack_of_calls(each(0..12), ear_after([(weak_move, :reversed)])) {
+    expect call.contour().size <= sky_ticks
+    expect call.contour().all(pitch => 0 < pitch < sky_cents)
+  }
+}
+
+test "a second weakness comes up more often too" {
+  one = ear_after([(fall(5, 20), :reversed)])
+  two = ear_after([
+    (fall(5, 20), :reversed), (break_up(5), :flattened), (break_up(5), :flattened),
+    (break_up(5), :caught),
+  ])
+  expect breaks_up_in_calls(two) > breaks_up_in_calls(one) * 5 / 4
+}
+
+fn breaks_up_in_calls(ear: Ear) -> Int {
+  List
+    .filled_by(200, seed => call_for(seed, [], ear))
+    .sum(call => turns(call).count(kind => kind == :break_up))
+}
+
+// Draws straight from corner to corner with a tremor, and gets each move's size and length wrong by
+// up to a fifth. The move at `reversed` goes the wrong way.
+fn drawn_by_hand(call: Call, seed: Int, reversed: Int? = none) -> List<Int> {
+  var rng = random.new(seed), corners: List<(Int, Int)> = [(0, 0)]
+  for index, move in call.moves {
+    (tick, pitch) = corners[index]
+    ticks = if move.kind.is_break {
+      rng.between(1, 4)
+    } else {
+      move.ticks * rng.between(80, 120) / 100
+    }
+
+    cents = move.kind.direction * move.semitones * rng.between(80, 120)
+    corners.push((tick + ticks, if index == reversed { pitch - cents } else { pitch + cents }))
+  }
+
+  through(corners).map(pitch => pitch + rng.between(-15, 15))
+}
+
+test "an unsteady hand can win every wolf" {
+  seed = each(0..12)
+  for index, call in pack_of_calls(seed, Ear()) {
+    review = compare(call, drawn_by_hand(call, seed + index))
+    expect review.is_good_copy() and review.notes.all(note => note.verdict == :caught)
+  }
+}
+
+test "when an unsteady hand reverses one move, the review nearly always blames that move" {
+  set_time_limit(120s)
+  var tries = 0, named = 0
+  for seed in 0..6 {
+    for call in pack_of_calls(seed, Ear()) {
+      for index, move in call.moves {
+        if move.kind == :hold { continue }
+        review = compare(call, drawn_by_hand(call, tries, reversed: index))
+        expect not review.is_good_copy()
+        tries += 1
+
+        // A reversed slide can merge with its neighbor, and then it looks flattened.
+        if review.notes[index].verdict.is_miss { named += 1 }
+      }
+    }
+  }
+
+  expect named * 100 >= tries * 95
+}
