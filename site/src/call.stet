@@ -1,7 +1,7 @@
 // A wolf's call is a few moves, one after another. This file turns them into the contour that's
 // sung.
 import json { Json }
-import ./contour { cents_per_semitone }
+import ./contour { cents_per_semitone, sky_ticks, ticks_per_second }
 
 pub table Kind | label: Str   | direction: Int | is_break: Bool {
   rise         | "Rise"       | 1              | false
@@ -16,7 +16,8 @@ Kind is Json
 // A change of this many cents in one tick is heard as a jump, and anything less as a slide.
 const smallest_break = 300
 
-pub data Move { kind: Kind, semitones: Int, ticks: Int } where is_singable(kind, semitones, ticks)
+pub data Move is Json { kind: Kind, semitones: Int, ticks: Int }
+  where is_singable(kind, semitones, ticks)
 
 pub fn is_singable(kind: Kind, semitones: Int, ticks: Int) -> Bool {
   match kind {
@@ -29,8 +30,10 @@ pub fn is_singable(kind: Kind, semitones: Int, ticks: Int) -> Bool {
 pub const most_moves = 8
 
 // `start` is in semitones above the bottom of the sky.
-pub data Call { start: u8, moves: List<Move> }
-  where 1 <= moves.size <= most_moves and are_separate(moves)
+pub data Call is Json { start: u8, moves: List<Move> }
+  where moves.size <= most_moves
+    and are_separate(moves)
+    and ticks_per_second <= moves.sum(move => move.ticks) <= sky_ticks
 
 // Two rises in a row would be heard as one, so neighbors have to differ.
 pub fn are_separate(moves: [Move]) -> Bool {

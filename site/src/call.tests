@@ -8,7 +8,7 @@ test "a call's contour passes through the end of each move" {
 }
 
 test "a swoop is steepest in its middle" {
-  pitches = Call { start: 0, moves: [rise(10, 20)] }.contour()
+  pitches = Call { start: 0, moves: [rise(10, 20), hold(10)] }.contour()
   expect [pitches[5], pitches[10], pitches[15]] == [170, 500, 820]
 }
 

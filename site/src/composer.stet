@@ -17,6 +17,13 @@ pub fn are_clearly_different(a: Call, b: Call) -> Bool {
   turns(a) != turns(b) and likeness(a, b) <= 50 and likeness(b, a) <= 50
 }
 
+// Nobody can win a new wolf by repeating a call that's already in the pack.
+pub proof fn old_calls_win_nothing(fresh: Call, known: Call) {
+  claim if are_clearly_different(fresh, known) returns true {
+    not compare(fresh, known.contour()).is_good_copy()
+  }
+}
+
 fn turns(call: Call) -> List<Kind> {
   call.moves.map(move => move.kind).filter(kind => kind != :hold)
 }

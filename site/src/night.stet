@@ -1,0 +1,95 @@
+// A night is one game: the pack so far, the wolf that's calling, and what the listener tends to
+// miss.
+
+import json { Json }
+import random
+import ./call { Call }
+import ./composer { are_clearly_different, fresh_call }
+import ./ear { Ear }
+import ./review { Review }
+
+pub const full_pack = 8
+
+const names: List<Text> = [
+  "Alder", "Birch", "Cinder", "Dusk", "Ember", "Flint", "Gale", "Hazel", "Juniper", "Larch",
+  "Moss", "Nettle", "Onyx", "Rowan", "Sorrel", "Tarn", "Umber", "Vesper", "Willow", "Yarrow",
+]
+
+pub data Wolf is Json { name: Text, call: Call }
+
+pub type Night {
+  pub readonly pack: List<Wolf>,
+  pub readonly caller: Wolf?,
+  pub readonly ear: Ear,
+  has_seen_call: Bool,
+}
+  claim @pack.size < full_pack or (@pack.size == full_pack and @caller is none)
+
+  // Each wolf's contour is clearly different from those that were in the pack before it.
+  claim every later in 0..@pack.size {
+    every earlier in 0..later {
+      are_clearly_different(@pack[later].call, @pack[earlier].call)
+    }
+  }
+  claim if @caller is some(caller) {
+    every wolf in @pack { are_clearly_different(caller.call, wolf.call) }
+  }
+
+pub fn Night.new(ear: Ear) -> Night { Night { pack: [], caller: none, ear, has_seen_call: false } }
+
+pub fn Night.is_complete(self) -> Bool { @pack.size == full_pack }
+
+// Brings a new wolf in place of any that's calling. Nothing changes if no call can be found for it.
+pub fn Night.summon(edit self, seed: Int) {
+  claim @pack == old @pack
+
+  if @is_complete() { return }
+  var rng = random.new(seed)
+  call = fresh_call(edit rng, @pack.map(wolf => wolf.call), @ear) else return
+  free_names = names.filter(name => @pack.all(wolf => wolf.name != name))
+  name = rng.choice(free_names) else panic("there are more names than wolves")
+  @caller = Wolf { name, call }
+  @has_seen_call = false
+}
+
+// Takes the review of a drawing of `wolf`'s call. That wolf may have gone, if another tab is open.
+pub fn Night.answer(edit self, wolf: Wolf, review: Review) {
+  spec is_won = old @caller == wolf and review.is_good_copy()
+  claim @pack == if is_won { old @pack + [wolf] } else { old @pack }
+
+  caller = @caller else return
+  if caller != wolf { return }
+
+  // A review shows the call, so only the first try says anything about the listener's ear.
+  if not @has_seen_call { @ear.learn(review.notes) }
+  @has_seen_call = true
+  if review.is_good_copy() {
+    @pack.push(caller)
+    @caller = none
+  }
+}
+
+data SavedNight is Json { pack: List<Wolf>, caller: Wolf?, ear: Ear, has_seen_call: Bool }
+
+// A saved night may have been edited, or scored by another version of the page. So each of its
+// wolves is checked again, and only one that's too like the others is lost.
+pub Night is StandIn {
+  fn stand_in(self) -> SavedNight {
+    SavedNight { pack: @pack, caller: @caller, ear: @ear, has_seen_call: @has_seen_call }
+  }
+
+  fn from_stand_in(take saved: SavedNight) -> Night? {
+    var night = Night { pack: [], caller: none, ear: saved.ear, has_seen_call: saved.has_seen_call }
+    for wolf in saved.pack { night.readmit(wolf) }
+    if saved.caller is some(caller) and night.has_room_for(caller) { night.caller = caller }
+    night
+  }
+}
+
+fn Night.readmit(edit self, wolf: Wolf) {
+  if @caller is none and @has_room_for(wolf) { @pack.push(wolf) }
+}
+
+fn Night.has_room_for(self, wolf: Wolf) -> Bool {
+  not @is_complete() and @pack.all(other => are_clearly_different(wolf.call, other.call))
+}

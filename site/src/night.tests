@@ -1,0 +1,65 @@
+import ./review { compare }
+
+fn caller_of(night: Night) -> Wolf { night.caller else panic("no wolf is calling") }
+
+// Draws the caller's contour with every pitch multiplied by `factor`.
+fn reply(edit night: Night, factor: Int) {
+  wolf = caller_of(night)
+  night.answer(wolf, compare(wolf.call, wolf.call.contour().map(pitch => pitch * factor)))
+}
+
+fn night_with_caller() -> Night {
+  var night = Night(Ear())
+  night.summon(1)
+  night
+}
+
+test "a wolf waits through a bad copy, and joins for a good one" {
+  var night = night_with_caller()
+  wolf = caller_of(night)
+  reply(edit night, -1)
+  expect night.pack == [] and night.caller == wolf
+  reply(edit night, 1)
+  expect night.pack == [wolf] and night.caller is none
+}
+
+test "only the first try at each wolf teaches the ear" {
+  var night = night_with_caller()
+  reply(edit night, 0)
+  after_first = copy night.ear
+  expect after_first.weakness() is not none
+  reply(edit night, 1)
+  expect night.ear == after_first
+  night.summon(2)
+  reply(edit night, 1)
+  expect night.ear != after_first
+}
+
+test "an answer to a wolf that has gone changes nothing" {
+  var night = night_with_caller()
+  gone = caller_of(night)
+  night.summon(2)
+  before = copy night
+  night.answer(gone, compare(gone.call, gone.call.contour()))
+  expect night == before
+}
+
+test "a night ends with eight wolves, each with its own name, and can be saved" {
+  var night = Night(Ear())
+  for seed in 0..8 {
+    night.summon(seed)
+    reply(edit night, 1)
+  }
+
+  night.summon(8)
+  expect night.is_complete() and night.caller is none
+  expect Set.of(night.pack.map(wolf => wolf.name)).size == 8
+  expect json.try_decode<Night>(json.encode(night)) == night
+}
+
+test "a saved night with the same call twice keeps just one" {
+  wolf = caller_of(night_with_caller())
+  saved = SavedNight { pack: [wolf, wolf], caller: wolf, ear: Ear(), has_seen_call: false }
+  night = json.decode<Night>(json.encode(saved))
+  expect night.pack == [wolf] and night.caller is none
+}
