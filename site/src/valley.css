@@ -1,0 +1,24 @@
+.stars {
+  position: absolute;
+  inset: 0;
+  z-index: -1;
+  width: 100%;
+  height: 100%;
+  fill: #dfe8ff;
+  opacity: 0.55;
+}
+
+/* Its height sets its scale, and a wider window sees more of the hills. */
+.valley {
+  display: block;
+  width: 100%;
+  height: var(--valley-height);
+  overflow: visible;
+  pointer-events: none;
+}
+
+.moon { fill: #edf1fb; }
+.craters { fill: #dde4f4; }
+.caller, .crag { fill: #111a38; }
+.forest { fill: #0d1530; }
+.ledge { fill: var(--ground); }
