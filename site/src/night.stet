@@ -69,7 +69,8 @@ pub fn Night.answer(edit self, wolf: Wolf, review: Review) {
   }
 }
 
-data SavedNight is Json { pack: List<Wolf>, caller: Wolf?, ear: Ear, has_seen_call: Bool }
+data SavedNight { pack: List<Wolf>, caller: Wolf?, ear: Ear, has_seen_call: Bool }
+pub SavedNight is Json
 
 // A saved night may have been edited, or scored by another version of the page. So each of its
 // wolves is checked again, and only one that's too like the others is lost.

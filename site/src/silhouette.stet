@@ -7,5 +7,10 @@ pub view Silhouette(is_howling: Bool) {
       <path d="M2-64C-4-70-6-78-5-85L-18-93C-14-96-10-96-7-96L-11-100C-6-101-2-100 1-99C3-102 6-103 11-105L22-119C25-120 28-118 27-115L19-99L24-92C22-86 23-80 22-74L10-62Z"/>
       <path class="jaw" d="M17-99L30-111L32-108L24-93L14-86Z"/>
     </g>
+    if is_howling {
+      <g class="ripples" transform="translate(30 -116)">
+        for _ in 0..3 { <path d="M-8-70A70 70 0 0 1 69-12"/> }
+      </g>
+    }
   </g>
 }

@@ -20,5 +20,6 @@
 .moon { fill: #edf1fb; }
 .craters { fill: #dde4f4; }
 .caller, .crag { fill: #111a38; }
+.caller { color: #8fb4f0; }
 .forest { fill: #0d1530; }
 .ledge { fill: var(--ground); }

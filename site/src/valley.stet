@@ -1,5 +1,7 @@
 // The landscape: stars, the moon, and a wolf on a far crag.
 
+import ./game
+import ./playback
 import ./scenery { forest, ridge, stars, valley_height, valley_width }
 import ./silhouette { Silhouette }
 
@@ -21,9 +23,7 @@ pub view Valley() {
   >
     <Moon/>
     <Mountains/>
-    <g class="caller" transform="translate(232 139) scale(-0.62 0.62)">
-      <Silhouette is_howling={false}/>
-    </g>
+    if not game.tonight.is_complete() { <Caller/> }
     <path
       class="crag"
       d="M120 300L168 232L176 200L197 178L199 158L184 143L188 138H276L296 150L306 176L338 196L362 232L450 300Z"
@@ -34,6 +34,12 @@ pub view Valley() {
       d="M-1600 301V280L-760 268L-520 256L-380 248H-120L70 250L104 258L122 276L190 292L700 288L1600 294V301Z"
     />
   </svg>
+}
+
+view Caller() {
+  <g class="caller" transform="translate(228 139) scale(-0.74 0.74)">
+    <Silhouette is_howling={playback.is_singing(:caller)}/>
+  </g>
 }
 
 view Moon() {

@@ -1,0 +1,41 @@
+// Plays voices, and follows how far they've got so that the picture can keep time with the sound.
+
+import ./contour { ticks_per_second }
+import ./voice { Singer, Speaker, Voice }
+
+pub var voices: List<Voice> = []
+var elapsed_ticks = 0.0
+
+pub action play(next: List<Voice>) {
+  restart if running
+
+  Speaker.play(next)
+  last_tick = next.map(voice => voice.last_tick()).max() else 0
+  @voices = next
+  @elapsed_ticks = 0.0
+  started = await Window.next_frame()
+  while @elapsed_ticks < F64(last_tick) {
+    now = await Window.next_frame()
+    @elapsed_ticks = (now - started) * F64(ticks_per_second) / 1000.0
+  }
+
+  @voices = []
+}
+
+pub fn stop() {
+  play.stop()
+  Speaker.hush()
+  @voices = []
+}
+
+// How many ticks into its contour a singer is, or none if it's silent.
+pub fn position(singer: Singer) -> F64? {
+  voice = try @voices.first_where(voice => voice.singer == singer)
+  if F64(voice.delay) <= @elapsed_ticks < F64(voice.last_tick()) {
+    @elapsed_ticks - F64(voice.delay)
+  } else {
+    none
+  }
+}
+
+pub fn is_singing(singer: Singer) -> Bool { position(singer) is not none }
