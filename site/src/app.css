@@ -1,7 +1,44 @@
 .scene {
-  --valley-height: clamp(150px, min(31dvh, 42vw), 380px);
+  --valley-height: clamp(150px, min(29dvh, 42vw), 380px);
   position: relative;
   isolation: isolate;
   overflow: clip;
+  display: grid;
+  grid-template:
+    ". header header ." auto
+    ". sky side ." 1fr
+    ". controls side ." auto
+    "valley valley valley valley" auto
+    / minmax(0, 1fr) minmax(0, 66rem) 21rem minmax(0, 1fr);
+  gap: 0.75rem 1.5rem;
+  min-height: max(100dvh - 2.5rem, 42rem);
   background: linear-gradient(#070b1c, #101a3c 55%, #2b3f73);
+}
+
+header {
+  grid-area: header;
+  display: flex;
+  align-items: baseline;
+  gap: 0 2rem;
+  padding-top: 1rem;
+}
+
+.scene > :global(.frame) { grid-area: sky; }
+.scene > :global(.controls) { grid-area: controls; }
+.scene > :global(.valley) { grid-area: valley; }
+
+@media (width < 56rem) {
+  .scene {
+    grid-template:
+      ". header ." auto
+      ". sky ." minmax(15rem, 38svh)
+      ". controls ." auto
+      "valley valley valley" auto
+      "side side side" auto
+      / 0 minmax(0, 1fr) 0;
+    gap: 0.75rem;
+    min-height: 0;
+  }
+
+  header { flex-direction: column; }
 }

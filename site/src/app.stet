@@ -1,5 +1,7 @@
 import widgets/toasts
-import ./game
+import ./controls { Controls }
+import ./prompt { Invitation, Prompt }
+import ./sky { Sky }
 import ./synth { Synth }
 import ./valley { Stars, Valley }
 import ./voice { Speaker }
@@ -10,8 +12,9 @@ view Page() {
   <main>
     <div class="scene">
       <Stars/>
-      <header><h1>"Draw That Howl"</h1></header>
-      <button class="primary" on.click={game.listen()}>"Listen"</button>
+      <header><h1>"Draw That Howl"</h1><Prompt/></header>
+      <Sky><Invitation/></Sky>
+      <Controls/>
       <Valley/>
     </div>
     <toasts.ToastList/>

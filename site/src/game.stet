@@ -4,25 +4,49 @@ import storage
 import widgets/toasts
 import ./ear { Ear }
 import ./night { Night, Wolf }
+import ./pen
 import ./playback
+import ./review { shortest_drawing }
 import ./voice { Voice }
 
 live saved = storage.slot("night", Night(Ear()))
 pub live tonight = @saved.value
 
-// The wolf that the listener has heard and is answering.
-pub var wolf: Wolf? = none
+pub type Round = waiting | drawing(Wolf)
+
+pub var round = Round.waiting
+
+// The call has to be drawn from memory, so it can't be traced while it sounds.
+pub live can_draw = @round is :drawing(_) and not playback.is_singing(:caller)
+pub live has_drawing = pen.drawing.size >= shortest_drawing
 
 // Plays this round's call, after starting a round if there's none.
 pub fn listen() {
-  if @wolf is none {
-    if @tonight.caller is none { summon() }
-    @wolf = @tonight.caller
+  pen.lift()
+  match @round {
+    :waiting => {
+      if @tonight.caller is none { summon() }
+      start_round()
+    }
+    :drawing(wolf) => playback.play([voice_of(wolf)])
   }
-
-  caller = @wolf else return toasts.show("No wolf answered. Try once more.")
-  playback.play([Voice { singer: :caller, pitches: caller.call.contour() }])
 }
+
+pub fn hear_drawing() {
+  pen.lift()
+  if @has_drawing {
+    playback.play([Voice { singer: :listener, pitches: pen.drawing }])
+  }
+}
+
+fn start_round() {
+  wolf = @tonight.caller else return toasts.show("No wolf answered. Try once more.")
+  pen.start_afresh()
+  @round = :drawing(wolf)
+  playback.play([voice_of(wolf)])
+}
+
+fn voice_of(wolf: Wolf) -> Voice { Voice { singer: :caller, pitches: wolf.call.contour() } }
 
 fn summon() {
   seed = Random.below(1 << 40)

@@ -2,11 +2,9 @@
 
 import ./contour { is_transposed, sky_ticks }
 
-pub type Tick = Int where 0 <= it <= sky_ticks
-
-// A pitch may be above or below the sky. Stopping it at the edge would flatten the top of a shape
+// A spot may be outside the sky. Stopping it at the edge would flatten the top of a shape
 // that was only drawn too high.
-pub data Spot { tick: Tick, pitch: Int }
+pub data Spot { tick: Int, pitch: Int }
 
 pub type Sketch { ink: List<Int?> }
   claim @ink.size == sky_ticks + 1

@@ -1,4 +1,4 @@
-fn at(tick: Tick, pitch: Int) -> Spot { Spot { tick, pitch } }
+fn at(tick: Int, pitch: Int) -> Spot { Spot { tick, pitch } }
 
 test "a blank sketch has no contour" { expect Sketch().contour() == [] and Sketch().tip() is none }
 
@@ -26,4 +26,9 @@ test "a stroke straight down makes a break" {
 
 test "ink goes on above the top of the sky" {
   expect Sketch().with_line(at(123, 2300), at(125, 2900)).contour() == [2300, 2600, 2900]
+}
+
+test "a stroke that leaves by the side is cut off there" {
+  sketch = Sketch().with_line(at(124, 100), at(127, 400)).with_line(at(127, 400), at(130, 2000))
+  expect sketch.contour() == [100, 200]
 }

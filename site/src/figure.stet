@@ -1,0 +1,32 @@
+// Where contours go in the picture of the sky, whose y grows downward.
+
+import ./contour { sky_cents, sky_ticks }
+
+pub const sky_width = 1000.0
+pub const sky_height = 480.0
+
+pub data Point { x: F64, y: F64 }
+
+pub fn x_of(tick: F64) -> F64 { tick * sky_width / F64(sky_ticks) }
+
+pub fn y_of(pitch: Int) -> F64 { F64(sky_cents - pitch) * sky_height / F64(sky_cents) }
+
+pub fn points_of(pitches: [Int], start: Int = 0) -> List<Point> {
+  List.filled_by(pitches.size, tick => Point { x: x_of(F64(start + tick)), y: y_of(pitches[tick]) })
+}
+
+// The SVG path through some points.
+pub fn path_of(points: [Point]) -> Text {
+  if points.is_empty() { return "" }
+  "M" + points.map(point => "{point.x.to_fixed(1)} {point.y.to_fixed(1)}").join("L")
+}
+
+// The point that a singer has reached after some ticks.
+pub fn point_after(points: [Point], ticks: F64) -> Point? {
+  tick = ticks.to_int_clamped()
+  between(try points.get(tick), try points.get(tick + 1), ticks - F64(tick))
+}
+
+fn between(from: Point, to: Point, share: F64) -> Point {
+  Point { x: from.x + (to.x - from.x) * share, y: from.y + (to.y - from.y) * share }
+}

@@ -1,0 +1,53 @@
+// The patch of sky that the listener draws on.
+
+import ./contour { sky_cents, sky_ticks, ticks_per_second }
+import ./figure { points_of, sky_height, sky_width, x_of, y_of }
+import ./game
+import ./pen
+import ./playback
+import ./trail { Trail }
+
+pub view Sky(children: view()) {
+  <div class="frame" class.open={game.can_draw}>
+    <svg
+      id="sky"
+      viewBox="0 0 {sky_width} {sky_height}"
+      preserveAspectRatio="none"
+      role="img"
+      aria-label="The sky"
+      on.pointerdown={if game.can_draw { pen.press(event) }}
+      on.pointermove={pen.drag(event)}
+      on.pointerup={pen.release(event)}
+      on.pointercancel={pen.cancel(event)}
+    >
+      <Grid/>
+      if playback.position(:caller) is some(tick) {
+        <rect class="elapsed" width={x_of(tick)} height={sky_height}/>
+      }
+      <Trail
+        class="drawing"
+        singer={:listener}
+        points={points_of(pen.drawing, start: pen.ink.start())}
+      />
+    </svg>
+    <div class="axes" aria-hidden="true">
+      <span class="high">"high"</span>
+      <span class="low">"low"</span>
+      for second in 1..sky_ticks / ticks_per_second {
+        <span class="low" style.left="{100 * second * ticks_per_second / sky_ticks}%">
+          "{second} s"
+        </span>
+      }
+    </div>
+    <div class="overlay">children()</div>
+  </div>
+}
+
+view Grid() {
+  <g class="grid">
+    for tick in ticks_per_second..sky_ticks by ticks_per_second {
+      <path d="M{x_of(F64(tick))} 0V{sky_height}"/>
+    }
+    for quarter in 1..4 { <path d="M0 {y_of(sky_cents * quarter / 4)}H{sky_width}"/> }
+  </g>
+}
