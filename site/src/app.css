@@ -23,6 +23,15 @@ header {
   padding-top: 1rem;
 }
 
+aside {
+  grid-area: side;
+  z-index: 1;
+  padding: 1rem 1.25rem;
+  border: 1px solid var(--hairline);
+  border-radius: 6px;
+  background: var(--glass);
+}
+
 .scene > :global(.frame) { grid-area: sky; }
 .scene > :global(.controls) { grid-area: controls; }
 .scene > :global(.valley) { grid-area: valley; }
@@ -41,4 +50,11 @@ header {
   }
 
   header { flex-direction: column; }
+
+  aside {
+    margin-top: -0.75rem;
+    border: 0;
+    border-radius: 0;
+    background: var(--ground);
+  }
 }

@@ -1,6 +1,8 @@
 import widgets/toasts
 import ./controls { Controls }
+import ./game
 import ./prompt { Invitation, Prompt }
+import ./report { Report }
 import ./sky { Sky }
 import ./synth { Synth }
 import ./valley { Stars, Valley }
@@ -15,6 +17,9 @@ view Page() {
       <header><h1>"Draw That Howl"</h1><Prompt/></header>
       <Sky><Invitation/></Sky>
       <Controls/>
+      <aside>
+        if game.round is :reviewing(attempt) { <Report attempt={attempt}/> }
+      </aside>
       <Valley/>
     </div>
     <toasts.ToastList/>

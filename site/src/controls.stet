@@ -6,19 +6,46 @@ import ./pen
 
 pub view Controls() {
   <div class="controls">
+    if game.round is not :waiting { <ListeningControls/> }
     if game.round is :drawing(_) { <DrawingControls/> }
+    if game.round is :reviewing(attempt) {
+      <ReviewControls has_joined={attempt.review.is_good_copy()}/>
+    }
   </div>
 }
 
-view DrawingControls() {
+view ListeningControls() {
   <button on.click={game.listen()}><Icon name={icons.ear}/>"Hear the wolf"</button>
   <button disabled={not game.has_drawing} on.click={game.hear_drawing()}>
     <Icon name={icons.play}/>"Hear mine"
   </button>
+}
+
+view DrawingControls() {
   <button class="ghost" disabled={not pen.can_undo} on.click={pen.take_back()}>
     <Icon name={icons.undo_2}/>"Undo"
   </button>
   <button class="ghost" disabled={pen.drawing.is_empty()} on.click={pen.clear()}>
     <Icon name={icons.eraser}/>"Clear"
+  </button>
+  <button class="primary onward" disabled={not game.has_drawing} on.click={game.howl_back()}>
+    <Icon name={icons.audio_lines}/>"Howl back"
+  </button>
+}
+
+view ReviewControls(has_joined: Bool) {
+  if has_joined {
+    <Onward on.press={game.call_next_wolf()}>"Next wolf"</Onward>
+  } else {
+    <button class="ghost" on.click={game.call_next_wolf()}>"Call another wolf"</button>
+    <Onward on.press={game.start_round()}>"Try again"</Onward>
+  }
+}
+
+// This replaces "Howl back", so it takes over the focus.
+view Onward(children: view(), on.press) {
+  <button class="primary onward" autofocus on.click={on.press()}>
+    children()
+    <Icon name={icons.arrow_right}/>
   </button>
 }

@@ -6,13 +6,16 @@ import ./ear { Ear }
 import ./night { Night, Wolf }
 import ./pen
 import ./playback
-import ./review { shortest_drawing }
+import ./review { Review, compare, shortest_drawing }
 import ./voice { Voice }
 
 live saved = storage.slot("night", Night(Ear()))
 pub live tonight = @saved.value
 
-pub type Round = waiting | drawing(Wolf)
+// `start` is the tick of the sky at which the drawing begins.
+pub data Attempt { wolf: Wolf, drawing: List<Int>, start: Int, review: Review }
+
+pub type Round = waiting | drawing(Wolf) | reviewing(Attempt)
 
 pub var round = Round.waiting
 
@@ -29,6 +32,7 @@ pub fn listen() {
       start_round()
     }
     :drawing(wolf) => playback.play([voice_of(wolf)])
+    :reviewing(attempt) => playback.play([voice_of(attempt.wolf)])
   }
 }
 
@@ -39,7 +43,22 @@ pub fn hear_drawing() {
   }
 }
 
-fn start_round() {
+pub fn howl_back() {
+  :drawing(wolf) = copy @round else return
+  if not @has_drawing { return }
+  hear_drawing()
+  review = compare(wolf.call, pen.drawing)
+  @saved.change(it => it.answer(wolf, review))
+  @round = :reviewing(Attempt { wolf, drawing: pen.drawing, start: pen.ink.start(), review })
+}
+
+pub fn call_next_wolf() {
+  summon()
+  start_round()
+}
+
+// Starts on a blank sky, with the wolf that's waiting.
+pub fn start_round() {
   wolf = @tonight.caller else return toasts.show("No wolf answered. Try once more.")
   pen.start_afresh()
   @round = :drawing(wolf)

@@ -61,3 +61,20 @@ pub fn line(tab: BrowserTab, class: Str) -> Text {
 }
 
 pub fn prompt(tab: BrowserTab) -> Text { tab.texts(css(".prompt")).join("") }
+
+pub const tarns_corners: List<(Int, Int)> = [
+  (0, 700), (30, 1700), (59, 1700), (60, 1200), (100, 500),
+]
+
+// Tarn's call with its break going up.
+pub const reversed_break: List<(Int, Int)> = [
+  (0, 700), (30, 1700), (59, 1700), (60, 2200), (100, 1500),
+]
+
+// Draws a line five ticks in from the edge of the sky, and howls it back.
+pub fn answer(tab: BrowserTab, corners: [(Int, Int)], raised_by: Int = 0) {
+  draw(tab, corners.map(((tick, pitch)) => (tick + 5, pitch + raised_by)))
+  tab.click("Howl back")
+}
+
+pub fn scores(tab: BrowserTab) -> List<Text> { tab.texts(css(".score")) }

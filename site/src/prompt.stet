@@ -4,6 +4,7 @@ import icons { Icon }
 import ./game
 import ./pen
 import ./playback
+import ./wording { outcome }
 
 pub view Prompt() {
   <p class="prompt" role="status">{prompt()}</p>
@@ -16,6 +17,7 @@ fn prompt() -> Text {
     :drawing(wolf) if pen.drawing.is_empty() => "Now draw {wolf.name}’s call from memory."
     :drawing(_) if not game.has_drawing => "Keep going. That’s too short to howl."
     :drawing(_) => "Draw over any part to change it, then howl back."
+    :reviewing(attempt) => outcome(attempt.wolf.name, attempt.review)
   }
 }
 

@@ -1,0 +1,52 @@
+// The review of a drawing: its three scores, and what became of each move.
+
+import icons { Icon }
+import ./game { Attempt }
+import ./review { Note, Skill }
+import ./wording { remark_on, size_of }
+
+pub view Report(attempt: Attempt) {
+  <section aria-label="Review">
+    <dl class="scores">
+      for skill in Skill.all {
+        <Score skill={skill} score={attempt.review.score(skill)}/>
+      }
+    </dl>
+    <ol class="moves" aria-label="The moves in {attempt.wolf.name}’s call">
+      for index, note in attempt.review.notes key index {
+        <MoveRow number={index + 1} note={note}/>
+      }
+    </ol>
+  </section>
+}
+
+view Score(skill: Skill, score: Int) {
+  <div class.short={score < skill.pass_mark}>
+    <dt>{skill.label}</dt>
+    <dd class="score">"{score}"</dd>
+    <dd class="needed">
+      <div class="bar">
+        <div class="fill" style.width="{score}%"></div>
+        <div class="mark" style.left="{skill.pass_mark}%"></div>
+      </div>
+      "needs {skill.pass_mark}"
+    </dd>
+  </div>
+}
+
+view MoveRow(number: Int, note: Note) {
+  live is_caught = note.verdict == :caught
+
+  <li class.caught={@is_caught} class.missed={note.verdict.is_miss}>
+    <span class="ordinal" aria-hidden="true">"{number}"</span>
+    <div>
+      <p class="sung"><strong>{note.move.kind.label}</strong> " {size_of(note.move)}"</p>
+      <p class="remark">{remark_on(note)}</p>
+    </div>
+    <Icon
+      name={
+        if @is_caught { icons.check } else if note.verdict.is_miss { icons.x } else { icons.minus }
+      }
+    />
+  </li>
+}

@@ -1,0 +1,78 @@
+import test_tabs { css, wait }
+import ./playing {
+  SilentSpeaker, answer, draw, last_played, line, prompt, ready_to_draw, reversed_break, scores,
+  tarns_corners,
+}
+import ./samples { classic, through }
+import ./voice { Speaker, Voice }
+
+with test_tabs, Speaker = SilentSpeaker {}
+
+test "the review lists the call's moves in order, beside what was drawn" {
+  tab = ready_to_draw()
+  corners = [(0, 700), (20, 1500), (59, 1500), (60, 1100), (100, 600)]
+  answer(tab, corners)
+  expect last_played() == [Voice { singer: :listener, pitches: through(corners) }]
+  expect tab.texts(css(".sung")) == [
+    "Rise 10 semitones in 1.2 s",
+    "Hold 1.2 s",
+    "Break down 5 semitones",
+    "Fall 7 semitones in 1.6 s",
+  ]
+  expect tab.texts(css(".remark")) == [
+    "You drew 8 semitones in 0.8 s",
+    "You held for 1.6 s",
+    "You drew 4 semitones",
+    "You drew 5 semitones in 1.6 s",
+  ]
+
+  // It covers 9 of the call's 12 semitones, and two of its moves are each a tenth of the call out.
+  expect tab.texts(css(".scores > div"))[1..] == ["Range 75 needs 50", "Timing 80 needs 50"]
+  expect prompt(tab) == "Tarn knows that song, and joins your pack."
+}
+
+test "a drawing scores the same at any height, even off the top of the sky" {
+  tab = ready_to_draw()
+  answer(tab, reversed_break)
+  at_pitch = scores(tab)
+  tab.click("Try again")
+  wait(5s)
+  answer(tab, reversed_break, raised_by: 437)
+  expect scores(tab) == at_pitch
+}
+
+test "the right shape wins the wolf though its top is off the sky" {
+  tab = ready_to_draw()
+  answer(tab, tarns_corners, raised_by: each(0, 903))
+
+  // Straight lines stray from the swoops by 1.3% on average and 11% in all, which costs three
+  // points.
+  expect scores(tab) == ["97", "100", "100"] and tab.is_visible("Next wolf")
+}
+
+test "a reversed break is named, and trying again starts the same call on a blank sky" {
+  tab = ready_to_draw()
+  answer(tab, reversed_break)
+  expect tab.texts(css(".missed p"))
+    == ["Break down 5 semitones", "Reversed: you went up 5 semitones"]
+  expect tab.texts(css(".short dt")) == ["Shape"]
+  expect prompt(tab) == "Tarn tilts an ear. That wasn’t quite the shape."
+  tab.click("Try again")
+  expect last_played()[0].pitches == classic().contour()
+  expect line(tab, "drawing") == "" and tab.is_disabled("Undo") and scores(tab) == []
+}
+
+test "a wolf that's too hard can be swapped for another" {
+  tab = ready_to_draw()
+  answer(tab, [(0, 700), (30, 1100), (59, 1100), (60, 900), (100, 620)])
+  expect prompt(tab) == "The shape is there, but the range isn’t Tarn’s."
+  tab.click("Call another wolf")
+  expect last_played()[0].singer == :caller and last_played()[0].pitches != classic().contour()
+}
+
+test "a double click on Howl back doesn't skip the review" {
+  tab = ready_to_draw()
+  draw(tab, [(5, 700), (100, 700)])
+  tab.double_click("Howl back")
+  expect tab.is_visible("Try again")
+}
