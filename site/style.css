@@ -24,3 +24,11 @@ h1, h2 {
   font-weight: 400;
   letter-spacing: 0.01em;
 }
+
+button:not(.primary, .ghost, .plain, .danger) {
+  background: rgb(150 180 255 / 0.14);
+
+  &:hover:enabled { background: rgb(150 180 255 / 0.24); }
+}
+
+button.ghost:hover:enabled { background: rgb(150 180 255 / 0.12); }

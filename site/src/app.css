@@ -34,7 +34,7 @@ aside {
 
 .scene > :global(.frame) { grid-area: sky; }
 .scene > :global(.controls) { grid-area: controls; }
-.scene > :global(.valley) { grid-area: valley; }
+.scene > :global(.valley) { grid-area: valley; z-index: -1; }
 
 @media (width < 56rem) {
   .scene {

@@ -7,6 +7,7 @@
 }
 
 button { min-height: 2.75rem; }
+label { margin-inline: 0.5rem; }
 .onward { margin-inline-start: auto; }
 
 @media (width < 40rem) {

@@ -34,6 +34,15 @@ view DrawingControls() {
 }
 
 view ReviewControls(has_joined: Bool) {
+  <label>
+    <input
+      type="checkbox"
+      role="switch"
+      checked={game.is_aligned}
+      on.change={game.toggle_alignment()}
+    />
+    "Aligned"
+  </label>
   if has_joined {
     <Onward on.press={game.call_next_wolf()}>"Next wolf"</Onward>
   } else {

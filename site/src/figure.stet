@@ -1,5 +1,6 @@
 // Where contours go in the picture of the sky, whose y grows downward.
 
+import ./call { Call }
 import ./contour { sky_cents, sky_ticks }
 
 pub const sky_width = 1000.0
@@ -29,4 +30,26 @@ pub fn point_after(points: [Point], ticks: F64) -> Point? {
 
 fn between(from: Point, to: Point, share: F64) -> Point {
   Point { x: from.x + (to.x - from.x) * share, y: from.y + (to.y - from.y) * share }
+}
+
+// A drawing's points once each of its pieces is stretched over its move, and the whole is slid to
+// the call's height. It isn't stretched in pitch, so a difference in range still shows.
+pub fn aligned_points(call: Call, drawing: [Int], cuts: [Int]) -> List<Point> {
+  (pitches, joints) = (call.contour(), call.joints())
+  lift = (joints.sum(tick => pitches[tick]) - cuts.sum(tick => drawing[tick])) / cuts.size
+  var points: List<Point> = [Point { x: 0.0, y: y_of(drawing[0] + lift) }]
+  for index, move in call.moves {
+    (start, end) = (cuts[index], cuts[index + 1])
+    for tick in start + 1..=end {
+      sung_tick = F64(joints[index]) + F64(move.ticks * (tick - start)) / F64(end - start)
+      points.push(Point { x: x_of(sung_tick), y: y_of(drawing[tick] + lift) })
+    }
+  }
+
+  points
+}
+
+// A line that's some share of the way from one shape to another.
+pub fn morph(from: [Point], to: [Point], share: F64) -> List<Point> {
+  List.filled_by(from.size, index => between(from[index], to[index], share))
 }

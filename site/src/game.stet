@@ -19,6 +19,9 @@ pub type Round = waiting | drawing(Wolf) | reviewing(Attempt)
 
 pub var round = Round.waiting
 
+// Whether a review shows the drawing stretched onto the call.
+pub var is_aligned = true
+
 // The call has to be drawn from memory, so it can't be traced while it sounds.
 pub live can_draw = @round is :drawing(_) and not playback.is_singing(:caller)
 pub live has_drawing = pen.drawing.size >= shortest_drawing
@@ -49,8 +52,11 @@ pub fn howl_back() {
   hear_drawing()
   review = compare(wolf.call, pen.drawing)
   @saved.change(it => it.answer(wolf, review))
+  @is_aligned = true
   @round = :reviewing(Attempt { wolf, drawing: pen.drawing, start: pen.ink.start(), review })
 }
+
+pub fn toggle_alignment() { @is_aligned = not @is_aligned }
 
 pub fn call_next_wolf() {
   summon()

@@ -46,6 +46,7 @@ li {
   color: var(--firelight);
 }
 
+p { margin: 0; }
 .caught { color: var(--good); }
 .missed { color: var(--bad); }
 .ordinal, .sung { color: var(--dim); }

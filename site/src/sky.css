@@ -36,6 +36,10 @@ svg { overflow: visible; }
 .high { top: 0; }
 .low { bottom: 0; }
 
+.legend { position: absolute; top: 0.6rem; right: 0.6rem; display: grid; font-size: 0.8rem; }
+.legend span::before { content: "━ "; }
+.theirs { color: var(--moonlight); }
+
 .overlay {
   display: grid;
   place-content: center;

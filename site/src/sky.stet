@@ -1,5 +1,6 @@
 // The patch of sky that the listener draws on.
 
+import ./comparison { Comparison, MoveNumbers }
 import ./contour { sky_cents, sky_ticks, ticks_per_second }
 import ./figure { points_of, sky_height, sky_width, x_of, y_of }
 import ./game
@@ -21,14 +22,11 @@ pub view Sky(children: view()) {
       on.pointercancel={pen.cancel(event)}
     >
       <Grid/>
-      if playback.position(:caller) is some(tick) {
-        <rect class="elapsed" width={x_of(tick)} height={sky_height}/>
+      match game.round {
+        :waiting => {}
+        :drawing(_) => <Draft/>
+        :reviewing(attempt) => <Comparison attempt={attempt}/>
       }
-      <Trail
-        class="drawing"
-        singer={:listener}
-        points={points_of(pen.drawing, start: pen.ink.start())}
-      />
     </svg>
     <div class="axes" aria-hidden="true">
       <span class="high">"high"</span>
@@ -39,8 +37,26 @@ pub view Sky(children: view()) {
         </span>
       }
     </div>
+    if game.round is :reviewing(attempt) {
+      <MoveNumbers attempt={attempt}/>
+      <p class="legend">
+        <span class="theirs">{attempt.wolf.name}</span><span class="drawing">"You"</span>
+      </p>
+    }
     <div class="overlay">children()</div>
   </div>
+}
+
+// While the wolf calls, the sky shows how far it has got, but nothing of its pitch.
+view Draft() {
+  if playback.position(:caller) is some(tick) {
+    <rect class="elapsed" width={x_of(tick)} height={sky_height}/>
+  }
+  <Trail
+    class="drawing"
+    singer={:listener}
+    points={points_of(pen.drawing, start: pen.ink.start())}
+  />
 }
 
 view Grid() {
