@@ -9,8 +9,8 @@ import ./playback
 import ./review { Review, compare, shortest_drawing }
 import ./voice { Voice }
 
-live saved = storage.slot("night", Night(Ear()))
-pub live tonight = @saved.value
+live saved = storage.slot("night", Night(Ear()).saved())
+pub live tonight = @saved.value.restored()
 
 // `start` is the tick of the sky at which the drawing begins.
 pub data Attempt { wolf: Wolf, drawing: List<Int>, start: Int, review: Review }
@@ -51,7 +51,7 @@ pub fn howl_back() {
   if not @has_drawing { return }
   hear_drawing()
   review = compare(wolf.call, pen.drawing)
-  @saved.change(it => it.answer(wolf, review))
+  @saved.change(it => it.change(night => night.answer(wolf, review)))
   @is_aligned = true
   @round = :reviewing(Attempt { wolf, drawing: pen.drawing, start: pen.ink.start(), review })
 }
@@ -75,5 +75,5 @@ fn voice_of(wolf: Wolf) -> Voice { Voice { singer: :caller, pitches: wolf.call.c
 
 fn summon() {
   seed = Random.below(1 << 40)
-  @saved.change(it => it.summon(seed))
+  @saved.change(it => it.change(night => night.summon(seed)))
 }

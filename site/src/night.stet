@@ -69,22 +69,26 @@ pub fn Night.answer(edit self, wolf: Wolf, review: Review) {
   }
 }
 
-data SavedNight { pack: List<Wolf>, caller: Wolf?, ear: Ear, has_seen_call: Bool }
-pub SavedNight is Json
+// What's saved has none of a night's claims, so the scoring can be tuned without making it
+// unreadable.
+pub data SavedNight is Json { pack: List<Wolf>, caller: Wolf?, ear: Ear, has_seen_call: Bool }
 
-// A saved night may have been edited, or scored by another version of the page. So each of its
-// wolves is checked again, and only one that's too like the others is lost.
-pub Night is StandIn {
-  fn stand_in(self) -> SavedNight {
-    SavedNight { pack: @pack, caller: @caller, ear: @ear, has_seen_call: @has_seen_call }
-  }
+pub fn Night.saved(self) -> SavedNight {
+  SavedNight { pack: @pack, caller: @caller, ear: @ear, has_seen_call: @has_seen_call }
+}
 
-  fn from_stand_in(take saved: SavedNight) -> Night? {
-    var night = Night { pack: [], caller: none, ear: saved.ear, has_seen_call: saved.has_seen_call }
-    for wolf in saved.pack { night.readmit(wolf) }
-    if saved.caller is some(caller) and night.has_room_for(caller) { night.caller = caller }
-    night
-  }
+// Each wolf is checked again, and only one that's now too like the others is lost.
+pub fn SavedNight.restored(self) -> Night {
+  var night = Night { pack: [], caller: none, ear: @ear, has_seen_call: @has_seen_call }
+  for wolf in @pack { night.readmit(wolf) }
+  if @caller is some(caller) and night.has_room_for(caller) { night.caller = caller }
+  night
+}
+
+pub fn SavedNight.change(edit self, make_change: pure fn(edit Night)) {
+  var night = @restored()
+  make_change(edit night)
+  self = night.saved()
 }
 
 fn Night.readmit(edit self, wolf: Wolf) {

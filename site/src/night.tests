@@ -54,12 +54,12 @@ test "a night ends with eight wolves, each with its own name, and can be saved" 
   night.summon(8)
   expect night.is_complete() and night.caller is none
   expect Set.of(night.pack.map(wolf => wolf.name)).size == 8
-  expect json.try_decode<Night>(json.encode(night)) == night
+  expect json.decode<SavedNight>(json.encode(night.saved())).restored() == night
 }
 
 test "a saved night with the same call twice keeps just one" {
   wolf = caller_of(night_with_caller())
   saved = SavedNight { pack: [wolf, wolf], caller: wolf, ear: Ear(), has_seen_call: false }
-  night = json.decode<Night>(json.encode(saved))
+  night = saved.restored()
   expect night.pack == [wolf] and night.caller is none
 }
