@@ -12,12 +12,15 @@
   --hairline: rgb(170 195 255 / 0.16);
   --glass: rgb(7 11 28 / 0.5);
   --ground: #04060f;
-  --background: #04060f;
+  --radius: 12px;
+  --font-heading: "Iowan Old Style", "Palatino Linotype", Palatino, Georgia, "Liberation Serif", serif;
+}
+
+html.dark {
+  --background: var(--ground);
   --foreground: #eef2ff;
   --card: #111a38;
   --popover: #111a38;
-  --radius: 12px;
-  --font-heading: "Iowan Old Style", "Palatino Linotype", Palatino, Georgia, "Liberation Serif", serif;
 }
 
 h1, h2 {

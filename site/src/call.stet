@@ -95,26 +95,31 @@ fn Move.step(self, tick: Int) -> Int {
   require 0 <= tick < @ticks
   claim kind_of_step(result) == @kind
 
-  if not @kind.is_break {
-    proof swoops_slide(tick, @ticks)
-  }
-
-  @kind.direction * @semitones * (percent_done(tick + 1, @ticks) - percent_done(tick, @ticks))
+  cents = @semitones * cents_per_semitone
+  if @kind is not :rise | :fall { return @kind.direction * cents }
+  proof swoops_slide(cents, tick, @ticks)
+  @kind.direction * (swooped(cents, tick + 1, @ticks) - swooped(cents, tick, @ticks))
 }
 
-// A swoop eases in and out. It also gains one percent each tick, so it never stalls into a hold.
-fn percent_done(tick: Int, ticks: Int) -> Int {
-  tick + (100 - ticks) * tick * tick * (3 * ticks - 2 * tick) / (ticks * ticks * ticks)
+// How far a swoop has got. It eases in and out, but a third of its pace is steady, so that it never
+// stalls into a hold.
+fn swooped(cents: Int, tick: Int, ticks: Int) -> Int {
+  pace = cents / (3 * ticks)
+  pace * tick + (cents - pace * ticks) * eased(tick, ticks) / (ticks * ticks * ticks)
 }
 
-proof fn swoops_slide(tick: Int, ticks: Int) {
-  require 10 <= ticks <= 70 and 0 <= tick < ticks
-  claim 1 <= percent_done(tick + 1, ticks) - percent_done(tick, ticks) <= 24
+// An S-shaped curve from 0 to the cube of `ticks`.
+fn eased(tick: Int, ticks: Int) -> Int { tick * tick * (3 * ticks - 2 * tick) }
 
-  before = tick * tick * (3 * ticks - 2 * tick)
-  after = (tick + 1) * (tick + 1) * (3 * ticks - 2 * (tick + 1))
-  whole = ticks * ticks * ticks
-  prove 0 <= after - before <= 2 * ticks * ticks
-  prove 0 <= (100 - ticks) * after - (100 - ticks) * before <= 20 * whole
-  prove 0 <= (100 - ticks) * after / whole - (100 - ticks) * before / whole <= 21
+proof fn swoops_slide(cents: Int, tick: Int, ticks: Int) {
+  require 300 <= cents <= 1200 and 10 <= ticks <= 70 and 0 <= tick < ticks
+  claim 0 < swooped(cents, tick + 1, ticks) - swooped(cents, tick, ticks) < smallest_break
+
+  pace = cents / (3 * ticks)
+  rest = cents - pace * ticks
+  (before, after, cube) = (eased(tick, ticks), eased(tick + 1, ticks), ticks * ticks * ticks)
+  prove 1 <= pace <= 40 and 0 <= rest <= 1200
+  prove 0 <= before and 0 <= after - before <= 2 * ticks * ticks
+  prove 0 <= rest * after - rest * before <= 240 * cube
+  prove 0 <= rest * after / cube - rest * before / cube <= 241
 }

@@ -9,7 +9,7 @@ test "a call's contour passes through the end of each move" {
 
 test "a swoop is steepest in its middle" {
   pitches = Call { start: 0, moves: [rise(10, 20), hold(10)] }.contour()
-  expect [pitches[5], pitches[10], pitches[15]] == [170, 500, 820]
+  expect [pitches[5], pitches[10], pitches[15]] == [186, 500, 813]
 }
 
 test "the gentlest and steepest slides are heard as slides, and the smallest break as a break" {
