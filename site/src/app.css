@@ -17,11 +17,14 @@
 
 header {
   grid-area: header;
-  display: flex;
+  display: grid;
+  grid-template-columns: auto 1fr auto;
   align-items: baseline;
   gap: 0 2rem;
   padding-top: 1rem;
 }
+
+header > :global(button) { align-self: center; }
 
 aside {
   grid-area: side;
@@ -49,7 +52,8 @@ aside {
     min-height: 0;
   }
 
-  header { flex-direction: column; }
+  header { grid-template-columns: 1fr auto; gap: 0; }
+  header > :global(.prompt) { grid-area: 2 / span 2; }
 
   aside {
     margin-top: -0.75rem;

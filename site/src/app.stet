@@ -1,4 +1,6 @@
+import widgets/dialog
 import widgets/toasts
+import ./chorus { ChorusButton, Roster }
 import ./controls { Controls }
 import ./game
 import ./prompt { Invitation, Prompt }
@@ -14,7 +16,7 @@ view Page() {
   <main>
     <div class="scene">
       <Stars/>
-      <header><h1>"Draw That Howl"</h1><Prompt/></header>
+      <header><h1>"Draw That Howl"</h1><Prompt/><ChorusButton/></header>
       <Sky><Invitation/></Sky>
       <Controls/>
       <aside>
@@ -22,6 +24,8 @@ view Page() {
       </aside>
       <Valley/>
     </div>
+    <Roster/>
+    <dialog.ConfirmDialog/>
     <toasts.ToastList/>
   </main>
 }

@@ -43,7 +43,7 @@ pub view Comparison(attempt: Attempt) {
   for index, cut in attempt.review.cuts key index {
     <path class="tie" d={path_of([@sung[@joints[index]], @drawn[cut]])}/>
   }
-  <Trail class="call" singer={:caller} points={@sung}/>
+  <Trail class="call" singer={game.soloist} points={@sung}/>
   <Trail class="drawing" singer={:listener} points={@drawn}/>
 }
 

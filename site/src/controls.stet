@@ -6,6 +6,9 @@ import ./pen
 
 pub view Controls() {
   <div class="controls">
+    if game.is_over {
+      <Onward on.press={game.start_new_night()}>"Start a new night"</Onward>
+    }
     if game.round is not :waiting { <ListeningControls/> }
     if game.round is :drawing(_) { <DrawingControls/> }
     if game.round is :reviewing(attempt) {
@@ -43,7 +46,9 @@ view ReviewControls(has_joined: Bool) {
     />
     "Aligned"
   </label>
-  if has_joined {
+  if game.tonight.is_complete() {
+    <Onward on.press={game.finish_night()}>"Gather the pack"</Onward>
+  } else if has_joined {
     <Onward on.press={game.call_next_wolf()}>"Next wolf"</Onward>
   } else {
     <button class="ghost" on.click={game.call_next_wolf()}>"Call another wolf"</button>
@@ -51,7 +56,7 @@ view ReviewControls(has_joined: Bool) {
   }
 }
 
-// This replaces "Howl back", so it takes over the focus.
+// This replaces the button that was just pressed, so it takes over the focus.
 view Onward(children: view(), on.press) {
   <button class="primary onward" autofocus on.click={on.press()}>
     children()

@@ -1,15 +1,19 @@
 // The saved night, and the round that's being played with its latest wolf.
 
 import storage
+import widgets/dialog
 import widgets/toasts
 import ./ear { Ear }
 import ./night { Night, Wolf }
 import ./pen
 import ./playback
 import ./review { Review, compare, shortest_drawing }
-import ./voice { Voice }
+import ./voice { Singer, Voice }
 
-live saved = storage.slot("night", Night(Ear()).saved())
+// In a chorus, each wolf comes in this many ticks after the one before.
+const chorus_stagger = 20
+
+live saved = storage.slot("night", Night(Ear()).saved(), on.outside_change: follow_other_tab())
 pub live tonight = @saved.value.restored()
 
 // `start` is the tick of the sky at which the drawing begins.
@@ -19,6 +23,12 @@ pub type Round = waiting | drawing(Wolf) | reviewing(Attempt)
 
 pub var round = Round.waiting
 
+live current_wolf: Wolf? = match @round {
+  :waiting => none
+  :drawing(caller) => caller
+  :reviewing(attempt) => attempt.wolf
+}
+
 // Whether a review shows the drawing stretched onto the call.
 pub var is_aligned = true
 
@@ -26,17 +36,25 @@ pub var is_aligned = true
 pub live can_draw = @round is :drawing(_) and not playback.is_singing(:caller)
 pub live has_drawing = pen.drawing.size >= shortest_drawing
 
+// This round's wolf sings from the crag until it joins the pack, and then from its seat.
+pub live soloist: Singer = if @round is :reviewing(attempt)
+    and @tonight.pack.find(attempt.wolf) is some(seat) {
+  :member(seat)
+} else {
+  :caller
+}
+
+pub live is_pack_singing =
+  playback.voices.any(voice => voice.singer is :member(_) and voice.singer != @soloist)
+
+pub live is_over = @round is :waiting and @tonight.is_complete()
+
 // Plays this round's call, after starting a round if there's none.
 pub fn listen() {
   pen.lift()
-  match @round {
-    :waiting => {
-      if @tonight.caller is none { summon() }
-      start_round()
-    }
-    :drawing(wolf) => playback.play([voice_of(wolf)])
-    :reviewing(attempt) => playback.play([voice_of(attempt.wolf)])
-  }
+  if @current_wolf is some(wolf) { return playback.play([voice_of(wolf)]) }
+  if @tonight.caller is none { summon() }
+  start_round()
 }
 
 pub fn hear_drawing() {
@@ -71,7 +89,53 @@ pub fn start_round() {
   playback.play([voice_of(wolf)])
 }
 
-fn voice_of(wolf: Wolf) -> Voice { Voice { singer: :caller, pitches: wolf.call.contour() } }
+fn voice_of(wolf: Wolf) -> Voice { Voice { singer: @soloist, pitches: wolf.call.contour() } }
+
+pub fn hear_chorus() {
+  pen.lift()
+  playback.play(List.filled_by(@tonight.pack.size, seat => voice_from(seat, seat * chorus_stagger)))
+}
+
+pub fn hear_member(seat: Int) {
+  pen.lift()
+  playback.play([voice_from(seat, 0)])
+}
+
+fn voice_from(seat: Int, delay: Int) -> Voice {
+  Voice { singer: :member(seat), pitches: @tonight.pack[seat].call.contour(), delay }
+}
+
+pub fn finish_night() {
+  @round = :waiting
+  hear_chorus()
+}
+
+pub action start_new_night() {
+  skip if running
+
+  is_sure = await dialog.confirm(
+    "Start a new night?",
+    detail: "This pack goes back to the hills. New calls will still work on the moves that you miss.",
+    accept: "Let them go",
+    decline: "Keep my pack",
+  )
+  if not is_sure { return }
+  @saved.change(it => it = Night(it.ear).saved())
+  leave_round()
+}
+
+fn follow_other_tab() {
+  if @current_wolf is some(wolf) and @tonight.caller != wolf {
+    leave_round()
+    toasts.show("The night has moved on in another tab.")
+  }
+}
+
+fn leave_round() {
+  pen.start_afresh()
+  playback.stop()
+  @round = :waiting
+}
 
 fn summon() {
   seed = Random.below(1 << 40)

@@ -2,7 +2,9 @@
 
 import json
 import test_tabs { BrowserTab, css, open_blank_tab, wait }
-import ./night { Wolf }
+import ./ear { Ear }
+import ./night { Night, SavedNight, Wolf }
+import ./review { compare }
 import ./samples { classic }
 import ./voice { Speaker, Voice }
 
@@ -18,18 +20,30 @@ pub fn last_played() -> List<Voice> {
   (Speaker.play.calls.last() else panic("nothing was played")).args.voices
 }
 
-// Opens the page with Tarn waiting to sing the classic call.
-pub fn open_with_tarn() -> BrowserTab {
-  tarn = json.encode(Wolf { name: "Tarn", call: classic() })
+pub fn open_night(night: SavedNight) -> BrowserTab {
   tab = open_blank_tab()
-  tab.store(
-    :local,
-    "night",
-    `{"pack":[],"ear":{"tries":[]},"has_seen_call":false,"caller":` + tarn + "}",
-  )
+  tab.store(:local, "night", json.encode(night))
   tab.visit("/")
   tab.set_frame_rate(10)
   tab
+}
+
+// Opens the page with Tarn waiting to sing the classic call.
+pub fn open_with_tarn() -> BrowserTab {
+  tarn = Wolf { name: "Tarn", call: classic() }
+  open_night(SavedNight { pack: [], caller: tarn, ear: Ear(), has_seen_call: false })
+}
+
+// A night in which some wolves have joined, and none is calling.
+pub fn night_with(pack_size: Int) -> SavedNight {
+  var night = Night(Ear())
+  for seed in 0..pack_size {
+    night.summon(seed)
+    wolf = copy night.caller else panic("no wolf came")
+    night.answer(wolf, compare(wolf.call, wolf.call.contour()))
+  }
+
+  night.saved()
 }
 
 // Opens the page, and hears Tarn out.
@@ -78,3 +92,27 @@ pub fn answer(tab: BrowserTab, corners: [(Int, Int)], raised_by: Int = 0) {
 }
 
 pub fn scores(tab: BrowserTab) -> List<Text> { tab.texts(css(".score")) }
+
+// The corners of the call that was last played, found from its sound alone.
+pub fn corners_heard() -> List<(Int, Int)> {
+  pitches = copy last_played()[0].pitches
+  var corners: List<(Int, Int)> = [(0, pitches[0])]
+  for tick in 1..pitches.size {
+    heard = name_of_step(pitches[tick] - pitches[tick - 1])
+    if pitches.get(tick + 1) is some(next) and name_of_step(next - pitches[tick]) == heard {
+      continue
+    }
+
+    corners.push((tick, pitches[tick]))
+  }
+
+  corners
+}
+
+pub table name_of_step(cents: Int) -> Str {
+  0          => "Hold"
+  1..=299    => "Rise"
+  -299..=-1  => "Fall"
+  300..=2400 => "Break up"
+  else       => "Break down"
+}

@@ -11,6 +11,8 @@ pub view Prompt() {
 }
 
 fn prompt() -> Text {
+  if game.is_over { return "Eight wolves, eight songs. The valley is yours." }
+  if game.is_pack_singing { return "Your pack is singing." }
   match game.round {
     :waiting => "Something stirs on the far crag."
     :drawing(wolf) if playback.is_singing(:caller) => "{wolf.name} is calling. Just listen…"

@@ -28,6 +28,7 @@ svg { overflow: visible; }
   vector-effect: non-scaling-stroke;
 }
 
+.upstaged { visibility: hidden; }
 .elapsed { fill: rgb(191 224 255 / 0.07); }
 .drawing { color: var(--firelight); }
 

@@ -1,5 +1,6 @@
 // The patch of sky that the listener draws on.
 
+import ./chorus { Ribbons }
 import ./comparison { Comparison, MoveNumbers }
 import ./contour { sky_cents, sky_ticks, ticks_per_second }
 import ./figure { points_of, sky_height, sky_width, x_of, y_of }
@@ -22,11 +23,14 @@ pub view Sky(children: view()) {
       on.pointercancel={pen.cancel(event)}
     >
       <Grid/>
-      match game.round {
-        :waiting => {}
-        :drawing(_) => <Draft/>
-        :reviewing(attempt) => <Comparison attempt={attempt}/>
-      }
+      if game.is_pack_singing or game.is_over { <Ribbons/> }
+      <g class.upstaged={game.is_pack_singing}>
+        match game.round {
+          :waiting => {}
+          :drawing(_) => <Draft/>
+          :reviewing(attempt) => <Comparison attempt={attempt}/>
+        }
+      </g>
     </svg>
     <div class="axes" aria-hidden="true">
       <span class="high">"high"</span>
@@ -37,13 +41,13 @@ pub view Sky(children: view()) {
         </span>
       }
     </div>
-    if game.round is :reviewing(attempt) {
+    if game.round is :reviewing(attempt) and not game.is_pack_singing {
       <MoveNumbers attempt={attempt}/>
       <p class="legend">
         <span class="theirs">{attempt.wolf.name}</span><span class="drawing">"You"</span>
       </p>
     }
-    <div class="overlay">children()</div>
+    <div class="overlay" class.upstaged={game.is_pack_singing}>children()</div>
   </div>
 }
 

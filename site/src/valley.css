@@ -20,6 +20,13 @@
 .moon { fill: #edf1fb; }
 .craters { fill: #dde4f4; }
 .caller, .crag { fill: #111a38; }
-.caller { color: #8fb4f0; }
+.caller { color: #8fb4f0; animation: arrive 0.6s; }
 .forest { fill: #0d1530; }
 .ledge { fill: var(--ground); }
+
+.seated { fill: var(--ground); transition: filter 0.5s; animation: arrive 1.2s; }
+.lit { filter: drop-shadow(0 0 7px currentColor); }
+
+@keyframes arrive {
+  from { opacity: 0; }
+}

@@ -1,5 +1,6 @@
-// The landscape: stars, the moon, and a wolf on a far crag.
+// The landscape: stars, the moon, a wolf on a far crag, and the pack.
 
+import ./chorus { hue_of }
 import ./game
 import ./playback
 import ./scenery { forest, ridge, stars, valley_height, valley_width }
@@ -23,12 +24,13 @@ pub view Valley() {
   >
     <Moon/>
     <Mountains/>
-    if not game.tonight.is_complete() { <Caller/> }
+    if game.soloist == :caller and not game.tonight.is_complete() { <Caller/> }
     <path
       class="crag"
       d="M120 300L168 232L176 200L197 178L199 158L184 143L188 138H276L296 150L306 176L338 196L362 232L450 300Z"
     />
     <path class="forest" d={forest(282)}/>
+    for seat in 0..game.tonight.pack.size { <Member seat={seat}/> }
     <path
       class="ledge"
       d="M-1600 301V280L-760 268L-520 256L-380 248H-120L70 250L104 258L122 276L190 292L700 288L1600 294V301Z"
@@ -39,6 +41,20 @@ pub view Valley() {
 view Caller() {
   <g class="caller" transform="translate(228 139) scale(-0.74 0.74)">
     <Silhouette is_howling={playback.is_singing(:caller)}/>
+  </g>
+}
+
+// The pack lines the near ledge, with the first wolf at its tip.
+view Member(seat: Int) {
+  live is_howling = playback.is_singing(:member(seat))
+
+  <g
+    class="seated"
+    class.lit={@is_howling}
+    style.color="oklch(82% 0.13 {hue_of(seat)})"
+    transform="translate({52 - 54 * seat} 251) scale({0.72 - 0.06 * F64(seat * 2 % 3)})"
+  >
+    <Silhouette is_howling={@is_howling}/>
   </g>
 }
 

@@ -1,0 +1,82 @@
+import test_tabs { css, open_tab, wait }
+import ./playing {
+  SilentSpeaker, answer, corners_heard, draw, last_played, line, name_of_step, night_with,
+  open_night, prompt, ready_to_draw, reversed_break, tarns_corners,
+}
+import ./samples { classic }
+import ./voice { Speaker, Voice }
+
+with test_tabs, Speaker = SilentSpeaker {}
+
+test "a well-copied wolf leaves the crag for the pack, and is still there after a reload" {
+  tab = ready_to_draw()
+  expect tab.is_disabled("Chorus") and tab.is_visible("Your pack 0 of 8")
+  answer(tab, tarns_corners)
+  expect tab.count(css(".caller")) == 0 and tab.count(css(".seated")) == 1
+  expect tab.attribute(css(".member .line"), "d") == line(tab, "call")
+  tab.reload()
+  expect tab.texts(css(".member")) == ["Tarn"] and tab.is_visible("Your pack 1 of 8")
+  tab.click("Hear Tarn")
+  expect last_played() == [Voice { singer: :member(0), pitches: classic().contour() }]
+}
+
+test "a badly copied wolf stays on the crag" {
+  tab = ready_to_draw()
+  answer(tab, reversed_break)
+  expect tab.count(css(".caller")) == 1 and tab.is_visible("Your pack 0 of 8")
+}
+
+test "in the chorus each wolf comes in with its own call, until it's hushed" {
+  night = night_with(3)
+  tab = open_night(night)
+  tab.click("Chorus")
+  expect last_played().map(voice => voice.pitches) == night.pack.map(wolf => wolf.call.contour())
+  expect last_played().map(voice => voice.delay) == [0, 20, 40]
+  wait(1.3s)
+  expect tab.count(css(".seated .howling")) == 2 and tab.count(css(".ribbon.resting")) == 1
+  tab.click("Hush")
+  expect tab.count(css(".howling")) == 0 and Speaker.hush.calls.size == 1
+  expect tab.is_visible("Listen")
+  tab.click("Hear {night.pack[2].name}")
+  expect last_played() == [Voice { singer: :member(2), pitches: night.pack[2].call.contour() }]
+}
+
+test "a whole night can be won by ear, and each review lists the moves that were sounded" {
+  set_time_limit(240s)
+  tab = open_night(night_with(0))
+  tab.set_frame_rate(2)
+  for seat in 0..8 {
+    tab.click(if seat == 0 { "Listen" } else { "Next wolf" })
+    wait(6s)
+    (pitches, corners) = (copy last_played()[0].pitches, corners_heard())
+    answer(tab, corners)
+    heard = corners[1..].map(((tick, pitch)) => "{name_of_step(pitch - pitches[tick - 1])}")
+    expect tab.texts(css(".sung strong")) == heard
+  }
+
+  tab.click("Gather the pack")
+  expect last_played().size == 8 and tab.count(css(".ribbon")) == 8
+  expect prompt(tab) == "Eight wolves, eight songs. The valley is yours."
+  tab.click("Start a new night")
+  tab.click("Let them go")
+  expect tab.is_visible("Your pack 0 of 8") and tab.is_visible("Listen")
+}
+
+test "starting over asks first" {
+  tab = open_night(night_with(2))
+  tab.click("Start over")
+  tab.click("Keep my pack")
+  expect tab.is_visible("Your pack 2 of 8")
+}
+
+test "a wolf that two tabs are drawing joins only once" {
+  first = ready_to_draw()
+  second = open_tab("/")
+  second.click("Listen")
+  wait(5s)
+  draw(second, tarns_corners[1..])
+  answer(first, tarns_corners)
+  wait(1s)
+  expect second.is_visible("The night has moved on in another tab.") and second.is_visible("Listen")
+  expect second.texts(css(".member")) == ["Tarn"] and first.texts(css(".member")) == ["Tarn"]
+}
