@@ -24,7 +24,6 @@ html.dark {
 }
 
 h1, h2 {
-  margin: 0;
   font-family: var(--font-heading);
   font-weight: 400;
   letter-spacing: 0.01em;

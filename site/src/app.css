@@ -24,7 +24,7 @@ header {
   padding-top: 1rem;
 }
 
-header > :global(button) { align-self: center; }
+header .row { align-self: center; }
 
 aside {
   grid-area: side;

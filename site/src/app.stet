@@ -3,6 +3,8 @@ import widgets/toasts
 import ./chorus { ChorusButton, Roster }
 import ./controls { Controls }
 import ./game
+import ./guide { Guide }
+import ./keys { KeysButton }
 import ./prompt { Invitation, Prompt }
 import ./report { Report }
 import ./sky { Sky }
@@ -13,14 +15,20 @@ import ./voice { Speaker }
 with Speaker = Synth {}
 
 view Page() {
-  <main>
+  <main on.keydown={keys.press_anywhere(event)}>
     <div class="scene">
       <Stars/>
-      <header><h1>"Draw That Howl"</h1><Prompt/><ChorusButton/></header>
+      <header>
+        <h1>"Draw That Howl"</h1><Prompt/><div class="row"><KeysButton/><ChorusButton/></div>
+      </header>
       <Sky><Invitation/></Sky>
       <Controls/>
       <aside>
-        if game.round is :reviewing(attempt) { <Report attempt={attempt}/> }
+        if game.round is :reviewing(attempt) {
+          <Report attempt={attempt}/>
+        } else {
+          <Guide ear={game.tonight.ear}/>
+        }
       </aside>
       <Valley/>
     </div>

@@ -15,7 +15,7 @@ header {
   margin-bottom: 0.75rem;
 }
 
-h2 { font-size: 1.4rem; }
+h2 { margin: 0; font-size: 1.4rem; }
 small { margin-inline-start: 0.5rem; font: 0.9rem var(--font-sans); color: var(--dim); }
 
 ul {
@@ -39,6 +39,10 @@ li {
 
 li:not(:has(.member)) { border: 1px dashed; border-radius: var(--radius); }
 li p { padding: 0.75rem; font-size: 0.82rem; text-align: center; color: var(--dim); }
+
+@media (width < 36rem) {
+  li:not(:has(.member, p)) { display: none; }
+}
 
 .member {
   flex-direction: column;

@@ -86,6 +86,7 @@ pub fn start_round() {
   wolf = @tonight.caller else return toasts.show("No wolf answered. Try once more.")
   pen.start_afresh()
   @round = :drawing(wolf)
+  Window.focus("sky")
   playback.play([voice_of(wolf)])
 }
 

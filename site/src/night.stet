@@ -35,7 +35,9 @@ pub type Night {
     every wolf in @pack { are_clearly_different(caller.call, wolf.call) }
   }
 
-pub fn Night.new(ear: Ear) -> Night { Night { pack: [], caller: none, ear, has_seen_call: false } }
+pub fn Night.new(take ear: Ear) -> Night {
+  Night { pack: [], caller: none, ear, has_seen_call: false }
+}
 
 pub fn Night.is_complete(self) -> Bool { @pack.size == full_pack }
 

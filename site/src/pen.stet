@@ -1,10 +1,11 @@
 // The listener's drawing, and the stroke that's being added to it.
 
 import extra/undo
+import ./call { Kind }
 import ./contour { sky_cents, sky_ticks }
 import ./playback
 import ./sketch { Sketch, Spot }
-import ./voice { Speaker }
+import ./voice { Speaker, Voice }
 
 data Stroke { pointer: Int, tip: Spot, before: Sketch }
 
@@ -61,6 +62,17 @@ task lift_on_leaving {
     await Window.wait_for(["blur"])
     lift()
   }
+}
+
+// Adds a little of a move to the end of the line, and sounds it. This is how the keyboard draws.
+pub fn extend(kind: Kind) {
+  lift()
+  from = @ink.tip() else Spot { tick: 0, pitch: 1000 }
+  if from.tick == sky_ticks { return }
+  (ticks, cents) = if kind.is_break { (1, 600) } else { (8, 200) }
+  to = Spot { tick: from.tick + ticks, pitch: from.pitch + cents * kind.direction }
+  @history.change(edit @ink, it => it = it.with_line(from, to))
+  playback.play([Voice { singer: :pen, pitches: Sketch().with_line(from, to).contour() }])
 }
 
 pub fn take_back() {

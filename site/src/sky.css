@@ -20,6 +20,7 @@ svg, .axes, .overlay {
 
 /* A line may run off the top, so that a drawing that starts too high keeps its shape. */
 svg { overflow: visible; }
+svg:focus:not(:focus-visible) { outline: none; }
 .open svg { cursor: crosshair; touch-action: none; }
 
 .grid path {

@@ -5,6 +5,7 @@ import ./comparison { Comparison, MoveNumbers }
 import ./contour { sky_cents, sky_ticks, ticks_per_second }
 import ./figure { points_of, sky_height, sky_width, x_of, y_of }
 import ./game
+import ./keys
 import ./pen
 import ./playback
 import ./trail { Trail }
@@ -15,8 +16,10 @@ pub view Sky(children: view()) {
       id="sky"
       viewBox="0 0 {sky_width} {sky_height}"
       preserveAspectRatio="none"
-      role="img"
-      aria-label="The sky"
+      role="application"
+      aria-label="The sky. Draw with the up, down and right arrows, and hold Shift for a break."
+      tabindex="0"
+      on.keydown={keys.press_on_sky(event)}
       on.pointerdown={if game.can_draw { pen.press(event) }}
       on.pointermove={pen.drag(event)}
       on.pointerup={pen.release(event)}

@@ -51,7 +51,7 @@ fn hush_all() {
 fn place(singer: Singer, valley: Air) -> AudioNode {
   (pan, distance) = match singer {
     :caller => (0.3, 0.55)
-    :listener => (-0.1, 0.3)
+    :listener | :pen | :example(_) => (-0.1, 0.3)
     :member(seat) => (0.6 - 0.19 * F64(seat), 0.6)
   }
 

@@ -1,7 +1,9 @@
 // What the page asks to have sounded. Tests listen at this port.
 
+import ./call { Kind }
+
 // A member of the pack is known by its seat, which is its place in the order of joining.
-pub type Singer = caller | listener | member(seat: Int)
+pub type Singer = caller | listener | pen | member(seat: Int) | example(Kind)
 
 // `delay` is how many ticks the singer waits before it starts.
 pub data Voice { singer: Singer, pitches: List<Int>, delay: Int = 0 }

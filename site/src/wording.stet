@@ -1,7 +1,8 @@
-// What the review says.
+// What the page says about the listener's drawings.
 
-import ./call { Move }
+import ./call { Kind, Move }
 import ./contour { cents_per_semitone, ticks_per_second }
+import ./ear { Ear }
 import ./review { Note, Review, Skill }
 
 pub fn outcome(name: Str, review: Review) -> Text {
@@ -34,6 +35,28 @@ pub fn remark_on(note: Note) -> Text {
     :flattened => "Flattened: you drew little or none of it"
     :reversed => "Reversed: you went {way} {distance}"
   }
+}
+
+pub fn advice_for(ear: Ear) -> Text {
+  kind = ear.weakness()
+    else return "If you tend to flatten or reverse a move, new wolves will sing more of it."
+  verdicts = ear.verdicts(kind)
+  habit = habit_of(verdicts.has(:flattened), verdicts.has(:reversed))
+  "Lately you’ve {habit} {plural_of(kind)}, so each new wolf sings at least two."
+}
+
+table habit_of(flattens: Bool, reverses: Bool) -> Str {
+  true  | true  => "flattened and reversed"
+  true  | false => "flattened"
+  false | _     => "reversed"
+}
+
+table plural_of(kind: Kind) -> Str {
+  :rise       => "rises"
+  :fall       => "falls"
+  :break_up   => "upward breaks"
+  :break_down => "downward breaks"
+  :hold       => "holds"
 }
 
 fn in_seconds(ticks: Int) -> Text { "{(F64(ticks) / F64(ticks_per_second)).to_fixed(1)} s" }

@@ -1,0 +1,55 @@
+import test_tabs { css, role, wait }
+import ./playing {
+  SilentSpeaker, corners_heard, last_played, line, night_with, open_night, open_with_tarn,
+  ready_to_draw,
+}
+import ./voice { Speaker }
+
+with test_tabs, Speaker = SilentSpeaker {}
+
+test "a wolf can be won with the keyboard alone" {
+  tab = ready_to_draw()
+  for key in "up up up up right right right right shift+down down down down up ctrl+z enter".split(
+    ' '
+  ) {
+    tab.press(key)
+  }
+
+  expect corners_heard() == [(0, 1000), (32, 1800), (64, 1800), (65, 1200), (89, 600)]
+  expect tab.is_focused("Next wolf")
+
+  // The drawing that was reviewed can't be changed.
+  tab.press("ctrl+z")
+  tab.press("m")
+  expect last_played()[0].pitches.size == 90
+  wait(1s)
+  tab.press("enter")
+  expect tab.is_focused(css("#sky")) and last_played()[0].singer == :caller
+}
+
+test "keys do nothing that their buttons couldn't" {
+  tab = open_with_tarn()
+  for key in ["m", "w", "up", "m", "enter"] { tab.press(key) }
+  expect Speaker.play.calls.size == 1
+    and line(tab, "drawing") == ""
+    and tab.is_disabled("Howl back")
+}
+
+test "there's no wolf to hear once the pack is whole" {
+  tab = open_night(night_with(8))
+  tab.press("w")
+  expect Speaker.play.calls.is_empty() and tab.count(css(".toast")) == 0
+}
+
+test "the line stops at the right edge of the sky" {
+  tab = ready_to_draw()
+  for _ in 0..17 { tab.press("right") }
+  tab.press("up")
+  expect line(tab, "drawing").ends_with("L992.0 280.0L1000.0 280.0")
+}
+
+test "the keys are listed" {
+  tab = open_with_tarn()
+  tab.click("Keys")
+  expect tab.has_text(role(:dialog), "Draw a break up")
+}
