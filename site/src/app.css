@@ -19,16 +19,16 @@ header {
   grid-area: header;
   display: grid;
   grid-template-columns: auto 1fr auto;
-  align-items: baseline;
+  align-items: center;
   gap: 0 2rem;
-  padding-top: 1rem;
+  padding-top: 0.75rem;
 }
 
-header .row { align-self: center; }
+h1 { margin: 0; }
 
 aside {
   grid-area: side;
-  z-index: 1;
+  align-self: start;
   padding: 1rem 1.25rem;
   border: 1px solid var(--hairline);
   border-radius: 6px;

@@ -1,5 +1,8 @@
-import test_tabs { css, open_tab, wait }
-import ./playing { SilentSpeaker, last_played, open_with_tarn }
+import test_tabs { css, open_blank_tab, open_tab, wait }
+import ./playing {
+  SilentSpeaker, answer, corners_heard, draw, last_played, open_with_tarn, ready_to_draw,
+  reversed_break,
+}
 import ./samples { classic }
 import ./voice { Voice }
 
@@ -23,4 +26,27 @@ test "the same wolf is waiting after a reload" {
   tab.reload()
   tab.click("Listen")
   expect Speaker.play.calls.size == 2 and last_played() == first
+}
+
+test "the game can be played when its save is damaged, or there's no room to save" {
+  tab = open_blank_tab()
+  tab.store(:local, "night", `{"pack": 7`)
+  tab.visit("/")
+  tab.set_frame_rate(2)
+  tab.set_storage_full(each(false, true))
+  tab.click("Listen")
+  wait(6s)
+  answer(tab, corners_heard())
+  expect tab.is_visible("Your pack 1 of 8")
+}
+
+test "the page fits the window, and the sky stays still under the pen" {
+  tab = ready_to_draw()
+  tab.resize(each(320, 900), 700)
+  sky = tab.bounding_box(css("#sky"))
+  draw(tab, reversed_break[1..])
+  expect tab.bounding_box(css("#sky")) == sky
+  expect not tab.overflows_horizontally(css("html, header, .controls, aside"))
+  tab.click("Howl back")
+  expect not tab.overflows_horizontally(css("html, header, .controls, aside"))
 }

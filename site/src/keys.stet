@@ -25,6 +25,8 @@ const on_the_sky: List<Command<Shortcut>> = [
   Command { id: Shortcut.howl_back, label: "Howl back", keys: "enter" },
 ]
 
+const all_commands = on_the_sky + anywhere
+
 var listener = shortcuts.Listener()
 
 pub fn press_anywhere(event: KeyEvent) {
@@ -57,7 +59,7 @@ pub view KeysButton() {
     <dialog.Dialog aria-label="Keys" on.close={@is_open = false}>
       <h2>"Keys"</h2>
       <p>"The arrows and Enter work while the sky has the focus."</p>
-      <shortcuts.Sheet commands={on_the_sky + anywhere}/>
+      <shortcuts.Sheet commands={all_commands}/>
       <footer><button on.click={@is_open = false}>"Close"</button></footer>
     </dialog.Dialog>
   }

@@ -1,5 +1,9 @@
+/* There's always room for two lines, so the sky doesn't move under the pen when the words change. */
 .prompt {
-  font: italic 1.25rem / 1.3 var(--font-heading);
+  height: 2lh;
+  margin: 0;
+  align-content: center;
+  font: italic clamp(1.05rem, 2vw, 1.25rem) / 1.2 var(--font-heading);
   color: var(--moonlight);
 }
 
@@ -17,9 +21,4 @@ button {
   font-size: 1.1rem;
   box-shadow: 0 0 2.5rem rgb(255 196 107 / 0.3);
   pointer-events: auto;
-}
-
-/* There's always room for two lines, so the sky doesn't move under a finger when the words change. */
-@media (width < 56rem) {
-  .prompt { height: 2lh; align-content: center; font-size: 1.1rem; }
 }
