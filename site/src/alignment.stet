@@ -61,36 +61,42 @@ fn progress_along(piece: [Int], part: Int) -> Int {
 }
 
 fn cheapest_route(earlier: [Route?], target: Target, heights: [Int], end: Int) -> Route? {
+  ticks = heights.size - 1
+
+  // Where the shape leaves a choice, a move ends when the call's does, and a break is brief.
+  lateness = (end * whole / ticks - target.ends_at).abs() / 3
   var best: Route? = none
   for start in 0..min(end, earlier.size) {
     before = earlier[start] else continue
-    cost = before.cost
-      + misfit(target, heights[start..=end])
-      + mistiming(target, start, end, heights.size - 1)
-    if best is some(route) and route.cost <= cost { continue }
-    best = Route { cost, start }
+    slowness = if target.is_break { (end - start) * whole / ticks } else { 0 }
+    var cost = before.cost + lateness + slowness + size_error(target, heights[end] - heights[start])
+
+    // Most starts have lost by now, and the bend is the slow part.
+    if is_cheaper(cost, best) { cost += bend_error(target, heights[start..=end]) }
+    if is_cheaper(cost, best) { best = Route { cost, start } }
   }
 
   best
 }
 
-// How far a piece is from being one move of the right size, either curved like the call or
-// straight.
-fn misfit(target: Target, piece: [Int]) -> Int {
+fn is_cheaper(cost: Int, best: Route?) -> Bool {
+  if best is some(route) { cost < route.cost } else { true }
+}
+
+fn size_error(target: Target, change: Int) -> Int {
+  min((change - target.change).abs(), (change + target.change).abs() + cost_of_reversing)
+}
+
+// How far a piece is from being one move, either curved like the call's or straight.
+fn bend_error(target: Target, piece: [Int]) -> Int {
   change = change_over(piece)
-  var cost = min((change - target.change).abs(), (change + target.change).abs() + cost_of_reversing)
+  var error = 0
   for part in 1..parts {
     drawn = value_along(piece, part, parts) - piece[0]
     curved = change * target.progress[part] / whole
     straight = change * part / parts
-    cost += min((drawn - curved).abs(), (drawn - straight).abs())
+    error += min((drawn - curved).abs(), (drawn - straight).abs())
   }
 
-  cost
-}
-
-// Where the shape leaves a choice, a move ends when the call's does, and a break is brief.
-fn mistiming(target: Target, start: Int, end: Int, ticks: Int) -> Int {
-  drift = (end * whole / ticks - target.ends_at).abs() / 3
-  if target.is_break { drift + (end - start) * whole / ticks } else { drift }
+  error
 }
