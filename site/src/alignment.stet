@@ -4,13 +4,14 @@
 // would hide a reversed move inside its neighbor, and the review could never name the mistake.
 
 import ./call { Call }
-import ./contour { outline, value_along, whole }
+import ./contour { outline, span, value_along, whole }
 
 // A piece is compared with its move at the points that divide it into this many parts.
 const parts = 5
 
 // Costs are in thousandths of the outline's height.
 const cost_of_reversing = 120
+const cost_of_a_leftover = 100
 
 // What the search knows of a move. `progress` has the share of `change` made after each part.
 data Target { change: Int, progress: List<Int>, ends_at: Int, is_break: Bool }
@@ -18,25 +19,47 @@ data Target { change: Int, progress: List<Int>, ends_at: Int, is_break: Bool }
 // The cheapest way found to end a move at some tick, and the tick where that move starts.
 data Route { cost: Int, start: Int }
 
-// The tick of the drawing at which each move starts, and then the drawing's last tick.
+// The tick of the drawing at which each move starts, and then the one at which the last ends.
+// People often add a swoop in or a trailing fall of their own, so either end may be left over.
 pub fn find_cuts(call: Call, drawing: [Int]) -> List<Int> {
   require drawing.size > call.moves.size
 
   heights = outline(drawing)
-  var routes: List<List<Route?>> = [[Route { cost: 0, start: 0 }]]
+  ticks = heights.size - 1
+  starts = List.filled_by(heights.size, tick => some(Route {
+    cost: leftover_cost(heights[..=tick], ticks),
+    start: 0,
+  }))
+
+  var routes: List<List<Route?>> = [starts]
   for index, target in targets(call) {
     routes.push(
       List.filled_by(heights.size, end => cheapest_route(routes[index], target, heights, end))
     )
   }
 
-  var cuts: List<Int> = [heights.size - 1]
+  var cuts: List<Int> = [cheapest_end(routes[call.moves.size], heights)]
   for to_tick in reverse routes[1..] {
     route = to_tick[cuts[0]] else panic("the drawing has a tick for every move")
     cuts.insert(0, route.start)
   }
 
   cuts
+}
+
+fn cheapest_end(routes: [Route?], heights: [Int]) -> Int {
+  var ends = List<(Int, Int)>()
+  for tick, found in routes {
+    route = found else continue
+    ends.push((route.cost + leftover_cost(heights[tick..], heights.size - 1), tick))
+  }
+
+  (ends.min() else panic("the drawing has a tick for every move")).1
+}
+
+fn leftover_cost(piece: [Int], ticks: Int) -> Int {
+  if piece.size == 1 { return 0 }
+  cost_of_a_leftover + span(piece) / 2 + 2 * (piece.size - 1) * whole / ticks
 }
 
 fn targets(call: Call) -> List<Target> {
@@ -66,7 +89,7 @@ fn cheapest_route(earlier: [Route?], target: Target, heights: [Int], end: Int) -
   // Where the shape leaves a choice, a move ends when the call's does, and a break is brief.
   lateness = (end * whole / ticks - target.ends_at).abs() / 3
   var best: Route? = none
-  for start in 0..min(end, earlier.size) {
+  for start in 0..end {
     before = earlier[start] else continue
     slowness = if target.is_break { (end - start) * whole / ticks } else { 0 }
     var cost = before.cost + lateness + slowness + size_error(target, heights[end] - heights[start])

@@ -1,4 +1,4 @@
-import ./samples { classic, through }
+import ./samples { break_down, classic, rise, through }
 
 test "an exact copy is cut at the call's own joints" {
   expect find_cuts(classic(), classic().contour()) == [0, 30, 59, 60, 100]
@@ -14,6 +14,12 @@ test "a break that goes the wrong way is still matched with the break" {
   expect find_cuts(classic(), drawing) == [0, 30, 70, 71, 100]
 }
 
+test "a trailing fall that the call doesn't have is left over, and not taken for a reversed rise" {
+  call = Call { start: 5, moves: [rise(9, 48), break_down(4), rise(7, 60)] }
+  drawing = through([(0, 500), (48, 1400), (49, 1000), (109, 1700), (124, 800)])
+  expect find_cuts(call, drawing) == [0, 48, 49, 109]
+}
+
 test "a flat line is cut by the call's timing" {
   expect find_cuts(classic(), through([(0, 900), (100, 900)])) == [0, 30, 59, 60, 100]
 }
@@ -23,6 +29,6 @@ test "any scribble is shared out in order, with a tick or more for each move" (
 ) {
   drawing = scribble.map(pitch => Int(pitch)) + [0, 0, 0, 0, 0]
   cuts = find_cuts(classic(), drawing)
-  expect cuts.size == 5 and cuts[0] == 0 and cuts[4] == drawing.size - 1
+  expect cuts.size == 5 and cuts[0] >= 0 and cuts[4] < drawing.size
   for index in 0..4 { expect cuts[index] < cuts[index + 1] }
 }

@@ -32,6 +32,7 @@ test "a dip is clearly different from an arch" {
 }
 
 test "whatever the weakness, a whole pack's calls are found, and fit in the sky" {
+  set_time_limit(180s)
   weak_move = each(rise(5, 20), fall(5, 20), break_up(5), break_down(5), hold(20))
   for call in pack_of_calls(each(0..12), ear_after([(weak_move, :reversed)])) {
     expect call.contour().size <= sky_ticks

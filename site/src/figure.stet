@@ -37,16 +37,18 @@ fn between(from: Point, to: Point, share: F64) -> Point {
 pub fn aligned_points(call: Call, drawing: [Int], cuts: [Int]) -> List<Point> {
   (pitches, joints) = (call.contour(), call.joints())
   lift = (joints.sum(tick => pitches[tick]) - cuts.sum(tick => drawing[tick])) / cuts.size
-  var points: List<Point> = [Point { x: 0.0, y: y_of(drawing[0] + lift) }]
-  for index, move in call.moves {
-    (start, end) = (cuts[index], cuts[index + 1])
-    for tick in start + 1..=end {
-      sung_tick = F64(joints[index]) + F64(move.ticks * (tick - start)) / F64(end - start)
-      points.push(Point { x: x_of(sung_tick), y: y_of(drawing[tick] + lift) })
-    }
-  }
+  List.filled_by(drawing.size, tick => Point {
+    x: x_of(aligned_tick(tick, cuts, joints)),
+    y: y_of(drawing[tick] + lift),
+  })
+}
 
-  points
+// What's left over before the first cut or after the last is squeezed against that end of the call.
+fn aligned_tick(tick: Int, cuts: [Int], joints: [Int]) -> F64 {
+  next = cuts.find_where(cut => cut >= tick) else return F64(joints[joints.size - 1])
+  if next == 0 { return 0.0 }
+  share = F64(tick - cuts[next - 1]) / F64(cuts[next] - cuts[next - 1])
+  F64(joints[next - 1]) + share * F64(joints[next] - joints[next - 1])
 }
 
 // A line that's some share of the way from one shape to another.

@@ -67,11 +67,11 @@ pub fn hear_drawing() {
 pub fn howl_back() {
   :drawing(wolf) = copy @round else return
   if not @has_drawing { return }
-  hear_drawing()
   review = compare(wolf.call, pen.drawing)
   @saved.change(it => it.change(night => night.answer(wolf, review)))
   @is_aligned = true
   @round = :reviewing(Attempt { wolf, drawing: pen.drawing, start: pen.ink.start(), review })
+  hear_drawing()
 }
 
 pub fn toggle_alignment() { @is_aligned = not @is_aligned }

@@ -47,6 +47,7 @@ li {
 }
 
 p { margin: 0; }
+.leftover { font-size: 0.82rem; color: var(--firelight); }
 .caught { color: var(--good); }
 .missed { color: var(--bad); }
 .ordinal, .sung { color: var(--dim); }

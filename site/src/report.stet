@@ -17,6 +17,12 @@ pub view Report(attempt: Attempt) {
         <MoveRow number={index + 1} note={note}/>
       }
     </ol>
+    if attempt.review.cuts.first() != 0 {
+      <p class="leftover">"You added something before the call’s first move."</p>
+    }
+    if attempt.review.cuts.last() != attempt.drawing.size - 1 {
+      <p class="leftover">"You added something after the call’s last move."</p>
+    }
   </section>
 }
 

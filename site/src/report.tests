@@ -28,6 +28,7 @@ test "the review lists the call's moves in order, beside what was drawn" {
 
   // It covers 9 of the call's 12 semitones, and two of its moves are each a tenth of the call out.
   expect tab.texts(css(".scores > div"))[1..] == ["Range 75 needs 50", "Timing 80 needs 50"]
+  expect tab.count(css(".leftover")) == 0
   expect prompt(tab) == "Tarn knows that song, and joins your pack."
 }
 
@@ -75,4 +76,14 @@ test "a double click on Howl back doesn't skip the review" {
   draw(tab, [(5, 700), (100, 700)])
   tab.double_click("Howl back")
   expect tab.is_visible("Try again")
+}
+
+test "flourishes at each end are pointed out and cost shape, but no move is blamed" {
+  tab = ready_to_draw()
+  answer(tab, [(0, 1500), (8, 700), (38, 1700), (67, 1700), (68, 1200), (108, 500), (116, 1300)])
+  expect tab.texts(css(".leftover")) == [
+    "You added something before the call’s first move.",
+    "You added something after the call’s last move.",
+  ]
+  expect tab.count(css(".caught")) == 4 and (scores(tab)[0].to_int() else 100) < 85
 }

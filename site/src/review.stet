@@ -124,6 +124,12 @@ fn aligned_gaps(sung: CutLine, drawn: CutLine) -> List<Int> {
     }
   }
 
+  // What's left over at an end of the drawing is measured from that end of the call.
+  for height in drawn.heights[..drawn.cuts[0]] { gaps.push(height - sung.heights[0]) }
+  for height in drawn.heights[drawn.cuts[drawn.piece_count()] + 1..] {
+    gaps.push(height - sung.heights[sung.ticks()])
+  }
+
   gaps
 }
 
