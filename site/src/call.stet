@@ -60,11 +60,7 @@ pub fn Call.contour(self) -> List<Int> {
   claim kinds_heard(result) == @moves.map(move => move.kind)
 
   var pitches: List<Int> = [Int(@start) * cents_per_semitone]
-  for index, move in @moves {
-    invariant pitches.size > 0 and kinds_heard(pitches) == @moves[..index].map(sung => sung.kind)
-
-    move.sing(edit pitches)
-  }
+  for move in @moves { move.sing(edit pitches) }
 
   pitches
 }
@@ -80,13 +76,9 @@ fn Move.sing(self, edit pitches: List<Int>) {
   claim kinds_heard(pitches) == kinds_heard(old pitches) + [@kind]
 
   for tick in 0..@ticks {
-    invariant pitches.size == old pitches.size + tick
-    invariant if tick == 0 { pitches == old pitches }
     invariant if tick > 0 { kinds_heard(pitches) == kinds_heard(old pitches) + [@kind] }
 
-    spec before = pitches
     pitches.push(pitches[pitches.size - 1] + @step(tick))
-    prove pitches[..pitches.size - 1] == before
   }
 }
 

@@ -40,7 +40,6 @@ pub fn Sketch.contour(self) -> List<Int> {
   for tick, ink in @ink {
     invariant (pitches, inked_size) == held(@ink[..tick])
 
-    prove @ink[..tick + 1][..tick] == @ink[..tick]
     pitch = ink else pitches.last() else continue
     pitches.push(pitch)
     if ink is not none { inked_size = pitches.size }
