@@ -1,3 +1,4 @@
+import json
 import test_tabs { css, open_tab, wait }
 import ./playing {
   SilentSpeaker, answer, corners_heard, draw, last_played, line, name_of_step, night_with,
@@ -79,4 +80,12 @@ test "a wolf that two tabs are drawing joins only once" {
   wait(1s)
   expect second.is_visible("The night has moved on in another tab.") and second.is_visible("Listen")
   expect second.texts(css(".member")) == ["Tarn"] and first.texts(css(".member")) == ["Tarn"]
+}
+
+test "a tab that missed another's change doesn't claim a wolf that has gone" {
+  tab = ready_to_draw()
+  tab.store(:local, "night", json.encode(night_with(2)), is_heard: false)
+  answer(tab, tarns_corners)
+  expect tab.count(css(".toast"), showing: "The night has moved on in another tab.") == 1
+  expect tab.is_visible("Listen") and tab.is_visible("Your pack 2 of 8")
 }

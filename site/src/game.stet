@@ -67,6 +67,11 @@ pub fn hear_drawing() {
 pub fn howl_back() {
   :drawing(wolf) = copy @round else return
   if not @has_drawing { return }
+
+  // A tab that was frozen may not have heard that its wolf has gone.
+  @saved.read_again()
+  if @tonight.caller != wolf { return follow_other_tab() }
+
   review = compare(wolf.call, pen.drawing)
   @saved.change(it => it.change(night => night.answer(wolf, review)))
   @is_aligned = true
