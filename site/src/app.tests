@@ -15,6 +15,9 @@ test "the wolf howls its call, for as long as that lasts" {
   expect last_played() == [Voice { singer: :caller, pitches: classic().contour() }]
   wait(3.8s)
   expect tab.count(css(".caller .howling")) == 1
+
+  // The sky is 200 units a second, and the picture may be up to two frames behind.
+  expect 720.0 <= (tab.attribute(css(".elapsed"), "width")?.to_float() else 0.0) <= 760.0
   wait(0.5s)
   expect tab.count(css(".caller .howling")) == 0
 }

@@ -1,7 +1,7 @@
 import test_tabs { css, role, wait }
 import ./playing {
   SilentSpeaker, answer, corners_heard, last_played, name_of_step, open_with_tarn, ready_to_draw,
-  reversed_break,
+  reversed_break, tarns_corners,
 }
 import ./voice { Speaker }
 
@@ -35,4 +35,15 @@ test "after a break down is reversed, the guide says so and the next call has tw
   expect tab.is_visible(role(:img, "Break down: missed 1 of the last 1"))
   expect tab.is_visible(role(:img, "Rise: missed 0 of the last 1"))
   expect tab.texts(css("li.weak")) == ["Break down"] and tab.count(css(".tries .missed")) == 1
+}
+
+test "a weakness outlasts a successful retry and a new night" {
+  tab = ready_to_draw()
+  answer(tab, reversed_break)
+  tab.click("Try again")
+  wait(5s)
+  answer(tab, tarns_corners)
+  tab.click("Start over")
+  tab.click("Let them go")
+  expect tab.is_visible("Your pack 0 of 8") and tab.texts(css("li.weak")) == ["Break down"]
 }

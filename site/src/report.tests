@@ -10,6 +10,7 @@ with test_tabs, Speaker = SilentSpeaker {}
 
 test "the review lists the call's moves in order, beside what was drawn" {
   tab = ready_to_draw()
+  tab.set_reduced_motion(true)
   corners = [(0, 700), (20, 1500), (59, 1500), (60, 1100), (100, 600)]
   answer(tab, corners)
   expect last_played() == [Voice { singer: :listener, pitches: through(corners) }]
@@ -28,6 +29,8 @@ test "the review lists the call's moves in order, beside what was drawn" {
 
   // It covers 9 of the call's 12 semitones, and two of its moves are each a tenth of the call out.
   expect tab.texts(css(".scores > div"))[1..] == ["Range 75 needs 50", "Timing 80 needs 50"]
+  bar = tab.bounding_boxes(css(".bar"))[1]
+  expect (100.0 * tab.bounding_boxes(css(".fill"))[1].width / bar.width).round() == 75.0
   expect tab.count(css(".leftover")) == 0
   expect prompt(tab) == "Tarn knows that song, and joins your pack."
 }
