@@ -13,6 +13,9 @@ const parts = 5
 const cost_of_reversing = 120
 const cost_of_a_leftover = 100
 
+// People get the size of a move wrong far more often than they put a corner in the middle of it.
+const weight_of_a_bend = 2
+
 // What the search knows of a move. `progress` has the share of `change` made after each part.
 data Target { change: Int, progress: List<Int>, ends_at: Int, is_break: Bool }
 
@@ -59,7 +62,7 @@ fn cheapest_end(routes: [Route?], heights: [Int]) -> Int {
 
 fn leftover_cost(piece: [Int], ticks: Int) -> Int {
   if piece.size == 1 { return 0 }
-  cost_of_a_leftover + span(piece) / 2 + 2 * (piece.size - 1) * whole / ticks
+  cost_of_a_leftover + span(piece) / 4 + (piece.size - 1) * whole / ticks
 }
 
 fn targets(call: Call) -> List<Target> {
@@ -95,7 +98,10 @@ fn cheapest_route(earlier: [Route?], target: Target, heights: [Int], end: Int) -
     var cost = before.cost + lateness + slowness + size_error(target, heights[end] - heights[start])
 
     // Most starts have lost by now, and the bend is the slow part.
-    if is_cheaper(cost, best) { cost += bend_error(target, heights[start..=end]) }
+    if is_cheaper(cost, best) {
+      cost += weight_of_a_bend * bend_error(target, heights[start..=end])
+    }
+
     if is_cheaper(cost, best) { best = Route { cost, start } }
   }
 

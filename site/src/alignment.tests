@@ -1,4 +1,4 @@
-import ./samples { break_down, classic, rise, through }
+import ./samples { break_down, classic, fall, hold, rise, through }
 
 test "an exact copy is cut at the call's own joints" {
   expect find_cuts(classic(), classic().contour()) == [0, 30, 59, 60, 100]
@@ -18,6 +18,12 @@ test "a trailing fall that the call doesn't have is left over, and not taken for
   call = Call { start: 5, moves: [rise(9, 48), break_down(4), rise(7, 60)] }
   drawing = through([(0, 500), (48, 1400), (49, 1000), (109, 1700), (124, 800)])
   expect find_cuts(call, drawing) == [0, 48, 49, 109]
+}
+
+test "a trailing fall is left over even if it's deeper than the whole call" {
+  call = Call { start: 7, moves: [hold(23), fall(4, 23), rise(9, 34), hold(29)] }
+  drawing = through([(0, 1060), (21, 1060), (41, 740), (72, 1460), (99, 1460), (115, 300)])
+  expect find_cuts(call, drawing) == [0, 21, 41, 72, 99]
 }
 
 test "a flat line is cut by the call's timing" {

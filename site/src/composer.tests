@@ -101,3 +101,31 @@ test "when an unsteady hand reverses one move, the review nearly always blames t
 
   expect named * 100 >= tries * 95
 }
+
+// Adds a swoop up into a drawing, or a fall away from it, of up to a second and an octave.
+fn with_flourish(drawing: [Int], seed: Int) -> List<Int> {
+  var rng = random.new(seed)
+  (ticks, cents) = (rng.between(8, 25), rng.between(400, 1200))
+  (first, last) = (drawing[0], drawing[drawing.size - 1])
+  if seed % 2 == 0 {
+    return through([(0, first - cents), (ticks, first)]) + drawing
+  }
+
+  drawing + through([(0, last), (ticks, last - cents)])
+}
+
+test "a flourish that's added to a faithful drawing is seldom blamed on one of its moves" {
+  set_time_limit(120s)
+  var tries = 0, blamed = 0
+  for seed in 0..6 {
+    for call in pack_of_calls(seed, Ear()) {
+      for _ in 0..4 {
+        review = compare(call, with_flourish(drawn_by_hand(call, tries), tries))
+        tries += 1
+        if review.notes.any(note => note.verdict.is_miss) { blamed += 1 }
+      }
+    }
+  }
+
+  expect blamed * 100 <= tries * 5
+}
