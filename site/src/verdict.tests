@@ -1,0 +1,39 @@
+import ./call { Call }
+import ./review { compare }
+import ./samples { break_down, break_up, fall, hold, rise, through }
+
+fn verdicts(call: Call, corners: [(Int, Int)]) -> List<Verdict> {
+  compare(call, through(corners)).notes.map(note => note.verdict)
+}
+
+fn soaring() -> Call {
+  Call { start: 3, moves: [rise(12, 20), break_up(4), hold(40), fall(9, 45)] }
+}
+
+test "the end of a straight rise isn't the break that follows it" {
+  review = compare(soaring(), through([(2, 300), (22, 1500), (62, 1500), (107, 600)]))
+  expect review.notes.map(note => note.verdict) == [:caught, :smoothed, :caught, :caught]
+  expect review.shape <= 85
+}
+
+test "the end of a straight fall isn't the break that follows it" {
+  call = Call {
+    start: 15,
+    moves: [rise(4, 15), fall(9, 21), break_down(7), rise(7, 24), fall(5, 24), rise(7, 21)],
+  }
+
+  expect verdicts(call, [(2, 1500), (17, 1900), (38, 1000), (62, 1700), (86, 1200), (107, 1900)])
+    == [:caught, :caught, :smoothed, :caught, :caught, :caught]
+}
+
+test "of two breaks, only the one that was drawn is ticked" {
+  call = Call { start: 7, moves: [fall(4, 22), break_up(7), rise(5, 32), break_up(4), fall(4, 52)] }
+  expect verdicts(call, [(2, 700), (24, 300), (25, 1000), (57, 1500), (109, 1100)])
+    == [:caught, :caught, :caught, :smoothed, :caught]
+}
+
+test "a flick is a break" {
+  call = Call { start: 5, moves: [rise(7, 40), break_up(7), fall(9, 60)] }
+  review = compare(call, through([(2, 500), (42, 1200), (45, 1900), (103, 1000)]))
+  expect review.is_good_copy() and review.notes.all(note => note.verdict == :caught)
+}
