@@ -102,6 +102,28 @@ test "when an unsteady hand reverses one move, the review nearly always blames t
   expect named * 100 >= tries * 95
 }
 
+// Draws each slide and hold straight, in `percent` of its time, and leaves the breaks out.
+fn drawn_without_breaks(call: Call, percent: Int) -> List<Int> {
+  var corners: List<(Int, Int)> = [(0, 0)]
+  for index, move in call.moves.filter(it => not it.kind.is_break) {
+    (tick, pitch) = corners[index]
+    cents = move.kind.direction * move.semitones * 100
+    corners.push((tick + move.ticks * percent / 100, pitch + cents))
+  }
+
+  through(corners)
+}
+
+test "a line that only slides and holds is never credited with a break" {
+  set_time_limit(120s)
+  for call in pack_of_calls(each(0..12), Ear()) {
+    for percent in [100, 50, 25] {
+      review = compare(call, drawn_without_breaks(call, percent))
+      expect not review.notes.any(note => note.move.kind.is_break and note.verdict == :caught)
+    }
+  }
+}
+
 // Adds a swoop up into a drawing, or a fall away from it, of up to a second and an octave.
 fn with_flourish(drawing: [Int], seed: Int) -> List<Int> {
   var rng = random.new(seed)

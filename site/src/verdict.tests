@@ -37,3 +37,38 @@ test "a flick is a break" {
   review = compare(call, through([(2, 500), (42, 1200), (45, 1900), (103, 1000)]))
   expect review.is_good_copy() and review.notes.all(note => note.verdict == :caught)
 }
+
+// The break comes before the slide, after it or in the middle of it.
+fn each_call_with_rise_and_break() -> Call {
+  leap = break_up(each(4, 7))
+  moves: List<Move> = each(
+    [rise(12, 20), leap, hold(40), fall(9, 45)],
+    [hold(40), leap, rise(12, 20), fall(9, 45)],
+    [fall(9, 45), rise(5, 20), leap, rise(7, 20)],
+  )
+  Call { start: 10, moves }
+}
+
+test "no stretch of an even slide is a break, however quick the slide is" {
+  set_time_limit(120s)
+  (call, slide_ticks) = (each_call_with_rise_and_break(), each(2..=40))
+  var corners: List<(Int, Int)> = [(0, 0)]
+  for move in call.moves {
+    (tick, pitch) = corners[corners.size - 1]
+    match move.kind {
+      :rise => {}
+      :break_up => corners.push((tick + slide_ticks, pitch + 1200))
+      else => corners.push((tick + move.ticks, pitch + move.kind.direction * move.semitones * 100))
+    }
+  }
+
+  review = compare(call, through(corners))
+  expect not review.notes.any(note => note.move.kind.is_break and note.verdict == :caught)
+}
+
+test "a whole slide isn't a break, even one as brief as a press of the up arrow" {
+  call = Call { start: 5, moves: [hold(50), break_up(4), hold(50)] }
+  ticks = each(8..=20)
+  expect verdicts(call, [(0, 500), (48, 500), (48 + ticks, 700), (104, 700)])
+    == [:caught, :smoothed, :caught]
+}
