@@ -68,12 +68,21 @@ fn compare_grounded(call: Call, drawing: [Int]) -> Review {
   semitone = changes.sum(cents => cents.abs()) / max(call.moves.sum(move => move.semitones), 1)
   notes = List.filled_by(call.moves.size, index => {
     (move, cents) = (call.moves[index], changes[index])
-    piece = Piece { cents, time: drawn.share_of_time(index), sung_time: sung.share_of_time(index) }
+    (pace_before, pace_after) = paces_beside(drawing, drawn.cuts, index)
+    piece = Piece {
+      cents,
+      ticks: drawn.piece(index).size - 1,
+      time: drawn.share_of_time(index),
+      sung_time: sung.share_of_time(index),
+      pace_before,
+      pace_after,
+    }
+
     Note {
       move,
       verdict: judge(move, piece, semitone),
       drawn_cents: cents,
-      drawn_ticks: drawn.piece(index).size - 1,
+      drawn_ticks: piece.ticks,
     }
   })
 
@@ -84,6 +93,21 @@ fn compare_grounded(call: Call, drawing: [Int]) -> Review {
     notes,
     cuts: drawn.cuts,
   }
+}
+
+// This is enough to even out a tremor, and short enough to follow a curve.
+const ticks_beside = 3
+
+// The cents per tick at the near ends of the pieces before and after this one.
+fn paces_beside(drawing: [Int], cuts: [Int], index: Int) -> (Int, Int) {
+  (start, end) = (cuts[index], cuts[index + 1])
+  earlier = max(start - ticks_beside, cuts[max(index - 1, 0)])
+  later = min(end + ticks_beside, cuts[min(index + 2, cuts.size - 1)])
+  (pace_between(drawing, earlier, start), pace_between(drawing, end, later))
+}
+
+fn pace_between(drawing: [Int], from: Int, to: Int) -> Int {
+  if from == to { 0 } else { (drawing[to] - drawing[from]) / (to - from) }
 }
 
 // An outline that's been cut into a piece for each move.

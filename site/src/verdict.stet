@@ -1,7 +1,7 @@
 // What became of one move of a call in the listener's drawing.
 
 import json { Json }
-import ./call { Move }
+import ./call { Kind, Move }
 import ./contour { cents_per_semitone }
 
 // `credit` is the most that a drawing with this in it can score for shape.
@@ -18,11 +18,24 @@ pub table Verdict | credit: Int | is_miss: Bool {
 Verdict is Json
 
 // The piece of a drawing that's matched with a move. `time` is its share of the drawing and
-// `sung_time` is the move's share of the call, both in thousandths.
-pub data Piece { cents: Int, time: Int, sung_time: Int }
+// `sung_time` is the move's share of the call, both in thousandths. The paces are the line's cents
+// per tick on each side of it.
+pub data Piece {
+  cents: Int,
+  ticks: Int,
+  time: Int,
+  sung_time: Int,
+  pace_before: Int,
+  pace_after: Int,
+}
 
 const longest_break = 90
 const briefest_slide = 30
+const longest_flick_ticks = 7
+
+// A pointer isn't read once a tick, so one tick of an even slide can be just twice as steep as the
+// rest. A flick has to beat that by this much.
+const flick_margin_cents = 25
 
 // `semitone` is how many cents the drawing as a whole gives to one of the call's semitones. Judging
 // by that leaves a drawing that's too tall or too short all over to the score for range.
@@ -41,10 +54,21 @@ pub fn judge(move: Move, drawn: Piece, semitone: Int) -> Verdict {
   if is_beyond(-made, wanted / 4) { return :reversed }
   if not is_beyond(made, wanted / 3) { return :flattened }
   if move.kind.is_break {
-    return if drawn.time > longest_break { :smoothed } else { :caught }
+    return if drawn.time <= longest_break and drawn.is_sudden(move.kind) {
+      :caught
+    } else {
+      :smoothed
+    }
   }
 
   if drawn.time < min(briefest_slide, drawn.sung_time / 2) { :jumped } else { :caught }
+}
+
+// Being brief isn't enough for a break, since the alignment can cut a brief piece from any slide.
+fn Piece.is_sudden(self, kind: Kind) -> Bool {
+  slide = max(@pace_before * kind.direction, @pace_after * kind.direction)
+  @ticks <= longest_flick_ticks
+    and @cents * kind.direction > 2 * slide * @ticks + flick_margin_cents
 }
 
 // Less than a semitone is only a tremor, however small the drawing is.
