@@ -3,7 +3,7 @@
 import random { Rng }
 import ./call { Call, Kind, Move, most_moves }
 import ./ear { Ear }
-import ./review { compare }
+import ./review { compare, lifts_add_little }
 
 // Every move ends on a note of one pentatonic scale, so that the wolves sound well together.
 const scale: List<Int> = [3, 5, 7, 10, 12, 15, 17, 19, 22]
@@ -17,10 +17,16 @@ pub fn are_clearly_different(a: Call, b: Call) -> Bool {
   turns(a) != turns(b) and likeness(a, b) <= 50 and likeness(b, a) <= 50
 }
 
-// Nobody can win a new wolf by repeating a call that's already in the pack.
-pub proof fn old_calls_win_nothing(fresh: Call, known: Call) {
-  claim if are_clearly_different(fresh, known) returns true {
-    not compare(fresh, known.contour()).is_good_copy()
+// Nobody can win a new wolf by repeating a call that's already in the pack, wherever they lift the
+// pen.
+pub proof fn old_calls_win_nothing(fresh: Call, known: Call, lifts: [Int]) {
+  claim if are_clearly_different(fresh, known) returns true
+      and compare(fresh, known.contour(), lifts: lifts) returns review {
+    not review.is_good_copy()
+  }
+
+  if are_clearly_different(fresh, known) returns true {
+    lifts_add_little(fresh, known.contour(), lifts)
   }
 }
 

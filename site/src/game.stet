@@ -72,7 +72,7 @@ pub fn howl_back() {
   @saved.read_again()
   if @tonight.caller != wolf { return follow_other_tab() }
 
-  review = compare(wolf.call, pen.drawing)
+  review = compare(wolf.call, pen.drawing, lifts: pen.ink.lifts())
   @saved.change(it => it.change(night => night.answer(wolf, review)))
   @is_aligned = true
   @round = :reviewing(Attempt { wolf, drawing: pen.drawing, start: pen.ink.start(), review })

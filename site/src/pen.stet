@@ -25,6 +25,7 @@ pub fn press(event: PointerEvent) {
   playback.stop()
   if @drawing.is_empty() { @anchor = exact_pitch(event) }
   @stroke = Stroke { pointer: event.id, tip: spot_under(event), before: @ink }
+  @ink.begin_stroke()
   drag(event)
 }
 
@@ -53,7 +54,7 @@ pub fn cancel(event: PointerEvent) {
 pub fn lift() {
   finished = @stroke.take() else return
   Speaker.hush()
-  if finished.before != @ink { @history.record(finished.before) }
+  if not finished.before.looks_like(@ink) { @history.record(finished.before) }
 }
 
 // A button that's let go in another window may never be reported, and the pen would hum for ever.

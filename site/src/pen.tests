@@ -59,6 +59,13 @@ test "Undo takes back a stroke, or a Clear" {
   expect line(tab, "drawing") == "" and tab.is_disabled("Undo")
 }
 
+test "a stroke that changes no ink gives Undo nothing more to do" {
+  tab = ready_to_draw()
+  for _ in 0..2 { draw(tab, [(10, 400), (11, 400)]) }
+  tab.click("Undo")
+  expect line(tab, "drawing") == ""
+}
+
 test "hearing the wolf again keeps the drawing" {
   tab = ready_to_draw()
   draw(tab, [(10, 400), (11, 400)])

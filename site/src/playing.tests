@@ -2,6 +2,7 @@
 
 import json
 import test_tabs { BrowserTab, css, open_blank_tab, wait }
+import ./call { Call }
 import ./ear { Ear }
 import ./night { Night, SavedNight, Wolf }
 import ./review { compare }
@@ -28,9 +29,9 @@ pub fn open_night(night: SavedNight) -> BrowserTab {
   tab
 }
 
-// Opens the page with Tarn waiting to sing the classic call.
-pub fn open_with_tarn() -> BrowserTab {
-  tarn = Wolf { name: "Tarn", call: classic() }
+// Opens the page with Tarn waiting to sing.
+pub fn open_with_tarn(call: Call = classic()) -> BrowserTab {
+  tarn = Wolf { name: "Tarn", call }
   open_night(SavedNight { pack: [], caller: tarn, ear: Ear(), has_seen_call: false })
 }
 
@@ -47,8 +48,8 @@ pub fn night_with(pack_size: Int) -> SavedNight {
 }
 
 // Opens the page, and hears Tarn out.
-pub fn ready_to_draw() -> BrowserTab {
-  tab = open_with_tarn()
+pub fn ready_to_draw(call: Call = classic()) -> BrowserTab {
+  tab = open_with_tarn(call: call)
   tab.click("Listen")
   wait(5s)
   tab

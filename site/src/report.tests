@@ -1,9 +1,9 @@
 import test_tabs { css, wait }
 import ./playing {
-  SilentSpeaker, answer, draw, last_played, line, prompt, ready_to_draw, reversed_break, scores,
-  tarns_corners,
+  SilentSpeaker, answer, draw, last_played, line, point, prompt, ready_to_draw, reversed_break,
+  scores, tarns_corners,
 }
-import ./samples { classic, through }
+import ./samples { classic, soaring, through }
 import ./voice { Speaker, Voice }
 
 with test_tabs, Speaker = SilentSpeaker {}
@@ -89,4 +89,34 @@ test "flourishes at each end are pointed out and cost shape, but no move is blam
     "You added something after the call’s last move.",
   ]
   expect tab.count(css(".caught")) == 4 and (scores(tab)[0].to_int() else 100) < 85
+}
+
+test "lifting the pen after a quick slide is a break only if it comes down at a new height" {
+  set_time_limit(120s)
+  tab = ready_to_draw(call: soaring())
+  tab.set_reduced_motion(true)
+  (tick, pitch, is_break) =
+    each((7, 1900, true), (8, 1900, true), (11, 1900, true), (7, 1500, false), (8, 1740, false))
+  draw(tab, [(2, 300), (7, 1500)])
+  draw(tab, [(tick, pitch), (62, pitch), (107, pitch - 900)])
+  tab.click("Howl back")
+  expect tab.texts(css(".caught strong")).has("Break up") == is_break
+}
+
+test "a steady drag isn't a break, however its moves fall among the ticks" {
+  tab = ready_to_draw(call: soaring())
+  tab.set_reduced_motion(true)
+  moves = each(11, 13, 17)
+  point(tab, 2, 300)
+  tab.pointer_down()
+  for move in 1..=moves {
+    share = F64(move) / F64(moves)
+    tab.point_at(css("#sky"), 16.0 + 80.0 * share, 420.0 - 240.0 * share)
+  }
+
+  point(tab, 62, 1500)
+  point(tab, 107, 600)
+  tab.pointer_up()
+  tab.click("Howl back")
+  expect tab.texts(css(".caught strong")) == ["Rise", "Hold", "Fall"]
 }

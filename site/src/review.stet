@@ -31,7 +31,8 @@ pub fn Review.is_good_copy(self) -> Bool {
   Skill.all.all(skill => @score(skill) >= skill.pass_mark)
 }
 
-pub fn compare(call: Call, drawing: [Int]) -> Review {
+// `lifts` has the ticks of the drawing that the pen was lifted to reach.
+pub fn compare(call: Call, drawing: [Int], lifts: [Int] = []) -> Review {
   require drawing.size >= shortest_drawing
 
   // The moves that are listed are exactly those in the pitches that the wolf sings, in order.
@@ -43,21 +44,50 @@ pub fn compare(call: Call, drawing: [Int]) -> Review {
     every note in result.notes { note.verdict is not :flattened | :reversed }
   }
 
-  compare_grounded(call, grounded(drawing))
+  compare_grounded(call, grounded(drawing), lifts)
 }
 
 // Moving a drawing up or down changes nothing in its review, so it never lowers the shape score.
-pub proof fn height_is_ignored(call: Call, drawing: [Int], higher: [Int], cents: Int) {
+pub proof fn height_is_ignored(
+  call: Call,
+  drawing: [Int],
+  higher: [Int],
+  lifts: [Int],
+  cents: Int,
+) {
   require drawing.size >= shortest_drawing and is_transposed(drawing, higher, cents)
-  claim if compare(call, drawing) returns low and compare(call, higher) returns high { high == low }
+  claim if compare(call, drawing, lifts: lifts) returns low
+      and compare(call, higher, lifts: lifts) returns high {
+    high == low
+  }
 
   prove grounded(higher) == grounded(drawing)
+}
+
+// Lifting the pen can only save a break from being smoothed, so it can't make a poor shape good.
+pub proof fn lifts_add_little(call: Call, drawing: [Int], lifts: [Int]) {
+  require drawing.size >= shortest_drawing
+  claim if compare(call, drawing) returns plain
+      and compare(call, drawing, lifts: lifts) returns lifted {
+    plain.shape > 50 or not lifted.is_good_copy()
+  }
+
+  if compare(call, drawing) returns plain
+      and compare(call, drawing, lifts: lifts) returns lifted
+      and lifted.is_good_copy() {
+    prove every i in 0..call.moves.size {
+      plain.notes[i].verdict.is_miss == lifted.notes[i].verdict.is_miss
+    }
+
+    prove every note in plain.notes { note.verdict.credit >= 85 }
+    prove least_credit(plain.notes) >= 85 and least_credit(lifted.notes) <= 100
+  }
 }
 
 // The drawing, moved to start at zero. Scoring sees only this.
 fn grounded(drawing: [Int]) -> List<Int> { drawing.map(pitch => pitch - drawing[0]) }
 
-fn compare_grounded(call: Call, drawing: [Int]) -> Review {
+fn compare_grounded(call: Call, drawing: [Int], lifts: [Int]) -> Review {
   pitches = call.contour()
   sung = CutLine { heights: outline(pitches), cuts: call.joints() }
   drawn = CutLine { heights: outline(drawing), cuts: find_cuts(call, drawing) }
@@ -76,6 +106,9 @@ fn compare_grounded(call: Call, drawing: [Int]) -> Review {
       sung_time: sung.share_of_time(index),
       pace_before,
       pace_after,
+      leaps: lifts
+        .filter(tick => drawn.cuts[index] < tick <= drawn.cuts[index + 1])
+        .map(tick => drawing[tick] - drawing[tick - 1]),
     }
 
     Note {

@@ -15,6 +15,11 @@ pub fn classic() -> Call {
   Call { start: 7, moves: [rise(10, 30), hold(29), break_down(5), fall(7, 40)] }
 }
 
+// A small break follows its steep rise.
+pub fn soaring() -> Call {
+  Call { start: 3, moves: [rise(12, 20), break_up(4), hold(40), fall(9, 45)] }
+}
+
 // A drawing made of straight lines between corners, each of which is a tick and a pitch.
 pub fn through(corners: [(Int, Int)]) -> List<Int> {
   var pitches: List<Int> = [corners[0].1]

@@ -6,19 +6,38 @@ import ./contour { is_transposed, sky_ticks }
 // that was only drawn too high.
 pub data Spot { tick: Int, pitch: Int }
 
-pub type Sketch { ink: List<Int?> }
-  claim @ink.size == sky_ticks + 1
+// `strokes` has the number of the stroke that inked each tick.
+pub type Sketch { ink: List<Int?>, strokes: List<Int?>, latest_stroke: Int = 0 }
+  claim @ink.size == sky_ticks + 1 and @strokes.size == @ink.size
 
-pub fn Sketch.new() -> Sketch { Sketch { ink: List.filled(sky_ticks + 1, none) } }
+pub fn Sketch.new() -> Sketch {
+  Sketch { ink: List.filled(sky_ticks + 1, none), strokes: List.filled(sky_ticks + 1, none) }
+}
+
+pub fn Sketch.begin_stroke(edit self) { @latest_stroke += 1 }
+
+pub fn Sketch.looks_like(self, other: Sketch) -> Bool { @ink == other.ink }
 
 // Draws a straight line, in either direction. It replaces any ink that those ticks had.
 pub fn Sketch.with_line(self, from: Spot, to: Spot) -> Sketch {
-  Sketch { ink: List.filled_by(@ink.size, tick => ink_after_line(@ink[tick], tick, from, to)) }
+  Sketch {
+    ink: List.filled_by(@ink.size, tick => ink_after_line(@ink[tick], tick, from, to)),
+    strokes: List.filled_by(@ink.size, tick => if is_crossed(tick, from, to) {
+      some(@latest_stroke)
+    } else {
+      @strokes[tick]
+    }),
+    latest_stroke: @latest_stroke,
+  }
+}
+
+fn is_crossed(tick: Int, from: Spot, to: Spot) -> Bool {
+  min(from.tick, to.tick) <= tick <= max(from.tick, to.tick)
 }
 
 fn ink_after_line(ink: Int?, tick: Int, from: Spot, to: Spot) -> Int? {
   if tick == to.tick { return to.pitch }
-  if tick < min(from.tick, to.tick) or tick > max(from.tick, to.tick) { return ink }
+  if not is_crossed(tick, from, to) { return ink }
   from.pitch + (to.pitch - from.pitch) * (tick - from.tick) / (to.tick - from.tick)
 }
 
@@ -29,6 +48,15 @@ pub fn Sketch.start(self) -> Int { @ink.find_where(pitch => pitch is not none) e
 pub fn Sketch.tip(self) -> Spot? {
   tick = try @ink.find_last_where(pitch => pitch is not none)
   Spot { tick, pitch: try @ink[tick] }
+}
+
+// The ticks of the contour that the pen was lifted to reach. The pitches alone can't show that,
+// since a small jump is much like one more tick of a quick slide.
+pub fn Sketch.lifts(self) -> List<Int> {
+  strokes = @strokes[@start()..]
+  List
+    .filled_by(strokes.size - 1, index => index + 1)
+    .filter(tick => strokes[tick] is not none and strokes[tick] != strokes[tick - 1])
 }
 
 // The pitches from the first ink to the last. The pitch holds across a gap and then jumps, so
@@ -83,12 +111,16 @@ pub proof fn strokes_transpose(
     high.with_line(high_from, high_to).ink,
     cents,
   )
+  claim if low.strokes == high.strokes and low.latest_stroke == high.latest_stroke {
+    low.with_line(from, to).strokes == high.with_line(high_from, high_to).strokes
+  }
 }
 
-// The same ink, higher up, gives the same contour higher up.
+// The same ink, higher up, gives the same contour higher up, with the same lifts.
 pub proof fn contours_transpose(low: Sketch, high: Sketch, cents: Int) {
   require is_ink_transposed(low.ink, high.ink, cents)
   claim is_transposed(low.contour(), high.contour(), cents)
+  claim if low.strokes == high.strokes { low.lifts() == high.lifts() }
 
   held_ink_transposes(low.ink, high.ink, cents)
 }

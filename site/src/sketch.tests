@@ -19,6 +19,15 @@ test "lifting the pen makes a break" {
   expect sketch.contour() == [800, 900, 900, 900, 200, 100]
 }
 
+test "a lift is wherever one stroke's ink follows another's, counted from the first ink" {
+  var sketch = Sketch().with_line(at(10, 0), at(15, 0)).with_line(at(15, 0), at(20, 500))
+  expect sketch.lifts() == []
+  sketch.begin_stroke()
+  expect sketch.with_line(at(21, 900), at(30, 900)).lifts() == [11]
+  expect sketch.with_line(at(30, 900), at(24, 900)).lifts() == [14]
+  expect sketch.with_line(at(13, 900), at(16, 900)).lifts() == [3, 7]
+}
+
 test "a stroke straight down makes a break" {
   sketch = Sketch().with_line(at(0, 900), at(2, 900)).with_line(at(2, 900), at(2, 300))
   expect sketch.contour() == [900, 900, 300]

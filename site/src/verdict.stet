@@ -19,7 +19,8 @@ Verdict is Json
 
 // The piece of a drawing that's matched with a move. `time` is its share of the drawing and
 // `sung_time` is the move's share of the call, both in thousandths. The paces are the line's cents
-// per tick on each side of it.
+// per tick on each side of it, and `leaps` has the cents that each lift of the pen jumped within
+// it.
 pub data Piece {
   cents: Int,
   ticks: Int,
@@ -27,15 +28,15 @@ pub data Piece {
   sung_time: Int,
   pace_before: Int,
   pace_after: Int,
+  leaps: List<Int>,
 }
 
 const longest_break = 90
 const briefest_slide = 30
 const longest_flick_ticks = 7
 
-// A pointer isn't read once a tick, so one tick of an even slide can be just twice as steep as the
-// rest. A flick has to beat that by this much.
-const flick_margin_cents = 25
+// An even slide may get this far ahead of itself by accident.
+const wobble_cents = 25
 
 // `semitone` is how many cents the drawing as a whole gives to one of the call's semitones. Judging
 // by that leaves a drawing that's too tall or too short all over to the score for range.
@@ -50,11 +51,12 @@ pub fn judge(move: Move, drawn: Piece, semitone: Int) -> Verdict {
   }
 
   wanted = move.semitones * semitone
+  least = wanted / 3
   made = drawn.cents * move.kind.direction
   if is_beyond(-made, wanted / 4) { return :reversed }
-  if not is_beyond(made, wanted / 3) { return :flattened }
+  if not is_beyond(made, least) { return :flattened }
   if move.kind.is_break {
-    return if drawn.time <= longest_break and drawn.is_sudden(move.kind) {
+    return if drawn.time <= longest_break and drawn.is_sudden(move.kind, least) {
       :caught
     } else {
       :smoothed
@@ -65,10 +67,17 @@ pub fn judge(move: Move, drawn: Piece, semitone: Int) -> Verdict {
 }
 
 // Being brief isn't enough for a break, since the alignment can cut a brief piece from any slide.
-fn Piece.is_sudden(self, kind: Kind) -> Bool {
+fn Piece.is_sudden(self, kind: Kind, least: Int) -> Bool {
   slide = max(@pace_before * kind.direction, @pace_after * kind.direction)
-  @ticks <= longest_flick_ticks
-    and @cents * kind.direction > 2 * slide * @ticks + flick_margin_cents
+
+  // A pen that's put down again on the same slide hasn't made a break.
+  if @leaps.any(cents => is_beyond(cents * kind.direction, max(least, slide + wobble_cents))) {
+    return true
+  }
+
+  // A pointer isn't read once a tick, so one tick of an even slide can be twice as steep as the
+  // rest.
+  @ticks <= longest_flick_ticks and @cents * kind.direction > 2 * slide * @ticks + wobble_cents
 }
 
 // Less than a semitone is only a tremor, however small the drawing is.

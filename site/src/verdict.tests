@@ -1,13 +1,9 @@
 import ./call { Call }
 import ./review { compare }
-import ./samples { break_down, break_up, fall, hold, rise, through }
+import ./samples { break_down, break_up, fall, hold, rise, soaring, through }
 
 fn verdicts(call: Call, corners: [(Int, Int)]) -> List<Verdict> {
   compare(call, through(corners)).notes.map(note => note.verdict)
-}
-
-fn soaring() -> Call {
-  Call { start: 3, moves: [rise(12, 20), break_up(4), hold(40), fall(9, 45)] }
 }
 
 test "the end of a straight rise isn't the break that follows it" {
@@ -28,7 +24,8 @@ test "the end of a straight fall isn't the break that follows it" {
 
 test "of two breaks, only the one that was drawn is ticked" {
   call = Call { start: 7, moves: [fall(4, 22), break_up(7), rise(5, 32), break_up(4), fall(4, 52)] }
-  expect verdicts(call, [(2, 700), (24, 300), (25, 1000), (57, 1500), (109, 1100)])
+  drawing = through([(2, 700), (24, 300), (25, 1000), (57, 1500), (109, 1100)])
+  expect compare(call, drawing, lifts: [23]).notes.map(note => note.verdict)
     == [:caught, :caught, :caught, :smoothed, :caught]
 }
 
@@ -71,4 +68,21 @@ test "a whole slide isn't a break, even one as brief as a press of the up arrow"
   ticks = each(8..=20)
   expect verdicts(call, [(0, 500), (48, 500), (48 + ticks, 700), (104, 700)])
     == [:caught, :smoothed, :caught]
+}
+
+test "a lift is a break in a drawing that's low or narrow" {
+  (lower, narrower) = (each(1..=3), each(1..=7))
+  top = 20 / narrower
+  corners = [(0, 0), (top, 1200), (top + 1, 1600), (61 / narrower, 1600), (106 / narrower, 700)]
+  review = compare(soaring(), through(corners).map(pitch => pitch / lower), lifts: [top + 1])
+
+  // A rise in three ticks is just as steep as the jump, so together they're one straight line.
+  expect review.notes[1].verdict == if top > 3 { :caught } else { :smoothed }
+}
+
+test "a flick is a break in a low drawing too, so long as it's clearly steeper than the slide" {
+  (lower, ticks) = (each(1..=3), each(1, 2, 4))
+  corners = [(0, 0), (20, 1200), (20 + ticks, 1600), (61, 1600), (106, 700)]
+  review = compare(soaring(), through(corners).map(pitch => pitch / lower))
+  expect review.notes[1].verdict == if ticks <= 2 { :caught } else { :smoothed }
 }
