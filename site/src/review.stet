@@ -64,6 +64,81 @@ pub proof fn height_is_ignored(
   prove grounded(higher) == grounded(drawing)
 }
 
+// A break is never ticked on a stretch of an even slide, whatever its pace. The slide has to run on
+// beside the break for three ticks, or else through the whole of the next or the previous move.
+pub proof fn even_slides_are_not_breaks(
+  call: Call,
+  drawing: [Int],
+  lifts: [Int],
+  index: Int,
+  from: Int,
+  to: Int,
+  pace: Int,
+) {
+  require shortest_drawing <= drawing.size and 0 <= from < to < drawing.size
+  require 0 < index < call.moves.size - 1 and call.moves[index].kind.is_break
+  require slides_evenly(drawing, from, to, pace)
+  claim if compare(call, drawing, lifts: lifts) returns review
+      and is_stretch_of(review.cuts, index, from, to) {
+    review.notes[index].verdict != :caught
+  }
+
+  if compare(call, drawing, lifts: lifts) returns review
+      and is_stretch_of(review.cuts, index, from, to) {
+    (start, end) = (review.cuts[index], review.cuts[index + 1])
+    if end - start <= 7 { even_slides_add_up(drawing, start, end, pace) }
+    earlier = max(start - 3, review.cuts[index - 1])
+    later = min(end + 3, review.cuts[index + 2])
+    if from <= earlier {
+      even_slides_add_up(drawing, earlier, start, pace)
+      prove pace <= pace_between(grounded(drawing), earlier, start) <= pace + 1 by {
+        cases start - earlier
+      }
+    } else {
+      even_slides_add_up(drawing, end, later, pace)
+      prove pace <= pace_between(grounded(drawing), end, later) <= pace + 1 by { cases later - end }
+    }
+
+    (line, direction) = (grounded(drawing), call.moves[index].kind.direction)
+    (before, after) = paces_beside(line, review.cuts, index)
+    slide = max(before * direction, after * direction)
+    made = (line[end] - line[start]) * direction
+    prove direction == 1 or direction == -1
+    prove slide >= pace * direction - 1
+    prove if end - start <= 7 and made > 100 { made <= 2 * slide * (end - start) } by {
+      cases direction == 1
+    }
+
+    prove every tick in start + 1..=end {
+      (line[tick] - line[tick - 1]) * direction <= slide + 2
+    } by {
+      prove pace <= drawing[tick - 1 + 1] - drawing[tick - 1] <= pace + 1
+    }
+
+    prove every cents in leaps_between(line, start, end, lifts) { cents * direction <= slide + 2 }
+  }
+}
+
+// A straight line's steps are all the same, but for rounding.
+spec fn slides_evenly(drawing: [Int], from: Int, to: Int, pace: Int) -> Bool {
+  every tick in from..to { pace <= drawing[tick + 1] - drawing[tick] <= pace + 1 }
+}
+
+spec fn is_stretch_of(cuts: [Int], index: Int, from: Int, to: Int) -> Bool {
+  (before, start, end, after) = (cuts[index - 1], cuts[index], cuts[index + 1], cuts[index + 2])
+  before < start < end < after
+    and from <= start
+    and end <= to
+    and (from <= max(start - 3, before) or min(end + 3, after) <= to)
+}
+
+proof fn even_slides_add_up(drawing: [Int], from: Int, to: Int, pace: Int) {
+  require 0 <= from <= to < drawing.size and slides_evenly(drawing, from, to, pace)
+  claim pace * (to - from) <= drawing[to] - drawing[from] <= (pace + 1) * (to - from)
+
+  if from < to { even_slides_add_up(drawing, from, to - 1, pace) }
+}
+
 // Lifting the pen can only save a break from being smoothed, so it can't make a poor shape good.
 pub proof fn lifts_add_little(call: Call, drawing: [Int], lifts: [Int]) {
   require drawing.size >= shortest_drawing
@@ -106,9 +181,7 @@ fn compare_grounded(call: Call, drawing: [Int], lifts: [Int]) -> Review {
       sung_time: sung.share_of_time(index),
       pace_before,
       pace_after,
-      leaps: lifts
-        .filter(tick => drawn.cuts[index] < tick <= drawn.cuts[index + 1])
-        .map(tick => drawing[tick] - drawing[tick - 1]),
+      leaps: leaps_between(drawing, drawn.cuts[index], drawn.cuts[index + 1], lifts),
     }
 
     Note {
@@ -141,6 +214,10 @@ fn paces_beside(drawing: [Int], cuts: [Int], index: Int) -> (Int, Int) {
 
 fn pace_between(drawing: [Int], from: Int, to: Int) -> Int {
   if from == to { 0 } else { (drawing[to] - drawing[from]) / (to - from) }
+}
+
+fn leaps_between(drawing: [Int], from: Int, to: Int, lifts: [Int]) -> List<Int> {
+  lifts.filter(tick => from < tick <= to).map(tick => drawing[tick] - drawing[tick - 1])
 }
 
 // An outline that's been cut into a piece for each move.
