@@ -1,6 +1,6 @@
-import test_tabs { BrowserTab, css }
+import test_tabs { BoundingBox, BrowserTab, css, role, wait }
 import ./call { Call }
-import ./playing { SilentSpeaker, draw, ready_to_draw, scores }
+import ./playing { SilentSpeaker, draw, line, night_with, open_night, ready_to_draw, scores }
 import ./samples { break_up, fall, rise }
 import ./voice { Speaker }
 
@@ -28,4 +28,72 @@ test "a break that lands above the sky gets the same review as one that lands in
   expect scores(tab) == ["97", "100", "100"] and tab.is_visible("Your pack 1 of 8")
   expect tab.texts(css(".caught .remark"))
     == ["You drew 7 semitones in 1.6 s", "You drew 7 semitones", "You drew 9 semitones in 2.4 s"]
+}
+
+fn swipe(tab: BrowserTab, from: (F64, F64), to: (F64, F64)) {
+  tab.finger_down(css("main"), from.0, from.1)
+  tab.finger_move(css("main"), to.0, to.1)
+  tab.finger_up()
+}
+
+fn middle_of(box: BoundingBox) -> (F64, F64) { (box.x + box.width / 2.0, box.y + box.height / 2.0) }
+
+test "a stroke can begin anywhere straight above the sky, except on a button" {
+  set_time_limit(240s)
+  tab = ready_to_draw()
+  tab.resize(each(320, 1280), 800)
+  is_touch = each(false, true)
+  sky = tab.bounding_box(css("#sky"))
+  buttons = tab.bounding_boxes(css(".scene header button"))
+  var starts = tab.bounding_boxes(css("h1, .prompt, .chorus")).map(middle_of)
+
+  // The browser moves a finger that only just misses, so the misses are by a finger's width.
+  for x in [sky.x - 12.0, sky.x + 1.0, sky.x + sky.width - 1.0, sky.x + sky.width + 12.0] {
+    for y in [0.0, sky.y / 2.0, sky.y - 1.0] { starts.push((x, y)) }
+  }
+
+  for (x, y) in starts {
+    hums = Speaker.hum.calls.size
+    end = place_of(tab, 80, 1200)
+    if is_touch { swipe(tab, (x, y), end) } else { drag(tab, (x, y), end) }
+    should_draw = sky.x <= x <= sky.x + sky.width
+      and not buttons.any(button => button.overlaps(BoundingBox { x, y, width: 1.0, height: 1.0 }))
+    expect (x, y, line(tab, "drawing") != "") == (x, y, should_draw)
+    if should_draw {
+      expect Speaker.hum.calls[hums].args.pitch > 2400
+      tab.click("Undo")
+      expect line(tab, "drawing") == ""
+    }
+  }
+}
+
+test "a drag over the title leaves no ink while the wolf calls, but does before and afterward" {
+  tab = ready_to_draw()
+  title = tab.bounding_box(css("h1"))
+  (from, to) = (middle_of(title), middle_of(tab.bounding_box(css(".prompt"))))
+  drag(tab, from, to)
+  expect line(tab, "drawing") != ""
+  tab.click("Undo")
+
+  tab.click("Hear the wolf")
+  drag(tab, place_of(tab, 43, 2500), place_of(tab, 103, 1600))
+  tab.click("Hear the wolf")
+  drag(tab, (title.x + 1.0, from.1), to)
+  expect line(tab, "drawing") == ""
+
+  // The words that are now selected mustn't be dragged in place of the pen.
+  wait(5s)
+  drag(tab, from, to)
+  expect line(tab, "drawing") != ""
+}
+
+test "the buttons above the sky can be pressed while it's open" {
+  tab = open_night(night_with(1))
+  tab.resize(800, 800)
+  tab.click("Listen")
+  wait(6s)
+  tab.tap("Chorus")
+  tab.click("Hush")
+  tab.click("Keys")
+  expect tab.is_visible(role(:dialog)) and Speaker.hum.calls.is_empty()
 }
