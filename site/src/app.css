@@ -26,6 +26,9 @@ header {
 
 h1 { margin: 0; }
 
+/* The sky's headroom covers the header, but mustn't cover its buttons. */
+header :global(button) { position: relative; z-index: 1; }
+
 aside {
   grid-area: side;
   align-self: start;

@@ -22,6 +22,7 @@ svg, .axes, .overlay {
 svg { overflow: visible; }
 svg:focus:not(:focus-visible) { outline: none; }
 .open svg { cursor: crosshair; touch-action: none; }
+.headroom { fill: transparent; }
 
 .grid path {
   stroke: var(--hairline);

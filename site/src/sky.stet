@@ -25,6 +25,10 @@ pub view Sky(children: view()) {
       on.pointerup={pen.release(event)}
       on.pointercancel={pen.cancel(event)}
     >
+      // A break may land above the sky. This reaches past the top of the page, where it's clipped.
+      if game.can_draw {
+        <rect class="headroom" y={-2.0 * sky_height} width={sky_width} height={2.0 * sky_height}/>
+      }
       <Grid/>
       if game.is_pack_singing or game.is_over { <Ribbons/> }
       <g class.upstaged={game.is_pack_singing}>
