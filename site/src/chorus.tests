@@ -1,5 +1,5 @@
 import json
-import test_tabs { css, open_tab, wait }
+import test_tabs { BrowserTab, css, open_tab, wait }
 import ./playing {
   SilentSpeaker, answer, corners_heard, draw, last_played, line, name_of_step, night_with,
   open_night, prompt, ready_to_draw, reversed_break, tarns_corners,
@@ -88,4 +88,30 @@ test "a tab that missed another's change doesn't claim a wolf that has gone" {
   answer(tab, tarns_corners)
   expect tab.count(css(".toast"), showing: "The night has moved on in another tab.") == 1
   expect tab.is_visible("Listen") and tab.is_visible("Your pack 2 of 8")
+}
+
+// Whether the motto, Listen and the hint each show.
+fn invitation(tab: BrowserTab) -> List<Bool> {
+  [tab.is_visible(css(".motto")), tab.is_visible("Listen"), tab.is_visible("Turn your sound on.")]
+}
+
+test "the night ends with the eight songs alone in the sky, until a new one is started" {
+  set_time_limit(120s)
+  tab = open_night(night_with(7))
+  tab.set_frame_rate(2)
+  tab.click("Listen")
+  wait(6s)
+  answer(tab, corners_heard())
+  tab.click("Gather the pack")
+  wait(12s)
+  expect tab.is_visible("Chorus")
+  expect tab.count(css(".ribbon")) == 8 and invitation(tab) == [false, false, false]
+  tab.reload()
+  expect tab.count(css(".ribbon")) == 8 and invitation(tab) == [false, false, false]
+  tab.click("Start a new night")
+  tab.click("Let them go")
+  expect invitation(tab) == [true, true, true]
+  wait(1s)
+  tab.click("Listen")
+  expect last_played()[0].singer == :caller
 }
