@@ -2,7 +2,7 @@ import json
 import test_tabs { BrowserTab, css, open_tab, wait }
 import ./playing {
   SilentSpeaker, answer, corners_heard, draw, last_played, line, name_of_step, night_with,
-  open_night, prompt, ready_to_draw, reversed_break, tarns_corners,
+  open_night, open_with_tarn, prompt, ready_to_draw, reversed_break, tarns_corners,
 }
 import ./samples { classic }
 import ./voice { Speaker, Voice }
@@ -114,4 +114,34 @@ test "the night ends with the eight songs alone in the sky, until a new one is s
   wait(1s)
   tab.click("Listen")
   expect last_played()[0].singer == :caller
+}
+
+test "with a whole pack, no button calls for a wolf or brings the invitation back" {
+  set_time_limit(120s)
+  tab = open_night(night_with(8))
+  tab.set_frame_rate(1)
+  for label in tab.texts(css("button")) {
+    tab.click(css("button", text: label))
+    expect tab.texts(css(".toast")) == []
+    tab.press("escape")
+    wait(15s)
+    expect invitation(tab) == [false, false, false]
+  }
+}
+
+test "a tab that missed the pack's last wolf shows the ending when it calls for another" {
+  tab = open_with_tarn()
+  button = each("Listen", "Call another wolf")
+  if button == "Listen" {
+    tab.store(:local, "night", json.encode(night_with(0)))
+  } else {
+    tab.click("Listen")
+    wait(5s)
+    answer(tab, reversed_break)
+  }
+
+  tab.store(:local, "night", json.encode(night_with(8)), is_heard: false)
+  tab.click(button)
+  expect tab.count(css(".toast"), showing: "No wolf answered") == 0
+  expect tab.is_visible("Start a new night") and invitation(tab) == [false, false, false]
 }
