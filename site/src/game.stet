@@ -88,6 +88,8 @@ pub fn call_next_wolf() {
 
 // Starts on a blank sky, with the wolf that's waiting.
 pub fn start_round() {
+  // A tab that was frozen may only now have heard that the pack is whole.
+  if @tonight.is_complete() { return leave_round() }
   wolf = @tonight.caller else return toasts.show("No wolf answered. Try once more.")
   pen.start_afresh()
   @round = :drawing(wolf)

@@ -25,7 +25,7 @@ fn prompt() -> Text {
 
 // What's written across the sky while there's no line on it.
 pub view Invitation() {
-  if game.round is :waiting {
+  if game.round is :waiting and not game.is_over {
     <p class="motto">"Hear the call. " <em>"Draw it from memory."</em> " Howl back."</p>
     <button class="primary" on.click={game.listen()}><Icon name={icons.ear}/>"Listen"</button>
     <p class="hint">"Turn your sound on."</p>
