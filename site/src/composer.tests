@@ -27,6 +27,13 @@ test "the same arch with a small break added isn't clearly different" {
   expect not are_clearly_different(arch, notched)
 }
 
+test "two calls aren't told apart by a break that's only smoothed" {
+  call = Call { start: 15, moves: [rise(4, 33), fall(12, 19), rise(12, 33), fall(12, 26)] }
+  pack = pack_of_calls(17, Ear())
+  expect not pack[..2].all(known => are_clearly_different(call, known))
+  expect pack[2] == Call { start: 10, moves: [rise(9, 23), break_down(4), hold(43), rise(7, 43)] }
+}
+
 test "a dip is clearly different from an arch" {
   expect are_clearly_different(classic(), Call { start: 19, moves: [fall(9, 40), rise(9, 40)] })
 }
