@@ -3,7 +3,7 @@
 import random { Rng }
 import ./call { Call, Kind, Move, most_moves }
 import ./ear { Ear }
-import ./review { compare, lifts_add_little }
+import ./review { compare, lenient_shape, shape_is_at_most_lenient }
 
 // Every move ends on a note of one pentatonic scale, so that the wolves sound well together.
 const scale: List<Int> = [3, 5, 7, 10, 12, 15, 17, 19, 22]
@@ -26,7 +26,7 @@ pub proof fn old_calls_win_nothing(fresh: Call, known: Call, lifts: [Int]) {
   }
 
   if are_clearly_different(fresh, known) returns true {
-    lifts_add_little(fresh, known.contour(), lifts)
+    shape_is_at_most_lenient(fresh, known.contour(), lifts)
   }
 }
 
@@ -34,7 +34,7 @@ fn turns(call: Call) -> List<Kind> {
   call.moves.map(move => move.kind).filter(kind => kind != :hold)
 }
 
-fn likeness(call: Call, other: Call) -> Int { compare(call, other.contour()).shape }
+fn likeness(call: Call, other: Call) -> Int { lenient_shape(call, other.contour()) }
 
 // Calls get longer as the pack grows. This gives none if no proposal passes.
 pub fn fresh_call(edit rng: Rng, known: [Call], ear: Ear) -> Call? {

@@ -3,7 +3,7 @@
 import ./alignment { find_cuts }
 import ./call { Call, Move, kinds_heard }
 import ./contour { is_transposed, outline, span, value_along, whole }
-import ./verdict { Piece, Verdict, judge }
+import ./verdict { Piece, Standard, Verdict, judge }
 
 // Half a second, which is also more than a tick for each move of the longest call.
 pub const shortest_drawing = 13
@@ -44,7 +44,7 @@ pub fn compare(call: Call, drawing: [Int], lifts: [Int] = []) -> Review {
     every note in result.notes { note.verdict is not :flattened | :reversed }
   }
 
-  compare_grounded(call, grounded(drawing), lifts)
+  compare_grounded(call, grounded(drawing), lifts, :strict)
 }
 
 // Moving a drawing up or down changes nothing in its review, so it never lowers the shape score.
@@ -103,6 +103,13 @@ pub proof fn even_slides_are_not_breaks(
     (before, after) = paces_beside(line, review.cuts, index)
     slide = max(before * direction, after * direction)
     made = (line[end] - line[start]) * direction
+
+    // A tick takes a leap or a flick, and the steps below rule out each.
+    prove if review.notes[index].verdict == :caught {
+      leaps_between(line, start, end, lifts).any(cents => cents * direction > slide + 2)
+        or (end - start <= 7 and made > 100 and made > 2 * slide * (end - start))
+    }
+
     prove direction == 1 or direction == -1
     prove slide >= pace * direction - 1
     prove if end - start <= 7 and made > 100 { made <= 2 * slide * (end - start) } by {
@@ -139,30 +146,35 @@ proof fn even_slides_add_up(drawing: [Int], from: Int, to: Int, pace: Int) {
   if from < to { even_slides_add_up(drawing, from, to - 1, pace) }
 }
 
-// Lifting the pen can only save a break from being smoothed, so it can't make a poor shape good.
-pub proof fn lifts_add_little(call: Call, drawing: [Int], lifts: [Int]) {
+// The shape score if a break needn't be sudden. Calls are told apart by this, since it takes more
+// than a break where the other has a slide to make one clearly different.
+pub fn lenient_shape(call: Call, drawing: [Int]) -> Int {
   require drawing.size >= shortest_drawing
-  claim if compare(call, drawing) returns plain
-      and compare(call, drawing, lifts: lifts) returns lifted {
-    plain.shape > 50 or not lifted.is_good_copy()
+
+  compare_grounded(call, grounded(drawing), [], :lenient).shape
+}
+
+pub proof fn shape_is_at_most_lenient(call: Call, drawing: [Int], lifts: [Int]) {
+  require drawing.size >= shortest_drawing
+  claim if lenient_shape(call, drawing) returns most
+      and compare(call, drawing, lifts: lifts) returns review {
+    review.shape <= most
   }
 
-  if compare(call, drawing) returns plain
-      and compare(call, drawing, lifts: lifts) returns lifted
-      and lifted.is_good_copy() {
+  if compare_grounded(call, grounded(drawing), [], :lenient) returns lenient
+      and compare(call, drawing, lifts: lifts) returns strict {
     prove every i in 0..call.moves.size {
-      plain.notes[i].verdict.is_miss == lifted.notes[i].verdict.is_miss
+      strict.notes[i].verdict.credit <= lenient.notes[i].verdict.credit
     }
 
-    prove every note in plain.notes { note.verdict.credit >= 85 }
-    prove least_credit(plain.notes) >= 85 and least_credit(lifted.notes) <= 100
+    prove least_credit(strict.notes) <= least_credit(lenient.notes)
   }
 }
 
 // The drawing, moved to start at zero. Scoring sees only this.
 fn grounded(drawing: [Int]) -> List<Int> { drawing.map(pitch => pitch - drawing[0]) }
 
-fn compare_grounded(call: Call, drawing: [Int], lifts: [Int]) -> Review {
+fn compare_grounded(call: Call, drawing: [Int], lifts: [Int], standard: Standard) -> Review {
   pitches = call.contour()
   sung = CutLine { heights: outline(pitches), cuts: call.joints() }
   drawn = CutLine { heights: outline(drawing), cuts: find_cuts(call, drawing) }
@@ -186,7 +198,7 @@ fn compare_grounded(call: Call, drawing: [Int], lifts: [Int]) -> Review {
 
     Note {
       move,
-      verdict: judge(move, piece, semitone),
+      verdict: judge(move, piece, semitone, standard),
       drawn_cents: cents,
       drawn_ticks: piece.ticks,
     }

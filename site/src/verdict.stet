@@ -31,6 +31,9 @@ pub data Piece {
   leaps: List<Int>,
 }
 
+// Whether a break has to be sudden, or only brief.
+pub type Standard = strict | lenient
+
 const longest_break = 90
 const briefest_slide = 30
 const longest_flick_ticks = 7
@@ -40,7 +43,7 @@ const wobble_cents = 25
 
 // `semitone` is how many cents the drawing as a whole gives to one of the call's semitones. Judging
 // by that leaves a drawing that's too tall or too short all over to the score for range.
-pub fn judge(move: Move, drawn: Piece, semitone: Int) -> Verdict {
+pub fn judge(move: Move, drawn: Piece, semitone: Int, standard: Standard) -> Verdict {
   // A move that was drawn level or the wrong way is always a miss.
   claim if move.kind != :hold and drawn.cents * move.kind.direction <= 0 { result.is_miss }
   claim if result == :reversed { drawn.cents * move.kind.direction < 0 }
@@ -56,7 +59,8 @@ pub fn judge(move: Move, drawn: Piece, semitone: Int) -> Verdict {
   if is_beyond(-made, wanted / 4) { return :reversed }
   if not is_beyond(made, least) { return :flattened }
   if move.kind.is_break {
-    return if drawn.time <= longest_break and drawn.is_sudden(move.kind, least) {
+    if drawn.time > longest_break { return :smoothed }
+    return if standard == :lenient or drawn.is_sudden(move.kind, least) {
       :caught
     } else {
       :smoothed
