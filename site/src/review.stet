@@ -91,12 +91,11 @@ pub proof fn even_slides_are_not_breaks(
     later = min(end + 3, review.cuts[index + 2])
     if from <= earlier {
       even_slides_add_up(drawing, earlier, start, pace)
-      prove pace <= pace_between(grounded(drawing), earlier, start) <= pace + 1 by {
-        cases start - earlier
-      }
+      prove pace <= pace_between(grounded(drawing), earlier, start) <= pace + 1
     } else {
+      // The slide runs on after the break, and not before it.
       even_slides_add_up(drawing, end, later, pace)
-      prove pace <= pace_between(grounded(drawing), end, later) <= pace + 1 by { cases later - end }
+      prove pace <= pace_between(grounded(drawing), end, later) <= pace + 1
     }
 
     (line, direction) = (grounded(drawing), call.moves[index].kind.direction)
@@ -104,7 +103,7 @@ pub proof fn even_slides_are_not_breaks(
     slide = max(before * direction, after * direction)
     made = (line[end] - line[start]) * direction
 
-    // A tick takes a leap or a flick, and the steps below rule out each.
+    // Being caught takes a leap or a flick, and the steps below rule out each.
     prove if review.notes[index].verdict == :caught {
       leaps_between(line, start, end, lifts).any(cents => cents * direction > slide + 2)
         or (end - start <= 7 and made > 100 and made > 2 * slide * (end - start))
@@ -112,15 +111,7 @@ pub proof fn even_slides_are_not_breaks(
 
     prove direction == 1 or direction == -1
     prove slide >= pace * direction - 1
-    prove if end - start <= 7 and made > 100 { made <= 2 * slide * (end - start) } by {
-      cases direction == 1
-    }
-
-    prove every tick in start + 1..=end {
-      (line[tick] - line[tick - 1]) * direction <= slide + 2
-    } by {
-      prove pace <= drawing[tick - 1 + 1] - drawing[tick - 1] <= pace + 1
-    }
+    prove if end - start <= 7 and made > 100 { made <= 2 * slide * (end - start) }
 
     prove every cents in leaps_between(line, start, end, lifts) { cents * direction <= slide + 2 }
   }
