@@ -1,15 +1,7 @@
 import ./contour { sky_cents, sky_ticks }
-import ./samples { break_down, break_up, classic, ear_after, fall, hold, rise, through }
-
-fn call_for(seed: Int, known: [Call], ear: Ear) -> Call {
-  var rng = random.new(seed)
-  fresh_call(edit rng, known, ear) else panic("no call was found")
-}
-
-fn pack_of_calls(seed: Int, ear: Ear) -> List<Call> {
-  var calls = List<Call>()
-  for index in 0..8 { calls.push(call_for(seed * 8 + index, calls, ear)) }
-  calls
+import ./samples {
+  break_down, break_up, call_for, classic, drawn_by_hand, ear_after, fall, hold, pack_of_calls,
+  rise, through,
 }
 
 test "the same tune, higher, slower or with its hold left out, isn't clearly different" {
@@ -60,25 +52,6 @@ fn breaks_up_in_calls(ear: Ear) -> Int {
   List
     .filled_by(200, seed => call_for(seed, [], ear))
     .sum(call => turns(call).count(kind => kind == :break_up))
-}
-
-// Draws straight from corner to corner with a tremor, and gets each move's size and length wrong by
-// up to a fifth. The move at `reversed` goes the wrong way.
-fn drawn_by_hand(call: Call, seed: Int, reversed: Int? = none) -> List<Int> {
-  var rng = random.new(seed), corners: List<(Int, Int)> = [(0, 0)]
-  for index, move in call.moves {
-    (tick, pitch) = corners[index]
-    ticks = if move.kind.is_break {
-      rng.between(1, 4)
-    } else {
-      move.ticks * rng.between(80, 120) / 100
-    }
-
-    cents = move.kind.direction * move.semitones * rng.between(80, 120)
-    corners.push((tick + ticks, if index == reversed { pitch - cents } else { pitch + cents }))
-  }
-
-  through(corners).map(pitch => pitch + rng.between(-15, 15))
 }
 
 test "an unsteady hand can win every wolf" {

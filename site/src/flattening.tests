@@ -1,9 +1,12 @@
 // A line with one rise or fall drawn level is blamed for that move, and for no other.
+import random { Rng }
 import test_tabs { BrowserTab, css, role }
-import ./call { Call }
+import ./call { Call, Kind, Move, most_moves }
+import ./contour { sky_ticks, ticks_per_second }
+import ./ear { Ear }
 import ./playing { SilentSpeaker, corners_heard, draw, last_played, name_of_step, ready_to_draw }
-import ./review { compare }
-import ./samples { break_up, classic, fall, hold, rise, through }
+import ./review { Review, compare }
+import ./samples { break_up, classic, drawn_by_hand, fall, hold, pack_of_calls, rise, through }
 import ./verdict { Verdict }
 import ./voice { Speaker }
 
@@ -96,4 +99,92 @@ test "a rise that's nearly level is flattened" {
   call = Call { start: 7, moves: [rise(10, 36), fall(5, 36), rise(7, 36)] }
   expect verdicts(call, [(2, 1100), (38, 1200), (74, 700), (110, 1400)])
     == [:flattened, :caught, :caught]
+}
+
+fn slides_of(call: Call) -> List<Int> {
+  List
+    .filled_by(call.moves.size, index => index)
+    .filter(index => call.moves[index].kind is :rise | :fall)
+}
+
+fn blames_only(review: Review, level: Int) -> Bool {
+  every index, note in review.notes {
+    note.verdict == if index == level { :flattened } else { :caught }
+  }
+}
+
+// Each slide in turn is drawn level, with the others curved like the wolf's and then straight.
+fn expect_each_level_slide_is_blamed(call: Call, height: Int) {
+  (sung, joints) = (call.contour(), call.joints())
+  for level in slides_of(call) {
+    var curved: List<Int> = [height]
+    for tick in 1..sung.size {
+      step = if joints[level] < tick <= joints[level + 1] { 0 } else { sung[tick] - sung[tick - 1] }
+      curved.push(curved[tick - 1] + step)
+    }
+
+    expect blames_only(compare(call, curved), level)
+    expect blames_only(compare(call, through(joints.map(tick => (tick, curved[tick])))), level)
+  }
+}
+
+test "whichever slide of a wolf's call is drawn level, it alone is blamed" {
+  set_time_limit(120s)
+  seed = each(0..6)
+  for call in pack_of_calls(seed, Ear()) { expect_each_level_slide_is_blamed(call, 437 * seed) }
+}
+
+// Any call that can be sung, leaning toward the smallest, largest and quickest moves.
+fn any_call(edit rng: Rng) -> Call {
+  loop {
+    var moves = List<Move>()
+    for _ in 0..rng.between(2, most_moves) {
+      kinds = Kind.all.filter(kind => kind != moves.last()?.kind)
+      kind = kinds[rng.below(kinds.size)]
+      moves.push(Move {
+        kind,
+        semitones: if kind == :hold { 0 } else { rng.between(0, 15).clamp(3, 12) },
+        ticks: if kind.is_break { 1 } else { max(10, rng.between(0, [25, 70][rng.below(2)])) },
+      })
+    }
+
+    if ticks_per_second <= moves.sum(move => move.ticks) <= sky_ticks {
+      return Call { start: 3, moves }
+    }
+  }
+}
+
+test "whichever slide of any call is drawn level, it alone is blamed" (seed: u32, height: i16) {
+  set_time_limit(120s)
+  var rng = random.new(seed)
+  expect_each_level_slide_is_blamed(any_call(edit rng), height)
+}
+
+test "a slide that an unsteady hand draws nearly level is nearly always the only one blamed" {
+  set_time_limit(120s)
+  var tries = 0, named = 0
+  for seed in 0..8 {
+    for call in pack_of_calls(seed, Ear()) {
+      for level in slides_of(call) {
+        review = compare(call, drawn_by_hand(call, tries, level: level))
+        expect not review.is_good_copy()
+        tries += 1
+        if blames_only(review, level) { named += 1 }
+      }
+    }
+  }
+
+  expect named * 100 >= tries * 98
+}
+
+test "a level lead-in or tail isn't taken for a flattened move" {
+  set_time_limit(120s)
+  (seed, ticks) = (each(0..4), each(10, 25))
+  for index, call in pack_of_calls(seed, Ear()) {
+    line = drawn_by_hand(call, seed + index)
+    (lead_in, tail) = (List.filled(ticks, line[0]), List.filled(ticks, line[line.size - 1]))
+    for drawing in [lead_in + line, line + tail] {
+      expect not compare(call, drawing).notes.any(note => note.verdict.is_miss)
+    }
+  }
 }

@@ -1,5 +1,7 @@
 // Calls and drawings that several files' tests share.
+import random
 import ./call { Call, Move }
+import ./composer { fresh_call }
 import ./ear { Ear }
 import ./review { Note }
 import ./verdict { Verdict }
@@ -35,4 +37,45 @@ pub fn ear_after(tries: [(Move, Verdict)]) -> Ear {
   var ear = Ear()
   ear.learn(tries.map(((move, verdict)) => Note { move, verdict, drawn_cents: 0, drawn_ticks: 1 }))
   ear
+}
+
+pub fn call_for(seed: Int, known: [Call], ear: Ear) -> Call {
+  var rng = random.new(seed)
+  fresh_call(edit rng, known, ear) else panic("no call was found")
+}
+
+pub fn pack_of_calls(seed: Int, ear: Ear) -> List<Call> {
+  var calls = List<Call>()
+  for index in 0..8 { calls.push(call_for(seed * 8 + index, calls, ear)) }
+  calls
+}
+
+// Draws straight from corner to corner with a tremor, and gets each move's size and length wrong by
+// up to a fifth. The move at `reversed` goes the wrong way, and the one at `level` goes no more
+// than a semitone either way.
+pub fn drawn_by_hand(
+  call: Call,
+  seed: Int,
+  reversed: Int? = none,
+  level: Int? = none,
+) -> List<Int> {
+  var rng = random.new(seed), corners: List<(Int, Int)> = [(0, 0)]
+  for index, move in call.moves {
+    (tick, pitch) = corners[index]
+    ticks = if move.kind.is_break {
+      rng.between(1, 4)
+    } else {
+      move.ticks * rng.between(80, 120) / 100
+    }
+
+    cents = if index == level {
+      rng.between(-100, 100)
+    } else {
+      move.kind.direction * move.semitones * rng.between(80, 120)
+    }
+
+    corners.push((tick + ticks, if index == reversed { pitch - cents } else { pitch + cents }))
+  }
+
+  through(corners).map(pitch => pitch + rng.between(-15, 15))
 }
