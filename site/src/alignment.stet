@@ -16,15 +16,23 @@ const cost_of_a_leftover = 100
 // People get the size of a move wrong far more often than they put a corner in the middle of it.
 const weight_of_a_bend = 2
 
-// What the search knows of a move. `progress` has the share of `change` made after each part.
-data Target { change: Int, progress: List<Int>, ends_at: Int, is_break: Bool }
+// Any line is level for a moment, so a slide that's taken as level has to keep most of its time.
+const percent_of_time_kept = 75
+
+// `cuts` has the tick of the drawing at which each move starts, and then the one at which the last
+// ends. The lower the `cost`, the closer the fit. `level` is the index of any slide that was made
+// level in the call before the drawing was fitted to it.
+pub data Alignment { cuts: List<Int>, cost: Int, level: Int? }
+
+// What the search knows of a move. `progress` has the share of `change` made after each part,
+// and `least_time` is the share of the drawing that it has to take.
+data Target { change: Int, progress: List<Int>, ends_at: Int, least_time: Int, is_break: Bool }
 
 // The cheapest way found to end a move at some tick, and the tick where that move starts.
 data Route { cost: Int, start: Int }
 
-// The tick of the drawing at which each move starts, and then the one at which the last ends.
 // People often add a swoop in or a trailing fall of their own, so either end may be left over.
-pub fn find_cuts(call: Call, drawing: [Int]) -> List<Int> {
+pub fn align(call: Call, drawing: [Int], level: Int? = none) -> Alignment {
   require drawing.size > call.moves.size
 
   heights = outline(drawing)
@@ -35,29 +43,36 @@ pub fn find_cuts(call: Call, drawing: [Int]) -> List<Int> {
   }))
 
   var routes: List<List<Route?>> = [starts]
-  for index, target in targets(call) {
+  for index, target in targets(call, level) {
+    // Every move gets one tick before the rest are shared, so that there's always room for all.
+    shortest = 1 + target.least_time * (ticks - call.moves.size) / whole
     routes.push(
-      List.filled_by(heights.size, end => cheapest_route(routes[index], target, heights, end))
+      List.filled_by(
+        heights.size,
+        end => cheapest_route(routes[index], target, heights, end, shortest),
+      )
     )
   }
 
-  var cuts: List<Int> = [cheapest_end(routes[call.moves.size], heights)]
+  (cost, last_cut) = cheapest_end(routes[call.moves.size], heights)
+  var cuts: List<Int> = [last_cut]
   for to_tick in reverse routes[1..] {
     route = to_tick[cuts[0]] else panic("the drawing has a tick for every move")
     cuts.insert(0, route.start)
   }
 
-  cuts
+  Alignment { cuts, cost, level }
 }
 
-fn cheapest_end(routes: [Route?], heights: [Int]) -> Int {
+// The cost of the best route, and the tick at which it ends.
+fn cheapest_end(routes: [Route?], heights: [Int]) -> (Int, Int) {
   var ends = List<(Int, Int)>()
   for tick, found in routes {
     route = found else continue
     ends.push((route.cost + leftover_cost(heights[tick..], heights.size - 1), tick))
   }
 
-  (ends.min() else panic("the drawing has a tick for every move")).1
+  ends.min() else panic("the drawing has a tick for every move")
 }
 
 fn leftover_cost(piece: [Int], ticks: Int) -> Int {
@@ -65,19 +80,40 @@ fn leftover_cost(piece: [Int], ticks: Int) -> Int {
   cost_of_a_leftover + span(piece) / 4 + (piece.size - 1) * whole / ticks
 }
 
-fn targets(call: Call) -> List<Target> {
-  heights = outline(call.contour())
+fn targets(call: Call, level: Int?) -> List<Target> {
   joints = call.joints()
+  heights = outline(
+    if level is some(index) {
+      leveled(call.contour(), joints[index], joints[index + 1])
+    } else {
+      call.contour()
+    }
+  )
   List.filled_by(call.moves.size, index => {
     piece = heights[joints[index]..=joints[index + 1]]
+
+    // Only time can divide a level slide from a hold beside it, so the hold keeps its share too.
+    keeps_time = level is some(slide) and (index - slide).abs() <= 1 and change_over(piece) == 0
+    time = (piece.size - 1) * whole / (heights.size - 1)
     Target {
       change: change_over(piece),
       progress: List.filled_by(parts, part => progress_along(piece, part)),
       ends_at: joints[index + 1] * whole / (heights.size - 1),
+      least_time: if keeps_time { time * percent_of_time_kept / 100 } else { 0 },
       is_break: call.moves[index].kind.is_break,
     }
   })
 }
+
+// A contour without the change of pitch that it makes between two ticks.
+fn leveled(pitches: [Int], from: Int, to: Int) -> List<Int> {
+  List.filled_by(
+    pitches.size,
+    tick => pitches[tick] - pitches[tick.clamp(from, to)] + pitches[from],
+  )
+}
+
+expect leveled([0, 100, 300, 700, 600], 1, 3) == [0, 100, 100, 100, 0]
 
 fn change_over(piece: [Int]) -> Int { piece[piece.size - 1] - piece[0] }
 
@@ -86,13 +122,19 @@ fn progress_along(piece: [Int], part: Int) -> Int {
   (value_along(piece, part, parts) - piece[0]) * whole / change_over(piece)
 }
 
-fn cheapest_route(earlier: [Route?], target: Target, heights: [Int], end: Int) -> Route? {
+fn cheapest_route(
+  earlier: [Route?],
+  target: Target,
+  heights: [Int],
+  end: Int,
+  shortest: Int,
+) -> Route? {
   ticks = heights.size - 1
 
   // Where the shape leaves a choice, a move ends when the call's does, and a break is brief.
   lateness = (end * whole / ticks - target.ends_at).abs() / 3
   var best: Route? = none
-  for start in 0..end {
+  for start in 0..=end - shortest {
     before = earlier[start] else continue
     slowness = if target.is_break { (end - start) * whole / ticks } else { 0 }
     var cost = before.cost + lateness + slowness + size_error(target, heights[end] - heights[start])

@@ -1,8 +1,8 @@
 // Scores a drawing against a call, and says what became of each move.
 
-import ./alignment { find_cuts }
+import ./alignment { Alignment, align }
 import ./call { Call, Move, kinds_heard }
-import ./contour { is_transposed, outline, span, value_along, whole }
+import ./contour { cents_per_semitone, is_transposed, outline, span, value_along, whole }
 import ./verdict { Piece, Standard, Verdict, judge }
 
 // Half a second, which is also more than a tick for each move of the longest call.
@@ -44,7 +44,8 @@ pub fn compare(call: Call, drawing: [Int], lifts: [Int] = []) -> Review {
     every note in result.notes { note.verdict is not :flattened | :reversed }
   }
 
-  compare_grounded(call, grounded(drawing), lifts, :strict)
+  line = grounded(drawing)
+  compare_along(call, line, closest_fit(call, line), lifts, :strict)
 }
 
 // Moving a drawing up or down changes nothing in its review, so it never lowers the shape score.
@@ -137,43 +138,93 @@ proof fn even_slides_add_up(drawing: [Int], from: Int, to: Int, pace: Int) {
   if from < to { even_slides_add_up(drawing, from, to - 1, pace) }
 }
 
-// The shape score if a break needn't be sudden. Calls are told apart by this, since it takes more
-// than a break where the other has a slide to make one clearly different.
+// The shape score if a break needn't be sudden, and no slide is tried as level. Calls are told
+// apart by this, since it takes more than a break where the other has a slide to make one clearly
+// different.
 pub fn lenient_shape(call: Call, drawing: [Int]) -> Int {
   require drawing.size >= shortest_drawing
 
-  compare_grounded(call, grounded(drawing), [], :lenient).shape
+  line = grounded(drawing)
+  compare_along(call, line, align(call, line), [], :lenient).shape
 }
 
 pub proof fn shape_is_at_most_lenient(call: Call, drawing: [Int], lifts: [Int]) {
   require drawing.size >= shortest_drawing
   claim if lenient_shape(call, drawing) returns most
       and compare(call, drawing, lifts: lifts) returns review {
-    review.shape <= most
+    review.shape <= most or not review.is_good_copy()
   }
 
-  if compare_grounded(call, grounded(drawing), [], :lenient) returns lenient
+  line = grounded(drawing)
+  if closest_fit(call, line) returns fit
+      and compare_along(call, line, fit, [], :lenient) returns lenient
       and compare(call, drawing, lifts: lifts) returns strict {
     prove every i in 0..call.moves.size {
       strict.notes[i].verdict.credit <= lenient.notes[i].verdict.credit
     }
 
     prove least_credit(strict.notes) <= least_credit(lenient.notes)
+    prove strict.shape <= lenient.shape
+    if fit.level is some(slide) {
+      prove lenient.notes[slide].verdict == :flattened
+      prove strict.notes[slide].verdict == :flattened
+    }
   }
 }
 
 // The drawing, moved to start at zero. Scoring sees only this.
 fn grounded(drawing: [Int]) -> List<Int> { drawing.map(pitch => pitch - drawing[0]) }
 
-fn compare_grounded(call: Call, drawing: [Int], lifts: [Int], standard: Standard) -> Review {
+// Drawing one slide level changes the height of the whole line, and so the apparent size of every
+// other move. So the line is also fitted to the call with each slide in turn made level.
+fn closest_fit(call: Call, drawing: [Int]) -> Alignment {
+  claim if result.level is some(slide) {
+    flattens_only(call, drawing, result, slide)
+  } else {
+    result == align(call, drawing)
+  }
+
+  var closest = align(call, drawing)
+  for index, move in call.moves {
+    invariant if closest.level is some(slide) {
+      flattens_only(call, drawing, closest, slide)
+    } else {
+      closest == align(call, drawing)
+    }
+
+    if move.kind is not :rise | :fall { continue }
+    fit = align(call, drawing, level: index)
+    if fit.cost < closest.cost and flattens_only(call, drawing, fit, index) { closest = fit }
+  }
+
+  closest
+}
+
+// Whether the slide's piece is nearly level all along, and is the one miss that the fit finds.
+fn flattens_only(call: Call, drawing: [Int], fit: Alignment, slide: Int) -> Bool {
+  leeway = max(call.moves[slide].semitones * cents_per_semitone / 4, cents_per_semitone * 3 / 2)
+  if span(drawing[fit.cuts[slide]..=fit.cuts[slide + 1]]) > leeway { return false }
+
+  // Neither lifts nor the standard can make a miss, or mend one.
+  notes = compare_along(call, drawing, fit, [], :lenient).notes
+  notes[slide].verdict == :flattened and notes.count(note => note.verdict.is_miss) == 1
+}
+
+fn compare_along(
+  call: Call,
+  drawing: [Int],
+  fit: Alignment,
+  lifts: [Int],
+  standard: Standard,
+) -> Review {
   pitches = call.contour()
   sung = CutLine { heights: outline(pitches), cuts: call.joints() }
-  drawn = CutLine { heights: outline(drawing), cuts: find_cuts(call, drawing) }
+  drawn = CutLine { heights: outline(drawing), cuts: fit.cuts }
   changes = List.filled_by(
     call.moves.size,
     index => drawing[drawn.cuts[index + 1]] - drawing[drawn.cuts[index]],
   )
-  semitone = changes.sum(cents => cents.abs()) / max(call.moves.sum(move => move.semitones), 1)
+  semitone = cents_per_sung_semitone(call, changes, fit.level)
   notes = List.filled_by(call.moves.size, index => {
     (move, cents) = (call.moves[index], changes[index])
     (pace_before, pace_after) = paces_beside(drawing, drawn.cuts, index)
@@ -202,6 +253,18 @@ fn compare_grounded(call: Call, drawing: [Int], lifts: [Int], standard: Standard
     notes,
     cuts: drawn.cuts,
   }
+}
+
+// The scale of a drawing. A slide that's taken as level says nothing about that.
+fn cents_per_sung_semitone(call: Call, changes: [Int], level: Int?) -> Int {
+  var cents = 0, semitones = 0
+  for index, move in call.moves {
+    if index == level { continue }
+    cents += changes[index].abs()
+    semitones += move.semitones
+  }
+
+  cents / max(semitones, 1)
 }
 
 // This is enough to even out a tremor, and short enough to follow a curve.
