@@ -30,6 +30,16 @@ test "a dip is clearly different from an arch" {
   expect are_clearly_different(classic(), Call { start: 19, moves: [fall(9, 40), rise(9, 40)] })
 }
 
+test "no call in a pack gets more than half marks for shape as a copy of another" {
+  set_time_limit(120s)
+  pack = pack_of_calls(each(8..12), Ear())
+  for call in pack {
+    for other in pack {
+      expect other == call or compare(call, other.contour()).shape <= 50
+    }
+  }
+}
+
 test "whatever the weakness, a whole pack's calls are found, and fit in the sky" {
   set_time_limit(180s)
   weak_move = each(rise(5, 20), fall(5, 20), break_up(5), break_down(5), hold(20))

@@ -1,4 +1,5 @@
 import ./review { compare }
+import ./samples { break_down, break_up, fall, hold, rise }
 
 fn caller_of(night: Night) -> Wolf { night.caller else panic("no wolf is calling") }
 
@@ -62,4 +63,17 @@ test "a saved night with the same call twice keeps just one" {
   saved = SavedNight { pack: [wolf, wolf], caller: wolf, ear: Ear(), has_seen_call: false }
   night = saved.restored()
   expect night.pack == [wolf] and night.caller is none
+}
+
+test "a saved wolf isn't lost for being like another with a slide made level" {
+  first = Call { start: 10, moves: [rise(5, 52), break_down(8), fall(4, 52)] }
+  last = Call {
+    start: 19,
+    moves: [hold(40), fall(7, 19), break_down(7), hold(26), break_up(5), fall(7, 26)],
+  }
+
+  review = compare(first, last.contour())
+  expect review.shape > 50 and not review.is_good_copy()
+  pack: List<Wolf> = [Wolf { name: "Tarn", call: first }, Wolf { name: "Moss", call: last }]
+  expect SavedNight { pack, caller: none, ear: Ear(), has_seen_call: false }.restored().pack == pack
 }
