@@ -3,7 +3,7 @@
 import random { Rng }
 import ./call { Call, Kind, Move, most_moves }
 import ./ear { Ear }
-import ./review { compare, lenient_shape, shape_is_at_most_lenient }
+import ./review { compare, lenient_shape, plain_shape, shape_is_at_most_lenient }
 
 // Every move ends on a note of one pentatonic scale, so that the wolves sound well together.
 const scale: List<Int> = [3, 5, 7, 10, 12, 15, 17, 19, 22]
@@ -34,12 +34,30 @@ fn turns(call: Call) -> List<Kind> {
   call.moves.map(move => move.kind).filter(kind => kind != :hold)
 }
 
-fn likeness(call: Call, other: Call) -> Int { lenient_shape(call, other.contour()) }
+fn likeness(call: Call, other: Call) -> Int { plain_shape(call, other.contour()) }
+
+// A review also tries each slide as level, which can bring two calls closer. Only a fresh call has
+// to pass this as well, so that loading doesn't lose a wolf that was won without it.
+pub fn stay_apart_if_flattened(a: Call, b: Call) -> Bool {
+  lenient_shape(a, b.contour()) <= 50 and lenient_shape(b, a.contour()) <= 50
+}
+
+// The review itself gives no more than half marks to either as a copy of the other.
+pub proof fn old_calls_score_little(a: Call, b: Call, lifts: [Int]) {
+  require stay_apart_if_flattened(a, b)
+  claim if compare(a, b.contour(), lifts: lifts) returns review { review.shape <= 50 }
+  claim if compare(b, a.contour(), lifts: lifts) returns review { review.shape <= 50 }
+
+  shape_is_at_most_lenient(a, b.contour(), lifts)
+  shape_is_at_most_lenient(b, a.contour(), lifts)
+}
 
 // Calls get longer as the pack grows. This gives none if no proposal passes.
 pub fn fresh_call(edit rng: Rng, known: [Call], ear: Ear) -> Call? {
   claim if result is some(call) {
-    every other in known { are_clearly_different(call, other) }
+    every other in known {
+      are_clearly_different(call, other) and stay_apart_if_flattened(call, other)
+    }
   }
 
   claim if result is some(call) and ear.weakness() is some(kind) {
@@ -54,7 +72,8 @@ pub fn fresh_call(edit rng: Rng, known: [Call], ear: Ear) -> Call? {
         continue
       }
 
-      if known.all(other => are_clearly_different(call, other)) { return call }
+      if not known.all(other => are_clearly_different(call, other)) { continue }
+      if known.all(other => stay_apart_if_flattened(call, other)) { return call }
     }
   }
 

@@ -4,7 +4,7 @@
 import json { Json }
 import random
 import ./call { Call }
-import ./composer { are_clearly_different, fresh_call }
+import ./composer { are_clearly_different, fresh_call, stay_apart_if_flattened }
 import ./ear { Ear }
 import ./review { Review }
 
@@ -44,6 +44,9 @@ pub fn Night.is_complete(self) -> Bool { @pack.size == full_pack }
 // Brings a new wolf in place of any that's calling. Nothing changes if no call can be found for it.
 pub fn Night.summon(edit self, seed: Int) {
   claim @pack == old @pack
+  claim if @caller != old @caller and @caller is some(caller) {
+    every wolf in @pack { stay_apart_if_flattened(caller.call, wolf.call) }
+  }
 
   if @is_complete() { return }
   var rng = random.new(seed)

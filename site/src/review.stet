@@ -138,10 +138,17 @@ proof fn even_slides_add_up(drawing: [Int], from: Int, to: Int, pace: Int) {
   if from < to { even_slides_add_up(drawing, from, to - 1, pace) }
 }
 
-// The shape score if a break needn't be sudden, and no slide is tried as level. Calls are told
-// apart by this, since it takes more than a break where the other has a slide to make one clearly
-// different.
+// The shape score if a break needn't be sudden. Calls are told apart by this, since it takes more
+// than a break where the other has a slide to make one clearly different.
 pub fn lenient_shape(call: Call, drawing: [Int]) -> Int {
+  require drawing.size >= shortest_drawing
+
+  line = grounded(drawing)
+  compare_along(call, line, closest_fit(call, line), [], :lenient).shape
+}
+
+// The lenient score if no slide is tried as level.
+pub fn plain_shape(call: Call, drawing: [Int]) -> Int {
   require drawing.size >= shortest_drawing
 
   line = grounded(drawing)
@@ -152,23 +159,34 @@ pub proof fn shape_is_at_most_lenient(call: Call, drawing: [Int], lifts: [Int]) 
   require drawing.size >= shortest_drawing
   claim if lenient_shape(call, drawing) returns most
       and compare(call, drawing, lifts: lifts) returns review {
+    review.shape <= most
+  }
+
+  // A review can only beat the plain score by finding a flattened move.
+  claim if plain_shape(call, drawing) returns most
+      and compare(call, drawing, lifts: lifts) returns review {
     review.shape <= most or not review.is_good_copy()
   }
 
   line = grounded(drawing)
-  if closest_fit(call, line) returns fit
-      and compare_along(call, line, fit, [], :lenient) returns lenient
-      and compare(call, drawing, lifts: lifts) returns strict {
+  if closest_fit(call, line) returns fit { leniency_only_adds(call, line, fit, lifts) }
+}
+
+proof fn leniency_only_adds(call: Call, line: [Int], fit: Alignment, lifts: [Int]) {
+  claim if compare_along(call, line, fit, [], :lenient) returns lenient
+      and compare_along(call, line, fit, lifts, :strict) returns strict {
+    strict.shape <= lenient.shape and every i in 0..call.moves.size {
+      (strict.notes[i].verdict == :flattened) == (lenient.notes[i].verdict == :flattened)
+    }
+  }
+
+  if compare_along(call, line, fit, [], :lenient) returns lenient
+      and compare_along(call, line, fit, lifts, :strict) returns strict {
     prove every i in 0..call.moves.size {
       strict.notes[i].verdict.credit <= lenient.notes[i].verdict.credit
     }
 
     prove least_credit(strict.notes) <= least_credit(lenient.notes)
-    prove strict.shape <= lenient.shape
-    if fit.level is some(slide) {
-      prove lenient.notes[slide].verdict == :flattened
-      prove strict.notes[slide].verdict == :flattened
-    }
   }
 }
 
