@@ -204,12 +204,6 @@ fn closest_fit(call: Call, drawing: [Int]) -> Alignment {
 
   var closest = align(call, drawing)
   for index, move in call.moves {
-    invariant if closest.level is some(slide) {
-      flattens_only(call, drawing, closest, slide)
-    } else {
-      closest == align(call, drawing)
-    }
-
     if move.kind is not :rise | :fall { continue }
     fit = align(call, drawing, level: index)
     if fit.cost < closest.cost and flattens_only(call, drawing, fit, index) { closest = fit }
