@@ -31,8 +31,14 @@ data Target { change: Int, progress: List<Int>, ends_at: Int, least_time: Int, i
 // The cheapest way found to end a move at some tick, and the tick where that move starts.
 data Route { cost: Int, start: Int }
 
+pub fn align(call: Call, drawing: [Int]) -> Alignment {
+  align_under(Int.max_value(), call, drawing, none)
+    else panic("the drawing has a tick for every move")
+}
+
+// The closest alignment, if it costs less than `ceiling`.
 // People often add a swoop in or a trailing fall of their own, so either end may be left over.
-pub fn align(call: Call, drawing: [Int], level: Int? = none) -> Alignment {
+pub fn align_under(ceiling: Int, call: Call, drawing: [Int], level: Int?) -> Alignment? {
   require drawing.size > call.moves.size
 
   heights = outline(drawing)
@@ -49,15 +55,16 @@ pub fn align(call: Call, drawing: [Int], level: Int? = none) -> Alignment {
     routes.push(
       List.filled_by(
         heights.size,
-        end => cheapest_route(routes[index], target, heights, end, shortest),
+        end => cheapest_route(routes[index], target, heights, end, shortest, ceiling),
       )
     )
   }
 
-  (cost, last_cut) = cheapest_end(routes[call.moves.size], heights)
+  (cost, last_cut) = try cheapest_end(routes[call.moves.size], heights)
+  if cost >= ceiling { return none }
   var cuts: List<Int> = [last_cut]
   for to_tick in reverse routes[1..] {
-    route = to_tick[cuts[0]] else panic("the drawing has a tick for every move")
+    route = to_tick[cuts[0]] else panic("a route starts where another ends")
     cuts.insert(0, route.start)
   }
 
@@ -65,14 +72,14 @@ pub fn align(call: Call, drawing: [Int], level: Int? = none) -> Alignment {
 }
 
 // The cost of the best route, and the tick at which it ends.
-fn cheapest_end(routes: [Route?], heights: [Int]) -> (Int, Int) {
+fn cheapest_end(routes: [Route?], heights: [Int]) -> (Int, Int)? {
   var ends = List<(Int, Int)>()
   for tick, found in routes {
     route = found else continue
     ends.push((route.cost + leftover_cost(heights[tick..], heights.size - 1), tick))
   }
 
-  ends.min() else panic("the drawing has a tick for every move")
+  ends.min()
 }
 
 fn leftover_cost(piece: [Int], ticks: Int) -> Int {
@@ -128,30 +135,27 @@ fn cheapest_route(
   heights: [Int],
   end: Int,
   shortest: Int,
+  ceiling: Int,
 ) -> Route? {
   ticks = heights.size - 1
 
   // Where the shape leaves a choice, a move ends when the call's does, and a break is brief.
   lateness = (end * whole / ticks - target.ends_at).abs() / 3
-  var best: Route? = none
+  var best: Route? = none, to_beat = ceiling
   for start in 0..=end - shortest {
     before = earlier[start] else continue
     slowness = if target.is_break { (end - start) * whole / ticks } else { 0 }
     var cost = before.cost + lateness + slowness + size_error(target, heights[end] - heights[start])
 
     // Most starts have lost by now, and the bend is the slow part.
-    if is_cheaper(cost, best) {
-      cost += weight_of_a_bend * bend_error(target, heights[start..=end])
-    }
-
-    if is_cheaper(cost, best) { best = Route { cost, start } }
+    if cost >= to_beat { continue }
+    cost += weight_of_a_bend * bend_error(target, heights[start..=end])
+    if cost >= to_beat { continue }
+    best = Route { cost, start }
+    to_beat = cost
   }
 
   best
-}
-
-fn is_cheaper(cost: Int, best: Route?) -> Bool {
-  if best is some(route) { cost < route.cost } else { true }
 }
 
 fn size_error(target: Target, change: Int) -> Int {

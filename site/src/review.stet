@@ -1,6 +1,6 @@
 // Scores a drawing against a call, and says what became of each move.
 
-import ./alignment { Alignment, align }
+import ./alignment { Alignment, align, align_under }
 import ./call { Call, Move, kinds_heard }
 import ./contour { cents_per_semitone, is_transposed, outline, span, value_along, whole }
 import ./verdict { Piece, Standard, Verdict, judge }
@@ -205,8 +205,8 @@ fn closest_fit(call: Call, drawing: [Int]) -> Alignment {
   var closest = align(call, drawing)
   for index, move in call.moves {
     if move.kind is not :rise | :fall { continue }
-    fit = align(call, drawing, level: index)
-    if fit.cost < closest.cost and flattens_only(call, drawing, fit, index) { closest = fit }
+    fit = align_under(closest.cost, call, drawing, index) else continue
+    if flattens_only(call, drawing, fit, index) { closest = fit }
   }
 
   closest
