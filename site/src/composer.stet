@@ -11,6 +11,10 @@ const scale: List<Int> = [3, 5, 7, 10, 12, 15, 17, 19, 22]
 // After this many proposals have been refused, the next ones get another move.
 const proposals_per_length = 150
 
+// Some mixes of misses send nearly every tune off the scale, and then one search in ten finds
+// nothing.
+const most_searches = 20
+
 // Two calls are clearly different if they have different rises, falls and breaks, and even a
 // perfect drawing of either gets no more than half marks for shape as a copy of the other.
 pub fn are_clearly_different(a: Call, b: Call) -> Bool {
@@ -52,7 +56,7 @@ pub proof fn old_calls_score_little(a: Call, b: Call, lifts: [Int]) {
   shape_is_at_most_lenient(b, a.contour(), lifts)
 }
 
-// Calls get longer as the pack grows. This gives none if no proposal passes.
+// This gives none if no proposal passes.
 pub fn fresh_call(edit rng: Rng, known: [Call], ear: Ear) -> Call? {
   claim if result is some(call) {
     every other in known {
@@ -64,6 +68,15 @@ pub fn fresh_call(edit rng: Rng, known: [Call], ear: Ear) -> Call? {
     call.moves.count(move => move.kind == kind) >= 2
   }
 
+  for _ in 0..most_searches {
+    if search(edit rng, known, ear) is some(call) { return call }
+  }
+
+  none
+}
+
+// Calls get longer as the pack grows.
+fn search(edit rng: Rng, known: [Call], ear: Ear) -> Call? {
   for move_count in 3 + known.size / 2..=most_moves {
     for _ in 0..proposals_per_length {
       call = propose(edit rng, move_count, ear) else continue

@@ -1,7 +1,7 @@
 import ./contour { sky_cents, sky_ticks }
 import ./samples {
-  break_down, break_up, call_for, classic, drawn_by_hand, ear_after, fall, hold, pack_of_calls,
-  rise, through,
+  break_down, break_up, call_for, classic, drawn_by_hand, ear_after, ear_missing, fall, hold,
+  pack_of_calls, rise, through,
 }
 
 test "the same tune, higher, slower or with its hold left out, isn't clearly different" {
@@ -140,4 +140,50 @@ test "a flourish that's added to a faithful drawing is seldom blamed on one of i
   }
 
   expect blamed * 100 <= tries * 5
+}
+
+// It asks for two breaks up, and leans toward rises, so nearly every tune runs off the scale.
+fn hardest_ear() -> Ear { ear_missing([5, 0, 6, 6]) }
+
+test "a listener who misses rises and both breaks is always answered" {
+  set_time_limit(120s)
+  pack = pack_of_calls(each(0..2), hardest_ear())[..7]
+  for seed in 0..25 {
+    var rng = random.new(seed)
+    expect fresh_call(edit rng, pack, hardest_ear()) is not none
+  }
+}
+
+// If one search in three failed, all twenty would fail about once in three billion calls. So this
+// notices a check that has become too strict long before a listener could.
+test "even with seven wolves and the hardest ears, most single searches find a call" {
+  set_time_limit(120s)
+  ear = ear_missing(each([5, 0, 6, 6], [5, 0, 6, 3], [4, 0, 5, 5], [0, 6, 0, 6], [0, 0, 0, 0]))
+  pack = pack_of_calls(3, ear)[..7]
+  var rng = random.new(0), found = 0
+  for _ in 0..24 {
+    if search(edit rng, pack, ear) is not none { found += 1 }
+  }
+
+  expect found >= 16 and most_searches >= 20
+}
+
+test "whatever mix of moves is missed, a first call is found" {
+  set_time_limit(120s)
+  (rises, falls) = (each(0..=6), each(0..=6))
+  for breaks in 0..49 {
+    var rng = random.new(breaks)
+    expect fresh_call(edit rng, [], ear_missing([rises, falls, breaks / 7, breaks % 7])) is not none
+  }
+}
+
+test "a pack is filled though the listener's misses change with every wolf" {
+  set_time_limit(180s)
+  var rng = random.new(each(0..30)), pack = List<Call>()
+  for _ in 0..8 {
+    ear = ear_missing(List.filled_by(4, _ => rng.between(-2, 8).clamp(0, 6)))
+    call = fresh_call(edit rng, pack, ear)
+    expect call is not none
+    if call is some(found) { pack.push(found) }
+  }
 }

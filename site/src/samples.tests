@@ -39,6 +39,16 @@ pub fn ear_after(tries: [(Move, Verdict)]) -> Ear {
   ear
 }
 
+// An ear that missed this many of its last six rises, falls, breaks up and breaks down.
+pub fn ear_missing(misses: [Int]) -> Ear {
+  var tries = List<(Move, Verdict)>()
+  for index, move in [rise(5, 20), fall(5, 20), break_up(5), break_down(5)] {
+    for turn in 0..6 { tries.push((move, if turn < misses[index] { :flattened } else { :caught })) }
+  }
+
+  ear_after(tries)
+}
+
 pub fn call_for(seed: Int, known: [Call], ear: Ear) -> Call {
   var rng = random.new(seed)
   fresh_call(edit rng, known, ear) else panic("no call was found")
