@@ -1,8 +1,9 @@
 // Makes up new calls. Chance proposes them, and a small proved check decides which one is used.
 
 import random { Rng }
-import ./call { Call, Kind, Move, most_moves }
+import ./call { Call, Kind, Move, kinds_heard, most_moves }
 import ./ear { Ear }
+import ./overlay { lie_apart, never_overlap }
 import ./review { compare, lenient_shape, plain_shape, shape_is_at_most_lenient }
 
 // Every move ends on a note of one pentatonic scale, so that the wolves sound well together.
@@ -18,6 +19,12 @@ const most_searches = 20
 // Two calls are clearly different if they have different rises, falls and breaks, and even a
 // perfect drawing of either gets no more than half marks for shape as a copy of the other.
 pub fn are_clearly_different(a: Call, b: Call) -> Bool {
+  claim if result {
+    turns_heard(a.contour()) != turns_heard(b.contour())
+      and plain_shape(a, b.contour()) <= 50
+      and plain_shape(b, a.contour()) <= 50
+  }
+
   turns(a) != turns(b) and likeness(a, b) <= 50 and likeness(b, a) <= 50
 }
 
@@ -37,6 +44,8 @@ pub proof fn old_calls_win_nothing(fresh: Call, known: Call, lifts: [Int]) {
 fn turns(call: Call) -> List<Kind> {
   call.moves.map(move => move.kind).filter(kind => kind != :hold)
 }
+
+spec fn turns_heard(pitches: [Int]) -> [Kind] { kinds_heard(pitches).filter(kind => kind != :hold) }
 
 fn likeness(call: Call, other: Call) -> Int { plain_shape(call, other.contour()) }
 
@@ -60,7 +69,9 @@ pub proof fn old_calls_score_little(a: Call, b: Call, lifts: [Int]) {
 pub fn fresh_call(edit rng: Rng, known: [Call], ear: Ear) -> Call? {
   claim if result is some(call) {
     every other in known {
-      are_clearly_different(call, other) and stay_apart_if_flattened(call, other)
+      are_clearly_different(call, other)
+        and stay_apart_if_flattened(call, other)
+        and never_overlap(call.contour(), other.contour())
     }
   }
 
@@ -85,12 +96,18 @@ fn search(edit rng: Rng, known: [Call], ear: Ear) -> Call? {
         continue
       }
 
-      if not known.all(other => are_clearly_different(call, other)) { continue }
-      if known.all(other => stay_apart_if_flattened(call, other)) { return call }
+      if stands_out(call, known) { return call }
     }
   }
 
   none
+}
+
+// The quickest check comes first.
+fn stands_out(call: Call, known: [Call]) -> Bool {
+  known.all(other => lie_apart(call.contour(), other.contour()))
+    and known.all(other => are_clearly_different(call, other))
+    and known.all(other => stay_apart_if_flattened(call, other))
 }
 
 // Gives none if the tune runs off the end of the scale.

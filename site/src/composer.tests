@@ -177,7 +177,48 @@ test "whatever mix of moves is missed, a first call is found" {
   }
 }
 
-test "a pack is filled though the listener's misses change with every wolf" {
+// These two measures share nothing with the page's own. Each sees a call as 50 pitches at even
+// steps, with its lowest at 0 and its highest at 1.
+fn profile(call: Call) -> List<F64> {
+  pitches = call.contour()
+  (low, high) = (pitches.min() else 0, pitches.max() else 0)
+  List.filled_by(50, step => F64(pitches[(pitches.size - 1) * step / 49] - low) / F64(high - low))
+}
+
+fn correlation(a: [F64], b: [F64]) -> F64 {
+  covariance(a, b) / (covariance(a, a) * covariance(b, b)).sqrt()
+}
+
+fn covariance(a: [F64], b: [F64]) -> F64 {
+  List.filled_by(50, step => a[step] * b[step]).sum() - a.sum() * b.sum() / 50.0
+}
+
+// Whether two fingers can trace the two from end to end within 15% of the height of each other, if
+// either may get a tenth of the length ahead.
+fn can_be_traced_together(a: [F64], b: [F64]) -> Bool {
+  var reached: List<Bool> = [true] + List.filled(50, false)
+  for i in 0..50 {
+    var next = List.filled(51, false)
+    for j in max(i - 5, 0)..min(i + 6, 50) {
+      next[j + 1] = (a[i] - b[j]).abs() <= 0.15 and (reached[j] or reached[j + 1] or next[j])
+    }
+
+    if not next.has(true) { return false }
+    reached = next
+  }
+
+  reached[50]
+}
+
+test "the tests' own measures see through height, size and pace, and tell an arch from a dip" {
+  tune = profile(classic())
+  retold = profile(Call { start: 2, moves: [rise(7, 27), hold(20), break_down(3), fall(5, 30)] })
+  dip = profile(Call { start: 19, moves: [fall(9, 40), rise(9, 40)] })
+  expect can_be_traced_together(tune, retold) and correlation(tune, retold) > 0.9
+  expect not can_be_traced_together(tune, dip) and correlation(tune, dip) < 0.0
+}
+
+test "a pack is filled, with no look-alikes, though the listener's misses change with every wolf" {
   set_time_limit(180s)
   var rng = random.new(each(0..30)), pack = List<Call>()
   for _ in 0..8 {
@@ -186,4 +227,38 @@ test "a pack is filled though the listener's misses change with every wolf" {
     expect call is not none
     if call is some(found) { pack.push(found) }
   }
+
+  profiles = pack.map(profile)
+  for seat, later in profiles {
+    for earlier in profiles[..seat] {
+      expect not can_be_traced_together(later, earlier) and correlation(later, earlier) < 0.97
+    }
+  }
+}
+
+// Look-alikes are too rare for a few packs to show that they're refused, so this seeks them out.
+test "calls that look alike are refused, even if their moves differ" {
+  set_time_limit(120s)
+  var rng = random.new(0), calls = List<Call>(), look_alikes = 0
+  while calls.size < 500 {
+    if propose(edit rng, rng.between(3, 6), Ear()) is some(call) { calls.push(call) }
+  }
+
+  profiles = calls.map(profile)
+  for i, call in calls {
+    for j, other in calls[..i] {
+      if not can_be_traced_together(profiles[i], profiles[j]) { continue }
+      if turns(call) != turns(other) { look_alikes += 1 }
+      expect not stands_out(call, [other])
+    }
+  }
+
+  expect look_alikes >= 30
+}
+
+test "a call that lies along another is refused, though the shape score tells them apart" {
+  call = Call { start: 5, moves: [rise(5, 28), hold(28), rise(7, 18), fall(10, 33)] }
+  other = Call { start: 7, moves: [rise(7, 31), fall(4, 22), rise(7, 26), fall(10, 31)] }
+  expect are_clearly_different(call, other) and stay_apart_if_flattened(call, other)
+  expect not stands_out(call, [other])
 }

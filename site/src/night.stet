@@ -6,6 +6,7 @@ import random
 import ./call { Call }
 import ./composer { are_clearly_different, fresh_call, stay_apart_if_flattened }
 import ./ear { Ear }
+import ./overlay { never_overlap }
 import ./review { Review }
 
 pub const full_pack = 8
@@ -45,7 +46,10 @@ pub fn Night.is_complete(self) -> Bool { @pack.size == full_pack }
 pub fn Night.summon(edit self, seed: Int) {
   claim @pack == old @pack
   claim if @caller != old @caller and @caller is some(caller) {
-    every wolf in @pack { stay_apart_if_flattened(caller.call, wolf.call) }
+    every wolf in @pack {
+      stay_apart_if_flattened(caller.call, wolf.call)
+        and never_overlap(caller.call.contour(), wolf.call.contour())
+    }
   }
 
   if @is_complete() { return }
