@@ -3,8 +3,8 @@
 // The cuts follow the drawing's own corners, and a piece may go the wrong way. Plain time warping
 // would hide a reversed move inside its neighbor, and the review could never name the mistake.
 
-import ./call { Call }
-import ./contour { outline, span, value_along, whole }
+import ./call { Call, most_moves }
+import ./contour { cut_in_order, farthest_pitch, outline, span, stays_within, value_along, whole }
 
 // A piece is compared with its move at the points that divide it into this many parts.
 const parts = 5
@@ -26,20 +26,41 @@ pub data Alignment { cuts: List<Int>, cost: Int, level: Int? }
 
 // What the search knows of a move. `progress` has the share of `change` made after each part,
 // and `least_time` is the share of the drawing that it has to take.
-data Target { change: Int, progress: List<Int>, ends_at: Int, least_time: Int, is_break: Bool }
+type Target { change: Int, progress: List<Int>, ends_at: Int, least_time: Int, is_break: Bool }
+  claim @change.abs() <= 2 * whole and 0 <= @ends_at <= whole and 0 <= @least_time <= whole
+  claim @progress.size == parts and stays_within(@progress, 2 * whole * whole)
+
+// No move, and no leftover, adds as much as this to a route.
+const dearest_step = 100_000
 
 // The cheapest way found to end a move at some tick, and the tick where that move starts.
 data Route { cost: Int, start: Int }
 
 pub fn align(call: Call, drawing: [Int]) -> Alignment {
+  proved require can_align(call, drawing)
+  claim cut_in_order(result.cuts, call.moves.size, drawing.size - 1) and result.level is none
+  claim never panics
+
   align_under(Int.max_value(), call, drawing, none)
     else panic("the drawing has a tick for every move")
+}
+
+pub spec fn can_align(call: Call, drawing: [Int]) -> Bool {
+  drawing.size > call.moves.size and stays_within(drawing, 2 * farthest_pitch)
 }
 
 // The closest alignment, if it costs less than `ceiling`.
 // People often add a swoop in or a trailing fall of their own, so either end may be left over.
 pub fn align_under(ceiling: Int, call: Call, drawing: [Int], level: Int?) -> Alignment? {
   require drawing.size > call.moves.size
+  proved require can_align(call, drawing)
+  proved require if level is some(slide) { 0 <= slide < call.moves.size }
+  claim if result is some(fit) {
+    cut_in_order(fit.cuts, call.moves.size, drawing.size - 1) and fit.level == level
+  }
+
+  claim if level is none and ceiling == Int.max_value() { result is not none }
+  claim never panics
 
   heights = outline(drawing)
   ticks = heights.size - 1
@@ -50,6 +71,11 @@ pub fn align_under(ceiling: Int, call: Call, drawing: [Int], level: Int?) -> Ali
 
   var routes: List<List<Route?>> = [starts]
   for index, target in targets(call, level) {
+    invariant routes.size == index + 1
+    invariant every moves, row in routes { row.size == heights.size and costs_fit(row, moves) }
+    invariant every moves in 0..index { follows(routes[moves], routes[moves + 1]) }
+    invariant if level is none and ceiling == Int.max_value() { routes[index][index] is not none }
+
     // Every move gets one tick before the rest are shared, so that there's always room for all.
     shortest = 1 + target.least_time * (ticks - call.moves.size) / whole
     routes.push(
@@ -63,7 +89,10 @@ pub fn align_under(ceiling: Int, call: Call, drawing: [Int], level: Int?) -> Ali
   (cost, last_cut) = try cheapest_end(routes[call.moves.size], heights)
   if cost >= ceiling { return none }
   var cuts: List<Int> = [last_cut]
-  for to_tick in reverse routes[1..] {
+  for moves, to_tick in reverse routes[1..] {
+    invariant cut_in_order(cuts, call.moves.size - moves, ticks)
+    invariant routes[moves][cuts[0]] is not none
+
     route = to_tick[cuts[0]] else panic("a route starts where another ends")
     cuts.insert(0, route.start)
   }
@@ -71,10 +100,41 @@ pub fn align_under(ceiling: Int, call: Call, drawing: [Int], level: Int?) -> Ali
   Alignment { cuts, cost, level }
 }
 
+spec fn costs_fit(routes: [Route?], moves: Int) -> Bool {
+  every found in routes {
+    if found is some(route) { 0 <= route.cost <= (moves + 1) * dearest_step }
+  }
+}
+
+// Whether each route starts where one of the earlier routes ends.
+spec fn follows(earlier: [Route?], routes: [Route?]) -> Bool {
+  earlier.size == routes.size and every end, found in routes {
+    if found is some(route) { 0 <= route.start < end and earlier[route.start] is not none }
+  }
+}
+
 // The cost of the best route, and the tick at which it ends.
 fn cheapest_end(routes: [Route?], heights: [Int]) -> (Int, Int)? {
+  proved require routes.size == heights.size and heights.size > 1 and stays_within(heights, whole)
+  proved require costs_fit(routes, most_moves)
+  claim match result {
+    some((cost, tick)) =>
+      cost < Int.max_value() and 0 <= tick < routes.size and routes[tick] is not none
+    none => every found in routes { found is none }
+  }
+
+  claim never panics
+
   var ends = List<(Int, Int)>()
   for tick, found in routes {
+    invariant every (cost, end) in ends {
+      cost < Int.max_value() and 0 <= end < tick and routes[end] is not none
+    }
+
+    invariant if ends.is_empty() {
+      every passed in routes[..tick] { passed is none }
+    }
+
     route = found else continue
     ends.push((route.cost + leftover_cost(heights[tick..], heights.size - 1), tick))
   }
@@ -83,11 +143,23 @@ fn cheapest_end(routes: [Route?], heights: [Int]) -> (Int, Int)? {
 }
 
 fn leftover_cost(piece: [Int], ticks: Int) -> Int {
+  proved require 0 < piece.size <= ticks + 1 and stays_within(piece, whole)
+  claim 0 <= result <= dearest_step
+  claim never panics
+
   if piece.size == 1 { return 0 }
   cost_of_a_leftover + span(piece) / 4 + (piece.size - 1) * whole / ticks
 }
 
 fn targets(call: Call, level: Int?) -> List<Target> {
+  proved require if level is some(slide) { 0 <= slide < call.moves.size }
+  claim result.size == call.moves.size
+  claim if level is none {
+    every target in result { target.least_time == 0 }
+  }
+
+  claim never panics
+
   joints = call.joints()
   heights = outline(
     if level is some(index) {
@@ -114,6 +186,10 @@ fn targets(call: Call, level: Int?) -> List<Target> {
 
 // A contour without the change of pitch that it makes between two ticks.
 fn leveled(pitches: [Int], from: Int, to: Int) -> List<Int> {
+  proved require 0 <= from <= to < pitches.size and stays_within(pitches, farthest_pitch)
+  claim result.size == pitches.size and stays_within(result, 3 * farthest_pitch)
+  claim never panics
+
   List.filled_by(
     pitches.size,
     tick => pitches[tick] - pitches[tick.clamp(from, to)] + pitches[from],
@@ -125,6 +201,10 @@ expect leveled([0, 100, 300, 700, 600], 1, 3) == [0, 100, 100, 100, 0]
 fn change_over(piece: [Int]) -> Int { piece[piece.size - 1] - piece[0] }
 
 fn progress_along(piece: [Int], part: Int) -> Int {
+  proved require piece.size > 0 and stays_within(piece, whole) and 0 <= part <= parts
+  claim result.abs() <= 2 * whole * whole
+  claim never panics
+
   if change_over(piece) == 0 { return whole * part / parts }
   (value_along(piece, part, parts) - piece[0]) * whole / change_over(piece)
 }
@@ -137,12 +217,26 @@ fn cheapest_route(
   shortest: Int,
   ceiling: Int,
 ) -> Route? {
+  proved require earlier.size == heights.size and heights.size > 1 and stays_within(heights, whole)
+  proved require 0 <= end < heights.size and shortest >= 1 and costs_fit(earlier, most_moves)
+  claim if result is some(route) { extends(earlier, route, end) }
+  claim if ceiling == Int.max_value() and end >= shortest and earlier[end - shortest] is not none {
+    result is not none
+  }
+
+  claim never panics
+
   ticks = heights.size - 1
 
   // Where the shape leaves a choice, a move ends when the call's does, and a break is brief.
   lateness = (end * whole / ticks - target.ends_at).abs() / 3
   var best: Route? = none, to_beat = ceiling
-  for start in 0..=end - shortest {
+  for start in 0..end - shortest + 1 {
+    invariant if best is some(route) { extends(earlier, route, end) }
+    invariant if best is none and ceiling == Int.max_value() {
+      to_beat == ceiling and every passed in 0..start { earlier[passed] is none }
+    }
+
     before = earlier[start] else continue
     slowness = if target.is_break { (end - start) * whole / ticks } else { 0 }
     var cost = before.cost + lateness + slowness + size_error(target, heights[end] - heights[start])
@@ -158,15 +252,27 @@ fn cheapest_route(
   best
 }
 
+spec fn extends(earlier: [Route?], route: Route, end: Int) -> Bool {
+  0 <= route.start < end
+    and earlier.get(route.start) is some(some(before))
+    and 0 <= route.cost - before.cost <= dearest_step
+}
+
 fn size_error(target: Target, change: Int) -> Int {
   min((change - target.change).abs(), (change + target.change).abs() + cost_of_reversing)
 }
 
 // How far a piece is from being one move, either curved like the call's or straight.
 fn bend_error(target: Target, piece: [Int]) -> Int {
+  proved require piece.size > 0 and stays_within(piece, whole)
+  claim 0 <= result <= 5 * whole * parts
+  claim never panics
+
   change = change_over(piece)
   var error = 0
   for part in 1..parts {
+    invariant 0 <= error <= 5 * whole * part
+
     drawn = value_along(piece, part, parts) - piece[0]
     curved = change * target.progress[part] / whole
     straight = change * part / parts

@@ -1,7 +1,9 @@
 // A wolf's call is a few moves, one after another. This file turns them into the contour that's
 // sung.
 import json { Json }
-import ./contour { cents_per_semitone, sky_ticks, ticks_per_second }
+import ./contour {
+  cents_per_semitone, cut_in_order, farthest_pitch, sky_ticks, stays_within, ticks_per_second,
+}
 
 pub table Kind | label: Str   | direction: Int | is_break: Bool {
   rise         | "Rise"       | 1              | false
@@ -58,24 +60,48 @@ spec fn kind_of_step(cents: Int) -> Kind {
 pub fn Call.contour(self) -> List<Int> {
   // What's sung has every move of the call, in order, and no others.
   claim kinds_heard(result) == @moves.map(move => move.kind)
+  claim result.size == @ticks_before(@moves.size) + 1 and stays_within(result, farthest_pitch)
+  claim never panics
 
   var pitches: List<Int> = [Int(@start) * cents_per_semitone]
-  for move in @moves { move.sing(edit pitches) }
+  for index, move in @moves {
+    invariant pitches.size == @ticks_before(index) + 1
+    invariant stays_within(pitches, 30_000 + 100_000 * index)
+
+    move.sing(edit pitches)
+  }
 
   pitches
 }
 
 // The tick at which each move starts, and then the one at which the last ends.
 pub fn Call.joints(self) -> List<Int> {
+  claim cut_in_order(result, @moves.size, @ticks_before(@moves.size))
+  claim never panics
+
   List.filled_by(@moves.size + 1, count => @moves[..count].sum(move => move.ticks))
+}
+
+pub spec fn Call.ticks_before(self, index: Int) -> Int {
+  require 0 <= index <= @moves.size
+
+  @moves[..index].sum(move => move.ticks)
 }
 
 fn Move.sing(self, edit pitches: List<Int>) {
   proved require pitches.size > 0 and kinds_heard(pitches).last() != @kind
   claim pitches.size == old pitches.size + @ticks
   claim kinds_heard(pitches) == kinds_heard(old pitches) + [@kind]
+  claim pitches[..old pitches.size] == old pitches
+  claim every pitch in pitches[old pitches.size..] {
+    (pitch - (old pitches)[old pitches.size - 1]).abs() <= 1200 * @ticks
+  }
 
   for tick in 0..@ticks {
+    invariant every pitch in pitches[old pitches.size - 1..] {
+      (pitch - (old pitches)[old pitches.size - 1]).abs() <= 1200 * tick
+    }
+
     invariant if tick > 0 { kinds_heard(pitches) == kinds_heard(old pitches) + [@kind] }
 
     pitches.push(pitches[pitches.size - 1] + @step(tick))
@@ -85,7 +111,7 @@ fn Move.sing(self, edit pitches: List<Int>) {
 // How many cents the pitch changes by during one tick of the move.
 fn Move.step(self, tick: Int) -> Int {
   require 0 <= tick < @ticks
-  claim kind_of_step(result) == @kind
+  claim kind_of_step(result) == @kind and result.abs() <= 1200
 
   cents = @semitones * cents_per_semitone
   if @kind is not :rise | :fall { return @kind.direction * cents }

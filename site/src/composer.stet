@@ -19,6 +19,7 @@ const most_searches = 20
 // Two calls are clearly different if they have different rises, falls and breaks, and even a
 // perfect drawing of either gets no more than half marks for shape as a copy of the other.
 pub fn are_clearly_different(a: Call, b: Call) -> Bool {
+  claim never panics
   claim if result {
     turns_heard(a.contour()) != turns_heard(b.contour())
       and plain_shape(a, b.contour()) <= 50
@@ -31,14 +32,10 @@ pub fn are_clearly_different(a: Call, b: Call) -> Bool {
 // Nobody can win a new wolf by repeating a call that's already in the pack, wherever they lift the
 // pen.
 pub proof fn old_calls_win_nothing(fresh: Call, known: Call, lifts: [Int]) {
-  claim if are_clearly_different(fresh, known) returns true
-      and compare(fresh, known.contour(), lifts: lifts) returns review {
-    not review.is_good_copy()
-  }
+  require are_clearly_different(fresh, known)
+  claim not compare(fresh, known.contour(), lifts: lifts).is_good_copy()
 
-  if are_clearly_different(fresh, known) returns true {
-    shape_is_at_most_lenient(fresh, known.contour(), lifts)
-  }
+  shape_is_at_most_lenient(fresh, known.contour(), lifts)
 }
 
 fn turns(call: Call) -> List<Kind> {
@@ -52,14 +49,16 @@ fn likeness(call: Call, other: Call) -> Int { plain_shape(call, other.contour())
 // A review also tries each slide as level, which can bring two calls closer. Only a fresh call has
 // to pass this as well, so that loading doesn't lose a wolf that was won without it.
 pub fn stay_apart_if_flattened(a: Call, b: Call) -> Bool {
+  claim never panics
+
   lenient_shape(a, b.contour()) <= 50 and lenient_shape(b, a.contour()) <= 50
 }
 
 // The review itself gives no more than half marks to either as a copy of the other.
 pub proof fn old_calls_score_little(a: Call, b: Call, lifts: [Int]) {
   require stay_apart_if_flattened(a, b)
-  claim if compare(a, b.contour(), lifts: lifts) returns review { review.shape <= 50 }
-  claim if compare(b, a.contour(), lifts: lifts) returns review { review.shape <= 50 }
+  claim compare(a, b.contour(), lifts: lifts).shape <= 50
+  claim compare(b, a.contour(), lifts: lifts).shape <= 50
 
   shape_is_at_most_lenient(a, b.contour(), lifts)
   shape_is_at_most_lenient(b, a.contour(), lifts)

@@ -9,12 +9,31 @@ pub const cents_per_semitone = 100
 pub const sky_ticks = 125
 pub const sky_cents = 2400
 
+// No screen reaches this far from the sky. Having a limit shows that no sum of pitches overflows.
+pub const farthest_pitch = 1_000_000_000
+
+pub spec fn stays_within(contour: [Int], cents: Int) -> Bool {
+  every pitch in contour { -cents <= pitch <= cents }
+}
+
 // The distance in cents from the lowest pitch to the highest.
 pub fn span(contour: [Int]) -> Int {
   require not contour.is_empty()
+  proved require stays_within(contour, 3 * farthest_pitch)
+  claim never panics
+  claim every a in contour {
+    every b in contour { a - b <= result }
+  }
+
+  claim any a in contour {
+    any b in contour { a - b == result }
+  }
 
   var lowest = contour[0], highest = contour[0]
-  for pitch in contour {
+  for tick, pitch in contour {
+    invariant contour.has(lowest) and contour.has(highest)
+    invariant every passed in contour[..tick] { lowest <= passed <= highest }
+
     lowest = min(lowest, pitch)
     highest = max(highest, pitch)
   }
@@ -33,6 +52,10 @@ const least_span = 2 * cents_per_semitone
 
 // A contour's bare shape: how far each pitch is from the first, as a share of the span.
 pub fn outline(contour: [Int]) -> List<Int> {
+  proved require contour.size > 0 and stays_within(contour, 3 * farthest_pitch)
+  claim result.size == contour.size and stays_within(result, whole)
+  claim never panics
+
   scale = max(span(contour), least_span)
   contour.map(pitch => (pitch - contour[0]) * whole / scale)
 }
@@ -42,6 +65,13 @@ expect outline([500, 510, 500]) == [0, 50, 0]
 
 // The value that's `part / parts` of the way along, which may be between two ticks.
 pub fn value_along(values: [Int], part: Int, parts: Int) -> Int {
+  proved require values.size > 0
+    and stays_within(values, whole)
+    and 0 <= part <= parts
+    and 0 < parts <= 100
+  claim -whole <= result <= whole
+  claim never panics
+
   position = (values.size - 1) * part
   (tick, rest) = (position / parts, position % parts)
   if rest == 0 { return values[tick] }
@@ -50,6 +80,14 @@ pub fn value_along(values: [Int], part: Int, parts: Int) -> Int {
 
 expect value_along([0, 100, 500], 3, 4) == 300
 expect value_along([0, 100, 500], 4, 4) == 500
+
+// Whether `cuts` marks out some pieces of a contour, one after another and each a tick or more
+// long.
+pub spec fn cut_in_order(cuts: [Int], pieces: Int, last_tick: Int) -> Bool {
+  cuts.size == pieces + 1
+    and (every cut in cuts { 0 <= cut <= last_tick })
+    and every index in 0..pieces { cuts[index] < cuts[index + 1] }
+}
 
 // Whether `moved` is `contour` with every pitch raised by `cents`, or lowered if that's negative.
 pub spec fn is_transposed(contour: [Int], moved: [Int], cents: Int) -> Bool {

@@ -1,8 +1,11 @@
 // Scores a drawing against a call, and says what became of each move.
 
-import ./alignment { Alignment, align, align_under }
-import ./call { Call, Move, kinds_heard }
-import ./contour { cents_per_semitone, is_transposed, outline, span, value_along, whole }
+import ./alignment { Alignment, align, align_under, can_align }
+import ./call { Call, Move, kinds_heard, most_moves }
+import ./contour {
+  cents_per_semitone, cut_in_order, farthest_pitch, is_transposed, outline, span, stays_within,
+  value_along, whole,
+}
 import ./verdict { Piece, Standard, Verdict, judge }
 
 // Half a second, which is also more than a tick for each move of the longest call.
@@ -31,9 +34,20 @@ pub fn Review.is_good_copy(self) -> Bool {
   Skill.all.all(skill => @score(skill) >= skill.pass_mark)
 }
 
+pub fn can_review(drawing: [Int]) -> Bool {
+  drawing.size >= shortest_drawing
+    and drawing.all(pitch => -farthest_pitch <= pitch <= farthest_pitch)
+}
+
 // `lifts` has the ticks of the drawing that the pen was lifted to reach.
 pub fn compare(call: Call, drawing: [Int], lifts: [Int] = []) -> Review {
-  require drawing.size >= shortest_drawing
+  require can_review(drawing)
+
+  // Any drawing of any call gets a review, which the page can show.
+  claim never panics
+  claim terminates
+  claim cut_in_order(result.cuts, call.moves.size, drawing.size - 1)
+  claim every skill: Skill { 0 <= result.score(skill) <= 100 }
 
   // The moves that are listed are exactly those in the pitches that the wolf sings, in order.
   claim result.notes.map(note => note.move) == call.moves
@@ -56,11 +70,8 @@ pub proof fn height_is_ignored(
   lifts: [Int],
   cents: Int,
 ) {
-  require drawing.size >= shortest_drawing and is_transposed(drawing, higher, cents)
-  claim if compare(call, drawing, lifts: lifts) returns low
-      and compare(call, higher, lifts: lifts) returns high {
-    high == low
-  }
+  require can_review(drawing) and can_review(higher) and is_transposed(drawing, higher, cents)
+  claim compare(call, higher, lifts: lifts) == compare(call, drawing, lifts: lifts)
 
   prove grounded(higher) == grounded(drawing)
 }
@@ -76,16 +87,14 @@ pub proof fn even_slides_are_not_breaks(
   to: Int,
   pace: Int,
 ) {
-  require shortest_drawing <= drawing.size and 0 <= from < to < drawing.size
+  require can_review(drawing) and 0 <= from < to < drawing.size
   require 0 < index < call.moves.size - 1 and call.moves[index].kind.is_break
   require slides_evenly(drawing, from, to, pace)
-  claim if compare(call, drawing, lifts: lifts) returns review
-      and is_stretch_of(review.cuts, index, from, to) {
-    review.notes[index].verdict != :caught
-  }
 
-  if compare(call, drawing, lifts: lifts) returns review
-      and is_stretch_of(review.cuts, index, from, to) {
+  spec review = compare(call, drawing, lifts: lifts)
+  claim if is_stretch_of(review.cuts, index, from, to) { review.notes[index].verdict != :caught }
+
+  if is_stretch_of(review.cuts, index, from, to) {
     (start, end) = (review.cuts[index], review.cuts[index + 1])
     if end - start <= 7 { even_slides_add_up(drawing, start, end, pace) }
     earlier = max(start - 3, review.cuts[index - 1])
@@ -106,8 +115,7 @@ pub proof fn even_slides_are_not_breaks(
 
     // Being caught takes a leap or a flick, and the steps below rule out each.
     prove if review.notes[index].verdict == :caught {
-      leaps_between(line, start, end, lifts).any(cents => cents * direction > slide + 2)
-        or (end - start <= 7 and made > 100 and made > 2 * slide * (end - start))
+      is_leap_or_flick(line, review.cuts, index, lifts, direction)
     }
 
     prove direction == 1 or direction == -1
@@ -116,6 +124,24 @@ pub proof fn even_slides_are_not_breaks(
 
     prove every cents in leaps_between(line, start, end, lifts) { cents * direction <= slide + 2 }
   }
+}
+
+spec fn is_leap_or_flick(
+  line: [Int],
+  cuts: [Int],
+  index: Int,
+  lifts: [Int],
+  direction: Int,
+) -> Bool {
+  require stays_within(line, 2 * farthest_pitch) and 0 <= index < cuts.size - 1
+  require cut_in_order(cuts, cuts.size - 1, line.size - 1)
+
+  (start, end) = (cuts[index], cuts[index + 1])
+  (before, after) = paces_beside(line, cuts, index)
+  slide = max(before * direction, after * direction)
+  made = (line[end] - line[start]) * direction
+  leaps_between(line, start, end, lifts).any(cents => cents * direction > slide + 2)
+    or (end - start <= 7 and made > 100 and made > 2 * slide * (end - start))
 }
 
 // A straight line's steps are all the same, but for rounding.
@@ -141,7 +167,8 @@ proof fn even_slides_add_up(drawing: [Int], from: Int, to: Int, pace: Int) {
 // The shape score if a break needn't be sudden. Calls are told apart by this, since it takes more
 // than a break where the other has a slide to make one clearly different.
 pub fn lenient_shape(call: Call, drawing: [Int]) -> Int {
-  require drawing.size >= shortest_drawing
+  require can_review(drawing)
+  claim never panics
 
   line = grounded(drawing)
   compare_along(call, line, closest_fit(call, line), [], :lenient).shape
@@ -149,53 +176,71 @@ pub fn lenient_shape(call: Call, drawing: [Int]) -> Int {
 
 // The lenient score if no slide is tried as level.
 pub fn plain_shape(call: Call, drawing: [Int]) -> Int {
-  require drawing.size >= shortest_drawing
+  require can_review(drawing)
+  claim never panics
 
   line = grounded(drawing)
   compare_along(call, line, align(call, line), [], :lenient).shape
 }
 
 pub proof fn shape_is_at_most_lenient(call: Call, drawing: [Int], lifts: [Int]) {
-  require drawing.size >= shortest_drawing
-  claim if lenient_shape(call, drawing) returns most
-      and compare(call, drawing, lifts: lifts) returns review {
-    review.shape <= most
-  }
+  require can_review(drawing)
+
+  spec review = compare(call, drawing, lifts: lifts)
+  claim review.shape <= lenient_shape(call, drawing)
 
   // A review can only beat the plain score by finding a flattened move.
-  claim if plain_shape(call, drawing) returns most
-      and compare(call, drawing, lifts: lifts) returns review {
-    review.shape <= most or not review.is_good_copy()
-  }
+  claim review.shape <= plain_shape(call, drawing) or not review.is_good_copy()
 
   line = grounded(drawing)
-  if closest_fit(call, line) returns fit { leniency_only_adds(call, line, fit, lifts) }
+  leniency_only_adds(call, line, closest_fit(call, line), lifts)
 }
 
 proof fn leniency_only_adds(call: Call, line: [Int], fit: Alignment, lifts: [Int]) {
-  claim if compare_along(call, line, fit, [], :lenient) returns lenient
-      and compare_along(call, line, fit, lifts, :strict) returns strict {
-    strict.shape <= lenient.shape and every i in 0..call.moves.size {
-      (strict.notes[i].verdict == :flattened) == (lenient.notes[i].verdict == :flattened)
-    }
+  require fits(call, line, fit)
+
+  spec lenient = compare_along(call, line, fit, [], :lenient)
+  spec strict = compare_along(call, line, fit, lifts, :strict)
+  claim strict.shape <= lenient.shape
+  claim every i in 0..call.moves.size {
+    (strict.notes[i].verdict == :flattened) == (lenient.notes[i].verdict == :flattened)
   }
 
-  if compare_along(call, line, fit, [], :lenient) returns lenient
-      and compare_along(call, line, fit, lifts, :strict) returns strict {
-    prove every i in 0..call.moves.size {
-      strict.notes[i].verdict.credit <= lenient.notes[i].verdict.credit
-    }
-
-    prove least_credit(strict.notes) <= least_credit(lenient.notes)
+  prove every i in 0..call.moves.size {
+    strict.notes[i].verdict == lenient.notes[i].verdict
+      or (strict.notes[i].verdict == :smoothed and lenient.notes[i].verdict == :caught)
+  } by {
+    prove strict.notes[i].verdict == verdict_on(call, line, fit, lifts, :strict, i)
+    prove lenient.notes[i].verdict == verdict_on(call, line, fit, [], :lenient, i)
   }
+
+  prove every i in 0..call.moves.size {
+    strict.notes[i].verdict.credit <= lenient.notes[i].verdict.credit
+  }
+
+  prove least_credit(strict.notes) <= least_credit(lenient.notes)
 }
 
 // The drawing, moved to start at zero. Scoring sees only this.
-fn grounded(drawing: [Int]) -> List<Int> { drawing.map(pitch => pitch - drawing[0]) }
+fn grounded(drawing: [Int]) -> List<Int> {
+  proved require stays_within(drawing, farthest_pitch)
+  claim result.size == drawing.size and stays_within(result, 2 * farthest_pitch)
+  claim every tick, pitch in drawing { result[tick] == pitch - drawing[0] }
+  claim never panics
+
+  drawing.map(pitch => pitch - drawing[0])
+}
+
+spec fn fits(call: Call, drawing: [Int], fit: Alignment) -> Bool {
+  can_align(call, drawing) and cut_in_order(fit.cuts, call.moves.size, drawing.size - 1)
+}
 
 // Drawing one slide level changes the height of the whole line, and so the apparent size of every
 // other move. So the line is also fitted to the call with each slide in turn made level.
 fn closest_fit(call: Call, drawing: [Int]) -> Alignment {
+  proved require can_align(call, drawing)
+  claim fits(call, drawing, result)
+  claim never panics
   claim if result.level is some(slide) {
     flattens_only(call, drawing, result, slide)
   } else {
@@ -214,6 +259,9 @@ fn closest_fit(call: Call, drawing: [Int]) -> Alignment {
 
 // Whether the slide's piece is nearly level all along, and is the one miss that the fit finds.
 fn flattens_only(call: Call, drawing: [Int], fit: Alignment, slide: Int) -> Bool {
+  proved require fits(call, drawing, fit) and 0 <= slide < call.moves.size
+  claim never panics
+
   leeway = max(call.moves[slide].semitones * cents_per_semitone / 4, cents_per_semitone * 3 / 2)
   if span(drawing[fit.cuts[slide]..=fit.cuts[slide + 1]]) > leeway { return false }
 
@@ -229,31 +277,31 @@ fn compare_along(
   lifts: [Int],
   standard: Standard,
 ) -> Review {
+  proved require fits(call, drawing, fit)
+  claim every skill: Skill { 0 <= result.score(skill) <= 100 }
+  claim result.notes.size == call.moves.size and result.cuts == fit.cuts
+  claim every index, note in result.notes {
+    note.verdict == verdict_on(call, drawing, fit, lifts, standard, index)
+  }
+
+  claim every index, move in call.moves {
+    if standard == :strict and move.kind.is_break and result.notes[index].verdict == :caught {
+      is_leap_or_flick(drawing, fit.cuts, index, lifts, move.kind.direction)
+    }
+  }
+
+  claim never panics
+
   pitches = call.contour()
   sung = CutLine { heights: outline(pitches), cuts: call.joints() }
   drawn = CutLine { heights: outline(drawing), cuts: fit.cuts }
-  changes = List.filled_by(
-    call.moves.size,
-    index => drawing[drawn.cuts[index + 1]] - drawing[drawn.cuts[index]],
-  )
-  semitone = cents_per_sung_semitone(call, changes, fit.level)
+  semitone = cents_per_sung_semitone(call, changes_between(drawing, fit.cuts), fit.level)
   notes = List.filled_by(call.moves.size, index => {
-    (move, cents) = (call.moves[index], changes[index])
-    (pace_before, pace_after) = paces_beside(drawing, drawn.cuts, index)
-    piece = Piece {
-      cents,
-      ticks: drawn.piece(index).size - 1,
-      time: drawn.share_of_time(index),
-      sung_time: sung.share_of_time(index),
-      pace_before,
-      pace_after,
-      leaps: leaps_between(drawing, drawn.cuts[index], drawn.cuts[index + 1], lifts),
-    }
-
+    (move, piece) = (call.moves[index], piece_of(drawing, lifts, sung, drawn, index))
     Note {
       move,
       verdict: judge(move, piece, semitone, standard),
-      drawn_cents: cents,
+      drawn_cents: piece.cents,
       drawn_ticks: piece.ticks,
     }
   })
@@ -267,10 +315,59 @@ fn compare_along(
   }
 }
 
+spec fn verdict_on(
+  call: Call,
+  drawing: [Int],
+  fit: Alignment,
+  lifts: [Int],
+  standard: Standard,
+  index: Int,
+) -> Verdict {
+  require fits(call, drawing, fit) and 0 <= index < call.moves.size
+
+  sung = CutLine { heights: outline(call.contour()), cuts: call.joints() }
+  drawn = CutLine { heights: outline(drawing), cuts: fit.cuts }
+  semitone = cents_per_sung_semitone(call, changes_between(drawing, fit.cuts), fit.level)
+  judge(call.moves[index], piece_of(drawing, lifts, sung, drawn, index), semitone, standard)
+}
+
+fn piece_of(drawing: [Int], lifts: [Int], sung: CutLine, drawn: CutLine, index: Int) -> Piece {
+  proved require stays_within(drawing, 2 * farthest_pitch) and drawing.size == drawn.heights.size
+  proved require 0 <= index < drawn.cuts.size - 1 and sung.cuts.size == drawn.cuts.size
+  claim never panics
+
+  (start, end) = (drawn.cuts[index], drawn.cuts[index + 1])
+  (pace_before, pace_after) = paces_beside(drawing, drawn.cuts, index)
+  Piece {
+    cents: drawing[end] - drawing[start],
+    ticks: end - start,
+    time: drawn.share_of_time(index),
+    sung_time: sung.share_of_time(index),
+    pace_before,
+    pace_after,
+    leaps: leaps_between(drawing, start, end, lifts),
+  }
+}
+
+fn changes_between(drawing: [Int], cuts: [Int]) -> List<Int> {
+  proved require stays_within(drawing, 2 * farthest_pitch)
+  proved require cuts.size > 0 and cut_in_order(cuts, cuts.size - 1, drawing.size - 1)
+  claim result.size == cuts.size - 1 and stays_within(result, 4 * farthest_pitch)
+  claim never panics
+
+  List.filled_by(cuts.size - 1, index => drawing[cuts[index + 1]] - drawing[cuts[index]])
+}
+
 // The scale of a drawing. A slide that's taken as level says nothing about that.
 fn cents_per_sung_semitone(call: Call, changes: [Int], level: Int?) -> Int {
+  proved require changes.size == call.moves.size and stays_within(changes, 4 * farthest_pitch)
+  claim 0 <= result <= 32 * farthest_pitch
+  claim never panics
+
   var cents = 0, semitones = 0
   for index, move in call.moves {
+    invariant 0 <= cents <= 4 * farthest_pitch * index and 0 <= semitones <= 12 * index
+
     if index == level { continue }
     cents += changes[index].abs()
     semitones += move.semitones
@@ -284,6 +381,11 @@ const ticks_beside = 3
 
 // The cents per tick at the near ends of the pieces before and after this one.
 fn paces_beside(drawing: [Int], cuts: [Int], index: Int) -> (Int, Int) {
+  proved require stays_within(drawing, 2 * farthest_pitch) and 0 <= index < cuts.size - 1
+  proved require cut_in_order(cuts, cuts.size - 1, drawing.size - 1)
+  claim result.0.abs() <= 4 * farthest_pitch and result.1.abs() <= 4 * farthest_pitch
+  claim never panics
+
   (start, end) = (cuts[index], cuts[index + 1])
   earlier = max(start - ticks_beside, cuts[max(index - 1, 0)])
   later = min(end + ticks_beside, cuts[min(index + 2, cuts.size - 1)])
@@ -295,11 +397,17 @@ fn pace_between(drawing: [Int], from: Int, to: Int) -> Int {
 }
 
 fn leaps_between(drawing: [Int], from: Int, to: Int, lifts: [Int]) -> List<Int> {
+  proved require stays_within(drawing, 2 * farthest_pitch) and 0 <= from and to < drawing.size
+  claim stays_within(result, 4 * farthest_pitch)
+  claim never panics
+
   lifts.filter(tick => from < tick <= to).map(tick => drawing[tick] - drawing[tick - 1])
 }
 
 // An outline that's been cut into a piece for each move.
-data CutLine { heights: List<Int>, cuts: List<Int> }
+type CutLine { heights: List<Int>, cuts: List<Int> }
+  claim stays_within(@heights, whole)
+  claim 1 < @cuts.size <= most_moves + 1 and cut_in_order(@cuts, @cuts.size - 1, @heights.size - 1)
 
 fn CutLine.ticks(self) -> Int { @heights.size - 1 }
 
@@ -307,17 +415,41 @@ fn CutLine.piece_count(self) -> Int { @cuts.size - 1 }
 
 fn CutLine.piece(self, index: Int) -> [Int] { @heights[@cuts[index]..=@cuts[index + 1]] }
 
-fn CutLine.share_of_time(self, index: Int) -> Int { (@piece(index).size - 1) * whole / @ticks() }
+fn CutLine.share_of_time(self, index: Int) -> Int {
+  proved require 0 <= index < @piece_count()
+  claim 0 <= result <= whole
+  claim never panics
 
-fn least_credit(notes: [Note]) -> Int { notes.map(note => note.verdict.credit).min() else 100 }
+  (@piece(index).size - 1) * whole / @ticks()
+}
+
+fn least_credit(notes: [Note]) -> Int {
+  claim every note in notes { result <= note.verdict.credit }
+  claim if notes.is_empty() {
+    result == 100
+  } else {
+    any note in notes { result == note.verdict.credit }
+  }
+
+  notes.map(note => note.verdict.credit).min() else 100
+}
 
 // How near the aligned outlines are, out of 100. The gap between two lines of one shape is the same
 // all along, so this measures how much the gap varies.
 fn closeness(sung: CutLine, drawn: CutLine) -> Int {
+  proved require sung.cuts.size == drawn.cuts.size
   claim 0 <= result <= 100
+  claim never panics
 
   gaps = aligned_gaps(sung, drawn)
+  prove gaps.size <= 1 << 48
+  prove every count in 0..=gaps.size { gaps[..count].sum().abs() <= 2 * whole * count }
   usual_gap = gaps.sum() / gaps.size
+  prove usual_gap.abs() <= 2 * whole
+  prove every count in 0..=gaps.size {
+    0 <= gaps[..count].sum(gap => (gap - usual_gap).abs()) <= 4 * whole * count
+  }
+
   mean_error = gaps.sum(gap => (gap - usual_gap).abs()) / gaps.size
 
   // The mean alone would overlook a brief swoop that the call doesn't have.
@@ -328,6 +460,10 @@ fn closeness(sung: CutLine, drawn: CutLine) -> Int {
 const samples_per_move = 40
 
 fn aligned_gaps(sung: CutLine, drawn: CutLine) -> List<Int> {
+  proved require sung.cuts.size == drawn.cuts.size
+  claim result.size > 0 and stays_within(result, 2 * whole)
+  claim never panics
+
   var gaps = List<Int>()
   for index in 0..sung.piece_count() {
     for sample in 0..=samples_per_move {
@@ -347,8 +483,14 @@ fn aligned_gaps(sung: CutLine, drawn: CutLine) -> List<Int> {
 
 // Timing is mostly how the time is shared among the moves, and partly the length of the whole.
 fn timing_score(sung: CutLine, drawn: CutLine) -> Int {
+  proved require sung.cuts.size == drawn.cuts.size
+  claim 0 <= result <= 100
+  claim never panics
+
   var misplaced = 0
   for index in 0..sung.piece_count() {
+    invariant 0 <= misplaced <= whole * index
+
     misplaced += (sung.share_of_time(index) - drawn.share_of_time(index)).abs()
   }
 
@@ -357,5 +499,9 @@ fn timing_score(sung: CutLine, drawn: CutLine) -> Int {
 }
 
 fn percent_alike(a: Int, b: Int) -> Int {
+  proved require 0 <= a <= 1 << 48 and 0 <= b <= 1 << 48
+  claim 0 <= result <= 100
+  claim never panics
+
   if a == b { 100 } else { 100 * min(a, b) / max(a, b) }
 }

@@ -43,7 +43,9 @@ pub fn ear_after(tries: [(Move, Verdict)]) -> Ear {
 pub fn ear_missing(misses: [Int]) -> Ear {
   var tries = List<(Move, Verdict)>()
   for index, move in [rise(5, 20), fall(5, 20), break_up(5), break_down(5)] {
-    for turn in 0..6 { tries.push((move, if turn < misses[index] { :flattened } else { :caught })) }
+    for turn in 0..6 {
+      tries.push((move, if turn < misses[index] { :flattened } else { :caught }))
+    }
   }
 
   ear_after(tries)

@@ -2,7 +2,7 @@
 
 import json { Json }
 import ./call { Kind, Move }
-import ./contour { cents_per_semitone }
+import ./contour { cents_per_semitone, farthest_pitch, stays_within }
 
 // `credit` is the most that a drawing with this in it can score for shape.
 pub table Verdict | credit: Int | is_miss: Bool {
@@ -44,6 +44,14 @@ const wobble_cents = 25
 // `semitone` is how many cents the drawing as a whole gives to one of the call's semitones. Judging
 // by that leaves a drawing that's too tall or too short all over to the score for range.
 pub fn judge(move: Move, drawn: Piece, semitone: Int, standard: Standard) -> Verdict {
+  proved require 0 <= semitone <= 32 * farthest_pitch and drawn.ticks >= 0
+  proved require stays_within(
+    [drawn.cents, drawn.pace_before, drawn.pace_after],
+    4 * farthest_pitch,
+  )
+  proved require stays_within(drawn.leaps, 4 * farthest_pitch)
+  claim never panics
+
   // A move that was drawn level or the wrong way is always a miss.
   claim if move.kind != :hold and drawn.cents * move.kind.direction <= 0 { result.is_miss }
   claim if result == :reversed { drawn.cents * move.kind.direction < 0 }
