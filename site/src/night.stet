@@ -88,11 +88,43 @@ pub fn Night.saved(self) -> SavedNight {
 
 // Each wolf is checked again, and only one that's now too like the others is lost.
 pub fn SavedNight.restored(self) -> Night {
+  claim never panics
+  claim result.ear == @ear and result.has_seen_call == @has_seen_call
+  claim if is_valid_pack(@pack) { result.pack == @pack }
+  claim every wolf in @pack { result.pack.has(wolf) or not can_follow(result.pack, wolf) }
+  claim if @caller is some(caller) and can_follow(result.pack, caller) {
+    result.caller == caller
+  } else {
+    result.caller is none
+  }
+
   var night = Night { pack: [], caller: none, ear: @ear, has_seen_call: @has_seen_call }
-  for wolf in @pack { night.readmit(wolf) }
+  for seat, wolf in @pack {
+    invariant night.caller is none
+    invariant if is_valid_pack(@pack) { night.pack == @pack[..seat] }
+    invariant every seen in @pack[..seat] {
+      night.pack.has(seen) or not can_follow(night.pack, seen)
+    }
+
+    night.readmit(wolf)
+  }
+
   if @caller is some(caller) and night.has_room_for(caller) { night.caller = caller }
   night
 }
+
+spec fn is_valid_pack(pack: [Wolf]) -> Bool {
+  pack.size <= full_pack and every later in 0..pack.size {
+    every earlier in 0..later { are_clearly_different(pack[later].call, pack[earlier].call) }
+  }
+}
+
+spec fn can_follow(pack: [Wolf], wolf: Wolf) -> Bool {
+  pack.size < full_pack and every other in pack { are_clearly_different(wolf.call, other.call) }
+}
+
+// Loading loses nothing from any night that this version of the page can save.
+pub proof fn nights_load_as_saved(night: Night) { claim night.saved().restored() == night }
 
 pub fn SavedNight.change(edit self, make_change: pure fn(edit Night)) {
   var night = @restored()
