@@ -1,7 +1,8 @@
 // The call and the drawing in the sky together, with the drawing stretching into alignment.
 
+import ./attempt { Attempt }
 import ./figure { aligned_points, morph, path_of, points_of, sky_height, sky_width, x_of }
-import ./game { Attempt }
+import ./game
 import ./trail { Trail }
 
 const stretch_ms = 1100.0
@@ -13,8 +14,9 @@ pub view Comparison(attempt: Attempt) {
   live call = attempt.wolf.call
   live joints = @call.joints()
   live sung = points_of(@call.contour())
-  live as_drawn = points_of(attempt.drawing, start: attempt.start)
-  live aligned = aligned_points(@call, attempt.drawing, attempt.review.cuts)
+  live drawing = attempt.ink.contour()
+  live as_drawn = points_of(@drawing, start: attempt.ink.start())
+  live aligned = aligned_points(@call, @drawing, attempt.review.cuts)
   live drawn = morph(@as_drawn, @aligned, @stretch * @stretch * (3.0 - 2.0 * @stretch))
 
   task follow_switch {

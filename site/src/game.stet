@@ -3,11 +3,12 @@
 import storage
 import widgets/dialog
 import widgets/toasts
+import ./attempt { Attempt }
 import ./ear { Ear }
 import ./night { Night, Wolf }
 import ./pen
 import ./playback
-import ./review { Review, compare, shortest_drawing }
+import ./review { shortest_drawing }
 import ./voice { Singer, Voice }
 
 // In a chorus, each wolf comes in this many ticks after the one before.
@@ -15,9 +16,6 @@ const chorus_stagger = 20
 
 live saved = storage.slot("night", Night(Ear()).saved(), on.outside_change: follow_other_tab())
 pub live tonight = @saved.value.restored()
-
-// `start` is the tick of the sky at which the drawing begins.
-pub data Attempt { wolf: Wolf, drawing: List<Int>, start: Int, review: Review }
 
 pub type Round = waiting | drawing(Wolf) | reviewing(Attempt)
 
@@ -66,16 +64,15 @@ pub fn hear_drawing() {
 
 pub fn howl_back() {
   :drawing(wolf) = copy @round else return
-  if not @has_drawing { return }
+  attempt = Attempt.of(wolf, pen.ink) else return
 
   // A tab that was frozen may not have heard that its wolf has gone.
   @saved.read_again()
   if @tonight.caller != wolf { return follow_other_tab() }
 
-  review = compare(wolf.call, pen.drawing, lifts: pen.ink.lifts())
-  @saved.change(it => it.change(night => night.answer(wolf, review)))
+  @saved.change(it => it.change(night => night.answer(wolf, attempt.review)))
   @is_aligned = true
-  @round = :reviewing(Attempt { wolf, drawing: pen.drawing, start: pen.ink.start(), review })
+  @round = :reviewing(attempt)
   hear_drawing()
 }
 

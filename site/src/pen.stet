@@ -71,7 +71,7 @@ pub fn extend(kind: Kind) {
   from = @ink.tip() else Spot { tick: 0, pitch: 1000 }
   if from.tick == sky_ticks { return }
   (ticks, cents) = if kind.is_break { (1, 600) } else { (8, 200) }
-  to = Spot { tick: from.tick + ticks, pitch: from.pitch + cents * kind.direction }
+  to = Spot.nearest(from.tick + ticks, from.pitch + cents * kind.direction)
   @history.change(edit @ink, it => it = it.with_line(from, to))
   playback.play([Voice { singer: :pen, pitches: Sketch().with_line(from, to).contour() }])
 }
@@ -102,7 +102,7 @@ fn interrupt() {
 fn spot_under(event: PointerEvent) -> Spot {
   tick = (event.x / event.width * F64(sky_ticks)).round()
   pitch = @anchor.round() + (exact_pitch(event) - @anchor + 0.001).round()
-  Spot { tick: tick.to_int_clamped(), pitch: pitch.to_int_clamped() }
+  Spot.nearest(tick.to_int_clamped(), pitch.to_int_clamped())
 }
 
 fn exact_pitch(event: PointerEvent) -> F64 { (1.0 - event.y / event.height) * F64(sky_cents) }

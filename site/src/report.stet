@@ -1,7 +1,7 @@
 // The review of a drawing: its three scores, and what became of each move.
 
 import icons { Icon }
-import ./game { Attempt }
+import ./attempt { Attempt }
 import ./review { Note, Skill }
 import ./wording { remark_on, size_of }
 
@@ -20,7 +20,7 @@ pub view Report(attempt: Attempt) {
     if attempt.review.cuts.first() != 0 {
       <p class="leftover">"You added something before the call’s first move."</p>
     }
-    if attempt.review.cuts.last() != attempt.drawing.size - 1 {
+    if attempt.review.cuts.last() != attempt.ink.contour().size - 1 {
       <p class="leftover">"You added something after the call’s last move."</p>
     }
   </section>

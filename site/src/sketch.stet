@@ -1,14 +1,35 @@
 // A sketch is the ink that the listener has put on the sky, with at most one pitch for each tick.
 
-import ./contour { is_transposed, sky_ticks }
+import ./contour { farthest_pitch, is_transposed, sky_ticks, stays_within }
 
 // A spot may be outside the sky. Stopping it at the edge would flatten the top of a shape
 // that was only drawn too high.
 pub data Spot { tick: Int, pitch: Int }
+  where -farthest_pitch <= tick <= farthest_pitch and -farthest_pitch <= pitch <= farthest_pitch
+
+// Only a sky that has shrunk to nothing puts the pointer out of range.
+pub fn Spot.nearest(tick: Int, pitch: Int) -> Spot {
+  claim never panics
+  claim if stays_within([tick, pitch], 1_000_000_000) {
+    result.tick == tick and result.pitch == pitch
+  }
+
+  Spot {
+    tick: tick.clamp(-farthest_pitch, farthest_pitch),
+    pitch: pitch.clamp(-farthest_pitch, farthest_pitch),
+  }
+}
 
 // `strokes` has the number of the stroke that inked each tick.
 pub type Sketch { ink: List<Int?>, strokes: List<Int?>, latest_stroke: Int = 0 }
   claim @ink.size == sky_ticks + 1 and @strokes.size == @ink.size
+  claim is_in_range(@ink)
+
+spec fn is_in_range(ink: [Int?]) -> Bool {
+  every inked in ink {
+    if inked is some(pitch) { -farthest_pitch <= pitch <= farthest_pitch }
+  }
+}
 
 pub fn Sketch.new() -> Sketch {
   Sketch { ink: List.filled(sky_ticks + 1, none), strokes: List.filled(sky_ticks + 1, none) }
@@ -20,6 +41,8 @@ pub fn Sketch.looks_like(self, other: Sketch) -> Bool { @ink == other.ink }
 
 // Draws a straight line, in either direction. It replaces any ink that those ticks had.
 pub fn Sketch.with_line(self, from: Spot, to: Spot) -> Sketch {
+  claim never panics
+
   Sketch {
     ink: List.filled_by(@ink.size, tick => ink_after_line(@ink[tick], tick, from, to)),
     strokes: List.filled_by(@ink.size, tick => if is_crossed(tick, from, to) {
@@ -36,6 +59,12 @@ fn is_crossed(tick: Int, from: Spot, to: Spot) -> Bool {
 }
 
 fn ink_after_line(ink: Int?, tick: Int, from: Spot, to: Spot) -> Int? {
+  claim if result != ink and result is some(pitch) {
+    min(from.pitch, to.pitch) <= pitch <= max(from.pitch, to.pitch)
+  }
+
+  claim never panics
+
   if tick == to.tick { return to.pitch }
   if not is_crossed(tick, from, to) { return ink }
   from.pitch + (to.pitch - from.pitch) * (tick - from.tick) / (to.tick - from.tick)
@@ -63,10 +92,13 @@ pub fn Sketch.lifts(self) -> List<Int> {
 // lifting the pen is a way to draw a break.
 pub fn Sketch.contour(self) -> List<Int> {
   claim result == held(@ink).0[..held(@ink).1]
+  claim stays_within(result, farthest_pitch)
+  claim never panics
 
   var pitches = List<Int>(), inked_size = 0
   for tick, ink in @ink {
     invariant (pitches, inked_size) == held(@ink[..tick])
+    invariant stays_within(pitches, farthest_pitch)
 
     pitch = ink else pitches.last() else continue
     pitches.push(pitch)
