@@ -2,8 +2,8 @@
 // of a review, and only this file can make one.
 
 import ./night { Wolf }
-import ./review { Review, can_review, compare, shortest_drawing }
-import ./sketch { Sketch }
+import ./review { Review, can_review, compare, height_is_ignored, shortest_drawing }
+import ./sketch { Sketch, contours_transpose, is_drawn_higher }
 
 pub type Attempt { pub readonly wolf: Wolf, pub readonly ink: Sketch, pub readonly review: Review }
   claim can_review(@ink.contour())
@@ -19,4 +19,20 @@ pub fn Attempt.of(wolf: Wolf, ink: Sketch) -> Attempt? {
   drawing = ink.contour()
   if drawing.size < shortest_drawing { return none }
   Attempt { wolf, ink, review: compare(wolf.call, drawing, lifts: ink.lifts()) }
+}
+
+// Whatever strokes are made, making them all higher or lower gets the very same review. So drawing
+// too high never lowers the shape score.
+pub proof fn drawing_higher_changes_nothing(wolf: Wolf, low: Sketch, high: Sketch, cents: Int) {
+  require is_drawn_higher(low, high, cents)
+
+  // Only running out of memory could keep these from returning.
+  claim if Attempt.of(wolf, low) returns at_pitch and Attempt.of(wolf, high) returns too_high {
+    too_high?.review == at_pitch?.review
+  }
+
+  contours_transpose(low, high, cents)
+  if low.contour().size >= shortest_drawing {
+    height_is_ignored(wolf.call, low.contour(), high.contour(), low.lifts(), cents)
+  }
 }

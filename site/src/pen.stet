@@ -72,7 +72,7 @@ pub fn extend(kind: Kind) {
   if from.tick == sky_ticks { return }
   (ticks, cents) = if kind.is_break { (1, 600) } else { (8, 200) }
   to = Spot.nearest(from.tick + ticks, from.pitch + cents * kind.direction)
-  @history.change(edit @ink, it => it = it.with_line(from, to))
+  change_ink(@ink.with_line(from, to))
   playback.play([Voice { singer: :pen, pitches: Sketch().with_line(from, to).contour() }])
 }
 
@@ -83,13 +83,18 @@ pub fn take_back() {
 
 pub fn clear() {
   interrupt()
-  @history.change(edit @ink, it => it = Sketch())
+  change_ink(Sketch())
 }
 
 // Unlike `clear`, this can't be undone.
 pub fn start_afresh() {
   clear()
   @history.clear()
+}
+
+fn change_ink(take next: Sketch) {
+  if not next.looks_like(@ink) { @history.record(@ink) }
+  @ink = next
 }
 
 fn interrupt() {

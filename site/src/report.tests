@@ -1,4 +1,4 @@
-import test_tabs { css, wait }
+import test_tabs { BrowserTab, css, wait }
 import ./playing {
   SilentSpeaker, answer, draw, last_played, line, point, prompt, ready_to_draw, reversed_break,
   scores, tarns_corners,
@@ -43,6 +43,42 @@ test "a drawing scores the same at any height, even off the top of the sky" {
   wait(5s)
   answer(tab, reversed_break, raised_by: 437)
   expect scores(tab) == at_pitch
+}
+
+// Two shaky strokes that fall between whole cents, one that's taken back, and a key to finish.
+fn answer_shakily(tab: BrowserTab, units_up: F64) -> (List<Int>, List<Text>) {
+  for stroke in [
+    [(43.0, 400.3), (170.0, 311.11), (281.0, 203.5), (509.0, 198.27)],
+    [(60.0, 450.0), (200.0, 440.0), (300.0, 430.0), (400.0, 420.0)],
+    [(521.0, 301.9), (600.0, 322.46), (707.0, 380.7), (790.0, 419.04)],
+  ] {
+    for index, (x, y) in stroke {
+      tab.point_at(css("#sky"), x, y - units_up)
+      if index == 0 { tab.pointer_down() }
+    }
+
+    tab.pointer_up()
+    if stroke[0].0 == 60.0 { tab.click("Undo") }
+  }
+
+  tab.press_in(css("#sky"), "shift+up")
+  tab.click("Howl back")
+  pitches = copy last_played()[0].pitches
+  (pitches.map(pitch => pitch - pitches[0]), tab.texts(css(".score, .remark, .leftover")))
+}
+
+test "a shaky drawing is rounded alike at any height, and gets the same review" {
+  set_time_limit(120s)
+  tab = ready_to_draw(call: soaring())
+  tab.set_reduced_motion(true)
+  at_pitch = answer_shakily(tab, 0.0)
+  expect at_pitch.0.size == 96 and at_pitch.1.size >= 7
+  for units_up in [0.13, 77.31, 250.07] {
+    wait(1s)
+    tab.click("Try again")
+    wait(5s)
+    expect answer_shakily(tab, units_up) == at_pitch
+  }
 }
 
 test "the right shape wins the wolf though its top is off the sky" {

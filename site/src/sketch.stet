@@ -20,10 +20,38 @@ pub fn Spot.nearest(tick: Int, pitch: Int) -> Spot {
   }
 }
 
-// `strokes` has the number of the stroke that inked each tick.
-pub type Sketch { ink: List<Int?>, strokes: List<Int?>, latest_stroke: Int = 0 }
+type Mark = pen_down | line(Spot, Spot)
+
+// `strokes` has the number of the stroke that inked each tick. `marks` is all that the pen did to
+// make this sketch, which only proofs can see.
+pub type Sketch {
+  ink: List<Int?>,
+  strokes: List<Int?>,
+  latest_stroke: Int = 0,
+  marks: ProofOnly<List<Mark>> = proof_only([]),
+}
   claim @ink.size == sky_ticks + 1 and @strokes.size == @ink.size
   claim is_in_range(@ink)
+
+  // Nothing but its marks decides what a sketch holds.
+  claim @latest_stroke == strokes_in(@marks)
+  claim every tick in 0..=sky_ticks {
+    @ink[tick] == ink_at(@marks, tick) and @strokes[tick] == stroke_at(@marks, tick)
+  }
+
+spec fn strokes_in(marks: [Mark]) -> Int { marks.count(mark => mark is :pen_down) }
+
+spec fn ink_at(marks: [Mark], tick: Int) -> Int? {
+  last = marks.last() else return none
+  earlier = ink_at(marks[..marks.size - 1], tick)
+  if last is :line(from, to) { ink_after_line(earlier, tick, from, to) } else { earlier }
+}
+
+spec fn stroke_at(marks: [Mark], tick: Int) -> Int? {
+  last = marks.last() else return none
+  if last is :line(from, to) and is_crossed(tick, from, to) { return strokes_in(marks) }
+  stroke_at(marks[..marks.size - 1], tick)
+}
 
 spec fn is_in_range(ink: [Int?]) -> Bool {
   every inked in ink {
@@ -32,15 +60,23 @@ spec fn is_in_range(ink: [Int?]) -> Bool {
 }
 
 pub fn Sketch.new() -> Sketch {
+  claim result.marks == []
+
   Sketch { ink: List.filled(sky_ticks + 1, none), strokes: List.filled(sky_ticks + 1, none) }
 }
 
-pub fn Sketch.begin_stroke(edit self) { @latest_stroke += 1 }
+pub fn Sketch.begin_stroke(edit self) {
+  claim @marks == old @marks + [:pen_down]
+
+  @latest_stroke += 1
+  @marks = proof_only(@marks + [:pen_down])
+}
 
 pub fn Sketch.looks_like(self, other: Sketch) -> Bool { @ink == other.ink }
 
 // Draws a straight line, in either direction. It replaces any ink that those ticks had.
 pub fn Sketch.with_line(self, from: Spot, to: Spot) -> Sketch {
+  claim result.marks == @marks + [:line(from, to)]
   claim never panics
 
   Sketch {
@@ -51,6 +87,7 @@ pub fn Sketch.with_line(self, from: Spot, to: Spot) -> Sketch {
       @strokes[tick]
     }),
     latest_stroke: @latest_stroke,
+    marks: proof_only(@marks + [:line(from, to)]),
   }
 }
 
@@ -125,36 +162,55 @@ spec fn is_ink_transposed(ink: [Int?], moved: [Int?], cents: Int) -> Bool {
     and every tick in 0..ink.size { moved[tick] == ink[tick].map(pitch => pitch + cents) }
 }
 
-// The same stroke, made higher up, leaves the same ink higher up.
-pub proof fn strokes_transpose(
-  low: Sketch,
-  high: Sketch,
-  from: Spot,
-  to: Spot,
-  high_from: Spot,
-  high_to: Spot,
-  cents: Int,
-) {
-  require is_ink_transposed(low.ink, high.ink, cents)
-  require high_from.tick == from.tick and high_from.pitch == from.pitch + cents
-  require high_to.tick == to.tick and high_to.pitch == to.pitch + cents
-  claim is_ink_transposed(
-    low.with_line(from, to).ink,
-    high.with_line(high_from, high_to).ink,
-    cents,
-  )
-  claim if low.strokes == high.strokes and low.latest_stroke == high.latest_stroke {
-    low.with_line(from, to).strokes == high.with_line(high_from, high_to).strokes
+// Whether the pen did just the same things in `high`, but `cents` higher up, or lower if that's
+// negative.
+pub spec fn is_drawn_higher(low: Sketch, high: Sketch, cents: Int) -> Bool {
+  are_marks_raised(low.marks, high.marks, cents)
+}
+
+spec fn are_marks_raised(low: [Mark], high: [Mark], cents: Int) -> Bool {
+  low.size == high.size and every index, mark in low {
+    match (mark, high[index]) {
+      (:pen_down, :pen_down) => true
+      (:line(from, to), :line(high_from, high_to)) =>
+        is_raised(from, high_from, cents) and is_raised(to, high_to, cents)
+      else => false
+    }
   }
 }
 
-// The same ink, higher up, gives the same contour higher up, with the same lifts.
+spec fn is_raised(spot: Spot, high: Spot, cents: Int) -> Bool {
+  high.tick == spot.tick and high.pitch == spot.pitch + cents
+}
+
+// The same strokes, made higher up, give the same contour higher up, with the same lifts.
 pub proof fn contours_transpose(low: Sketch, high: Sketch, cents: Int) {
-  require is_ink_transposed(low.ink, high.ink, cents)
-  claim is_transposed(low.contour(), high.contour(), cents)
-  claim if low.strokes == high.strokes { low.lifts() == high.lifts() }
+  require is_drawn_higher(low, high, cents)
+  claim is_transposed(low.contour(), high.contour(), cents) and low.lifts() == high.lifts()
+
+  prove every tick in 0..=sky_ticks {
+    high.ink[tick] == low.ink[tick].map(pitch => pitch + cents)
+      and high.strokes[tick] == low.strokes[tick]
+  } by {
+    marks_transpose(low.marks, high.marks, cents, tick)
+  }
 
   held_ink_transposes(low.ink, high.ink, cents)
+}
+
+proof fn marks_transpose(low: [Mark], high: [Mark], cents: Int, tick: Int) {
+  require are_marks_raised(low, high, cents) and 0 <= tick <= sky_ticks
+  claim match (ink_at(low, tick), ink_at(high, tick)) {
+    (some(pitch), some(higher)) => higher == pitch + cents
+    (none, none) => true
+    else => false
+  }
+
+  claim stroke_at(high, tick) == stroke_at(low, tick) and strokes_in(high) == strokes_in(low)
+
+  if low.size > 0 {
+    marks_transpose(low[..low.size - 1], high[..high.size - 1], cents, tick)
+  }
 }
 
 proof fn held_ink_transposes(low: [Int?], high: [Int?], cents: Int) {
