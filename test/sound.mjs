@@ -1,6 +1,6 @@
 #!/usr/bin/env node
-// The page tests stop at the Speaker port. This records what the built page really sounds when
-// Listen is pressed in Chromium, and measures its pitch.
+// The page tests stop at the Speaker port. This records what the built page really sounds in
+// Chromium, and measures the pitches of a call, the pen, a drawing and the chorus.
 import assert from "node:assert/strict";
 import { spawn } from "node:child_process";
 import { once } from "node:events";
@@ -8,46 +8,62 @@ import { existsSync, mkdtempSync, readFileSync, rmSync } from "node:fs";
 import { createServer } from "node:http";
 import { tmpdir } from "node:os";
 import { join } from "node:path";
-import { json } from "node:stream/consumers";
+import { buffer } from "node:stream/consumers";
+import test from "node:test";
 
 const sampleRate = 44100;
-const moves = [
-  { kind: "rise", semitones: 10, ticks: 30 },
-  { kind: "hold", semitones: 0, ticks: 29 },
-  { kind: "break_down", semitones: 5, ticks: 1 },
-  { kind: "fall", semitones: 7, ticks: 40 },
-];
-const caller = { name: "Tarn", call: { start: 7, moves } };
-const night = { pack: [], caller, ear: { tries: [] }, has_seen_call: false };
 
 // This runs in the page before the page's own script, and gives it a context that records.
-function recordInPage(night, sampleRate) {
+function recordInPage(night, seconds, cues, sampleRate) {
   localStorage.setItem("night", JSON.stringify(night));
-  const tape = new OfflineAudioContext(1, 8 * sampleRate, sampleRate);
+  const tape = new OfflineAudioContext(2, seconds * sampleRate, sampleRate);
+  const resume = tape.resume.bind(tape);
   tape.resume = async () => {};
   window.AudioContext = function () { return tape; };
-  const poll = setInterval(async () => {
-    const listen = document.querySelector("button.primary");
-    if (!listen) return;
-    clearInterval(poll);
-    listen.click();
-    const sound = await tape.startRendering();
-    fetch("/", { method: "POST", body: JSON.stringify([...sound.getChannelData(0)]) });
-  }, 50);
+
+  // The tape stands still meanwhile, so a slow machine makes the same recording.
+  async function until(find) {
+    while (!find()) await new Promise((wake) => setTimeout(wake, 20));
+    return find();
+  }
+
+  async function point(type, tick, pitch) {
+    const sky = await until(() => document.querySelector(".open #sky"));
+    const box = sky.getBoundingClientRect();
+    const clientX = box.x + (box.width * tick) / 125;
+    const clientY = box.bottom - (box.height * pitch) / 2400;
+    sky.dispatchEvent(new PointerEvent(type, { clientX, clientY, pointerId: 1, bubbles: true }));
+  }
+
+  async function press(label) {
+    const matches = (button) => (button.ariaLabel ?? button.textContent.trim()) === label && !button.disabled;
+    (await until(() => [...document.querySelectorAll("button")].find(matches))).click();
+  }
+
+  for (const [time, ...steps] of cues) {
+    tape.suspend(time).then(async () => {
+      for (const step of steps) await (typeof step === "string" ? press(step) : point(...step));
+      resume();
+    });
+  }
+
+  tape.startRendering().then((sound) => {
+    fetch("/", { method: "POST", body: new Blob([sound.getChannelData(0), sound.getChannelData(1)]) });
+  });
 }
 
-function serveSite() {
+function serveSite(scene) {
   const page = readFileSync(join(process.env.SITE, "index.html"), "utf8");
   const server = createServer(async (request, response) => {
     const send = (type, body) => response.setHeader("content-type", type).end(body);
     const path = join(process.env.SITE, request.url);
     if (request.method === "POST") {
-      server.emit("recording", await json(request));
+      server.emit("recording", await buffer(request));
       response.end();
     } else if (request.url === "/") {
       send("text/html", page.replace("<head>", '<head><script src="/record.js"></script>'));
     } else if (request.url === "/record.js") {
-      send("text/javascript", `(${recordInPage})(${JSON.stringify(night)}, ${sampleRate})`);
+      send("text/javascript", `(${recordInPage})(...${JSON.stringify(scene)})`);
     } else {
       send("text/javascript", existsSync(path) ? readFileSync(path) : "");
     }
@@ -55,8 +71,9 @@ function serveSite() {
   return server.listen(0, "127.0.0.1");
 }
 
-async function record() {
-  const server = serveSite();
+// Gives the left and right channels. A cue is a time on the tape and a step to take then.
+async function record(night, seconds, cues) {
+  const server = serveSite([night, seconds, cues, sampleRate]);
   await once(server, "listening");
   const profile = mkdtempSync(join(tmpdir(), "howl-"));
   const flags = ["--headless", "--no-sandbox", "--disable-background-networking"];
@@ -69,8 +86,9 @@ async function record() {
   browser.stderr.resume();
   const exited = once(browser, "close");
   try {
-    const [samples] = await once(server, "recording", { signal: AbortSignal.timeout(120_000) });
-    return samples;
+    const [bytes] = await once(server, "recording", { signal: AbortSignal.timeout(120_000) });
+    const samples = new Float32Array(new Uint8Array(bytes).buffer);
+    return [samples.subarray(0, samples.length / 2), samples.subarray(samples.length / 2)];
   } finally {
     browser.kill();
     await exited;
@@ -91,12 +109,108 @@ function pitchAt(samples, seconds) {
 
 const peak = (samples) => samples.reduce((most, x) => Math.max(most, Math.abs(x)), 0);
 
-const samples = await record();
+const mono = ([left, right]) => left.map((x, i) => (x + right[i]) / 2);
 
-// These are halfway up the rise, at each end of the hold, after the break and halfway down the fall.
-for (const [seconds, expected] of [[0.65, 12], [1.35, 17], [2.3, 17], [2.5, 12], [3.25, 8.5]]) {
-  const heard = pitchAt(samples, seconds);
-  assert(Math.abs(heard - expected) < 0.5, `at ${seconds} s the pitch is ${heard}, not ${expected}`);
+const part = (samples, from, to) => samples.subarray(from * sampleRate, to * sampleRate);
+
+function expectPitches(what, samples, start, pitches) {
+  for (const [seconds, expected] of pitches) {
+    const heard = pitchAt(samples, start + seconds);
+    assert(Math.abs(heard - expected) < 0.5, `${seconds} s into ${what} the pitch is ${heard}, not ${expected}`);
+  }
 }
-assert(0.1 < peak(samples) && peak(samples) < 1, "the howl can be heard, and doesn't clip");
-assert(peak(samples.slice(7 * sampleRate)) < 0.001, "the howl and its echo end");
+
+function expectHeard(what, samples, from, to, quietest = 0.1) {
+  const loudest = peak(part(samples, from, to));
+  assert(quietest < loudest && loudest < 1, `${what} can be heard and doesn't clip, but peaks at ${loudest}`);
+}
+
+function expectSilence(what, samples, from, to) {
+  assert(peak(part(samples, from, to)) < 0.001, `${what} and its echo end`);
+}
+
+// How strongly a pitch sounds during a fifth of a second, even among others.
+function strengthAt(samples, seconds, semitones) {
+  const turn = (2 * Math.PI * 220 * 2 ** (semitones / 12)) / sampleRate;
+  const window = part(samples, seconds - 0.1, seconds + 0.1);
+  const tapered = window.map((x, i) => x * Math.sin((Math.PI * i) / window.length) ** 2);
+  const along = (wave) => tapered.reduce((sum, x, i) => sum + x * wave(turn * i), 0);
+  return (4 * Math.hypot(along(Math.sin), along(Math.cos))) / window.length;
+}
+
+// The notes in the sky that are being sung, leaving out the overtones of lower ones.
+function notesAt(samples, seconds) {
+  const notes = [];
+  for (let note = 0; note <= 24; note++) {
+    const isOvertone = notes.some((lower) => [12, 19, 24].includes(note - lower));
+    if (!isOvertone && strengthAt(samples, seconds, note) > 0.06) notes.push(note);
+  }
+  return notes;
+}
+
+function wolf(name, start, ...moves) {
+  return { name, call: { start, moves: moves.map(([kind, semitones, ticks]) => ({ kind, semitones, ticks })) } };
+}
+
+const nightWith = (pack, caller = null) => ({ pack, caller, ear: { tries: [] }, has_seen_call: false });
+
+const tarn = wolf("Tarn", 7, ["rise", 10, 30], ["hold", 0, 29], ["break_down", 5, 1], ["fall", 7, 40]);
+
+test("a wolf sings its call, the pen hums, and the drawing howls back as it was drawn", async () => {
+  const samples = mono(
+    await record(nightWith([], tarn), 33, [
+      [0, "Listen"],
+      [8, ["pointerdown", 10, 1800]],
+      [9, ["pointermove", 40, 800], ["pointermove", 65, 800]],
+      [10, ["pointerup", 65, 800]],
+      [14, ["pointerdown", 66, 1400], ["pointermove", 80, 1400], ["pointermove", 110, 1000], ["pointerup", 110, 1000]],
+      [17, "Hear mine"],
+      [25, "Howl back"],
+    ]),
+  );
+
+  // These are halfway up the rise, at each end of the hold, after the break and halfway down the fall.
+  expectPitches("the call", samples, 0, [[0.65, 12], [1.35, 17], [2.3, 17], [2.5, 12], [3.25, 8.5]]);
+  expectHeard("the call", samples, 0, 7);
+  expectSilence("the call", samples, 7, 8);
+
+  expectPitches("the hum", samples, 8, [[0.5, 18], [1.5, 8]]);
+  expectHeard("the hum", samples, 8, 10, 0.05);
+  expectSilence("the hum", samples, 13, 14);
+
+  // It falls where the call rose, holds, breaks up, holds and falls, and the blank sky before it is skipped.
+  for (const [what, start] of [["Hear mine", 17], ["Howl back", 25]]) {
+    expectPitches(what, samples, start, [[0.35, 15.5], [0.95, 10.5], [1.4, 8], [2.15, 8], [2.4, 14], [3.45, 12], [3.9, 10.5]]);
+    expectHeard(what, samples, start + 3.7, start + 3.9);
+    expectHeard(what, samples, start, start + 7);
+    expectSilence(what, samples, start + 7, start + 8);
+  }
+});
+
+test("each wolf in a chorus comes in on time with its own notes, until it's hushed", async () => {
+  const pack = [
+    wolf("Alder", 3, ["hold", 0, 55], ["break_up", 7, 1], ["hold", 0, 60]),
+    wolf("Birch", 20, ["hold", 0, 60], ["break_down", 7, 1], ["hold", 0, 55]),
+    wolf("Cinder", 7, ["hold", 0, 20], ["break_up", 10, 1], ["hold", 0, 40], ["break_down", 11, 1], ["hold", 0, 40]),
+  ];
+  const samples = mono(await record(nightWith(pack), 23, [[0, "Chorus"], [10, "Chorus"], [11, "Hush"], [15, "Hear Birch"]]));
+
+  // They come in 0.8 s apart, and leave at 4.7, 5.5 and 5.7 s.
+  const chords = [[0.7, [3]], [1.05, [3, 20]], [1.5, [3, 20]], [1.9, [3, 7, 20]], [3.05, [10, 17, 20]], [3.85, [10, 13, 17]], [5.3, [6, 13]]];
+  for (const [seconds, notes] of chords) assert.deepEqual(notesAt(samples, seconds), notes, `the notes at ${seconds} s`);
+  expectSilence("the chorus", samples, 9, 10);
+  expectHeard("the second chorus", samples, 10, 11);
+  expectSilence("a hushed chorus", samples, 14, 15);
+  assert.deepEqual([15.5, 19].map((seconds) => notesAt(samples, seconds)), [[20], [13]], "Birch sings alone");
+});
+
+test("a whole pack is heard to its last wolf, and doesn't clip in either ear", async () => {
+  const night = JSON.parse(readFileSync("site/src/old_saves/whole_pack.json", "utf8"));
+  const lastTicks = night.pack[7].call.moves.reduce((sum, move) => sum + move.ticks, 0);
+  const end = 7 * 0.8 + lastTicks / 25;
+  for (const samples of await record(night, 15, [[0, "Chorus"]])) {
+    expectHeard("the pack", samples, 0, 14);
+    expectHeard("its last wolf", samples, end - 0.2, end, 0.02);
+    expectSilence("the pack", samples, 14, 15);
+  }
+});
