@@ -63,9 +63,17 @@ pub fn Call.contour(self) -> List<Int> {
   claim result.size == @ticks_before(@moves.size) + 1 and stays_within(result, farthest_pitch)
   claim never panics
 
+  // Each move starts and ends where the sizes and times that a review quotes would put it.
+  claim every index in 0..=@moves.size { result[@ticks_before(index)] == @pitch_before(index) }
+
   var pitches: List<Int> = [Int(@start) * cents_per_semitone]
   for index, move in @moves {
     invariant pitches.size == @ticks_before(index) + 1
+    invariant every sung in 0..=index {
+      0 <= @ticks_before(sung) < pitches.size
+        and pitches[@ticks_before(sung)] == @pitch_before(sung)
+    }
+
     invariant stays_within(pitches, 30_000 + 100_000 * index)
 
     move.sing(edit pitches)
@@ -88,16 +96,27 @@ pub spec fn Call.ticks_before(self, index: Int) -> Int {
   @moves[..index].sum(move => move.ticks)
 }
 
+spec fn Call.pitch_before(self, index: Int) -> Int {
+  require 0 <= index <= @moves.size
+
+  100 * (Int(@start) + @moves[..index].sum(move => move.kind.direction * move.semitones))
+}
+
 fn Move.sing(self, edit pitches: List<Int>) {
   proved require pitches.size > 0 and kinds_heard(pitches).last() != @kind
   claim pitches.size == old pitches.size + @ticks
   claim kinds_heard(pitches) == kinds_heard(old pitches) + [@kind]
   claim pitches[..old pitches.size] == old pitches
+  claim pitches[pitches.size - 1]
+    == pitches[old pitches.size - 1] + 100 * @kind.direction * @semitones
   claim every pitch in pitches[old pitches.size..] {
     (pitch - (old pitches)[old pitches.size - 1]).abs() <= 1200 * @ticks
   }
 
   for tick in 0..@ticks {
+    invariant pitches[..old pitches.size] == old pitches
+    invariant pitches[pitches.size - 1]
+      == pitches[old pitches.size - 1] + @kind.direction * @cents_after(tick)
     invariant every pitch in pitches[old pitches.size - 1..] {
       (pitch - (old pitches)[old pitches.size - 1]).abs() <= 1200 * tick
     }
@@ -108,10 +127,21 @@ fn Move.sing(self, edit pitches: List<Int>) {
   }
 }
 
+spec fn Move.cents_after(self, tick: Int) -> Int {
+  require 0 <= tick <= @ticks
+
+  if @kind is :rise | :fall {
+    swooped(100 * @semitones, tick, @ticks)
+  } else {
+    100 * @semitones * tick
+  }
+}
+
 // How many cents the pitch changes by during one tick of the move.
 fn Move.step(self, tick: Int) -> Int {
   require 0 <= tick < @ticks
   claim kind_of_step(result) == @kind and result.abs() <= 1200
+  claim result == @kind.direction * (@cents_after(tick + 1) - @cents_after(tick))
 
   cents = @semitones * cents_per_semitone
   if @kind is not :rise | :fall { return @kind.direction * cents }
@@ -122,6 +152,11 @@ fn Move.step(self, tick: Int) -> Int {
 // How far a swoop has got. It eases in and out, but a third of its pace is steady, so that it never
 // stalls into a hold.
 fn swooped(cents: Int, tick: Int, ticks: Int) -> Int {
+  proved require 300 <= cents <= 1200 and 10 <= ticks <= 70 and 0 <= tick <= ticks
+  claim if tick == 0 { result == 0 }
+  claim if tick == ticks { result == cents }
+  claim never panics
+
   pace = cents / (3 * ticks)
   pace * tick + (cents - pace * ticks) * eased(tick, ticks) / (ticks * ticks * ticks)
 }

@@ -37,13 +37,32 @@ pub fn Ear.verdicts(self, kind: Kind) -> List<Verdict> {
 }
 
 pub fn Ear.percent_missed(self, kind: Kind) -> Int {
+  claim 0 <= result <= 100
+  claim result == if @tries_at(kind) == 0 { 0 } else { 100 * @misses_of(kind) / @tries_at(kind) }
+
   verdicts = @verdicts(kind)
   if verdicts.is_empty() { return 0 }
   100 * verdicts.count(verdict => verdict.is_miss) / verdicts.size
 }
 
+spec fn Ear.tries_at(self, kind: Kind) -> Int { @tries.count(past => past.kind == kind) }
+
+spec fn Ear.misses_of(self, kind: Kind) -> Int {
+  @tries.count(past => past.kind == kind and past.verdict is :flattened | :reversed)
+}
+
 // The feature that's missed most, if that's at least a third of the time.
 pub fn Ear.weakness(self) -> Kind? {
+  claim match result {
+    some(worst) => worst != :hold and @percent_missed(worst) >= 33 and every kind: Kind {
+      kind == :hold or @percent_missed(kind) <= @percent_missed(worst)
+    }
+    none => every kind: Kind { kind == :hold or @percent_missed(kind) < 33 }
+  }
+
+  // Nobody is drilled on a move that they haven't missed.
+  claim if result is some(worst) { @misses_of(worst) > 0 }
+
   worst = try features.max_by(kind => @percent_missed(kind))
   if @percent_missed(worst) >= 100 / 3 { worst } else { none }
 }

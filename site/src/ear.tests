@@ -1,5 +1,5 @@
 import ./call { Move }
-import ./samples { break_up, ear_after, fall, hold, rise }
+import ./samples { break_down, break_up, ear_after, fall, hold, rise }
 
 test "a new ear has no weakness" { expect Ear().weakness() is none }
 
@@ -25,4 +25,24 @@ test "a miss stops being a weakness, and is then forgotten" {
   expect ear_after(miss + List.filled(3, hit)).weakness() is none
   expect ear_after(miss + List.filled(5, hit)).verdicts(:fall).has(:reversed)
   expect ear_after(miss + List.filled(6, hit)).verdicts(:fall) == List.filled(6, Verdict.caught)
+}
+
+test "the record is the last six verdicts on each move, as a plain list would have it" (
+  rounds: List<List<(Kind, Verdict)>>,
+) {
+  var ear = Ear(), history = List<(Kind, Verdict)>()
+  for round in rounds + rounds + rounds {
+    ear.learn(round.map(((kind, verdict)) => Note {
+      move: [rise(5, 20), fall(5, 20), break_up(5), break_down(5), hold(20)][Int(kind)],
+      verdict,
+      drawn_cents: 0,
+      drawn_ticks: 1,
+    }))
+
+    history += round
+    for kind in Kind.all {
+      verdicts = history.filter(past => past.0 == kind and kind != :hold).map(past => past.1)
+      expect ear.verdicts(kind) == verdicts[max(verdicts.size - 6, 0)..]
+    }
+  }
 }

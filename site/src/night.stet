@@ -44,7 +44,12 @@ pub fn Night.is_complete(self) -> Bool { @pack.size == full_pack }
 
 // Brings a new wolf in place of any that's calling. Nothing changes if no call can be found for it.
 pub fn Night.summon(edit self, seed: Int) {
-  claim @pack == old @pack
+  claim @pack == old @pack and @ear == old @ear
+  claim if @caller != old @caller { @caller is not none and not @has_seen_call }
+  claim if @caller != old @caller and @caller is some(caller) and @ear.weakness() is some(kind) {
+    caller.call.moves.count(move => move.kind == kind) >= 2
+  }
+
   claim if @caller != old @caller and @caller is some(caller) {
     every wolf in @pack {
       stay_apart_if_flattened(caller.call, wolf.call)
@@ -63,8 +68,14 @@ pub fn Night.summon(edit self, seed: Int) {
 
 // Takes the review of a drawing of `wolf`'s call. That wolf may have gone, if another tab is open.
 pub fn Night.answer(edit self, wolf: Wolf, review: Review) {
-  spec is_won = old @caller == wolf and review.is_good_copy()
+  spec is_won =
+    old @caller == wolf and review.shape >= 70 and review.range >= 50 and review.timing >= 50
   claim @pack == if is_won { old @pack + [wolf] } else { old @pack }
+  claim @caller == if is_won { none } else { old @caller }
+
+  // A retry never changes the record.
+  claim if old @caller == wolf { @has_seen_call } else { self == old self }
+  claim if old @has_seen_call { @ear == old @ear }
 
   caller = @caller else return
   if caller != wolf { return }
