@@ -1,6 +1,7 @@
 // An attempt is a sketch that has been howled back, with its review. It's all that the page shows
 // of a review, and only this file can make one.
 
+import ./contour { cut_in_order }
 import ./night { Wolf }
 import ./review { Review, can_review, compare, height_is_ignored, shortest_drawing }
 import ./sketch { Sketch, contours_transpose, is_drawn_higher }
@@ -8,6 +9,7 @@ import ./sketch { Sketch, contours_transpose, is_drawn_higher }
 pub type Attempt { pub readonly wolf: Wolf, pub readonly ink: Sketch, pub readonly review: Review }
   claim can_review(@ink.contour())
   claim @review == compare(@wolf.call, @ink.contour(), lifts: @ink.lifts())
+  claim cut_in_order(@review.cuts, @wolf.call.moves.size, @ink.contour().size - 1)
 
 // Any sketch that's long enough gets its review.
 pub fn Attempt.of(wolf: Wolf, ink: Sketch) -> Attempt? {

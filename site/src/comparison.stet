@@ -14,9 +14,8 @@ pub view Comparison(attempt: Attempt) {
   live call = attempt.wolf.call
   live joints = @call.joints()
   live sung = points_of(@call.contour())
-  live drawing = attempt.ink.contour()
-  live as_drawn = points_of(@drawing, start: attempt.ink.start())
-  live aligned = aligned_points(@call, @drawing, attempt.review.cuts)
+  live as_drawn = points_of(attempt.ink.contour(), start: attempt.ink.start())
+  live aligned = aligned_points(attempt)
   live drawn = morph(@as_drawn, @aligned, @stretch * @stretch * (3.0 - 2.0 * @stretch))
 
   task follow_switch {

@@ -1,7 +1,8 @@
 // Where contours go in the picture of the sky, whose y grows downward.
 
-import ./call { Call }
-import ./contour { sky_cents, sky_ticks }
+import ./attempt { Attempt }
+import ./call { most_moves }
+import ./contour { cut_in_order, farthest_pitch, sky_cents, sky_ticks, stays_within }
 
 pub const sky_width = 1000.0
 pub const sky_height = 480.0
@@ -34,17 +35,34 @@ fn between(from: Point, to: Point, share: F64) -> Point {
 
 // A drawing's points once each of its pieces is stretched over its move, and the whole is slid to
 // the call's height. It isn't stretched in pitch, so a difference in range still shows.
-pub fn aligned_points(call: Call, drawing: [Int], cuts: [Int]) -> List<Point> {
-  (pitches, joints) = (call.contour(), call.joints())
-  lift = (joints.sum(tick => pitches[tick]) - cuts.sum(tick => drawing[tick])) / cuts.size
+pub fn aligned_points(attempt: Attempt) -> List<Point> {
+  claim result.size == attempt.ink.contour().size
+  claim never panics
+
+  (pitches, joints) = (attempt.wolf.call.contour(), attempt.wolf.call.joints())
+  (drawing, cuts) = (attempt.ink.contour(), attempt.review.cuts)
+  lift = (total_at(pitches, joints) - total_at(drawing, cuts)) / cuts.size
   List.filled_by(drawing.size, tick => Point {
     x: x_of(aligned_tick(tick, cuts, joints)),
     y: y_of(drawing[tick] + lift),
   })
 }
 
+fn total_at(pitches: [Int], cuts: [Int]) -> Int {
+  proved require stays_within(pitches, farthest_pitch) and 0 < cuts.size <= most_moves + 1
+  proved require cut_in_order(cuts, cuts.size - 1, pitches.size - 1)
+  claim result.abs() <= farthest_pitch * cuts.size
+  claim never panics
+
+  cuts.sum(tick => pitches[tick])
+}
+
 // What's left over before the first cut or after the last is squeezed against that end of the call.
 fn aligned_tick(tick: Int, cuts: [Int], joints: [Int]) -> F64 {
+  proved require 0 <= tick and cuts.size == joints.size and cuts.size > 0
+  proved require every index in 0..cuts.size { cuts[index] >= 0 and joints[index] >= 0 }
+  claim never panics
+
   next = cuts.find_where(cut => cut >= tick) else return F64(joints[joints.size - 1])
   if next == 0 { return 0.0 }
   share = F64(tick - cuts[next - 1]) / F64(cuts[next] - cuts[next - 1])

@@ -68,6 +68,7 @@ pub fn Night.summon(edit self, seed: Int) {
 
 // Takes the review of a drawing of `wolf`'s call. That wolf may have gone, if another tab is open.
 pub fn Night.answer(edit self, wolf: Wolf, review: Review) {
+  claim never panics
   spec is_won =
     old @caller == wolf and review.shape >= 70 and review.range >= 50 and review.timing >= 50
   claim @pack == if is_won { old @pack + [wolf] } else { old @pack }
