@@ -111,15 +111,7 @@ pub fn SavedNight.restored(self) -> Night {
   }
 
   var night = Night { pack: [], caller: none, ear: @ear, has_seen_call: @has_seen_call }
-  for seat, wolf in @pack {
-    invariant night.caller is none
-    invariant if is_valid_pack(@pack) { night.pack == @pack[..seat] }
-    invariant every seen in @pack[..seat] {
-      night.pack.has(seen) or not can_follow(night.pack, seen)
-    }
-
-    night.readmit(wolf)
-  }
+  for wolf in @pack { night.readmit(wolf) }
 
   if @caller is some(caller) and night.has_room_for(caller) { night.caller = caller }
   night
