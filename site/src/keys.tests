@@ -1,8 +1,10 @@
 import test_tabs { css, role, wait }
+import ./call { Call }
 import ./playing {
   SilentSpeaker, corners_heard, last_played, line, night_with, open_night, open_with_tarn,
   ready_to_draw,
 }
+import ./samples { break_down, fall, hold, rise }
 import ./voice { Speaker }
 
 with test_tabs, Speaker = SilentSpeaker {}
@@ -25,6 +27,14 @@ test "a wolf can be won with the keyboard alone" {
   wait(1s)
   tab.press("enter")
   expect tab.is_focused(css("#sky")) and last_played()[0].singer == :caller
+}
+
+test "an arrow without Shift draws a slide, which isn't ticked as a break" {
+  moves = [rise(12, 16), break_down(5), rise(5, 20), fall(5, 27), hold(24), fall(12, 20)]
+  tab = ready_to_draw(call: Call { start: 10, moves })
+  keys = "up up down up up up down down down right right right down down down enter"
+  for key in keys.split(' ') { tab.press(key) }
+  expect tab.texts(css(".caught strong")) == ["Rise", "Rise", "Fall", "Hold", "Fall"]
 }
 
 test "keys do nothing that their buttons couldn't" {
