@@ -114,6 +114,31 @@ test "a line that only slides and holds is never credited with a break" {
   }
 }
 
+// Draws each move straight and at any size, with a slide of just over 0.3 s for each break.
+fn drawn_with_slides_for_breaks(call: Call, edit rng: Rng) -> List<Int> {
+  var corners: List<(Int, Int)> = [(0, 0)]
+  for index, move in call.moves {
+    (tick, pitch) = corners[index]
+    ticks = max(move.ticks * rng.between(50, 110) / 100, rng.between(8, 9))
+    cents = move.kind.direction * move.semitones * rng.between(60, 140)
+    corners.push((tick + ticks, pitch + cents))
+  }
+
+  through(corners)
+}
+
+test "a line whose every slide lasts over 0.3 s is never credited with a break" {
+  set_time_limit(120s)
+  seed = each(0..6)
+  var rng = random.new(seed)
+  for call in pack_of_calls(seed, ear_missing([0, 0, 3, 3])) {
+    for _ in 0..8 {
+      review = compare(call, drawn_with_slides_for_breaks(call, edit rng))
+      expect not review.notes.any(note => note.move.kind.is_break and note.verdict == :caught)
+    }
+  }
+}
+
 // Adds a swoop up into a drawing, or a fall away from it, of up to a second and an octave.
 fn with_flourish(drawing: [Int], seed: Int) -> List<Int> {
   var rng = random.new(seed)

@@ -76,8 +76,9 @@ pub proof fn height_is_ignored(
   prove grounded(higher) == grounded(drawing)
 }
 
-// A break is never ticked on a stretch of an even slide, whatever its pace. The slide has to run on
-// beside the break for three ticks, or else through the whole of the next or the previous move.
+// A break is never ticked on a stretch of an even slide, whatever its pace, if that slide lasts
+// over 0.3 s. A briefer one has to run on beside the break for three ticks, or else through the
+// whole of the next or the previous move.
 pub proof fn even_slides_are_not_breaks(
   call: Call,
   drawing: [Int],
@@ -154,7 +155,7 @@ spec fn is_stretch_of(cuts: [Int], index: Int, from: Int, to: Int) -> Bool {
   before < start < end < after
     and from <= start
     and end <= to
-    and (from <= max(start - 3, before) or min(end + 3, after) <= to)
+    and (to - from >= 8 or from <= max(start - 3, before) or min(end + 3, after) <= to)
 }
 
 proof fn even_slides_add_up(drawing: [Int], from: Int, to: Int, pace: Int) {
