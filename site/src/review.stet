@@ -6,7 +6,7 @@ import ./contour {
   cents_per_semitone, cut_in_order, farthest_pitch, is_transposed, outline, span, stays_within,
   value_along, whole,
 }
-import ./verdict { Piece, Standard, Verdict, judge }
+import ./verdict { Piece, Standard, Verdict, judge, longest_flick_ticks }
 
 // Half a second, which is also more than a tick for each move of the longest call.
 pub const shortest_drawing = 13
@@ -96,34 +96,89 @@ pub proof fn even_slides_are_not_breaks(
   claim if is_stretch_of(review.cuts, index, from, to) { review.notes[index].verdict != :caught }
 
   if is_stretch_of(review.cuts, index, from, to) {
-    (start, end) = (review.cuts[index], review.cuts[index + 1])
-    if end - start <= 7 { even_slides_add_up(drawing, start, end, pace) }
-    earlier = max(start - 3, review.cuts[index - 1])
-    later = min(end + 3, review.cuts[index + 2])
-    if from <= earlier {
-      even_slides_add_up(drawing, earlier, start, pace)
-      prove pace <= pace_between(grounded(drawing), earlier, start) <= pace + 1
-    } else {
-      // The slide runs on after the break, and not before it.
-      even_slides_add_up(drawing, end, later, pace)
-      prove pace <= pace_between(grounded(drawing), end, later) <= pace + 1
-    }
-
     (line, direction) = (grounded(drawing), call.moves[index].kind.direction)
-    (before, after) = paces_beside(line, review.cuts, index)
-    slide = max(before * direction, after * direction)
-    made = (line[end] - line[start]) * direction
 
-    // Being caught takes a leap or a flick, and the steps below rule out each.
+    // Being caught takes a leap or a flick, and each lemma rules out both.
     prove if review.notes[index].verdict == :caught {
       is_leap_or_flick(line, review.cuts, index, lifts, direction)
     }
 
-    prove direction == 1 or direction == -1
-    prove slide >= pace * direction - 1
-    prove if end - start <= 7 and made > 100 { made <= 2 * slide * (end - start) }
+    prove slides_evenly(line, from, to, pace)
+    if runs_on_beside(review.cuts, index, from, to) {
+      nothing_outruns_its_own_slide(line, review.cuts, index, lifts, direction, from, to, pace)
+    } else {
+      long_slides_are_not_sudden(line, review.cuts, index, lifts, direction, from, to, pace)
+    }
+  }
+}
 
-    prove every cents in leaps_between(line, start, end, lifts) { cents * direction <= slide + 2 }
+proof fn nothing_outruns_its_own_slide(
+  line: [Int],
+  cuts: [Int],
+  index: Int,
+  lifts: [Int],
+  direction: Int,
+  from: Int,
+  to: Int,
+  pace: Int,
+) {
+  require stays_within(line, 2 * farthest_pitch) and 0 < index < cuts.size - 2
+  require cut_in_order(cuts, cuts.size - 1, line.size - 1) and (direction == 1 or direction == -1)
+  require 0 <= from < to < line.size and slides_evenly(line, from, to, pace)
+  require is_stretch_of(cuts, index, from, to) and runs_on_beside(cuts, index, from, to)
+  claim not is_leap_or_flick(line, cuts, index, lifts, direction)
+
+  (start, end) = (cuts[index], cuts[index + 1])
+  if end - start <= 7 { even_slides_add_up(line, start, end, pace) }
+  earlier = max(start - 3, cuts[index - 1])
+  later = min(end + 3, cuts[index + 2])
+  if from <= earlier {
+    even_slides_add_up(line, earlier, start, pace)
+    prove pace <= pace_between(line, earlier, start) <= pace + 1
+  } else {
+    // The slide runs on after the break, and not before it.
+    even_slides_add_up(line, end, later, pace)
+    prove pace <= pace_between(line, end, later) <= pace + 1
+  }
+
+  (before, after) = paces_beside(line, cuts, index)
+  slide = max(before * direction, after * direction)
+  made = (line[end] - line[start]) * direction
+  prove slide >= pace * direction - 1
+  prove if end - start <= 7 and made > 100 { made <= 2 * slide * (end - start) }
+  prove every cents in leaps_between(line, start, end, lifts) { cents * direction <= slide + 2 }
+}
+
+proof fn long_slides_are_not_sudden(
+  line: [Int],
+  cuts: [Int],
+  index: Int,
+  lifts: [Int],
+  direction: Int,
+  from: Int,
+  to: Int,
+  pace: Int,
+) {
+  require stays_within(line, 2 * farthest_pitch) and 0 < index < cuts.size - 2
+  require cut_in_order(cuts, cuts.size - 1, line.size - 1) and (direction == 1 or direction == -1)
+  require 0 <= from < to < line.size and slides_evenly(line, from, to, pace)
+  require is_stretch_of(cuts, index, from, to) and not runs_on_beside(cuts, index, from, to)
+  claim not is_leap_or_flick(line, cuts, index, lifts, direction)
+
+  (start, end) = (cuts[index], cuts[index + 1])
+  even_slides_add_up(line, start, end, pace)
+  made = (line[end] - line[start]) * direction
+  prove end - start > 1
+  prove every cents in leaps_between(line, start, end, lifts) { pace <= cents <= pace + 1 }
+  prove every cents in leaps_between(line, start, end, lifts) {
+    cents * direction <= (made - cents * direction) / (end - start - 1) + 2
+  }
+
+  if end - start <= 7 and made > 100 {
+    first = max(from, end - 8)
+    even_slides_add_up(line, first, start, pace)
+    even_slides_add_up(line, end, first + 8, pace)
+    prove is_in_long_slide(line, start, end)
   }
 }
 
@@ -141,8 +196,13 @@ spec fn is_leap_or_flick(
   (before, after) = paces_beside(line, cuts, index)
   slide = max(before * direction, after * direction)
   made = (line[end] - line[start]) * direction
-  leaps_between(line, start, end, lifts).any(cents => cents * direction > slide + 2)
-    or (end - start <= 7 and made > 100 and made > 2 * slide * (end - start))
+  ticks = end - start
+  is_leap = any cents in leaps_between(line, start, end, lifts) {
+    cents * direction > max(slide, (made - cents * direction) / max(ticks - 1, 1)) + 2
+  }
+
+  is_flick = ticks <= 7 and made > 100 and made > 2 * slide * ticks
+  is_leap or (is_flick and not is_in_long_slide(line, start, end))
 }
 
 // A straight line's steps are all the same, but for rounding.
@@ -155,7 +215,11 @@ spec fn is_stretch_of(cuts: [Int], index: Int, from: Int, to: Int) -> Bool {
   before < start < end < after
     and from <= start
     and end <= to
-    and (to - from >= 8 or from <= max(start - 3, before) or min(end + 3, after) <= to)
+    and (to - from >= 8 or runs_on_beside(cuts, index, from, to))
+}
+
+spec fn runs_on_beside(cuts: [Int], index: Int, from: Int, to: Int) -> Bool {
+  from <= max(cuts[index] - 3, cuts[index - 1]) or min(cuts[index + 1] + 3, cuts[index + 2]) <= to
 }
 
 proof fn even_slides_add_up(drawing: [Int], from: Int, to: Int, pace: Int) {
@@ -347,6 +411,7 @@ fn piece_of(drawing: [Int], lifts: [Int], sung: CutLine, drawn: CutLine, index: 
     pace_before,
     pace_after,
     leaps: leaps_between(drawing, start, end, lifts),
+    is_in_long_slide: is_in_long_slide(drawing, start, end),
   }
 }
 
@@ -395,6 +460,21 @@ fn paces_beside(drawing: [Int], cuts: [Int], index: Int) -> (Int, Int) {
 
 fn pace_between(drawing: [Int], from: Int, to: Int) -> Int {
   if from == to { 0 } else { (drawing[to] - drawing[from]) / (to - from) }
+}
+
+// The alignment can cut a tick or two off a slide, and so leave a piece that's as brief as a flick.
+// This puts ticks back on either side until it's too long for one, and asks whether they go at
+// three quarters of its pace or more.
+fn is_in_long_slide(drawing: [Int], start: Int, end: Int) -> Bool {
+  proved require stays_within(drawing, 2 * farthest_pitch) and 0 <= start < end < drawing.size
+  claim never panics
+
+  (ticks, cents) = (end - start, drawing[end] - drawing[start])
+  too_long = longest_flick_ticks + 1
+  any from in max(end - too_long, 0)..=min(start, drawing.size - 1 - too_long) {
+    rest = drawing[from + too_long] - drawing[from] - cents
+    4 * (if cents < 0 { -rest } else { rest }) * ticks >= 3 * cents.abs() * (too_long - ticks)
+  }
 }
 
 fn leaps_between(drawing: [Int], from: Int, to: Int, lifts: [Int]) -> List<Int> {

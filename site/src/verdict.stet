@@ -20,7 +20,7 @@ Verdict is Json
 // The piece of a drawing that's matched with a move. `time` is its share of the drawing and
 // `sung_time` is the move's share of the call, both in thousandths. The paces are the line's cents
 // per tick on each side of it, and `leaps` has the cents that each lift of the pen jumped within
-// it.
+// it. `is_in_long_slide` says that the line keeps up its pace for longer than a flick can last.
 pub data Piece {
   cents: Int,
   ticks: Int,
@@ -29,6 +29,7 @@ pub data Piece {
   pace_before: Int,
   pace_after: Int,
   leaps: List<Int>,
+  is_in_long_slide: Bool,
 }
 
 // Whether a break has to be sudden, or only brief.
@@ -36,7 +37,7 @@ pub type Standard = strict | lenient
 
 const longest_break = 90
 const briefest_slide = 30
-const longest_flick_ticks = 7
+pub const longest_flick_ticks = 7
 
 // An even slide may get this far ahead of itself by accident.
 const wobble_cents = 25
@@ -81,15 +82,22 @@ pub fn judge(move: Move, drawn: Piece, semitone: Int, standard: Standard) -> Ver
 // Being brief isn't enough for a break, since the alignment can cut a brief piece from any slide.
 fn Piece.is_sudden(self, kind: Kind, least: Int) -> Bool {
   slide = max(@pace_before * kind.direction, @pace_after * kind.direction)
+  made = @cents * kind.direction
 
-  // A pen that's put down again on the same slide hasn't made a break.
-  if @leaps.any(cents => is_beyond(cents * kind.direction, max(least, slide + wobble_cents))) {
-    return true
-  }
+  // A pen that's put down again on the same slide hasn't made a break, whether that slide is beside
+  // the piece or within it.
+  has_leap = @leaps.any(cents => {
+    leap = cents * kind.direction
+    pace_within = (made - leap) / max(@ticks - 1, 1)
+    is_beyond(leap, max(least, max(slide, pace_within) + wobble_cents))
+  })
+
+  if has_leap { return true }
+  if @ticks > longest_flick_ticks or @is_in_long_slide { return false }
 
   // A pointer isn't read once a tick, so one tick of an even slide can be twice as steep as the
   // rest.
-  @ticks <= longest_flick_ticks and @cents * kind.direction > 2 * slide * @ticks + wobble_cents
+  made > 2 * slide * @ticks + wobble_cents
 }
 
 // Less than a semitone is only a tremor, however small the drawing is.
