@@ -1,8 +1,11 @@
 // A pen that's lifted for a break seldom comes down just where it left off.
 import test_tabs { css }
+import ./attempt { Attempt }
 import ./call { Call }
+import ./night { Wolf }
 import ./playing { SilentSpeaker, draw, ready_to_draw }
-import ./samples { break_down, break_up, fall, rise }
+import ./samples { break_down, break_up, ear_missing, fall, pack_of_calls, rise }
+import ./sketch { Sketch, Spot }
 import ./voice { Speaker }
 
 test "a pen that comes down a little further on has still made a break"
@@ -17,4 +20,35 @@ test "a pen that comes down a little further on has still made a break"
   expect tab.texts(css(".caught strong"))
     == ["Rise", "Break down", "Fall", "Break up", "Fall", "Rise"]
   expect tab.is_visible("Your pack 1 of 8")
+}
+
+// Draws each slide and hold straight, in three quarters of its time so that there's room for the
+// gaps. At each break the pen is lifted, and skips `gap` ticks.
+fn drawn_with_gaps(call: Call, gap: Int) -> Sketch {
+  var ink = Sketch(), tip = Spot { tick: 0, pitch: 1000 }
+  for move in call.moves {
+    next = Spot {
+      tick: tip.tick + if move.kind.is_break { 1 + gap } else { move.ticks * 3 / 4 },
+      pitch: tip.pitch + move.kind.direction * move.semitones * 100,
+    }
+
+    if move.kind.is_break { ink.begin_stroke() } else { ink = ink.with_line(tip, next) }
+    tip = next
+  }
+
+  ink
+}
+
+fn attempt_at(call: Call, ink: Sketch) -> Attempt {
+  Attempt.of(Wolf { name: "Tarn", call }, ink) else panic("the line is too short")
+}
+
+test "any gap of under half a second at its breaks leaves a faithful drawing ticked, and winning" {
+  set_time_limit(120s)
+  for call in pack_of_calls(each(0..4), ear_missing([0, 0, 3, 3])) {
+    for gap in 0..=12 {
+      review = attempt_at(call, drawn_with_gaps(call, gap)).review
+      expect review.notes.all(note => note.verdict == :caught) and review.is_good_copy()
+    }
+  }
 }
