@@ -4,7 +4,7 @@ import ./attempt { Attempt }
 import ./call { Call }
 import ./night { Wolf }
 import ./playing { SilentSpeaker, draw, ready_to_draw }
-import ./samples { break_down, break_up, ear_missing, fall, pack_of_calls, rise }
+import ./samples { break_down, break_up, ear_missing, fall, hold, pack_of_calls, rise }
 import ./sketch { Sketch, Spot }
 import ./voice { Speaker }
 
@@ -51,4 +51,24 @@ test "any gap of under half a second at its breaks leaves a faithful drawing tic
       expect review.notes.all(note => note.verdict == :caught) and review.is_good_copy()
     }
   }
+}
+
+test "a gap that's closed up goes to the break, so that the picture stretches the right pieces" {
+  call = Call { start: 5, moves: [rise(7, 40), break_up(7), fall(9, 60)] }
+  expect attempt_at(call, drawn_with_gaps(call, 10)).review.cuts == [0, 30, 41, 86]
+}
+
+test "a brief gap still counts as a hold where the call has one" {
+  call = Call { start: 5, moves: [rise(7, 40), hold(13), fall(9, 40)] }
+  ink = Sketch()
+    .with_line(Spot.nearest(0, 500), Spot.nearest(40, 1200))
+    .with_line(Spot.nearest(53, 1200), Spot.nearest(93, 300))
+  expect attempt_at(call, ink).review.notes.all(note => note.verdict == :caught)
+}
+
+test "dots that are too few to be closed up still get a review" {
+  call = Call { start: 5, moves: [hold(20), break_up(7), hold(20)] }
+  (first, last) = (Spot.nearest(0, 500), Spot.nearest(12, 1200))
+  expect attempt_at(call, Sketch().with_line(first, first).with_line(last, last)).review.range
+    == 100
 }

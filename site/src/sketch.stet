@@ -125,6 +125,24 @@ pub fn Sketch.lifts(self) -> List<Int> {
     .filter(tick => strokes[tick] is not none and strokes[tick] != strokes[tick - 1])
 }
 
+// This is just under half a second, which is the briefest hold that a wolf sings.
+const longest_brief_gap = 12
+
+// The ticks of the contour that have no ink, where that's only for a moment.
+pub fn Sketch.brief_gaps(self) -> List<Int> {
+  claim never panics
+
+  strokes = @strokes[@start()..]
+  List.filled_by(strokes.size, tick => tick).filter(tick => is_in_brief_gap(strokes, tick))
+}
+
+fn is_in_brief_gap(strokes: [Int?], tick: Int) -> Bool {
+  if strokes[tick] is not none { return false }
+  last_inked = strokes[..tick].find_last_where(stroke => stroke is not none) else return false
+  gap = strokes[last_inked + 1..].find_where(stroke => stroke is not none) else return false
+  gap <= longest_brief_gap
+}
+
 // The pitches from the first ink to the last. The pitch holds across a gap and then jumps, so
 // lifting the pen is a way to draw a break.
 pub fn Sketch.contour(self) -> List<Int> {
@@ -183,10 +201,11 @@ spec fn is_raised(spot: Spot, high: Spot, cents: Int) -> Bool {
   high.tick == spot.tick and high.pitch == spot.pitch + cents
 }
 
-// The same strokes, made higher up, give the same contour higher up, with the same lifts.
+// The same strokes, made higher up, give the same contour higher up, with the same lifts and gaps.
 pub proof fn contours_transpose(low: Sketch, high: Sketch, cents: Int) {
   require is_drawn_higher(low, high, cents)
-  claim is_transposed(low.contour(), high.contour(), cents) and low.lifts() == high.lifts()
+  claim is_transposed(low.contour(), high.contour(), cents)
+  claim low.lifts() == high.lifts() and low.brief_gaps() == high.brief_gaps()
 
   prove every tick in 0..=sky_ticks {
     high.ink[tick] == low.ink[tick].map(pitch => pitch + cents)

@@ -28,6 +28,13 @@ test "a lift is wherever one stroke's ink follows another's, counted from the fi
   expect sketch.with_line(at(13, 900), at(16, 900)).lifts() == [3, 7]
 }
 
+test "a gap is brief if it's under half a second, and is counted from the first ink" {
+  sketch = Sketch().with_line(at(10, 0), at(11, 0)).with_line(at(14, 0), at(15, 0))
+  expect sketch.brief_gaps() == [2, 3]
+  expect sketch.with_line(at(28, 900), at(30, 900)).brief_gaps().size == 2 + 12
+  expect sketch.with_line(at(29, 900), at(30, 900)).brief_gaps() == [2, 3]
+}
+
 test "a stroke straight down makes a break" {
   sketch = Sketch().with_line(at(0, 900), at(2, 900)).with_line(at(2, 900), at(2, 300))
   expect sketch.contour() == [900, 900, 300]

@@ -1,0 +1,64 @@
+// A pen that's lifted for a break seldom comes down just where it left off. The line holds across
+// the gap, and that hold, which the listener never meant, can throw the whole alignment out. So a
+// line with brief gaps is also read with them closed up.
+
+import ./call { Call }
+import ./contour { cut_in_order, is_transposed }
+import ./review { Review, can_review, compare, height_is_ignored, shortest_drawing }
+
+// `gaps` has the ticks of the drawing that may be left out.
+pub fn compare_across_gaps(call: Call, drawing: [Int], lifts: [Int], gaps: [Int]) -> Review {
+  require can_review(drawing)
+  claim never panics
+  claim terminates
+  claim cut_in_order(result.cuts, call.moves.size, drawing.size - 1)
+
+  // A gap is never held against the listener, and a line that has none is read as it is.
+  spec as_held = compare(call, drawing, lifts: lifts)
+  claim if as_held.is_good_copy() { result.is_good_copy() }
+  claim if gaps.is_empty() { result == as_held }
+
+  held = compare(call, drawing, lifts: lifts)
+  kept = ticks_kept(drawing.size, gaps)
+  if gaps.is_empty() or kept.size < shortest_drawing { return held }
+  closed = compare(call, pitches_at(drawing, kept), lifts: places_in(kept, lifts))
+  if merit(closed) <= merit(held) { return held }
+  Review { ..closed, cuts: closed.cuts.map(cut => kept[cut]) }
+}
+
+fn merit(review: Review) -> (Bool, Int) { (review.is_good_copy(), review.shape) }
+
+fn ticks_kept(size: Size, gaps: [Int]) -> List<Int> {
+  claim every tick in result { 0 <= tick < size }
+  claim every later in 0..result.size {
+    every earlier in 0..later { result[earlier] < result[later] }
+  }
+
+  claim never panics
+
+  List.filled_by(size, tick => tick).filter(tick => not gaps.has(tick))
+}
+
+fn pitches_at(drawing: [Int], ticks: [Int]) -> List<Int> { ticks.map(tick => drawing[tick]) }
+
+fn places_in(kept: [Int], ticks: [Int]) -> List<Int> { ticks.filter_map(tick => kept.find(tick)) }
+
+pub proof fn height_is_ignored_across_gaps(
+  call: Call,
+  drawing: [Int],
+  higher: [Int],
+  lifts: [Int],
+  gaps: [Int],
+  cents: Int,
+) {
+  require can_review(drawing) and can_review(higher) and is_transposed(drawing, higher, cents)
+  claim compare_across_gaps(call, higher, lifts, gaps)
+    == compare_across_gaps(call, drawing, lifts, gaps)
+
+  height_is_ignored(call, drawing, higher, lifts, cents)
+  kept = ticks_kept(drawing.size, gaps)
+  if kept.size >= shortest_drawing {
+    (low, high) = (pitches_at(drawing, kept), pitches_at(higher, kept))
+    height_is_ignored(call, low, high, places_in(kept, lifts), cents)
+  }
+}
