@@ -1,9 +1,10 @@
 import test_tabs { BrowserTab, css, wait }
+import ./call { Call }
 import ./playing {
   SilentSpeaker, answer, draw, last_played, line, point, prompt, ready_to_draw, reversed_break,
   scores, tarns_corners,
 }
-import ./samples { classic, soaring, through }
+import ./samples { classic, fall, hold, rise, soaring, through }
 import ./voice { Speaker, Voice }
 
 with test_tabs, Speaker = SilentSpeaker {}
@@ -100,6 +101,13 @@ test "a reversed break is named, and trying again starts the same call on a blan
   tab.click("Try again")
   expect last_played()[0].pitches == classic().contour()
   expect line(tab, "drawing") == "" and tab.is_disabled("Undo") and scores(tab) == []
+}
+
+test "a hold with a swoop in it isn't ticked, though it ends where it began" {
+  tab = ready_to_draw(call: Call { start: 15, moves: [fall(9, 40), hold(22), rise(9, 49)] })
+  tab.set_reduced_motion(true)
+  answer(tab, [(0, 1500), (40, 600), (51, 1000), (62, 600), (111, 1500)])
+  expect tab.texts(css(".remark"))[1] == "Drifted: you went up 3 semitones"
 }
 
 test "a wolf that's too hard can be swapped for another" {
