@@ -1,6 +1,7 @@
 import ./call { Call }
+import ./ear { Ear }
 import ./review { compare }
-import ./samples { break_down, break_up, fall, hold, rise, soaring, through }
+import ./samples { break_down, break_up, fall, hold, pack_of_calls, rise, soaring, through }
 
 fn verdicts(call: Call, corners: [(Int, Int)]) -> List<Verdict> {
   compare(call, through(corners)).notes.map(note => note.verdict)
@@ -85,4 +86,24 @@ test "a flick is a break in a low drawing too, so long as it's clearly steeper t
   corners = [(0, 0), (20, 1200), (20 + ticks, 1600), (61, 1600), (106, 700)]
   review = compare(soaring(), through(corners).map(pitch => pitch / lower))
   expect review.notes[1].verdict == if ticks <= 2 { :caught } else { :smoothed }
+}
+
+test "wherever a hold is ticked, the line stays within three semitones of where the hold began" {
+  set_time_limit(120s)
+  for call in pack_of_calls(each(0..4), Ear()) {
+    (sung, joints) = (call.contour(), call.joints())
+    for index, move in call.moves {
+      if move.kind != :hold { continue }
+      for cents in [-600, -500, -400, 400, 500, 600] {
+        var corners = joints.map(tick => (tick, sung[tick]))
+        corners.insert(index + 1, (joints[index] + move.ticks / 2, sung[joints[index]] + cents))
+        drawing = through(corners)
+        review = compare(call, drawing)
+        piece = drawing[review.cuts[index]..=review.cuts[index + 1]]
+        if review.notes[index].verdict == :caught {
+          expect piece.all(pitch => (pitch - piece[0]).abs() <= 300)
+        }
+      }
+    }
+  }
 }
