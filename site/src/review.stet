@@ -11,6 +11,7 @@ import ./verdict { Piece, Standard, Verdict, judge, longest_flick_ticks }
 // Half a second, which is also more than a tick for each move of the longest call.
 pub const shortest_drawing = 13
 
+// For a hold, `drawn_cents` is the farthest that the line strayed.
 pub data Note { move: Move, verdict: Verdict, drawn_cents: Int, drawn_ticks: Int }
 
 // Each score is out of 100. `cuts` divides the drawing into a piece for each note.
@@ -229,7 +230,29 @@ proof fn even_slides_add_up(drawing: [Int], from: Int, to: Int, pace: Int) {
   if from < to { even_slides_add_up(drawing, from, to - 1, pace) }
 }
 
-// The shape score if a break needn't be sudden. Calls are told apart by this, since it takes more
+// A hold is only ticked if all of its piece is within three semitones of where that starts.
+pub proof fn ticked_holds_are_steady(call: Call, drawing: [Int], lifts: [Int], index: Int) {
+  require can_review(drawing) and 0 <= index < call.moves.size and call.moves[index].kind == :hold
+
+  spec review = compare(call, drawing, lifts: lifts)
+  claim if review.notes[index].verdict == :caught {
+    every tick in review.cuts[index]..=review.cuts[index + 1] {
+      (drawing[tick] - drawing[review.cuts[index]]).abs() <= 300
+    }
+  }
+
+  line = grounded(drawing)
+  fit = closest_fit(call, line)
+  (start, end) = (fit.cuts[index], fit.cuts[index + 1])
+  farthest = farthest_from_start(line[start..=end])
+  prove review.notes[index].verdict == verdict_on(call, line, fit, lifts, :strict, index)
+  prove if review.notes[index].verdict == :caught { farthest.abs() <= 300 }
+  prove every tick in start..=end {
+    (line[start..=end][tick - start] - line[start]).abs() <= farthest.abs()
+  }
+}
+
+// The shape score by the lenient standard. Calls are told apart by this, since it takes more
 // than a break where the other has a slide to make one clearly different.
 pub fn lenient_shape(call: Call, drawing: [Int]) -> Int {
   require can_review(drawing)
@@ -273,7 +296,8 @@ proof fn leniency_only_adds(call: Call, line: [Int], fit: Alignment, lifts: [Int
 
   prove every i in 0..call.moves.size {
     strict.notes[i].verdict == lenient.notes[i].verdict
-      or (strict.notes[i].verdict == :smoothed and lenient.notes[i].verdict == :caught)
+      or (strict.notes[i].verdict is :smoothed | :drifted
+        and lenient.notes[i].verdict is :caught | :skipped)
   } by {
     prove strict.notes[i].verdict == verdict_on(call, line, fit, lifts, :strict, i)
     prove lenient.notes[i].verdict == verdict_on(call, line, fit, [], :lenient, i)
@@ -366,7 +390,7 @@ fn compare_along(
     Note {
       move,
       verdict: judge(move, piece, semitone, standard),
-      drawn_cents: piece.cents,
+      drawn_cents: if move.kind == :hold { piece.farthest } else { piece.cents },
       drawn_ticks: piece.ticks,
     }
   })
@@ -405,6 +429,7 @@ fn piece_of(drawing: [Int], lifts: [Int], sung: CutLine, drawn: CutLine, index: 
   (pace_before, pace_after) = paces_beside(drawing, drawn.cuts, index)
   Piece {
     cents: drawing[end] - drawing[start],
+    farthest: farthest_from_start(drawing[start..=end]),
     ticks: end - start,
     time: drawn.share_of_time(index),
     sung_time: sung.share_of_time(index),
@@ -413,6 +438,16 @@ fn piece_of(drawing: [Int], lifts: [Int], sung: CutLine, drawn: CutLine, index: 
     leaps: leaps_between(drawing, start, end, lifts),
     is_in_long_slide: is_in_long_slide(drawing, start, end),
   }
+}
+
+fn farthest_from_start(piece: [Int]) -> Int {
+  proved require piece.size > 0 and stays_within(piece, 2 * farthest_pitch)
+  claim piece.has(piece[0] + result)
+  claim every pitch in piece { (pitch - piece[0]).abs() <= result.abs() }
+  claim never panics
+
+  piece.map(pitch => pitch - piece[0]).max_by(cents => cents.abs())
+    else panic("a piece has a start")
 }
 
 fn changes_between(drawing: [Int], cuts: [Int]) -> List<Int> {

@@ -17,12 +17,14 @@ pub table Verdict | credit: Int | is_miss: Bool {
 
 Verdict is Json
 
-// The piece of a drawing that's matched with a move. `time` is its share of the drawing and
-// `sung_time` is the move's share of the call, both in thousandths. The paces are the line's cents
-// per tick on each side of it, and `leaps` has the cents that each lift of the pen jumped within
-// it. `is_in_long_slide` says that the line keeps up its pace for longer than a flick can last.
+// The piece of a drawing that's matched with a move. It ends `cents` from where it starts, and gets
+// `farthest` from there on the way. `time` is its share of the drawing and `sung_time` is the
+// move's share of the call, both in thousandths. The paces are the line's cents per tick on each
+// side of it, and `leaps` has the cents that each lift of the pen jumped within it.
+// `is_in_long_slide` says that the line keeps up its pace for longer than a flick can last.
 pub data Piece {
   cents: Int,
+  farthest: Int,
   ticks: Int,
   time: Int,
   sung_time: Int,
@@ -32,12 +34,16 @@ pub data Piece {
   is_in_long_slide: Bool,
 }
 
-// Whether a break has to be sudden, or only brief.
+// Whether a break has to be sudden and a hold steady. Otherwise a break only has to be brief, and a
+// hold to end where it began.
 pub type Standard = strict | lenient
 
 const longest_break = 90
 const briefest_slide = 30
 pub const longest_flick_ticks = 7
+
+// A swoop makes the whole drawing look larger, and mustn't excuse itself by that.
+const widest_hold = 3 * cents_per_semitone
 
 // An even slide may get this far ahead of itself by accident.
 const wobble_cents = 25
@@ -47,7 +53,7 @@ const wobble_cents = 25
 pub fn judge(move: Move, drawn: Piece, semitone: Int, standard: Standard) -> Verdict {
   proved require 0 <= semitone <= 32 * farthest_pitch and drawn.ticks >= 0
   proved require stays_within(
-    [drawn.cents, drawn.pace_before, drawn.pace_after],
+    [drawn.cents, drawn.farthest, drawn.pace_before, drawn.pace_after],
     4 * farthest_pitch,
   )
   proved require stays_within(drawn.leaps, 4 * farthest_pitch)
@@ -58,7 +64,12 @@ pub fn judge(move: Move, drawn: Piece, semitone: Int, standard: Standard) -> Ver
   claim if result == :reversed { drawn.cents * move.kind.direction < 0 }
 
   if move.kind == :hold {
-    if is_beyond(drawn.cents.abs(), semitone * 5 / 2) { return :drifted }
+    leeway = semitone * 5 / 2
+    if is_beyond(drawn.cents.abs(), leeway) { return :drifted }
+    if standard == :strict and is_beyond(drawn.farthest.abs(), min(leeway, widest_hold)) {
+      return :drifted
+    }
+
     return if drawn.time < drawn.sung_time / 4 { :skipped } else { :caught }
   }
 
