@@ -40,9 +40,17 @@ function recordInPage(night, seconds, cues, sampleRate) {
     (await until(() => [...document.querySelectorAll("button")].find(matches))).click();
   }
 
+  async function type(keys) {
+    const sky = await until(() => document.querySelector(".open #sky"));
+    sky.dispatchEvent(new KeyboardEvent("keydown", { ...keys, bubbles: true, cancelable: true }));
+  }
+
+  // A step is a button's label, a pointer's event or a key.
+  const take = (step) => (typeof step === "string" ? press(step) : step.key ? type(step) : point(...step));
+
   for (const [time, ...steps] of cues) {
     tape.suspend(time).then(async () => {
-      for (const step of steps) await (typeof step === "string" ? press(step) : point(...step));
+      for (const step of steps) await take(step);
       resume();
     });
   }
@@ -185,6 +193,11 @@ test("a wolf sings its call, the pen hums, and the drawing howls back as it was 
     expectHeard(what, samples, start, start + 7);
     expectSilence(what, samples, start + 7, start + 8);
   }
+});
+
+test("a break that's drawn with the keys is heard", async () => {
+  const samples = mono(await record(nightWith([], tarn), 10, [[0, "Listen"], [8, { key: "ArrowUp", shiftKey: true }]]));
+  expectHeard("Shift+Up", samples, 8, 9);
 });
 
 test("each wolf in a chorus comes in on time with its own notes, until it's hushed", async () => {
