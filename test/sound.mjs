@@ -1,6 +1,6 @@
 #!/usr/bin/env node
 // The page tests stop at the Speaker port. This records what the built page really sounds in
-// Chromium, and measures the pitches of a call, the pen, a drawing and the chorus.
+// Chromium, and measures the pitches of a call, the pen, the keys, the guide, a drawing and the chorus.
 import assert from "node:assert/strict";
 import { spawn } from "node:child_process";
 import { once } from "node:events";
@@ -195,9 +195,29 @@ test("a wolf sings its call, the pen hums, and the drawing howls back as it was 
   }
 });
 
-test("a break that's drawn with the keys is heard", async () => {
-  const samples = mono(await record(nightWith([], tarn), 10, [[0, "Listen"], [8, { key: "ArrowUp", shiftKey: true }]]));
-  expectHeard("Shift+Up", samples, 8, 9);
+test("every arrow and every example in the guide sounds its own move, however brief", async () => {
+  // The keys' line starts at 10 semitones, and each goes on from where the last one left off.
+  const sounds = [
+    [{ key: "ArrowUp" }, [[0.21, 11]]],
+    [{ key: "ArrowRight" }, [[0.21, 12]]],
+    [{ key: "ArrowUp", shiftKey: true }, [[0.15, 18]]],
+    [{ key: "ArrowDown" }, [[0.21, 17]]],
+    [{ key: "ArrowDown", shiftKey: true }, [[0.15, 10]]],
+    ["Rise", [[0.15, 8.3], [0.69, 12], [1.2, 15.5]]],
+    ["Fall", [[0.15, 15.7], [0.69, 12], [1.2, 8.5]]],
+    ["Break up", [[0.6, 8], [0.8, 16]]],
+    ["Break down", [[0.6, 16], [0.8, 8]]],
+    ["Hold", [[0.15, 12], [1.2, 12]]],
+  ];
+  const startOf = (index) => 8 + 5 * index;
+  const cues = sounds.map(([step], index) => [startOf(index), step]);
+  const samples = mono(await record(nightWith([], tarn), startOf(sounds.length), [[0, "Listen"], ...cues]));
+  for (const [index, [step, pitches]] of sounds.entries()) {
+    const [what, start] = [JSON.stringify(step), startOf(index)];
+    expectHeard(what, samples, start, start + 4);
+    expectPitches(what, samples, start, pitches);
+    expectSilence(what, samples, start + 4.5, start + 5);
+  }
 });
 
 test("each wolf in a chorus comes in on time with its own notes, until it's hushed", async () => {
