@@ -11,6 +11,10 @@ const harmonics: List<F64> = [0.0, 1.0, 0.42, 0.16, 0.07, 0.03, 0.015]
 // It's far too small to be taken for a rise or a fall.
 const waver_cents = 9.0
 
+// A break by itself is over before the breath has built up, so its last pitch is held for this many
+// seconds.
+const shortest_breath = 0.2
+
 pub type Throat {
   tone: OscillatorNode,
   waver: OscillatorNode,
@@ -43,8 +47,8 @@ pub fn Throat.howl(self, pitches: [Int], start: F64, loudness: F64) {
   // The mouth opens into the howl and closes at its end, which makes the "aw-oo".
   @mouth.frequency.set_value_curve_at_time([800, 2200, 1900, 1600, 1400, 1200, 800], start, length)
   @breath.gain.set_target_at_time(loudness, start, 0.05)
-  @breath.gain.set_target_at_time(0, start + max(length - 0.05, 0.0), 0.06)
-  @stop(start + length + 0.5)
+  @breath.gain.set_target_at_time(0, start + max(length - 0.05, shortest_breath), 0.06)
+  @stop(start + max(length, shortest_breath) + 0.5)
 }
 
 pub fn Throat.hum(self, pitch: Int, loudness: F64) {
