@@ -1,7 +1,7 @@
 import test_tabs { css, role, wait }
 import ./call { Call }
 import ./playing {
-  SilentSpeaker, corners_heard, last_played, line, night_with, open_night, open_with_tarn,
+  SilentSpeaker, answer, corners_heard, last_played, line, night_with, open_night, open_with_tarn,
   ready_to_draw,
 }
 import ./samples { break_down, fall, hold, rise }
@@ -49,6 +49,22 @@ test "there's no wolf to hear once the pack is whole" {
   tab = open_night(night_with(8))
   tab.press("w")
   expect Speaker.play.calls.is_empty() and tab.count(css(".toast")) == 0
+}
+
+test "once the pack is gathered, no key cuts its chorus off" {
+  set_time_limit(120s)
+  tab = open_night(night_with(7))
+  tab.set_frame_rate(2)
+  tab.click("Listen")
+  wait(6s)
+  answer(tab, corners_heard())
+  tab.click("Gather the pack")
+  (plays, hushes) = (Speaker.play.calls.size, Speaker.hush.calls.size)
+  for command in all_commands {
+    tab.press_in(css("#sky"), command.keys.replace("mod", "ctrl"))
+    expect (command.label, Speaker.play.calls.size, Speaker.hush.calls.size)
+      == (command.label, plays, hushes)
+  }
 }
 
 test "the line stops at the right edge of the sky" {
