@@ -111,7 +111,7 @@ fn voice_from(seat: Int, delay: Int) -> Voice {
 }
 
 pub fn finish_night() {
-  @round = :waiting
+  leave_round()
   hear_chorus()
 }
 
