@@ -36,6 +36,15 @@ test "only the first try at each wolf teaches the ear" {
   expect night.ear != after_first
 }
 
+test "calling another wolf brings one with another name" {
+  var night = night_with_caller()
+  for seed in 2..100 {
+    gone = caller_of(night)
+    night.summon(seed)
+    expect caller_of(night).name != gone.name
+  }
+}
+
 test "an answer to a wolf that has gone changes nothing" {
   var night = night_with_caller()
   gone = caller_of(night)
