@@ -57,6 +57,11 @@ pub fn Night.summon(edit self, seed: Int) {
     }
   }
 
+  // A new wolf can't be taken for one in the pack, or for the one that it replaces.
+  claim if @caller != old @caller and @caller is some(caller) {
+    caller.name != (old @caller)?.name and every wolf in @pack { caller.name != wolf.name }
+  }
+
   if @is_complete() { return }
   var rng = random.new(seed)
   call = fresh_call(edit rng, @pack.map(wolf => wolf.call), @ear) else return
