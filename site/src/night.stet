@@ -65,7 +65,7 @@ pub fn Night.summon(edit self, seed: Int) {
   if @is_complete() { return }
   var rng = random.new(seed)
   call = fresh_call(edit rng, @pack.map(wolf => wolf.call), @ear) else return
-  free_names = names.filter(name => @pack.all(wolf => wolf.name != name))
+  free_names = names.filter(name => name != @caller?.name and @pack.all(wolf => wolf.name != name))
   name = rng.choice(free_names) else panic("there are more names than wolves")
   @caller = Wolf { name, call }
   @has_seen_call = false
