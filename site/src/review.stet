@@ -104,7 +104,6 @@ pub proof fn even_slides_are_not_breaks(
       is_leap_or_flick(line, review.cuts, index, lifts, direction)
     }
 
-    prove slides_evenly(line, from, to, pace)
     if runs_on_beside(review.cuts, index, from, to) {
       nothing_outruns_its_own_slide(line, review.cuts, index, lifts, direction, from, to, pace)
     } else {
@@ -139,14 +138,14 @@ proof fn nothing_outruns_its_own_slide(
   } else {
     // The slide runs on after the break, and not before it.
     even_slides_add_up(line, end, later, pace)
-    prove pace <= pace_between(line, end, later) <= pace + 1
   }
 
   (before, after) = paces_beside(line, cuts, index)
   slide = max(before * direction, after * direction)
   made = (line[end] - line[start]) * direction
-  prove slide >= pace * direction - 1
   prove if end - start <= 7 and made > 100 { made <= 2 * slide * (end - start) }
+
+  // Nor does any leap outrun the slide beside the piece.
   prove every cents in leaps_between(line, start, end, lifts) { cents * direction <= slide + 2 }
 }
 
@@ -175,12 +174,8 @@ proof fn long_slides_are_not_sudden(
     cents * direction <= (made - cents * direction) / (end - start - 1) + 2
   }
 
-  if end - start <= 7 and made > 100 {
-    first = max(from, end - 8)
-    even_slides_add_up(line, first, start, pace)
-    even_slides_add_up(line, end, first + 8, pace)
-    prove is_in_long_slide(line, start, end)
-  }
+  // No leap outruns the rest of the piece, and what looks like a flick is part of the slide.
+  prove if end - start <= 7 and made > 100 { is_in_long_slide(line, start, end) }
 }
 
 spec fn is_leap_or_flick(
