@@ -13,7 +13,7 @@ pub fn compare_across_gaps(call: Call, drawing: [Int], lifts: [Int], gaps: [Int]
   claim terminates
   claim cut_in_order(result.cuts, call.moves.size, drawing.size - 1)
 
-  // A gap is never held against the listener, and a line that has none is read as it is.
+  // Closing the gaps never loses a wolf, and a line that has none is read as it is.
   spec as_held = compare(call, drawing, lifts: lifts)
   claim if as_held.is_good_copy() { result.is_good_copy() }
   claim if gaps.is_empty() { result == as_held }
