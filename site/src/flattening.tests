@@ -1,10 +1,10 @@
 // A line with one rise or fall drawn level is blamed for that move, and for no other.
 import random { Rng }
-import test_tabs { BrowserTab, css, role }
+import test_tabs { css, role }
 import ./call { Call, Kind, Move, most_moves }
 import ./contour { sky_ticks, ticks_per_second }
 import ./ear { Ear }
-import ./playing { SilentSpeaker, corners_heard, draw, last_played, name_of_step, ready_to_draw }
+import ./playing { SilentSpeaker, corners_heard, last_played, name_of_step, review_on_page }
 import ./review { Review, compare }
 import ./samples { break_up, classic, drawn_by_hand, fall, hold, pack_of_calls, rise, through }
 import ./verdict { Verdict }
@@ -12,14 +12,6 @@ import ./voice { Speaker }
 
 fn verdicts(call: Call, corners: [(Int, Int)], lifts: [Int] = []) -> List<Verdict> {
   compare(call, through(corners), lifts: lifts).notes.map(note => note.verdict)
-}
-
-fn review_on_page(call: Call, strokes: [List<(Int, Int)>]) -> BrowserTab {
-  tab = ready_to_draw(call: call)
-  tab.set_reduced_motion(true)
-  for corners in strokes { draw(tab, corners) }
-  tab.click("Howl back")
-  tab
 }
 
 test "a level rise before a break is the only miss, and the record and the next call follow"

@@ -92,6 +92,15 @@ pub fn answer(tab: BrowserTab, corners: [(Int, Int)], raised_by: Int = 0) {
   tab.click("Howl back")
 }
 
+// Draws some strokes for this call, and howls them back.
+pub fn review_on_page(call: Call, strokes: [List<(Int, Int)>]) -> BrowserTab {
+  tab = ready_to_draw(call: call)
+  tab.set_reduced_motion(true)
+  for corners in strokes { draw(tab, corners) }
+  tab.click("Howl back")
+  tab
+}
+
 pub fn scores(tab: BrowserTab) -> List<Text> { tab.texts(css(".score")) }
 
 // The corners of the call that was last played, found from its sound alone.
