@@ -2,7 +2,7 @@
 import test_tabs { css, role }
 import ./call { Call }
 import ./playing { SilentSpeaker, review_on_page }
-import ./samples { break_up, fall, hold, rise }
+import ./samples { break_down, break_up, classic, fall, hold, rise }
 import ./voice { Speaker }
 
 const flattened = "Flattened: you drew little or none of it"
@@ -54,5 +54,38 @@ test "a fall that's left out before a break is the only miss"
 test "a fall that's only small is ticked, and wins" with test_tabs, Speaker = SilentSpeaker {} {
   call = Call { start: 7, moves: [rise(10, 36), fall(5, 36), rise(7, 36)] }
   tab = review_on_page(call, [[(2, 700), (38, 1700), (74, 1400), (110, 2100)]])
+  expect tab.count(css(".caught")) == 3 and tab.is_visible("Your pack 1 of 8")
+}
+
+test "a break that's left out between two holds is the only miss, and wins no wolf"
+    with test_tabs, Speaker = SilentSpeaker {} {
+  call = Call { start: 3, moves: [rise(7, 31), hold(17), break_up(5), hold(31), rise(7, 31)] }
+  tab = review_on_page(call, [[(2, 300), (33, 1000), (81, 1000), (112, 1700)]])
+  expect tab.texts(css(".remark")) == [
+    "You drew 7 semitones in 1.2 s",
+    "You held for 0.7 s",
+    flattened,
+    "You held for 1.2 s",
+    "You drew 7 semitones in 1.2 s",
+  ]
+  expect tab.is_visible("Your pack 0 of 8")
+  tab.click("Call another wolf")
+  expect tab.texts(css(".advice"))
+    == ["Lately you’ve flattened upward breaks, so each new wolf sings at least two."]
+}
+
+test "a break that's left out before a fall is the only miss, and wins no wolf"
+    with test_tabs, Speaker = SilentSpeaker {} {
+  call = Call { start: 10, moves: [rise(7, 54), break_down(5), fall(9, 54)] }
+  tab = review_on_page(call, [[(2, 1000), (56, 1700), (110, 800)]])
+  expect tab.texts(css(".remark"))
+    == ["You drew 7 semitones in 2.2 s", flattened, "You drew 9 semitones in 2.2 s"]
+  expect tab.is_visible("Your pack 0 of 8")
+}
+
+test "a break that's drawn as a slide is smoothed, and wins"
+    with test_tabs, Speaker = SilentSpeaker {} {
+  tab = review_on_page(classic(), [[(2, 700), (32, 1700), (61, 1700), (73, 1200), (113, 500)]])
+  expect tab.texts(css(".remark"))[2].starts_with("Smoothed")
   expect tab.count(css(".caught")) == 3 and tab.is_visible("Your pack 1 of 8")
 }
