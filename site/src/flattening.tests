@@ -1,12 +1,13 @@
 // A line with one rise or fall drawn level is blamed for that move, and for no other.
-import random { Rng }
+import random
 import test_tabs { css, role }
-import ./call { Call, Kind, Move, most_moves }
-import ./contour { sky_ticks, ticks_per_second }
+import ./call { Call }
 import ./ear { Ear }
 import ./playing { SilentSpeaker, corners_heard, last_played, name_of_step, review_on_page }
-import ./review { Review, compare }
-import ./samples { break_up, classic, drawn_by_hand, fall, hold, pack_of_calls, rise, through }
+import ./review { compare }
+import ./samples {
+  any_call, blames_only, break_up, classic, drawn_by_hand, fall, hold, pack_of_calls, rise, through,
+}
 import ./verdict { Verdict }
 import ./voice { Speaker }
 
@@ -99,12 +100,6 @@ fn slides_of(call: Call) -> List<Int> {
     .filter(index => call.moves[index].kind is :rise | :fall)
 }
 
-fn blames_only(review: Review, level: Int) -> Bool {
-  every index, note in review.notes {
-    note.verdict == if index == level { :flattened } else { :caught }
-  }
-}
-
 // Each slide in turn is drawn level, with the others curved like the wolf's and then straight.
 fn expect_each_level_slide_is_blamed(call: Call, height: Int) {
   (sung, joints) = (call.contour(), call.joints())
@@ -124,26 +119,6 @@ test "whichever slide of a wolf's call is drawn level, it alone is blamed" {
   set_time_limit(120s)
   seed = each(0..6)
   for call in pack_of_calls(seed, Ear()) { expect_each_level_slide_is_blamed(call, 437 * seed) }
-}
-
-// Any call that can be sung, leaning toward the smallest, largest and quickest moves.
-fn any_call(edit rng: Rng) -> Call {
-  loop {
-    var moves = List<Move>()
-    for _ in 0..rng.between(2, most_moves) {
-      kinds = Kind.all.filter(kind => kind != moves.last()?.kind)
-      kind = kinds[rng.below(kinds.size)]
-      moves.push(Move {
-        kind,
-        semitones: if kind == :hold { 0 } else { rng.between(0, 15).clamp(3, 12) },
-        ticks: if kind.is_break { 1 } else { max(10, rng.between(0, [25, 70][rng.below(2)])) },
-      })
-    }
-
-    if ticks_per_second <= moves.sum(move => move.ticks) <= sky_ticks {
-      return Call { start: 3, moves }
-    }
-  }
 }
 
 test "whichever slide of any call is drawn level, it alone is blamed" (seed: u32, height: i16) {

@@ -1,8 +1,14 @@
 // A line with one rise, fall or break left out is blamed for that move, and for no other.
+import random
 import test_tabs { css, role }
 import ./call { Call }
+import ./ear { Ear }
 import ./playing { SilentSpeaker, review_on_page }
-import ./samples { break_down, break_up, classic, fall, hold, rise }
+import ./review { compare, shortest_drawing }
+import ./samples {
+  any_call, blames_only, break_down, break_up, classic, drawn_by_hand, ear_missing, fall, hold,
+  pack_of_calls, rise, through,
+}
 import ./voice { Speaker }
 
 const flattened = "Flattened: you drew little or none of it"
@@ -88,4 +94,71 @@ test "a break that's drawn as a slide is smoothed, and wins"
   tab = review_on_page(classic(), [[(2, 700), (32, 1700), (61, 1700), (73, 1200), (113, 500)]])
   expect tab.texts(css(".remark"))[2].starts_with("Smoothed")
   expect tab.count(css(".caught")) == 3 and tab.is_visible("Your pack 1 of 8")
+}
+
+fn turns_of(call: Call) -> List<Int> {
+  List.filled_by(call.moves.size, index => index).filter(index => call.moves[index].kind != :hold)
+}
+
+// Whether what's left without this move begins or ends with a break, or has two together.
+fn leaves_a_guess(call: Call, left_out: Int) -> Bool {
+  breaks = (call.moves[..left_out] + call.moves[left_out + 1..]).map(move => move.kind.is_break)
+  breaks[0]
+    or breaks[breaks.size - 1]
+    or any index in 1..breaks.size { breaks[index - 1] and breaks[index] }
+}
+
+// The pitches that a wolf sings, and the same corners joined by straight lines.
+fn curved_and_straight(call: Call) -> List<List<Int>> {
+  sung = call.contour()
+  [sung, through(call.joints().map(tick => (tick, sung[tick])))]
+}
+
+fn closed_up(pitches: [Int], from: Int, to: Int) -> List<Int> {
+  pitches[..from] + pitches[to..].map(pitch => pitch - pitches[to] + pitches[from])
+}
+
+fn expect_each_forgotten_move_is_blamed(call: Call, height: Int) {
+  joints = call.joints()
+  for left_out in turns_of(call) {
+    for pitches in curved_and_straight(call) {
+      line = closed_up(pitches, joints[left_out], joints[left_out + 1])
+      if line.size < shortest_drawing { continue }
+      review = compare(call, line.map(pitch => pitch + height))
+      expect not review.is_good_copy()
+      expect blames_only(review, left_out) or leaves_a_guess(call, left_out)
+    }
+  }
+}
+
+test "whichever move of a wolf's call is left out, it alone is blamed, and no wolf is won" {
+  set_time_limit(120s)
+  (seed, ear) = (each(0..4), each(Ear(), ear_missing([0, 0, 3, 3])))
+  for call in pack_of_calls(seed, ear) { expect_each_forgotten_move_is_blamed(call, 437 * seed) }
+}
+
+test "whichever move of any call is left out, it alone is blamed, and no wolf is won" (
+  seed: u32,
+  height: i16,
+) {
+  set_time_limit(120s)
+  var rng = random.new(seed)
+  expect_each_forgotten_move_is_blamed(any_call(edit rng), height)
+}
+
+test "a move that an unsteady hand leaves out is nearly always the only one blamed" {
+  set_time_limit(120s)
+  var tries = 0, named = 0, won = 0
+  for seed in 0..10 {
+    for call in pack_of_calls(seed, Ear()) {
+      for left_out in turns_of(call).filter(index => not leaves_a_guess(call, index)) {
+        review = compare(call, drawn_by_hand(call, tries, left_out: left_out))
+        tries += 1
+        if blames_only(review, left_out) { named += 1 }
+        if review.is_good_copy() { won += 1 }
+      }
+    }
+  }
+
+  expect named * 100 >= tries * 96 and won * 100 <= tries
 }

@@ -1,9 +1,10 @@
 // Calls and drawings that several files' tests share.
-import random
-import ./call { Call, Move }
+import random { Rng }
+import ./call { Call, Kind, Move, most_moves }
 import ./composer { fresh_call }
+import ./contour { sky_ticks, ticks_per_second }
 import ./ear { Ear }
-import ./review { Note }
+import ./review { Note, Review }
 import ./verdict { Verdict }
 
 pub fn rise(semitones: Int, ticks: Int) -> Move { Move { kind: :rise, semitones, ticks } }
@@ -62,18 +63,47 @@ pub fn pack_of_calls(seed: Int, ear: Ear) -> List<Call> {
   calls
 }
 
+// Any call that can be sung, leaning toward the smallest, largest and quickest moves.
+pub fn any_call(edit rng: Rng) -> Call {
+  loop {
+    var moves = List<Move>()
+    for _ in 0..rng.between(2, most_moves) {
+      kinds = Kind.all.filter(kind => kind != moves.last()?.kind)
+      kind = kinds[rng.below(kinds.size)]
+      moves.push(Move {
+        kind,
+        semitones: if kind == :hold { 0 } else { rng.between(0, 15).clamp(3, 12) },
+        ticks: if kind.is_break { 1 } else { max(10, rng.between(0, [25, 70][rng.below(2)])) },
+      })
+    }
+
+    if ticks_per_second <= moves.sum(move => move.ticks) <= sky_ticks {
+      return Call { start: 3, moves }
+    }
+  }
+}
+
+// Whether one move is flattened, and all the others are ticked.
+pub fn blames_only(review: Review, missed: Int) -> Bool {
+  every index, note in review.notes {
+    note.verdict == if index == missed { :flattened } else { :caught }
+  }
+}
+
 // Draws straight from corner to corner with a tremor, and gets each move's size and length wrong by
-// up to a fifth. The move at `reversed` goes the wrong way, and the one at `level` goes no more
-// than a semitone either way.
+// up to a fifth. The move at `reversed` goes the wrong way, the one at `level` goes no more than a
+// semitone either way, and the one at `left_out` isn't drawn.
 pub fn drawn_by_hand(
   call: Call,
   seed: Int,
   reversed: Int? = none,
   level: Int? = none,
+  left_out: Int? = none,
 ) -> List<Int> {
   var rng = random.new(seed), corners: List<(Int, Int)> = [(0, 0)]
   for index, move in call.moves {
-    (tick, pitch) = corners[index]
+    if index == left_out { continue }
+    (tick, pitch) = corners[corners.size - 1]
     ticks = if move.kind.is_break {
       rng.between(1, 4)
     } else {
