@@ -4,7 +4,9 @@
 // would hide a reversed move inside its neighbor, and the review could never name the mistake.
 
 import ./call { Call, most_moves }
-import ./contour { cut_in_order, farthest_pitch, outline, span, stays_within, value_along, whole }
+import ./contour {
+  cut_in_order, cut_in_order_but, farthest_pitch, outline, span, stays_within, value_along, whole,
+}
 
 // A piece is compared with its move at the points that divide it into this many parts.
 const parts = 5
@@ -19,10 +21,18 @@ const weight_of_a_bend = 2
 // Any line is level for a moment, so a slide that's taken as level has to keep most of its time.
 const percent_of_time_kept = 75
 
+// A move that's taken out of the call before a drawing is fitted to it. It's either made level, or
+// left out along with its time.
+pub data Miss { index: Int, is_left_out: Bool = false }
+
 // `cuts` has the tick of the drawing at which each move starts, and then the one at which the last
-// ends. The lower the `cost`, the closer the fit. `level` is the index of any slide that was made
-// level in the call before the drawing was fitted to it.
-pub data Alignment { cuts: List<Int>, cost: Int, level: Int? }
+// ends. The lower the `cost`, the closer the fit.
+pub data Alignment { cuts: List<Int>, cost: Int, miss: Miss? }
+
+// The index of the move that has no piece of the drawing.
+pub fn left_out_by(miss: Miss?) -> Int? {
+  if miss is some(move) and move.is_left_out { move.index } else { none }
+}
 
 // What the search knows of a move. `progress` has the share of `change` made after each part,
 // and `least_time` is the share of the drawing that it has to take.
@@ -38,7 +48,7 @@ data Route { cost: Int, start: Int }
 
 pub fn align(call: Call, drawing: [Int]) -> Alignment {
   proved require can_align(call, drawing)
-  claim cut_in_order(result.cuts, call.moves.size, drawing.size - 1) and result.level is none
+  claim cut_in_order(result.cuts, call.moves.size, drawing.size - 1) and result.miss is none
   claim never panics
 
   align_under(Int.max_value(), call, drawing, none)
@@ -50,34 +60,40 @@ pub spec fn can_align(call: Call, drawing: [Int]) -> Bool {
 }
 
 // The closest alignment, if it costs less than `ceiling`.
-// People often add a swoop in or a trailing fall of their own, so either end may be left over.
-pub fn align_under(ceiling: Int, call: Call, drawing: [Int], level: Int?) -> Alignment? {
+pub fn align_under(ceiling: Int, call: Call, drawing: [Int], miss: Miss?) -> Alignment? {
   require drawing.size > call.moves.size
   proved require can_align(call, drawing)
-  proved require if level is some(slide) { 0 <= slide < call.moves.size }
+  proved require if miss is some(move) { 0 <= move.index < call.moves.size }
   claim if result is some(fit) {
-    cut_in_order(fit.cuts, call.moves.size, drawing.size - 1) and fit.level == level
+    cut_in_order_but(fit.cuts, call.moves.size, drawing.size - 1, left_out_by(miss))
+      and fit.miss == miss
   }
 
-  claim if level is none and ceiling == Int.max_value() { result is not none }
+  claim if miss is none and ceiling == Int.max_value() { result is not none }
   claim never panics
 
-  heights = outline(drawing)
+  // People often add a swoop in or a trailing fall of their own, so either end may be left over.
+  // But a move that's been left over hasn't been left out.
+  left_out = left_out_by(miss)
+  has_leftovers = left_out is none
+
+  (moves, heights) = (targets(call, miss), outline(drawing))
   ticks = heights.size - 1
-  starts = List.filled_by(heights.size, tick => some(Route {
-    cost: leftover_cost(heights[..=tick], ticks),
-    start: 0,
-  }))
+  starts = List.filled_by(heights.size, tick => if tick == 0 or has_leftovers {
+    some(Route { cost: leftover_cost(heights[..=tick], ticks), start: 0 })
+  } else {
+    none
+  })
 
   var routes: List<List<Route?>> = [starts]
-  for index, target in targets(call, level) {
+  for index, target in moves {
     invariant routes.size == index + 1
-    invariant every moves, row in routes { row.size == heights.size and costs_fit(row, moves) }
-    invariant every moves in 0..index { follows(routes[moves], routes[moves + 1]) }
-    invariant if level is none and ceiling == Int.max_value() { routes[index][index] is not none }
+    invariant every done, row in routes { row.size == heights.size and costs_fit(row, done) }
+    invariant every done in 0..index { follows(routes[done], routes[done + 1]) }
+    invariant if miss is none and ceiling == Int.max_value() { routes[index][index] is not none }
 
     // Every move gets one tick before the rest are shared, so that there's always room for all.
-    shortest = 1 + target.least_time * (ticks - call.moves.size) / whole
+    shortest = 1 + target.least_time * (ticks - moves.size) / whole
     routes.push(
       List.filled_by(
         heights.size,
@@ -86,18 +102,24 @@ pub fn align_under(ceiling: Int, call: Call, drawing: [Int], level: Int?) -> Ali
     )
   }
 
-  (cost, last_cut) = try cheapest_end(routes[call.moves.size], heights)
+  (cost, last_cut) = if has_leftovers {
+    try cheapest_end(routes[moves.size], heights)
+  } else {
+    ((try routes[moves.size][ticks]).cost, ticks)
+  }
+
   if cost >= ceiling { return none }
   var cuts: List<Int> = [last_cut]
-  for moves, to_tick in reverse routes[1..] {
-    invariant cut_in_order(cuts, call.moves.size - moves, ticks)
-    invariant routes[moves][cuts[0]] is not none
+  for done, to_tick in reverse routes[1..] {
+    invariant cut_in_order(cuts, moves.size - done, ticks)
+    invariant routes[done][cuts[0]] is not none
 
     route = to_tick[cuts[0]] else panic("a route starts where another ends")
     cuts.insert(0, route.start)
   }
 
-  Alignment { cuts, cost, level }
+  if left_out is some(index) { cuts.insert(index, cuts[index]) }
+  Alignment { cuts, cost, miss }
 }
 
 spec fn costs_fit(routes: [Route?], moves: Int) -> Bool {
@@ -151,35 +173,43 @@ fn leftover_cost(piece: [Int], ticks: Int) -> Int {
   cost_of_a_leftover + span(piece) / 4 + (piece.size - 1) * whole / ticks
 }
 
-fn targets(call: Call, level: Int?) -> List<Target> {
-  proved require if level is some(slide) { 0 <= slide < call.moves.size }
-  claim result.size == call.moves.size
-  claim if level is none {
+fn targets(call: Call, miss: Miss?) -> List<Target> {
+  proved require if miss is some(move) { 0 <= move.index < call.moves.size }
+  claim result.size == call.moves.size - if left_out_by(miss) is none { 0 } else { 1 }
+  claim if miss is none {
     every target in result { target.least_time == 0 }
   }
 
   claim never panics
 
-  joints = call.joints()
-  heights = outline(
-    if level is some(index) {
-      leveled(call.contour(), joints[index], joints[index + 1])
-    } else {
-      call.contour()
+  var pitches = call.contour(), joints = call.joints(), moves = copy call.moves
+  if miss is some(move) {
+    (from, to) = (joints[move.index], joints[move.index + 1])
+    pitches = leveled(pitches, from, to)
+    if move.is_left_out {
+      pitches.remove_range(from, to)
+      _ = joints.remove(move.index)
+      joints = joints.map(tick => if tick >= to { tick - (to - from) } else { tick })
+      _ = moves.remove(move.index)
     }
-  )
-  List.filled_by(call.moves.size, index => {
+  }
+
+  heights = outline(pitches)
+  List.filled_by(moves.size, index => {
     piece = heights[joints[index]..=joints[index + 1]]
 
     // Only time can divide a level slide from a hold beside it, so the hold keeps its share too.
-    keeps_time = level is some(slide) and (index - slide).abs() <= 1 and change_over(piece) == 0
+    keeps_time = miss is some(move)
+      and not move.is_left_out
+      and (index - move.index).abs() <= 1
+      and change_over(piece) == 0
     time = (piece.size - 1) * whole / (heights.size - 1)
     Target {
       change: change_over(piece),
       progress: List.filled_by(parts, part => progress_along(piece, part)),
       ends_at: joints[index + 1] * whole / (heights.size - 1),
       least_time: if keeps_time { time * percent_of_time_kept / 100 } else { 0 },
-      is_break: call.moves[index].kind.is_break,
+      is_break: moves[index].kind.is_break,
     }
   })
 }

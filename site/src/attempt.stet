@@ -2,7 +2,7 @@
 // of a review, and only this file can make one.
 
 import ./call { kinds_heard }
-import ./contour { cut_in_order }
+import ./contour { cut_in_order_but }
 import ./gaps { compare_across_gaps, height_is_ignored_across_gaps }
 import ./night { Wolf }
 import ./review { Review, Skill, can_review, shortest_drawing }
@@ -11,7 +11,12 @@ import ./sketch { Sketch, contours_transpose, is_drawn_higher }
 pub type Attempt { pub readonly wolf: Wolf, pub readonly ink: Sketch, pub readonly review: Review }
   claim can_review(@ink.contour())
   claim @review == compare_across_gaps(@wolf.call, @ink.contour(), @ink.lifts(), @ink.brief_gaps())
-  claim cut_in_order(@review.cuts, @wolf.call.moves.size, @ink.contour().size - 1)
+  claim cut_in_order_but(
+    @review.cuts,
+    @wolf.call.moves.size,
+    @ink.contour().size - 1,
+    @review.left_out,
+  )
   claim every skill: Skill { 0 <= @review.score(skill) <= 100 }
 
   // The moves that are listed are exactly those in the pitches that the wolf sings, in order.

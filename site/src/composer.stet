@@ -46,8 +46,8 @@ spec fn turns_heard(pitches: [Int]) -> [Kind] { kinds_heard(pitches).filter(kind
 
 fn likeness(call: Call, other: Call) -> Int { plain_shape(call, other.contour()) }
 
-// A review also tries each slide as level, which can bring two calls closer. Only a fresh call has
-// to pass this as well, so that loading doesn't lose a wolf that was won without it.
+// A review also tries moves as level or left out, which can bring two calls closer. Only a fresh
+// call has to pass this as well, so that loading doesn't lose a wolf that was won without it.
 pub fn stay_apart_if_flattened(a: Call, b: Call) -> Bool {
   claim never panics
 

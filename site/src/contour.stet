@@ -89,6 +89,19 @@ pub spec fn cut_in_order(cuts: [Int], pieces: Int, last_tick: Int) -> Bool {
     and every index in 0..pieces { cuts[index] < cuts[index + 1] }
 }
 
+// The same, except that the piece at `empty` has no length.
+pub spec fn cut_in_order_but(cuts: [Int], pieces: Int, last_tick: Int, empty: Int?) -> Bool {
+  cuts.size == pieces + 1
+    and are_cuts(cuts, last_tick)
+    and every index in 0..pieces { (cuts[index] == cuts[index + 1]) == (index == empty) }
+}
+
+// Whether `cuts` marks out some pieces in order, any of which may be empty.
+pub spec fn are_cuts(cuts: [Int], last_tick: Int) -> Bool {
+  (every cut in cuts { 0 <= cut <= last_tick })
+    and every index in 0..cuts.size - 1 { cuts[index] <= cuts[index + 1] }
+}
+
 // Whether `moved` is `contour` with every pitch raised by `cents`, or lowered if that's negative.
 pub spec fn is_transposed(contour: [Int], moved: [Int], cents: Int) -> Bool {
   moved.size == contour.size

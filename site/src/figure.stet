@@ -2,7 +2,7 @@
 
 import ./attempt { Attempt }
 import ./call { most_moves }
-import ./contour { cut_in_order, farthest_pitch, sky_cents, sky_ticks, stays_within }
+import ./contour { are_cuts, farthest_pitch, sky_cents, sky_ticks, stays_within }
 
 pub const sky_width = 1000.0
 pub const sky_height = 480.0
@@ -50,7 +50,7 @@ pub fn aligned_points(attempt: Attempt) -> List<Point> {
 
 fn total_at(pitches: [Int], cuts: [Int]) -> Int {
   proved require stays_within(pitches, farthest_pitch) and 0 < cuts.size <= most_moves + 1
-  proved require cut_in_order(cuts, cuts.size - 1, pitches.size - 1)
+  proved require are_cuts(cuts, pitches.size - 1)
   claim result.abs() <= farthest_pitch * cuts.size
   claim never panics
 

@@ -162,3 +162,36 @@ test "a move that an unsteady hand leaves out is nearly always the only one blam
 
   expect named * 100 >= tries * 96 and won * 100 <= tries
 }
+
+// Draws a call straight and true, but for one move, which is given this many ticks and cents.
+fn redrawn(call: Call, changed: Int, ticks: Int, cents: Int) -> List<Int> {
+  var corners: List<(Int, Int)> = [(0, 0)]
+  for index, move in call.moves {
+    (tick, pitch) = corners[index]
+    corners.push(
+      if index == changed {
+        (tick + ticks, pitch + move.kind.direction * cents)
+      } else {
+        (tick + move.ticks, pitch + move.kind.direction * move.semitones * 100)
+      }
+    )
+  }
+
+  through(corners)
+}
+
+test "a move that's half its size, or a break that's a slide, is never taken for a forgotten one" {
+  set_time_limit(120s)
+  for call in pack_of_calls(each(0..4), ear_missing([0, 0, 3, 3])) {
+    for index in turns_of(call) {
+      move = call.moves[index]
+      small = compare(call, redrawn(call, index, move.ticks, move.semitones * 50))
+      expect small.left_out is none
+      if not move.kind.is_break { continue }
+      for ticks in [8, 14, 20] {
+        review = compare(call, redrawn(call, index, ticks, move.semitones * 100))
+        expect review.notes[index].verdict == :smoothed and review.is_good_copy()
+      }
+    }
+  }
+}

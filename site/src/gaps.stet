@@ -3,7 +3,7 @@
 // line with brief gaps is also read with them closed up.
 
 import ./call { Call }
-import ./contour { cut_in_order, is_transposed }
+import ./contour { cut_in_order_but, is_transposed }
 import ./review { Review, can_review, compare, height_is_ignored, shortest_drawing }
 
 // `gaps` has the ticks of the drawing that may be left out.
@@ -11,7 +11,7 @@ pub fn compare_across_gaps(call: Call, drawing: [Int], lifts: [Int], gaps: [Int]
   require can_review(drawing)
   claim never panics
   claim terminates
-  claim cut_in_order(result.cuts, call.moves.size, drawing.size - 1)
+  claim cut_in_order_but(result.cuts, call.moves.size, drawing.size - 1, result.left_out)
 
   // Closing the gaps never loses a wolf, and a line that has none is read as it is.
   spec as_held = compare(call, drawing, lifts: lifts)

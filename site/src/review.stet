@@ -1,10 +1,11 @@
 // Scores a drawing against a call, and says what became of each move.
 
-import ./alignment { Alignment, align, align_under, can_align }
+import ./absence { is_absent }
+import ./alignment { Alignment, Miss, align, align_under, can_align, left_out_by }
 import ./call { Call, Move, kinds_heard, most_moves }
 import ./contour {
-  cents_per_semitone, cut_in_order, farthest_pitch, is_transposed, outline, span, stays_within,
-  value_along, whole,
+  are_cuts, cents_per_semitone, cut_in_order_but, farthest_pitch, is_transposed, outline, span,
+  stays_within, value_along, whole,
 }
 import ./verdict { Piece, Standard, Verdict, judge, longest_flick_ticks }
 
@@ -14,8 +15,16 @@ pub const shortest_drawing = 13
 // For a hold, `drawn_cents` is the farthest that the line strayed.
 pub data Note { move: Move, verdict: Verdict, drawn_cents: Int, drawn_ticks: Int }
 
-// Each score is out of 100. `cuts` divides the drawing into a piece for each note.
-pub data Review { shape: Int, range: Int, timing: Int, notes: List<Note>, cuts: List<Int> }
+// Each score is out of 100. `cuts` divides the drawing into a piece for each note, which is empty
+// for the one that's `left_out`.
+pub data Review {
+  shape: Int,
+  range: Int,
+  timing: Int,
+  notes: List<Note>,
+  cuts: List<Int>,
+  left_out: Int? = none,
+}
 
 pub table Skill | label: Str | pass_mark: Int {
   shape         | "Shape"    | 70
@@ -47,7 +56,7 @@ pub fn compare(call: Call, drawing: [Int], lifts: [Int] = []) -> Review {
   // Any drawing of any call gets a review, which the page can show.
   claim never panics
   claim terminates
-  claim cut_in_order(result.cuts, call.moves.size, drawing.size - 1)
+  claim cut_in_order_but(result.cuts, call.moves.size, drawing.size - 1, result.left_out)
   claim every skill: Skill { 0 <= result.score(skill) <= 100 }
 
   // The moves that are listed are exactly those in the pitches that the wolf sings, in order.
@@ -123,16 +132,15 @@ proof fn nothing_outruns_its_own_slide(
   pace: Int,
 ) {
   require stays_within(line, 2 * farthest_pitch) and 0 < index < cuts.size - 2
-  require cut_in_order(cuts, cuts.size - 1, line.size - 1) and (direction == 1 or direction == -1)
+  require are_cuts(cuts, line.size - 1) and (direction == 1 or direction == -1)
   require 0 <= from < to < line.size and slides_evenly(line, from, to, pace)
   require is_stretch_of(cuts, index, from, to) and runs_on_beside(cuts, index, from, to)
   claim not is_leap_or_flick(line, cuts, index, lifts, direction)
 
   (start, end) = (cuts[index], cuts[index + 1])
   if end - start <= 7 { even_slides_add_up(line, start, end, pace) }
-  earlier = max(start - 3, cuts[index - 1])
-  later = min(end + 3, cuts[index + 2])
-  if from <= earlier {
+  (earlier, later) = reach_beside(cuts, index, line.size - 1)
+  if from <= earlier < start {
     even_slides_add_up(line, earlier, start, pace)
     prove pace <= pace_between(line, earlier, start) <= pace + 1
   } else {
@@ -160,7 +168,7 @@ proof fn long_slides_are_not_sudden(
   pace: Int,
 ) {
   require stays_within(line, 2 * farthest_pitch) and 0 < index < cuts.size - 2
-  require cut_in_order(cuts, cuts.size - 1, line.size - 1) and (direction == 1 or direction == -1)
+  require are_cuts(cuts, line.size - 1) and (direction == 1 or direction == -1)
   require 0 <= from < to < line.size and slides_evenly(line, from, to, pace)
   require is_stretch_of(cuts, index, from, to) and not runs_on_beside(cuts, index, from, to)
   claim not is_leap_or_flick(line, cuts, index, lifts, direction)
@@ -186,7 +194,7 @@ spec fn is_leap_or_flick(
   direction: Int,
 ) -> Bool {
   require stays_within(line, 2 * farthest_pitch) and 0 <= index < cuts.size - 1
-  require cut_in_order(cuts, cuts.size - 1, line.size - 1)
+  require are_cuts(cuts, line.size - 1)
 
   (start, end) = (cuts[index], cuts[index + 1])
   (before, after) = paces_beside(line, cuts, index)
@@ -207,15 +215,13 @@ spec fn slides_evenly(drawing: [Int], from: Int, to: Int, pace: Int) -> Bool {
 }
 
 spec fn is_stretch_of(cuts: [Int], index: Int, from: Int, to: Int) -> Bool {
-  (before, start, end, after) = (cuts[index - 1], cuts[index], cuts[index + 1], cuts[index + 2])
-  before < start < end < after
-    and from <= start
-    and end <= to
+  from <= cuts[index] < cuts[index + 1] <= to
     and (to - from >= 8 or runs_on_beside(cuts, index, from, to))
 }
 
 spec fn runs_on_beside(cuts: [Int], index: Int, from: Int, to: Int) -> Bool {
-  from <= max(cuts[index] - 3, cuts[index - 1]) or min(cuts[index + 1] + 3, cuts[index + 2]) <= to
+  (before, start, end, after) = (cuts[index - 1], cuts[index], cuts[index + 1], cuts[index + 2])
+  from <= start - 3 or from <= before < start or end + 3 <= to or end < after <= to
 }
 
 proof fn even_slides_add_up(drawing: [Int], from: Int, to: Int, pace: Int) {
@@ -247,6 +253,23 @@ pub proof fn ticked_holds_are_steady(call: Call, drawing: [Int], lifts: [Int], i
   }
 }
 
+// A move that's found to be left out is flattened, it's the only miss, and the wolf isn't won.
+pub proof fn left_out_move_is_the_only_miss(call: Call, drawing: [Int], lifts: [Int], absent: Int) {
+  require can_review(drawing) and 0 <= absent < call.moves.size
+
+  spec review = compare(call, drawing, lifts: lifts)
+  claim if review.left_out == absent {
+    review.notes[absent].verdict == :flattened
+      and not review.is_good_copy()
+      and every index in 0..call.moves.size {
+        review.notes[index].verdict.is_miss == (index == absent)
+      }
+  }
+
+  line = grounded(drawing)
+  leniency_only_adds(call, line, closest_fit(call, line), lifts)
+}
+
 // The shape score by the lenient standard. Calls are told apart by this, since it takes more
 // than a break where the other has a slide to make one clearly different.
 pub fn lenient_shape(call: Call, drawing: [Int]) -> Int {
@@ -257,7 +280,7 @@ pub fn lenient_shape(call: Call, drawing: [Int]) -> Int {
   compare_along(call, line, closest_fit(call, line), [], :lenient).shape
 }
 
-// The lenient score if no slide is tried as level.
+// The lenient score if no move is tried as level or left out.
 pub fn plain_shape(call: Call, drawing: [Int]) -> Int {
   require can_review(drawing)
   claim never panics
@@ -287,6 +310,7 @@ proof fn leniency_only_adds(call: Call, line: [Int], fit: Alignment, lifts: [Int
   claim strict.shape <= lenient.shape
   claim every i in 0..call.moves.size {
     (strict.notes[i].verdict == :flattened) == (lenient.notes[i].verdict == :flattened)
+      and strict.notes[i].verdict.is_miss == lenient.notes[i].verdict.is_miss
   }
 
   prove every i in 0..call.moves.size {
@@ -296,6 +320,7 @@ proof fn leniency_only_adds(call: Call, line: [Int], fit: Alignment, lifts: [Int
   } by {
     prove strict.notes[i].verdict == verdict_on(call, line, fit, lifts, :strict, i)
     prove lenient.notes[i].verdict == verdict_on(call, line, fit, [], :lenient, i)
+    leniency_only_ticks(call, line, fit, lifts, i)
   }
 
   prove every i in 0..call.moves.size {
@@ -303,6 +328,14 @@ proof fn leniency_only_adds(call: Call, line: [Int], fit: Alignment, lifts: [Int
   }
 
   prove least_credit(strict.notes) <= least_credit(lenient.notes)
+}
+
+proof fn leniency_only_ticks(call: Call, line: [Int], fit: Alignment, lifts: [Int], index: Int) {
+  require fits(call, line, fit) and 0 <= index < call.moves.size
+
+  spec strict = verdict_on(call, line, fit, lifts, :strict, index)
+  spec lenient = verdict_on(call, line, fit, [], :lenient, index)
+  claim strict == lenient or (strict is :smoothed | :drifted and lenient is :caught | :skipped)
 }
 
 // The drawing, moved to start at zero. Scoring sees only this.
@@ -316,26 +349,39 @@ fn grounded(drawing: [Int]) -> List<Int> {
 }
 
 spec fn fits(call: Call, drawing: [Int], fit: Alignment) -> Bool {
-  can_align(call, drawing) and cut_in_order(fit.cuts, call.moves.size, drawing.size - 1)
+  can_align(call, drawing)
+    and cut_in_order_but(fit.cuts, call.moves.size, drawing.size - 1, left_out_by(fit.miss))
 }
 
-// Drawing one slide level changes the height of the whole line, and so the apparent size of every
-// other move. So the line is also fitted to the call with each slide in turn made level.
+// Missing one move changes the height of the whole line, and so the apparent size of every other
+// move. So the line is also fitted to the call with each slide in turn made level, and then with
+// each rise, fall and break left out.
 fn closest_fit(call: Call, drawing: [Int]) -> Alignment {
   proved require can_align(call, drawing)
   claim fits(call, drawing, result)
   claim never panics
-  claim if result.level is some(slide) {
-    flattens_only(call, drawing, result, slide)
-  } else {
-    result == align(call, drawing)
+  claim match result.miss {
+    none => result == align(call, drawing)
+    some(miss) if miss.is_left_out => lacks_only(call, drawing, result, miss.index)
+    some(miss) => flattens_only(call, drawing, result, miss.index)
   }
 
   var closest = align(call, drawing)
   for index, move in call.moves {
     if move.kind is not :rise | :fall { continue }
-    fit = align_under(closest.cost, call, drawing, index) else continue
+    fit = align_under(closest.cost, call, drawing, Miss { index }) else continue
     if flattens_only(call, drawing, fit, index) { closest = fit }
+  }
+
+  // A small move in a hurried hand is easily overlooked, so a line that seems to have every move
+  // gets the benefit of the doubt.
+  notes = compare_along(call, drawing, closest, [], :strict).notes
+  most = if notes.all(note => note.verdict == :caught) { closest.cost / 3 } else { closest.cost }
+  for index, move in call.moves {
+    if move.kind == :hold { continue }
+    miss = Miss { index, is_left_out: true }
+    fit = align_under(min(closest.cost, most), call, drawing, miss) else continue
+    if lacks_only(call, drawing, fit, index) { closest = fit }
   }
 
   closest
@@ -354,6 +400,17 @@ fn flattens_only(call: Call, drawing: [Int], fit: Alignment, slide: Int) -> Bool
   notes[slide].verdict == :flattened and notes.count(note => note.verdict.is_miss) == 1
 }
 
+// Whether the line has no sign of this move, and has all the others.
+fn lacks_only(call: Call, drawing: [Int], fit: Alignment, absent: Int) -> Bool {
+  proved require fits(call, drawing, fit) and 0 <= absent < call.moves.size
+  claim never panics
+
+  is_absent(call, drawing, fit.cuts, absent)
+    and every index, note in compare_along(call, drawing, fit, [], :lenient).notes {
+      note.verdict == if index == absent { :flattened } else { :caught }
+    }
+}
+
 fn compare_along(
   call: Call,
   drawing: [Int],
@@ -364,6 +421,7 @@ fn compare_along(
   proved require fits(call, drawing, fit)
   claim every skill: Skill { 0 <= result.score(skill) <= 100 }
   claim result.notes.size == call.moves.size and result.cuts == fit.cuts
+  claim result.left_out == left_out_by(fit.miss)
   claim every index, note in result.notes {
     note.verdict == verdict_on(call, drawing, fit, lifts, standard, index)
   }
@@ -379,7 +437,7 @@ fn compare_along(
   pitches = call.contour()
   sung = CutLine { heights: outline(pitches), cuts: call.joints() }
   drawn = CutLine { heights: outline(drawing), cuts: fit.cuts }
-  semitone = cents_per_sung_semitone(call, changes_between(drawing, fit.cuts), fit.level)
+  semitone = cents_per_sung_semitone(call, changes_between(drawing, fit.cuts), fit.miss?.index)
   notes = List.filled_by(call.moves.size, index => {
     (move, piece) = (call.moves[index], piece_of(drawing, lifts, sung, drawn, index))
     Note {
@@ -396,6 +454,7 @@ fn compare_along(
     timing: timing_score(sung, drawn),
     notes,
     cuts: drawn.cuts,
+    left_out: left_out_by(fit.miss),
   }
 }
 
@@ -411,7 +470,7 @@ spec fn verdict_on(
 
   sung = CutLine { heights: outline(call.contour()), cuts: call.joints() }
   drawn = CutLine { heights: outline(drawing), cuts: fit.cuts }
-  semitone = cents_per_sung_semitone(call, changes_between(drawing, fit.cuts), fit.level)
+  semitone = cents_per_sung_semitone(call, changes_between(drawing, fit.cuts), fit.miss?.index)
   judge(call.moves[index], piece_of(drawing, lifts, sung, drawn, index), semitone, standard)
 }
 
@@ -447,15 +506,15 @@ fn farthest_from_start(piece: [Int]) -> Int {
 
 fn changes_between(drawing: [Int], cuts: [Int]) -> List<Int> {
   proved require stays_within(drawing, 2 * farthest_pitch)
-  proved require cuts.size > 0 and cut_in_order(cuts, cuts.size - 1, drawing.size - 1)
+  proved require cuts.size > 0 and are_cuts(cuts, drawing.size - 1)
   claim result.size == cuts.size - 1 and stays_within(result, 4 * farthest_pitch)
   claim never panics
 
   List.filled_by(cuts.size - 1, index => drawing[cuts[index + 1]] - drawing[cuts[index]])
 }
 
-// The scale of a drawing. A slide that's taken as level says nothing about that.
-fn cents_per_sung_semitone(call: Call, changes: [Int], level: Int?) -> Int {
+// The scale of a drawing. A move that's taken as level or left out says nothing about that.
+fn cents_per_sung_semitone(call: Call, changes: [Int], missed: Int?) -> Int {
   proved require changes.size == call.moves.size and stays_within(changes, 4 * farthest_pitch)
   claim 0 <= result <= 32 * farthest_pitch
   claim never panics
@@ -464,7 +523,7 @@ fn cents_per_sung_semitone(call: Call, changes: [Int], level: Int?) -> Int {
   for index, move in call.moves {
     invariant 0 <= cents <= 4 * farthest_pitch * index and 0 <= semitones <= 12 * index
 
-    if index == level { continue }
+    if index == missed { continue }
     cents += changes[index].abs()
     semitones += move.semitones
   }
@@ -478,14 +537,21 @@ const ticks_beside = 3
 // The cents per tick at the near ends of the pieces before and after this one.
 fn paces_beside(drawing: [Int], cuts: [Int], index: Int) -> (Int, Int) {
   proved require stays_within(drawing, 2 * farthest_pitch) and 0 <= index < cuts.size - 1
-  proved require cut_in_order(cuts, cuts.size - 1, drawing.size - 1)
+  proved require are_cuts(cuts, drawing.size - 1)
   claim result.0.abs() <= 4 * farthest_pitch and result.1.abs() <= 4 * farthest_pitch
   claim never panics
 
   (start, end) = (cuts[index], cuts[index + 1])
-  earlier = max(start - ticks_beside, cuts[max(index - 1, 0)])
-  later = min(end + ticks_beside, cuts[min(index + 2, cuts.size - 1)])
+  (earlier, later) = reach_beside(cuts, index, drawing.size - 1)
   (pace_between(drawing, earlier, start), pace_between(drawing, end, later))
+}
+
+// The ticks that those paces are measured from and to. An empty piece is looked past.
+fn reach_beside(cuts: [Int], index: Int, last_tick: Int) -> (Int, Int) {
+  (start, end) = (cuts[index], cuts[index + 1])
+  before = if cuts.get(index - 1) == start { 0 } else { cuts[max(index - 1, 0)] }
+  after = if cuts.get(index + 2) == end { last_tick } else { cuts[min(index + 2, cuts.size - 1)] }
+  (max(start - ticks_beside, before), min(end + ticks_beside, after))
 }
 
 fn pace_between(drawing: [Int], from: Int, to: Int) -> Int {
@@ -496,7 +562,7 @@ fn pace_between(drawing: [Int], from: Int, to: Int) -> Int {
 // This puts ticks back on either side until it's too long for one, and asks whether they go at
 // three quarters of its pace or more.
 fn is_in_long_slide(drawing: [Int], start: Int, end: Int) -> Bool {
-  proved require stays_within(drawing, 2 * farthest_pitch) and 0 <= start < end < drawing.size
+  proved require stays_within(drawing, 2 * farthest_pitch) and 0 <= start <= end < drawing.size
   claim never panics
 
   (ticks, cents) = (end - start, drawing[end] - drawing[start])
@@ -518,7 +584,9 @@ fn leaps_between(drawing: [Int], from: Int, to: Int, lifts: [Int]) -> List<Int> 
 // An outline that's been cut into a piece for each move.
 type CutLine { heights: List<Int>, cuts: List<Int> }
   claim stays_within(@heights, whole)
-  claim 1 < @cuts.size <= most_moves + 1 and cut_in_order(@cuts, @cuts.size - 1, @heights.size - 1)
+  claim 1 < @cuts.size <= most_moves + 1
+    and @heights.size > 1
+    and are_cuts(@cuts, @heights.size - 1)
 
 fn CutLine.ticks(self) -> Int { @heights.size - 1 }
 

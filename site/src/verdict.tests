@@ -9,8 +9,14 @@ fn verdicts(call: Call, corners: [(Int, Int)]) -> List<Verdict> {
 
 test "the end of a straight rise isn't the break that follows it" {
   review = compare(soaring(), through([(2, 300), (22, 1500), (62, 1500), (107, 600)]))
+  expect review.notes.map(note => note.verdict) == [:caught, :flattened, :caught, :caught]
+  expect review.shape <= 65
+}
+
+test "a straight rise that has the height of the break too has smoothed it" {
+  review = compare(soaring(), through([(2, 300), (23, 1900), (63, 1900), (108, 1000)]))
   expect review.notes.map(note => note.verdict) == [:caught, :smoothed, :caught, :caught]
-  expect review.shape <= 85
+  expect review.shape <= 85 and review.is_good_copy()
 }
 
 test "the end of a straight fall isn't the break that follows it" {
@@ -20,14 +26,14 @@ test "the end of a straight fall isn't the break that follows it" {
   }
 
   expect verdicts(call, [(2, 1500), (17, 1900), (38, 1000), (62, 1700), (86, 1200), (107, 1900)])
-    == [:caught, :caught, :smoothed, :caught, :caught, :caught]
+    == [:caught, :caught, :flattened, :caught, :caught, :caught]
 }
 
 test "of two breaks, only the one that was drawn is ticked" {
   call = Call { start: 7, moves: [fall(4, 22), break_up(7), rise(5, 32), break_up(4), fall(4, 52)] }
   drawing = through([(2, 700), (24, 300), (25, 1000), (57, 1500), (109, 1100)])
   expect compare(call, drawing, lifts: [23]).notes.map(note => note.verdict)
-    == [:caught, :caught, :caught, :smoothed, :caught]
+    == [:caught, :caught, :caught, :flattened, :caught]
 }
 
 test "a flick is a break" {
