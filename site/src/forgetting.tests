@@ -195,3 +195,16 @@ test "a move that's half its size, or a break that's a slide, is never taken for
     }
   }
 }
+
+test "a break that's left out is the only miss though the pen is lifted for a hold"
+    with test_tabs, Speaker = SilentSpeaker {} {
+  call = Call { start: 10, moves: [rise(7, 40), hold(13), break_down(5), fall(9, 54)] }
+  tab = review_on_page(call, [[(2, 1000), (42, 1700)], [(55, 1700), (109, 800)]])
+  expect tab.texts(css(".remark")) == [
+    "You drew 7 semitones in 1.6 s",
+    "You held for 0.5 s",
+    flattened,
+    "You drew 9 semitones in 2.2 s",
+  ]
+  expect tab.is_visible("Your pack 0 of 8")
+}
