@@ -6,8 +6,8 @@ import ./ear { Ear }
 import ./playing { SilentSpeaker, review_on_page }
 import ./review { compare, shortest_drawing }
 import ./samples {
-  any_call, blames_only, break_down, break_up, classic, drawn_by_hand, ear_missing, fall, hold,
-  pack_of_calls, rise, through,
+  any_call, attempt_at, blames_only, break_down, break_up, classic, curved_and_straight,
+  gaps_in_holds, traced, drawn_by_hand, ear_missing, fall, hold, pack_of_calls, rise, through,
 }
 import ./voice { Speaker }
 
@@ -108,12 +108,6 @@ fn leaves_a_guess(call: Call, left_out: Int) -> Bool {
     or any index in 1..breaks.size { breaks[index - 1] and breaks[index] }
 }
 
-// The pitches that a wolf sings, and the same corners joined by straight lines.
-fn curved_and_straight(call: Call) -> List<List<Int>> {
-  sung = call.contour()
-  [sung, through(call.joints().map(tick => (tick, sung[tick])))]
-}
-
 fn closed_up(pitches: [Int], from: Int, to: Int) -> List<Int> {
   pitches[..from] + pitches[to..].map(pitch => pitch - pitches[to] + pitches[from])
 }
@@ -207,4 +201,25 @@ test "a break that's left out is the only miss though the pen is lifted for a ho
     "You drew 9 semitones in 2.2 s",
   ]
   expect tab.is_visible("Your pack 0 of 8")
+}
+
+test "wherever the pen is lifted in the holds, the move that's left out is the only one blamed" {
+  set_time_limit(120s)
+  for call in pack_of_calls(each(0..6), Ear()) {
+    (sung, joints) = (call.contour(), call.joints())
+    for left_out in turns_of(call).filter(index => not leaves_a_guess(call, index)) {
+      line = closed_up(sung, joints[left_out], joints[left_out + 1])
+      for gap in [2, 12] {
+        review = attempt_at(call, traced(line, gaps_in_holds(line, gap))).review
+        expect blames_only(review, left_out) and not review.is_good_copy()
+      }
+    }
+  }
+}
+
+test "a last rise that's left out is the only miss though the pen comes down late after a break" {
+  moves = [rise(10, 26), break_up(4), fall(12, 17), hold(22), fall(4, 26), rise(7, 17)]
+  line = through([(0, 0), (26, 1000), (35, 1000), (36, 1400), (53, 200), (75, 200), (101, -200)])
+  ink = traced(line, List.filled_by(9, index => 27 + index))
+  expect blames_only(attempt_at(Call { start: 5, moves }, ink).review, 5)
 }

@@ -18,6 +18,9 @@ pub fn compare_across_gaps(call: Call, drawing: [Int], lifts: [Int], gaps: [Int]
   claim if as_held.is_good_copy() { result.is_good_copy() }
   claim if gaps.is_empty() { result == as_held }
 
+  // Nor does it hide a move that's missing from the line as the sky shows it.
+  claim if as_held.left_out is not none { result == as_held }
+
   held = compare(call, drawing, lifts: lifts)
   kept = ticks_kept(drawing.size, gaps)
   if gaps.is_empty() or kept.size < shortest_drawing { return held }

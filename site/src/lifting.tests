@@ -1,10 +1,8 @@
 // A pen that's lifted for a break seldom comes down just where it left off.
 import test_tabs { css }
-import ./attempt { Attempt }
 import ./call { Call }
-import ./night { Wolf }
 import ./playing { SilentSpeaker, draw, ready_to_draw }
-import ./samples { break_down, break_up, ear_missing, fall, hold, pack_of_calls, rise }
+import ./samples { attempt_at, break_down, break_up, ear_missing, fall, hold, pack_of_calls, rise }
 import ./sketch { Sketch, Spot }
 import ./voice { Speaker }
 
@@ -37,10 +35,6 @@ fn drawn_with_gaps(call: Call, gap: Int) -> Sketch {
   }
 
   ink
-}
-
-fn attempt_at(call: Call, ink: Sketch) -> Attempt {
-  Attempt.of(Wolf { name: "Tarn", call }, ink) else panic("the line is too short")
 }
 
 test "any gap of under half a second at its breaks leaves a faithful drawing ticked, and winning" {

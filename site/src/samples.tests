@@ -1,10 +1,13 @@
 // Calls and drawings that several files' tests share.
 import random { Rng }
+import ./attempt { Attempt }
 import ./call { Call, Kind, Move, most_moves }
 import ./composer { fresh_call }
 import ./contour { sky_ticks, ticks_per_second }
 import ./ear { Ear }
+import ./night { Wolf }
 import ./review { Note, Review }
+import ./sketch { Sketch, Spot }
 import ./verdict { Verdict }
 
 pub fn rise(semitones: Int, ticks: Int) -> Move { Move { kind: :rise, semitones, ticks } }
@@ -32,6 +35,38 @@ pub fn through(corners: [(Int, Int)]) -> List<Int> {
   }
 
   pitches
+}
+
+// The pitches that a wolf sings, and the same corners joined by straight lines.
+pub fn curved_and_straight(call: Call) -> List<List<Int>> {
+  sung = call.contour()
+  [sung, through(call.joints().map(tick => (tick, sung[tick])))]
+}
+
+// Inks every tick of a line but for those in `gaps`, which the pen is lifted over.
+pub fn traced(pitches: [Int], gaps: [Int]) -> Sketch {
+  var ink = Sketch()
+  for tick, pitch in pitches {
+    if gaps.has(tick) { ink.begin_stroke() } else { ink = ink.with_line(Spot { tick, pitch }, Spot { tick, pitch }) }
+  }
+
+  ink
+}
+
+// The ticks to skip so that the pen only touches down once after each `gap` ticks of a hold.
+pub fn gaps_in_holds(pitches: [Int], gap: Int) -> List<Int> {
+  var gaps = List<Int>(), skipped = 0
+  for tick in 1..pitches.size - 1 {
+    is_skipped = skipped < gap and pitches[tick - 1] == pitches[tick] == pitches[tick + 1]
+    skipped = if is_skipped { skipped + 1 } else { 0 }
+    if is_skipped { gaps.push(tick) }
+  }
+
+  gaps
+}
+
+pub fn attempt_at(call: Call, ink: Sketch) -> Attempt {
+  Attempt.of(Wolf { name: "Tarn", call }, ink) else panic("the line is too short")
 }
 
 pub fn ear_after(tries: [(Move, Verdict)]) -> Ear {
