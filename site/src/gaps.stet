@@ -22,6 +22,7 @@ pub fn compare_across_gaps(call: Call, drawing: [Int], lifts: [Int], gaps: [Int]
   claim if as_held.left_out is not none { result == as_held }
 
   held = compare(call, drawing, lifts: lifts)
+  if held.left_out is not none { return held }
   kept = ticks_kept(drawing.size, gaps)
   if gaps.is_empty() or kept.size < shortest_drawing { return held }
   closed = compare(call, pitches_at(drawing, kept), lifts: places_in(kept, lifts))
@@ -29,7 +30,8 @@ pub fn compare_across_gaps(call: Call, drawing: [Int], lifts: [Int], gaps: [Int]
   Review { ..closed, cuts: closed.cuts.map(cut => kept[cut]) }
 }
 
-fn merit(review: Review) -> (Bool, Int) { (review.is_good_copy(), review.shape) }
+// A move that's left out costs so much shape that a misreading could score better.
+fn merit(review: Review) -> (Bool, Bool, Int) { (review.is_good_copy(), review.left_out is not none, review.shape) }
 
 fn ticks_kept(size: Size, gaps: [Int]) -> List<Int> {
   claim every tick in result { 0 <= tick < size }
