@@ -1,7 +1,10 @@
 // The call and the drawing in the sky together, with the drawing stretching into alignment.
 
 import ./attempt { Attempt }
-import ./figure { aligned_points, morph, path_of, points_of, sky_height, sky_width, x_of }
+import ./figure {
+  aligned_points, doubled_tick, drawn_points, morph, path_of, points_of, sky_height, sky_width,
+  x_of,
+}
 import ./game
 import ./trail { Trail }
 
@@ -14,7 +17,7 @@ pub view Comparison(attempt: Attempt) {
   live call = attempt.wolf.call
   live joints = @call.joints()
   live sung = points_of(@call.contour())
-  live as_drawn = points_of(attempt.ink.contour(), start: attempt.ink.start())
+  live as_drawn = drawn_points(attempt)
   live aligned = aligned_points(attempt)
   live drawn = morph(@as_drawn, @aligned, @stretch * @stretch * (3.0 - 2.0 * @stretch))
 
@@ -42,10 +45,12 @@ pub view Comparison(attempt: Attempt) {
     />
   }
   for index, cut in attempt.review.cuts key index {
-    <path class="tie" d={path_of([@sung[@joints[index]], @drawn[cut]])}/>
+    is_past_doubled = attempt.review.left_out is some(absent) and index > absent
+    point = @drawn[if is_past_doubled { cut + 1 } else { cut }]
+    <path class="tie" d={path_of([@sung[@joints[index]], point])}/>
   }
   <Trail class="call" singer={game.soloist} points={@sung}/>
-  <Trail class="drawing" singer={:listener} points={@drawn}/>
+  <Trail class="drawing" singer={:listener} points={@drawn} doubled={doubled_tick(attempt)}/>
 }
 
 // The moves' numbers along the top of the sky. They're HTML, since the sky would stretch its own

@@ -1,5 +1,7 @@
 import test_tabs { BrowserTab, css, wait }
+import ./call { Call }
 import ./playing { SilentSpeaker, answer, line, ready_to_draw, reversed_break }
+import ./samples { break_up, fall, hold, rise }
 import ./voice { Speaker }
 
 with test_tabs, Speaker = SilentSpeaker {}
@@ -44,4 +46,38 @@ test "a missed move is shaded, and a spark follows whichever line is sounding" {
   wait(1.8s)
   expect tab.count(css(".drawing .spark")) == 0
   expect (tab.attribute(css(".call .spark"), "d") else "").ends_with(" 140.0")
+}
+
+test "the stretched line runs level across a first or last move that's left out" {
+  tab = ready_to_draw(call: Call { start: 5, moves: [rise(9, 30), fall(6, 30), rise(9, 40)] })
+  tab.set_reduced_motion(true)
+  answer(tab, [(0, 1400), (30, 800), (70, 1700)])
+  wait(1s)
+  expect corners(tab, "drawing", [0, 1, 31, 71])
+    == ["0.0 245.0", "240.0 245.0", "480.0 365.0", "800.0 185.0"]
+  tab.click("Try again")
+  wait(5s)
+  answer(tab, [(0, 500), (30, 1400), (60, 800)])
+  wait(1s)
+  expect corners(tab, "drawing", [0, 30, 60, 61])
+    == ["0.0 335.0", "240.0 155.0", "480.0 275.0", "800.0 275.0"]
+}
+
+test "a break after a move that's left out is still a break in the stretched line" {
+  moves = [hold(20), fall(6, 30), break_up(5), hold(25), fall(7, 30)]
+  tab = ready_to_draw(call: Call { start: 12, moves })
+  tab.set_reduced_motion(true)
+  answer(tab, [(0, 1200), (20, 1200), (21, 1700), (46, 1700), (76, 1000)])
+  wait(1.2s)
+  expect tab.attribute(css(".band.missed"), "x") == "160"
+
+  // Four of the six corners are six semitones above the call's, so the line is slid down by four.
+  expect corners(tab, "drawing", [0, 20, 21, 22, 47, 77])
+    == ["0.0 320.0", "160.0 320.0", "400.0 320.0", "408.0 220.0", "608.0 220.0", "848.0 360.0"]
+  expect tab.count(css(`.tie[d="M160.0 240.0L160.0 320.0"]`)) == 1
+  expect tab.count(css(`.tie[d="M400.0 360.0L400.0 320.0"]`)) == 1
+  expect (tab.attribute(css(".drawing .spark"), "d") else "").ends_with(" 220.0")
+  tab.click("Aligned")
+  wait(1s)
+  expect corners(tab, "drawing", [20, 21, 22]) == ["200.0 240.0", "200.0 240.0", "208.0 140.0"]
 }

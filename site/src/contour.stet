@@ -93,6 +93,7 @@ pub spec fn cut_in_order(cuts: [Int], pieces: Int, last_tick: Int) -> Bool {
 pub spec fn cut_in_order_but(cuts: [Int], pieces: Int, last_tick: Int, empty: Int?) -> Bool {
   cuts.size == pieces + 1
     and are_cuts(cuts, last_tick)
+    and (if empty is some(index) { 0 <= index < pieces })
     and every index in 0..pieces { (cuts[index] == cuts[index + 1]) == (index == empty) }
 }
 

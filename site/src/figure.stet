@@ -23,29 +23,56 @@ pub fn path_of(points: [Point]) -> Text {
   "M" + points.map(point => "{point.x.to_fixed(1)} {point.y.to_fixed(1)}").join("L")
 }
 
-// The point that a singer has reached after some ticks.
-pub fn point_after(points: [Point], ticks: F64) -> Point? {
+// The point that a singer has reached after some ticks. The tick that's `doubled` has two points.
+pub fn point_after(points: [Point], ticks: F64, doubled: Int?) -> Point? {
   tick = ticks.to_int_clamped()
-  between(try points.get(tick), try points.get(tick + 1), ticks - F64(tick))
+  index = if doubled is some(twice) and tick >= twice { tick + 1 } else { tick }
+  between(try points.get(index), try points.get(index + 1), ticks - F64(tick))
 }
+
+expect point_after(points_of([0, 100, 100, 300]), 1.5, 1) == Point { x: 20.0, y: 440.0 }
 
 fn between(from: Point, to: Point, share: F64) -> Point {
   Point { x: from.x + (to.x - from.x) * share, y: from.y + (to.y - from.y) * share }
 }
 
+// The tick of a drawing at which a move was left out. It has two points, which are pulled apart to
+// draw a level line across that move.
+pub fn doubled_tick(attempt: Attempt) -> Int? { attempt.review.cuts[try attempt.review.left_out] }
+
+// A drawing's points where they were drawn.
+pub fn drawn_points(attempt: Attempt) -> List<Point> {
+  claim result.size == point_count(attempt)
+  claim never panics
+
+  var points = points_of(attempt.ink.contour(), start: attempt.ink.start())
+  if doubled_tick(attempt) is some(tick) { points.insert(tick, points[tick]) }
+  points
+}
+
+spec fn point_count(attempt: Attempt) -> Int {
+  attempt.ink.contour().size + if attempt.review.left_out is none { 0 } else { 1 }
+}
+
 // A drawing's points once each of its pieces is stretched over its move, and the whole is slid to
 // the call's height. It isn't stretched in pitch, so a difference in range still shows.
 pub fn aligned_points(attempt: Attempt) -> List<Point> {
-  claim result.size == attempt.ink.contour().size
+  claim result.size == point_count(attempt)
   claim never panics
 
   (pitches, joints) = (attempt.wolf.call.contour(), attempt.wolf.call.joints())
   (drawing, cuts) = (attempt.ink.contour(), attempt.review.cuts)
   lift = (total_at(pitches, joints) - total_at(drawing, cuts)) / cuts.size
-  List.filled_by(drawing.size, tick => Point {
+  var points = List.filled_by(drawing.size, tick => Point {
     x: x_of(aligned_tick(tick, cuts, joints)),
     y: y_of(drawing[tick] + lift),
   })
+
+  if attempt.review.left_out is some(index) {
+    points.insert(cuts[index] + 1, Point { ..points[cuts[index]], x: x_of(F64(joints[index + 1])) })
+  }
+
+  points
 }
 
 fn total_at(pitches: [Int], cuts: [Int]) -> Int {
