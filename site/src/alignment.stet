@@ -94,12 +94,7 @@ pub fn align_under(ceiling: Int, call: Call, drawing: [Int], miss: Miss?) -> Ali
 
     // Every move gets one tick before the rest are shared, so that there's always room for all.
     shortest = 1 + target.least_time * (ticks - moves.size) / whole
-    routes.push(
-      List.filled_by(
-        heights.size,
-        end => cheapest_route(routes[index], target, heights, end, shortest, ceiling),
-      )
-    )
+    routes.push(cheapest_routes(routes[index], target, heights, shortest, ceiling))
   }
 
   (cost, last_cut) = if has_leftovers {
@@ -239,47 +234,89 @@ fn progress_along(piece: [Int], part: Int) -> Int {
   (value_along(piece, part, parts) - piece[0]) * whole / change_over(piece)
 }
 
-fn cheapest_route(
+// The cheapest route that ends the target's move at each tick.
+fn cheapest_routes(
   earlier: [Route?],
   target: Target,
   heights: [Int],
-  end: Int,
   shortest: Int,
   ceiling: Int,
-) -> Route? {
+) -> List<Route?> {
   proved require earlier.size == heights.size and heights.size > 1 and stays_within(heights, whole)
-  proved require 0 <= end < heights.size and shortest >= 1 and costs_fit(earlier, most_moves)
-  claim if result is some(route) { extends(earlier, route, end) }
-  claim if ceiling == Int.max_value() and end >= shortest and earlier[end - shortest] is not none {
-    result is not none
+  proved require shortest >= 1 and costs_fit(earlier, most_moves)
+  claim result.size == heights.size
+  claim every end, found in result {
+    match found {
+      some(route) => extends(earlier, route, end) and route.start <= end - shortest
+      none => ceiling < Int.max_value() or end < shortest or earlier[end - shortest] is none
+    }
   }
 
   claim never panics
 
-  ticks = heights.size - 1
+  var routes = List<Route?>()
+  for end in 0..heights.size {
+    // Where the shape leaves a choice, a move ends when the call's does.
+    lateness = (end * whole / (heights.size - 1) - target.ends_at).abs() / 3
 
-  // Where the shape leaves a choice, a move ends when the call's does, and a break is brief.
-  lateness = (end * whole / ticks - target.ends_at).abs() / 3
-  var best: Route? = none, to_beat = ceiling
-  for start in 0..end - shortest + 1 {
-    invariant if best is some(route) { extends(earlier, route, end) }
-    invariant if best is none and ceiling == Int.max_value() {
-      to_beat == ceiling and every passed in 0..start { earlier[passed] is none }
+    // The start that was best a tick ago is seldom much worse now, so it rules out most others. An
+    // earlier one still wins a tie.
+    var best = if routes.last() is some(some(last)) {
+      route_under(ceiling, earlier, target, heights, last.start, end, lateness)
+    } else {
+      none
     }
 
-    before = earlier[start] else continue
-    slowness = if target.is_break { (end - start) * whole / ticks } else { 0 }
-    var cost = before.cost + lateness + slowness + size_error(target, heights[end] - heights[start])
+    var to_beat = if best is some(route) { route.cost + 1 } else { ceiling }
+    for start in 0..end - shortest + 1 {
+      invariant if best is some(route) {
+        extends(earlier, route, end) and route.start <= end - shortest
+      }
 
-    // Most starts have lost by now, and the bend is the slow part.
-    if cost >= to_beat { continue }
-    cost += weight_of_a_bend * bend_error(target, heights[start..=end])
-    if cost >= to_beat { continue }
-    best = Route { cost, start }
-    to_beat = cost
+      invariant if best is none and ceiling == Int.max_value() {
+        to_beat == ceiling and every passed in 0..start { earlier[passed] is none }
+      }
+
+      route = route_under(to_beat, earlier, target, heights, start, end, lateness) else continue
+      best = route
+      to_beat = route.cost
+    }
+
+    routes.push(best)
   }
 
-  best
+  routes
+}
+
+// The route that gives the move this start and end, if it costs less than `ceiling`.
+fn route_under(
+  ceiling: Int,
+  earlier: [Route?],
+  target: Target,
+  heights: [Int],
+  start: Int,
+  end: Int,
+  lateness: Int,
+) -> Route? {
+  proved require earlier.size == heights.size and stays_within(heights, whole)
+  proved require 0 <= start < end < heights.size
+    and costs_fit(earlier, most_moves)
+    and 0 <= lateness <= whole
+  claim if result is some(route) { route.start == start and extends(earlier, route, end) }
+  claim if ceiling == Int.max_value() and earlier[start] is not none { result is not none }
+  claim never panics
+
+  before = try earlier[start]
+
+  // Where the shape leaves a choice, a break is brief.
+  slowness = if target.is_break { (end - start) * whole / (heights.size - 1) } else { 0 }
+  var cost = before.cost + lateness + slowness + size_error(target, heights[end] - heights[start])
+
+  // Most starts have lost by now, and the bend is the slow part.
+  if cost >= ceiling { return none }
+  cost += weight_of_a_bend * bend_error(target, heights[start..=end])
+  if cost >= ceiling { return none }
+  Route { cost, start }
 }
 
 spec fn extends(earlier: [Route?], route: Route, end: Int) -> Bool {

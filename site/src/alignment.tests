@@ -55,3 +55,26 @@ test "a ceiling hides an alignment that reaches it, and changes no other" (scrib
   expect align_under(fit.cost + 1, classic(), drawing, none) == fit
   expect align_under(fit.cost, classic(), drawing, none) is none
 }
+
+test "each tick's route is the earliest of the cheapest, whichever was best a tick before" (
+  scribble: List<i8>,
+  costs: List<u8>,
+) {
+  heights = outline(scribble.map(pitch => 10 * Int(pitch)) + [0, 0, 0, 0, 0])
+  earlier = List.filled_by(heights.size, tick => some(Route {
+    cost: Int(costs.get(tick) else 0),
+    start: 0,
+  }))
+
+  for target in targets(classic(), none) {
+    for end, found in cheapest_routes(earlier, target, heights, 1, Int.max_value()) {
+      lateness = (end * whole / (heights.size - 1) - target.ends_at).abs() / 3
+      all = List
+        .filled_by(end, start => start)
+        .filter_map(
+          start => route_under(Int.max_value(), earlier, target, heights, start, end, lateness)
+        )
+      expect found == all.min_by(route => (route.cost, route.start))
+    }
+  }
+}

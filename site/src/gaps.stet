@@ -31,7 +31,9 @@ pub fn compare_across_gaps(call: Call, drawing: [Int], lifts: [Int], gaps: [Int]
 }
 
 // A move that's left out costs so much shape that a misreading could score better.
-fn merit(review: Review) -> (Bool, Bool, Int) { (review.is_good_copy(), review.left_out is not none, review.shape) }
+fn merit(review: Review) -> (Bool, Bool, Int) {
+  (review.is_good_copy(), review.left_out is not none, review.shape)
+}
 
 fn ticks_kept(size: Size, gaps: [Int]) -> List<Int> {
   claim every tick in result { 0 <= tick < size }

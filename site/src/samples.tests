@@ -47,7 +47,11 @@ pub fn curved_and_straight(call: Call) -> List<List<Int>> {
 pub fn traced(pitches: [Int], gaps: [Int]) -> Sketch {
   var ink = Sketch()
   for tick, pitch in pitches {
-    if gaps.has(tick) { ink.begin_stroke() } else { ink = ink.with_line(Spot { tick, pitch }, Spot { tick, pitch }) }
+    if gaps.has(tick) {
+      ink.begin_stroke()
+    } else {
+      ink = ink.with_line(Spot { tick, pitch }, Spot { tick, pitch })
+    }
   }
 
   ink

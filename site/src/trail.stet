@@ -9,7 +9,8 @@ pub view Trail(points: List<Point>, singer: Singer, doubled: Int? = none, ...g) 
   <g ...>
     <path class="glow" d={@path}/>
     <path class="line" d={@path}/>
-    if playback.position(singer) is some(ticks) and point_after(points, ticks, doubled) is some(point) {
+    if playback.position(singer) is some(ticks)
+        and point_after(points, ticks, doubled) is some(point) {
       // The sky is stretched to fit the window, which would squash a circle but not a line's cap.
       <path class="glow around-spark" d={path_of([point, point])}/>
       <path class="spark" d={path_of([point, point])}/>
