@@ -29,10 +29,11 @@ pub fn open_night(night: SavedNight) -> BrowserTab {
   tab
 }
 
-// Opens the page with Tarn waiting to sing.
-pub fn open_with_tarn(call: Call = classic()) -> BrowserTab {
+// Opens the page with Tarn waiting to sing, and with Moss in the pack if there's a `known` call.
+pub fn open_with_tarn(call: Call = classic(), known: Call? = none) -> BrowserTab {
   tarn = Wolf { name: "Tarn", call }
-  open_night(SavedNight { pack: [], caller: tarn, ear: Ear(), has_seen_call: false })
+  pack: List<Wolf> = if known is some(song) { [Wolf { name: "Moss", call: song }] } else { [] }
+  open_night(SavedNight { pack, caller: tarn, ear: Ear(), has_seen_call: false })
 }
 
 // A night in which some wolves have joined, and none is calling.
@@ -48,8 +49,8 @@ pub fn night_with(pack_size: Int) -> SavedNight {
 }
 
 // Opens the page, and hears Tarn out.
-pub fn ready_to_draw(call: Call = classic()) -> BrowserTab {
-  tab = open_with_tarn(call: call)
+pub fn ready_to_draw(call: Call = classic(), known: Call? = none) -> BrowserTab {
+  tab = open_with_tarn(call: call, known: known)
   tab.click("Listen")
   wait(5s)
   tab
@@ -93,8 +94,8 @@ pub fn answer(tab: BrowserTab, corners: [(Int, Int)], raised_by: Int = 0) {
 }
 
 // Draws some strokes for this call, and howls them back.
-pub fn review_on_page(call: Call, strokes: [List<(Int, Int)>]) -> BrowserTab {
-  tab = ready_to_draw(call: call)
+pub fn review_on_page(call: Call, strokes: [List<(Int, Int)>], known: Call? = none) -> BrowserTab {
+  tab = ready_to_draw(call: call, known: known)
   tab.set_reduced_motion(true)
   for corners in strokes { draw(tab, corners) }
   tab.click("Howl back")
