@@ -2,7 +2,7 @@
 import test_tabs
 import ./call { Call }
 import ./playing { SilentSpeaker, review_on_page, scores }
-import ./samples { break_down, fall, hold, rise }
+import ./samples { break_down, break_up, fall, hold, rise }
 import ./voice { Speaker }
 
 test "an old call with a gap in its hold wins nothing" with test_tabs, Speaker = SilentSpeaker {} {
@@ -14,4 +14,32 @@ test "an old call with a gap in its hold wins nothing" with test_tabs, Speaker =
     known: known,
   )
   expect scores(tab) == ["76", "100", "28"] and tab.is_visible("Your pack 1 of 8")
+}
+
+test "an old call wins nothing though it's like the caller's once its gap is closed up"
+    with test_tabs, Speaker = SilentSpeaker {} {
+  known = Call { start: 15, moves: [rise(4, 21), hold(37), fall(12, 46)] }
+  call = Call { start: 15, moves: [hold(21), fall(5, 29), hold(25), fall(5, 29)] }
+  tab = review_on_page(
+    call,
+    [[(2, 1500), (23, 1900)], [(36, 1900), (60, 1900), (106, 700)]],
+    known: known,
+  )
+  expect tab.is_visible("Your pack 1 of 8")
+}
+
+test "an old call wins nothing though it's like the caller's when it's drawn in straight lines"
+    with test_tabs, Speaker = SilentSpeaker {} {
+  known = Call {
+    start: 3,
+    moves: [rise(9, 29), break_down(7), rise(10, 29), break_up(4), hold(25), fall(9, 29)],
+  }
+
+  call = Call {
+    start: 7,
+    moves: [rise(5, 21), fall(9, 18), break_up(7), rise(9, 18), hold(24), fall(9, 24)],
+  }
+
+  corners = [(2, 300), (31, 1200), (32, 500), (61, 1500), (62, 1900), (87, 1900), (116, 1000)]
+  expect review_on_page(call, [corners], known: known).is_visible("Your pack 1 of 8")
 }
