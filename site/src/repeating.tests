@@ -1,8 +1,12 @@
 // Repeating the call of a wolf that's in the pack never wins a new wolf.
 import test_tabs
 import ./call { Call }
+import ./ear { Ear }
 import ./playing { SilentSpeaker, review_on_page, scores }
-import ./samples { break_down, break_up, fall, hold, rise }
+import ./samples {
+  attempt_at, break_down, break_up, curved_and_straight, fall, gaps_in_holds, hold, pack_of_calls,
+  rise, traced,
+}
 import ./voice { Speaker }
 
 test "an old call with a gap in its hold wins nothing" with test_tabs, Speaker = SilentSpeaker {} {
@@ -42,4 +46,18 @@ test "an old call wins nothing though it's like the caller's when it's drawn in 
 
   corners = [(2, 300), (31, 1200), (32, 500), (61, 1500), (62, 1900), (87, 1900), (116, 1000)]
   expect review_on_page(call, [corners], known: known).is_visible("Your pack 1 of 8")
+}
+
+test "no call in a pack wins a later wolf, wherever the pen is lifted in its holds" {
+  set_time_limit(120s)
+  pack = pack_of_calls(each(0..4), Ear())
+  for seat, call in pack {
+    for known in pack[..seat] {
+      for line in curved_and_straight(known) {
+        for gap in [3, 12] {
+          expect not attempt_at(call, traced(line, gaps_in_holds(line, gap))).review.is_good_copy()
+        }
+      }
+    }
+  }
 }
