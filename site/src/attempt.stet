@@ -1,16 +1,23 @@
 // An attempt is a sketch that has been howled back, with its review. It's all that the page shows
 // of a review, and only this file can make one.
 
-import ./call { kinds_heard }
-import ./contour { cut_in_order_but }
+import ./call { Call, kinds_heard }
+import ./contour { cut_in_order_but, farthest_pitch, is_transposed, stays_within }
 import ./gaps { compare_across_gaps, height_is_ignored_across_gaps }
 import ./night { Wolf }
+import ./overlay { retraces }
 import ./review { Review, Skill, can_review, shortest_drawing }
 import ./sketch { Sketch, contours_transpose, is_drawn_higher }
 
-pub type Attempt { pub readonly wolf: Wolf, pub readonly ink: Sketch, pub readonly review: Review }
+// `pack` has the wolves that had already joined.
+pub type Attempt {
+  pub readonly wolf: Wolf,
+  pub readonly ink: Sketch,
+  pub readonly review: Review,
+  pack: List<Wolf>,
+}
   claim can_review(@ink.contour())
-  claim @review == compare_across_gaps(@wolf.call, @ink.contour(), @ink.lifts(), @ink.brief_gaps())
+  claim @review == review_of(@wolf.call, @ink, @pack)
   claim cut_in_order_but(
     @review.cuts,
     @wolf.call.moves.size,
@@ -28,29 +35,79 @@ pub type Attempt { pub readonly wolf: Wolf, pub readonly ink: Sketch, pub readon
     every note in @review.notes { note.verdict is not :flattened | :reversed }
   }
 
+  // A pack wolf's call wins no other.
+  claim if repeats_any(@pack, @ink.contour(), @ink.gaps()) { not @review.is_good_copy() }
+
 // Any sketch that's long enough gets its review.
-pub fn Attempt.of(wolf: Wolf, ink: Sketch) -> Attempt? {
+pub fn Attempt.of(wolf: Wolf, ink: Sketch, pack: [Wolf]) -> Attempt? {
   claim never panics
   claim terminates
   claim (result is none) == (ink.contour().size < shortest_drawing)
-  claim if result is some(attempt) { attempt.wolf == wolf and identical(attempt.ink, ink) }
+  claim if result is some(attempt) {
+    attempt.wolf == wolf and identical(attempt.ink, ink) and attempt.pack == pack
+  }
 
-  drawing = ink.contour()
-  if drawing.size < shortest_drawing { return none }
-  Attempt {
-    wolf,
-    ink,
-    review: compare_across_gaps(wolf.call, drawing, ink.lifts(), ink.brief_gaps()),
+  if ink.contour().size < shortest_drawing { return none }
+  Attempt { wolf, ink, review: review_of(wolf.call, ink, pack), pack }
+}
+
+// Calls are told apart by scoring one copy of each. Another copy, with straight strokes or with
+// gaps, can be aligned quite differently and scrape a win, so it's held to the same half marks.
+fn review_of(call: Call, ink: Sketch, pack: [Wolf]) -> Review {
+  proved require can_review(ink.contour())
+
+  spec scored = compare_across_gaps(call, ink.contour(), ink.lifts(), ink.brief_gaps())
+  claim result == scored or (scored.is_good_copy() and repeats_any(pack, ink.contour(), ink.gaps()))
+
+  review = compare_across_gaps(call, ink.contour(), ink.lifts(), ink.brief_gaps())
+  if review.is_good_copy() and repeats_any(pack, ink.contour(), ink.gaps()) {
+    Review { ..review, shape: 50 }
+  } else {
+    review
+  }
+}
+
+fn repeats_any(pack: [Wolf], drawing: [Int], gaps: [Int]) -> Bool {
+  proved require stays_within(drawing, farthest_pitch)
+  claim result == any known in pack { retraces(known.call.contour(), drawing, gaps) }
+  claim never panics
+  claim terminates
+
+  pack.any(known => retraces(known.call.contour(), drawing, gaps))
+}
+
+// Nobody can win a new wolf by copying the call of one in the pack, at any height, wherever they
+// lift the pen and for however long.
+pub proof fn repeating_wins_nothing(attempt: Attempt, known: Wolf, cents: Int) {
+  require attempt.pack.has(known)
+
+  spec (song, drawing, gaps) = (known.call.contour(), attempt.ink.contour(), attempt.ink.gaps())
+  spec is_exact_copy = drawing.size == song.size
+    and drawing[0] == song[0] + cents
+    and every tick, pitch in drawing { pitch == song[tick] + cents or gaps.has(tick) }
+
+  claim if is_exact_copy { not attempt.review.is_good_copy() }
+
+  if is_exact_copy {
+    prove retraces(song, drawing, gaps)
+    prove repeats_any(attempt.pack, drawing, gaps)
   }
 }
 
 // Whatever strokes are made, making them all higher or lower gets the very same review. So drawing
 // too high never lowers the shape score.
-pub proof fn drawing_higher_changes_nothing(wolf: Wolf, low: Sketch, high: Sketch, cents: Int) {
+pub proof fn drawing_higher_changes_nothing(
+  wolf: Wolf,
+  pack: [Wolf],
+  low: Sketch,
+  high: Sketch,
+  cents: Int,
+) {
   require is_drawn_higher(low, high, cents)
 
   // Only running out of memory could keep these from returning.
-  claim if Attempt.of(wolf, low) returns at_pitch and Attempt.of(wolf, high) returns too_high {
+  claim if Attempt.of(wolf, low, pack) returns at_pitch
+      and Attempt.of(wolf, high, pack) returns too_high {
     too_high?.review == at_pitch?.review
   }
 
@@ -58,5 +115,17 @@ pub proof fn drawing_higher_changes_nothing(wolf: Wolf, low: Sketch, high: Sketc
   if low.contour().size >= shortest_drawing {
     (lifts, gaps) = (low.lifts(), low.brief_gaps())
     height_is_ignored_across_gaps(wolf.call, low.contour(), high.contour(), lifts, gaps, cents)
+    repeats_at_any_height(pack, low.contour(), high.contour(), low.gaps(), cents)
+    prove review_of(wolf.call, high, pack) == review_of(wolf.call, low, pack)
+  }
+}
+
+proof fn repeats_at_any_height(pack: [Wolf], low: [Int], high: [Int], gaps: [Int], cents: Int) {
+  require stays_within(low, farthest_pitch) and stays_within(high, farthest_pitch)
+  require is_transposed(low, high, cents)
+  claim repeats_any(pack, high, gaps) == repeats_any(pack, low, gaps)
+
+  prove every known in pack {
+    retraces(known.call.contour(), high, gaps) == retraces(known.call.contour(), low, gaps)
   }
 }

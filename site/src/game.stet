@@ -64,7 +64,7 @@ pub fn hear_drawing() {
 
 pub fn howl_back() {
   :drawing(wolf) = copy @round else return
-  attempt = Attempt.of(wolf, pen.ink) else return
+  attempt = Attempt.of(wolf, pen.ink, @tonight.pack) else return
 
   // A tab that was frozen may not have heard that its wolf has gone.
   @saved.read_again()

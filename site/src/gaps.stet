@@ -23,7 +23,12 @@ pub fn compare_across_gaps(call: Call, drawing: [Int], lifts: [Int], gaps: [Int]
 
   // Otherwise it's just the review of the closed-up line, with no allowance made.
   spec left = ticks_kept(drawing.size, gaps)
-  claim result == as_held or (left.size >= shortest_drawing and result == Review { ..compare(call, pitches_at(drawing, left), lifts: places_in(left, lifts)), cuts: result.cuts })
+  claim result == as_held
+    or (left.size >= shortest_drawing
+      and result == Review {
+        ..compare(call, pitches_at(drawing, left), lifts: places_in(left, lifts)),
+        cuts: result.cuts,
+      })
 
   held = compare(call, drawing, lifts: lifts)
   if held.left_out is not none { return held }

@@ -1,6 +1,8 @@
 // Lays one contour over another, with none of the review's alignment or scoring. So whatever
 // becomes of the shape score, this still keeps look-alikes out of the pack.
 
+import ./contour { cents_per_semitone, farthest_pitch, stays_within }
+
 // Contours are compared at the points that divide each into this many parts.
 const parts = 100
 
@@ -43,4 +45,16 @@ pub fn lie_apart(a: [Int], b: [Int]) -> Bool {
   points = parts + 1
   prove every shift: Int { square(points * shift + total) >= 0 }
   points * squares - total * total >= points * points * least_distance * least_distance
+}
+
+// Whether a drawing is as long as a call, and all its ink lies along it from wherever it starts.
+// Straight strokes are within a semitone of a wolf's curves. `gaps` has the ticks with no ink.
+pub fn retraces(sung: [Int], drawing: [Int], gaps: [Int]) -> Bool {
+  proved require stays_within(sung, farthest_pitch) and stays_within(drawing, farthest_pitch)
+  claim never panics
+  claim terminates
+
+  drawing.size == sung.size and every tick, pitch in drawing {
+    gaps.has(tick) or (pitch - drawing[0] - (sung[tick] - sung[0])).abs() <= cents_per_semitone
+  }
 }

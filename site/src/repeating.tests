@@ -1,11 +1,13 @@
 // Repeating the call of a wolf that's in the pack never wins a new wolf.
+import random
 import test_tabs
 import ./call { Call }
 import ./ear { Ear }
+import ./overlay { retraces }
 import ./playing { SilentSpeaker, review_on_page, scores }
 import ./samples {
-  attempt_at, break_down, break_up, curved_and_straight, fall, gaps_in_holds, hold, pack_of_calls,
-  rise, traced,
+  any_call, attempt_at, break_down, break_up, curved_and_straight, fall, gaps_in_holds, hold,
+  pack_of_calls, rise, traced,
 }
 import ./voice { Speaker }
 
@@ -55,9 +57,34 @@ test "no call in a pack wins a later wolf, wherever the pen is lifted in its hol
     for known in pack[..seat] {
       for line in curved_and_straight(known) {
         for gap in [3, 12] {
-          expect not attempt_at(call, traced(line, gaps_in_holds(line, gap))).review.is_good_copy()
+          ink = traced(line, gaps_in_holds(line, gap))
+          expect not attempt_at(call, ink, known: pack[..seat]).review.is_good_copy()
         }
       }
+    }
+  }
+}
+
+test "any call is known again, curved or straight, at any height and with gaps anywhere" (
+  seed: u32,
+  height: i16,
+) {
+  var rng = random.new(seed)
+  call = any_call(edit rng)
+  for line in curved_and_straight(call) {
+    gaps = List.filled_by(rng.below(100), _ => rng.between(1, line.size - 2))
+    ink = traced(line.map(pitch => pitch + height), gaps)
+    expect retraces(call.contour(), ink.contour(), ink.gaps())
+  }
+}
+
+test "a copy of the caller isn't taken for an old call" {
+  set_time_limit(120s)
+  pack = pack_of_calls(each(0..4), Ear())
+  for seat, call in pack {
+    for line in curved_and_straight(call) {
+      ink = traced(line, gaps_in_holds(line, 12))
+      expect attempt_at(call, ink, known: pack[..seat]).review.is_good_copy()
     }
   }
 }

@@ -69,8 +69,9 @@ pub fn gaps_in_holds(pitches: [Int], gap: Int) -> List<Int> {
   gaps
 }
 
-pub fn attempt_at(call: Call, ink: Sketch) -> Attempt {
-  Attempt.of(Wolf { name: "Tarn", call }, ink) else panic("the line is too short")
+pub fn attempt_at(call: Call, ink: Sketch, known: [Call] = []) -> Attempt {
+  pack = known.map(song => Wolf { name: "Moss", call: song })
+  Attempt.of(Wolf { name: "Tarn", call }, ink, pack) else panic("the line is too short")
 }
 
 pub fn ear_after(tries: [(Move, Verdict)]) -> Ear {

@@ -125,6 +125,14 @@ pub fn Sketch.lifts(self) -> List<Int> {
     .filter(tick => strokes[tick] is not none and strokes[tick] != strokes[tick - 1])
 }
 
+// The ticks of the contour that have no ink, and any after its end.
+pub fn Sketch.gaps(self) -> List<Int> {
+  claim never panics
+
+  strokes = @strokes[@start()..]
+  List.filled_by(strokes.size, tick => tick).filter(tick => strokes[tick] is none)
+}
+
 // This is just under half a second, which is the briefest hold that a wolf sings.
 const longest_brief_gap = 12
 
@@ -205,7 +213,8 @@ spec fn is_raised(spot: Spot, high: Spot, cents: Int) -> Bool {
 pub proof fn contours_transpose(low: Sketch, high: Sketch, cents: Int) {
   require is_drawn_higher(low, high, cents)
   claim is_transposed(low.contour(), high.contour(), cents)
-  claim low.lifts() == high.lifts() and low.brief_gaps() == high.brief_gaps()
+  claim low.lifts() == high.lifts() and low.gaps() == high.gaps()
+  claim low.brief_gaps() == high.brief_gaps()
 
   prove every tick in 0..=sky_ticks {
     high.ink[tick] == low.ink[tick].map(pitch => pitch + cents)

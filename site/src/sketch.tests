@@ -30,7 +30,7 @@ test "a lift is wherever one stroke's ink follows another's, counted from the fi
 
 test "a gap is brief if it's under half a second, and is counted from the first ink" {
   sketch = Sketch().with_line(at(10, 0), at(11, 0)).with_line(at(14, 0), at(15, 0))
-  expect sketch.brief_gaps() == [2, 3]
+  expect sketch.brief_gaps() == [2, 3] and sketch.gaps()[..3] == [2, 3, 6]
   expect sketch.with_line(at(28, 900), at(30, 900)).brief_gaps().size == 2 + 12
   expect sketch.with_line(at(29, 900), at(30, 900)).brief_gaps() == [2, 3]
 }
