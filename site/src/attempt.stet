@@ -88,10 +88,7 @@ pub proof fn repeating_wins_nothing(attempt: Attempt, known: Wolf, cents: Int) {
 
   claim if is_exact_copy { not attempt.review.is_good_copy() }
 
-  if is_exact_copy {
-    prove retraces(song, drawing, gaps)
-    prove repeats_any(attempt.pack, drawing, gaps)
-  }
+  if is_exact_copy { prove retraces(song, drawing, gaps) }
 }
 
 // Whatever strokes are made, making them all higher or lower gets the very same review. So drawing
@@ -116,7 +113,6 @@ pub proof fn drawing_higher_changes_nothing(
     (lifts, gaps) = (low.lifts(), low.brief_gaps())
     height_is_ignored_across_gaps(wolf.call, low.contour(), high.contour(), lifts, gaps, cents)
     repeats_at_any_height(pack, low.contour(), high.contour(), low.gaps(), cents)
-    prove review_of(wolf.call, high, pack) == review_of(wolf.call, low, pack)
   }
 }
 
@@ -124,8 +120,4 @@ proof fn repeats_at_any_height(pack: [Wolf], low: [Int], high: [Int], gaps: [Int
   require stays_within(low, farthest_pitch) and stays_within(high, farthest_pitch)
   require is_transposed(low, high, cents)
   claim repeats_any(pack, high, gaps) == repeats_any(pack, low, gaps)
-
-  prove every known in pack {
-    retraces(known.call.contour(), high, gaps) == retraces(known.call.contour(), low, gaps)
-  }
 }
