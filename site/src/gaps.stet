@@ -6,7 +6,7 @@ import ./call { Call }
 import ./contour { cut_in_order_but, is_transposed }
 import ./review { Review, can_review, compare, height_is_ignored, shortest_drawing }
 
-// `gaps` has the ticks of the drawing that may be left out.
+// `gaps` has the ticks of the drawing that may be closed up.
 pub fn compare_across_gaps(call: Call, drawing: [Int], lifts: [Int], gaps: [Int]) -> Review {
   require can_review(drawing)
   claim never panics
