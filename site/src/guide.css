@@ -22,5 +22,4 @@ button {
 button svg { width: 2.5rem; height: 3.25rem; overflow: visible; color: var(--moonlight); }
 
 .weak { color: var(--firelight); }
-.tries { display: flex; color: var(--good); }
-.missed { color: var(--bad); }
+.tries { display: flex; }

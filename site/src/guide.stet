@@ -1,9 +1,9 @@
 // The five moves, each with an example to hear and the listener's latest tries at it.
 
-import icons { Icon }
 import ./call { Call, Kind, Move }
 import ./ear { Ear }
 import ./figure { points_of, sky_height }
+import ./mark { Mark }
 import ./pen
 import ./playback
 import ./trail { Trail }
@@ -67,10 +67,6 @@ view Tries(ear: Ear, kind: Kind) {
     role="img"
     aria-label="{kind.label}: missed {misses} of the last {verdicts.size}"
   >
-    for index, verdict in verdicts key index {
-      <span class.missed={verdict.is_miss}>
-        <Icon name={if verdict.is_miss { icons.x } else { icons.check }}/>
-      </span>
-    }
+    for index, verdict in verdicts key index { <Mark verdict={verdict}/> }
   </span>
 }

@@ -1,8 +1,9 @@
 import test_tabs { css, role, wait }
 import ./playing {
   SilentSpeaker, answer, corners_heard, last_played, name_of_step, open_with_tarn, ready_to_draw,
-  reversed_break, tarns_corners,
+  reversed_break, review_on_page, scores, smoothed_break, tarns_corners,
 }
+import ./samples { classic }
 import ./voice { Speaker }
 
 with test_tabs, Speaker = SilentSpeaker {}
@@ -34,7 +35,7 @@ test "after a break down is reversed, the guide says so and the next call has tw
     == ["Lately you’ve reversed downward breaks, so each new wolf sings at least two."]
   expect tab.is_visible(role(:img, "Break down: missed 1 of the last 1"))
   expect tab.is_visible(role(:img, "Rise: missed 0 of the last 1"))
-  expect tab.texts(css("li.weak")) == ["Break down"] and tab.count(css(".tries .missed")) == 1
+  expect tab.texts(css("li.weak")) == ["Break down"] and tab.count(css(".tries .cross")) == 1
 }
 
 test "a weakness outlasts a successful retry and a new night" {
@@ -46,4 +47,14 @@ test "a weakness outlasts a successful retry and a new night" {
   tab.click("Start over")
   tab.click("Let them go")
   expect tab.is_visible("Your pack 0 of 8") and tab.texts(css("li.weak")) == ["Break down"]
+}
+
+test "a smoothed break has the review's dash in the record, and isn't a miss" {
+  tab = review_on_page(classic(), [smoothed_break])
+  expect scores(tab) == ["82", "100", "76"]
+  expect tab.count(css(".moves .tick")) == 3 and tab.count(css(".moves li:nth-child(3) .dash")) == 1
+  tab.click("Next wolf")
+  expect tab.count(css(".tries .tick")) == 2 and tab.count(css(".tries .cross")) == 0
+  expect tab.count(css(`[aria-label="Break down: missed 0 of the last 1"] .dash`)) == 1
+  expect tab.count(css(".weak")) == 0
 }

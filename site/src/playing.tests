@@ -87,6 +87,11 @@ pub const reversed_break: List<(Int, Int)> = [
   (0, 700), (30, 1700), (59, 1700), (60, 2200), (100, 1500),
 ]
 
+// Tarn's call, drawn three semitones low and with a slide for its break.
+pub const smoothed_break: List<(Int, Int)> = [
+  (2, 400), (32, 1400), (61, 1400), (73, 900), (113, 200),
+]
+
 // Draws a line five ticks in from the edge of the sky, and howls it back.
 pub fn answer(tab: BrowserTab, corners: [(Int, Int)], raised_by: Int = 0) {
   draw(tab, corners.map(((tick, pitch)) => (tick + 5, pitch + raised_by)))

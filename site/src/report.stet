@@ -1,7 +1,7 @@
 // The review of a drawing: its three scores, and what became of each move.
 
-import icons { Icon }
 import ./attempt { Attempt }
+import ./mark { Mark }
 import ./review { Note, Skill }
 import ./wording { remark_on, size_of }
 
@@ -41,18 +41,12 @@ view Score(skill: Skill, score: Int) {
 }
 
 view MoveRow(number: Int, note: Note) {
-  live is_caught = note.verdict == :caught
-
-  <li class.caught={@is_caught} class.missed={note.verdict.is_miss}>
+  <li class.caught={note.verdict == :caught} class.missed={note.verdict.is_miss}>
     <span class="ordinal" aria-hidden="true">"{number}"</span>
     <div>
       <p class="sung"><strong>{note.move.kind.label}</strong> " {size_of(note.move)}"</p>
       <p class="remark">{remark_on(note)}</p>
     </div>
-    <Icon
-      name={
-        if @is_caught { icons.check } else if note.verdict.is_miss { icons.x } else { icons.minus }
-      }
-    />
+    <Mark verdict={note.verdict}/>
   </li>
 }

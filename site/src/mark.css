@@ -1,0 +1,4 @@
+span { display: flex; }
+.tick { color: var(--good); }
+.cross { color: var(--bad); }
+.dash { color: var(--firelight); }
