@@ -55,10 +55,14 @@ aside {
     min-height: 0;
   }
 
+  .scene.reviewing {
+    grid-template-areas: ". header ." ". sky ." ". controls ." ". side ." "valley valley valley";
+  }
+
   header { grid-template-columns: 1fr auto; gap: 0; }
   header > :global(.prompt) { grid-area: 2 / span 2; }
 
-  aside {
+  .scene:not(.reviewing) aside {
     margin-top: -0.75rem;
     border: 0;
     border-radius: 0;

@@ -16,7 +16,7 @@ with Speaker = Synth {}
 
 view Page() {
   <main on.keydown={keys.press_anywhere(event)}>
-    <div class="scene">
+    <div class="scene" class.reviewing={game.round is :reviewing(_)}>
       <Stars/>
       <header>
         <h1>"Draw That Howl"</h1><Prompt/><div class="row"><KeysButton/><ChorusButton/></div>

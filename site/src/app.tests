@@ -1,9 +1,9 @@
 import test_tabs { css, open_blank_tab, open_tab, wait }
 import ./playing {
   SilentSpeaker, answer, corners_heard, draw, last_played, open_with_tarn, ready_to_draw,
-  reversed_break,
+  reversed_break, scores, too_deep,
 }
-import ./samples { classic }
+import ./samples { classic, shallow }
 import ./voice { Voice }
 
 with test_tabs, Speaker = SilentSpeaker {}
@@ -52,4 +52,17 @@ test "the page fits the window, and the sky stays still under the pen" {
   expect not tab.overflows_horizontally(css("html, header, .controls, aside"))
   tab.click("Howl back")
   expect not tab.overflows_horizontally(css("html, header, .controls, aside"))
+}
+
+test "on a phone the review is straight under the buttons, and its scores need no scrolling" {
+  tab = ready_to_draw(call: shallow())
+  tab.resize(390, 760)
+  draw(tab, too_deep)
+  tab.click("Howl back")
+  expect scores(tab) == ["94", "20", "100"]
+  (buttons, review) = (tab.bounding_box(css(".controls")), tab.bounding_box(css("aside")))
+  expect tab.bounding_box(css(".scene")).y == 0.0
+  expect 0.0 <= review.y - (buttons.y + buttons.height) <= 16.0
+  expect tab.bounding_boxes(css(".scores > div")).all(score => score.y + score.height <= 760.0)
+  expect tab.bounding_box(css(".valley")).y >= review.y + review.height
 }

@@ -92,6 +92,9 @@ pub const smoothed_break: List<(Int, Int)> = [
   (2, 400), (32, 1400), (61, 1400), (73, 900), (113, 200),
 ]
 
+// The shallow call, five times as deep.
+pub const too_deep: List<(Int, Int)> = [(2, 2200), (37, 200), (72, 200), (107, 2200)]
+
 // Draws a line five ticks in from the edge of the sky, and howls it back.
 pub fn answer(tab: BrowserTab, corners: [(Int, Int)], raised_by: Int = 0) {
   draw(tab, corners.map(((tick, pitch)) => (tick + 5, pitch + raised_by)))

@@ -26,6 +26,9 @@ pub fn soaring() -> Call {
   Call { start: 3, moves: [rise(12, 20), break_up(4), hold(40), fall(9, 45)] }
 }
 
+// It only covers four semitones.
+pub fn shallow() -> Call { Call { start: 7, moves: [fall(4, 35), hold(35), rise(4, 35)] } }
+
 // A drawing made of straight lines between corners, each of which is a tick and a pitch.
 pub fn through(corners: [(Int, Int)]) -> List<Int> {
   var pitches: List<Int> = [corners[0].1]
