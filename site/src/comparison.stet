@@ -2,8 +2,8 @@
 
 import ./attempt { Attempt }
 import ./figure {
-  aligned_points, doubled_tick, drawn_points, morph, path_of, points_of, sky_height, sky_width,
-  x_of,
+  aligned_points, aligned_scale, doubled_tick, drawn_points, morph, path_of, points_of, sky_height,
+  sky_width, x_of,
 }
 import ./game
 import ./trail { Trail }
@@ -16,10 +16,13 @@ pub view Comparison(attempt: Attempt) {
 
   live call = attempt.wolf.call
   live joints = @call.joints()
-  live sung = points_of(@call.contour())
+  live as_sung = points_of(@call.contour())
+  live fitted = points_of(@call.contour(), scale: aligned_scale(attempt))
   live as_drawn = drawn_points(attempt)
   live aligned = aligned_points(attempt)
-  live drawn = morph(@as_drawn, @aligned, @stretch * @stretch * (3.0 - 2.0 * @stretch))
+  live eased = @stretch * @stretch * (3.0 - 2.0 * @stretch)
+  live sung = morph(@as_sung, @fitted, @eased)
+  live drawn = morph(@as_drawn, @aligned, @eased)
 
   task follow_switch {
     restart on game.is_aligned

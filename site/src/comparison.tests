@@ -1,7 +1,9 @@
 import test_tabs { BrowserTab, css, wait }
 import ./call { Call }
-import ./playing { SilentSpeaker, answer, line, ready_to_draw, reversed_break }
-import ./samples { break_up, fall, hold, rise }
+import ./playing {
+  SilentSpeaker, answer, line, ready_to_draw, reversed_break, review_on_page, scores, too_deep,
+}
+import ./samples { break_up, fall, hold, rise, shallow }
 import ./voice { Speaker }
 
 with test_tabs, Speaker = SilentSpeaker {}
@@ -80,4 +82,25 @@ test "a break after a move that's left out is still a break in the stretched lin
   tab.click("Aligned")
   wait(1s)
   expect corners(tab, "drawing", [20, 21, 22]) == ["200.0 240.0", "200.0 240.0", "208.0 140.0"]
+}
+
+test "a line that would be slid out of the sky takes the call with it, until they're unaligned" {
+  tab = review_on_page(shallow(), [too_deep])
+  expect scores(tab) == ["94", "20", "100"]
+
+  // The line is slid down by seven semitones, and then both are raised by six.
+  expect corners(tab, "call", [0, 35, 105]) == ["0.0 220.0", "280.0 300.0", "840.0 220.0"]
+  expect corners(tab, "drawing", [0, 35, 105]) == ["0.0 60.0", "280.0 460.0", "840.0 60.0"]
+  expect tab.count(css(`.tie[d="M280.0 300.0L280.0 460.0"]`)) == 1
+  tab.click("Aligned")
+  expect corners(tab, "call", [0, 35]) == ["0.0 340.0", "280.0 420.0"]
+  expect corners(tab, "drawing", [0, 35]) == ["16.0 40.0", "296.0 440.0"]
+}
+
+test "a line that's taller than the sky is shrunk into it, and so is the call" {
+  tab = review_on_page(shallow(), [[(2, 2200), (37, -800), (72, -800), (107, 2200)]])
+
+  // The sky now shows 32 semitones, so the call's four are 60 units and the line's thirty are 450.
+  expect corners(tab, "call", [0, 35]) == ["0.0 210.0", "280.0 270.0"]
+  expect corners(tab, "drawing", [0, 35]) == ["0.0 15.0", "280.0 465.0"]
 }

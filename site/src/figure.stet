@@ -11,10 +11,20 @@ pub data Point { x: F64, y: F64 }
 
 pub fn x_of(tick: F64) -> F64 { tick * sky_width / F64(sky_ticks) }
 
-pub fn y_of(pitch: Int) -> F64 { F64(sky_cents - pitch) * sky_height / F64(sky_cents) }
+// The pitches at the bottom and the top of the picture.
+pub data Scale { bottom: Int, top: Int }
 
-pub fn points_of(pitches: [Int], start: Int = 0) -> List<Point> {
-  List.filled_by(pitches.size, tick => Point { x: x_of(F64(start + tick)), y: y_of(pitches[tick]) })
+const usual_scale = Scale { bottom: 0, top: sky_cents }
+
+pub fn y_of(pitch: Int, scale: Scale = usual_scale) -> F64 {
+  (F64(scale.top) - F64(pitch)) * sky_height / (F64(scale.top) - F64(scale.bottom))
+}
+
+pub fn points_of(pitches: [Int], start: Int = 0, scale: Scale = usual_scale) -> List<Point> {
+  List.filled_by(pitches.size, tick => Point {
+    x: x_of(F64(start + tick)),
+    y: y_of(pitches[tick], scale: scale),
+  })
 }
 
 // The SVG path through some points.
@@ -60,12 +70,11 @@ pub fn aligned_points(attempt: Attempt) -> List<Point> {
   claim result.size == point_count(attempt)
   claim never panics
 
-  (pitches, joints) = (attempt.wolf.call.contour(), attempt.wolf.call.joints())
-  (drawing, cuts) = (attempt.ink.contour(), attempt.review.cuts)
-  lift = (total_at(pitches, joints) - total_at(drawing, cuts)) / cuts.size
+  (joints, cuts) = (attempt.wolf.call.joints(), attempt.review.cuts)
+  (drawing, scale) = (slid_to_call(attempt), aligned_scale(attempt))
   var points = List.filled_by(drawing.size, tick => Point {
     x: x_of(aligned_tick(tick, cuts, joints)),
-    y: y_of(drawing[tick] + lift),
+    y: y_of(drawing[tick], scale: scale),
   })
 
   if attempt.review.left_out is some(index) {
@@ -73,6 +82,42 @@ pub fn aligned_points(attempt: Attempt) -> List<Point> {
   }
 
   points
+}
+
+fn slid_to_call(attempt: Attempt) -> List<Int> {
+  claim result.size == attempt.ink.contour().size and stays_within(result, 3 * farthest_pitch)
+  claim never panics
+
+  (pitches, joints) = (attempt.wolf.call.contour(), attempt.wolf.call.joints())
+  (drawing, cuts) = (attempt.ink.contour(), attempt.review.cuts)
+  lift = (total_at(pitches, joints) - total_at(drawing, cuts)) / cuts.size
+  drawing.map(pitch => pitch + lift)
+}
+
+// This leaves room for a line's glow, and for the moves' numbers.
+const margin_cents = 100
+
+// The one scale for both aligned lines. It's moved to hold them, and only widened if it has to be.
+pub fn aligned_scale(attempt: Attempt) -> Scale {
+  spec sung = attempt.wolf.call.contour()
+  spec drawn = slid_to_call(attempt)
+  claim has_room_for(result, sung) and has_room_for(result, drawn)
+  claim if has_room_for(usual_scale, sung) and has_room_for(usual_scale, drawn) {
+    result == usual_scale
+  }
+
+  claim never panics
+
+  pitches = attempt.wolf.call.contour() + slid_to_call(attempt)
+  lowest = (pitches.min() else panic("a call has a pitch")) - margin_cents
+  highest = (pitches.max() else panic("a call has a pitch")) + margin_cents
+  cents = max(highest - lowest, sky_cents)
+  bottom = min(max(0, highest - cents), lowest)
+  Scale { bottom, top: bottom + cents }
+}
+
+spec fn has_room_for(scale: Scale, pitches: [Int]) -> Bool {
+  every pitch in pitches { scale.bottom + 100 <= pitch <= scale.top - 100 }
 }
 
 fn total_at(pitches: [Int], cuts: [Int]) -> Int {
