@@ -11,14 +11,14 @@ import ./trail { Trail }
 pub fn hue_of(seat: Int) -> Int { 165 + 360 * seat / full_pack }
 
 pub view Ribbons() {
-  for seat, wolf in game.tonight.pack key seat {
-    <g
-      class="ribbon"
-      class.resting={game.is_pack_singing and not playback.is_singing(:member(seat))}
-    >
-      <Ribbon seat={seat} wolf={wolf}/>
-    </g>
-  }
+  for seat, wolf in game.tonight.pack key seat { <FadingRibbon seat={seat} wolf={wolf}/> }
+}
+
+// It fades while others in the pack sing without it.
+pub view FadingRibbon(seat: Int, wolf: Wolf) {
+  <g class="ribbon" class.resting={game.is_pack_singing and not playback.is_singing(:member(seat))}>
+    <Ribbon seat={seat} wolf={wolf}/>
+  </g>
 }
 
 view Ribbon(seat: Int, wolf: Wolf) {

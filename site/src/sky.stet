@@ -3,6 +3,7 @@
 import ./chorus { Ribbons }
 import ./comparison { Comparison, MoveNumbers }
 import ./contour { sky_cents, sky_ticks, ticks_per_second }
+import ./ending { Songs }
 import ./figure { points_of, sky_height, sky_width, x_of, y_of }
 import ./game
 import ./keys
@@ -29,8 +30,10 @@ pub view Sky(children: view()) {
       if game.can_draw {
         <rect class="headroom" y={-2.0 * sky_height} width={sky_width} height={2.0 * sky_height}/>
       }
-      <Grid/>
-      if game.is_pack_singing or game.is_over { <Ribbons/> }
+      if not game.is_over {
+        <Grid/>
+        if game.is_pack_singing { <Ribbons/> }
+      }
       <g class.upstaged={game.is_pack_singing}>
         match game.round {
           :waiting => {}
@@ -39,15 +42,7 @@ pub view Sky(children: view()) {
         }
       </g>
     </svg>
-    <div class="axes" aria-hidden="true">
-      <span class="high">"high"</span>
-      <span class="low">"low"</span>
-      for second in 1..sky_ticks / ticks_per_second {
-        <span class="low" style.left="{100 * second * ticks_per_second / sky_ticks}%">
-          "{second} s"
-        </span>
-      }
-    </div>
+    if game.is_over { <Songs/> } else { <Axes/> }
     if game.round is :reviewing(attempt) and not game.is_pack_singing {
       <MoveNumbers attempt={attempt}/>
       <p class="legend">
@@ -68,6 +63,18 @@ view Draft() {
     singer={:listener}
     points={points_of(pen.drawing, start: pen.ink.start())}
   />
+}
+
+view Axes() {
+  <div class="axes" aria-hidden="true">
+    <span class="high">"high"</span>
+    <span class="low">"low"</span>
+    for second in 1..sky_ticks / ticks_per_second {
+      <span class="low" style.left="{100 * second * ticks_per_second / sky_ticks}%">
+        "{second} s"
+      </span>
+    }
+  </div>
 }
 
 view Grid() {
