@@ -5,6 +5,7 @@ import widgets/dialog
 import widgets/toasts
 import ./attempt { Attempt }
 import ./ear { Ear }
+import ./excerpt { voices_of_move }
 import ./night { Night, Wolf }
 import ./pen
 import ./playback
@@ -29,6 +30,9 @@ live current_wolf: Wolf? = match @round {
 
 // Whether a review shows the drawing stretched onto the call.
 pub var is_aligned = true
+
+// Whether a move that's pressed in a review is played at half speed.
+pub var is_slow = false
 
 // The call has to be drawn from memory, so it can't be traced while it sounds.
 pub live can_draw = @round is :drawing(_) and not playback.is_singing(:caller)
@@ -62,6 +66,14 @@ pub fn hear_drawing() {
   }
 }
 
+// Does nothing unless the review has such a move.
+pub fn hear_move(index: Int) {
+  if @round is :reviewing(attempt) and index < attempt.wolf.call.moves.size {
+    (wolf, listener) = voices_of_move(attempt, index, @soloist, @is_slow)
+    playback.play([wolf, listener])
+  }
+}
+
 pub fn howl_back() {
   :drawing(wolf) = copy @round else return
   attempt = Attempt.of(wolf, pen.ink, @tonight.pack) else return
@@ -77,6 +89,8 @@ pub fn howl_back() {
 }
 
 pub fn toggle_alignment() { @is_aligned = not @is_aligned }
+
+pub fn toggle_slow() { @is_slow = not @is_slow }
 
 pub fn call_next_wolf() {
   summon()

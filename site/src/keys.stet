@@ -3,11 +3,11 @@
 import icons { Icon }
 import widgets/dialog
 import widgets/shortcuts { Command }
-import ./call { Kind }
+import ./call { Kind, most_moves }
 import ./game
 import ./pen
 
-type Shortcut = listen | hear_drawing | howl_back | undo | draw(Kind)
+type Shortcut = listen | hear_drawing | howl_back | hear_move(Int) | undo | draw(Kind)
 
 const anywhere: List<Command<Shortcut>> = [
   Command { id: Shortcut.listen, label: "Hear the wolf", keys: "w" },
@@ -25,12 +25,19 @@ const on_the_sky: List<Command<Shortcut>> = [
   Command { id: Shortcut.howl_back, label: "Howl back", keys: "enter" },
 ]
 
-const all_commands = on_the_sky + anywhere
+const numbers: List<Command<Shortcut>> = List.filled_by(most_moves, index => Command {
+  id: Shortcut.hear_move(index),
+  label: "Hear move {index + 1} of a review",
+  keys: "{index + 1}",
+})
+
+// The first number stands for them all.
+const listed = on_the_sky + anywhere + [numbers[0]]
 
 var listener = shortcuts.Listener()
 
 pub fn press_anywhere(event: KeyEvent) {
-  if @listener.press(event, anywhere) is some(shortcut) { run(shortcut) }
+  if @listener.press(event, anywhere + numbers) is some(shortcut) { run(shortcut) }
 }
 
 pub fn press_on_sky(event: KeyEvent) {
@@ -43,6 +50,7 @@ fn run(shortcut: Shortcut) {
   match shortcut {
     :listen => if not game.is_over { game.listen() }
     :hear_drawing => game.hear_drawing()
+    :hear_move(index) => game.hear_move(index)
     :howl_back => game.howl_back()
     :undo => if game.round is :drawing(_) { pen.take_back() }
     :draw(kind) => if game.can_draw { pen.extend(kind) }
@@ -59,7 +67,8 @@ pub view KeysButton() {
     <dialog.Dialog aria-label="Keys" on.close={@is_open = false}>
       <h2>"Keys"</h2>
       <p>"The arrows and Enter work while the sky has the focus."</p>
-      <shortcuts.Sheet commands={all_commands}/>
+      <shortcuts.Sheet commands={listed}/>
+      <p>"The other numbers play the other moves."</p>
       <footer><button on.click={@is_open = false}>"Close"</button></footer>
     </dialog.Dialog>
   }

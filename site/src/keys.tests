@@ -60,7 +60,7 @@ test "once the pack is gathered, no key cuts its chorus off" {
   answer(tab, corners_heard())
   tab.click("Gather the pack")
   (plays, hushes) = (Speaker.play.calls.size, Speaker.hush.calls.size)
-  for command in all_commands {
+  for command in on_the_sky + anywhere + numbers {
     tab.press_in(css("#sky"), command.keys.replace("mod", "ctrl"))
     expect (command.label, Speaker.play.calls.size, Speaker.hush.calls.size)
       == (command.label, plays, hushes)

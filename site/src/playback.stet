@@ -32,7 +32,8 @@ pub fn stop() {
 pub fn position(singer: Singer) -> F64? {
   voice = try @voices.first_where(voice => voice.singer == singer)
   if F64(voice.delay) <= @elapsed_ticks < F64(voice.last_tick()) {
-    @elapsed_ticks - F64(voice.delay)
+    sung = (@elapsed_ticks - F64(voice.delay)) / F64(voice.ticks_per_pitch())
+    F64(voice.excerpt_from else 0) + sung
   } else {
     none
   }

@@ -92,6 +92,9 @@ pub const smoothed_break: List<(Int, Int)> = [
   (2, 400), (32, 1400), (61, 1400), (73, 900), (113, 200),
 ]
 
+// The climbing call, with its break left out.
+pub const forgotten_break: List<(Int, Int)> = [(2, 300), (33, 1000), (81, 1000), (112, 1700)]
+
 // The shallow call, five times as deep.
 pub const too_deep: List<(Int, Int)> = [(2, 2200), (37, 200), (72, 200), (107, 2200)]
 

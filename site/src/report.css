@@ -33,18 +33,37 @@ dd { margin: 0; }
 
 .moves { display: grid; margin: 0; padding: 0; list-style: none; }
 
-li {
+.hearing {
+  display: flex;
+  align-items: center;
+  justify-content: space-between;
+  gap: 0.5rem;
+  font-size: 0.78rem;
+  color: var(--dim);
+}
+
+.hearing label { flex: none; gap: 0.4rem; font-size: 0.85rem; color: var(--foreground); }
+li { margin: 0; border-top: 1px solid var(--hairline); color: var(--firelight); }
+
+.move {
   display: grid;
   grid-template-columns: 1.1rem 1fr auto;
   align-items: center;
   gap: 0.4rem;
-  margin: 0;
-  padding-block: 0.35rem;
-  border-top: 1px solid var(--hairline);
+  width: calc(100% + 1rem);
+  margin-inline: -0.5rem;
+  padding: 0.35rem 0.5rem;
+  border-radius: 6px;
   font-size: 0.82rem;
   line-height: 1.35;
-  color: var(--firelight);
+  text-align: start;
+  color: inherit;
+  cursor: pointer;
+
+  &:hover { background: rgb(150 180 255 / 0.12); }
 }
+
+.words { display: grid; }
 
 p { margin: 0; }
 .leftover { font-size: 0.82rem; color: var(--firelight); }

@@ -1,6 +1,7 @@
 // The review of a drawing: its three scores, and what became of each move.
 
 import ./attempt { Attempt }
+import ./game
 import ./mark { Mark }
 import ./review { Note, Skill }
 import ./wording { remark_on, size_of }
@@ -12,9 +13,16 @@ pub view Report(attempt: Attempt) {
         <Score skill={skill} score={attempt.review.score(skill)}/>
       }
     </dl>
+    <div class="hearing">
+      <p>"Press a move to hear it, then yours."</p>
+      <label>
+        <input type="checkbox" role="switch" checked={game.is_slow} on.change={game.toggle_slow()}/>
+        "Slow"
+      </label>
+    </div>
     <ol class="moves" aria-label="The moves in {attempt.wolf.name}’s call">
       for index, note in attempt.review.notes key index {
-        <MoveRow number={index + 1} note={note}/>
+        <MoveRow index={index} note={note}/>
       }
     </ol>
     if attempt.review.cuts.first() != 0 {
@@ -40,13 +48,15 @@ view Score(skill: Skill, score: Int) {
   </div>
 }
 
-view MoveRow(number: Int, note: Note) {
+view MoveRow(index: Int, note: Note) {
   <li class.caught={note.verdict == :caught} class.missed={note.verdict.is_miss}>
-    <span class="ordinal" aria-hidden="true">"{number}"</span>
-    <div>
-      <p class="sung"><strong>{note.move.kind.label}</strong> " {size_of(note.move)}"</p>
-      <p class="remark">{remark_on(note)}</p>
-    </div>
-    <Mark verdict={note.verdict}/>
+    <button class="plain move" aria-keyshortcuts="{index + 1}" on.click={game.hear_move(index)}>
+      <span class="ordinal" aria-hidden="true">"{index + 1}"</span>
+      <span class="words">
+        <span class="sung"><strong>{note.move.kind.label}</strong> " {size_of(note.move)}"</span>
+        <span class="remark">{remark_on(note)}</span>
+      </span>
+      <Mark verdict={note.verdict}/>
+    </button>
   </li>
 }

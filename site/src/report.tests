@@ -94,7 +94,7 @@ test "the right shape wins the wolf though its top is off the sky" {
 test "a reversed break is named, and trying again starts the same call on a blank sky" {
   tab = ready_to_draw()
   answer(tab, reversed_break)
-  expect tab.texts(css(".missed p"))
+  expect tab.texts(css(".missed .words > span"))
     == ["Break down 5 semitones", "Reversed: you went up 5 semitones"]
   expect tab.texts(css(".short dt")) == ["Shape"]
   expect prompt(tab) == "Tarn tilts an ear. That wasn’t quite the shape."

@@ -26,6 +26,11 @@ pub fn soaring() -> Call {
   Call { start: 3, moves: [rise(12, 20), break_up(4), hold(40), fall(9, 45)] }
 }
 
+// Its one break is between two holds.
+pub fn climbing() -> Call {
+  Call { start: 3, moves: [rise(7, 31), hold(17), break_up(5), hold(31), rise(7, 31)] }
+}
+
 // It only covers four semitones.
 pub fn shallow() -> Call { Call { start: 7, moves: [fall(4, 35), hold(35), rise(4, 35)] } }
 

@@ -26,10 +26,12 @@ fn play_voices(voices: [Voice]) {
   hush_all()
   valley = open_air() else return
   start = valley.context.current_time + 0.05
-  loudness = 0.34 / F64(voices.size).sqrt()
+
+  // Only the pack sings together. Other voices take turns, and needn't share the air.
+  loudness = 0.34 / F64(max(voices.count(voice => voice.singer is :member(_)), 1)).sqrt()
   for voice in voices {
     throat = Throat(place(voice.singer, valley))
-    throat.howl(voice.pitches, start + seconds(voice.delay), loudness)
+    throat.howl(voice.pitches, start + seconds(voice.delay), seconds(voice.ticks()), loudness)
     @howling.push(throat)
   }
 }

@@ -40,8 +40,7 @@ pub fn Throat.new(output: AudioNode) -> Throat {
   Throat { tone, waver, mouth, breath }
 }
 
-pub fn Throat.howl(self, pitches: [Int], start: F64, loudness: F64) {
-  length = seconds(pitches.size - 1)
+pub fn Throat.howl(self, pitches: [Int], start: F64, length: F64, loudness: F64) {
   @tone.detune.set_value_curve_at_time(pitches.map(audible), start, length)
 
   // The mouth opens into the howl and closes at its end, which makes the "aw-oo".

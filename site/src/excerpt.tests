@@ -1,0 +1,61 @@
+import test_tabs { css, wait }
+import ./playing {
+  SilentSpeaker, forgotten_break, last_played, ready_to_draw, review_on_page, smoothed_break,
+}
+import ./samples { classic, climbing, through }
+import ./voice { Speaker }
+
+with test_tabs, Speaker = SilentSpeaker {}
+
+test "pressing a move plays that stretch of the call, and then of the line from the same pitch" {
+  tab = review_on_page(classic(), [smoothed_break])
+  tab.click(css(".move", showing: "Break down"))
+  [wolf, mine] = last_played() else panic("two should sing")
+
+  // That's from 1.96 s to 2.8 s. The wolf has joined, so it sings from its seat.
+  expect wolf.pitches == classic().contour()[49..=70] and wolf.pitches[0] == 1700
+  expect (wolf.singer, wolf.delay, mine.singer, mine.delay) == (:member(0), 0, :listener, 31)
+  expect mine.pitches == through([(0, 1700), (10, 1700), (22, 1200), (62, 500)])[..=32]
+  expect tab.is_visible("Chorus")
+}
+
+test "Slow makes both last twice as long, at the same pitches, but leaves whole calls alone" {
+  tab = review_on_page(classic(), [smoothed_break])
+  tab.press("3")
+  at_speed = last_played()
+  tab.click("Slow")
+  tab.press("3")
+  expect last_played().map(voice => voice.pitches) == at_speed.map(voice => voice.pitches)
+  expect last_played().map(voice => (voice.delay, voice.last_tick())) == [(0, 42), (52, 116)]
+  tab.click("Hear the wolf")
+  expect last_played()[0].last_tick() == 100
+}
+
+test "a number key plays its move, and one with no move does nothing" {
+  tab = review_on_page(classic(), [smoothed_break])
+  tab.press("1")
+  expect last_played()[0].pitches == classic().contour()[..=40]
+  tab.press("4")
+  expect last_played()[0].pitches == classic().contour()[50..]
+  (plays, hushes) = (Speaker.play.calls.size, Speaker.hush.calls.size)
+  tab.press("5")
+  expect (Speaker.play.calls.size, Speaker.hush.calls.size) == (plays, hushes)
+}
+
+test "no move can be heard before the review" {
+  tab = ready_to_draw()
+  tab.press("1")
+  expect Speaker.play.calls.size == 1
+}
+
+test "for a move that's left out, the line is heard around where it's missing" {
+  tab = review_on_page(climbing(), [forgotten_break])
+  saved = tab.stored(:local, "night")
+  tab.click(css(".move", showing: "Break up"))
+  [wolf, mine] = last_played() else panic("two should sing")
+  expect wolf.singer == :caller
+  expect wolf.pitches == List.filled(11, 1000) + List.filled(11, 1500)
+  expect mine.pitches == List.filled(21, 1000)
+  wait(3s)
+  expect tab.stored(:local, "night") == saved
+}
