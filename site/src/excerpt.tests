@@ -1,8 +1,9 @@
-import test_tabs { css, wait }
+import test_tabs { BrowserTab, css, wait }
+import ./call { Call }
 import ./playing {
   SilentSpeaker, forgotten_break, last_played, ready_to_draw, review_on_page, smoothed_break,
 }
-import ./samples { classic, climbing, through }
+import ./samples { classic, climbing, fall, rise, through }
 import ./voice { Speaker }
 
 with test_tabs, Speaker = SilentSpeaker {}
@@ -58,4 +59,59 @@ test "for a move that's left out, the line is heard around where it's missing" {
   expect mine.pitches == List.filled(21, 1000)
   wait(3s)
   expect tab.stored(:local, "night") == saved
+}
+
+// Each line that's lit, with the ticks of the sky that its light is between.
+fn lit(tab: BrowserTab) -> List<Text> {
+  var found = List<Text>()
+  for class in ["call", "drawing"] {
+    beam = css(".{class} .beam")
+    if tab.count(beam) == 0 { continue }
+    left = tab.attribute(beam, "x")?.to_float() else panic("a beam has a side")
+    width = tab.attribute(beam, "width")?.to_float() else panic("a beam has a width")
+    found.push("{class} {(left / 8.0).to_fixed(0)} to {((left + width) / 8.0).to_fixed(0)}")
+  }
+
+  found
+}
+
+test "the sky lights the wolf's stretch, nothing in the rest, and then the line's" {
+  tab = review_on_page(classic(), [smoothed_break])
+  expect lit(tab) == []
+  tab.click("Slow")
+  tab.press("3")
+  wait(0.6s)
+  expect lit(tab) == ["call 49 to 70"]
+
+  // At half speed, the spark has yet to reach the break.
+  expect (tab.attribute(css(".call .spark"), "d") else "").ends_with(" 140.0")
+  wait(1.3s)
+  expect lit(tab) == [] and tab.count(css("#sky .spark")) == 0
+  wait(0.6s)
+  expect lit(tab) == ["drawing 49 to 70"]
+  tab.click("Aligned")
+  expect lit(tab) == ["drawing 51 to 83"]
+  wait(2.5s)
+  expect lit(tab) == []
+}
+
+test "the light reaches across a move that's left out" {
+  call = Call { start: 5, moves: [rise(9, 30), fall(6, 30), rise(9, 40)] }
+  tab = review_on_page(call, [[(2, 500), (32, 1400), (62, 800)]])
+  tab.press("3")
+  wait(2.7s)
+  expect lit(tab) == ["drawing 50 to 100"]
+}
+
+test "a new sound stops a move, and its light" {
+  tab = review_on_page(climbing(), [forgotten_break])
+  tab.press("3")
+  wait(0.3s)
+  expect lit(tab) == ["call 38 to 59"]
+  tab.click(each("Hear the wolf", "Hear mine", "Try again"))
+  expect last_played().size == 1
+  for _ in 0..4 {
+    expect lit(tab) == []
+    wait(0.5s)
+  }
 }

@@ -42,6 +42,15 @@ pub fn point_after(points: [Point], ticks: F64, doubled: Int?) -> Point? {
 
 expect point_after(points_of([0, 100, 100, 300]), 1.5, 1) == Point { x: 20.0, y: 440.0 }
 
+// The points from one tick to another, with both of a `doubled` tick's.
+pub fn points_between(points: [Point], from: Int, to: Int, doubled: Int?) -> List<Point> {
+  twice = doubled else return points[from..=to]
+  points[if from > twice { from + 1 } else { from }..=if to >= twice { to + 1 } else { to }]
+}
+
+expect points_between(points_of([0, 0, 0, 0]), 0, 1, 1).map(point => point.x) == [0.0, 8.0, 16.0]
+expect points_between(points_of([0, 0, 0, 0]), 1, 2, 0).map(point => point.x) == [16.0, 24.0]
+
 fn between(from: Point, to: Point, share: F64) -> Point {
   Point { x: from.x + (to.x - from.x) * share, y: from.y + (to.y - from.y) * share }
 }

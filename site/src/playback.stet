@@ -40,3 +40,11 @@ pub fn position(singer: Singer) -> F64? {
 }
 
 pub fn is_singing(singer: Singer) -> Bool { position(singer) is not none }
+
+// The first and last ticks of its line that a singer is singing now, if that's only an excerpt.
+pub fn excerpt(singer: Singer) -> (Int, Int)? {
+  if not is_singing(singer) { return none }
+  voice = try @voices.first_where(voice => voice.singer == singer)
+  from = try voice.excerpt_from
+  (from, from + voice.pitches.size - 1)
+}

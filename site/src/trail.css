@@ -11,3 +11,5 @@ path {
 .glow { stroke-width: 12; opacity: 0.14; }
 .spark { stroke: white; stroke-width: 12; }
 .around-spark { stroke-width: 32; opacity: 0.3; }
+.beam { fill: currentColor; opacity: 0.16; }
+.aglow { stroke-width: 14; opacity: 0.45; }
