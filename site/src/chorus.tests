@@ -1,11 +1,13 @@
 import json
 import test_tabs { BrowserTab, css, open_tab, wait }
+import ./ear { features }
 import ./playing {
   SilentSpeaker, answer, corners_heard, draw, last_played, line, name_of_step, night_with,
   open_night, open_with_tarn, prompt, ready_to_draw, reversed_break, tarns_corners,
 }
 import ./samples { classic }
 import ./voice { Speaker, Voice }
+import ./wording { plural_of }
 
 with test_tabs, Speaker = SilentSpeaker {}
 
@@ -120,7 +122,15 @@ test "with a whole pack, no button calls for a wolf or brings the invitation bac
   set_time_limit(120s)
   tab = open_night(night_with(8))
   tab.set_frame_rate(1)
-  for label in tab.texts(css("button")) {
+  for kind in features {
+    tab.click("Practise {plural_of(kind)}")
+    expect invitation(tab) == [false, false, false]
+    tab.click("Back to the wolves")
+    expect invitation(tab) == [false, false, false] and tab.texts(css(".toast")) == []
+    wait(1s)
+  }
+
+  for label in tab.texts(css("button:not(.practise)")) {
     tab.click(css("button", text: label))
     expect tab.texts(css(".toast")) == []
     tab.press("escape")

@@ -2,7 +2,10 @@
 
 import icons { Icon }
 import ./game
+import ./lesson { Lesson, pups_in_lesson }
 import ./pen
+import ./practice
+import ./wording { plural_of }
 
 pub view Controls() {
   <div class="controls">
@@ -11,14 +14,20 @@ pub view Controls() {
     }
     if game.round is not :waiting { <ListeningControls/> }
     if game.round is :drawing(_) { <DrawingControls/> }
-    if game.round is :reviewing(attempt) {
+    if game.round is :reviewing(_) { <AlignedSwitch/> }
+    if practice.lesson is some(lesson) {
+      <LessonControls lesson={lesson}/>
+    } else if game.round is :reviewing(attempt) {
       <ReviewControls has_joined={attempt.review.is_good_copy()}/>
     }
   </div>
 }
 
 view ListeningControls() {
-  <button on.click={game.listen()}><Icon name={icons.ear}/>"Hear the wolf"</button>
+  <button on.click={game.listen()}>
+    <Icon name={icons.ear}/>
+    if practice.is_on { "Hear the pup" } else { "Hear the wolf" }
+  </button>
   <button disabled={not game.has_drawing} on.click={game.hear_drawing()}>
     <Icon name={icons.play}/>"Hear mine"
   </button>
@@ -36,7 +45,7 @@ view DrawingControls() {
   </button>
 }
 
-view ReviewControls(has_joined: Bool) {
+view AlignedSwitch() {
   <label>
     <input
       type="checkbox"
@@ -46,6 +55,9 @@ view ReviewControls(has_joined: Bool) {
     />
     "Aligned"
   </label>
+}
+
+view ReviewControls(has_joined: Bool) {
   if game.tonight.is_complete() {
     <Onward on.press={game.finish_night()}>"Gather the pack"</Onward>
   } else if has_joined {
@@ -54,6 +66,24 @@ view ReviewControls(has_joined: Bool) {
     <button class="ghost" on.click={game.call_next_wolf()}>"Call another wolf"</button>
     <Onward on.press={game.start_round()}>"Try again"</Onward>
   }
+}
+
+view LessonControls(lesson: Lesson) {
+  live is_finished = lesson.result() is not none
+
+  if @is_finished {
+    <Onward on.press={game.leave_lesson()}>"Back to the wolves"</Onward>
+  } else if lesson.attempt() is not none {
+    <Onward on.press={game.call_next_pup()}>"Next pup"</Onward>
+  }
+  <div class="lesson">
+    <p>"Practising {plural_of(lesson.kind)}: pup {lesson.number()} of {pups_in_lesson}"</p>
+    if not @is_finished {
+      <button class="ghost" on.click={game.leave_lesson()}>
+        <Icon name={icons.arrow_left}/>"Back to the wolves"
+      </button>
+    }
+  </div>
 }
 
 // This replaces the button that was just pressed, so it takes over the focus.

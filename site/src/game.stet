@@ -1,14 +1,16 @@
-// The saved night, and the round that's being played with its latest wolf.
+// The saved night, and the round that's being played with its latest wolf, or with a pup.
 
 import storage
 import widgets/dialog
 import widgets/toasts
 import ./attempt { Attempt }
+import ./call { Kind }
 import ./ear { Ear }
 import ./excerpt { voices_of_move }
 import ./night { Night, Wolf }
-import ./pen
+import ./pen { Pad }
 import ./playback
+import ./practice
 import ./review { shortest_drawing }
 import ./voice { Singer, Voice }
 
@@ -20,7 +22,21 @@ pub live tonight = @saved.value.restored()
 
 pub type Round = waiting | drawing(Wolf) | reviewing(Attempt)
 
-pub var round = Round.waiting
+var wolf_round = Round.waiting
+
+// A lesson covers the wolf's round, and leaves it as it is.
+pub live round: Round = if practice.lesson is some(lesson) {
+  if lesson.attempt() is some(attempt) { :reviewing(attempt) } else { :drawing(lesson.pup()) }
+} else {
+  @wolf_round
+}
+
+// What a lesson borrows from the wolf's round, and has to give back.
+data Bookmark { pad: Pad, is_aligned: Bool, is_slow: Bool }
+
+var bookmark: Bookmark? = none
+
+tested claim practice.is_on == (@bookmark is not none)
 
 live current_wolf: Wolf? = match @round {
   :waiting => none
@@ -75,7 +91,12 @@ pub fn hear_move(index: Int) {
 }
 
 pub fn howl_back() {
-  :drawing(wolf) = copy @round else return
+  if not practice.is_on { return answer_wolf() }
+  if practice.answer(pen.ink) { open_review() }
+}
+
+fn answer_wolf() {
+  :drawing(wolf) = copy @wolf_round else return
   attempt = Attempt.of(wolf, pen.ink, @tonight.pack) else return
 
   // A tab that was frozen may not have heard that its wolf has gone.
@@ -83,8 +104,12 @@ pub fn howl_back() {
   if @tonight.caller != wolf { return follow_other_tab() }
 
   @saved.change(it => it.change(night => night.answer(wolf, attempt.review)))
+  @wolf_round = :reviewing(attempt)
+  open_review()
+}
+
+fn open_review() {
   @is_aligned = true
-  @round = :reviewing(attempt)
   hear_drawing()
 }
 
@@ -102,10 +127,39 @@ pub fn start_round() {
   // A tab that was frozen may only now have heard that the pack is whole.
   if @tonight.is_complete() { return leave_round() }
   wolf = @tonight.caller else return toasts.show("No wolf answered. Try once more.")
+  @wolf_round = :drawing(wolf)
+  open_sky()
+}
+
+fn open_sky() {
   pen.start_afresh()
-  @round = :drawing(wolf)
   Window.focus("sky")
-  playback.play([voice_of(wolf)])
+  if @current_wolf is some(wolf) { playback.play([voice_of(wolf)]) }
+}
+
+// Starts a lesson, in place of any that's under way.
+pub fn practise(kind: Kind) {
+  if @bookmark is none {
+    @bookmark = Bookmark { pad: pen.put_away(), is_aligned: @is_aligned, is_slow: @is_slow }
+  }
+
+  practice.start(kind)
+  open_sky()
+}
+
+pub fn call_next_pup() {
+  practice.call_next_pup()
+  open_sky()
+}
+
+pub fn leave_lesson() {
+  left = @bookmark.take() else return
+  practice.end()
+  playback.stop()
+  pen.bring_back(left.pad)
+  @is_aligned = left.is_aligned
+  @is_slow = left.is_slow
+  if @round is :drawing(_) { Window.focus("sky") }
 }
 
 fn voice_of(wolf: Wolf) -> Voice { Voice { singer: @soloist, pitches: wolf.call.contour() } }
@@ -139,6 +193,7 @@ pub action start_new_night() {
     decline: "Keep my pack",
   )
   if not is_sure { return }
+  leave_lesson()
   @saved.change(it => it = Night(it.ear).saved())
   leave_round()
 }
@@ -153,7 +208,7 @@ fn follow_other_tab() {
 fn leave_round() {
   pen.start_afresh()
   playback.stop()
-  @round = :waiting
+  @wolf_round = :waiting
 }
 
 fn summon() {

@@ -13,13 +13,13 @@ li {
 button {
   flex: 1;
   justify-content: start;
-  gap: 1rem;
+  gap: 0.6rem;
   height: 3.25rem;
-  padding-inline: 0.5rem;
+  padding-inline: 0.25rem;
   color: inherit;
 }
 
 button svg { width: 2.5rem; height: 3.25rem; overflow: visible; color: var(--moonlight); }
 
 .weak { color: var(--firelight); }
-.tries { display: flex; }
+.tries { display: flex; margin-inline-end: 0.5rem; font-size: 0.7rem; }

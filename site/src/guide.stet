@@ -1,11 +1,12 @@
 // The five moves, each with an example to hear and the listener's latest tries at it.
 
 import ./call { Call, Kind, Move }
-import ./ear { Ear }
+import ./ear { Ear, features }
 import ./figure { points_of, sky_height }
 import ./mark { Mark }
 import ./pen
 import ./playback
+import ./practise_button { PractiseButton }
 import ./trail { Trail }
 import ./voice { Voice }
 import ./wording { advice_for }
@@ -21,6 +22,7 @@ pub view Guide(ear: Ear) {
         <li class.weak={ear.weakness() == kind}>
           <Example kind={kind}/>
           <Tries ear={ear} kind={kind}/>
+          if features.has(kind) { <PractiseButton kind={kind}/> }
         </li>
       }
     </ul>
@@ -36,7 +38,7 @@ view Example(kind: Kind) {
     playback.play([Voice { singer: :example(kind), pitches: @pitches }])
   }
 
-  <button class="ghost" on.click={hear()}>
+  <button class="ghost example" on.click={hear()}>
     <svg viewBox="0 0 260 {sky_height}" preserveAspectRatio="none" aria-hidden="true">
       <Trail singer={:example(kind)} points={points_of(@pitches)}/>
     </svg>

@@ -35,7 +35,8 @@ test "after a break down is reversed, the guide says so and the next call has tw
     == ["Lately you’ve reversed downward breaks, so each new wolf sings at least two."]
   expect tab.is_visible(role(:img, "Break down: missed 1 of the last 1"))
   expect tab.is_visible(role(:img, "Rise: missed 0 of the last 1"))
-  expect tab.texts(css("li.weak")) == ["Break down"] and tab.count(css(".tries .cross")) == 1
+  expect tab.texts(css("li.weak .example")) == ["Break down"]
+    and tab.count(css(".tries .cross")) == 1
 }
 
 test "a weakness outlasts a successful retry and a new night" {
@@ -46,7 +47,7 @@ test "a weakness outlasts a successful retry and a new night" {
   answer(tab, tarns_corners)
   tab.click("Start over")
   tab.click("Let them go")
-  expect tab.is_visible("Your pack 0 of 8") and tab.texts(css("li.weak")) == ["Break down"]
+  expect tab.is_visible("Your pack 0 of 8") and tab.texts(css("li.weak .example")) == ["Break down"]
 }
 
 test "a smoothed break has the review's dash in the record, and isn't a miss" {

@@ -65,7 +65,7 @@ test "the page shows an old save's whole pack" with test_tabs, Speaker = SilentS
   tab = open_save(whole_pack)
   expect tab.texts(css(".member"))
     == ["Willow", "Flint", "Umber", "Alder", "Sorrel", "Ember", "Yarrow", "Rowan"]
-  expect tab.is_visible("Start a new night") and tab.texts(css("li.weak")) == ["Rise"]
+  expect tab.is_visible("Start a new night") and tab.texts(css("li.weak .example")) == ["Rise"]
 }
 
 test "an old save's caller can be won, and saving again loses nobody"

@@ -92,6 +92,23 @@ pub fn start_afresh() {
   @history.clear()
 }
 
+// A drawing that has been put away, with all that Undo can do to it.
+pub type Pad { ink: Sketch, history: undo.History<Sketch>, anchor: F64 }
+
+pub fn put_away() -> Pad {
+  lift()
+  pad = Pad { ink: @ink, history: @history, anchor: @anchor }
+  start_afresh()
+  pad
+}
+
+pub fn bring_back(pad: Pad) {
+  interrupt()
+  @ink = pad.ink
+  @history = pad.history
+  @anchor = pad.anchor
+}
+
 fn change_ink(take next: Sketch) {
   if not next.looks_like(@ink) { @history.record(@ink) }
   @ink = next

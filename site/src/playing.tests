@@ -138,3 +138,29 @@ pub table name_of_step(cents: Int) -> Str {
   300..=2400 => "Break up"
   else       => "Break down"
 }
+
+// Hears a pup out, and copies it exactly or else with its middle move level. Gives the cents in
+// that move as it was sung.
+pub fn answer_pup(tab: BrowserTab, is_level: Bool = false) -> Int {
+  wait(3.5s)
+  corners = corners_heard()
+  cents = corners[2].1 - corners[1].1
+  lost = if is_level { cents } else { 0 }
+  answer(tab, corners[..2] + corners[2..].map(((tick, pitch)) => (tick, pitch - lost)))
+  cents
+}
+
+// Answers some pups in turn, with a level middle move for each "_" and an exact copy for each "/".
+pub fn answer_pups(tab: BrowserTab, answers: Str) -> List<Int> {
+  var sung = List<Int>()
+  for index, letter in answers.bytes {
+    if index > 0 {
+      wait(1s)
+      tab.click("Next pup")
+    }
+
+    sung.push(answer_pup(tab, is_level: letter == '_'))
+  }
+
+  sung
+}

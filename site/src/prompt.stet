@@ -4,7 +4,8 @@ import icons { Icon }
 import ./game
 import ./pen
 import ./playback
-import ./wording { outcome }
+import ./practice
+import ./wording { outcome, pup_outcome }
 
 pub view Prompt() {
   <p class="prompt" role="status">{prompt()}</p>
@@ -19,6 +20,7 @@ fn prompt() -> Text {
     :drawing(wolf) if pen.drawing.is_empty() => "Now draw {wolf.name}’s call from memory."
     :drawing(_) if not game.has_drawing => "Keep going. That’s too short to howl."
     :drawing(_) => "Draw over any part to change it, then howl back."
+    :reviewing(attempt) if practice.is_on => pup_outcome(attempt.review)
     :reviewing(attempt) => outcome(attempt.wolf.name, attempt.review)
   }
 }

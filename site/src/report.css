@@ -29,6 +29,8 @@ dd { margin: 0; }
 }
 
 .short .fill { background: var(--bad); }
+.unmarked { color: var(--moonlight); }
+.unmarked .fill { background: var(--moonlight); }
 .mark { position: absolute; inset-block: -3px; width: 2px; background: var(--foreground); }
 
 .moves { display: grid; margin: 0; padding: 0; list-style: none; }
@@ -63,6 +65,8 @@ li { margin: 0; border-top: 1px solid var(--hairline); color: var(--firelight); 
   &:hover { background: rgb(150 180 255 / 0.12); }
 }
 
+.result { padding-bottom: 0.75rem; border-bottom: 1px solid var(--hairline); font-size: 0.85rem; }
+.result strong { display: block; font: 1.6rem / 1.2 var(--font-heading); color: var(--firelight); }
 .words { display: grid; }
 
 p { margin: 0; }

@@ -3,14 +3,18 @@
 import ./attempt { Attempt }
 import ./game
 import ./mark { Mark }
+import ./practice
 import ./review { Note, Skill }
-import ./wording { remark_on, size_of }
+import ./wording { remark_on, size_of, summary_of }
 
 pub view Report(attempt: Attempt) {
   <section aria-label="Review">
-    <dl class="scores">
+    if practice.lesson?.result() is some(result) {
+      <p class="result" role="status">"Middle moves ticked: " <strong>{summary_of(result)}</strong></p>
+    }
+    <dl class="scores" class.unmarked={practice.is_on}>
       for skill in Skill.all {
-        <Score skill={skill} score={attempt.review.score(skill)}/>
+        <Score skill={skill} score={attempt.review.score(skill)} has_pass_mark={not practice.is_on}/>
       }
     </dl>
     <div class="hearing">
@@ -34,16 +38,16 @@ pub view Report(attempt: Attempt) {
   </section>
 }
 
-view Score(skill: Skill, score: Int) {
-  <div class.short={score < skill.pass_mark}>
+view Score(skill: Skill, score: Int, has_pass_mark: Bool) {
+  <div class.short={has_pass_mark and score < skill.pass_mark}>
     <dt>{skill.label}</dt>
     <dd class="score">"{score}"</dd>
     <dd class="needed">
       <div class="bar">
         <div class="fill" style.width="{score}%"></div>
-        <div class="mark" style.left="{skill.pass_mark}%"></div>
+        if has_pass_mark { <div class="mark" style.left="{skill.pass_mark}%"></div> }
       </div>
-      "needs {skill.pass_mark}"
+      if has_pass_mark { "needs {skill.pass_mark}" }
     </dd>
   </div>
 }

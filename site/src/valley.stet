@@ -3,6 +3,7 @@
 import ./chorus { hue_of }
 import ./game
 import ./playback
+import ./practice
 import ./scenery { forest, ridge, stars, valley_height, valley_width }
 import ./silhouette { Silhouette }
 
@@ -24,7 +25,11 @@ pub view Valley() {
   >
     <Moon/>
     <Mountains/>
-    if game.soloist == :caller and not game.tonight.is_complete() { <Caller/> }
+    if practice.is_on {
+      <Caller size={0.46}/>
+    } else if game.soloist == :caller and not game.tonight.is_complete() {
+      <Caller size={0.74}/>
+    }
     <path
       class="crag"
       d="M120 300L168 232L176 200L197 178L199 158L184 143L188 138H276L296 150L306 176L338 196L362 232L450 300Z"
@@ -38,8 +43,8 @@ pub view Valley() {
   </svg>
 }
 
-view Caller() {
-  <g class="caller" transform="translate(228 139) scale(-0.74 0.74)">
+view Caller(size: F64) {
+  <g class="caller" transform="translate(228 139) scale({-size} {size})">
     <Silhouette is_howling={playback.is_singing(:caller)}/>
   </g>
 }

@@ -3,6 +3,7 @@
 import ./call { Kind, Move }
 import ./contour { cents_per_semitone, ticks_per_second }
 import ./ear { Ear }
+import ./lesson { Result, pups_in_lesson }
 import ./review { Note, Review, Skill }
 
 pub fn outcome(name: Str, review: Review) -> Text {
@@ -12,6 +13,17 @@ pub fn outcome(name: Str, review: Review) -> Text {
     some(:range) => "The shape is there, but the range isn’t {name}’s."
     some(:timing) => "The shape is there, but the timing isn’t {name}’s."
   }
+}
+
+pub fn pup_outcome(review: Review) -> Text {
+  middle = review.notes[1]
+  ending = if middle.verdict == :caught { ", and you caught it." } else { ". Press it to compare." }
+  "The middle move was a {middle.move.kind.label.lower_ascii()}{ending}"
+}
+
+pub fn summary_of(result: Result) -> Text {
+  tally = "{result.ticked} of {pups_in_lesson}"
+  if result.smallest is some(semitones) { "{tally}, smallest {semitones}" } else { tally }
 }
 
 pub fn size_of(move: Move) -> Text {
@@ -51,7 +63,7 @@ table habit_of(flattens: Bool, reverses: Bool) -> Str {
   false | _     => "reversed"
 }
 
-table plural_of(kind: Kind) -> Str {
+pub table plural_of(kind: Kind) -> Str {
   :rise       => "rises"
   :fall       => "falls"
   :break_up   => "upward breaks"

@@ -1,0 +1,108 @@
+import test_tabs { css, role, wait }
+import ./playing {
+  SilentSpeaker, answer_pup, answer_pups, corners_heard, draw, last_played, line, night_with,
+  open_night, open_with_tarn, prompt, ready_to_draw, tarns_corners,
+}
+import ./samples { classic }
+import ./voice { Speaker, Voice }
+
+with test_tabs, Speaker = SilentSpeaker {}
+
+test "a lesson's middle moves follow the answers, and its sixth review gives the result" {
+  set_time_limit(120s)
+  tab = open_night(night_with(0))
+  saved = tab.stored(:local, "night")
+  expect tab.count(css(".practise")) == 4
+  tab.click("Practise rises")
+  sung = answer_pups(tab, "//___/")
+  expect sung.map(cents => cents.abs()) == [900, 700, 500, 700, 900, 900]
+  expect sung.count(cents => cents > 0) == 4
+  expect tab.texts(css(".result strong")) == ["3 of 6, smallest 7"]
+  expect tab.is_visible("Practising rises: pup 6 of 6") and not tab.is_visible("Next pup")
+  tab.click("Back to the wolves")
+  expect tab.is_visible("Listen") and tab.count(css(".tries")) == 0
+  expect tab.stored(:local, "night") == saved
+}
+
+test "a pup's review has its scores and moves, but no pass marks, joining or second try" {
+  tab = open_with_tarn()
+  tab.click("Practise falls")
+  expect prompt(tab) == "Pup 1 is calling. Just listen…" and tab.count(css("#sky .call")) == 0
+  is_level = each(false, true)
+  way = if answer_pup(tab, is_level: is_level) > 0 { "rise" } else { "fall" }
+  ending = if is_level { ". Press it to compare." } else { ", and you caught it." }
+  expect prompt(tab) == "The middle move was a {way}{ending}"
+  expect tab.count(css(".score")) == 3 and tab.count(css(".move")) == 3
+  expect tab.count(css(".mark, .short, .result, .practise")) == 0
+  expect not tab.has_text(css("aside"), "needs") and tab.is_visible("Your pack 0 of 8")
+  expect tab.texts(css(".controls button"))
+    == ["Hear the pup", "Hear mine", "Next pup", "Back to the wolves"]
+  tab.press("2")
+  expect last_played().map(voice => voice.singer) == [:caller, :listener]
+}
+
+test "a pup can be heard, drawn and answered by keys" {
+  tab = open_with_tarn()
+  tab.click("Practise upward breaks")
+  pup = last_played()
+  tab.press("w")
+  expect Speaker.play.calls.size == 2 and last_played() == pup
+  wait(3.5s)
+  for key in "right right shift+up right right up ctrl+z enter".split(' ') { tab.press(key) }
+  expect corners_heard() == [(0, 1000), (16, 1000), (17, 1600), (33, 1600)]
+  wait(1s)
+  tab.press("enter")
+  expect tab.is_visible("Practising upward breaks: pup 2 of 6") and tab.is_focused(css("#sky"))
+  expect line(tab, "drawing") == "" and tab.is_disabled("Undo")
+}
+
+test "going back finds the drawing, its Undo and its wolf, whose answer is still a first try" {
+  set_time_limit(120s)
+  tab = ready_to_draw()
+  draw(tab, tarns_corners[..3])
+  first_stroke = line(tab, "drawing")
+  draw(tab, tarns_corners[3..])
+  both_strokes = line(tab, "drawing")
+  tab.click("Practise falls")
+  expect line(tab, "drawing") == "" and tab.is_disabled("Undo")
+  _ = answer_pups(tab, "/_")
+  tab.click("Back to the wolves")
+  expect line(tab, "drawing") == both_strokes and tab.is_focused(css("#sky"))
+  tab.click("Undo")
+  expect line(tab, "drawing") == first_stroke
+  tab.click("Hear the wolf")
+  expect last_played() == [Voice { singer: :caller, pitches: classic().contour() }]
+  wait(5s)
+  draw(tab, tarns_corners[3..])
+  tab.click("Howl back")
+  wait(1s)
+  tab.click("Next wolf")
+  expect tab.count(css(".tries .tick")) == 3
+  expect tab.is_visible(role(:img, "Fall: missed 0 of the last 1"))
+}
+
+test "a lesson that's begun during another still goes back to the wolf, and hushes its pup" {
+  tab = ready_to_draw()
+  draw(tab, [(10, 400), (11, 400)])
+  tab.click("Practise falls")
+  wait(3.5s)
+  draw(tab, [(20, 900), (40, 900)])
+  tab.click("Practise rises")
+  expect tab.is_visible("Practising rises: pup 1 of 6") and line(tab, "drawing") == ""
+  hushes = Speaker.hush.calls.size
+  tab.click("Back to the wolves")
+  expect line(tab, "drawing") == "M80.0 400.0L88.0 400.0"
+  expect Speaker.hush.calls.size > hushes and tab.count(css(".howling")) == 0
+}
+
+test "starting over ends a lesson, but only if it's confirmed" {
+  tab = open_night(night_with(1))
+  tab.click("Practise rises")
+  tab.click("Start over")
+  tab.click("Keep my pack")
+  expect tab.is_visible("Back to the wolves")
+  wait(1s)
+  tab.click("Start over")
+  tab.click("Let them go")
+  expect tab.is_visible("Listen") and not tab.is_visible("Back to the wolves")
+}
