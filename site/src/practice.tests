@@ -1,9 +1,11 @@
 import test_tabs { css, role, wait }
+import ./call { Call }
 import ./playing {
-  SilentSpeaker, answer_pup, answer_pups, corners_heard, draw, last_played, line, night_with,
-  open_night, open_with_tarn, prompt, ready_to_draw, tarns_corners,
+  SilentSpeaker, answer_pup, answer_pups, corners_heard, draw, forgotten_break, last_played, line,
+  night_with, open_night, open_with_tarn, prompt, ready_to_draw, record, review_on_page, scores,
+  smoothed_break, tarns_corners,
 }
-import ./samples { classic }
+import ./samples { classic, climbing, fall, hold, rise }
 import ./voice { Speaker, Voice }
 
 with test_tabs, Speaker = SilentSpeaker {}
@@ -105,4 +107,50 @@ test "starting over ends a lesson, but only if it's confirmed" {
   tab.click("Start over")
   tab.click("Let them go")
   expect tab.is_visible("Listen") and not tab.is_visible("Back to the wolves")
+}
+
+test "a forgotten break is practised from its review, which is there again afterward" {
+  set_time_limit(120s)
+  tab = review_on_page(climbing(), [forgotten_break])
+  expect tab.count(css(".practise")) == 1 and tab.count(css(".missed .practise")) == 1
+  (saved, review) = (tab.stored(:local, "night"), tab.texts(css("aside, .prompt")))
+  tab.click("Practise upward breaks")
+  sung = answer_pups(tab, "//////")
+  expect sung.map(cents => cents.abs()) == [900, 700, 500, 300, 300, 300]
+  expect sung.count(cents => cents > 0) == 4
+  expect tab.texts(css(".sung strong"))[1].starts_with("Break")
+  expect tab.texts(css(".result strong")) == ["6 of 6, smallest 3"]
+  wait(1s)
+  tab.click("Back to the wolves")
+  expect scores(tab) == ["53", "73", "98"] and tab.texts(css("aside, .prompt")) == review
+  expect tab.is_visible("Your pack 0 of 8") and tab.stored(:local, "night") == saved
+  wait(1s)
+  tab.click("Try again")
+  expect record(tab) == ["Rise: missed 0 of the last 2", "Break up: missed 1 of the last 1"]
+  wait(5s)
+  playing.answer(tab, corners_heard())
+  expect tab.is_visible("Your pack 1 of 8")
+  tab.reload()
+  expect record(tab) == ["Rise: missed 0 of the last 2", "Break up: missed 1 of the last 1"]
+}
+
+test "a wolf that has joined keeps its review, its line and its switches through a lesson" {
+  tab = review_on_page(classic(), [smoothed_break])
+  tab.click("Aligned")
+  (drawn, heard) = (line(tab, "drawing"), last_played())
+  tab.click("Practise downward breaks")
+  _ = answer_pup(tab)
+  tab.click("Slow")
+  tab.click("Back to the wolves")
+  expect scores(tab) == ["82", "100", "76"] and tab.is_focused("Next wolf")
+  expect not tab.is_checked("Aligned") and not tab.is_checked("Slow")
+  expect line(tab, "drawing") == drawn
+  tab.click("Hear mine")
+  expect last_played() == heard
+}
+
+test "a hold isn't offered for practice, even if it isn't ticked" {
+  call = Call { start: 15, moves: [fall(9, 40), hold(22), rise(9, 49)] }
+  tab = review_on_page(call, [[(0, 1500), (40, 600), (51, 1000), (62, 600), (111, 1500)]])
+  expect tab.count(css(".dash")) == 1 and tab.count(css(".practise")) == 0
 }

@@ -4,6 +4,7 @@ import ./attempt { Attempt }
 import ./game
 import ./mark { Mark }
 import ./practice
+import ./practise_button { PractiseButton }
 import ./review { Note, Skill }
 import ./wording { remark_on, size_of, summary_of }
 
@@ -62,5 +63,8 @@ view MoveRow(index: Int, note: Note) {
       </span>
       <Mark verdict={note.verdict}/>
     </button>
+    if note.verdict != :caught and note.move.kind != :hold and not practice.is_on {
+      <PractiseButton kind={note.move.kind}/>
+    }
   </li>
 }
