@@ -5,6 +5,7 @@ import ./controls { Controls }
 import ./game
 import ./guide { Guide }
 import ./keys { KeysButton }
+import ./practice
 import ./prompt { Invitation, Prompt }
 import ./report { Report }
 import ./sky { Sky }
@@ -27,7 +28,7 @@ view Page() {
         if game.round is :reviewing(attempt) {
           <Report attempt={attempt}/>
         } else {
-          <Guide ear={game.tonight.ear}/>
+          <Guide ear={game.tonight.ear} results={practice.results}/>
         }
       </aside>
       <Valley/>

@@ -1,4 +1,4 @@
-// The five moves, each with an example to hear and the listener's latest tries at it.
+// The five moves, each with an example to hear and the listener's latest tries and lessons.
 
 import ./call { Call, Kind, Move }
 import ./ear { Ear, features }
@@ -7,11 +7,12 @@ import ./mark { Mark }
 import ./pen
 import ./playback
 import ./practise_button { PractiseButton }
+import ./results { Results }
 import ./trail { Trail }
 import ./voice { Voice }
-import ./wording { advice_for }
+import ./wording { advice_for, summary_of }
 
-pub view Guide(ear: Ear) {
+pub view Guide(ear: Ear, results: Results) {
   <section>
     <hgroup>
       <h2>"What to listen for"</h2>
@@ -23,6 +24,7 @@ pub view Guide(ear: Ear) {
           <Example kind={kind}/>
           <Tries ear={ear} kind={kind}/>
           if features.has(kind) { <PractiseButton kind={kind}/> }
+          <Lessons results={results} kind={kind}/>
         </li>
       }
     </ul>
@@ -71,4 +73,14 @@ view Tries(ear: Ear, kind: Kind) {
   >
     for index, verdict in verdicts key index { <Mark verdict={verdict}/> }
   </span>
+}
+
+view Lessons(results: Results, kind: Kind) {
+  latest = results.for_move(kind)
+
+  if latest.is_empty() { return }
+
+  <div class="results" role="list" aria-label="{kind.label}: latest lessons, oldest first">
+    for index, found in latest key index { <span role="listitem">{summary_of(found)}</span> }
+  </div>
 }

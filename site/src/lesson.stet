@@ -1,6 +1,7 @@
 // A lesson is six pups, who each sing the move that's being practised or its opposite. It knows
 // nothing of the night.
 
+import json { Json }
 import random
 import ./attempt { Attempt }
 import ./call { Call, Kind }
@@ -17,7 +18,7 @@ const smallest = 3
 const stride = 2
 
 // How many middle moves were ticked in a whole lesson, and the semitones in the smallest of them.
-pub data Result { ticked: Int, smallest: Int? }
+pub data Result is Json { ticked: Int, smallest: Int? }
 
 // `order` has every pup's middle move, and `calls` has the pups that have sung so far.
 pub type Lesson {

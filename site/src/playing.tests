@@ -171,3 +171,15 @@ pub fn record(tab: BrowserTab) -> List<Text> {
     .filter(tries => tab.count(tries) > 0)
     .map(tries => tab.name_of(tries))
 }
+
+pub fn finish_lesson(tab: BrowserTab, moves: Str, answers: Str) {
+  tab.click("Practise {moves}")
+  _ = answer_pups(tab, answers)
+  wait(1s)
+  tab.click("Back to the wolves")
+}
+
+pub fn results_beside(tab: BrowserTab, move: Str) -> List<Text> {
+  expect tab.is_visible("What to listen for")
+  tab.texts(css(`.results[aria-label^="` + move + `:"] span`))
+}

@@ -2,8 +2,8 @@ import test_tabs { css, role, wait }
 import ./call { Call }
 import ./playing {
   SilentSpeaker, answer_pup, answer_pups, corners_heard, draw, forgotten_break, last_played, line,
-  night_with, open_night, open_with_tarn, prompt, ready_to_draw, record, review_on_page, scores,
-  smoothed_break, tarns_corners,
+  night_with, open_night, open_with_tarn, prompt, ready_to_draw, record, results_beside,
+  review_on_page, scores, smoothed_break, tarns_corners,
 }
 import ./samples { classic, climbing, fall, hold, rise }
 import ./voice { Speaker, Voice }
@@ -13,7 +13,7 @@ with test_tabs, Speaker = SilentSpeaker {}
 test "a lesson's middle moves follow the answers, and its sixth review gives the result" {
   set_time_limit(120s)
   tab = open_night(night_with(0))
-  saved = tab.stored(:local, "night")
+  night = tab.stored(:local, "night")
   expect tab.count(css(".practise")) == 4
   tab.click("Practise rises")
   sung = answer_pups(tab, "//___/")
@@ -23,7 +23,7 @@ test "a lesson's middle moves follow the answers, and its sixth review gives the
   expect tab.is_visible("Practising rises: pup 6 of 6") and not tab.is_visible("Next pup")
   tab.click("Back to the wolves")
   expect tab.is_visible("Listen") and tab.count(css(".tries")) == 0
-  expect tab.stored(:local, "night") == saved
+  expect tab.stored(:local, "night") == night
 }
 
 test "a pup's review has its scores and moves, but no pass marks, joining or second try" {
@@ -79,7 +79,7 @@ test "going back finds the drawing, its Undo and its wolf, whose answer is still
   tab.click("Howl back")
   wait(1s)
   tab.click("Next wolf")
-  expect tab.count(css(".tries .tick")) == 3
+  expect tab.count(css(".tries .tick")) == 3 and results_beside(tab, "Fall") == []
   expect tab.is_visible(role(:img, "Fall: missed 0 of the last 1"))
 }
 
@@ -113,7 +113,7 @@ test "a forgotten break is practised from its review, which is there again after
   set_time_limit(120s)
   tab = review_on_page(climbing(), [forgotten_break])
   expect tab.count(css(".practise")) == 1 and tab.count(css(".missed .practise")) == 1
-  (saved, review) = (tab.stored(:local, "night"), tab.texts(css("aside, .prompt")))
+  (night, review) = (tab.stored(:local, "night"), tab.texts(css("aside, .prompt")))
   tab.click("Practise upward breaks")
   sung = answer_pups(tab, "//////")
   expect sung.map(cents => cents.abs()) == [900, 700, 500, 300, 300, 300]
@@ -123,7 +123,7 @@ test "a forgotten break is practised from its review, which is there again after
   wait(1s)
   tab.click("Back to the wolves")
   expect scores(tab) == ["53", "73", "98"] and tab.texts(css("aside, .prompt")) == review
-  expect tab.is_visible("Your pack 0 of 8") and tab.stored(:local, "night") == saved
+  expect tab.is_visible("Your pack 0 of 8") and tab.stored(:local, "night") == night
   wait(1s)
   tab.click("Try again")
   expect record(tab) == ["Rise: missed 0 of the last 2", "Break up: missed 1 of the last 1"]

@@ -66,7 +66,8 @@ li { margin: 0; border-top: 1px solid var(--hairline); color: var(--firelight); 
 }
 
 .result { padding-bottom: 0.75rem; border-bottom: 1px solid var(--hairline); font-size: 0.85rem; }
-.result strong { display: block; font: 1.6rem / 1.2 var(--font-heading); color: var(--firelight); }
+.result span { display: block; }
+.result strong { font: 1.6rem / 1.2 var(--font-heading); color: var(--firelight); }
 li > :global(.practise) { margin: 0 0 0.5rem 1.5rem; }
 .words { display: grid; }
 

@@ -11,7 +11,11 @@ import ./wording { remark_on, size_of, summary_of }
 pub view Report(attempt: Attempt) {
   <section aria-label="Review">
     if practice.lesson?.result() is some(result) {
-      <p class="result" role="status">"Middle moves ticked: " <strong>{summary_of(result)}</strong></p>
+      <p class="result" role="status">
+        <span>"Middle moves ticked: "</span>
+        <strong>{summary_of(result)}</strong>
+        if result.smallest is not none { " semitones" }
+      </p>
     }
     <dl class="scores" class.unmarked={practice.is_on}>
       for skill in Skill.all {
