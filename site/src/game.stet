@@ -31,8 +31,9 @@ pub live round: Round = if practice.lesson is some(lesson) {
   @wolf_round
 }
 
-// What a lesson borrows from the wolf's round, and has to give back.
-data Bookmark { pad: Pad, is_aligned: Bool, is_slow: Bool }
+// What a lesson borrows from the wolf's round, and has to give back. Another tab's change to the
+// night is noted here, and followed when the lesson ends.
+data Bookmark { pad: Pad, is_aligned: Bool, is_slow: Bool, has_night_changed: Bool = false }
 
 var bookmark: Bookmark? = none
 
@@ -153,12 +154,15 @@ pub fn call_next_pup() {
 }
 
 pub fn leave_lesson() {
+  // A tab that was frozen may not have heard of a change.
+  @saved.read_again()
   left = @bookmark.take() else return
   practice.end()
   playback.stop()
   pen.bring_back(left.pad)
   @is_aligned = left.is_aligned
   @is_slow = left.is_slow
+  if left.has_night_changed { follow_other_tab() }
   if @round is :drawing(_) { Window.focus("sky") }
 }
 
@@ -193,13 +197,16 @@ pub action start_new_night() {
     decline: "Keep my pack",
   )
   if not is_sure { return }
-  leave_lesson()
+  practice.end()
+  @bookmark = none
   @saved.change(it => it = Night(it.ear).saved())
   leave_round()
 }
 
 fn follow_other_tab() {
-  if @current_wolf is some(wolf) and @tonight.caller != wolf {
+  if edit @bookmark is some(mark) {
+    mark.has_night_changed = true
+  } else if @current_wolf is some(wolf) and @tonight.caller != wolf {
     leave_round()
     toasts.show("The night has moved on in another tab.")
   }
