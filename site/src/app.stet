@@ -19,7 +19,7 @@ view Page() {
   <main on.keydown={keys.press_anywhere(event)}>
     <div class="scene" class.reviewing={game.round is :reviewing(_)}>
       <Stars/>
-      <header>
+      <header id="top">
         <h1>"Draw That Howl"</h1><Prompt/><div class="row"><KeysButton/><ChorusButton/></div>
       </header>
       <Sky><Invitation/></Sky>

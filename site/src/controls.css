@@ -12,6 +12,7 @@ label { margin-inline: 0.5rem; }
 
 .lesson { display: flex; flex-basis: 100%; align-items: center; gap: 0.5rem; min-height: 2.75rem; }
 .lesson p { flex: 1; margin: 0; font-size: 0.9rem; line-height: 1.25; color: var(--moonlight); }
+.lesson span { white-space: nowrap; }
 .lesson button { flex: none; }
 
 @media (width < 40rem) {

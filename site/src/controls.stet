@@ -77,7 +77,10 @@ view LessonControls(lesson: Lesson) {
     <Onward on.press={game.call_next_pup()}>"Next pup"</Onward>
   }
   <div class="lesson">
-    <p>"Practising {plural_of(lesson.kind)}: pup {lesson.number()} of {pups_in_lesson}"</p>
+    <p>
+      "Practising {plural_of(lesson.kind)}: "
+      <span>"pup {lesson.number()} of {pups_in_lesson}"</span>
+    </p>
     if not @is_finished {
       <button class="ghost" on.click={game.leave_lesson()}>
         <Icon name={icons.arrow_left}/>"Back to the wolves"

@@ -146,6 +146,9 @@ pub fn practise(kind: Kind) {
 
   practice.start(kind)
   open_sky()
+
+  // On a phone, the button that was pressed is far below the prompt.
+  Window.scroll_into_view("top")
 }
 
 pub fn call_next_pup() {

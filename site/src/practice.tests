@@ -154,3 +154,15 @@ test "a hold isn't offered for practice, even if it isn't ticked" {
   tab = review_on_page(call, [[(0, 1500), (40, 600), (51, 1000), (62, 600), (111, 1500)]])
   expect tab.count(css(".dash")) == 1 and tab.count(css(".practise")) == 0
 }
+
+test "on a phone, a lesson starts with its prompt, its sky and its way back in view" {
+  tab = review_on_page(climbing(), [forgotten_break])
+  tab.resize(320, 700)
+  if each(false, true) { tab.click("Try again") }
+  tab.click("Practise upward breaks")
+  wait(1s)
+  expect tab.is_focused(css("#sky")) and not tab.overflows_horizontally(css("html, .controls"))
+  for part in tab.bounding_boxes(css(".prompt, #sky, .lesson")) {
+    expect 0.0 <= part.y and part.y + part.height <= 700.0
+  }
+}
