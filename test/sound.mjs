@@ -1,6 +1,7 @@
 #!/usr/bin/env node
 // The page tests stop at the Speaker port. This records what the built page really sounds in
-// Chromium, and measures the pitches of a call, the pen, the keys, the guide, a drawing and the chorus.
+// Chromium, and measures the pitches of a call, the pen, the keys, the guide, a drawing,
+// one move of a review and the chorus.
 import assert from "node:assert/strict";
 import { spawn } from "node:child_process";
 import { once } from "node:events";
@@ -45,8 +46,12 @@ function recordInPage(night, seconds, cues, sampleRate) {
     sky.dispatchEvent(new KeyboardEvent("keydown", { ...keys, bubbles: true, cancelable: true }));
   }
 
-  // A step is a button's label, a pointer's event or a key.
-  const take = (step) => (typeof step === "string" ? press(step) : step.key ? type(step) : point(...step));
+  // A step is a button's label, a selector to click, a key or a pointer's event.
+  async function take(step) {
+    if (typeof step === "string") return press(step);
+    if (step.click) return (await until(() => document.querySelector(step.click))).click();
+    return step.key ? type(step) : point(...step);
+  }
 
   for (const [time, ...steps] of cues) {
     tape.suspend(time).then(async () => {
@@ -193,6 +198,40 @@ test("a wolf sings its call, the pen hums, and the drawing howls back as it was 
     expectHeard(what, samples, start, start + 7);
     expectSilence(what, samples, start + 7, start + 8);
   }
+});
+
+test("a move is sung by the wolf and then as it was drawn, at either speed, until another sound", async () => {
+  const corners = [[2, 400], [32, 1400], [61, 1400], [73, 900], [113, 200]];
+  const stroke = [["pointerdown", ...corners[0]], ...corners.map((at) => ["pointermove", ...at]), ["pointerup", ...corners[4]]];
+  const alder = wolf("Alder", 3, ["hold", 0, 55], ["break_up", 7, 1], ["hold", 0, 60]);
+  const theBreak = { click: ".moves li:nth-child(3) .move" };
+  const samples = mono(
+    await record(nightWith([alder], tarn), 46, [
+      [0, "Listen"],
+      [5, ...stroke, "Howl back"],
+      [13, theBreak],
+      [20, { click: ".hearing input" }, theBreak],
+      [30, theBreak],
+      [30.5, "Chorus", "Hush"],
+      [36, "Practise downward breaks"],
+    ]),
+  );
+
+  // The wolf breaks from 17 to 12. The line was drawn from 14, and slides down for half a second.
+  expectPitches("the wolf's move", samples, 13, [[0.15, 17], [0.4, 17], [0.58, 11.8]]);
+  expectPitches("my move", samples, 14.24, [[0.2, 17], [0.4, 17], [0.69, 14.5], [1.13, 11.1]]);
+  expectHeard("my move", samples, 15.3, 15.5);
+  expectSilence("the move", samples, 19, 20);
+
+  expectPitches("the wolf's slow move", samples, 20, [[0.15, 17], [0.8, 17], [1.1, 11.8], [1.6, 10.9]]);
+  expectPitches("my slow move", samples, 22.08, [[0.2, 17], [0.8, 17], [1.33, 14.5], [2.21, 11.1]]);
+  expectHeard("my slow move", samples, 24.4, 24.6);
+  expectSilence("the slow move", samples, 28, 30);
+
+  // My line would have been sounding until 34.7 s.
+  expectSilence("a move that's cut off", samples, 33.5, 36);
+  expectHeard("a pup", samples, 37.8, 38);
+  expectSilence("a pup", samples, 42.5, 46);
 });
 
 test("every arrow and every example in the guide sounds its own move, however brief", async () => {
