@@ -85,6 +85,8 @@ pub fn hear_drawing() {
 
 // Does nothing unless the review has such a move.
 pub fn hear_move(index: Int) {
+  claim never uses Storage
+
   if @round is :reviewing(attempt) and index < attempt.wolf.call.moves.size {
     (wolf, listener) = voices_of_move(attempt, index, @soloist, @is_slow)
     playback.play([wolf, listener])
@@ -92,7 +94,12 @@ pub fn hear_move(index: Int) {
 }
 
 pub fn howl_back() {
-  if not practice.is_on { return answer_wolf() }
+  if practice.is_on { answer_pup() } else { answer_wolf() }
+}
+
+fn answer_pup() {
+  claim never uses Storage except [practice.answer]
+
   if practice.answer(pen.ink) { open_review() }
 }
 
@@ -140,6 +147,8 @@ fn open_sky() {
 
 // Starts a lesson, in place of any that's under way.
 pub fn practise(kind: Kind) {
+  claim never uses Storage
+
   if @bookmark is none {
     @bookmark = Bookmark { pad: pen.put_away(), is_aligned: @is_aligned, is_slow: @is_slow }
   }
@@ -152,11 +161,15 @@ pub fn practise(kind: Kind) {
 }
 
 pub fn call_next_pup() {
+  claim never uses Storage
+
   practice.call_next_pup()
   open_sky()
 }
 
 pub fn leave_lesson() {
+  claim never uses Storage.set
+
   // A tab that was frozen may not have heard of a change.
   @saved.read_again()
   left = @bookmark.take() else return
