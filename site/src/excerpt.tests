@@ -115,3 +115,18 @@ test "a new sound stops a move, and its light" {
     wait(0.5s)
   }
 }
+
+test "every move of the longest call can be heard, beside a scribble across the whole sky" {
+  set_time_limit(120s)
+  moves = List.filled_by(8, index => if index % 2 == 0 { rise(12, 15) } else { fall(12, 16) })
+  call = Call { start: 5, moves }
+  scribble = List.filled_by(26, index => (5 * index, 2300 - index * index % 7 * 900))
+  tab = review_on_page(call, [scribble])
+  for index, start in [0, 5, 21, 36, 52, 67, 83, 98] {
+    tab.press("{index + 1}")
+    [wolf, mine] = last_played() else panic("two should sing")
+    expect wolf.pitches[0] == call.contour()[start] and mine.pitches[0] == wolf.pitches[0]
+    wait(40ms * (mine.delay + 4))
+    expect lit(tab).size == 1 and lit(tab)[0].starts_with("drawing")
+  }
+}

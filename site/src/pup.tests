@@ -47,3 +47,23 @@ test "a hand that's off by up to a fifth has its middle move ticked" {
     expect (call, middle_verdict(call, drawn_by_hand(call, seed))) == (call, :caught)
   }
 }
+
+// An arrow draws two semitones in eight ticks, or a break of six.
+fn drawn_by_keys(call: Call) -> List<Int> {
+  var corners: List<(Int, Int)> = [(0, 1000)]
+  for move in call.moves {
+    (tick, pitch) = corners[corners.size - 1]
+    presses = if move.kind == :hold { move.ticks / 8 } else { move.semitones / 2 }
+    (ticks, cents) = if move.kind.is_break { (1, 600) } else { (8 * presses, 200 * presses) }
+    corners.push((tick + ticks, pitch + cents * move.kind.direction))
+  }
+
+  through(corners)
+}
+
+test "the keys can catch a middle move of any size" {
+  set_time_limit(120s)
+  for call in calls_around(features[each(0..4)]) {
+    expect (call, middle_verdict(call, drawn_by_keys(call))) == (call, :caught)
+  }
+}
