@@ -167,7 +167,8 @@ pub fn answer_pups(tab: BrowserTab, answers: Str) -> List<Int> {
 
 // What the guide says of each move that has been tried.
 pub fn record(tab: BrowserTab) -> List<Text> {
-  List.filled_by(4, row => css("aside li:nth-child({row + 1}) .tries"))
+  List
+    .filled_by(4, row => css("aside li:nth-child({row + 1}) .tries"))
     .filter(tries => tab.count(tries) > 0)
     .map(tries => tab.name_of(tries))
 }

@@ -19,7 +19,11 @@ pub view Report(attempt: Attempt) {
     }
     <dl class="scores" class.unmarked={practice.is_on}>
       for skill in Skill.all {
-        <Score skill={skill} score={attempt.review.score(skill)} has_pass_mark={not practice.is_on}/>
+        <Score
+          skill={skill}
+          score={attempt.review.score(skill)}
+          has_pass_mark={not practice.is_on}
+        />
       }
     </dl>
     <div class="hearing">

@@ -32,7 +32,9 @@ pub fn climbing() -> Call {
 }
 
 // It only covers four semitones.
-pub fn shallow() -> Call { Call { start: 7, moves: [fall(4, 35), hold(35), rise(4, 35)] } }
+pub fn shallow() -> Call {
+  Call { start: 7, moves: [fall(4, 35), hold(35), rise(4, 35)] }
+}
 
 // A drawing made of straight lines between corners, each of which is a tick and a pitch.
 pub fn through(corners: [(Int, Int)]) -> List<Int> {

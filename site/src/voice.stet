@@ -15,7 +15,9 @@ pub data Voice {
   is_slow: Bool = false,
 }
 
-pub fn Voice.ticks_per_pitch(self) -> Int { if @is_slow { 2 } else { 1 } }
+pub fn Voice.ticks_per_pitch(self) -> Int {
+  if @is_slow { 2 } else { 1 }
+}
 
 // How many ticks it sings for.
 pub fn Voice.ticks(self) -> Int { (@pitches.size - 1) * @ticks_per_pitch() }
