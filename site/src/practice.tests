@@ -166,3 +166,14 @@ test "on a phone, a lesson starts with its prompt, its sky and its way back in v
     expect 0.0 <= part.y and part.y + part.height <= 700.0
   }
 }
+
+test "a lesson loses no wolf that there was no room to save" {
+  tab = ready_to_draw()
+  tab.set_storage_full(true)
+  draw(tab, smoothed_break)
+  tab.click("Howl back")
+  tab.click("Practise downward breaks")
+  _ = answer_pup(tab)
+  tab.click("Back to the wolves")
+  expect tab.is_visible("Your pack 1 of 8") and scores(tab) == ["82", "100", "76"]
+}
