@@ -1,8 +1,12 @@
 // A review only says that something was added where the line turns, levels off or breaks.
+import random { Rng }
 import test_tabs { css }
 import ./call { Call }
+import ./ear { features }
 import ./playing { SilentSpeaker, last_played, review_on_page, scores }
-import ./samples { break_up, fall, hold, rise, through }
+import ./pup { pup_call }
+import ./review { compare }
+import ./samples { attempt_at, break_up, call_for, ear_missing, fall, hold, rise, through, traced }
 import ./voice { Speaker }
 
 test "a first rise is quoted whole though a later break is reversed"
@@ -59,4 +63,76 @@ test "a real lead-in or tail is an addition" with test_tabs, Speaker = SilentSpe
   expect tab.texts(css(".leftover")) == ["You added something {place}."]
   expect tab.count(css(".caught")) == 3 and scores(tab) == ["71", "100", "80"]
   expect tab.is_visible("Your pack 1 of 8")
+}
+
+fn wolf_or_pup(edit rng: Rng) -> Call {
+  if rng.below(2) == 0 {
+    return call_for(rng.below(1 << 30), [], ear_missing([0, 0, 2, 2]))
+  }
+
+  pup_call(edit rng, features[rng.below(4)], rng.between(3, 9), [])
+}
+
+// The corners of a line that has every move, with each size and length wrong by up to half.
+fn rough_corners(call: Call, edit rng: Rng) -> List<(Int, Int)> {
+  var corners: List<(Int, Int)> = [(0, 0)]
+  for index, move in call.moves {
+    (tick, pitch) = corners[index]
+    ticks = max(move.ticks * rng.between(50, 150) / 100, 1)
+    cents = move.kind.direction * move.semitones * rng.between(50, 150)
+    corners.push((tick + ticks, pitch + cents))
+  }
+
+  corners
+}
+
+test "however rough a line of straight strokes is, an addition is made of whole strokes" (
+  seed: u32,
+) {
+  set_time_limit(120s)
+  var rng = random.new(seed)
+  for _ in 0..12 {
+    call = wolf_or_pup(edit rng)
+    corners = rough_corners(if rng.below(3) == 0 { wolf_or_pup(edit rng) } else { call }, edit rng)
+    (cuts, ticks) = (compare(call, through(corners)).cuts, corners.map(((tick, _)) => tick))
+    expect ticks.has(cuts[0]) and ticks.has(cuts[call.moves.size])
+  }
+}
+
+test "a line that has every move, rough and with a tremor, is seldom told of an addition" {
+  set_time_limit(120s)
+  var rng = random.new(0), told = 0
+  for _ in 0..400 {
+    call = wolf_or_pup(edit rng)
+    line = through(rough_corners(call, edit rng)).map(pitch => pitch + rng.between(-15, 15))
+    cuts = compare(call, line).cuts
+    if cuts[0] != 0 or cuts[call.moves.size] != line.size - 1 { told += 1 }
+  }
+
+  expect told <= 4
+}
+
+test "a slide that only changes its pace has nothing added" {
+  call = Call { start: 7, moves: [rise(8, 25), hold(30), fall(8, 25)] }
+  (ticks, cents) = (each(8, 12, 25), each(200, 600, 1200))
+  line = through([
+    (0, -cents),
+    (ticks, 0),
+    (ticks + 25, 800),
+    (ticks + 55, 800),
+    (ticks + 80, 0),
+    (2 * ticks + 80, -cents),
+  ])
+  expect compare(call, line).cuts == [0, ticks + 25, ticks + 55, 2 * ticks + 80]
+}
+
+test "a lead-in that ends with a lift of the pen is an addition, though it goes the same way" {
+  call = Call { start: 7, moves: [rise(8, 25), hold(30), fall(8, 25)] }
+  line = through([(0, 1000), (10, 1320), (11, 700), (36, 1500), (66, 1500), (91, 700)])
+  expect attempt_at(call, traced(line, [])).review.cuts == [11, 36, 66, 91]
+}
+
+test "a level lead-in is an addition even before the gentlest of swoops" {
+  call = Call { start: 10, moves: [fall(4, 60), break_up(5), fall(4, 29)] }
+  expect compare(call, List.filled(25, 1000) + call.contour()).cuts == [25, 85, 86, 115]
 }

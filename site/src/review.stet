@@ -253,6 +253,25 @@ pub proof fn ticked_holds_are_steady(call: Call, drawing: [Int], lifts: [Int], i
   }
 }
 
+// Nothing is called an addition up to the middle of a slide or a hold, with the rest of that taken
+// for a move.
+pub proof fn additions_split_nothing(call: Call, drawing: [Int], lifts: [Int]) {
+  require can_review(drawing)
+
+  spec cuts = compare(call, drawing, lifts: lifts).cuts
+  claim not carries_on(drawing, cuts[0]) and not carries_on(drawing, cuts[call.moves.size])
+}
+
+// Whether a line goes straight through a tick, or slides the same way on both sides of it at any
+// two paces from 1.25 to 25 semitones a second.
+spec fn carries_on(drawing: [Int], tick: Int) -> Bool {
+  if not (0 < tick < drawing.size - 1) { return false }
+  (before, after) = (drawing[tick] - drawing[tick - 1], drawing[tick + 1] - drawing[tick])
+  (after - before).abs() <= 1
+    or (5 <= before <= 100 and 5 <= after <= 100)
+    or (-100 <= before <= -5 and -100 <= after <= -5)
+}
+
 // A move that's found to be left out is flattened, it's the only miss, and the wolf isn't won.
 pub proof fn left_out_move_is_the_only_miss(call: Call, drawing: [Int], lifts: [Int], absent: Int) {
   require can_review(drawing) and 0 <= absent < call.moves.size
