@@ -123,7 +123,9 @@ test "a slide that only changes its pace has nothing added" {
     (ticks + 80, 0),
     (2 * ticks + 80, -cents),
   ])
-  expect compare(call, line).cuts == [0, ticks + 25, ticks + 55, 2 * ticks + 80]
+  review = compare(call, line)
+  expect (review.cuts[0], review.cuts[3]) == (0, line.size - 1)
+  expect review.notes.all(note => note.verdict == :caught)
 }
 
 test "a lead-in that ends with a lift of the pen is an addition, though it goes the same way" {

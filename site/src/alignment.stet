@@ -69,6 +69,10 @@ pub fn align_under(ceiling: Int, call: Call, drawing: [Int], miss: Miss?) -> Ali
       and fit.miss == miss
   }
 
+  claim if left_out_by(miss) is not none and result is some(fit) {
+    fit.cuts[0] == 0 and fit.cuts[call.moves.size] == drawing.size - 1
+  }
+
   claim if miss is none and ceiling == Int.max_value() { result is not none }
   claim never panics
 
@@ -89,6 +93,7 @@ pub fn align_under(ceiling: Int, call: Call, drawing: [Int], miss: Miss?) -> Ali
   for index, target in moves {
     invariant routes.size == index + 1
     invariant every done, row in routes { row.size == heights.size and costs_fit(row, done) }
+    invariant has_leftovers or every tick in 1..heights.size { routes[0][tick] is none }
     invariant every done in 0..index { follows(routes[done], routes[done + 1]) }
     invariant if miss is none and ceiling == Int.max_value() { routes[index][index] is not none }
 
@@ -107,7 +112,7 @@ pub fn align_under(ceiling: Int, call: Call, drawing: [Int], miss: Miss?) -> Ali
   var cuts: List<Int> = [last_cut]
   for done, to_tick in reverse routes[1..] {
     invariant cut_in_order(cuts, moves.size - done, ticks)
-    invariant routes[done][cuts[0]] is not none
+    invariant routes[done][cuts[0]] is not none and cuts[cuts.size - 1] == last_cut
 
     route = to_tick[cuts[0]] else panic("a route starts where another ends")
     cuts.insert(0, route.start)

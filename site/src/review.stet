@@ -4,9 +4,10 @@ import ./absence { is_absent }
 import ./alignment { Alignment, Miss, align, align_under, can_align, left_out_by }
 import ./call { Call, Move, kinds_heard, most_moves }
 import ./contour {
-  are_cuts, cents_per_semitone, cut_in_order_but, farthest_pitch, is_transposed, outline, span,
-  stays_within, value_along, whole,
+  are_cuts, cents_per_semitone, cut_in_order, cut_in_order_but, farthest_pitch, is_transposed,
+  outline, span, stays_within, value_along, whole,
 }
+import ./corners { is_corner, with_ends_at_corners }
 import ./verdict { Piece, Standard, Verdict, judge, longest_flick_ticks }
 
 // Half a second, which is also more than a tick for each move of the longest call.
@@ -69,7 +70,14 @@ pub fn compare(call: Call, drawing: [Int], lifts: [Int] = []) -> Review {
   }
 
   line = grounded(drawing)
-  compare_along(call, line, closest_fit(call, line), lifts, :strict)
+  review = compare_along(call, line, closest_fit(call, line), lifts, :strict)
+
+  // Saved wolves were told apart by the plain score, so it still has to rule out a win.
+  if review.is_good_copy() and plain_shape(call, drawing) <= 50 {
+    Review { ..review, shape: 50 }
+  } else {
+    review
+  }
 }
 
 // Moving a drawing up or down changes nothing in its review, so it never lowers the shape score.
@@ -260,6 +268,17 @@ pub proof fn additions_split_nothing(call: Call, drawing: [Int], lifts: [Int]) {
 
   spec cuts = compare(call, drawing, lifts: lifts).cuts
   claim not carries_on(drawing, cuts[0]) and not carries_on(drawing, cuts[call.moves.size])
+
+  line = grounded(drawing)
+  prove cuts == closest_fit(call, line).cuts
+  corners_change_the_line(line, cuts[0])
+  corners_change_the_line(line, cuts[call.moves.size])
+}
+
+proof fn corners_change_the_line(line: [Int], tick: Int) {
+  require stays_within(line, 2 * farthest_pitch) and 0 <= tick < line.size
+  require is_corner(line, tick)
+  claim not carries_on(line, tick)
 }
 
 // Whether a line goes straight through a tick, or slides the same way on both sides of it at any
@@ -286,7 +305,10 @@ pub proof fn left_out_move_is_the_only_miss(call: Call, drawing: [Int], lifts: [
   }
 
   line = grounded(drawing)
-  leniency_only_adds(call, line, closest_fit(call, line), lifts)
+  fit = closest_fit(call, line)
+  prove review.notes == compare_along(call, line, fit, lifts, :strict).notes
+  prove review.left_out == left_out_by(fit.miss)
+  leniency_only_adds(call, line, fit, lifts)
 }
 
 // The shape score by the lenient standard. Calls are told apart by this, since it takes more
@@ -299,7 +321,8 @@ pub fn lenient_shape(call: Call, drawing: [Int]) -> Int {
   compare_along(call, line, closest_fit(call, line), [], :lenient).shape
 }
 
-// The lenient score if no move is tried as level or left out.
+// The lenient score if no move is tried as level or left out, and the line may be cut anywhere.
+// Loading checks a pack by this, so raising it for any pair of calls could lose somebody a wolf.
 pub fn plain_shape(call: Call, drawing: [Int]) -> Int {
   require can_review(drawing)
   claim never panics
@@ -314,8 +337,8 @@ pub proof fn shape_is_at_most_lenient(call: Call, drawing: [Int], lifts: [Int]) 
   spec review = compare(call, drawing, lifts: lifts)
   claim review.shape <= lenient_shape(call, drawing)
 
-  // A review can only beat the plain score by finding a flattened move.
-  claim review.shape <= plain_shape(call, drawing) or not review.is_good_copy()
+  // A line that has no more than half marks by the plain score wins nothing.
+  claim plain_shape(call, drawing) > 50 or not review.is_good_copy()
 
   line = grounded(drawing)
   leniency_only_adds(call, line, closest_fit(call, line), lifts)
@@ -379,16 +402,18 @@ fn closest_fit(call: Call, drawing: [Int]) -> Alignment {
   proved require can_align(call, drawing)
   claim fits(call, drawing, result)
   claim never panics
+  claim ends_at_corners(drawing, result.cuts)
   claim match result.miss {
-    none => result == align(call, drawing)
+    none => result == cornered(drawing, align(call, drawing))
     some(miss) if miss.is_left_out => lacks_only(call, drawing, result, miss.index)
     some(miss) => flattens_only(call, drawing, result, miss.index)
   }
 
-  var closest = align(call, drawing)
+  var closest = cornered(drawing, align(call, drawing))
   for index, move in call.moves {
     if move.kind is not :rise | :fall { continue }
-    fit = align_under(closest.cost, call, drawing, Miss { index }) else continue
+    found = align_under(closest.cost, call, drawing, Miss { index }) else continue
+    fit = cornered(drawing, found)
     if flattens_only(call, drawing, fit, index) { closest = fit }
   }
 
@@ -404,6 +429,22 @@ fn closest_fit(call: Call, drawing: [Int]) -> Alignment {
   }
 
   closest
+}
+
+// The alignment will trim a slide that's too large, and leave the rest of it over. But where a line
+// only carries on the same way, nothing was added.
+fn cornered(drawing: [Int], fit: Alignment) -> Alignment {
+  proved require stays_within(drawing, 2 * farthest_pitch) and fit.cuts.size > 1
+  proved require cut_in_order(fit.cuts, fit.cuts.size - 1, drawing.size - 1)
+
+  Alignment { ..fit, cuts: with_ends_at_corners(drawing, fit.cuts) }
+}
+
+spec fn ends_at_corners(drawing: [Int], cuts: [Int]) -> Bool {
+  require stays_within(drawing, 2 * farthest_pitch)
+  require cuts.size > 0 and are_cuts(cuts, drawing.size - 1)
+
+  is_corner(drawing, cuts[0]) and is_corner(drawing, cuts[cuts.size - 1])
 }
 
 // Whether the slide's piece is nearly level all along, and is the one miss that the fit finds.
