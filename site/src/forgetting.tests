@@ -7,7 +7,7 @@ import ./playing { SilentSpeaker, review_on_page }
 import ./review { compare, shortest_drawing }
 import ./samples {
   any_call, attempt_at, blames_only, break_down, break_up, classic, curved_and_straight,
-  gaps_in_holds, traced, drawn_by_hand, ear_missing, fall, hold, pack_of_calls, rise, through,
+  gaps_in_holds, traced, drawn_by_hand, ear_missing, fall, hold, pack_of_calls, rise, through, turns_of,
 }
 import ./voice { Speaker }
 
@@ -94,10 +94,6 @@ test "a break that's drawn as a slide is smoothed, and wins"
   tab = review_on_page(classic(), [[(2, 700), (32, 1700), (61, 1700), (73, 1200), (113, 500)]])
   expect tab.texts(css(".remark"))[2].starts_with("Smoothed")
   expect tab.count(css(".caught")) == 3 and tab.is_visible("Your pack 1 of 8")
-}
-
-fn turns_of(call: Call) -> List<Int> {
-  List.filled_by(call.moves.size, index => index).filter(index => call.moves[index].kind != :hold)
 }
 
 // Whether what's left without this move begins or ends with a break, or has two together.

@@ -1,8 +1,15 @@
 // A line with one rise, fall or break drawn the wrong way is blamed for that move, and no other.
+import random
 import test_tabs { css, role }
 import ./call { Call }
+import ./ear { Ear, features }
 import ./playing { SilentSpeaker, corners_heard, last_played, name_of_step, review_on_page }
-import ./samples { break_down, break_up, fall, hold, rise }
+import ./pup { pup_call }
+import ./review { Review, compare }
+import ./samples {
+  any_call, attempt_at, blames_only, break_down, break_up, curved_and_straight, drawn_by_hand,
+  ear_missing, fall, gaps_in_holds, hold, pack_of_calls, rise, traced, turns_of,
+}
 import ./voice { Speaker }
 
 fn ladder() -> Call {
@@ -62,4 +69,124 @@ test "a reversed opening fall is the only miss" with test_tabs, Speaker = Silent
     "You drew 5 semitones in 0.9 s",
   ]
   expect tab.texts(css(".leftover")) == [] and tab.is_visible("Your pack 0 of 8")
+}
+
+// A line that goes the wrong way between two ticks, and is otherwise the same.
+fn turned_over(pitches: [Int], from: Int, to: Int) -> List<Int> {
+  var line: List<Int> = [pitches[0]]
+  for tick in 1..pitches.size {
+    step = pitches[tick] - pitches[tick - 1]
+    line.push(line[tick - 1] + if from < tick <= to { -step } else { step })
+  }
+
+  line
+}
+
+// Whether this move is the one miss and the others are ticked. It has to be marked reversed, unless
+// it's a slide that has merged with one beside it.
+fn blames_reversal(review: Review, reversed: Int) -> Bool {
+  kinds = review.notes.map(note => note.move.kind)
+  neighbors = [kinds.get(reversed - 1), kinds.get(reversed + 1)]
+  has_merged = (kinds[reversed] == :rise and neighbors.has(:fall))
+    or (kinds[reversed] == :fall and neighbors.has(:rise))
+  (has_merged and blames_only(review, reversed)) or every index, note in review.notes {
+    note.verdict == if index == reversed { :reversed } else { :caught }
+  }
+}
+
+fn expect_each_reversal_is_blamed(call: Call, height: Int) {
+  (joints, moves) = (call.joints(), call.moves)
+  has_breaks_together = any index in 1..moves.size {
+    moves[index - 1].kind.is_break and moves[index].kind.is_break
+  }
+
+  for reversed in turns_of(call) {
+    for pitches in curved_and_straight(call) {
+      line = turned_over(pitches, joints[reversed], joints[reversed + 1])
+      review = compare(call, line.map(pitch => pitch + height))
+      expect not review.is_good_copy()
+
+      // No wolf or pup sings two breaks together, and one reversed makes them a single jump.
+      if has_breaks_together { continue }
+      expect (call, reversed, blames_reversal(review, reversed)) == (call, reversed, true)
+      expect (review.cuts[0], review.cuts[moves.size]) == (0, line.size - 1)
+
+      // The distance is quoted in whole semitones.
+      (note, move) = (review.notes[reversed], moves[reversed])
+      if note.verdict == :reversed {
+        expect (note.drawn_cents + move.kind.direction * move.semitones * 100).abs() < 50
+      }
+    }
+  }
+}
+
+test "whichever move of a wolf's call is reversed, it alone is blamed, and no wolf is won" {
+  set_time_limit(120s)
+  (seed, ear) = (each(0..4), each(Ear(), ear_missing([0, 0, 3, 3])))
+  for call in pack_of_calls(seed, ear) { expect_each_reversal_is_blamed(call, 437 * seed) }
+}
+
+test "whichever move of a pup's call is reversed, it alone is blamed" {
+  set_time_limit(120s)
+  middle = features[each(0..4)]
+  var rng = random.new(Int(middle))
+  for index in 0..60 {
+    expect_each_reversal_is_blamed(pup_call(edit rng, middle, 3 + 2 * (index % 4), []), 0)
+  }
+}
+
+test "whichever move of any call is reversed, it alone is blamed, and no wolf is won" (
+  seed: u32,
+  height: i16,
+) {
+  set_time_limit(120s)
+  var rng = random.new(seed)
+  expect_each_reversal_is_blamed(any_call(edit rng), height)
+}
+
+// The line with the pen in the air for `gap` ticks before each break, and the ticks that it skips.
+fn with_late_landings(pitches: [Int], gap: Int) -> (List<Int>, List<Int>) {
+  var line: List<Int> = [pitches[0]], gaps = List<Int>()
+  for tick in 1..pitches.size {
+    if (pitches[tick] - pitches[tick - 1]).abs() >= 300 {
+      gaps.extend(List.filled_by(gap, index => line.size + index))
+      line.grow_by(gap, pitches[tick - 1])
+    }
+
+    line.push(pitches[tick])
+  }
+
+  (line, gaps)
+}
+
+test "a reversed move is the only one blamed, though the pen is lifted in the holds or lands late" {
+  set_time_limit(120s)
+  for call in pack_of_calls(each(0..4), ear_missing([0, 0, 3, 3])) {
+    (sung, joints) = (call.contour(), call.joints())
+    for reversed in turns_of(call) {
+      line = turned_over(sung, joints[reversed], joints[reversed + 1])
+
+      // Three gaps of three ticks still leave the longest call inside the sky.
+      for (pitches, gaps) in [(line, gaps_in_holds(line, 12)), with_late_landings(line, 3)] {
+        review = attempt_at(call, traced(pitches, gaps)).review
+        expect blames_reversal(review, reversed) and not review.is_good_copy()
+      }
+    }
+  }
+}
+
+test "a move that an unsteady hand reverses is nearly always the only one blamed" {
+  set_time_limit(120s)
+  var tries = 0, named = 0
+  for seed in 0..10 {
+    for call in pack_of_calls(seed, Ear()) {
+      for reversed in turns_of(call) {
+        review = compare(call, drawn_by_hand(call, tries, reversed: reversed))
+        tries += 1
+        if blames_reversal(review, reversed) { named += 1 }
+      }
+    }
+  }
+
+  expect named * 100 >= tries * 98
 }

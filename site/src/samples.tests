@@ -133,6 +133,11 @@ pub fn any_call(edit rng: Rng) -> Call {
   }
 }
 
+// The indexes of a call's rises, falls and breaks.
+pub fn turns_of(call: Call) -> List<Int> {
+  List.filled_by(call.moves.size, index => index).filter(index => call.moves[index].kind != :hold)
+}
+
 // Whether one move is flattened, and all the others are ticked.
 pub fn blames_only(review: Review, missed: Int) -> Bool {
   every index, note in review.notes {
