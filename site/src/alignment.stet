@@ -21,9 +21,10 @@ const weight_of_a_bend = 2
 // Any line is level for a moment, so a slide that's taken as level has to keep most of its time.
 const percent_of_time_kept = 75
 
-// A move that's taken out of the call before a drawing is fitted to it. It's either made level, or
-// left out along with its time.
-pub data Miss { index: Int, is_left_out: Bool = false }
+// A move that's changed in the call before a drawing is fitted to it. One that's left out takes its
+// time with it.
+pub data Miss { index: Int, slip: Slip }
+pub type Slip = level | left_out | reversed
 
 // `cuts` has the tick of the drawing at which each move starts, and then the one at which the last
 // ends. The lower the `cost`, the closer the fit.
@@ -31,7 +32,7 @@ pub data Alignment { cuts: List<Int>, cost: Int, miss: Miss? }
 
 // The index of the move that has no piece of the drawing.
 pub fn left_out_by(miss: Miss?) -> Int? {
-  if miss is some(move) and move.is_left_out { move.index } else { none }
+  if miss is some(move) and move.slip == :left_out { move.index } else { none }
 }
 
 // What the search knows of a move. `progress` has the share of `change` made after each part,
@@ -185,8 +186,8 @@ fn targets(call: Call, miss: Miss?) -> List<Target> {
   var pitches = call.contour(), joints = call.joints(), moves = copy call.moves
   if miss is some(move) {
     (from, to) = (joints[move.index], joints[move.index + 1])
-    pitches = leveled(pitches, from, to)
-    if move.is_left_out {
+    pitches = with_change(pitches, from, to, times: if move.slip == :reversed { -1 } else { 0 })
+    if move.slip == :left_out {
       pitches.remove_range(from, to)
       _ = joints.remove(move.index)
       joints = joints.map(tick => if tick >= to { tick - (to - from) } else { tick })
@@ -200,7 +201,7 @@ fn targets(call: Call, miss: Miss?) -> List<Target> {
 
     // Only time can divide a level slide from a hold beside it, so the hold keeps its share too.
     keeps_time = miss is some(move)
-      and not move.is_left_out
+      and move.slip == :level
       and (index - move.index).abs() <= 1
       and change_over(piece) == 0
     time = (piece.size - 1) * whole / (heights.size - 1)
@@ -214,19 +215,21 @@ fn targets(call: Call, miss: Miss?) -> List<Target> {
   })
 }
 
-// A contour without the change of pitch that it makes between two ticks.
-fn leveled(pitches: [Int], from: Int, to: Int) -> List<Int> {
-  proved require 0 <= from <= to < pitches.size and stays_within(pitches, farthest_pitch)
+// A contour with the change of pitch that it makes between two ticks taken out, or turned over.
+fn with_change(pitches: [Int], from: Int, to: Int, times: Int) -> List<Int> {
+  proved require 0 <= from <= to < pitches.size and stays_within(pitches, farthest_pitch / 2)
+  proved require times == 0 or times == -1
   claim result.size == pitches.size and stays_within(result, 3 * farthest_pitch)
   claim never panics
 
   List.filled_by(
     pitches.size,
-    tick => pitches[tick] - pitches[tick.clamp(from, to)] + pitches[from],
+    tick => pitches[tick] + (times - 1) * (pitches[tick.clamp(from, to)] - pitches[from]),
   )
 }
 
-expect leveled([0, 100, 300, 700, 600], 1, 3) == [0, 100, 100, 100, 0]
+expect with_change([0, 100, 300, 700, 600], 1, 3, times: 0) == [0, 100, 100, 100, 0]
+expect with_change([0, 100, 300, 700, 600], 1, 3, times: -1) == [0, 100, -100, -500, -600]
 
 fn change_over(piece: [Int]) -> Int { piece[piece.size - 1] - piece[0] }
 

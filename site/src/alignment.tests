@@ -44,7 +44,11 @@ test "a level slide and its hold leave room for the other moves in the shortest 
   flutter: List<Move> = [break_up(3), break_down(3)]
   call = Call { start: 3, moves: [rise(12, 60), hold(59)] + flutter + flutter + flutter }
   ticks = each(8..=30)
-  fit = align_under(Int.max_value(), call, through([(0, 0), (ticks, 700)]), Miss { index: 0 })
+  fit = align_under(Int.max_value(), call, through([(0, 0), (ticks, 700)]), Miss {
+    index: 0,
+    slip: :level,
+  })
+
   cuts = fit?.cuts else panic("there was no room")
   for index in 0..8 { expect 0 <= cuts[index] < cuts[index + 1] <= ticks }
 }

@@ -60,7 +60,7 @@ spec fn kind_of_step(cents: Int) -> Kind {
 pub fn Call.contour(self) -> List<Int> {
   // What's sung has every move of the call, in order, and no others.
   claim kinds_heard(result) == @moves.map(move => move.kind)
-  claim result.size == @ticks_before(@moves.size) + 1 and stays_within(result, farthest_pitch)
+  claim result.size == @ticks_before(@moves.size) + 1 and stays_within(result, farthest_pitch / 2)
   claim never panics
 
   // Each move starts and ends where the sizes and times that a review quotes would put it.

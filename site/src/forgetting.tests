@@ -7,7 +7,8 @@ import ./playing { SilentSpeaker, review_on_page }
 import ./review { compare, shortest_drawing }
 import ./samples {
   any_call, attempt_at, blames_only, break_down, break_up, classic, curved_and_straight,
-  gaps_in_holds, traced, drawn_by_hand, ear_missing, fall, hold, pack_of_calls, rise, through, turns_of,
+  gaps_in_holds, traced, drawn_by_hand, ear_missing, fall, hold, pack_of_calls, rise, through,
+  turns_of,
 }
 import ./voice { Speaker }
 

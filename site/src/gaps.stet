@@ -39,9 +39,10 @@ pub fn compare_across_gaps(call: Call, drawing: [Int], lifts: [Int], gaps: [Int]
   Review { ..closed, cuts: closed.cuts.map(cut => kept[cut]) }
 }
 
-// A move that's left out costs so much shape that a misreading could score better.
-fn merit(review: Review) -> (Bool, Bool, Int) {
-  (review.is_good_copy(), review.left_out is not none, review.shape)
+// A move that's left out or reversed costs so much shape that a misreading could score better.
+fn merit(review: Review) -> (Bool, Bool, Bool, Int) {
+  reverses_one = any index in 0..review.notes.size { review.marks_only(index, :reversed) }
+  (review.is_good_copy(), review.left_out is not none, reverses_one, review.shape)
 }
 
 fn ticks_kept(size: Size, gaps: [Int]) -> List<Int> {

@@ -45,6 +45,13 @@ pub fn Review.is_good_copy(self) -> Bool {
   Skill.all.all(skill => @score(skill) >= skill.pass_mark)
 }
 
+// Whether one move has this verdict, and all of the others are ticked.
+pub fn Review.marks_only(self, marked: Int, verdict: Verdict) -> Bool {
+  every index, note in @notes {
+    note.verdict == if index == marked { verdict } else { :caught }
+  }
+}
+
 pub fn can_review(drawing: [Int]) -> Bool {
   drawing.size >= shortest_drawing
     and drawing.all(pitch => -farthest_pitch <= pitch <= farthest_pitch)
@@ -70,7 +77,7 @@ pub fn compare(call: Call, drawing: [Int], lifts: [Int] = []) -> Review {
   }
 
   line = grounded(drawing)
-  review = compare_along(call, line, closest_fit(call, line), lifts, :strict)
+  review = compare_along(call, line, final_fit(call, line, lifts), lifts, :strict)
 
   // Saved wolves were told apart by the plain score, so it still has to rule out a win.
   if review.is_good_copy() and plain_shape(call, drawing) <= 50 {
@@ -251,7 +258,7 @@ pub proof fn ticked_holds_are_steady(call: Call, drawing: [Int], lifts: [Int], i
   }
 
   line = grounded(drawing)
-  fit = closest_fit(call, line)
+  fit = final_fit(call, line, lifts)
   (start, end) = (fit.cuts[index], fit.cuts[index + 1])
   farthest = farthest_from_start(line[start..=end])
   prove review.notes[index].verdict == verdict_on(call, line, fit, lifts, :strict, index)
@@ -270,7 +277,7 @@ pub proof fn additions_split_nothing(call: Call, drawing: [Int], lifts: [Int]) {
   claim not carries_on(drawing, cuts[0]) and not carries_on(drawing, cuts[call.moves.size])
 
   line = grounded(drawing)
-  prove cuts == closest_fit(call, line).cuts
+  prove cuts == final_fit(call, line, lifts).cuts
   corners_change_the_line(line, cuts[0])
   corners_change_the_line(line, cuts[call.moves.size])
 }
@@ -305,14 +312,15 @@ pub proof fn left_out_move_is_the_only_miss(call: Call, drawing: [Int], lifts: [
   }
 
   line = grounded(drawing)
-  fit = closest_fit(call, line)
+  fit = final_fit(call, line, lifts)
   prove review.notes == compare_along(call, line, fit, lifts, :strict).notes
   prove review.left_out == left_out_by(fit.miss)
   leniency_only_adds(call, line, fit, lifts)
 }
 
 // The shape score by the lenient standard. Calls are told apart by this, since it takes more
-// than a break where the other has a slide to make one clearly different.
+// than a break where the other has a slide to make one clearly different. No move is tried as
+// reversed, which would slow the search for a call, and can't score over 50.
 pub fn lenient_shape(call: Call, drawing: [Int]) -> Int {
   require can_review(drawing)
   claim never panics
@@ -335,7 +343,7 @@ pub proof fn shape_is_at_most_lenient(call: Call, drawing: [Int], lifts: [Int]) 
   require can_review(drawing)
 
   spec review = compare(call, drawing, lifts: lifts)
-  claim review.shape <= lenient_shape(call, drawing)
+  claim review.shape <= max(lenient_shape(call, drawing), 50)
 
   // A line that has no more than half marks by the plain score wins nothing.
   claim plain_shape(call, drawing) > 50 or not review.is_good_copy()
@@ -405,14 +413,14 @@ fn closest_fit(call: Call, drawing: [Int]) -> Alignment {
   claim ends_at_corners(drawing, result.cuts)
   claim match result.miss {
     none => result == cornered(drawing, align(call, drawing))
-    some(miss) if miss.is_left_out => lacks_only(call, drawing, result, miss.index)
-    some(miss) => flattens_only(call, drawing, result, miss.index)
+    some(miss) if miss.slip == :left_out => lacks_only(call, drawing, result, miss.index)
+    some(miss) => miss.slip == :level and flattens_only(call, drawing, result, miss.index)
   }
 
   var closest = cornered(drawing, align(call, drawing))
   for index, move in call.moves {
     if move.kind is not :rise | :fall { continue }
-    found = align_under(closest.cost, call, drawing, Miss { index }) else continue
+    found = align_under(closest.cost, call, drawing, Miss { index, slip: :level }) else continue
     fit = cornered(drawing, found)
     if flattens_only(call, drawing, fit, index) { closest = fit }
   }
@@ -423,9 +431,47 @@ fn closest_fit(call: Call, drawing: [Int]) -> Alignment {
   most = if notes.all(note => note.verdict == :caught) { closest.cost / 3 } else { closest.cost }
   for index, move in call.moves {
     if move.kind == :hold { continue }
-    miss = Miss { index, is_left_out: true }
+    miss = Miss { index, slip: :left_out }
     fit = align_under(min(closest.cost, most), call, drawing, miss) else continue
     if lacks_only(call, drawing, fit, index) { closest = fit }
+  }
+
+  closest
+}
+
+// A reversed move changes the height of the line too, so it's then fitted to the call with each
+// rise, fall and break in turn going the other way.
+fn final_fit(call: Call, drawing: [Int], lifts: [Int]) -> Alignment {
+  proved require can_align(call, drawing)
+  claim fits(call, drawing, result) and ends_at_corners(drawing, result.cuts)
+  claim never panics
+  claim if result.miss is some(miss) and miss.slip == :reversed {
+    compare_along(call, drawing, result, lifts, :strict).shape <= 50
+  } else {
+    result == closest_fit(call, drawing)
+  }
+
+  claim if left_out_by(result.miss) is some(absent) { lacks_only(call, drawing, result, absent) }
+
+  var closest = closest_fit(call, drawing)
+  review = compare_along(call, drawing, closest, [], :strict)
+  has_leftovers = review.cuts[0] > 0 or review.cuts[call.moves.size] < drawing.size - 1
+
+  // A line that's already accounted for gets the benefit of the doubt.
+  is_explained = closest.miss is not none or review.notes.all(note => note.verdict == :caught)
+  most = if is_explained { closest.cost / 3 } else { closest.cost }
+  for index, move in call.moves {
+    if move.kind == :hold { continue }
+
+    // One long slide could be cut in two anywhere, so a slide that's missing from it stays missing.
+    if would_merge(call, index) and review.marks_only(index, :flattened) and not has_leftovers {
+      continue
+    }
+
+    miss = Miss { index, slip: :reversed }
+    found = align_under(min(closest.cost, most), call, drawing, miss) else continue
+    fit = cornered(drawing, found)
+    if reverses_only(call, drawing, fit, lifts, index) { closest = fit }
   }
 
   closest
@@ -466,9 +512,31 @@ fn lacks_only(call: Call, drawing: [Int], fit: Alignment, absent: Int) -> Bool {
   claim never panics
 
   is_absent(call, drawing, fit.cuts, absent)
-    and every index, note in compare_along(call, drawing, fit, [], :lenient).notes {
-      note.verdict == if index == absent { :flattened } else { :caught }
-    }
+    and compare_along(call, drawing, fit, [], :lenient).marks_only(absent, :flattened)
+}
+
+// Whether the line has this move the wrong way, and has all the others. A break has to be a jump,
+// or any stretch of a slide that goes the other way could be taken for it.
+fn reverses_only(call: Call, drawing: [Int], fit: Alignment, lifts: [Int], index: Int) -> Bool {
+  proved require fits(call, drawing, fit) and 0 <= index < call.moves.size
+  claim if result {
+    compare_along(call, drawing, fit, lifts, :strict).shape <= 50
+  }
+
+  claim never panics
+
+  (start, end) = (fit.cuts[index], fit.cuts[index + 1])
+  is_slide = end - start > longest_flick_ticks or is_in_long_slide(drawing, start, end)
+  not (call.moves[index].kind.is_break and is_slide)
+    and compare_along(call, drawing, fit, lifts, :strict).marks_only(index, :reversed)
+}
+
+// Whether a slide would run into one beside it, if it were reversed.
+fn would_merge(call: Call, index: Int) -> Bool {
+  kind = call.moves[index].kind
+  kind is :rise | :fall and any beside in max(index - 1, 0)..min(index + 2, call.moves.size) {
+    call.moves[beside].kind is :rise | :fall and call.moves[beside].kind != kind
+  }
 }
 
 fn compare_along(
@@ -497,7 +565,7 @@ fn compare_along(
   pitches = call.contour()
   sung = CutLine { heights: outline(pitches), cuts: call.joints() }
   drawn = CutLine { heights: outline(drawing), cuts: fit.cuts }
-  semitone = cents_per_sung_semitone(call, changes_between(drawing, fit.cuts), fit.miss?.index)
+  semitone = cents_per_sung_semitone(call, changes_between(drawing, fit.cuts), fit.miss)
   notes = List.filled_by(call.moves.size, index => {
     (move, piece) = (call.moves[index], piece_of(drawing, lifts, sung, drawn, index))
     Note {
@@ -530,7 +598,7 @@ spec fn verdict_on(
 
   sung = CutLine { heights: outline(call.contour()), cuts: call.joints() }
   drawn = CutLine { heights: outline(drawing), cuts: fit.cuts }
-  semitone = cents_per_sung_semitone(call, changes_between(drawing, fit.cuts), fit.miss?.index)
+  semitone = cents_per_sung_semitone(call, changes_between(drawing, fit.cuts), fit.miss)
   judge(call.moves[index], piece_of(drawing, lifts, sung, drawn, index), semitone, standard)
 }
 
@@ -574,7 +642,7 @@ fn changes_between(drawing: [Int], cuts: [Int]) -> List<Int> {
 }
 
 // The scale of a drawing. A move that's taken as level or left out says nothing about that.
-fn cents_per_sung_semitone(call: Call, changes: [Int], missed: Int?) -> Int {
+fn cents_per_sung_semitone(call: Call, changes: [Int], miss: Miss?) -> Int {
   proved require changes.size == call.moves.size and stays_within(changes, 4 * farthest_pitch)
   claim 0 <= result <= 32 * farthest_pitch
   claim never panics
@@ -583,7 +651,7 @@ fn cents_per_sung_semitone(call: Call, changes: [Int], missed: Int?) -> Int {
   for index, move in call.moves {
     invariant 0 <= cents <= 4 * farthest_pitch * index and 0 <= semitones <= 12 * index
 
-    if index == missed { continue }
+    if miss is some(missed) and missed.index == index and missed.slip != :reversed { continue }
     cents += changes[index].abs()
     semitones += move.semitones
   }
