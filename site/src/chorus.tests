@@ -1,11 +1,12 @@
 import json
 import test_tabs { BrowserTab, css, open_tab, wait }
+import ./call { Call }
 import ./ear { features }
 import ./playing {
   SilentSpeaker, answer, corners_heard, draw, last_played, line, name_of_step, night_with,
-  open_night, open_with_tarn, prompt, ready_to_draw, reversed_break, tarns_corners,
+  open_night, open_with_tarn, prompt, ready_to_draw, reversed_break, review_on_page, tarns_corners,
 }
-import ./samples { classic }
+import ./samples { classic, fall, hold, rise }
 import ./voice { Speaker, Voice }
 import ./wording { plural_of }
 
@@ -42,6 +43,21 @@ test "in the chorus each wolf comes in with its own call, until it's hushed" {
   expect tab.is_visible("Listen")
   tab.click("Hear {night.pack[2].name}")
   expect last_played() == [Voice { singer: :member(2), pitches: night.pack[2].call.contour() }]
+}
+
+test "the first wolf's chorus can be hushed from the review where it joins" {
+  call = Call { start: 7, moves: [rise(8, 25), hold(30), fall(8, 25)] }
+  tab = review_on_page(call, [[(2, 700), (27, 1500), (57, 1500), (82, 700)]])
+  review = tab.texts(css(".score, .remark"))
+  tab.click("Chorus")
+  wait(1s)
+  expect last_played() == [Voice { singer: :member(0), pitches: call.contour() }]
+  expect tab.texts(css("button.chorus")) == ["Hush"] and tab.count(css(".seated .howling")) == 1
+  hushes = Speaker.hush.calls.size
+  tab.click("Hush")
+  expect Speaker.hush.calls.size == hushes + 1 and tab.count(css(".howling")) == 0
+  expect tab.texts(css("button.chorus")) == ["Chorus"]
+  expect review.size == 6 and tab.texts(css(".score, .remark")) == review
 }
 
 test "a whole night can be won by ear, and each review lists the moves that were sounded" {
