@@ -60,6 +60,44 @@ test "the first wolf's chorus can be hushed from the review where it joins" {
   expect review.size == 6 and tab.texts(css(".score, .remark")) == review
 }
 
+// The button says Hush for just as long as the chorus lasts, however that ends.
+fn expect_chorus_can_be_hushed(tab: BrowserTab) {
+  button = css("button.chorus")
+  for is_hushed in [true, false] {
+    expect tab.texts(button) == ["Chorus"]
+    tab.click(button)
+    wait(1s)
+    expect tab.texts(button) == ["Hush"] and tab.count(css(".howling")) > 0
+    if is_hushed { tab.click(button) } else { wait(12s) }
+    expect tab.texts(button) == ["Chorus"] and tab.count(css(".howling")) == 0
+    wait(1s)
+  }
+}
+
+test "a pack of any size can be hushed, in a review, a lesson, a new round or none" {
+  set_time_limit(120s)
+  size = each(1, 2, 8)
+  tab = open_night(night_with(size - 1))
+  tab.set_frame_rate(2)
+  tab.click("Listen")
+  wait(6s)
+  answer(tab, corners_heard())
+  expect_chorus_can_be_hushed(tab)
+
+  // The wolf that has just joined also sings alone, and that's no chorus.
+  tab.click("Chorus")
+  tab.click("Hear the wolf")
+  expect_chorus_can_be_hushed(tab)
+  tab.click("Practise rises")
+  expect_chorus_can_be_hushed(tab)
+  tab.reload()
+  tab.set_frame_rate(2)
+  expect_chorus_can_be_hushed(tab)
+  if size == 8 { return }
+  tab.click("Listen")
+  expect_chorus_can_be_hushed(tab)
+}
+
 test "a whole night can be won by ear, and each review lists the moves that were sounded" {
   set_time_limit(240s)
   tab = open_night(night_with(0))
