@@ -88,12 +88,14 @@ test "a pack of any size can be hushed, in a review, a lesson, a new round or no
   tab.click("Chorus")
   tab.click("Hear the wolf")
   expect_chorus_can_be_hushed(tab)
-  tab.click("Practise rises")
-  expect_chorus_can_be_hushed(tab)
   tab.reload()
   tab.set_frame_rate(2)
   expect_chorus_can_be_hushed(tab)
+  tab.click("Practise rises")
+  expect_chorus_can_be_hushed(tab)
   if size == 8 { return }
+  tab.click("Back to the wolves")
+  wait(1s)
   tab.click("Listen")
   expect_chorus_can_be_hushed(tab)
 }

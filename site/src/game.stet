@@ -63,8 +63,8 @@ pub live soloist: Singer = if @round is :reviewing(attempt)
   :caller
 }
 
-pub live is_pack_singing =
-  playback.voices.any(voice => voice.singer is :member(_) and voice.singer != @soloist)
+pub live is_pack_singing = playback.is_chorus_playing
+  or playback.voices.any(voice => voice.singer is :member(_) and voice.singer != @soloist)
 
 pub live is_over = @round is :waiting and @tonight.is_complete()
 
@@ -186,7 +186,8 @@ fn voice_of(wolf: Wolf) -> Voice { Voice { singer: @soloist, pitches: wolf.call.
 
 pub fn hear_chorus() {
   pen.lift()
-  playback.play(List.filled_by(@tonight.pack.size, seat => voice_from(seat, seat * chorus_stagger)))
+  voices = List.filled_by(@tonight.pack.size, seat => voice_from(seat, seat * chorus_stagger))
+  playback.play(voices, is_chorus: true)
 }
 
 pub fn hear_member(seat: Int) {

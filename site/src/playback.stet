@@ -6,12 +6,17 @@ import ./voice { Singer, Speaker, Voice }
 pub var voices: List<Voice> = []
 var elapsed_ticks = 0.0
 
-pub action play(next: List<Voice>) {
+// The voices can't show this, since a chorus of one is the same as a solo.
+var began_as_chorus = false
+pub live is_chorus_playing = @began_as_chorus and not @voices.is_empty()
+
+pub action play(next: List<Voice>, is_chorus: Bool = false) {
   restart if running
 
   Speaker.play(next)
   last_tick = next.map(voice => voice.last_tick()).max() else 0
   @voices = next
+  @began_as_chorus = is_chorus
   @elapsed_ticks = 0.0
   started = await Window.next_frame()
   while @elapsed_ticks < F64(last_tick) {
