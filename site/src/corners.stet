@@ -5,7 +5,7 @@ import ./contour { cents_per_semitone, cut_in_order, farthest_pitch, stays_withi
 import ./verdict { longest_flick_ticks }
 
 // A line is level if it stays within half a semitone for half a second, or for a fifth of a second
-// where it ends that soon.
+// where it ends that soon. Anything briefer has to be dead level.
 const wobble_cents = 50
 const level_ticks = 12
 const briefest_level = 5
@@ -84,7 +84,13 @@ fn heading(line: [Int], tick: Int, step: Int) -> Int? {
   claim never panics
 
   for ticks in 1..=level_ticks {
-    pitch = line.get(tick + step * ticks) else return if ticks > briefest_level { 0 } else { none }
+    invariant 0 <= tick + step * (ticks - 1) < line.size
+
+    pitch = line.get(tick + step * ticks) else {
+      is_dead_level = line[tick + step * (ticks - 1)] == line[tick]
+      return if ticks > briefest_level or is_dead_level { 0 } else { none }
+    }
+
     if pitch > line[tick] + wobble_cents { return 1 }
     if pitch < line[tick] - wobble_cents { return -1 }
   }

@@ -20,9 +20,10 @@ test "a tremor of up to a quarter of a semitone puts no corner in a hold or a sl
   }
 }
 
-test "a level start has to last a fifth of a second, or it's only a wobble" {
-  expect corners_of(through([(0, 0), (4, 0), (24, 900)])) == [0, 24]
-  expect corners_of(through([(0, 0), (5, 0), (25, 900)])) == [0, 5, 25]
+test "a nearly level start is only a wobble unless it lasts a fifth of a second" {
+  expect corners_of(through([(0, 20), (4, 0), (24, 900)])) == [0, 24]
+  expect corners_of(through([(0, 20), (5, 0), (25, 900)])) == [0, 5, 25]
+  expect corners_of(through([(0, 0), (4, 0), (24, 900)])) == [0, 4, 24]
 }
 
 test "a cut goes out to the end of its slide, unless it's just inside a lead-in or tail" {
