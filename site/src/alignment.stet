@@ -94,7 +94,6 @@ pub fn align_under(ceiling: Int, call: Call, drawing: [Int], miss: Miss?) -> Ali
   for index, target in moves {
     invariant routes.size == index + 1
     invariant every done, row in routes { row.size == heights.size and costs_fit(row, done) }
-    invariant has_leftovers or every tick in 1..heights.size { routes[0][tick] is none }
     invariant every done in 0..index { follows(routes[done], routes[done + 1]) }
     invariant if miss is none and ceiling == Int.max_value() { routes[index][index] is not none }
 

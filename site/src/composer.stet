@@ -35,6 +35,7 @@ pub proof fn old_calls_win_nothing(fresh: Call, known: Call, lifts: [Int]) {
   require are_clearly_different(fresh, known)
   claim not compare(fresh, known.contour(), lifts: lifts).is_good_copy()
 
+  // Its plain score is at most 50, and no such line wins.
   shape_is_at_most_lenient(fresh, known.contour(), lifts)
 }
 

@@ -84,8 +84,6 @@ fn heading(line: [Int], tick: Int, step: Int) -> Int? {
   claim never panics
 
   for ticks in 1..=level_ticks {
-    invariant 0 <= tick + step * (ticks - 1) < line.size
-
     pitch = line.get(tick + step * ticks) else {
       is_dead_level = line[tick + step * (ticks - 1)] == line[tick]
       return if ticks > briefest_level or is_dead_level { 0 } else { none }

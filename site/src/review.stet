@@ -152,6 +152,7 @@ proof fn nothing_outruns_its_own_slide(
   require is_stretch_of(cuts, index, from, to) and runs_on_beside(cuts, index, from, to)
   claim not is_leap_or_flick(line, cuts, index, lifts, direction)
 
+  // The piece and the line beside it have the same pace, so the piece is no flick.
   (start, end) = (cuts[index], cuts[index + 1])
   if end - start <= 7 { even_slides_add_up(line, start, end, pace) }
   (earlier, later) = reach_beside(cuts, index, line.size - 1)
@@ -278,6 +279,8 @@ pub proof fn additions_split_nothing(call: Call, drawing: [Int], lifts: [Int]) {
 
   line = grounded(drawing)
   prove cuts == final_fit(call, line, lifts).cuts
+
+  // Both outer cuts are at corners, and no line carries on through one.
   corners_change_the_line(line, cuts[0])
   corners_change_the_line(line, cuts[call.moves.size])
 }
