@@ -65,30 +65,39 @@ pub proof fn old_calls_score_little(a: Call, b: Call, lifts: [Int]) {
   shape_is_at_most_lenient(b, a.contour(), lifts)
 }
 
-// This gives none if no proposal passes.
-pub fn fresh_call(edit rng: Rng, known: [Call], ear: Ear) -> Call? {
+// `waiting` is the call of a wolf that may yet join the pack. This gives none if no proposal
+// passes.
+pub fn fresh_call(edit rng: Rng, pack: [Call], ear: Ear, waiting: Call? = none) -> Call? {
   claim if result is some(call) {
-    every other in known {
-      are_clearly_different(call, other)
-        and stay_apart_if_flattened(call, other)
-        and never_overlap(call.contour(), other.contour())
-    }
+    every other in pack { are_well_apart(call, other) }
   }
+
+  claim if result is some(call) and waiting is some(other) { are_well_apart(call, other) }
 
   claim if result is some(call) and ear.weakness() is some(kind) {
     call.moves.count(move => move.kind == kind) >= 2
   }
 
   for _ in 0..most_searches {
-    if search(edit rng, known, ear) is some(call) { return call }
+    if search(edit rng, pack, ear, waiting) is some(call) { return call }
   }
 
   none
 }
 
+// All that's asked of a fresh call and a known one.
+pub spec fn are_well_apart(a: Call, b: Call) -> Bool {
+  are_clearly_different(a, b)
+    and stay_apart_if_flattened(a, b)
+    and never_overlap(a.contour(), b.contour())
+}
+
 // Calls get longer as the pack grows.
-fn search(edit rng: Rng, known: [Call], ear: Ear) -> Call? {
-  for move_count in 3 + known.size / 2..=most_moves {
+fn search(edit rng: Rng, pack: [Call], ear: Ear, waiting: Call?) -> Call? {
+  var known: List<Call> = copy pack
+  if waiting is some(other) { known.push(other) }
+
+  for move_count in 3 + pack.size / 2..=most_moves {
     for _ in 0..proposals_per_length {
       call = propose(edit rng, move_count, ear) else continue
       if turns(call).size < 2 { continue }

@@ -181,16 +181,29 @@ test "a listener who misses rises and both breaks is always answered" {
 
 // If one search in three failed, all twenty would fail about once in three billion calls. So this
 // notices a check that has become too strict long before a listener could.
-test "even with seven wolves and the hardest ears, most single searches find a call" {
+test "even with seven wolves, one waiting and the hardest ears, most single searches find a call" {
   set_time_limit(120s)
   ear = ear_missing(each([5, 0, 6, 6], [5, 0, 6, 3], [4, 0, 5, 5], [0, 6, 0, 6], [0, 0, 0, 0]))
-  pack = pack_of_calls(3, ear)[..7]
+  calls = pack_of_calls(3, ear)
+  waiting = each(none, some(calls[7]))
   var rng = random.new(0), found = 0
   for _ in 0..24 {
-    if search(edit rng, pack, ear) is not none { found += 1 }
+    if search(edit rng, calls[..7], ear, waiting) is not none { found += 1 }
   }
 
   expect found >= 16 and most_searches >= 20
+}
+
+test "a fresh call stands out from a waiting wolf's, and is no longer for it" {
+  seed = each(0..20)
+  pack = [call_for(seed + 100, [], Ear())]
+
+  // With nobody waiting, the same seed would give this very call.
+  waiting = call_for(seed, pack, Ear())
+  var rng = random.new(seed)
+  call = fresh_call(edit rng, pack, Ear(), waiting: waiting) else panic("no call was found")
+  expect stands_out(call, pack) and stands_out(waiting, [call])
+  expect call.moves.size == 3
 }
 
 test "whatever mix of moves is missed, a first call is found" {
