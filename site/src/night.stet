@@ -1,12 +1,11 @@
-// A night is one game: the pack so far, the wolf that's calling, and what the listener tends to
-// miss.
+// A night is one game: the pack so far, the wolf that's calling, the one that was sent away and
+// waits, and what the listener tends to miss.
 
 import json { Json }
 import random
 import ./call { Call }
-import ./composer { are_clearly_different, fresh_call, stay_apart_if_flattened }
+import ./composer { are_clearly_different, are_well_apart, fresh_call }
 import ./ear { Ear }
-import ./overlay { never_overlap }
 import ./review { Review }
 
 pub const full_pack = 8
@@ -21,6 +20,7 @@ pub data Wolf is Json { name: Text, call: Call }
 pub type Night {
   pub readonly pack: List<Wolf>,
   pub readonly caller: Wolf?,
+  pub readonly sent_away: Wolf?,
   pub readonly ear: Ear,
   has_seen_call: Bool,
 }
@@ -36,13 +36,19 @@ pub type Night {
     every wolf in @pack { are_clearly_different(caller.call, wolf.call) }
   }
 
+  // The wolf that waits can still join, even if the caller joins first.
+  claim if @sent_away is some(waiting) { can_wait(@pack, @caller, waiting) }
+
 pub fn Night.new(take ear: Ear) -> Night {
-  Night { pack: [], caller: none, ear, has_seen_call: false }
+  claim result.sent_away is none
+
+  Night { pack: [], caller: none, sent_away: none, ear, has_seen_call: false }
 }
 
 pub fn Night.is_complete(self) -> Bool { @pack.size == full_pack }
 
-// Brings a new wolf in place of any that's calling. Nothing changes if no call can be found for it.
+// Brings a new wolf in place of any that's calling, which waits if it has been missed. Nothing
+// changes if no call can be found.
 pub fn Night.summon(edit self, seed: Int) {
   claim @pack == old @pack and @ear == old @ear
   claim if @caller != old @caller { @caller is not none and not @has_seen_call }
@@ -50,25 +56,42 @@ pub fn Night.summon(edit self, seed: Int) {
     caller.call.moves.count(move => move.kind == kind) >= 2
   }
 
+  spec was_missed = old @caller is not none and old @has_seen_call
+  claim @sent_away
+    == if @caller != old @caller and was_missed { old @caller } else { old @sent_away }
+  claim if @caller == old @caller { self == old self }
+
   claim if @caller != old @caller and @caller is some(caller) {
-    every wolf in @pack {
-      stay_apart_if_flattened(caller.call, wolf.call)
-        and never_overlap(caller.call.contour(), wolf.call.contour())
-    }
+    (every wolf in @pack { are_well_apart(caller.call, wolf.call) })
+      and if @sent_away is some(waiting) { are_well_apart(caller.call, waiting.call) }
   }
 
-  // A new wolf can't be taken for one in the pack, or for the one that it replaces.
+  // A new wolf can't be taken for one in the pack, the one that it replaces, or one that waited.
   claim if @caller != old @caller and @caller is some(caller) {
-    caller.name != (old @caller)?.name and every wolf in @pack { caller.name != wolf.name }
+    caller.name != (old @caller)?.name
+      and caller.name != (old @sent_away)?.name
+      and every wolf in @pack { caller.name != wolf.name }
   }
 
   if @is_complete() { return }
   var rng = random.new(seed)
-  call = fresh_call(edit rng, @pack.map(wolf => wolf.call), @ear) else return
-  free_names = names.filter(name => name != @caller?.name and @pack.all(wolf => wolf.name != name))
+  waiting = if @missed_wolf() is some(missed) { some(missed) } else { copy @sent_away }
+  calls = @pack.map(wolf => wolf.call)
+  call = fresh_call(edit rng, calls, @ear, waiting: waiting?.call) else return
+  free_names = names.filter(name => not @has_wolf_named(name))
   name = rng.choice(free_names) else panic("there are more names than wolves")
   @caller = Wolf { name, call }
+  @sent_away = waiting
   @has_seen_call = false
+}
+
+fn Night.has_wolf_named(self, name: Str) -> Bool {
+  name == @caller?.name or name == @sent_away?.name or @pack.any(wolf => wolf.name == name)
+}
+
+// The caller, if it has been answered and is still calling.
+fn Night.missed_wolf(self) -> Wolf? {
+  if @has_seen_call { @caller } else { none }
 }
 
 // Takes the review of a drawing of `wolf`'s call. That wolf may have gone, if another tab is open.
@@ -78,6 +101,7 @@ pub fn Night.answer(edit self, wolf: Wolf, review: Review) {
     old @caller == wolf and review.shape >= 70 and review.range >= 50 and review.timing >= 50
   claim @pack == if is_won { old @pack + [wolf] } else { old @pack }
   claim @caller == if is_won { none } else { old @caller }
+  claim @sent_away == if @pack.size == 8 { none } else { old @sent_away }
 
   // A retry never changes the record.
   claim if old @caller == wolf { @has_seen_call } else { self == old self }
@@ -92,15 +116,28 @@ pub fn Night.answer(edit self, wolf: Wolf, review: Review) {
   if review.is_good_copy() {
     @pack.push(caller)
     @caller = none
+    if @pack.size == full_pack { @sent_away = none }
   }
 }
 
 // What's saved has none of a night's claims, so the scoring can be tuned without making it
 // unreadable.
-pub data SavedNight is Json { pack: List<Wolf>, caller: Wolf?, ear: Ear, has_seen_call: Bool }
+pub data SavedNight is Json {
+  pack: List<Wolf>,
+  caller: Wolf?,
+  sent_away: Wolf? = none,
+  ear: Ear,
+  has_seen_call: Bool,
+}
 
 pub fn Night.saved(self) -> SavedNight {
-  SavedNight { pack: @pack, caller: @caller, ear: @ear, has_seen_call: @has_seen_call }
+  SavedNight {
+    pack: @pack,
+    caller: @caller,
+    sent_away: @sent_away,
+    ear: @ear,
+    has_seen_call: @has_seen_call,
+  }
 }
 
 // Each wolf is checked again, and only one that's now too like the others is lost.
@@ -115,10 +152,24 @@ pub fn SavedNight.restored(self) -> Night {
     result.caller is none
   }
 
-  var night = Night { pack: [], caller: none, ear: @ear, has_seen_call: @has_seen_call }
+  claim if @sent_away is some(waiting) and can_wait(result.pack, result.caller, waiting) {
+    result.sent_away == waiting
+  } else {
+    result.sent_away is none
+  }
+
+  var night = Night {
+    pack: [],
+    caller: none,
+    sent_away: none,
+    ear: @ear,
+    has_seen_call: @has_seen_call,
+  }
+
   for wolf in @pack { night.readmit(wolf) }
 
   if @caller is some(caller) and night.has_room_for(caller) { night.caller = caller }
+  if @sent_away is some(waiting) and night.has_room_to_wait(waiting) { night.sent_away = waiting }
   night
 }
 
@@ -132,6 +183,11 @@ spec fn can_follow(pack: [Wolf], wolf: Wolf) -> Bool {
   pack.size < full_pack and every other in pack { are_clearly_different(wolf.call, other.call) }
 }
 
+spec fn can_wait(pack: [Wolf], caller: Wolf?, wolf: Wolf) -> Bool {
+  can_follow(pack, wolf)
+    and if caller is some(other) { are_clearly_different(wolf.call, other.call) }
+}
+
 // Loading loses nothing from any night that this version of the page can save.
 pub proof fn nights_load_as_saved(night: Night) { claim night.saved().restored() == night }
 
@@ -142,9 +198,14 @@ pub fn SavedNight.change(edit self, make_change: pure fn(edit Night)) {
 }
 
 fn Night.readmit(edit self, wolf: Wolf) {
-  if @caller is none and @has_room_for(wolf) { @pack.push(wolf) }
+  if @caller is none and @sent_away is none and @has_room_for(wolf) { @pack.push(wolf) }
 }
 
 fn Night.has_room_for(self, wolf: Wolf) -> Bool {
   not @is_complete() and @pack.all(other => are_clearly_different(wolf.call, other.call))
+}
+
+fn Night.has_room_to_wait(self, wolf: Wolf) -> Bool {
+  if @caller is some(caller) and not are_clearly_different(wolf.call, caller.call) { return false }
+  @has_room_for(wolf)
 }

@@ -86,3 +86,50 @@ test "a saved wolf isn't lost for being like another with a slide made level" {
   pack: List<Wolf> = [Wolf { name: "Tarn", call: first }, Wolf { name: "Moss", call: last }]
   expect SavedNight { pack, caller: none, ear: Ear(), has_seen_call: false }.restored().pack == pack
 }
+
+// Misses the caller, and calls another wolf. Gives the one that was sent away.
+fn send_away(edit night: Night, seed: Int) -> Wolf {
+  wolf = caller_of(night)
+  reply(edit night, 0)
+  night.summon(seed)
+  wolf
+}
+
+test "only the last wolf that was sent away waits, and no new wolf takes a name that's in play" {
+  var night = night_with_caller()
+  expect night.sent_away is none
+  for seed in 2..60 {
+    earlier = copy night.sent_away
+    wolf = send_away(edit night, seed)
+    expect night.sent_away == wolf
+    expect caller_of(night).name != wolf.name and caller_of(night).name != earlier?.name
+  }
+}
+
+test "a wolf that was never answered doesn't take the waiting wolf's place" {
+  var night = night_with_caller()
+  waiting = send_away(edit night, 2)
+  night.summon(3)
+  expect night.sent_away == waiting
+}
+
+test "a wolf waits through wins and saves, until the pack is whole" {
+  set_time_limit(120s)
+  var night = night_with_caller()
+  waiting = send_away(edit night, 2)
+  for seed in 3..11 {
+    night = json.decode<SavedNight>(json.encode(night.saved())).restored()
+    expect night.sent_away == waiting
+    reply(edit night, 1)
+    night.summon(seed)
+  }
+
+  expect night.is_complete() and night.sent_away is none
+}
+
+test "a saved wolf that waits gives way to a look-alike that's calling or in the pack" {
+  wolf = caller_of(night_with_caller())
+  empty = SavedNight { ..Night(Ear()).saved(), sent_away: Wolf { ..wolf, name: "Twin" } }
+  saved = each(SavedNight { ..empty, caller: wolf }, SavedNight { ..empty, pack: [wolf] })
+  expect saved.restored().saved() == SavedNight { ..saved, sent_away: none }
+}

@@ -11,9 +11,9 @@ import ./voice { Speaker }
 const whole_pack: Str = embed "old_saves/whole_pack.json"
 const last_caller: Str = embed "old_saves/last_caller.json"
 
-test "an old save loads with nothing lost" {
+test "an old save loads with nothing lost, and no wolf waiting" {
   saved = json.decode<SavedNight>(each(whole_pack, last_caller))
-  expect saved.restored().saved() == saved
+  expect saved.restored().saved() == saved and saved.sent_away is none
 }
 
 // What each wolf's call was given for a perfect drawing of each call, with the caller last.
