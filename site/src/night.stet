@@ -85,6 +85,26 @@ pub fn Night.summon(edit self, seed: Int) {
   @has_seen_call = false
 }
 
+// Brings back the wolf that waits. A caller that has been missed waits in its place.
+pub fn Night.call_back(edit self) {
+  claim never panics
+  claim @pack == old @pack and @ear == old @ear
+  claim if old @sent_away is none {
+    self == old self
+  } else {
+    @caller == old @sent_away
+      and @has_seen_call
+      and @sent_away == if old @has_seen_call { old @caller } else { none }
+  }
+
+  wolf = copy @sent_away else return
+  @sent_away = @missed_wolf()
+  @caller = wolf
+
+  // It was sent away from its review, so its next answer is a retry.
+  @has_seen_call = true
+}
+
 fn Night.has_wolf_named(self, name: Str) -> Bool {
   name == @caller?.name or name == @sent_away?.name or @pack.any(wolf => wolf.name == name)
 }

@@ -1,5 +1,5 @@
 import ./review { compare }
-import ./samples { break_down, break_up, fall, hold, rise }
+import ./samples { attempt_at, break_down, break_up, fall, hold, rise, traced }
 
 fn caller_of(night: Night) -> Wolf { night.caller else panic("no wolf is calling") }
 
@@ -132,4 +132,73 @@ test "a saved wolf that waits gives way to a look-alike that's calling or in the
   empty = SavedNight { ..Night(Ear()).saved(), sent_away: Wolf { ..wolf, name: "Twin" } }
   saved = each(SavedNight { ..empty, caller: wolf }, SavedNight { ..empty, pack: [wolf] })
   expect saved.restored().saved() == SavedNight { ..saved, sent_away: none }
+}
+
+test "calling back does nothing if no wolf waits" {
+  var night = night_with_caller()
+  before = copy night
+  night.call_back()
+  expect night == before
+}
+
+test "a wolf that's called back can take the last seat, whoever has joined meanwhile" {
+  set_time_limit(120s)
+  seed = each(0..6) * 10
+  var night = Night(Ear())
+  night.summon(seed)
+  waiting = send_away(edit night, seed + 1)
+  for seat in 0..7 {
+    if seat > 0 { night.summon(seed + 1 + seat) }
+    reply(edit night, 1)
+  }
+
+  ear = copy night.ear
+  night.call_back()
+
+  // This is the page's review, which also refuses a line that's like a pack wolf's call.
+  ink = traced(waiting.call.contour(), [])
+  night.answer(
+    waiting,
+    attempt_at(waiting.call, ink, known: night.pack.map(wolf => wolf.call)).review,
+  )
+  expect night.pack[7] == waiting and night.ear == ear
+  expect night.saved().restored() == night
+  expect Set.of(night.pack.map(wolf => wolf.name)).size == 8
+}
+
+// `pack`, `waiting` and `is_retry` follow the rules as README.md gives them.
+test "any run of answers, calls and reloads keeps the wolves and the record as a model does" {
+  set_time_limit(120s)
+  var rng = random.new(each(0..12)), night = night_with_caller()
+  var pack = List<Wolf>(), waiting: Wolf? = none, is_retry = false
+  while pack.size < 8 {
+    (wolf, ear) = (caller_of(night), copy night.ear)
+    is_won = rng.below(3) == 0
+    reply(edit night, if is_won { 1 } else { 0 })
+    if is_retry { expect night.ear == ear }
+    if is_won { pack.push(wolf) }
+    if pack.size == 8 { waiting = none }
+    expect night.pack == pack and night.sent_away == waiting
+
+    is_retry = true
+    if waiting is some(returning) and rng.below(3) == 0 {
+      night.call_back()
+      expect night.caller == returning
+      waiting = if is_won { none } else { wolf }
+    } else if is_won or rng.below(2) == 0 {
+      night.summon(rng.below(1 << 40))
+      if not is_won { waiting = wolf }
+      is_retry = false
+    }
+
+    night = json.decode<SavedNight>(json.encode(night.saved())).restored()
+    expect night.pack == pack and night.sent_away == waiting
+  }
+
+  expect Set.of(pack.map(wolf => wolf.name)).size == 8
+  for seat, later in pack {
+    for earlier in pack[..seat] {
+      expect compare(later.call, earlier.call.contour()).shape <= 50
+    }
+  }
 }
