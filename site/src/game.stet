@@ -130,7 +130,12 @@ pub fn call_next_wolf() {
   start_round()
 }
 
-// Starts on a blank sky, with the wolf that's waiting.
+pub fn call_back() {
+  @saved.change(it => it.change(night => night.call_back()))
+  start_round()
+}
+
+// Starts on a blank sky, with the wolf that's calling.
 pub fn start_round() {
   // A tab that was frozen may only now have heard that the pack is whole.
   if @tonight.is_complete() { return leave_round() }

@@ -1,0 +1,184 @@
+// A wolf that was sent away waits, and can be called back.
+import json
+import test_tabs { BrowserTab, css, wait }
+import ./call { Call }
+import ./night { SavedNight, Wolf }
+import ./playing {
+  SilentSpeaker, answer, answer_pup, corners_heard, draw, last_played, line, night_with, open_night,
+  prompt, record, review_on_page, scores,
+}
+import ./samples { fall, hold, rise }
+import ./voice { Speaker, Voice }
+
+with test_tabs, Speaker = SilentSpeaker {}
+
+fn arch() -> Call {
+  Call { start: 7, moves: [rise(8, 25), hold(30), fall(8, 25)] }
+}
+
+const good_line: List<(Int, Int)> = [(2, 700), (27, 1500), (57, 1500), (82, 700)]
+const bad_line: List<(Int, Int)> = [(2, 700), (27, 1500), (82, 1500)]
+const level_line: List<(Int, Int)> = [(2, 1000), (77, 1000)]
+
+fn saved(tab: BrowserTab) -> SavedNight {
+  json.decode<SavedNight>(tab.stored(:local, "night") else panic("no night is saved"))
+}
+
+fn caller(tab: BrowserTab) -> Wolf { saved(tab).caller else panic("no wolf is calling") }
+
+// The buttons that lead on from a review.
+fn offers(tab: BrowserTab) -> List<Text> { tab.texts(css(".controls button"))[2..] }
+
+// Hears the wolf out, and howls a line back.
+fn reply(tab: BrowserTab, corners: [(Int, Int)]) {
+  wait(5s)
+  draw(tab, corners)
+  tab.click("Howl back")
+  wait(1s)
+}
+
+fn copy_exactly(tab: BrowserTab) { reply(tab, corners_heard()) }
+
+fn miss(tab: BrowserTab) { reply(tab, level_line) }
+
+fn expect_new_round_with(tab: BrowserTab, name: Str, call: Call) {
+  expect prompt(tab) == "{name} is calling. Just listen…"
+  expect last_played() == [Voice { singer: :caller, pitches: call.contour() }]
+  expect line(tab, "drawing") == "" and tab.count(css("#sky .call")) == 0
+  expect tab.is_disabled("Undo") and tab.is_focused(css("#sky"))
+}
+
+// Misses Tarn's fall and sends it away, so that a second wolf is calling.
+fn with_tarn_waiting() -> BrowserTab {
+  tab = review_on_page(arch(), [bad_line])
+  tab.set_frame_rate(2)
+  expect scores(tab) == ["29", "100", "100"] and offers(tab) == ["Call another wolf", "Try again"]
+  wait(1s)
+  tab.click("Call another wolf")
+  expect record(tab) == ["Rise: missed 0 of the last 1", "Fall: missed 1 of the last 1"]
+  expect caller(tab).call.moves.count(move => move.kind == :fall) >= 2
+  tab
+}
+
+test "Tarn is called back from a won review, and takes the second seat as a retry" {
+  set_time_limit(120s)
+  tab = with_tarn_waiting()
+  second = caller(tab)
+  copy_exactly(tab)
+  expect offers(tab) == ["Call Tarn back", "Next wolf"]
+  tab.click("Call Tarn back")
+  expect_new_round_with(tab, "Tarn", arch())
+  (ear, shown) = (saved(tab).ear, record(tab))
+  reply(tab, good_line)
+  expect scores(tab) == ["94", "100", "100"] and offers(tab) == ["Next wolf"]
+  expect tab.texts(css(".member")) == [second.name, "Tarn"] and saved(tab).ear == ear
+  tab.click("Next wolf")
+  expect record(tab) == shown
+}
+
+test "two missed wolves take turns to wait, and neither changes the record again" {
+  set_time_limit(120s)
+  tab = with_tarn_waiting()
+  second = caller(tab)
+  miss(tab)
+  expect offers(tab) == ["Call Tarn back", "Call another wolf", "Try again"]
+  ear = saved(tab).ear
+  tab.click("Call Tarn back")
+  reply(tab, bad_line)
+  expect saved(tab).ear == ear
+  expect offers(tab) == ["Call {second.name} back", "Call another wolf", "Try again"]
+  tab.click("Call {second.name} back")
+  expect_new_round_with(tab, second.name, second.call)
+  copy_exactly(tab)
+  expect tab.texts(css(".member")) == [second.name] and saved(tab).ear == ear
+  expect offers(tab) == ["Call Tarn back", "Next wolf"]
+}
+
+test "sending a second wolf away lets Tarn go" {
+  set_time_limit(120s)
+  tab = with_tarn_waiting()
+  second = caller(tab)
+  miss(tab)
+  tab.click("Call another wolf")
+  miss(tab)
+  expect offers(tab) == ["Call {second.name} back", "Call another wolf", "Try again"]
+  expect not tab.has_text(css("main"), "Tarn")
+}
+
+test "Tarn waits through a reload, and is still a retry after another" {
+  set_time_limit(120s)
+  tab = with_tarn_waiting()
+  second = caller(tab)
+  tab.reload()
+  tab.click("Listen")
+  miss(tab)
+  ear = saved(tab).ear
+  tab.click("Call Tarn back")
+  tab.reload()
+  tab.click("Listen")
+  expect_new_round_with(tab, "Tarn", arch())
+  reply(tab, good_line)
+  expect tab.texts(css(".member")) == ["Tarn"] and saved(tab).ear == ear
+  expect offers(tab) == ["Call {second.name} back", "Next wolf"]
+}
+
+test "a pup's review offers no wolf, and Tarn waits through the lesson" {
+  set_time_limit(120s)
+  tab = with_tarn_waiting()
+  miss(tab)
+  review = tab.texts(css("aside, .prompt"))
+  first_fall = 1 + (caller(tab).call.moves.find_where(move => move.kind == :fall) else 0)
+  tab.click(css("aside li:nth-child({first_fall}) .practise"))
+  expect tab.is_visible("Practising falls: pup 1 of 6")
+  _ = answer_pup(tab)
+  expect offers(tab) == ["Next pup", "Back to the wolves"]
+  tab.click("Back to the wolves")
+  expect tab.texts(css("aside, .prompt")) == review
+  expect offers(tab) == ["Call Tarn back", "Call another wolf", "Try again"]
+}
+
+test "no wolf waits in a new night" {
+  set_time_limit(120s)
+  tab = with_tarn_waiting()
+  copy_exactly(tab)
+  tab.click("Start over")
+  tab.click("Let them go")
+  tab.click("Listen")
+  miss(tab)
+  expect offers(tab) == ["Call another wolf", "Try again"]
+}
+
+test "Tarn waits through Try again and Next wolf, even with no room to save" {
+  set_time_limit(120s)
+  tab = with_tarn_waiting()
+  tab.set_storage_full(each(false, true))
+  miss(tab)
+  tab.click("Try again")
+  copy_exactly(tab)
+  tab.click("Next wolf")
+  copy_exactly(tab)
+  tab.click("Call Tarn back")
+  expect_new_round_with(tab, "Tarn", arch())
+  reply(tab, good_line)
+  expect tab.texts(css(".member"))[2..] == ["Tarn"]
+}
+
+test "either the wolf that waits or the one after it can make the pack whole, and then none waits" {
+  set_time_limit(120s)
+  tab = open_night(night_with(7))
+  tab.set_frame_rate(2)
+  tab.click("Listen")
+  first = caller(tab)
+  miss(tab)
+  tab.click("Call another wolf")
+  if each(false, true) {
+    miss(tab)
+    tab.click("Call {first.name} back")
+  }
+
+  last = caller(tab)
+  copy_exactly(tab)
+  expect offers(tab) == ["Gather the pack"] and saved(tab).sent_away is none
+  tab.reload()
+  expect tab.texts(css(".member"))[7..] == [last.name]
+}
