@@ -1,6 +1,6 @@
 // A wolf that was sent away waits, and can be called back.
 import json
-import test_tabs { BrowserTab, css, wait }
+import test_tabs { BrowserTab, css, open_tab, wait }
 import ./call { Call }
 import ./night { SavedNight, Wolf }
 import ./playing {
@@ -181,4 +181,76 @@ test "either the wolf that waits or the one after it can make the pack whole, an
   expect offers(tab) == ["Gather the pack"] and saved(tab).sent_away is none
   tab.reload()
   expect tab.texts(css(".member"))[7..] == [last.name]
+}
+
+const moved_on = "The night has moved on in another tab."
+
+test "when two tabs offer Tarn and one calls it back, the other is told, and no wolf is lost" {
+  set_time_limit(120s)
+  first = with_tarn_waiting()
+  missed = caller(first)
+  second = open_tab("/")
+  second.set_frame_rate(2)
+  second.click("Listen")
+  miss(first)
+  miss(second)
+  expect first.is_visible("Call Tarn back")
+  second.click("Call Tarn back")
+  wait(1s)
+  expect first.count(css(".toast"), showing: moved_on) == 1
+  first.click("Listen")
+  expect_new_round_with(first, "Tarn", arch())
+  reply(first, good_line)
+  expect offers(first) == ["Call {missed.name} back", "Next wolf"]
+  expect second.texts(css(".member")) == ["Tarn"]
+}
+
+// Saves a night that this tab doesn't hear of, as if it were frozen.
+fn change_unheard(tab: BrowserTab, night: SavedNight) {
+  tab.store(:local, "night", json.encode(night), is_heard: false)
+}
+
+test "a review that's out of date sends no wolf away, and calls none back" {
+  set_time_limit(120s)
+  tab = with_tarn_waiting()
+  button = each("Next wolf", "Call another wolf", "Call Tarn back")
+  if button == "Next wolf" { copy_exactly(tab) } else { miss(tab) }
+
+  // Another tab calls a third wolf, and misses it.
+  var night = saved(tab)
+  night.change(it => it.summon(1))
+  night.has_seen_call = true
+  change_unheard(tab, night)
+  tab.click(button)
+  expect saved(tab) == night
+  expect tab.count(css(".toast"), showing: moved_on) == 1 and tab.is_visible("Listen")
+}
+
+test "a button that's out of date doesn't call back a wolf with another name" {
+  set_time_limit(120s)
+  tab = with_tarn_waiting()
+  miss(tab)
+
+  // Another tab sends this wolf away, misses a third, and calls this one back.
+  var night = saved(tab)
+  night.change(it => it.summon(1))
+  third = copy night.caller else panic("no wolf came")
+  night.has_seen_call = true
+  night.change(it => it.call_back())
+  change_unheard(tab, night)
+  tab.click("Call Tarn back")
+  expect saved(tab) == night
+  expect offers(tab) == ["Call {third.name} back", "Call another wolf", "Try again"]
+}
+
+test "Listen doesn't send away a wolf that another tab has missed, in place of Tarn" {
+  tarn = Wolf { name: "Tarn", call: arch() }
+  var night = SavedNight { ..night_with(0), sent_away: tarn }
+  tab = open_night(night)
+  night.change(it => it.summon(1))
+  night.has_seen_call = true
+  change_unheard(tab, night)
+  tab.click("Listen")
+  expect saved(tab) == night and saved(tab).sent_away == tarn
+  expect_new_round_with(tab, caller(tab).name, caller(tab).call)
 }

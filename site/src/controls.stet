@@ -59,7 +59,7 @@ view AlignedSwitch() {
 
 view ReviewControls(has_joined: Bool) {
   if game.tonight.sent_away is some(wolf) {
-    <button class="ghost" on.click={game.call_back()}>"Call {wolf.name} back"</button>
+    <button class="ghost" on.click={game.call_back(wolf)}>"Call {wolf.name} back"</button>
   }
   if game.tonight.is_complete() {
     <Onward on.press={game.finish_night()}>"Gather the pack"</Onward>

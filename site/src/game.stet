@@ -72,6 +72,9 @@ pub live is_over = @round is :waiting and @tonight.is_complete()
 pub fn listen() {
   pen.lift()
   if @current_wolf is some(wolf) { return playback.play([voice_of(wolf)]) }
+
+  // A tab that was frozen may not have heard of a caller, and would send it away.
+  @saved.read_again()
   if @tonight.caller is none { summon() }
   start_round()
 }
@@ -126,13 +129,21 @@ pub fn toggle_alignment() { @is_aligned = not @is_aligned }
 pub fn toggle_slow() { @is_slow = not @is_slow }
 
 pub fn call_next_wolf() {
+  if not is_review_current() { return }
   summon()
   start_round()
 }
 
-pub fn call_back() {
+pub fn call_back(wolf: Wolf) {
+  if not is_review_current() or @tonight.sent_away != wolf { return }
   @saved.change(it => it.change(night => night.call_back()))
   start_round()
+}
+
+// A tab that was frozen catches up here, and leaves its review if the night has moved on.
+fn is_review_current() -> Bool {
+  @saved.read_again()
+  @wolf_round is :reviewing(_)
 }
 
 // Starts on a blank sky, with the wolf that's calling.
