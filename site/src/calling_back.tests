@@ -81,12 +81,12 @@ test "two missed wolves take turns to wait, and neither changes the record again
   tab = with_tarn_waiting()
   second = caller(tab)
   miss(tab)
-  expect offers(tab) == ["Call Tarn back", "Call another wolf", "Try again"]
+  expect offers(tab) == ["Call another wolf", "Call Tarn back", "Try again"]
   ear = saved(tab).ear
   tab.click("Call Tarn back")
   reply(tab, bad_line)
   expect saved(tab).ear == ear
-  expect offers(tab) == ["Call {second.name} back", "Call another wolf", "Try again"]
+  expect offers(tab) == ["Call another wolf", "Call {second.name} back", "Try again"]
   tab.click("Call {second.name} back")
   expect_new_round_with(tab, second.name, second.call)
   copy_exactly(tab)
@@ -101,7 +101,7 @@ test "sending a second wolf away lets Tarn go" {
   miss(tab)
   tab.click("Call another wolf")
   miss(tab)
-  expect offers(tab) == ["Call {second.name} back", "Call another wolf", "Try again"]
+  expect offers(tab) == ["Call another wolf", "Call {second.name} back", "Try again"]
   expect not tab.has_text(css("main"), "Tarn")
 }
 
@@ -134,7 +134,7 @@ test "a pup's review offers no wolf, and Tarn waits through the lesson" {
   expect offers(tab) == ["Next pup", "Back to the wolves"]
   tab.click("Back to the wolves")
   expect tab.texts(css("aside, .prompt")) == review
-  expect offers(tab) == ["Call Tarn back", "Call another wolf", "Try again"]
+  expect offers(tab) == ["Call another wolf", "Call Tarn back", "Try again"]
 }
 
 test "no wolf waits in a new night" {
@@ -181,6 +181,49 @@ test "either the wolf that waits or the one after it can make the pack whole, an
   expect offers(tab) == ["Gather the pack"] and saved(tab).sent_away is none
   tab.reload()
   expect tab.texts(css(".member"))[7..] == [last.name]
+}
+
+test "on a phone the three ways on can be read whole, and Tab reaches the way back to Tarn" {
+  set_time_limit(120s)
+  tab = with_tarn_waiting()
+  tab.resize(390, 760)
+  miss(tab)
+  expect offers(tab) == ["Call another wolf", "Call Tarn back", "Try again"]
+  expect_room_for_controls(tab, 390)
+  expect tab.is_focused("Try again")
+  tab.press("shift+tab")
+  expect tab.is_focused("Call Tarn back")
+  tab.press("enter")
+  expect_new_round_with(tab, "Tarn", arch())
+}
+
+test "the longest name fits any screen, and on a phone it leaves the main button in its place" {
+  set_time_limit(120s)
+  tab = open_night(SavedNight {
+    ..night_with(0),
+    sent_away: Wolf { name: "Juniper", call: arch() },
+  })
+
+  tab.set_frame_rate(2)
+  tab.resize(390, 760)
+  tab.click("Listen")
+  howl_back = tab.bounding_box(css(".onward"))
+  if each(false, true) { copy_exactly(tab) } else { miss(tab) }
+  expect tab.is_visible("Call Juniper back") and tab.bounding_box(css(".onward")).y == howl_back.y
+  expect tab.bounding_boxes(css(".scores > div")).all(score => score.y + score.height <= 760.0)
+  for width in [320, 390, 700, 900, 1280] {
+    tab.resize(width, 760)
+    expect_room_for_controls(tab, width)
+  }
+}
+
+fn expect_room_for_controls(tab: BrowserTab, width: Int) {
+  expect not tab.overflows_horizontally(css("html, .controls, .controls > *"))
+  boxes = tab.bounding_boxes(css(".controls > *"))
+  for index, box in boxes {
+    expect 0.0 <= box.x and box.x + box.width <= F64(width)
+    expect not boxes[..index].any(other => other.overlaps(box))
+  }
 }
 
 const moved_on = "The night has moved on in another tab."
@@ -240,7 +283,7 @@ test "a button that's out of date doesn't call back a wolf with another name" {
   change_unheard(tab, night)
   tab.click("Call Tarn back")
   expect saved(tab) == night
-  expect offers(tab) == ["Call {third.name} back", "Call another wolf", "Try again"]
+  expect offers(tab) == ["Call another wolf", "Call {third.name} back", "Try again"]
 }
 
 test "Listen doesn't send away a wolf that another tab has missed, in place of Tarn" {

@@ -18,4 +18,7 @@ label { margin-inline: 0.5rem; }
 @media (width < 40rem) {
   .controls > button { flex: 1 1 auto; }
   .controls > button:nth-child(-n + 2) { flex-basis: 40%; }
+
+  /* It has a row of its own, so the main button stays where "Howl back" was. */
+  .controls > .call-back { order: 1; flex-basis: 100%; }
 }

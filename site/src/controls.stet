@@ -58,16 +58,21 @@ view AlignedSwitch() {
 }
 
 view ReviewControls(has_joined: Bool) {
-  if game.tonight.sent_away is some(wolf) {
-    <button class="ghost" on.click={game.call_back(wolf)}>"Call {wolf.name} back"</button>
-  }
   if game.tonight.is_complete() {
     <Onward on.press={game.finish_night()}>"Gather the pack"</Onward>
   } else if has_joined {
+    <CallBack/>
     <Onward on.press={game.call_next_wolf()}>"Next wolf"</Onward>
   } else {
     <button class="ghost" on.click={game.call_next_wolf()}>"Call another wolf"</button>
+    <CallBack/>
     <Onward on.press={game.start_round()}>"Try again"</Onward>
+  }
+}
+
+view CallBack() {
+  if game.tonight.sent_away is some(wolf) {
+    <button class="ghost call-back" on.click={game.call_back(wolf)}>"Call {wolf.name} back"</button>
   }
 }
 
