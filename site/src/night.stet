@@ -140,6 +140,24 @@ pub fn Night.answer(edit self, wolf: Wolf, review: Review) {
   }
 }
 
+// Even across a reload, a wolf that's called back is the one that waited, and answering it leaves
+// the record alone. A good copy seats it, and no wolf is lost by the next reload.
+pub proof fn calling_back_is_a_retry(night: Night, wolf: Wolf, review: Review) {
+  require night.sent_away == wolf
+
+  spec after = after_retry(night, wolf, review)
+  claim after.ear == night.ear
+  claim after.pack == if review.is_good_copy() { night.pack + [wolf] } else { night.pack }
+}
+
+spec fn after_retry(night: Night, wolf: Wolf, review: Review) -> Night {
+  var called = night
+  called.call_back()
+  var reloaded = called.saved().restored()
+  reloaded.answer(wolf, review)
+  reloaded.saved().restored()
+}
+
 // What's saved has none of a night's claims, so the scoring can be tuned without making it
 // unreadable.
 pub data SavedNight is Json {
