@@ -1,12 +1,12 @@
 // A review only says that something was added where the line turns, levels off or breaks.
-import random { Rng }
+import random
 import test_tabs { css }
 import ./call { Call }
-import ./ear { features }
 import ./playing { SilentSpeaker, last_played, review_on_page, scores }
-import ./pup { pup_call }
 import ./review { compare }
-import ./samples { attempt_at, break_up, call_for, ear_missing, fall, hold, rise, through, traced }
+import ./samples {
+  attempt_at, break_up, fall, hold, rise, rough_corners, through, traced, wolf_or_pup,
+}
 import ./voice { Speaker }
 
 test "a first rise is quoted whole though a later break is reversed"
@@ -63,27 +63,6 @@ test "a real lead-in or tail is an addition" with test_tabs, Speaker = SilentSpe
   expect tab.texts(css(".leftover")) == ["You added something {place}."]
   expect tab.count(css(".caught")) == 3 and scores(tab) == ["71", "100", "80"]
   expect tab.is_visible("Your pack 1 of 8")
-}
-
-fn wolf_or_pup(edit rng: Rng) -> Call {
-  if rng.below(2) == 0 {
-    return call_for(rng.below(1 << 30), [], ear_missing([0, 0, 2, 2]))
-  }
-
-  pup_call(edit rng, features[rng.below(4)], rng.between(3, 9), [])
-}
-
-// The corners of a line that has every move, with each size and length wrong by up to half.
-fn rough_corners(call: Call, edit rng: Rng) -> List<(Int, Int)> {
-  var corners: List<(Int, Int)> = [(0, 0)]
-  for index, move in call.moves {
-    (tick, pitch) = corners[index]
-    ticks = max(move.ticks * rng.between(50, 150) / 100, 1)
-    cents = move.kind.direction * move.semitones * rng.between(50, 150)
-    corners.push((tick + ticks, pitch + cents))
-  }
-
-  corners
 }
 
 test "however rough a line of straight strokes is, an addition is made of whole strokes" (

@@ -1,9 +1,16 @@
 // A line that has just the call's moves is judged from corner to corner, however they're curved or
 // sized.
+import random
 import test_tabs { css, wait }
 import ./call { Call }
+import ./gaps { compare_across_gaps }
 import ./playing { SilentSpeaker, record, review_on_page, scores }
-import ./samples { break_down, break_up, fall, hold, rise }
+import ./review { Review, compare }
+import ./samples {
+  any_call, arcs_through, break_down, break_up, corners_of_call, curved_and_straight, ear_missing,
+  fall, hold, pack_of_calls, rise, rough_corners, through, turns_of, with_late_landings,
+  wolf_or_pup,
+}
 import ./voice { Speaker }
 
 test "an exact break between two arcs is ticked, and the wolf joins"
@@ -61,4 +68,63 @@ test "a small last rise is ticked, and isn't an addition"
   expect tab.texts(css(".caught .remark"))
     == ["You drew 6 semitones in 2.1 s", "You held for 1.4 s", "You drew 5 semitones in 0.6 s"]
   expect tab.texts(css(".leftover")) == []
+}
+
+// Every move is ticked and quoted at the size that it was drawn, and nothing is added.
+fn expect_judged_by_corners(call: Call, review: Review, corners: [(Int, Int)], last_tick: Int) {
+  expect (call, review.notes.all(note => note.verdict == :caught)) == (call, true)
+  expect (review.cuts[0], review.cuts[call.moves.size]) == (0, last_tick)
+  for index in turns_of(call) {
+    cents = corners[index + 1].1 - corners[index].1
+    expect (review.notes[index].drawn_cents - cents).abs() < 50
+  }
+}
+
+test "a curve inside a slide costs nothing but shape" {
+  set_time_limit(120s)
+  for call in pack_of_calls(each(0..4), ear_missing([0, 0, 2, 2])) {
+    corners = corners_of_call(call)
+    for percent in [25, 35, 65, 75] {
+      line = arcs_through(corners, percent)
+      review = compare(call, line)
+      expect_judged_by_corners(call, review, corners, line.size - 1)
+      expect review.range == 100 and review.timing >= 95 and review.is_good_copy()
+    }
+  }
+}
+
+test "whichever move is halved or doubled, the line is cut at its corners and all of it is ticked" {
+  set_time_limit(120s)
+  for call in pack_of_calls(each(0..4), ear_missing([0, 0, 2, 2])) {
+    sung = corners_of_call(call)
+    for index in turns_of(call) {
+      change = sung[index + 1].1 - sung[index].1
+      for extra in [-change / 2, change] {
+        corners = sung[..=index] + sung[index + 1..].map(((tick, pitch)) => (tick, pitch + extra))
+        line = through(corners)
+        review = compare(call, line)
+        expect_judged_by_corners(call, review, corners, line.size - 1)
+        expect review.cuts == call.joints() and review.shape < 100
+      }
+    }
+  }
+}
+
+test "a rough line with every move has none reversed, though it's curved or the pen lands late" {
+  set_time_limit(120s)
+  var rng = random.new(each(0..4))
+  for _ in 0..60 {
+    call = wolf_or_pup(edit rng)
+    corners = rough_corners(call, edit rng)
+    curved = arcs_through(corners, rng.between(25, 75))
+    (line, gaps) = with_late_landings(curved, rng.between(0, 12))
+    review = compare_across_gaps(call, line, [], gaps)
+    expect_judged_by_corners(call, review, corners, line.size - 1)
+  }
+}
+
+test "an exact copy of any call is cut at the call's own joints" (seed: u32) {
+  var rng = random.new(seed)
+  call = any_call(edit rng)
+  for line in curved_and_straight(call) { expect compare(call, line).cuts == call.joints() }
 }

@@ -8,7 +8,7 @@ import ./pup { pup_call }
 import ./review { Review, compare }
 import ./samples {
   any_call, attempt_at, blames_only, break_down, break_up, curved_and_straight, drawn_by_hand,
-  ear_missing, fall, gaps_in_holds, hold, pack_of_calls, rise, traced, turns_of,
+  ear_missing, fall, gaps_in_holds, hold, pack_of_calls, rise, traced, turns_of, with_late_landings,
 }
 import ./voice { Speaker }
 
@@ -142,21 +142,6 @@ test "whichever move of any call is reversed, it alone is blamed, and no wolf is
   set_time_limit(120s)
   var rng = random.new(seed)
   expect_each_reversal_is_blamed(any_call(edit rng), height)
-}
-
-// The line with the pen in the air for `gap` ticks before each break, and the ticks that it skips.
-fn with_late_landings(pitches: [Int], gap: Int) -> (List<Int>, List<Int>) {
-  var line: List<Int> = [pitches[0]], gaps = List<Int>()
-  for tick in 1..pitches.size {
-    if (pitches[tick] - pitches[tick - 1]).abs() >= 300 {
-      gaps.extend(List.filled_by(gap, index => line.size + index))
-      line.grow_by(gap, pitches[tick - 1])
-    }
-
-    line.push(pitches[tick])
-  }
-
-  (line, gaps)
 }
 
 test "a reversed move is the only one blamed, though the pen is lifted in the holds or lands late" {

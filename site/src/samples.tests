@@ -4,8 +4,9 @@ import ./attempt { Attempt }
 import ./call { Call, Kind, Move, most_moves }
 import ./composer { fresh_call }
 import ./contour { sky_ticks, ticks_per_second }
-import ./ear { Ear }
+import ./ear { Ear, features }
 import ./night { Wolf }
+import ./pup { pup_call }
 import ./review { Note, Review }
 import ./sketch { Sketch, Spot }
 import ./verdict { Verdict }
@@ -47,10 +48,30 @@ pub fn through(corners: [(Int, Int)]) -> List<Int> {
   pitches
 }
 
+// The same, but in arcs that have gone this percentage of the way at half time.
+pub fn arcs_through(corners: [(Int, Int)], percent: Int) -> List<Int> {
+  var pitches = through(corners)
+  for index in 1..corners.size {
+    ((start, from), (end, to)) = (corners[index - 1], corners[index])
+    for tick in start..end {
+      (gone, left, ticks) = (tick - start, end - tick, end - start)
+      pitches[tick - corners[0].0] =
+        from + (to - from) * gone * (25 * ticks + (percent - 50) * left) / (25 * ticks * ticks)
+    }
+  }
+
+  pitches
+}
+
+// The ticks and pitches at which a call's moves begin and end.
+pub fn corners_of_call(call: Call) -> List<(Int, Int)> {
+  sung = call.contour()
+  call.joints().map(tick => (tick, sung[tick]))
+}
+
 // The pitches that a wolf sings, and the same corners joined by straight lines.
 pub fn curved_and_straight(call: Call) -> List<List<Int>> {
-  sung = call.contour()
-  [sung, through(call.joints().map(tick => (tick, sung[tick])))]
+  [call.contour(), through(corners_of_call(call))]
 }
 
 // Inks every tick of a line but for those in `gaps`, which the pen is lifted over.
@@ -77,6 +98,21 @@ pub fn gaps_in_holds(pitches: [Int], gap: Int) -> List<Int> {
   }
 
   gaps
+}
+
+// The line with the pen in the air for `gap` ticks before each break, and the ticks that it skips.
+pub fn with_late_landings(pitches: [Int], gap: Int) -> (List<Int>, List<Int>) {
+  var line: List<Int> = [pitches[0]], gaps = List<Int>()
+  for tick in 1..pitches.size {
+    if (pitches[tick] - pitches[tick - 1]).abs() >= 300 {
+      gaps.extend(List.filled_by(gap, index => line.size + index))
+      line.grow_by(gap, pitches[tick - 1])
+    }
+
+    line.push(pitches[tick])
+  }
+
+  (line, gaps)
 }
 
 pub fn attempt_at(call: Call, ink: Sketch, known: [Call] = []) -> Attempt {
@@ -111,6 +147,27 @@ pub fn pack_of_calls(seed: Int, ear: Ear) -> List<Call> {
   var calls = List<Call>()
   for index in 0..8 { calls.push(call_for(seed * 8 + index, calls, ear)) }
   calls
+}
+
+pub fn wolf_or_pup(edit rng: Rng) -> Call {
+  if rng.below(2) == 0 {
+    return call_for(rng.below(1 << 30), [], ear_missing([0, 0, 2, 2]))
+  }
+
+  pup_call(edit rng, features[rng.below(4)], rng.between(3, 9), [])
+}
+
+// The corners of a line that has every move, with each size and length wrong by up to half.
+pub fn rough_corners(call: Call, edit rng: Rng) -> List<(Int, Int)> {
+  var corners: List<(Int, Int)> = [(0, 0)]
+  for index, move in call.moves {
+    (tick, pitch) = corners[index]
+    ticks = max(move.ticks * rng.between(50, 150) / 100, 1)
+    cents = move.kind.direction * move.semitones * rng.between(50, 150)
+    corners.push((tick + ticks, pitch + cents))
+  }
+
+  corners
 }
 
 // Any call that can be sung, leaning toward the smallest, largest and quickest moves.
