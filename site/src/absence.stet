@@ -11,18 +11,18 @@ pub fn is_absent(call: Call, line: [Int], cuts: [Int], absent: Int) -> Bool {
   claim never panics
 
   leeway = max(call.moves[absent].semitones * cents_per_semitone / 4, cents_per_semitone)
-  are_others_plain = every index, move in call.moves {
-    move.kind.is_break or is_plain(line[cuts[index]..=cuts[index + 1]], move.kind == :hold, leeway)
+  are_others_even = every index, move in call.moves {
+    move.kind.is_break or is_even(line[cuts[index]..=cuts[index + 1]], move.kind == :hold, leeway)
   }
 
-  are_others_plain
+  are_others_even
     and not is_swallowed(call, line, cuts, absent, direction: 1)
     and not is_swallowed(call, line, cuts, absent, direction: -1)
 }
 
 // Whether a hold stays level, or a slide neither turns back nor doubles its pace, by more than
 // `leeway` cents.
-fn is_plain(piece: [Int], is_hold: Bool, leeway: Int) -> Bool {
+fn is_even(piece: [Int], is_hold: Bool, leeway: Int) -> Bool {
   proved require piece.size > 0 and stays_within(piece, 2 * farthest_pitch) and 0 <= leeway <= 300
   claim never panics
 

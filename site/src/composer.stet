@@ -4,7 +4,7 @@ import random { Rng }
 import ./call { Call, Kind, Move, kinds_heard, most_moves }
 import ./ear { Ear }
 import ./overlay { lie_apart, never_overlap }
-import ./review { compare, lenient_shape, plain_shape, shape_is_at_most_lenient }
+import ./review { compare, lenient_shape, older_shape, shape_is_at_most_lenient }
 
 // Every move ends on a note of one pentatonic scale, so that the wolves sound well together.
 const scale: List<Int> = [3, 5, 7, 10, 12, 15, 17, 19, 22]
@@ -22,8 +22,8 @@ pub fn are_clearly_different(a: Call, b: Call) -> Bool {
   claim never panics
   claim if result {
     turns_heard(a.contour()) != turns_heard(b.contour())
-      and plain_shape(a, b.contour()) <= 50
-      and plain_shape(b, a.contour()) <= 50
+      and older_shape(a, b.contour()) <= 50
+      and older_shape(b, a.contour()) <= 50
   }
 
   turns(a) != turns(b) and likeness(a, b) <= 50 and likeness(b, a) <= 50
@@ -35,7 +35,7 @@ pub proof fn old_calls_win_nothing(fresh: Call, known: Call, lifts: [Int]) {
   require are_clearly_different(fresh, known)
   claim not compare(fresh, known.contour(), lifts: lifts).is_good_copy()
 
-  // Its plain score is at most 50, and no such line wins.
+  // Its older score is at most 50, and no such line wins.
   shape_is_at_most_lenient(fresh, known.contour(), lifts)
 }
 
@@ -45,7 +45,7 @@ fn turns(call: Call) -> List<Kind> {
 
 spec fn turns_heard(pitches: [Int]) -> [Kind] { kinds_heard(pitches).filter(kind => kind != :hold) }
 
-fn likeness(call: Call, other: Call) -> Int { plain_shape(call, other.contour()) }
+fn likeness(call: Call, other: Call) -> Int { older_shape(call, other.contour()) }
 
 // A review also tries moves as level or left out, which can bring two calls closer. Only a fresh
 // call has to pass this as well, so that loading doesn't lose a wolf that was won without it.

@@ -5,7 +5,7 @@ import json
 import test_tabs { BrowserTab, css, open_blank_tab, wait }
 import ./night { SavedNight }
 import ./playing { SilentSpeaker, answer, corners_heard }
-import ./review { plain_shape }
+import ./review { older_shape }
 import ./voice { Speaker }
 
 const whole_pack: Str = embed "old_saves/whole_pack.json"
@@ -48,7 +48,7 @@ test "loading finds no two saved wolves more alike than it did" {
   expect calls.size == 8
   for row, call in calls {
     for column, other in calls {
-      expect plain_shape(call, other.contour()) <= scores[row][column]
+      expect older_shape(call, other.contour()) <= scores[row][column]
     }
   }
 }

@@ -79,8 +79,8 @@ pub fn compare(call: Call, drawing: [Int], lifts: [Int] = []) -> Review {
   line = grounded(drawing)
   review = compare_along(call, line, final_fit(call, line, lifts), lifts, :strict)
 
-  // Saved wolves were told apart by the plain score, so it still has to rule out a win.
-  if review.is_good_copy() and plain_shape(call, drawing) <= 50 {
+  // Saved wolves were told apart by the older score, so it still has to rule out a win.
+  if review.is_good_copy() and older_shape(call, drawing) <= 50 {
     Review { ..review, shape: 50 }
   } else {
     review
@@ -334,7 +334,7 @@ pub fn lenient_shape(call: Call, drawing: [Int]) -> Int {
 
 // The lenient score if no move is tried as level or left out, and the line may be cut anywhere.
 // Loading checks a pack by this, so raising it for any pair of calls could lose somebody a wolf.
-pub fn plain_shape(call: Call, drawing: [Int]) -> Int {
+pub fn older_shape(call: Call, drawing: [Int]) -> Int {
   require can_review(drawing)
   claim never panics
 
@@ -348,8 +348,8 @@ pub proof fn shape_is_at_most_lenient(call: Call, drawing: [Int], lifts: [Int]) 
   spec review = compare(call, drawing, lifts: lifts)
   claim review.shape <= max(lenient_shape(call, drawing), 50)
 
-  // A line that has no more than half marks by the plain score wins nothing.
-  claim plain_shape(call, drawing) > 50 or not review.is_good_copy()
+  // A line that has no more than half marks by the older score wins nothing.
+  claim older_shape(call, drawing) > 50 or not review.is_good_copy()
 
   line = grounded(drawing)
   leniency_only_adds(call, line, closest_fit(call, line), lifts)
