@@ -6,9 +6,9 @@ import ./verdict { longest_flick_ticks }
 
 // A line is level if it stays within half a semitone for half a second, or for a fifth of a second
 // where it ends that soon. Anything briefer has to be dead level.
-const wobble_cents = 50
-const level_ticks = 12
-const briefest_level = 5
+pub const wobble_cents = 50
+pub const level_ticks = 12
+pub const briefest_level = 5
 
 // A line that moves further than this in every tick is too steep to be level.
 const level_step = wobble_cents / level_ticks

@@ -2,6 +2,7 @@
 
 import ./absence { is_absent }
 import ./alignment { Alignment, Miss, align, align_under, can_align, left_out_by }
+import ./breaks { ticks_beside }
 import ./call { Call, Move, kinds_heard, most_moves }
 import ./contour {
   are_cuts, cents_per_semitone, cut_in_order, cut_in_order_but, farthest_pitch, is_transposed,
@@ -661,9 +662,6 @@ fn cents_per_sung_semitone(call: Call, changes: [Int], miss: Miss?) -> Int {
 
   cents / max(semitones, 1)
 }
-
-// This is enough to even out a tremor, and short enough to follow a curve.
-const ticks_beside = 3
 
 // The cents per tick at the near ends of the pieces before and after this one.
 fn paces_beside(drawing: [Int], cuts: [Int], index: Int) -> (Int, Int) {

@@ -38,7 +38,7 @@ pub data Piece {
 // hold to end where it began.
 pub type Standard = strict | lenient
 
-const longest_break = 90
+pub const longest_break = 90
 const briefest_slide = 30
 pub const longest_flick_ticks = 7
 
