@@ -27,8 +27,9 @@ pub data Miss { index: Int, slip: Slip }
 pub type Slip = level | left_out | reversed
 
 // `cuts` has the tick of the drawing at which each move starts, and then the one at which the last
-// ends. The lower the `cost`, the closer the fit.
-pub data Alignment { cuts: List<Int>, cost: Int, miss: Miss? }
+// ends. The lower the `cost`, the closer the fit. A line that `is_plain` needs no fitting, and is
+// cut at its own corners.
+pub data Alignment { cuts: List<Int>, cost: Int, miss: Miss?, is_plain: Bool = false }
 
 // The index of the move that has no piece of the drawing.
 pub fn left_out_by(miss: Miss?) -> Int? {

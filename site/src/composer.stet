@@ -29,13 +29,15 @@ pub fn are_clearly_different(a: Call, b: Call) -> Bool {
   turns(a) != turns(b) and likeness(a, b) <= 50 and likeness(b, a) <= 50
 }
 
-// Nobody can win a new wolf by repeating a call that's already in the pack, wherever they lift the
-// pen.
+// A call that's already in the pack could only pass for a new wolf's if it plainly had that wolf's
+// moves, wherever the pen is lifted. Even then an attempt would refuse it (repeating_wins_nothing).
 pub proof fn old_calls_win_nothing(fresh: Call, known: Call, lifts: [Int]) {
   require are_clearly_different(fresh, known)
-  claim not compare(fresh, known.contour(), lifts: lifts).is_good_copy()
 
-  // Its older score is at most 50, and no such line wins.
+  spec review = compare(fresh, known.contour(), lifts: lifts)
+  claim if review.is_good_copy() { review.is_plain and review.ticks_all() }
+
+  // Its older score is at most 50, and no other such line wins.
   shape_is_at_most_lenient(fresh, known.contour(), lifts)
 }
 

@@ -118,7 +118,10 @@ test "a rough line with every move has none reversed, though it's curved or the 
     corners = rough_corners(call, edit rng)
     curved = arcs_through(corners, rng.between(25, 75))
     (line, gaps) = with_late_landings(curved, rng.between(0, 12))
-    review = compare_across_gaps(call, line, [], gaps)
+    inked = List.filled_by(line.size, tick => tick).filter(tick => not gaps.has(tick))
+    landings = turns_of(call).filter(index => call.moves[index].kind.is_break)
+    lifts = landings.map(index => inked[corners[index + 1].0])
+    review = compare_across_gaps(call, line, lifts, gaps)
     expect_judged_by_corners(call, review, corners, line.size - 1)
   }
 }

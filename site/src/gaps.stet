@@ -4,7 +4,7 @@
 
 import ./call { Call }
 import ./contour { cut_in_order_but, is_transposed }
-import ./review { Review, can_review, compare, height_is_ignored, shortest_drawing }
+import ./review { Review, can_review, compare, height_is_ignored, has_plain_cuts, shortest_drawing }
 
 // `gaps` has the ticks of the drawing that may be closed up.
 pub fn compare_across_gaps(call: Call, drawing: [Int], lifts: [Int], gaps: [Int]) -> Review {
@@ -30,6 +30,12 @@ pub fn compare_across_gaps(call: Call, drawing: [Int], lifts: [Int], gaps: [Int]
         cuts: result.cuts,
       })
 
+  // If it's plain either way, it has reversed nothing.
+  claim if has_plain_cuts(call, drawing)
+      or (left.size >= shortest_drawing and has_plain_cuts(call, pitches_at(drawing, left))) {
+    result.reverses_nothing()
+  }
+
   held = compare(call, drawing, lifts: lifts)
   if held.left_out is not none { return held }
   kept = ticks_kept(drawing.size, gaps)
@@ -39,10 +45,11 @@ pub fn compare_across_gaps(call: Call, drawing: [Int], lifts: [Int], gaps: [Int]
   Review { ..closed, cuts: closed.cuts.map(cut => kept[cut]) }
 }
 
-// A move that's left out or reversed costs so much shape that a misreading could score better.
-fn merit(review: Review) -> (Bool, Bool, Bool, Int) {
+// A wrong size, or a move that's left out or reversed, costs so much shape that a misreading could
+// score better.
+fn merit(review: Review) -> (Bool, Bool, Bool, Bool, Int) {
   reverses_one = any index in 0..review.notes.size { review.marks_only(index, :reversed) }
-  (review.is_good_copy(), review.left_out is not none, reverses_one, review.shape)
+  (review.is_good_copy(), review.is_plain, review.left_out is not none, reverses_one, review.shape)
 }
 
 fn ticks_kept(size: Size, gaps: [Int]) -> List<Int> {

@@ -9,6 +9,9 @@ import ./contour { cents_per_semitone, cut_in_order, farthest_pitch, span, stays
 import ./corners { briefest_level, level_ticks, wobble_cents }
 import ./verdict { longest_flick_ticks }
 
+// A move that's any smaller may be a shaky hand's attempt at a level line.
+const least_move = 150
+
 // A corner can be put anywhere within a semitone, and these costs choose the tick. Each is for a
 // thousandth of the line's time. A hold gets all that's level, and a break is as brief as it can
 // be. Where that leaves a choice, a move ends when the call's does.
@@ -54,7 +57,7 @@ pub fn plain_cuts(call: Call, line: [Int]) -> List<Int>? {
 }
 
 // Whether the cuts share out all of the line up to `end` among the call's first `count` moves, and
-// each rise, fall or break goes its own way by over a semitone.
+// each rise, fall or break goes its own way by a semitone and a half or more.
 pub spec fn has_moves(call: Call, line: [Int], cuts: [Int], count: Int, end: Int) -> Bool {
   0 <= count <= call.moves.size
     and end < line.size
@@ -66,7 +69,7 @@ pub spec fn has_moves(call: Call, line: [Int], cuts: [Int], count: Int, end: Int
 }
 
 spec fn goes_its_way(kind: Kind, cents: Int) -> Bool {
-  kind == :hold or cents * kind.direction > 100
+  kind == :hold or cents * kind.direction >= 150
 }
 
 spec fn lead_on(call: Call, line: [Int], routes: [Route?], count: Int) -> Bool {
@@ -140,7 +143,7 @@ fn cost_as(kind: Kind, line: [Int], start: Int, end: Int) -> Int? {
     return cost_of_bending * bend_in(stretch) + cost_of_drifting * cents.abs()
   }
 
-  if cents * kind.direction <= cents_per_semitone { return none }
+  if cents * kind.direction < least_move { return none }
   time = (end - start) * whole / (line.size - 1)
   if kind.is_break {
     if not is_break(line, start, end) { return none }
@@ -159,12 +162,12 @@ fn bend_in(stretch: [Int]) -> Int {
   ticks = stretch.size - 1
   var lowest = 0, highest = 0
   for tick, pitch in stretch {
-    stray = pitch - stretch[0] - (stretch[ticks] - stretch[0]) * (tick * whole / ticks) / whole
+    stray = (pitch - stretch[0]) * whole - (stretch[ticks] - stretch[0]) * (tick * whole / ticks)
     lowest = min(lowest, stray)
     highest = max(highest, stray)
   }
 
-  highest - lowest
+  (highest - lowest).ceil_div(whole)
 }
 
 // Any slide stays within a semitone for a while, so a hold has to have under a third of the pace of

@@ -28,14 +28,14 @@ test "a hold may drift by a semitone, and a slide may turn back by one" {
   if drift == 100 and back == 100 { expect cuts == [0, 30, 59, 60, 100] }
 }
 
-test "a line isn't plain if a move is level, left out, reversed, smoothed or only a semitone" {
+test "a line isn't plain if a move is level, left out, reversed, smoothed or all but level" {
   corners: List<(Int, Int)> = each(
     [(0, 1700), (59, 1700), (60, 1200), (100, 500)],
     [(0, 700), (30, 1700), (59, 1700), (100, 1000)],
     [(0, 700), (40, 1700), (41, 1200), (100, 500)],
     [(0, 700), (30, 1700), (59, 1700), (60, 2200), (100, 1500)],
     [(0, 700), (30, 1700), (50, 1700), (58, 1200), (100, 500)],
-    [(0, 700), (30, 1700), (59, 1700), (60, 1200), (100, 1100)],
+    [(0, 700), (30, 1700), (59, 1700), (60, 1200), (100, 1051)],
   )
   expect cuts_of(corners) is none
 }

@@ -9,6 +9,7 @@ import ./contour {
   outline, span, stays_within, value_along, whole,
 }
 import ./corners { is_corner, with_ends_at_corners }
+import ./plain { plain_cuts }
 import ./verdict { Piece, Standard, Verdict, judge, longest_flick_ticks }
 
 // Half a second, which is also more than a tick for each move of the longest call.
@@ -18,7 +19,7 @@ pub const shortest_drawing = 13
 pub data Note { move: Move, verdict: Verdict, drawn_cents: Int, drawn_ticks: Int }
 
 // Each score is out of 100. `cuts` divides the drawing into a piece for each note, which is empty
-// for the one that's `left_out`.
+// for the one that's `left_out`. If the line `is_plain`, each piece is that move's own stretch.
 pub data Review {
   shape: Int,
   range: Int,
@@ -26,6 +27,7 @@ pub data Review {
   notes: List<Note>,
   cuts: List<Int>,
   left_out: Int? = none,
+  is_plain: Bool = false,
 }
 
 pub table Skill | label: Str | pass_mark: Int {
@@ -44,6 +46,12 @@ pub fn Review.score(self, skill: Skill) -> Int {
 
 pub fn Review.is_good_copy(self) -> Bool {
   Skill.all.all(skill => @score(skill) >= skill.pass_mark)
+}
+
+pub fn Review.ticks_all(self) -> Bool { @notes.all(note => note.verdict == :caught) }
+
+pub spec fn Review.reverses_nothing(self) -> Bool {
+  every note in @notes { note.verdict != :reversed }
 }
 
 // Whether one move has this verdict, and all of the others are ticked.
@@ -77,15 +85,30 @@ pub fn compare(call: Call, drawing: [Int], lifts: [Int] = []) -> Review {
     every note in result.notes { note.verdict is not :flattened | :reversed }
   }
 
+  // A line that plainly has just the call's moves has reversed none of them, and added nothing.
+  claim result.is_plain == has_plain_cuts(call, drawing)
+  claim if result.is_plain {
+    result.reverses_nothing()
+      and (result.cuts[0], result.cuts[call.moves.size]) == (0, drawing.size - 1)
+  }
+
   line = grounded(drawing)
   review = compare_along(call, line, final_fit(call, line, lifts), lifts, :strict)
 
-  // Saved wolves were told apart by the older score, so it still has to rule out a win.
+  // Saved wolves were told apart by the older score, so it still has to rule out a win. But it can
+  // misread a line that plainly has this call's moves.
+  if review.is_plain and review.ticks_all() { return review }
   if review.is_good_copy() and older_shape(call, drawing) <= 50 {
     Review { ..review, shape: 50 }
   } else {
     review
   }
+}
+
+pub spec fn has_plain_cuts(call: Call, drawing: [Int]) -> Bool {
+  require can_review(drawing)
+
+  plain_cuts(call, grounded(drawing)) is not none
 }
 
 // Moving a drawing up or down changes nothing in its review, so it never lowers the shape score.
@@ -330,7 +353,7 @@ pub fn lenient_shape(call: Call, drawing: [Int]) -> Int {
   claim never panics
 
   line = grounded(drawing)
-  compare_along(call, line, closest_fit(call, line), [], :lenient).shape
+  compare_along(call, line, first_fit(call, line), [], :lenient).shape
 }
 
 // The lenient score if no move is tried as level or left out, and the line may be cut anywhere.
@@ -349,11 +372,14 @@ pub proof fn shape_is_at_most_lenient(call: Call, drawing: [Int], lifts: [Int]) 
   spec review = compare(call, drawing, lifts: lifts)
   claim review.shape <= max(lenient_shape(call, drawing), 50)
 
-  // A line that has no more than half marks by the older score wins nothing.
-  claim older_shape(call, drawing) > 50 or not review.is_good_copy()
+  // A line that has no more than half marks by the older score only wins if it plainly has every
+  // move.
+  claim if older_shape(call, drawing) <= 50 and review.is_good_copy() {
+    review.is_plain and review.ticks_all()
+  }
 
   line = grounded(drawing)
-  leniency_only_adds(call, line, closest_fit(call, line), lifts)
+  leniency_only_adds(call, line, first_fit(call, line), lifts)
 }
 
 proof fn leniency_only_adds(call: Call, line: [Int], fit: Alignment, lifts: [Int]) {
@@ -407,6 +433,16 @@ spec fn fits(call: Call, drawing: [Int], fit: Alignment) -> Bool {
     and cut_in_order_but(fit.cuts, call.moves.size, drawing.size - 1, left_out_by(fit.miss))
 }
 
+// A plain line is cut at its own corners, and any other where it fits the call most closely.
+fn first_fit(call: Call, drawing: [Int]) -> Alignment {
+  proved require can_align(call, drawing)
+  claim fits(call, drawing, result) and ends_at_corners(drawing, result.cuts)
+  claim never panics
+
+  cuts = plain_cuts(call, drawing) else return closest_fit(call, drawing)
+  Alignment { cuts, cost: 0, miss: none, is_plain: true }
+}
+
 // Missing one move changes the height of the whole line, and so the apparent size of every other
 // move. So the line is also fitted to the call with each slide in turn made level, and then with
 // each rise, fall and break left out.
@@ -431,8 +467,8 @@ fn closest_fit(call: Call, drawing: [Int]) -> Alignment {
 
   // A small move in a hurried hand is easily overlooked, so a line that seems to have every move
   // gets the benefit of the doubt.
-  notes = compare_along(call, drawing, closest, [], :strict).notes
-  most = if notes.all(note => note.verdict == :caught) { closest.cost / 3 } else { closest.cost }
+  is_whole = compare_along(call, drawing, closest, [], :strict).ticks_all()
+  most = if is_whole { closest.cost / 3 } else { closest.cost }
   for index, move in call.moves {
     if move.kind == :hold { continue }
     miss = Miss { index, slip: :left_out }
@@ -452,17 +488,18 @@ fn final_fit(call: Call, drawing: [Int], lifts: [Int]) -> Alignment {
   claim if result.miss is some(miss) and miss.slip == :reversed {
     compare_along(call, drawing, result, lifts, :strict).shape <= 50
   } else {
-    result == closest_fit(call, drawing)
+    result == first_fit(call, drawing)
   }
 
   claim if left_out_by(result.miss) is some(absent) { lacks_only(call, drawing, result, absent) }
 
-  var closest = closest_fit(call, drawing)
+  var closest = first_fit(call, drawing)
+  if closest.is_plain { return closest }
   review = compare_along(call, drawing, closest, [], :strict)
   has_leftovers = review.cuts[0] > 0 or review.cuts[call.moves.size] < drawing.size - 1
 
   // A line that's already accounted for gets the benefit of the doubt.
-  is_explained = closest.miss is not none or review.notes.all(note => note.verdict == :caught)
+  is_explained = closest.miss is not none or review.ticks_all()
   most = if is_explained { closest.cost / 3 } else { closest.cost }
   for index, move in call.moves {
     if move.kind == :hold { continue }
@@ -553,7 +590,7 @@ fn compare_along(
   proved require fits(call, drawing, fit)
   claim every skill: Skill { 0 <= result.score(skill) <= 100 }
   claim result.notes.size == call.moves.size and result.cuts == fit.cuts
-  claim result.left_out == left_out_by(fit.miss)
+  claim result.left_out == left_out_by(fit.miss) and result.is_plain == fit.is_plain
   claim every index, note in result.notes {
     note.verdict == verdict_on(call, drawing, fit, lifts, standard, index)
   }
@@ -587,6 +624,7 @@ fn compare_along(
     notes,
     cuts: drawn.cuts,
     left_out: left_out_by(fit.miss),
+    is_plain: fit.is_plain,
   }
 }
 
