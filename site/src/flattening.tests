@@ -6,7 +6,7 @@ import ./ear { Ear }
 import ./playing { SilentSpeaker, corners_heard, last_played, name_of_step, review_on_page }
 import ./review { compare }
 import ./samples {
-  any_call, blames_only, break_up, classic, drawn_by_hand, fall, hold, pack_of_calls, rise, through,
+  any_call, blames_only, break_up, classic, drawn_by_hand, fall, hold, pack_of_calls, rise, slides_of, through,
 }
 import ./verdict { Verdict }
 import ./voice { Speaker }
@@ -92,12 +92,6 @@ test "a rise that's nearly level is flattened" {
   call = Call { start: 7, moves: [rise(10, 36), fall(5, 36), rise(7, 36)] }
   expect verdicts(call, [(2, 1100), (38, 1200), (74, 700), (110, 1400)])
     == [:flattened, :caught, :caught]
-}
-
-fn slides_of(call: Call) -> List<Int> {
-  List
-    .filled_by(call.moves.size, index => index)
-    .filter(index => call.moves[index].kind is :rise | :fall)
 }
 
 // Each slide in turn is drawn level, with the others curved like the wolf's and then straight.

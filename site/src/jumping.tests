@@ -1,10 +1,15 @@
 // A break that's drawn in place of a rise or fall is called jumped, which is no tick and no miss.
 import json
+import random
 import test_tabs { css, wait }
 import ./call { Call }
 import ./night { SavedNight }
 import ./playing { SilentSpeaker, corners_heard, draw, open_with_tarn, record, review_on_page }
-import ./samples { break_down, rise }
+import ./review { compare }
+import ./samples {
+  any_call, attempt_at, break_down, corners_of_call, ear_missing, pack_of_calls, rise, slides_of,
+  through, traced, wolf_or_pup,
+}
 import ./voice { Speaker }
 
 const jumped = "Jumped: you drew a break"
@@ -69,4 +74,55 @@ test "a lesson doesn't count a break in place of its rise or fall"
   }
 
   expect tab.texts(css(".result strong")) == ["0 of 6"]
+}
+
+// A copy in straight strokes, but one slide is level until this percentage of its time, and then
+// jumps in so many ticks and is level again.
+fn with_slide_jumped(call: Call, slide: Int, percent: Int, ticks: Int) -> List<Int> {
+  corners = corners_of_call(call)
+  ((start, from), (end, to)) = (corners[slide], corners[slide + 1])
+  jump = start + (end - start - ticks) * percent / 100
+  through(corners[..=slide] + [(jump, from), (jump + ticks, to)] + corners[slide + 1..])
+}
+
+test "whichever slide is drawn as a jump or a flick, it alone is marked, and nothing is added" {
+  set_time_limit(120s)
+  var rng = random.new(each(0..4))
+  for _ in 0..20 {
+    call = wolf_or_pup(edit rng)
+    for slide in slides_of(call) {
+      for (percent, ticks) in [(25, 1), (50, 1), (75, 1), (50, 2), (50, 4)] {
+        line = with_slide_jumped(call, slide, percent, ticks)
+        review = compare(call, line)
+        expect (call, slide, review.marks_only(slide, :jumped)) == (call, slide, true)
+        expect (review.cuts[0], review.cuts[call.moves.size]) == (0, line.size - 1)
+      }
+    }
+  }
+}
+
+test "a line that only holds and breaks has no slide ticked, whatever the call" (seed: u32) {
+  set_time_limit(120s)
+  var rng = random.new(seed), line = List.filled(rng.between(13, 30), 0)
+  for _ in 0..rng.between(1, 6) {
+    cents = rng.between(101, 1200) * [1, -1][rng.below(2)]
+    line.grow_by(rng.between(4, 20), line[line.size - 1] + cents)
+  }
+
+  review = compare(any_call(edit rng), line)
+  expect not review.notes.any(note => note.move.kind is :rise | :fall and note.verdict == :caught)
+}
+
+test "a slide is ticked though the pen skips up to half of it, and carries on along it" {
+  set_time_limit(120s)
+  for call in pack_of_calls(each(0..2), ear_missing([0, 0, 2, 2])) {
+    (line, joints) = (through(corners_of_call(call)), call.joints())
+    for slide in slides_of(call) {
+      ticks = call.moves[slide].ticks
+      for gap in [1, 4, min(ticks / 2, 12)] {
+        gaps = List.filled_by(gap, tick => joints[slide] + (ticks - gap) / 2 + tick + 1)
+        expect (call, attempt_at(call, traced(line, gaps)).review.ticks_all()) == (call, true)
+      }
+    }
+  }
 }

@@ -271,6 +271,30 @@ proof fn even_slides_add_up(drawing: [Int], from: Int, to: Int, pace: Int) {
   if from < to { even_slides_add_up(drawing, from, to - 1, pace) }
 }
 
+// A rise or fall is never ticked on a stretch of the line that only holds and breaks.
+pub proof fn steps_are_not_slides(call: Call, drawing: [Int], lifts: [Int], index: Int) {
+  require can_review(drawing) and 0 <= index < call.moves.size
+  require call.moves[index].kind is :rise | :fall
+
+  spec review = compare(call, drawing, lifts: lifts)
+  claim if is_stepped(drawing, review.cuts[index], review.cuts[index + 1]) {
+    review.notes[index].verdict != :caught
+  }
+}
+
+// Whether a line is level between two ticks, but for jumps of over a semitone that each have three
+// level ticks on either side.
+spec fn is_stepped(drawing: [Int], start: Int, end: Int) -> Bool {
+  require 0 <= start <= end < drawing.size
+
+  every tick in start..end {
+    cents = drawing[tick + 1] - drawing[tick]
+    cents == 0 or (cents.abs() > 100 and every near in max(tick - 3, 0)..min(tick + 5, drawing.size) {
+      drawing[near] == drawing[if near <= tick { tick } else { tick + 1 }]
+    })
+  }
+}
+
 // A hold is only ticked if all of its piece is within three semitones of where that starts.
 pub proof fn ticked_holds_are_steady(call: Call, drawing: [Int], lifts: [Int], index: Int) {
   require can_review(drawing) and 0 <= index < call.moves.size and call.moves[index].kind == :hold

@@ -195,6 +195,12 @@ pub fn turns_of(call: Call) -> List<Int> {
   List.filled_by(call.moves.size, index => index).filter(index => call.moves[index].kind != :hold)
 }
 
+pub fn slides_of(call: Call) -> List<Int> {
+  List
+    .filled_by(call.moves.size, index => index)
+    .filter(index => call.moves[index].kind is :rise | :fall)
+}
+
 // Whether one move is flattened, and all the others are ticked.
 pub fn blames_only(review: Review, missed: Int) -> Bool {
   every index, note in review.notes {
