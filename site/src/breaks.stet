@@ -1,6 +1,7 @@
 // Finds the breaks in a line from its pitches alone.
 
 import ./contour { cents_per_semitone, farthest_pitch, stays_within, whole }
+import ./corners { wobble_cents }
 import ./verdict { longest_break, longest_flick_ticks }
 
 // This is enough to even out a tremor, and short enough to follow a curve.
@@ -15,6 +16,47 @@ pub fn longest_break_in(ticks: Int) -> Int {
   claim never panics
 
   (ticks * longest_break / whole).clamp(1, longest_flick_ticks)
+}
+
+// The same where a break stands in for a slide, which has `sung_time` thousandths of the call. If it
+// takes over a third of that, it may only be the slide in a hurried hand.
+pub fn longest_jump_in(ticks: Int, sung_time: Int) -> Int {
+  proved require 0 <= ticks <= 1 << 48 and 0 <= sung_time <= whole
+  claim 1 <= result <= longest_flick_ticks
+  claim never panics
+
+  (ticks * sung_time / 3 / whole).clamp(1, longest_break_in(ticks))
+}
+
+// If a stretch only holds and breaks, this is the farthest that its holds drift, all told. They may
+// wobble and go two cents a tick, but no more than a third of the stretch's way.
+pub fn drift_between_breaks(line: [Int], start: Int, end: Int, longest: Int) -> Int? {
+  proved require stays_within(line, 2 * farthest_pitch) and 0 <= start <= end < line.size
+  proved require 1 <= longest <= longest_flick_ticks
+  claim if result is some(cents) { 0 <= cents <= 2 * farthest_pitch }
+  claim never panics
+
+  leeway = min(wobble_cents + 2 * (end - start), (line[end] - line[start]).abs() / 3)
+  var drift = 0, farthest = 0
+  for tick in start..end {
+    if is_in_break(line, tick, longest) { continue }
+    drift += line[tick + 1] - line[tick]
+    farthest = max(farthest, drift.abs())
+    if farthest > leeway { return none }
+  }
+
+  farthest
+}
+
+// Whether the step from this tick to the next is part of a break that takes `longest` ticks or fewer.
+pub fn is_in_break(line: [Int], tick: Int, longest: Int) -> Bool {
+  proved require stays_within(line, 2 * farthest_pitch) and 0 <= tick < line.size - 1
+  proved require 1 <= longest <= longest_flick_ticks
+  claim never panics
+
+  (line[tick + 1] - line[tick]).abs() > tremor_cents and any from in max(tick + 1 - longest, 0)..=tick {
+    any to in tick + 1..min(from + longest + 1, line.size) { is_break(line, from, to) }
+  }
 }
 
 // Whether the line gets over a semitone further between two ticks than the slide beside them would

@@ -46,10 +46,10 @@ pub fn compare_across_gaps(call: Call, drawing: [Int], lifts: [Int], gaps: [Int]
 }
 
 // A wrong size, or a move that's left out or reversed, costs so much shape that a misreading could
-// score better.
-fn merit(review: Review) -> (Bool, Bool, Bool, Bool, Int) {
+// score better. A slide with a gap in it can look like a plain jump until that's closed up.
+fn merit(review: Review) -> (Bool, Bool, Bool, Bool, Bool, Int) {
   reverses_one = any index in 0..review.notes.size { review.marks_only(index, :reversed) }
-  (review.is_good_copy(), review.is_plain, review.left_out is not none, reverses_one, review.shape)
+  (review.is_good_copy(), review.ticks_all(), review.is_plain, review.left_out is not none, reverses_one, review.shape)
 }
 
 fn ticks_kept(size: Size, gaps: [Int]) -> List<Int> {

@@ -1,9 +1,10 @@
 // Reads a line that plainly has just the call's moves, in order, from corner to corner.
 //
 // The alignment goes by sizes and curves, and can find a closer fit with the wrong stretches. This
-// goes only by which way the line is heading, and gives up on a line that leaves any doubt.
+// goes only by which way the line is heading, and gives up on a line that leaves any doubt. A slide
+// may have been drawn as level, a break and level again, since that goes the same way.
 
-import ./breaks { is_break, longest_break_in }
+import ./breaks { drift_between_breaks, is_break, is_in_break, longest_break_in, longest_jump_in }
 import ./call { Call, Kind }
 import ./contour { cents_per_semitone, cut_in_order, farthest_pitch, span, stays_within, whole }
 import ./corners { briefest_level, level_ticks, wobble_cents }
@@ -49,6 +50,8 @@ pub fn plain_cuts(call: Call, line: [Int]) -> List<Int>? {
     match move.kind {
       :hold => is_clear_hold(call, line, cuts, index)
       :rise | :fall => is_one_slide(line, cuts[index], cuts[index + 1])
+        or drift_between_breaks(line, cuts[index], cuts[index + 1], longest_jump(call, line, index))
+          is not none
       :break_up | :break_down => true
     }
   }
@@ -89,6 +92,7 @@ fn extended(call: Call, line: [Int], earlier: [Route?], index: Int) -> List<Rout
 
   (kind, joints) = (call.moves[index].kind, call.joints())
   sung_end = joints[index + 1] * whole / joints[call.moves.size]
+  longest = longest_jump(call, line, index)
   var routes: List<Route?> = List.filled(line.size, none)
   for start, found in earlier {
     invariant lead_on(call, line, routes, index + 1)
@@ -98,14 +102,27 @@ fn extended(call: Call, line: [Int], earlier: [Route?], index: Int) -> List<Rout
       invariant lead_on(call, line, routes, index + 1)
 
       lateness = (end * whole / (line.size - 1) - sung_end).abs()
-      cost =
-        before.cost + cost_of_lateness * lateness + (cost_as(kind, line, start, end) else continue)
+      cost = before.cost
+        + cost_of_lateness * lateness
+        + (cost_as(kind, line, start, end, longest) else continue)
       if routes[end] is some(best) and best.cost <= cost { continue }
       routes[end] = Route { cost, cuts: before.cuts + [end] }
     }
   }
 
   routes
+}
+
+fn longest_jump(call: Call, line: [Int], index: Int) -> Int {
+  proved require line.size > 1 and 0 <= index < call.moves.size
+  claim 1 <= result <= longest_flick_ticks
+  claim never panics
+
+  joints = call.joints()
+  longest_jump_in(
+    line.size - 1,
+    (joints[index + 1] - joints[index]) * whole / joints[call.moves.size],
+  )
 }
 
 // The last tick at which a move can end. A break is brief, a slide never turns back by over a
@@ -128,10 +145,12 @@ fn reach(kind: Kind, line: [Int], start: Int) -> Int {
   last
 }
 
-// What it costs to take a stretch as this kind of move, or none if it isn't one.
-fn cost_as(kind: Kind, line: [Int], start: Int, end: Int) -> Int? {
+// What it costs to take a stretch as this kind of move, or none if it isn't one. A break that
+// stands in for a slide can take `longest` ticks.
+fn cost_as(kind: Kind, line: [Int], start: Int, end: Int, longest: Int) -> Int? {
   proved require stays_within(line, 2 * farthest_pitch) and 0 <= start < end < line.size
   proved require if kind.is_break { end - start <= longest_flick_ticks }
+  proved require 1 <= longest <= longest_flick_ticks
   claim if result is some(cost) {
     0 <= cost <= dearest_step / 2 and goes_its_way(kind, line[end] - line[start])
   }
@@ -148,6 +167,12 @@ fn cost_as(kind: Kind, line: [Int], start: Int, end: Int) -> Int? {
   if kind.is_break {
     if not is_break(line, start, end) { return none }
     return cost_of_bending * bend_in(stretch) + cost_of_breaking * time
+  }
+
+  // Without its own level ends, it could be part of a break beside a slide that's missing.
+  if drift_between_breaks(line, start, end, longest) is some(drift) {
+    if is_in_break(line, start, longest) or is_in_break(line, end - 1, longest) { return none }
+    return cost_of_bending * drift
   }
 
   cost_of_turning_back * (span(stretch) - cents.abs()) + cost_of_sliding * time

@@ -2,7 +2,7 @@
 
 import ./absence { is_absent }
 import ./alignment { Alignment, Miss, align, align_under, can_align, left_out_by }
-import ./breaks { ticks_beside }
+import ./breaks { drift_between_breaks, longest_jump_in, ticks_beside }
 import ./call { Call, Move, kinds_heard, most_moves }
 import ./contour {
   are_cuts, cents_per_semitone, cut_in_order, cut_in_order_but, farthest_pitch, is_transposed,
@@ -289,9 +289,10 @@ spec fn is_stepped(drawing: [Int], start: Int, end: Int) -> Bool {
 
   every tick in start..end {
     cents = drawing[tick + 1] - drawing[tick]
-    cents == 0 or (cents.abs() > 100 and every near in max(tick - 3, 0)..min(tick + 5, drawing.size) {
-      drawing[near] == drawing[if near <= tick { tick } else { tick + 1 }]
-    })
+    cents == 0
+      or (cents.abs() > 100 and every near in max(tick - 3, 0)..min(tick + 5, drawing.size) {
+        drawing[near] == drawing[if near <= tick { tick } else { tick + 1 }]
+      })
   }
 }
 
@@ -419,7 +420,7 @@ proof fn leniency_only_adds(call: Call, line: [Int], fit: Alignment, lifts: [Int
 
   prove every i in 0..call.moves.size {
     strict.notes[i].verdict == lenient.notes[i].verdict
-      or (strict.notes[i].verdict is :smoothed | :drifted
+      or (strict.notes[i].verdict is :smoothed | :jumped | :drifted
         and lenient.notes[i].verdict is :caught | :skipped)
   } by {
     prove strict.notes[i].verdict == verdict_on(call, line, fit, lifts, :strict, i)
@@ -439,7 +440,8 @@ proof fn leniency_only_ticks(call: Call, line: [Int], fit: Alignment, lifts: [In
 
   spec strict = verdict_on(call, line, fit, lifts, :strict, index)
   spec lenient = verdict_on(call, line, fit, [], :lenient, index)
-  claim strict == lenient or (strict is :smoothed | :drifted and lenient is :caught | :skipped)
+  claim strict == lenient
+    or (strict is :smoothed | :jumped | :drifted and lenient is :caught | :skipped)
 }
 
 // The drawing, moved to start at zero. Scoring sees only this.
@@ -675,6 +677,7 @@ fn piece_of(drawing: [Int], lifts: [Int], sung: CutLine, drawn: CutLine, index: 
 
   (start, end) = (drawn.cuts[index], drawn.cuts[index + 1])
   (pace_before, pace_after) = paces_beside(drawing, drawn.cuts, index)
+  longest_jump = longest_jump_in(drawn.ticks(), sung.share_of_time(index))
   Piece {
     cents: drawing[end] - drawing[start],
     farthest: farthest_from_start(drawing[start..=end]),
@@ -685,6 +688,7 @@ fn piece_of(drawing: [Int], lifts: [Int], sung: CutLine, drawn: CutLine, index: 
     pace_after,
     leaps: leaps_between(drawing, start, end, lifts),
     is_in_long_slide: is_in_long_slide(drawing, start, end),
+    is_stepped: drift_between_breaks(drawing, start, end, longest_jump) is not none,
   }
 }
 

@@ -21,7 +21,8 @@ Verdict is Json
 // `farthest` from there on the way. `time` is its share of the drawing and `sung_time` is the
 // move's share of the call, both in thousandths. The paces are the line's cents per tick on each
 // side of it, and `leaps` has the cents that each lift of the pen jumped within it.
-// `is_in_long_slide` says that the line keeps up its pace for longer than a flick can last.
+// `is_in_long_slide` says that the line keeps up its pace for longer than a flick can last, and
+// `is_stepped` that the piece only holds and breaks.
 pub data Piece {
   cents: Int,
   farthest: Int,
@@ -32,10 +33,11 @@ pub data Piece {
   pace_after: Int,
   leaps: List<Int>,
   is_in_long_slide: Bool,
+  is_stepped: Bool,
 }
 
-// Whether a break has to be sudden and a hold steady. Otherwise a break only has to be brief, and a
-// hold to end where it began.
+// Whether a break has to be sudden, a slide gradual and a hold steady. Otherwise a break only has
+// to be brief, a slide not to be, and a hold to end where it began.
 pub type Standard = strict | lenient
 
 pub const longest_break = 90
@@ -87,6 +89,7 @@ pub fn judge(move: Move, drawn: Piece, semitone: Int, standard: Standard) -> Ver
     }
   }
 
+  if standard == :strict and drawn.is_stepped { return :jumped }
   if drawn.time < min(briefest_slide, drawn.sung_time / 2) { :jumped } else { :caught }
 }
 
