@@ -74,13 +74,13 @@ pub fn curved_and_straight(call: Call) -> List<List<Int>> {
   [call.contour(), through(corners_of_call(call))]
 }
 
-// Inks every tick of a line but for those in `gaps`, which the pen is lifted over.
-pub fn traced(pitches: [Int], gaps: [Int]) -> Sketch {
+// Inks every tick of a line but for those in `gaps`, which the pen is lifted over. It's lifted to
+// reach those in `lifts` too.
+pub fn traced(pitches: [Int], gaps: [Int], lifts: [Int] = []) -> Sketch {
   var ink = Sketch()
   for tick, pitch in pitches {
-    if gaps.has(tick) {
-      ink.begin_stroke()
-    } else {
+    if gaps.has(tick) or lifts.has(tick) { ink.begin_stroke() }
+    if not gaps.has(tick) {
       ink = ink.with_line(Spot { tick, pitch }, Spot { tick, pitch })
     }
   }
