@@ -3,10 +3,10 @@
 
 import ./call { Call, kinds_heard }
 import ./contour { cut_in_order_but, farthest_pitch, is_transposed, stays_within }
-import ./gaps { compare_across_gaps, height_is_ignored_across_gaps }
+import ./hooks { compare_past_hooks, height_is_ignored_past_hooks }
 import ./night { Wolf }
 import ./overlay { retraces }
-import ./review { Review, Skill, can_review, shortest_drawing }
+import ./review { Review, Skill, can_review, has_plain_cuts, shortest_drawing }
 import ./sketch { Sketch, contours_transpose, is_drawn_higher }
 
 // `pack` has the wolves that had already joined.
@@ -35,6 +35,9 @@ pub type Attempt {
     every note in @review.notes { note.verdict is not :flattened | :reversed }
   }
 
+  // Nor that they reversed a move, when their line plainly has just the call's.
+  claim if has_plain_cuts(@wolf.call, @ink.contour()) { @review.reverses_nothing() }
+
   // A pack wolf's call wins no other.
   claim if repeats_any(@pack, @ink.contour(), @ink.gaps()) { not @review.is_good_copy() }
 
@@ -56,10 +59,10 @@ pub fn Attempt.of(wolf: Wolf, ink: Sketch, pack: [Wolf]) -> Attempt? {
 fn review_of(call: Call, ink: Sketch, pack: [Wolf]) -> Review {
   proved require can_review(ink.contour())
 
-  spec scored = compare_across_gaps(call, ink.contour(), ink.lifts(), ink.brief_gaps())
+  spec scored = compare_past_hooks(call, ink.contour(), ink.lifts(), ink.gaps(), ink.brief_gaps())
   claim result == scored or (scored.is_good_copy() and repeats_any(pack, ink.contour(), ink.gaps()))
 
-  review = compare_across_gaps(call, ink.contour(), ink.lifts(), ink.brief_gaps())
+  review = compare_past_hooks(call, ink.contour(), ink.lifts(), ink.gaps(), ink.brief_gaps())
   if review.is_good_copy() and repeats_any(pack, ink.contour(), ink.gaps()) {
     Review { ..review, shape: 50 }
   } else {
@@ -110,9 +113,17 @@ pub proof fn drawing_higher_changes_nothing(
 
   contours_transpose(low, high, cents)
   if low.contour().size >= shortest_drawing {
-    (lifts, gaps) = (low.lifts(), low.brief_gaps())
-    height_is_ignored_across_gaps(wolf.call, low.contour(), high.contour(), lifts, gaps, cents)
-    repeats_at_any_height(pack, low.contour(), high.contour(), low.gaps(), cents)
+    (line, higher, gaps) = (low.contour(), high.contour(), low.gaps())
+    height_is_ignored_past_hooks(
+      wolf.call,
+      line,
+      higher,
+      low.lifts(),
+      gaps,
+      low.brief_gaps(),
+      cents,
+    )
+    repeats_at_any_height(pack, line, higher, gaps, cents)
   }
 }
 
