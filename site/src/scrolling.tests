@@ -63,3 +63,31 @@ test "Enter doesn't scroll a phone on its side, though the buttons are off the s
   tab.press("enter")
   expect scrolled(tab) == before and tab.is_focused("Try again")
 }
+
+test "in a window of any size, howling back scrolls nothing and loses nothing from view" {
+  set_time_limit(120s)
+  (width, height) = each(
+    (1920, 950),
+    (1024, 540),
+    (900, 700),
+    (932, 370),
+    (844, 400),
+    (667, 400),
+    (800, 600),
+    (390, 760),
+  )
+  tab = with_level_line(width, height)
+  if not is_in_view(tab, ".controls", height) {
+    tab.scroll_by(css("h1"), 0.0, 160.0)
+    wait(1s)
+  }
+
+  (before, was_in_view) = (scrolled(tab), is_in_view(tab, "#sky, .controls", height))
+  expect was_in_view == (height > 370)
+  tab.click("Howl back")
+  expect scrolled(tab) == before and tab.is_focused("Try again")
+  expect not tab.overflows_horizontally(css("html, .controls, aside"))
+  if was_in_view {
+    expect is_in_view(tab, ".prompt, .scores, #sky, .controls", height)
+  }
+}
