@@ -69,3 +69,30 @@ aside {
     background: var(--ground);
   }
 }
+
+/* A phone on its side has no room under the buttons, so the review goes beside the sky. The sky
+   gives up enough height for a second row of buttons. */
+@media (40rem <= width < 56rem) and (height < 35rem) {
+  .scene.reviewing {
+    grid-template:
+      ". header header ." auto
+      ". sky side ." 11.75rem
+      ". controls controls ." auto
+      "valley valley valley valley" auto
+      / 0 minmax(0, 1fr) 19rem 0;
+  }
+
+  .reviewing > :global(.frame) { min-height: 0; }
+}
+
+/* Beside the sky, a long review scrolls by itself, and doesn't push the buttons down. */
+@media (width >= 56rem) or ((width >= 40rem) and (height < 35rem)) {
+  .scene { overflow-anchor: none; }
+
+  .reviewing aside {
+    position: absolute;
+    inset: 0 0 auto;
+    max-height: 100%;
+    overflow-y: auto;
+  }
+}

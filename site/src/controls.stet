@@ -1,5 +1,6 @@
 // The buttons under the sky.
 
+import browser
 import icons { Icon }
 import ./game
 import ./lesson { Lesson, pups_in_lesson }
@@ -97,9 +98,10 @@ view LessonControls(lesson: Lesson) {
   </div>
 }
 
-// This replaces the button that was just pressed, so it takes over the focus.
+// This replaces the button that was just pressed, so it takes over the focus. With `autofocus`, the
+// page would scroll to it.
 view Onward(children: view(), on.press) {
-  <button class="primary onward" autofocus on.click={on.press()}>
+  <button class="primary onward" on.mount={element.focus(prevent_scroll: true)} on.click={on.press()}>
     children()
     <Icon name={icons.arrow_right}/>
   </button>
