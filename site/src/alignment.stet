@@ -51,6 +51,7 @@ data Route { cost: Int, start: Int }
 pub fn align(call: Call, drawing: [Int]) -> Alignment {
   proved require can_align(call, drawing)
   claim cut_in_order(result.cuts, call.moves.size, drawing.size - 1) and result.miss is none
+  claim not result.is_plain
   claim never panics
 
   align_under(Int.max_value(), call, drawing, none)
@@ -69,6 +70,7 @@ pub fn align_under(ceiling: Int, call: Call, drawing: [Int], miss: Miss?) -> Ali
   claim if result is some(fit) {
     cut_in_order_but(fit.cuts, call.moves.size, drawing.size - 1, left_out_by(miss))
       and fit.miss == miss
+      and not fit.is_plain
   }
 
   claim if left_out_by(miss) is not none and result is some(fit) {

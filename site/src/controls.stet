@@ -101,7 +101,11 @@ view LessonControls(lesson: Lesson) {
 // This replaces the button that was just pressed, so it takes over the focus. With `autofocus`, the
 // page would scroll to it.
 view Onward(children: view(), on.press) {
-  <button class="primary onward" on.mount={element.focus(prevent_scroll: true)} on.click={on.press()}>
+  <button
+    class="primary onward"
+    on.mount={element.focus(prevent_scroll: true)}
+    on.click={on.press()}
+  >
     children()
     <Icon name={icons.arrow_right}/>
   </button>

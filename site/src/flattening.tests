@@ -6,7 +6,8 @@ import ./ear { Ear }
 import ./playing { SilentSpeaker, corners_heard, last_played, name_of_step, review_on_page }
 import ./review { compare }
 import ./samples {
-  any_call, blames_only, break_up, classic, drawn_by_hand, fall, hold, pack_of_calls, rise, slides_of, through,
+  any_call, blames_only, break_up, classic, drawn_by_hand, fall, hold, pack_of_calls, rise,
+  slides_of, through,
 }
 import ./verdict { Verdict }
 import ./voice { Speaker }

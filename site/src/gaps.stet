@@ -4,7 +4,10 @@
 
 import ./call { Call }
 import ./contour { cut_in_order_but, is_transposed }
-import ./review { Review, can_review, compare, height_is_ignored, has_plain_cuts, shortest_drawing }
+import ./review {
+  Review, can_review, compare, has_plain_cuts, height_is_ignored, left_out_move_is_the_only_miss,
+  shortest_drawing,
+}
 
 // `gaps` has the ticks of the drawing that may be closed up.
 pub fn compare_across_gaps(call: Call, drawing: [Int], lifts: [Int], gaps: [Int]) -> Review {
@@ -31,13 +34,19 @@ pub fn compare_across_gaps(call: Call, drawing: [Int], lifts: [Int], gaps: [Int]
       })
 
   // If it's plain either way, it has reversed nothing.
-  claim if has_plain_cuts(call, drawing)
-      or (left.size >= shortest_drawing and has_plain_cuts(call, pitches_at(drawing, left))) {
+  spec can_close = not gaps.is_empty() and left.size >= shortest_drawing
+  claim if as_held.is_plain or (can_close and has_plain_cuts(call, pitches_at(drawing, left))) {
     result.reverses_nothing()
   }
 
+  claim if as_held.is_plain { result.is_plain or result.misses_nothing() }
+
   held = compare(call, drawing, lifts: lifts)
-  if held.left_out is not none { return held }
+  if held.left_out is some(absent) {
+    proof left_out_move_is_the_only_miss(call, drawing, lifts, absent)
+    return held
+  }
+
   kept = ticks_kept(drawing.size, gaps)
   if gaps.is_empty() or kept.size < shortest_drawing { return held }
   closed = compare(call, pitches_at(drawing, kept), lifts: places_in(kept, lifts))
@@ -49,7 +58,14 @@ pub fn compare_across_gaps(call: Call, drawing: [Int], lifts: [Int], gaps: [Int]
 // score better. A slide with a gap in it can look like a plain jump until that's closed up.
 fn merit(review: Review) -> (Bool, Bool, Bool, Bool, Bool, Int) {
   reverses_one = any index in 0..review.notes.size { review.marks_only(index, :reversed) }
-  (review.is_good_copy(), review.ticks_all(), review.is_plain, review.left_out is not none, reverses_one, review.shape)
+  (
+    review.is_good_copy(),
+    review.ticks_all(),
+    review.is_plain,
+    review.left_out is not none,
+    reverses_one,
+    review.shape,
+  )
 }
 
 fn ticks_kept(size: Size, gaps: [Int]) -> List<Int> {

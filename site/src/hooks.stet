@@ -3,7 +3,7 @@
 
 import ./call { Call }
 import ./contour {
-  cents_per_semitone, cut_in_order_but, farthest_pitch, is_transposed, span, stays_within,
+  cents_per_semitone, cut_in_order_but, farthest_pitch, is_transposed, stays_within,
 }
 import ./gaps { compare_across_gaps, height_is_ignored_across_gaps }
 import ./review { Review, can_review }
@@ -27,44 +27,55 @@ pub fn compare_past_hooks(
 
   // It's just the review of one line or the other, and a good copy's own review stands.
   spec as_drawn = compare_across_gaps(call, drawing, lifts, brief_gaps)
-  claim result == as_drawn
-    or result == compare_across_gaps(call, unhooked(drawing, lifts, gaps), lifts, brief_gaps)
+  spec straightened = unhooked(centered(drawing), lifts, gaps)
+  claim result == as_drawn or result == compare_across_gaps(call, straightened, lifts, brief_gaps)
   claim if as_drawn.is_plain and as_drawn.ticks_all() { result == as_drawn }
 
-  // Straightening a plain line never gets a move called reversed.
+  // Straightening never costs a clean review, or gets a plain line's move called reversed.
+  claim if as_drawn.misses_nothing() { result.misses_nothing() }
   claim if as_drawn.is_plain { result.reverses_nothing() }
 
   drawn = compare_across_gaps(call, drawing, lifts, brief_gaps)
-  straight = compare_across_gaps(call, unhooked(drawing, lifts, gaps), lifts, brief_gaps)
+  line = unhooked(centered(drawing), lifts, gaps)
+  straight = compare_across_gaps(call, line, lifts, brief_gaps)
   if merit(straight) > merit(drawn) { straight } else { drawn }
 }
 
 // A plain reading comes before ticks, or a hook could pass for the slide in a line that only jumps.
 fn merit(review: Review) -> (Bool, Bool, Int) {
-  has_miss = review.notes.any(note => note.verdict.is_miss)
-  (not has_miss, review.is_plain, review.notes.count(note => note.verdict == :caught))
+  (review.misses_nothing(), review.is_plain, review.notes.count(note => note.verdict == :caught))
 }
 
-// The line with each stroke kept on its course to the end. It's centered on zero to make room for
-// that, since height changes nothing in a review.
-fn unhooked(drawing: [Int], lifts: [Int], gaps: [Int]) -> List<Int> {
+// Height changes nothing in a review, and this leaves the most room to move a pitch either way.
+fn centered(drawing: [Int]) -> List<Int> {
   proved require drawing.size > 0 and stays_within(drawing, farthest_pitch)
   claim result.size == drawing.size and stays_within(result, farthest_pitch)
-  claim every tick, pitch in drawing { (result[tick] - (pitch - middle_of(drawing))).abs() <= 100 }
   claim never panics
   claim terminates
 
   middle = middle_of(drawing)
-  List.filled_by(drawing.size, tick => {
-    pitch = drawing[tick] - middle - hook_at(drawing, lifts, gaps, tick)
-    pitch.clamp(-farthest_pitch, farthest_pitch)
-  })
+  drawing.map(pitch => pitch - middle)
 }
 
 fn middle_of(drawing: [Int]) -> Int {
   proved require drawing.size > 0 and stays_within(drawing, farthest_pitch)
 
-  (drawing.min() else panic("a line has a pitch")) + span(drawing) / 2
+  lowest = drawing.min() else panic("a line has a pitch")
+  highest = drawing.max() else panic("a line has a pitch")
+  lowest + (highest - lowest) / 2
+}
+
+// The line with each stroke kept on its course to the end.
+fn unhooked(drawing: [Int], lifts: [Int], gaps: [Int]) -> List<Int> {
+  proved require stays_within(drawing, farthest_pitch)
+  claim result.size == drawing.size and stays_within(result, farthest_pitch)
+  claim every tick, pitch in drawing { (result[tick] - pitch).abs() <= 100 }
+  claim never panics
+  claim terminates
+
+  List.filled_by(drawing.size, tick => {
+    (drawing[tick] - hook_at(drawing, lifts, gaps, tick)).clamp(-farthest_pitch, farthest_pitch)
+  })
 }
 
 // How many cents the line has veered by at a tick, up to a semitone. A gap holds the hook before
@@ -78,8 +89,8 @@ fn hook_at(drawing: [Int], lifts: [Int], gaps: [Int], tick: Int) -> Int {
   (start, end) = stroke_around(tick, drawing.size, lifts, gaps)
   from = end - hook_ticks
   if from <= start or tick <= from { return 0 }
-  on_course = drawing[from] + (drawing[from] - drawing[from - 1]) * (min(tick, end) - from)
-  (drawing[tick] - on_course).clamp(-cents_per_semitone, cents_per_semitone)
+  on_course = (drawing[from] - drawing[from - 1]) * min(tick - from, hook_ticks)
+  (drawing[tick] - drawing[from] - on_course).clamp(-cents_per_semitone, cents_per_semitone)
 }
 
 // The first and last inked ticks of the stroke that a tick is in, or that a gap follows.
@@ -110,5 +121,6 @@ pub proof fn height_is_ignored_past_hooks(
     == compare_past_hooks(call, drawing, lifts, gaps, brief_gaps)
 
   height_is_ignored_across_gaps(call, drawing, higher, lifts, brief_gaps, cents)
-  prove unhooked(higher, lifts, gaps) == unhooked(drawing, lifts, gaps)
+  prove middle_of(higher) == middle_of(drawing) + cents
+  prove centered(higher) == centered(drawing)
 }

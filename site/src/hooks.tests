@@ -1,14 +1,11 @@
 import ./samples { through }
 
-fn from_zero(line: [Int]) -> List<Int> { line.map(pitch => pitch - line[0]) }
-
 test "a hook is straightened, along with the gap that holds it" {
   hooked = through([(0, 0), (8, 0), (10, 100), (13, 100), (14, 500), (24, 900), (25, 840)])
-  expect from_zero(unhooked(hooked, [14], [11, 12, 13]))
-    == through([(0, 0), (13, 0), (14, 500), (25, 940)])
+  expect unhooked(hooked, [14], [11, 12, 13]) == through([(0, 0), (13, 0), (14, 500), (25, 940)])
 }
 
 test "a line with no hook is left alone, and so is a longer tail" {
   line = through([(0, 0), (20, 800), (21, 300), (40, 1060), (44, each(1220, 1060, 800))])
-  expect from_zero(unhooked(line, [21], [])) == line
+  expect unhooked(line, [21], []) == line
 }

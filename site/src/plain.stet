@@ -187,6 +187,8 @@ fn bend_in(stretch: [Int]) -> Int {
   ticks = stretch.size - 1
   var lowest = 0, highest = 0
   for tick, pitch in stretch {
+    invariant -8 * farthest_pitch * whole <= lowest <= 0 <= highest <= 8 * farthest_pitch * whole
+
     stray = (pitch - stretch[0]) * whole - (stretch[ticks] - stretch[0]) * (tick * whole / ticks)
     lowest = min(lowest, stray)
     highest = max(highest, stray)

@@ -2,14 +2,14 @@
 
 import ./absence { is_absent }
 import ./alignment { Alignment, Miss, align, align_under, can_align, left_out_by }
-import ./breaks { drift_between_breaks, longest_jump_in, ticks_beside }
+import ./breaks { drift_between_breaks, is_stepped, longest_jump_in, ticks_beside }
 import ./call { Call, Move, kinds_heard, most_moves }
 import ./contour {
   are_cuts, cents_per_semitone, cut_in_order, cut_in_order_but, farthest_pitch, is_transposed,
   outline, span, stays_within, value_along, whole,
 }
 import ./corners { is_corner, with_ends_at_corners }
-import ./plain { plain_cuts }
+import ./plain { has_moves, plain_cuts }
 import ./verdict { Piece, Standard, Verdict, judge, longest_flick_ticks }
 
 // Half a second, which is also more than a tick for each move of the longest call.
@@ -49,6 +49,8 @@ pub fn Review.is_good_copy(self) -> Bool {
 }
 
 pub fn Review.ticks_all(self) -> Bool { @notes.all(note => note.verdict == :caught) }
+
+pub fn Review.misses_nothing(self) -> Bool { @notes.all(note => not note.verdict.is_miss) }
 
 pub spec fn Review.reverses_nothing(self) -> Bool {
   every note in @notes { note.verdict != :reversed }
@@ -97,8 +99,8 @@ pub fn compare(call: Call, drawing: [Int], lifts: [Int] = []) -> Review {
 
   // Saved wolves were told apart by the older score, so it still has to rule out a win. But it can
   // misread a line that plainly has this call's moves.
-  if review.is_plain and review.ticks_all() { return review }
-  if review.is_good_copy() and older_shape(call, drawing) <= 50 {
+  is_beyond_doubt = review.is_plain and review.ticks_all()
+  if review.is_good_copy() and not is_beyond_doubt and older_shape(call, drawing) <= 50 {
     Review { ..review, shape: 50 }
   } else {
     review
@@ -280,20 +282,12 @@ pub proof fn steps_are_not_slides(call: Call, drawing: [Int], lifts: [Int], inde
   claim if is_stepped(drawing, review.cuts[index], review.cuts[index + 1]) {
     review.notes[index].verdict != :caught
   }
-}
 
-// Whether a line is level between two ticks, but for jumps of over a semitone that each have three
-// level ticks on either side.
-spec fn is_stepped(drawing: [Int], start: Int, end: Int) -> Bool {
-  require 0 <= start <= end < drawing.size
-
-  every tick in start..end {
-    cents = drawing[tick + 1] - drawing[tick]
-    cents == 0
-      or (cents.abs() > 100 and every near in max(tick - 3, 0)..min(tick + 5, drawing.size) {
-        drawing[near] == drawing[if near <= tick { tick } else { tick + 1 }]
-      })
-  }
+  line = grounded(drawing)
+  fit = final_fit(call, line, lifts)
+  (start, end) = (fit.cuts[index], fit.cuts[index + 1])
+  prove review.notes[index].verdict == verdict_on(call, line, fit, lifts, :strict, index)
+  prove if is_stepped(drawing, start, end) { is_stepped(line, start, end) }
 }
 
 // A hold is only ticked if all of its piece is within three semitones of where that starts.
@@ -462,7 +456,6 @@ spec fn fits(call: Call, drawing: [Int], fit: Alignment) -> Bool {
 // A plain line is cut at its own corners, and any other where it fits the call most closely.
 fn first_fit(call: Call, drawing: [Int]) -> Alignment {
   proved require can_align(call, drawing)
-  claim fits(call, drawing, result) and ends_at_corners(drawing, result.cuts)
   claim never panics
 
   cuts = plain_cuts(call, drawing) else return closest_fit(call, drawing)
@@ -476,7 +469,7 @@ fn closest_fit(call: Call, drawing: [Int]) -> Alignment {
   proved require can_align(call, drawing)
   claim fits(call, drawing, result)
   claim never panics
-  claim ends_at_corners(drawing, result.cuts)
+  claim ends_at_corners(drawing, result.cuts) and not result.is_plain
   claim match result.miss {
     none => result == cornered(drawing, align(call, drawing))
     some(miss) if miss.slip == :left_out => lacks_only(call, drawing, result, miss.index)
@@ -518,6 +511,10 @@ fn final_fit(call: Call, drawing: [Int], lifts: [Int]) -> Alignment {
   }
 
   claim if left_out_by(result.miss) is some(absent) { lacks_only(call, drawing, result, absent) }
+  claim result.is_plain == (plain_cuts(call, drawing) is not none)
+  claim if result.is_plain {
+    has_moves(call, drawing, result.cuts, call.moves.size, drawing.size - 1)
+  }
 
   var closest = first_fit(call, drawing)
   if closest.is_plain { return closest }
