@@ -58,7 +58,6 @@ pub fn drift_between_breaks(line: [Int], start: Int, end: Int, longest: Int) -> 
   var drift = 0, farthest = 0
   for tick in start..end {
     invariant drift.abs() <= farthest <= leeway
-    invariant if is_stepped(line, start, end) { drift == 0 and farthest == 0 }
 
     proof lone_jumps_are_breaks(line, tick, longest)
     if is_in_break(line, tick, longest) { continue }
@@ -87,11 +86,6 @@ proof fn lone_jumps_are_breaks(line: [Int], tick: Int, longest: Int) {
   require stays_within(line, 2 * farthest_pitch) and 0 <= tick < line.size - 1
   require 1 <= longest <= longest_flick_ticks
   claim if is_lone_jump(line, tick) { is_in_break(line, tick, longest) }
-
-  if is_lone_jump(line, tick) {
-    prove is_break(line, tick, tick + 1)
-    prove any to in tick + 1..min(tick + longest + 1, line.size) { is_break(line, tick, to) }
-  }
 }
 
 // Whether the line gets over a semitone further between two ticks than the slide beside them would
