@@ -324,7 +324,7 @@ fn route_under(
 
   // Most starts have lost by now, and the bend is the slow part.
   if cost >= ceiling { return none }
-  cost += weight_of_a_bend * bend_error(target, heights[start..=end])
+  cost += weight_of_a_bend * bend_error(target, heights[start..=end], ceiling - cost)
   if cost >= ceiling { return none }
   Route { cost, start }
 }
@@ -339,8 +339,9 @@ fn size_error(target: Target, change: Int) -> Int {
   min((change - target.change).abs(), (change + target.change).abs() + cost_of_reversing)
 }
 
-// How far a piece is from being one move, either curved like the call's or straight.
-fn bend_error(target: Target, piece: [Int]) -> Int {
+// How far a piece is from being one move, either curved like the call's or straight. It stops
+// counting once that costs `enough` to rule the piece out.
+fn bend_error(target: Target, piece: [Int], enough: Int) -> Int {
   proved require piece.size > 0 and stays_within(piece, whole)
   claim 0 <= result <= 5 * whole * parts
   claim never panics
@@ -354,6 +355,7 @@ fn bend_error(target: Target, piece: [Int]) -> Int {
     curved = change * target.progress[part] / whole
     straight = change * part / parts
     error += min((drawn - curved).abs(), (drawn - straight).abs())
+    if weight_of_a_bend * error >= enough { break }
   }
 
   error
