@@ -4,8 +4,8 @@
 import json
 import test_tabs { BrowserTab, css, open_blank_tab, wait }
 import ./night { SavedNight }
-import ./playing { SilentSpeaker, answer, corners_heard }
-import ./review { older_shape }
+import ./playing { SilentSpeaker, answer, corners_heard, record, results_beside }
+import ./review { compare, older_shape }
 import ./voice { Speaker }
 
 const whole_pack: Str = embed "old_saves/whole_pack.json"
@@ -78,4 +78,33 @@ test "an old save's caller can be won, and saving again loses nobody"
   tab.reload()
   expect tab.texts(css(".member"))
     == ["Hazel", "Juniper", "Flint", "Moss", "Onyx", "Rowan", "Alder", "Larch"]
+}
+
+// This one is from the last release that fitted every line to the call.
+const one_waiting: Str = embed "old_saves/one_waiting.json"
+
+test "a later save loads with its pack, caller, waiting wolf, record and results"
+    with test_tabs, Speaker = SilentSpeaker {} {
+  saved = json.decode<SavedNight>(one_waiting)
+  expect saved.restored().saved() == saved
+  expect (saved.caller?.name, saved.sent_away?.name) == ("Nettle", "Cinder")
+  tab = open_save(one_waiting)
+  tab.store(:local, "results", `{"latest":[["rise",[{"ticked":5,"smallest":3}]]]}`)
+  tab.reload()
+  expect tab.texts(css(".member"))
+    == ["Gale", "Birch", "Yarrow", "Sorrel", "Hazel", "Alder", "Dusk"]
+  expect record(tab)[0] == "Rise: missed 2 of the last 6"
+  expect results_beside(tab, "Rise") == ["5 of 6, smallest 3"]
+}
+
+test "no saved wolf's call passes for another's, even with no pack to check it against" {
+  set_time_limit(120s)
+  saved = json.decode<SavedNight>(each(whole_pack, last_caller, one_waiting))
+  calls =
+    saved.pack.map(wolf => wolf.call) + [saved.caller, saved.sent_away].filter_map(it => it?.call)
+  for call in calls {
+    for other in calls {
+      expect compare(call, other.contour()).is_good_copy() == (other == call)
+    }
+  }
 }
