@@ -1,5 +1,7 @@
 # Reviews
 
+The five bugs below have since been fixed. README.md gives what's left as limits.
+
 ## 2027-01-08, of 741fdc9
 
 I played the built page in Chromium, by mouse and by touch: a whole night, a lesson, calling wolves back across a reload and with two tabs, double clicks, a held Enter, a line drawn too high, full storage and a save cut short. None of that showed a bug. I also ran the review's code on 800 wolves' calls and 400 pups' from the page's own composer, with moves resized, hurried, levelled, left out, reversed or drawn as another kind. The counts below are from those runs, and each example was seen on the page. I didn't listen to the sound.
