@@ -25,7 +25,7 @@ pub fn compare_past_hooks(
   claim terminates
   claim cut_in_order_but(result.cuts, call.moves.size, drawing.size - 1, result.left_out)
 
-  // It's just the review of one line or the other, and a good copy's own review stands.
+  // It's just the review of one line or the other, and a plain copy's own review stands.
   spec as_drawn = compare_across_gaps(call, drawing, lifts, brief_gaps)
   spec straightened = unhooked(centered(drawing), lifts, gaps)
   claim result == as_drawn or result == compare_across_gaps(call, straightened, lifts, brief_gaps)
@@ -36,7 +36,9 @@ pub fn compare_past_hooks(
   claim if as_drawn.is_plain { result.reverses_nothing() }
 
   drawn = compare_across_gaps(call, drawing, lifts, brief_gaps)
+  if drawn.is_plain and drawn.ticks_all() { return drawn }
   line = unhooked(centered(drawing), lifts, gaps)
+  if line == centered(drawing) { return drawn }
   straight = compare_across_gaps(call, line, lifts, brief_gaps)
   if merit(straight) > merit(drawn) { straight } else { drawn }
 }
