@@ -126,8 +126,18 @@ test "a rough line with every move has none reversed, though it's curved or the 
   }
 }
 
-test "an exact copy of any call is cut at the call's own joints" (seed: u32) {
+test "an exact copy is plain and cut at the call's joints, unless two breaks come together" (
+  seed: u32,
+) {
   var rng = random.new(seed)
   call = any_call(edit rng)
-  for line in curved_and_straight(call) { expect compare(call, line).cuts == call.joints() }
+  has_breaks_together = any index in 1..call.moves.size {
+    call.moves[index - 1].kind.is_break and call.moves[index].kind.is_break
+  }
+
+  for line in curved_and_straight(call) {
+    review = compare(call, line)
+    expect review.ticks_all() and (review.is_plain or has_breaks_together)
+    if review.is_plain { expect review.cuts == call.joints() }
+  }
 }
