@@ -5,7 +5,7 @@ import ./call { Call }
 import ./playing { SilentSpeaker, last_played, review_on_page, scores }
 import ./review { compare }
 import ./samples {
-  attempt_at, break_up, fall, hold, rise, rough_corners, through, traced, wolf_or_pup,
+  arch, attempt_at, break_up, fall, hold, rise, rough_corners, through, traced, wolf_or_pup,
 }
 import ./voice { Speaker }
 
@@ -59,7 +59,7 @@ test "a real lead-in or tail is an addition" with test_tabs, Speaker = SilentSpe
   tail: List<(Int, Int)> = [(2, 700), (27, 1500), (57, 1500), (82, 700), (94, 1300)]
   (corners, place) =
     each((lead_in, "before the call’s first move"), (tail, "after the call’s last move"))
-  tab = review_on_page(Call { start: 7, moves: [rise(8, 25), hold(30), fall(8, 25)] }, [corners])
+  tab = review_on_page(arch(), [corners])
   expect tab.texts(css(".leftover")) == ["You added something {place}."]
   expect tab.count(css(".caught")) == 3 and scores(tab) == ["71", "100", "80"]
   expect tab.is_visible("Your pack 1 of 8")
@@ -92,7 +92,6 @@ test "a line that has every move, rough and with a tremor, is seldom told of an 
 }
 
 test "a slide that only changes its pace has nothing added" {
-  call = Call { start: 7, moves: [rise(8, 25), hold(30), fall(8, 25)] }
   (ticks, cents) = (each(8, 12, 25), each(200, 600, 1200))
   line = through([
     (0, -cents),
@@ -102,15 +101,14 @@ test "a slide that only changes its pace has nothing added" {
     (ticks + 80, 0),
     (2 * ticks + 80, -cents),
   ])
-  review = compare(call, line)
+  review = compare(arch(), line)
   expect (review.cuts[0], review.cuts[3]) == (0, line.size - 1)
   expect review.notes.all(note => note.verdict == :caught)
 }
 
 test "a lead-in that ends with a lift of the pen is an addition, though it goes the same way" {
-  call = Call { start: 7, moves: [rise(8, 25), hold(30), fall(8, 25)] }
   line = through([(0, 1000), (10, 1320), (11, 700), (36, 1500), (66, 1500), (91, 700)])
-  expect attempt_at(call, traced(line, [])).review.cuts == [11, 36, 66, 91]
+  expect attempt_at(arch(), traced(line, [])).review.cuts == [11, 36, 66, 91]
 }
 
 test "a level lead-in is an addition even before the gentlest of swoops" {

@@ -4,17 +4,13 @@ import test_tabs { BrowserTab, css, open_tab, wait }
 import ./call { Call }
 import ./night { SavedNight, Wolf }
 import ./playing {
-  SilentSpeaker, answer, answer_pup, corners_heard, draw, last_played, line, night_with, open_night,
-  prompt, record, review_on_page, scores,
+  SilentSpeaker, answer_pup, corners_heard, draw, last_played, line, night_with, open_night, prompt,
+  record, review_on_page, scores,
 }
-import ./samples { fall, hold, rise }
+import ./samples { arch }
 import ./voice { Speaker, Voice }
 
 with test_tabs, Speaker = SilentSpeaker {}
-
-fn arch() -> Call {
-  Call { start: 7, moves: [rise(8, 25), hold(30), fall(8, 25)] }
-}
 
 const good_line: List<(Int, Int)> = [(2, 700), (27, 1500), (57, 1500), (82, 700)]
 const bad_line: List<(Int, Int)> = [(2, 700), (27, 1500), (82, 1500)]

@@ -1,12 +1,11 @@
 import json
 import test_tabs { BrowserTab, css, open_tab, wait }
-import ./call { Call }
 import ./ear { features }
 import ./playing {
   SilentSpeaker, answer, corners_heard, draw, last_played, line, name_of_step, night_with,
   open_night, open_with_tarn, prompt, ready_to_draw, reversed_break, review_on_page, tarns_corners,
 }
-import ./samples { classic, fall, hold, rise }
+import ./samples { arch, classic }
 import ./voice { Speaker, Voice }
 import ./wording { plural_of }
 
@@ -46,7 +45,7 @@ test "in the chorus each wolf comes in with its own call, until it's hushed" {
 }
 
 test "the first wolf's chorus can be hushed from the review where it joins" {
-  call = Call { start: 7, moves: [rise(8, 25), hold(30), fall(8, 25)] }
+  call = arch()
   tab = review_on_page(call, [[(2, 700), (27, 1500), (57, 1500), (82, 700)]])
   review = tab.texts(css(".score, .remark"))
   tab.click("Chorus")

@@ -7,16 +7,14 @@ import ./gaps { compare_across_gaps }
 import ./playing { SilentSpeaker, record, review_on_page, scores }
 import ./review { Review, compare }
 import ./samples {
-  any_call, arcs_through, break_down, break_up, corners_of_call, curved_and_straight, ear_missing,
-  fall, hold, pack_of_calls, rise, rough_corners, through, turns_of, with_late_landings,
-  wolf_or_pup,
+  any_call, arcs_through, break_up, corners_of_call, curved_and_straight, ear_missing, fall, hold,
+  pack_of_calls, rise, rough_corners, through, turns_of, two_rises, with_late_landings, wolf_or_pup,
 }
 import ./voice { Speaker }
 
 test "an exact break between two arcs is ticked, and the wolf joins"
     with test_tabs, Speaker = SilentSpeaker {} {
-  call = Call { start: 10, moves: [rise(9, 48), break_down(4), rise(7, 60)] }
-  tab = review_on_page(call, [
+  tab = review_on_page(two_rises(), [
     [(2, 1000), (14, 1400), (26, 1675), (38, 1850), (50, 1900)],
     [(51, 1500), (66, 1800), (81, 2025), (96, 2150), (111, 2200)],
   ])

@@ -4,19 +4,17 @@ import random
 import test_tabs { css, wait }
 import ./call { Call }
 import ./night { SavedNight }
-import ./playing { SilentSpeaker, corners_heard, draw, open_with_tarn, record, review_on_page }
+import ./playing {
+  SilentSpeaker, corners_heard, draw, open_with_tarn, record, review_on_page, scores,
+}
 import ./review { compare }
 import ./samples {
-  any_call, attempt_at, break_down, corners_of_call, ear_missing, pack_of_calls, rise, slides_of,
-  through, traced, wolf_or_pup,
+  any_call, arch, attempt_at, corners_of_call, ear_missing, fall, hold, pack_of_calls, rise,
+  slides_of, through, traced, two_rises, wolf_or_pup,
 }
 import ./voice { Speaker }
 
 const jumped = "Jumped: you drew a break"
-
-fn two_rises() -> Call {
-  Call { start: 10, moves: [rise(9, 48), break_down(4), rise(7, 60)] }
-}
 
 test "a break in place of the last rise is jumped, and is a dash in the record"
     with test_tabs, Speaker = SilentSpeaker {} {
@@ -44,6 +42,31 @@ test "a break in place of the first rise is jumped, with no miss and no addition
   expect tab.texts(css(".leftover")) == []
   tab.reload()
   expect record(tab) == ["Rise: missed 0 of the last 2", "Break down: missed 0 of the last 1"]
+}
+
+test "a fall that's jumped straight after a hold still wins the wolf"
+    with test_tabs, Speaker = SilentSpeaker {} {
+  call = Call { start: 5, moves: [rise(12, 40), hold(25), fall(4, 15), rise(7, 25)] }
+  tab = review_on_page(call, [
+    [(2, 500), (42, 1700), (74, 1700)],
+    [(75, 1300), (82, 1300), (107, 2000)],
+  ])
+  expect tab.texts(css(".remark"))[2] == jumped and tab.count(css(".caught")) == 3
+  expect scores(tab) == ["78", "100", "100"] and tab.is_visible("Your pack 1 of 8")
+}
+
+test "a rise that's flicked in 0.28 s is jumped" with test_tabs, Speaker = SilentSpeaker {} {
+  tab = review_on_page(arch(), [[(2, 700), (12, 700), (19, 1500), (57, 1500), (82, 700)]])
+  expect tab.texts(css(".remark"))[0] == jumped and tab.texts(css(".leftover")) == []
+  expect scores(tab) == ["66", "100", "100"]
+}
+
+test "the same rise in 0.32 s is a slide, after a lead-in"
+    with test_tabs, Speaker = SilentSpeaker {} {
+  tab = review_on_page(arch(), [[(2, 700), (12, 700), (20, 1500), (57, 1500), (82, 700)]])
+  expect tab.texts(css(".remark"))[0] == "You drew 8 semitones in 0.3 s"
+  expect tab.texts(css(".leftover")) == ["You added something before the call’s first move."]
+  expect scores(tab) == ["94", "100", "71"] and tab.is_visible("Your pack 1 of 8")
 }
 
 test "lifting the pen and carrying on along the same slide is still a slide"

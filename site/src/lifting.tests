@@ -1,8 +1,10 @@
 // A pen that's lifted for a break seldom comes down just where it left off.
 import test_tabs { css }
 import ./call { Call }
-import ./playing { SilentSpeaker, draw, ready_to_draw }
-import ./samples { attempt_at, break_down, break_up, ear_missing, fall, hold, pack_of_calls, rise }
+import ./playing { SilentSpeaker, draw, ready_to_draw, review_on_page, scores }
+import ./samples {
+  attempt_at, break_down, break_up, ear_missing, fall, hold, pack_of_calls, rise, two_rises,
+}
 import ./sketch { Sketch, Spot }
 import ./voice { Speaker }
 
@@ -18,6 +20,29 @@ test "a pen that comes down a little further on has still made a break"
   expect tab.texts(css(".caught strong"))
     == ["Rise", "Break down", "Fall", "Break up", "Fall", "Rise"]
   expect tab.is_visible("Your pack 1 of 8")
+}
+
+test "a gap of 0.48 s is closed up, and one of 0.52 s is part of the line"
+    with test_tabs, Speaker = SilentSpeaker {} {
+  (landing, time, shape, timing) = each((63, "1.9", "96", "100"), (64, "2.4", "93", "83"))
+  tab = review_on_page(two_rises(), [
+    [(2, 1000), (50, 1900)],
+    [(landing, 1500), (landing + 60, 2200)],
+  ])
+  expect tab.texts(css(".remark"))[0] == "You drew 9 semitones in {time} s"
+  expect tab.count(css(".caught")) == 3 and scores(tab) == [shape, "100", timing]
+  expect tab.is_visible("Your pack 1 of 8")
+}
+
+test "a reversed break is the only miss, though the pen hooks and then lands late"
+    with test_tabs, Speaker = SilentSpeaker {} {
+  tab = review_on_page(two_rises(), [[(2, 300), (48, 1200), (50, 1100)], [(58, 1600), (118, 2300)]])
+  expect tab.texts(css(".remark")) == [
+    "You drew 8 semitones in 2.2 s",
+    "Reversed: you went up 5 semitones",
+    "You drew 7 semitones in 2.4 s",
+  ]
+  expect tab.texts(css(".leftover")) == [] and scores(tab) == ["35", "60", "90"]
 }
 
 // Draws each slide and hold straight, in three quarters of its time so that there's room for the

@@ -1,6 +1,6 @@
 // Repeating the call of a wolf that's in the pack never wins a new wolf.
 import random
-import test_tabs
+import test_tabs { css }
 import ./call { Call }
 import ./ear { Ear }
 import ./overlay { retraces }
@@ -47,7 +47,14 @@ test "an old call wins nothing though it's like the caller's when it's drawn in 
   }
 
   corners = [(2, 300), (31, 1200), (32, 500), (61, 1500), (62, 1900), (87, 1900), (116, 1000)]
-  expect review_on_page(call, [corners], known: known).is_visible("Your pack 1 of 8")
+  (moss, shape) = each((some(known), "50"), (none, "70"))
+  tab = review_on_page(call, [corners], known: moss)
+  remarks = tab.texts(css(".remark"))
+  expect remarks[1].starts_with("Jumped") and remarks[2].starts_with("Smoothed")
+  expect tab.count(css(".caught")) == 4 and scores(tab) == [shape, "100", "50"]
+
+  // The same line wins Tarn if Moss isn't in the pack.
+  expect tab.texts(css(".member")) == [if moss is none { "Tarn" } else { "Moss" }]
 }
 
 test "no call in a pack wins a later wolf, wherever the pen is lifted in its holds" {
@@ -87,4 +94,15 @@ test "a copy of the caller isn't taken for an old call" {
       expect attempt_at(call, ink, known: pack[..seat]).review.is_good_copy()
     }
   }
+}
+
+test "a line with a fault gets half marks for shape if loading's score gives it no more"
+    with test_tabs, Speaker = SilentSpeaker {} {
+  call = Call { start: 15, moves: [rise(4, 35), fall(9, 18), rise(9, 35), fall(7, 24)] }
+  tab = review_on_page(call, [
+    [(2, 1200), (19, 1200)],
+    [(20, 1600), (37, 1600), (55, 700), (90, 1600), (114, 900)],
+  ])
+  expect tab.texts(css(".remark"))[0].starts_with("Jumped") and tab.count(css(".caught")) == 3
+  expect scores(tab) == ["50", "100", "100"] and tab.is_visible("Your pack 0 of 8")
 }

@@ -37,6 +37,15 @@ pub fn shallow() -> Call {
   Call { start: 7, moves: [fall(4, 35), hold(35), rise(4, 35)] }
 }
 
+pub fn arch() -> Call {
+  Call { start: 7, moves: [rise(8, 25), hold(30), fall(8, 25)] }
+}
+
+// A break down comes between its two rises.
+pub fn two_rises() -> Call {
+  Call { start: 10, moves: [rise(9, 48), break_down(4), rise(7, 60)] }
+}
+
 // A drawing made of straight lines between corners, each of which is a tick and a pitch.
 pub fn through(corners: [(Int, Int)]) -> List<Int> {
   var pitches: List<Int> = [corners[0].1]

@@ -1,6 +1,8 @@
 import test_tabs { BoundingBox, BrowserTab, css, role, wait }
 import ./call { Call }
-import ./playing { SilentSpeaker, draw, line, night_with, open_night, ready_to_draw, scores }
+import ./playing {
+  SilentSpeaker, draw, line, night_with, open_night, ready_to_draw, review_on_page, scores,
+}
 import ./samples { break_up, fall, rise }
 import ./voice { Speaker }
 
@@ -96,4 +98,11 @@ test "the buttons above the sky can be pressed while it's open" {
   tab.click("Hush")
   tab.click("Keys")
   expect tab.is_visible(role(:dialog)) and Speaker.hum.calls.is_empty()
+}
+
+test "a line that runs off the right of the sky is judged as it's cut" {
+  call = Call { start: 3, moves: [rise(7, 40), fall(5, 40), rise(12, 33)] }
+  tab = review_on_page(call, [[(37, 300), (77, 1000), (117, 500), (150, 1700)]])
+  expect tab.texts(css(".remark"))[2] == "You drew 3 semitones in 0.3 s"
+  expect tab.count(css(".caught")) == 3 and scores(tab) == ["58", "50", "53"]
 }

@@ -1,7 +1,12 @@
+import test_tabs { css }
 import ./call { Call }
 import ./ear { Ear }
+import ./playing { SilentSpeaker, review_on_page, scores }
 import ./review { compare }
-import ./samples { break_down, break_up, fall, hold, pack_of_calls, rise, soaring, through }
+import ./samples {
+  break_down, break_up, fall, hold, pack_of_calls, rise, soaring, through, two_rises,
+}
+import ./voice { Speaker }
 
 fn verdicts(call: Call, corners: [(Int, Int)]) -> List<Verdict> {
   compare(call, through(corners)).notes.map(note => note.verdict)
@@ -112,4 +117,15 @@ test "wherever a hold is ticked, the line stays within three semitones of where 
       }
     }
   }
+}
+
+test "a move of a semitone is flattened, however small the rest of the drawing is"
+    with test_tabs, Speaker = SilentSpeaker {} {
+  tab = review_on_page(two_rises(), [[(2, 1000), (50, 1225)], [(51, 1125), (111, 1300)]])
+  expect tab.texts(css(".remark")) == [
+    "You drew 2 semitones in 1.9 s",
+    "Flattened: you drew little or none of it",
+    "You drew 2 semitones in 2.4 s",
+  ]
+  expect tab.count(css(".caught")) == 2 and scores(tab) == ["62", "25", "100"]
 }
