@@ -1,96 +1,44 @@
-// Finds the breaks in a line from its pitches alone.
+// Every way of asking whether a line breaks. There are four, since each knows something different
+// and has a different mistake to avoid.
+//
+// - `is_clear_break` finds a break in a line that hasn't been cut yet, for plain.stet and
+//   jumps.stet. It has only the pitches, and tries every stretch, so it asks for a whole semitone
+//   more than the slide beside it.
+// - `passes_for_break` tells a caught break from a smoothed one, for verdict.stet. Its piece has
+//   already been matched with a break, and it knows where the pen was lifted, so a tremor more than
+//   the slide is enough.
+// - `is_break_corner` says where an addition may end or begin, for corners.stet. It looks at one
+//   tick, since a corner is only one end of a break.
+// - `is_broken_slide` keeps a line from being plain if a slide has a break in it, for plain.stet.
+//   It mustn't refuse an arc, or a pen that skips part of the slide, so it asks for the most.
 
-import ./contour { cents_per_semitone, farthest_pitch, stays_within, whole }
-import ./corners { wobble_cents }
-import ./verdict { longest_break, longest_flick_ticks }
+import ./call { Kind }
+import ./contour {
+  are_cuts, cents_per_semitone, farthest_pitch, is_beyond, stays_within, tremor_cents, whole,
+}
 
-// This is enough to even out a tremor, and short enough to follow a curve.
-pub const ticks_beside = 3
+// A flick is a break that's drawn without lifting the pen. It takes under 0.3 s.
+pub const longest_flick_ticks = 7
 
-const tremor_cents = 25
+// No break takes more of the line's time than this, in thousandths.
+pub const longest_break_share = 90
 
-// The most ticks that a break can take, in a line that has this many.
-pub fn longest_break_in(ticks: Int) -> Int {
+// The slide beside a break is measured over this many ticks. That's enough to even out a tremor,
+// and short enough to follow a curve.
+const ticks_beside = 3
+
+// The most ticks that a break can take by both limits, in a line that has this many.
+pub fn longest_break_ticks(ticks: Int) -> Int {
   proved require 0 <= ticks <= 1 << 48
   claim 1 <= result <= longest_flick_ticks
   claim never panics
 
-  (ticks * longest_break / whole).clamp(1, longest_flick_ticks)
-}
-
-// The same where a break stands in for a slide, which has `sung_time` thousandths of the call. If
-// it takes over a third of that, it may only be the slide in a hurried hand.
-pub fn longest_jump_in(ticks: Int, sung_time: Int) -> Int {
-  proved require 0 <= ticks <= 1 << 48 and 0 <= sung_time <= whole
-  claim 1 <= result <= longest_flick_ticks
-  claim never panics
-
-  (ticks * sung_time / 3 / whole).clamp(1, longest_break_in(ticks))
-}
-
-// Whether a line is level between two ticks, but for jumps.
-pub spec fn is_stepped(line: [Int], start: Int, end: Int) -> Bool {
-  require 0 <= start <= end < line.size
-
-  every tick in start..end { line[tick + 1] == line[tick] or is_lone_jump(line, tick) }
-}
-
-// Whether a step is over a semitone, with three level ticks on either side or else the line's end.
-spec fn is_lone_jump(line: [Int], tick: Int) -> Bool {
-  require 0 <= tick < line.size - 1
-
-  (line[tick + 1] - line[tick]).abs() > 100 and every ticks in 1..=3 {
-    line[max(tick - ticks, 0)] == line[tick]
-      and line[min(tick + 1 + ticks, line.size - 1)] == line[tick + 1]
-  }
-}
-
-// If a stretch only holds and breaks, this is the farthest that its holds drift, all told. They may
-// wobble and go two cents a tick, but no more than a third of the stretch's way.
-pub fn drift_between_breaks(line: [Int], start: Int, end: Int, longest: Int) -> Int? {
-  proved require stays_within(line, 2 * farthest_pitch) and 0 <= start <= end < line.size
-  proved require 1 <= longest <= longest_flick_ticks
-  claim if result is some(cents) { 0 <= cents <= 2 * farthest_pitch }
-  claim if is_stepped(line, start, end) { result is not none }
-  claim never panics
-
-  leeway = min(wobble_cents + 2 * (end - start), (line[end] - line[start]).abs() / 3)
-  var drift = 0, farthest = 0
-  for tick in start..end {
-    invariant drift.abs() <= farthest <= leeway
-
-    proof lone_jumps_are_breaks(line, tick, longest)
-    if is_in_break(line, tick, longest) { continue }
-    drift += line[tick + 1] - line[tick]
-    farthest = max(farthest, drift.abs())
-    if farthest > leeway { return none }
-  }
-
-  farthest
-}
-
-// Whether the step from this tick to the next is part of a break that takes `longest` ticks or
-// fewer.
-pub fn is_in_break(line: [Int], tick: Int, longest: Int) -> Bool {
-  proved require stays_within(line, 2 * farthest_pitch) and 0 <= tick < line.size - 1
-  proved require 1 <= longest <= longest_flick_ticks
-  claim never panics
-
-  (line[tick + 1] - line[tick]).abs() > tremor_cents
-    and any from in max(tick + 1 - longest, 0)..=tick {
-      any to in tick + 1..min(from + longest + 1, line.size) { is_break(line, from, to) }
-    }
-}
-
-proof fn lone_jumps_are_breaks(line: [Int], tick: Int, longest: Int) {
-  require stays_within(line, 2 * farthest_pitch) and 0 <= tick < line.size - 1
-  require 1 <= longest <= longest_flick_ticks
-  claim if is_lone_jump(line, tick) { is_in_break(line, tick, longest) }
+  (ticks * longest_break_share / whole).clamp(1, longest_flick_ticks)
 }
 
 // Whether the line gets over a semitone further between two ticks than the slide beside them would
 // take it. A flick has to be twice as steep too, and can't begin or end with part of that slide.
-pub fn is_break(line: [Int], from: Int, to: Int) -> Bool {
+pub fn is_clear_break(line: [Int], from: Int, to: Int) -> Bool {
   proved require stays_within(line, 2 * farthest_pitch)
   proved require 0 <= from < to < line.size and to - from <= longest_flick_ticks
   claim never panics
@@ -98,7 +46,7 @@ pub fn is_break(line: [Int], from: Int, to: Int) -> Bool {
   direction = if line[to] < line[from] { -1 } else { 1 }
   cents = (line[to] - line[from]) * direction
   if cents <= cents_per_semitone { return false }
-  pace = pace_beside(line, from, to, direction)
+  pace = steepest_pace_near(line, from, to, direction)
   slid = pace * (to - from)
   if cents <= slid + cents_per_semitone { return false }
   ends = min((line[from + 1] - line[from]) * direction, (line[to] - line[to - 1]) * direction)
@@ -106,7 +54,7 @@ pub fn is_break(line: [Int], from: Int, to: Int) -> Bool {
 }
 
 // The most cents per tick that the line goes in a direction, just before `from` or just after `to`.
-fn pace_beside(line: [Int], from: Int, to: Int, direction: Int) -> Int {
+fn steepest_pace_near(line: [Int], from: Int, to: Int, direction: Int) -> Int {
   proved require stays_within(line, 2 * farthest_pitch) and 0 <= from < to < line.size
   proved require direction == 1 or direction == -1
   claim 0 <= result <= 4 * farthest_pitch
@@ -120,4 +68,126 @@ fn pace_beside(line: [Int], from: Int, to: Int, direction: Int) -> Int {
   }
 
   pace
+}
+
+// How the line runs in and around one of its pieces. The paces are those of its neighbors, and
+// `leaps` has the cents that each lift of the pen jumped within it. `is_in_long_slide` says that
+// the line keeps up the piece's pace for longer than a flick can last.
+pub data Context { pace_before: Int, pace_after: Int, leaps: List<Int>, is_in_long_slide: Bool }
+
+pub fn context_of(line: [Int], cuts: [Int], index: Int, lifts: [Int]) -> Context {
+  proved require stays_within(line, 2 * farthest_pitch) and 0 <= index < cuts.size - 1
+  proved require are_cuts(cuts, line.size - 1)
+  claim never panics
+
+  (start, end) = (cuts[index], cuts[index + 1])
+  (pace_before, pace_after) = paces_of_neighbors(line, cuts, index)
+  Context {
+    pace_before,
+    pace_after,
+    leaps: leaps_between(line, start, end, lifts),
+    is_in_long_slide: is_in_long_slide(line, start, end),
+  }
+}
+
+// Whether a piece that goes this many cents in this many ticks is a leap of over `least` cents, or
+// a flick. Being brief isn't enough, since the alignment can cut a brief piece from any slide.
+pub fn passes_for_break(kind: Kind, cents: Int, ticks: Int, context: Context, least: Int) -> Bool {
+  slide = max(context.pace_before * kind.direction, context.pace_after * kind.direction)
+  made = cents * kind.direction
+
+  // A pen that's put down again on the same slide hasn't made a break, whether that slide is beside
+  // the piece or within it.
+  has_leap = context.leaps.any(change => {
+    leap = change * kind.direction
+    pace_within = (made - leap) / max(ticks - 1, 1)
+    is_beyond(leap, max(least, max(slide, pace_within) + tremor_cents))
+  })
+
+  if has_leap { return true }
+  if ticks > longest_flick_ticks or context.is_in_long_slide { return false }
+
+  // A pointer isn't read once a tick, so one tick of an even slide can be twice as steep as the
+  // rest.
+  made > 2 * slide * ticks + tremor_cents
+}
+
+// The cents per tick at the near ends of the pieces before and after this one. Unlike
+// `steepest_pace_near`, it knows the cuts, and stops at a neighbor's far end.
+pub fn paces_of_neighbors(line: [Int], cuts: [Int], index: Int) -> (Int, Int) {
+  proved require stays_within(line, 2 * farthest_pitch) and 0 <= index < cuts.size - 1
+  proved require are_cuts(cuts, line.size - 1)
+  claim result.0.abs() <= 4 * farthest_pitch and result.1.abs() <= 4 * farthest_pitch
+  claim never panics
+
+  (start, end) = (cuts[index], cuts[index + 1])
+  (earlier, later) = reach_into_neighbors(cuts, index, line.size - 1)
+  (pace_between(line, earlier, start), pace_between(line, end, later))
+}
+
+// The ticks that those paces are measured from and to. An empty piece is looked past.
+pub fn reach_into_neighbors(cuts: [Int], index: Int, last_tick: Int) -> (Int, Int) {
+  (start, end) = (cuts[index], cuts[index + 1])
+  before = if cuts.get(index - 1) == start { 0 } else { cuts[max(index - 1, 0)] }
+  after = if cuts.get(index + 2) == end { last_tick } else { cuts[min(index + 2, cuts.size - 1)] }
+  (max(start - ticks_beside, before), min(end + ticks_beside, after))
+}
+
+pub fn pace_between(line: [Int], from: Int, to: Int) -> Int {
+  if from == to { 0 } else { (line[to] - line[from]) / (to - from) }
+}
+
+// The alignment can cut a tick or two off a slide, and so leave a piece that's as brief as a flick.
+// This puts ticks back on either side until it's too long for one, and asks whether they go at
+// three quarters of its pace or more.
+pub fn is_in_long_slide(line: [Int], start: Int, end: Int) -> Bool {
+  proved require stays_within(line, 2 * farthest_pitch) and 0 <= start <= end < line.size
+  claim never panics
+
+  (ticks, cents) = (end - start, line[end] - line[start])
+  too_long = longest_flick_ticks + 1
+  any from in max(end - too_long, 0)..=min(start, line.size - 1 - too_long) {
+    rest = line[from + too_long] - line[from] - cents
+    4 * (if cents < 0 { -rest } else { rest }) * ticks >= 3 * cents.abs() * (too_long - ticks)
+  }
+}
+
+pub fn leaps_between(line: [Int], from: Int, to: Int, lifts: [Int]) -> List<Int> {
+  proved require stays_within(line, 2 * farthest_pitch) and 0 <= from and to < line.size
+  claim stays_within(result, 4 * farthest_pitch)
+  claim never panics
+
+  lifts.filter(tick => from < tick <= to).map(tick => line[tick] - line[tick - 1])
+}
+
+// Whether the line's pace changes by over a semitone at this tick, and its steeper side is over
+// twice as steep as the line around it. That's measured over longer than a flick can last, so the
+// end of a steep slide isn't a break.
+pub fn is_break_corner(line: [Int], tick: Int) -> Bool {
+  (step_in, step_out) = (line[tick] - line[tick - 1], line[tick + 1] - line[tick])
+  if (step_out - step_in).abs() <= cents_per_semitone { return false }
+  reach = longest_flick_ticks + 1
+  (from, to) = (max(tick - reach, 0), min(tick + reach, line.size - 1))
+  max(step_in.abs(), step_out.abs()) * (to - from) > 2 * (line[to] - line[from]).abs()
+}
+
+// Whether any tick goes two semitones further than twice the slide's pace would take it. A pen that
+// was lifted has the ticks that it missed to make up.
+pub fn is_broken_slide(slide: [Int]) -> Bool {
+  proved require slide.size > 1 and stays_within(slide, 2 * farthest_pitch)
+  claim never panics
+
+  var moved_at = 0
+  for tick in 1..slide.size {
+    cents = (slide[tick] - slide[tick - 1]).abs()
+    if (cents - 2 * cents_per_semitone) / (tick - moved_at) > 2 * pace_of(slide) { return true }
+    if cents > 0 { moved_at = tick }
+  }
+
+  false
+}
+
+// A stretch's cents per tick from end to end, whichever way it goes.
+pub fn pace_of(stretch: [Int]) -> Int {
+  (stretch[stretch.size - 1] - stretch[0]).abs() / (stretch.size - 1)
 }

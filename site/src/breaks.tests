@@ -6,7 +6,7 @@ fn breaks_of(corners: [(Int, Int)]) -> List<(Int, Int)> {
   var found = List<(Int, Int)>()
   for from in 0..line.size {
     for to in from + 1..min(from + longest_flick_ticks + 1, line.size) {
-      if is_break(line, from, to) { found.push((from, to)) }
+      if is_clear_break(line, from, to) { found.push((from, to)) }
     }
   }
 

@@ -12,6 +12,15 @@ pub const sky_cents = 2400
 // No screen reaches this far from the sky. Having a limit shows that no sum of pitches overflows.
 pub const farthest_pitch = 1_000_000_000
 
+// A shaky hand strays from its course by a tremor, to either side. So a line that's meant to be
+// level can wobble by twice that, from its lowest to its highest.
+pub const tremor_cents = 25
+pub const wobble_cents = 50
+
+// Whether a change of pitch is over a limit. A semitone or less never counts, however small the
+// drawing is.
+pub fn is_beyond(cents: Int, limit: Int) -> Bool { cents > max(limit, cents_per_semitone) }
+
 pub spec fn stays_within(contour: [Int], cents: Int) -> Bool {
   every pitch in contour { -cents <= pitch <= cents }
 }

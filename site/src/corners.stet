@@ -1,14 +1,13 @@
 // Finds where a line turns, levels off or breaks. Anywhere else it only carries on the same way, so
 // nothing that was added to a call can end or begin there.
 
-import ./contour { cents_per_semitone, cut_in_order, farthest_pitch, stays_within }
-import ./verdict { longest_flick_ticks }
+import ./breaks { is_break_corner }
+import ./contour { cut_in_order, farthest_pitch, stays_within, wobble_cents }
 
-// A line is level if it stays within half a semitone for half a second, or for a fifth of a second
+// A line is level if it stays within a wobble for half a second, or for a fifth of a second
 // where it ends that soon. Anything briefer has to be dead level.
-pub const wobble_cents = 50
 pub const level_ticks = 12
-pub const briefest_level = 5
+pub const briefest_level_ticks = 5
 
 // A line that moves further than this in every tick is too steep to be level.
 const level_step = wobble_cents / level_ticks
@@ -52,26 +51,14 @@ pub fn is_corner(line: [Int], tick: Int) -> Bool {
 
   if tick == 0 or tick == line.size - 1 { return true }
   (step_in, step_out) = (line[tick] - line[tick - 1], line[tick + 1] - line[tick])
-  bend = (step_out - step_in).abs()
 
   // Rounding makes a straight line's steps differ by a cent.
-  if bend <= 1 { return false }
-  if bend > cents_per_semitone and is_jump(line, tick, max(step_in.abs(), step_out.abs())) {
-    return true
-  }
-
+  if (step_out - step_in).abs() <= 1 { return false }
+  if is_break_corner(line, tick) { return true }
   if min(step_in, step_out) > level_step or max(step_in, step_out) < -level_step { return false }
   behind = heading(line, tick, step: -1) else return false
   ahead = heading(line, tick, step: 1) else return false
   ahead != -behind
-}
-
-// Whether a step of this many cents is over twice as steep as the line around it. That's measured
-// over longer than a flick can last, so the end of a steep slide isn't a jump.
-fn is_jump(line: [Int], tick: Int, cents: Int) -> Bool {
-  reach = longest_flick_ticks + 1
-  (from, to) = (max(tick - reach, 0), min(tick + reach, line.size - 1))
-  cents * (to - from) > 2 * (line[to] - line[from]).abs()
 }
 
 // Follows the line from a tick, forward or back, until it has gone further than a wobble. This is 1
@@ -86,7 +73,7 @@ fn heading(line: [Int], tick: Int, step: Int) -> Int? {
   for ticks in 1..=level_ticks {
     pitch = line.get(tick + step * ticks) else {
       is_dead_level = line[tick + step * (ticks - 1)] == line[tick]
-      return if ticks > briefest_level or is_dead_level { 0 } else { none }
+      return if ticks > briefest_level_ticks or is_dead_level { 0 } else { none }
     }
 
     if pitch > line[tick] + wobble_cents { return 1 }

@@ -4,11 +4,15 @@
 // goes only by which way the line is heading, and gives up on a line that leaves any doubt. A slide
 // may have been drawn as level, a break and level again, since that goes the same way.
 
-import ./breaks { drift_between_breaks, is_break, is_in_break, longest_break_in, longest_jump_in }
+import ./breaks {
+  is_broken_slide, is_clear_break, longest_break_ticks, longest_flick_ticks, pace_of,
+}
 import ./call { Call, Kind }
-import ./contour { cents_per_semitone, cut_in_order, farthest_pitch, span, stays_within, whole }
-import ./corners { briefest_level, level_ticks, wobble_cents }
-import ./verdict { longest_flick_ticks }
+import ./contour {
+  cents_per_semitone, cut_in_order, farthest_pitch, span, stays_within, whole, wobble_cents,
+}
+import ./corners { briefest_level_ticks, level_ticks }
+import ./jumps { drift_between_breaks, is_in_break, longest_jump_ticks }
 
 // A move that's any smaller may be a shaky hand's attempt at a level line.
 const least_move = 150
@@ -119,7 +123,7 @@ fn longest_jump(call: Call, line: [Int], index: Int) -> Int {
   claim never panics
 
   joints = call.joints()
-  longest_jump_in(
+  longest_jump_ticks(
     line.size - 1,
     (joints[index + 1] - joints[index]) * whole / joints[call.moves.size],
   )
@@ -133,7 +137,7 @@ fn reach(kind: Kind, line: [Int], start: Int) -> Int {
   claim never panics
 
   last = line.size - 1
-  if kind.is_break { return min(start + longest_break_in(last), last) }
+  if kind.is_break { return min(start + longest_break_ticks(last), last) }
   var lowest = line[start], highest = line[start]
   for tick in start + 1..=last {
     lowest = min(lowest, line[tick])
@@ -165,7 +169,7 @@ fn cost_as(kind: Kind, line: [Int], start: Int, end: Int, longest: Int) -> Int? 
   if cents * kind.direction < least_move { return none }
   time = (end - start) * whole / (line.size - 1)
   if kind.is_break {
-    if not is_break(line, start, end) { return none }
+    if not is_clear_break(line, start, end) { return none }
     return cost_of_bending * bend_in(stretch) + cost_of_breaking * time
   }
 
@@ -206,16 +210,12 @@ fn is_clear_hold(call: Call, line: [Int], cuts: [Int], index: Int) -> Bool {
 
   pitches = line[cuts[index]..=cuts[index + 1]].sorted()
   ticks = pitches.size - 1
-  if ticks < briefest_level { return false }
+  if ticks < briefest_level_ticks { return false }
   spread = pitches[ticks - pitches.size / 4] - pitches[pitches.size / 4]
   every beside in max(index - 1, 0)..min(index + 2, call.moves.size) {
     call.moves[beside].kind is not :rise | :fall
       or 6 * spread / ticks <= pace_of(line[cuts[beside]..=cuts[beside + 1]])
   }
-}
-
-fn pace_of(stretch: [Int]) -> Int {
-  (stretch[stretch.size - 1] - stretch[0]).abs() / (stretch.size - 1)
 }
 
 // Whether a slide has no hold or break in it. At an end of the line, the briefest of holds may be a
@@ -225,26 +225,10 @@ fn is_one_slide(line: [Int], start: Int, end: Int) -> Bool {
   claim never panics
 
   (slide, in_hold, at_end) = (line[start..=end], level_ticks + 1, 3)
-  not has_jump(slide)
+  not is_broken_slide(slide)
     and not opens_level(slide, if start == 0 { at_end } else { in_hold })
     and not opens_level(slide.reversed(), if end == line.size - 1 { at_end } else { in_hold })
     and not any tick in 1..slide.size { opens_level(slide[tick..], in_hold) }
-}
-
-// Whether any tick goes two semitones further than twice the slide's pace would take it. A pen that
-// was lifted has the ticks that it missed to make up.
-fn has_jump(slide: [Int]) -> Bool {
-  proved require slide.size > 1 and stays_within(slide, 2 * farthest_pitch)
-  claim never panics
-
-  var moved_at = 0
-  for tick in 1..slide.size {
-    cents = (slide[tick] - slide[tick - 1]).abs()
-    if (cents - 2 * cents_per_semitone) / (tick - moved_at) > 2 * pace_of(slide) { return true }
-    if cents > 0 { moved_at = tick }
-  }
-
-  false
 }
 
 // Whether a slide is level for this many ticks or more before it sets off. An arc can start slowly,

@@ -2,15 +2,19 @@
 
 import ./absence { is_absent }
 import ./alignment { Alignment, Miss, align, align_under, can_align, left_out_by }
-import ./breaks { drift_between_breaks, is_stepped, longest_jump_in, ticks_beside }
+import ./breaks {
+  context_of, is_in_long_slide, leaps_between, longest_flick_ticks, pace_between,
+  paces_of_neighbors, reach_into_neighbors,
+}
 import ./call { Call, Move, kinds_heard, most_moves }
 import ./contour {
   are_cuts, cents_per_semitone, cut_in_order, cut_in_order_but, farthest_pitch, is_transposed,
   outline, span, stays_within, value_along, whole,
 }
 import ./corners { is_corner, with_ends_at_corners }
+import ./jumps { drift_between_breaks, is_stepped, longest_jump_ticks }
 import ./plain { has_moves, plain_cuts }
-import ./verdict { Piece, Standard, Verdict, judge, longest_flick_ticks }
+import ./verdict { Piece, Standard, Verdict, judge }
 
 // Half a second, which is also more than a tick for each move of the longest call.
 pub const shortest_drawing = 13
@@ -181,7 +185,7 @@ proof fn nothing_outruns_its_own_slide(
   // The piece and the line beside it have the same pace, so the piece is no flick.
   (start, end) = (cuts[index], cuts[index + 1])
   if end - start <= 7 { even_slides_add_up(line, start, end, pace) }
-  (earlier, later) = reach_beside(cuts, index, line.size - 1)
+  (earlier, later) = reach_into_neighbors(cuts, index, line.size - 1)
   if from <= earlier < start {
     even_slides_add_up(line, earlier, start, pace)
     prove pace <= pace_between(line, earlier, start) <= pace + 1
@@ -190,7 +194,7 @@ proof fn nothing_outruns_its_own_slide(
     even_slides_add_up(line, end, later, pace)
   }
 
-  (before, after) = paces_beside(line, cuts, index)
+  (before, after) = paces_of_neighbors(line, cuts, index)
   slide = max(before * direction, after * direction)
   made = (line[end] - line[start]) * direction
   prove if end - start <= 7 and made > 100 { made <= 2 * slide * (end - start) }
@@ -239,7 +243,7 @@ spec fn is_leap_or_flick(
   require are_cuts(cuts, line.size - 1)
 
   (start, end) = (cuts[index], cuts[index + 1])
-  (before, after) = paces_beside(line, cuts, index)
+  (before, after) = paces_of_neighbors(line, cuts, index)
   slide = max(before * direction, after * direction)
   made = (line[end] - line[start]) * direction
   ticks = end - start
@@ -673,18 +677,14 @@ fn piece_of(drawing: [Int], lifts: [Int], sung: CutLine, drawn: CutLine, index: 
   claim never panics
 
   (start, end) = (drawn.cuts[index], drawn.cuts[index + 1])
-  (pace_before, pace_after) = paces_beside(drawing, drawn.cuts, index)
-  longest_jump = longest_jump_in(drawn.ticks(), sung.share_of_time(index))
+  longest_jump = longest_jump_ticks(drawn.ticks(), sung.share_of_time(index))
   Piece {
     cents: drawing[end] - drawing[start],
     farthest: farthest_from_start(drawing[start..=end]),
     ticks: end - start,
     time: drawn.share_of_time(index),
     sung_time: sung.share_of_time(index),
-    pace_before,
-    pace_after,
-    leaps: leaps_between(drawing, start, end, lifts),
-    is_in_long_slide: is_in_long_slide(drawing, start, end),
+    context: context_of(drawing, drawn.cuts, index, lifts),
     is_stepped: drift_between_breaks(drawing, start, end, longest_jump) is not none,
   }
 }
@@ -724,53 +724,6 @@ fn cents_per_sung_semitone(call: Call, changes: [Int], miss: Miss?) -> Int {
   }
 
   cents / max(semitones, 1)
-}
-
-// The cents per tick at the near ends of the pieces before and after this one.
-fn paces_beside(drawing: [Int], cuts: [Int], index: Int) -> (Int, Int) {
-  proved require stays_within(drawing, 2 * farthest_pitch) and 0 <= index < cuts.size - 1
-  proved require are_cuts(cuts, drawing.size - 1)
-  claim result.0.abs() <= 4 * farthest_pitch and result.1.abs() <= 4 * farthest_pitch
-  claim never panics
-
-  (start, end) = (cuts[index], cuts[index + 1])
-  (earlier, later) = reach_beside(cuts, index, drawing.size - 1)
-  (pace_between(drawing, earlier, start), pace_between(drawing, end, later))
-}
-
-// The ticks that those paces are measured from and to. An empty piece is looked past.
-fn reach_beside(cuts: [Int], index: Int, last_tick: Int) -> (Int, Int) {
-  (start, end) = (cuts[index], cuts[index + 1])
-  before = if cuts.get(index - 1) == start { 0 } else { cuts[max(index - 1, 0)] }
-  after = if cuts.get(index + 2) == end { last_tick } else { cuts[min(index + 2, cuts.size - 1)] }
-  (max(start - ticks_beside, before), min(end + ticks_beside, after))
-}
-
-fn pace_between(drawing: [Int], from: Int, to: Int) -> Int {
-  if from == to { 0 } else { (drawing[to] - drawing[from]) / (to - from) }
-}
-
-// The alignment can cut a tick or two off a slide, and so leave a piece that's as brief as a flick.
-// This puts ticks back on either side until it's too long for one, and asks whether they go at
-// three quarters of its pace or more.
-fn is_in_long_slide(drawing: [Int], start: Int, end: Int) -> Bool {
-  proved require stays_within(drawing, 2 * farthest_pitch) and 0 <= start <= end < drawing.size
-  claim never panics
-
-  (ticks, cents) = (end - start, drawing[end] - drawing[start])
-  too_long = longest_flick_ticks + 1
-  any from in max(end - too_long, 0)..=min(start, drawing.size - 1 - too_long) {
-    rest = drawing[from + too_long] - drawing[from] - cents
-    4 * (if cents < 0 { -rest } else { rest }) * ticks >= 3 * cents.abs() * (too_long - ticks)
-  }
-}
-
-fn leaps_between(drawing: [Int], from: Int, to: Int, lifts: [Int]) -> List<Int> {
-  proved require stays_within(drawing, 2 * farthest_pitch) and 0 <= from and to < drawing.size
-  claim stays_within(result, 4 * farthest_pitch)
-  claim never panics
-
-  lifts.filter(tick => from < tick <= to).map(tick => drawing[tick] - drawing[tick - 1])
 }
 
 // An outline that's been cut into a piece for each move.
