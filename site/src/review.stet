@@ -3,18 +3,20 @@
 import ./absence { is_absent }
 import ./alignment { Alignment, Miss, align, align_under, can_align, left_out_by }
 import ./breaks {
-  context_of, is_in_long_slide, leaps_between, longest_flick_ticks, pace_between,
-  paces_of_neighbors, reach_into_neighbors,
+  is_in_long_slide, leaps_between, longest_flick_ticks, pace_between, paces_of_neighbors,
+  reach_into_neighbors,
 }
-import ./call { Call, Move, kinds_heard, most_moves }
+import ./call { Call, Move, kinds_heard }
 import ./contour {
-  are_cuts, cents_per_semitone, cut_in_order, cut_in_order_but, farthest_pitch, is_transposed,
-  outline, span, stays_within, value_along, whole,
+  are_cuts, cents_per_semitone, cut_in_order, cut_in_order_but, farthest_pitch, is_transposed, span,
+  stays_within,
 }
 import ./corners { is_corner, with_ends_at_corners }
-import ./jumps { drift_between_breaks, is_stepped, longest_jump_ticks }
+import ./jumps { is_stepped }
+import ./piece { farthest_from_start }
 import ./plain { has_moves, plain_cuts }
-import ./verdict { Piece, Standard, Verdict, judge }
+import ./scoring { is_leap_or_flick, least_credit, score_fit, verdict_on }
+import ./verdict { Verdict }
 
 // Half a second, which is also more than a tick for each move of the longest call.
 pub const shortest_drawing = 13
@@ -99,7 +101,7 @@ pub fn compare(call: Call, drawing: [Int], lifts: [Int] = []) -> Review {
   }
 
   line = grounded(drawing)
-  review = compare_along(call, line, final_fit(call, line, lifts), lifts, :strict)
+  review = score_fit(call, line, final_fit(call, line, lifts), lifts, :strict)
 
   // Saved wolves were told apart by the older score, so it still has to rule out a win. But it can
   // misread a line that plainly has this call's moves.
@@ -232,29 +234,6 @@ proof fn long_slides_are_not_sudden(
   prove if end - start <= 7 and made > 100 { is_in_long_slide(line, start, end) }
 }
 
-spec fn is_leap_or_flick(
-  line: [Int],
-  cuts: [Int],
-  index: Int,
-  lifts: [Int],
-  direction: Int,
-) -> Bool {
-  require stays_within(line, 2 * farthest_pitch) and 0 <= index < cuts.size - 1
-  require are_cuts(cuts, line.size - 1)
-
-  (start, end) = (cuts[index], cuts[index + 1])
-  (before, after) = paces_of_neighbors(line, cuts, index)
-  slide = max(before * direction, after * direction)
-  made = (line[end] - line[start]) * direction
-  ticks = end - start
-  is_leap = any cents in leaps_between(line, start, end, lifts) {
-    cents * direction > max(slide, (made - cents * direction) / max(ticks - 1, 1)) + 2
-  }
-
-  is_flick = ticks <= 7 and made > 100 and made > 2 * slide * ticks
-  is_leap or (is_flick and not is_in_long_slide(line, start, end))
-}
-
 // A straight line's steps are all the same, but for rounding.
 spec fn slides_evenly(drawing: [Int], from: Int, to: Int, pace: Int) -> Bool {
   every tick in from..to { pace <= drawing[tick + 1] - drawing[tick] <= pace + 1 }
@@ -363,7 +342,7 @@ pub proof fn left_out_move_is_the_only_miss(call: Call, drawing: [Int], lifts: [
 
   line = grounded(drawing)
   fit = final_fit(call, line, lifts)
-  prove review.notes == compare_along(call, line, fit, lifts, :strict).notes
+  prove review.notes == score_fit(call, line, fit, lifts, :strict).notes
   prove review.left_out == left_out_by(fit.miss)
   leniency_only_adds(call, line, fit, lifts)
 }
@@ -376,7 +355,7 @@ pub fn lenient_shape(call: Call, drawing: [Int]) -> Int {
   claim never panics
 
   line = grounded(drawing)
-  compare_along(call, line, first_fit(call, line), [], :lenient).shape
+  score_fit(call, line, first_fit(call, line), [], :lenient).shape
 }
 
 // The lenient score if no move is tried as level or left out, and the line may be cut anywhere.
@@ -386,7 +365,7 @@ pub fn older_shape(call: Call, drawing: [Int]) -> Int {
   claim never panics
 
   line = grounded(drawing)
-  compare_along(call, line, align(call, line), [], :lenient).shape
+  score_fit(call, line, align(call, line), [], :lenient).shape
 }
 
 pub proof fn shape_is_at_most_lenient(call: Call, drawing: [Int], lifts: [Int]) {
@@ -408,8 +387,8 @@ pub proof fn shape_is_at_most_lenient(call: Call, drawing: [Int], lifts: [Int]) 
 proof fn leniency_only_adds(call: Call, line: [Int], fit: Alignment, lifts: [Int]) {
   require fits(call, line, fit)
 
-  spec lenient = compare_along(call, line, fit, [], :lenient)
-  spec strict = compare_along(call, line, fit, lifts, :strict)
+  spec lenient = score_fit(call, line, fit, [], :lenient)
+  spec strict = score_fit(call, line, fit, lifts, :strict)
   claim strict.shape <= lenient.shape
   claim every i in 0..call.moves.size {
     (strict.notes[i].verdict == :flattened) == (lenient.notes[i].verdict == :flattened)
@@ -452,7 +431,7 @@ fn grounded(drawing: [Int]) -> List<Int> {
   drawing.map(pitch => pitch - drawing[0])
 }
 
-spec fn fits(call: Call, drawing: [Int], fit: Alignment) -> Bool {
+pub spec fn fits(call: Call, drawing: [Int], fit: Alignment) -> Bool {
   can_align(call, drawing)
     and cut_in_order_but(fit.cuts, call.moves.size, drawing.size - 1, left_out_by(fit.miss))
 }
@@ -490,7 +469,7 @@ fn closest_fit(call: Call, drawing: [Int]) -> Alignment {
 
   // A small move in a hurried hand is easily overlooked, so a line that seems to have every move
   // gets the benefit of the doubt.
-  is_whole = compare_along(call, drawing, closest, [], :strict).ticks_all()
+  is_whole = score_fit(call, drawing, closest, [], :strict).ticks_all()
   most = if is_whole { closest.cost / 3 } else { closest.cost }
   for index, move in call.moves {
     if move.kind == :hold { continue }
@@ -509,7 +488,7 @@ fn final_fit(call: Call, drawing: [Int], lifts: [Int]) -> Alignment {
   claim fits(call, drawing, result) and ends_at_corners(drawing, result.cuts)
   claim never panics
   claim if result.miss is some(miss) and miss.slip == :reversed {
-    compare_along(call, drawing, result, lifts, :strict).shape <= 50
+    score_fit(call, drawing, result, lifts, :strict).shape <= 50
   } else {
     result == first_fit(call, drawing)
   }
@@ -522,7 +501,7 @@ fn final_fit(call: Call, drawing: [Int], lifts: [Int]) -> Alignment {
 
   var closest = first_fit(call, drawing)
   if closest.is_plain { return closest }
-  review = compare_along(call, drawing, closest, [], :strict)
+  review = score_fit(call, drawing, closest, [], :strict)
   has_leftovers = review.cuts[0] > 0 or review.cuts[call.moves.size] < drawing.size - 1
 
   // A line that's already accounted for gets the benefit of the doubt.
@@ -570,7 +549,7 @@ fn flattens_only(call: Call, drawing: [Int], fit: Alignment, slide: Int) -> Bool
   if span(drawing[fit.cuts[slide]..=fit.cuts[slide + 1]]) > leeway { return false }
 
   // Neither lifts nor the standard can make a miss, or mend one.
-  notes = compare_along(call, drawing, fit, [], :lenient).notes
+  notes = score_fit(call, drawing, fit, [], :lenient).notes
   notes[slide].verdict == :flattened and notes.count(note => note.verdict.is_miss) == 1
 }
 
@@ -580,23 +559,21 @@ fn lacks_only(call: Call, drawing: [Int], fit: Alignment, absent: Int) -> Bool {
   claim never panics
 
   is_absent(call, drawing, fit.cuts, absent)
-    and compare_along(call, drawing, fit, [], :lenient).marks_only(absent, :flattened)
+    and score_fit(call, drawing, fit, [], :lenient).marks_only(absent, :flattened)
 }
 
 // Whether the line has this move the wrong way, and has all the others. A break has to be a jump,
 // or any stretch of a slide that goes the other way could be taken for it.
 fn reverses_only(call: Call, drawing: [Int], fit: Alignment, lifts: [Int], index: Int) -> Bool {
   proved require fits(call, drawing, fit) and 0 <= index < call.moves.size
-  claim if result {
-    compare_along(call, drawing, fit, lifts, :strict).shape <= 50
-  }
+  claim if result { score_fit(call, drawing, fit, lifts, :strict).shape <= 50 }
 
   claim never panics
 
   (start, end) = (fit.cuts[index], fit.cuts[index + 1])
   is_slide = end - start > longest_flick_ticks or is_in_long_slide(drawing, start, end)
   not (call.moves[index].kind.is_break and is_slide)
-    and compare_along(call, drawing, fit, lifts, :strict).marks_only(index, :reversed)
+    and score_fit(call, drawing, fit, lifts, :strict).marks_only(index, :reversed)
 }
 
 // Whether a slide would run into one beside it, if it were reversed.
@@ -605,227 +582,4 @@ fn would_merge(call: Call, index: Int) -> Bool {
   kind is :rise | :fall and any beside in max(index - 1, 0)..min(index + 2, call.moves.size) {
     call.moves[beside].kind is :rise | :fall and call.moves[beside].kind != kind
   }
-}
-
-fn compare_along(
-  call: Call,
-  drawing: [Int],
-  fit: Alignment,
-  lifts: [Int],
-  standard: Standard,
-) -> Review {
-  proved require fits(call, drawing, fit)
-  claim every skill: Skill { 0 <= result.score(skill) <= 100 }
-  claim result.notes.size == call.moves.size and result.cuts == fit.cuts
-  claim result.left_out == left_out_by(fit.miss) and result.is_plain == fit.is_plain
-  claim every index, note in result.notes {
-    note.verdict == verdict_on(call, drawing, fit, lifts, standard, index)
-  }
-
-  claim every index, move in call.moves {
-    if standard == :strict and move.kind.is_break and result.notes[index].verdict == :caught {
-      is_leap_or_flick(drawing, fit.cuts, index, lifts, move.kind.direction)
-    }
-  }
-
-  claim never panics
-
-  pitches = call.contour()
-  sung = CutLine { heights: outline(pitches), cuts: call.joints() }
-  drawn = CutLine { heights: outline(drawing), cuts: fit.cuts }
-  semitone = cents_per_sung_semitone(call, changes_between(drawing, fit.cuts), fit.miss)
-  notes = List.filled_by(call.moves.size, index => {
-    (move, piece) = (call.moves[index], piece_of(drawing, lifts, sung, drawn, index))
-    Note {
-      move,
-      verdict: judge(move, piece, semitone, standard),
-      drawn_cents: if move.kind == :hold { piece.farthest } else { piece.cents },
-      drawn_ticks: piece.ticks,
-    }
-  })
-
-  Review {
-    shape: closeness(sung, drawn) * least_credit(notes) / 100,
-    range: percent_alike(span(pitches), span(drawing)),
-    timing: timing_score(sung, drawn),
-    notes,
-    cuts: drawn.cuts,
-    left_out: left_out_by(fit.miss),
-    is_plain: fit.is_plain,
-  }
-}
-
-spec fn verdict_on(
-  call: Call,
-  drawing: [Int],
-  fit: Alignment,
-  lifts: [Int],
-  standard: Standard,
-  index: Int,
-) -> Verdict {
-  require fits(call, drawing, fit) and 0 <= index < call.moves.size
-
-  sung = CutLine { heights: outline(call.contour()), cuts: call.joints() }
-  drawn = CutLine { heights: outline(drawing), cuts: fit.cuts }
-  semitone = cents_per_sung_semitone(call, changes_between(drawing, fit.cuts), fit.miss)
-  judge(call.moves[index], piece_of(drawing, lifts, sung, drawn, index), semitone, standard)
-}
-
-fn piece_of(drawing: [Int], lifts: [Int], sung: CutLine, drawn: CutLine, index: Int) -> Piece {
-  proved require stays_within(drawing, 2 * farthest_pitch) and drawing.size == drawn.heights.size
-  proved require 0 <= index < drawn.cuts.size - 1 and sung.cuts.size == drawn.cuts.size
-  claim never panics
-
-  (start, end) = (drawn.cuts[index], drawn.cuts[index + 1])
-  longest_jump = longest_jump_ticks(drawn.ticks(), sung.share_of_time(index))
-  Piece {
-    cents: drawing[end] - drawing[start],
-    farthest: farthest_from_start(drawing[start..=end]),
-    ticks: end - start,
-    time: drawn.share_of_time(index),
-    sung_time: sung.share_of_time(index),
-    context: context_of(drawing, drawn.cuts, index, lifts),
-    is_stepped: drift_between_breaks(drawing, start, end, longest_jump) is not none,
-  }
-}
-
-fn farthest_from_start(piece: [Int]) -> Int {
-  proved require piece.size > 0 and stays_within(piece, 2 * farthest_pitch)
-  claim piece.has(piece[0] + result)
-  claim every pitch in piece { (pitch - piece[0]).abs() <= result.abs() }
-  claim never panics
-
-  piece.map(pitch => pitch - piece[0]).max_by(cents => cents.abs())
-    else panic("a piece has a start")
-}
-
-fn changes_between(drawing: [Int], cuts: [Int]) -> List<Int> {
-  proved require stays_within(drawing, 2 * farthest_pitch)
-  proved require cuts.size > 0 and are_cuts(cuts, drawing.size - 1)
-  claim result.size == cuts.size - 1 and stays_within(result, 4 * farthest_pitch)
-  claim never panics
-
-  List.filled_by(cuts.size - 1, index => drawing[cuts[index + 1]] - drawing[cuts[index]])
-}
-
-// The scale of a drawing. A move that's taken as level or left out says nothing about that.
-fn cents_per_sung_semitone(call: Call, changes: [Int], miss: Miss?) -> Int {
-  proved require changes.size == call.moves.size and stays_within(changes, 4 * farthest_pitch)
-  claim 0 <= result <= 32 * farthest_pitch
-  claim never panics
-
-  var cents = 0, semitones = 0
-  for index, move in call.moves {
-    invariant 0 <= cents <= 4 * farthest_pitch * index and 0 <= semitones <= 12 * index
-
-    if miss is some(missed) and missed.index == index and missed.slip != :reversed { continue }
-    cents += changes[index].abs()
-    semitones += move.semitones
-  }
-
-  cents / max(semitones, 1)
-}
-
-// An outline that's been cut into a piece for each move.
-type CutLine { heights: List<Int>, cuts: List<Int> }
-  claim stays_within(@heights, whole)
-  claim 1 < @cuts.size <= most_moves + 1
-    and @heights.size > 1
-    and are_cuts(@cuts, @heights.size - 1)
-
-fn CutLine.ticks(self) -> Int { @heights.size - 1 }
-
-fn CutLine.piece_count(self) -> Int { @cuts.size - 1 }
-
-fn CutLine.piece(self, index: Int) -> [Int] { @heights[@cuts[index]..=@cuts[index + 1]] }
-
-fn CutLine.share_of_time(self, index: Int) -> Int {
-  proved require 0 <= index < @piece_count()
-  claim 0 <= result <= whole
-  claim never panics
-
-  (@piece(index).size - 1) * whole / @ticks()
-}
-
-fn least_credit(notes: [Note]) -> Int {
-  claim every note in notes { result <= note.verdict.credit }
-  claim if notes.is_empty() {
-    result == 100
-  } else {
-    any note in notes { result == note.verdict.credit }
-  }
-
-  notes.map(note => note.verdict.credit).min() else 100
-}
-
-// How near the aligned outlines are, out of 100. The gap between two lines of one shape is the same
-// all along, so this measures how much the gap varies.
-fn closeness(sung: CutLine, drawn: CutLine) -> Int {
-  proved require sung.cuts.size == drawn.cuts.size
-  claim 0 <= result <= 100
-  claim never panics
-
-  gaps = aligned_gaps(sung, drawn)
-  prove gaps.size <= 1 << 48
-  prove every count in 0..=gaps.size { gaps[..count].sum().abs() <= 2 * whole * count }
-  usual_gap = gaps.sum() / gaps.size
-  prove usual_gap.abs() <= 2 * whole
-  prove every count in 0..=gaps.size {
-    0 <= gaps[..count].sum(gap => (gap - usual_gap).abs()) <= 4 * whole * count
-  }
-
-  mean_error = gaps.sum(gap => (gap - usual_gap).abs()) / gaps.size
-
-  // The mean alone would overlook a brief swoop that the call doesn't have.
-  (100 - mean_error / 8 - span(gaps) / 40).clamp(0, 100)
-}
-
-// Each move has the same number of samples, so a break counts for as much as a long swoop.
-const samples_per_move = 40
-
-fn aligned_gaps(sung: CutLine, drawn: CutLine) -> List<Int> {
-  proved require sung.cuts.size == drawn.cuts.size
-  claim result.size > 0 and stays_within(result, 2 * whole)
-  claim never panics
-
-  var gaps = List<Int>()
-  for index in 0..sung.piece_count() {
-    for sample in 0..=samples_per_move {
-      wanted = value_along(sung.piece(index), sample, samples_per_move)
-      gaps.push(value_along(drawn.piece(index), sample, samples_per_move) - wanted)
-    }
-  }
-
-  // What's left over at an end of the drawing is measured from that end of the call.
-  for height in drawn.heights[..drawn.cuts[0]] { gaps.push(height - sung.heights[0]) }
-  for height in drawn.heights[drawn.cuts[drawn.piece_count()] + 1..] {
-    gaps.push(height - sung.heights[sung.ticks()])
-  }
-
-  gaps
-}
-
-// Timing is mostly how the time is shared among the moves, and partly the length of the whole.
-fn timing_score(sung: CutLine, drawn: CutLine) -> Int {
-  proved require sung.cuts.size == drawn.cuts.size
-  claim 0 <= result <= 100
-  claim never panics
-
-  var misplaced = 0
-  for index in 0..sung.piece_count() {
-    invariant 0 <= misplaced <= whole * index
-
-    misplaced += (sung.share_of_time(index) - drawn.share_of_time(index)).abs()
-  }
-
-  rhythm = max(100 - misplaced * 100 / whole, 0)
-  rhythm * (100 + percent_alike(sung.ticks(), drawn.ticks())) / 200
-}
-
-fn percent_alike(a: Int, b: Int) -> Int {
-  proved require 0 <= a <= 1 << 48 and 0 <= b <= 1 << 48
-  claim 0 <= result <= 100
-  claim never panics
-
-  if a == b { 100 } else { 100 * min(a, b) / max(a, b) }
 }

@@ -1,9 +1,10 @@
 // What became of one move of a call in the listener's drawing.
 
 import json { Json }
-import ./breaks { Context, longest_break_share, passes_for_break }
+import ./breaks { longest_break_share, passes_for_break }
 import ./call { Move }
 import ./contour { cents_per_semitone, farthest_pitch, is_beyond, stays_within }
+import ./piece { Piece }
 
 // `credit` is the most that a drawing with this in it can score for shape.
 pub table Verdict | credit: Int | is_miss: Bool {
@@ -17,20 +18,6 @@ pub table Verdict | credit: Int | is_miss: Bool {
 }
 
 Verdict is Json
-
-// The piece of a drawing that's matched with a move. It ends `cents` from where it starts, and gets
-// `farthest` from there on the way. `time` is its share of the drawing and `sung_time` is the
-// move's share of the call, both in thousandths. `is_stepped` says that the piece only holds and
-// breaks.
-pub data Piece {
-  cents: Int,
-  farthest: Int,
-  ticks: Int,
-  time: Int,
-  sung_time: Int,
-  context: Context,
-  is_stepped: Bool,
-}
 
 // Whether a break has to be sudden, a slide gradual and a hold steady. Otherwise a break only has
 // to be brief, a slide not to be, and a hold to end where it began.
