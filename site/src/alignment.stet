@@ -27,9 +27,8 @@ pub data Miss { index: Int, slip: Slip }
 pub type Slip = level | left_out | reversed
 
 // `cuts` has the tick of the drawing at which each move starts, and then the one at which the last
-// ends. The lower the `cost`, the closer the fit. A line that `is_plain` needs no fitting, and is
-// cut at its own corners.
-pub data Alignment { cuts: List<Int>, cost: Int, miss: Miss?, is_plain: Bool = false }
+// ends. The lower the `cost`, the closer the fit.
+pub data Alignment { cuts: List<Int>, cost: Int, miss: Miss? }
 
 // The index of the move that has no piece of the drawing.
 pub fn left_out_by(miss: Miss?) -> Int? {
@@ -51,7 +50,6 @@ data Route { cost: Int, start: Int }
 pub fn align(call: Call, drawing: [Int]) -> Alignment {
   proved require can_align(call, drawing)
   claim cut_in_order(result.cuts, call.moves.size, drawing.size - 1) and result.miss is none
-  claim not result.is_plain
   claim never panics
 
   align_under(Int.max_value(), call, drawing, none)
@@ -70,7 +68,6 @@ pub fn align_under(ceiling: Int, call: Call, drawing: [Int], miss: Miss?) -> Ali
   claim if result is some(fit) {
     cut_in_order_but(fit.cuts, call.moves.size, drawing.size - 1, left_out_by(miss))
       and fit.miss == miss
-      and not fit.is_plain
   }
 
   claim if left_out_by(miss) is not none and result is some(fit) {

@@ -1,20 +1,17 @@
 // Scores a drawing against a call, and says what became of each move.
 
-import ./absence { is_absent }
-import ./alignment { Alignment, Miss, align, align_under, can_align, left_out_by }
+import ./alignment { align, left_out_by }
 import ./breaks {
-  is_in_long_slide, leaps_between, longest_flick_ticks, pace_between, paces_of_neighbors,
-  reach_into_neighbors,
+  is_in_long_slide, leaps_between, pace_between, paces_of_neighbors, reach_into_neighbors,
 }
 import ./call { Call, Move, kinds_heard }
-import ./contour {
-  are_cuts, cents_per_semitone, cut_in_order, cut_in_order_but, farthest_pitch, is_transposed, span,
-  stays_within,
-}
-import ./corners { is_corner, with_ends_at_corners }
+import ./contour { are_cuts, cut_in_order_but, farthest_pitch, is_transposed, stays_within }
+import ./corners { is_corner }
+import ./fit { Fit, fits }
+import ./fitting { best_fit, best_unreversed_fit }
 import ./jumps { is_stepped }
 import ./piece { farthest_from_start }
-import ./plain { has_moves, plain_cuts }
+import ./plain { plain_cuts }
 import ./scoring { is_leap_or_flick, least_credit, score_fit, verdict_on }
 import ./verdict { Verdict }
 
@@ -101,7 +98,7 @@ pub fn compare(call: Call, drawing: [Int], lifts: [Int] = []) -> Review {
   }
 
   line = grounded(drawing)
-  review = score_fit(call, line, final_fit(call, line, lifts), lifts, :strict)
+  review = score_fit(call, line, best_fit(call, line, lifts), lifts, :strict)
 
   // Saved wolves were told apart by the older score, so it still has to rule out a win. But it can
   // misread a line that plainly has this call's moves.
@@ -267,8 +264,8 @@ pub proof fn steps_are_not_slides(call: Call, drawing: [Int], lifts: [Int], inde
   }
 
   line = grounded(drawing)
-  fit = final_fit(call, line, lifts)
-  (start, end) = (fit.cuts[index], fit.cuts[index + 1])
+  fit = best_fit(call, line, lifts)
+  (start, end) = (fit.cuts()[index], fit.cuts()[index + 1])
   prove review.notes[index].verdict == verdict_on(call, line, fit, lifts, :strict, index)
   prove if is_stepped(drawing, start, end) { is_stepped(line, start, end) }
 }
@@ -285,8 +282,8 @@ pub proof fn ticked_holds_are_steady(call: Call, drawing: [Int], lifts: [Int], i
   }
 
   line = grounded(drawing)
-  fit = final_fit(call, line, lifts)
-  (start, end) = (fit.cuts[index], fit.cuts[index + 1])
+  fit = best_fit(call, line, lifts)
+  (start, end) = (fit.cuts()[index], fit.cuts()[index + 1])
   farthest = farthest_from_start(line[start..=end])
   prove review.notes[index].verdict == verdict_on(call, line, fit, lifts, :strict, index)
   prove if review.notes[index].verdict == :caught { farthest.abs() <= 300 }
@@ -304,7 +301,7 @@ pub proof fn additions_split_nothing(call: Call, drawing: [Int], lifts: [Int]) {
   claim not carries_on(drawing, cuts[0]) and not carries_on(drawing, cuts[call.moves.size])
 
   line = grounded(drawing)
-  prove cuts == final_fit(call, line, lifts).cuts
+  prove cuts == best_fit(call, line, lifts).cuts()
 
   // Both outer cuts are at corners, and no line carries on through one.
   corners_change_the_line(line, cuts[0])
@@ -341,9 +338,9 @@ pub proof fn left_out_move_is_the_only_miss(call: Call, drawing: [Int], lifts: [
   }
 
   line = grounded(drawing)
-  fit = final_fit(call, line, lifts)
+  fit = best_fit(call, line, lifts)
   prove review.notes == score_fit(call, line, fit, lifts, :strict).notes
-  prove review.left_out == left_out_by(fit.miss)
+  prove review.left_out == left_out_by(fit.miss())
   leniency_only_adds(call, line, fit, lifts)
 }
 
@@ -355,7 +352,7 @@ pub fn lenient_shape(call: Call, drawing: [Int]) -> Int {
   claim never panics
 
   line = grounded(drawing)
-  score_fit(call, line, first_fit(call, line), [], :lenient).shape
+  score_fit(call, line, best_unreversed_fit(call, line), [], :lenient).shape
 }
 
 // The lenient score if no move is tried as level or left out, and the line may be cut anywhere.
@@ -365,7 +362,7 @@ pub fn older_shape(call: Call, drawing: [Int]) -> Int {
   claim never panics
 
   line = grounded(drawing)
-  score_fit(call, line, align(call, line), [], :lenient).shape
+  score_fit(call, line, :closest(align(call, line)), [], :lenient).shape
 }
 
 pub proof fn shape_is_at_most_lenient(call: Call, drawing: [Int], lifts: [Int]) {
@@ -381,10 +378,10 @@ pub proof fn shape_is_at_most_lenient(call: Call, drawing: [Int], lifts: [Int]) 
   }
 
   line = grounded(drawing)
-  leniency_only_adds(call, line, first_fit(call, line), lifts)
+  leniency_only_adds(call, line, best_unreversed_fit(call, line), lifts)
 }
 
-proof fn leniency_only_adds(call: Call, line: [Int], fit: Alignment, lifts: [Int]) {
+proof fn leniency_only_adds(call: Call, line: [Int], fit: Fit, lifts: [Int]) {
   require fits(call, line, fit)
 
   spec lenient = score_fit(call, line, fit, [], :lenient)
@@ -412,7 +409,7 @@ proof fn leniency_only_adds(call: Call, line: [Int], fit: Alignment, lifts: [Int
   prove least_credit(strict.notes) <= least_credit(lenient.notes)
 }
 
-proof fn leniency_only_ticks(call: Call, line: [Int], fit: Alignment, lifts: [Int], index: Int) {
+proof fn leniency_only_ticks(call: Call, line: [Int], fit: Fit, lifts: [Int], index: Int) {
   require fits(call, line, fit) and 0 <= index < call.moves.size
 
   spec strict = verdict_on(call, line, fit, lifts, :strict, index)
@@ -429,157 +426,4 @@ fn grounded(drawing: [Int]) -> List<Int> {
   claim never panics
 
   drawing.map(pitch => pitch - drawing[0])
-}
-
-pub spec fn fits(call: Call, drawing: [Int], fit: Alignment) -> Bool {
-  can_align(call, drawing)
-    and cut_in_order_but(fit.cuts, call.moves.size, drawing.size - 1, left_out_by(fit.miss))
-}
-
-// A plain line is cut at its own corners, and any other where it fits the call most closely.
-fn first_fit(call: Call, drawing: [Int]) -> Alignment {
-  proved require can_align(call, drawing)
-  claim never panics
-
-  cuts = plain_cuts(call, drawing) else return closest_fit(call, drawing)
-  Alignment { cuts, cost: 0, miss: none, is_plain: true }
-}
-
-// Missing one move changes the height of the whole line, and so the apparent size of every other
-// move. So the line is also fitted to the call with each slide in turn made level, and then with
-// each rise, fall and break left out.
-fn closest_fit(call: Call, drawing: [Int]) -> Alignment {
-  proved require can_align(call, drawing)
-  claim fits(call, drawing, result)
-  claim never panics
-  claim ends_at_corners(drawing, result.cuts) and not result.is_plain
-  claim match result.miss {
-    none => result == cornered(drawing, align(call, drawing))
-    some(miss) if miss.slip == :left_out => lacks_only(call, drawing, result, miss.index)
-    some(miss) => miss.slip == :level and flattens_only(call, drawing, result, miss.index)
-  }
-
-  var closest = cornered(drawing, align(call, drawing))
-  for index, move in call.moves {
-    if move.kind is not :rise | :fall { continue }
-    found = align_under(closest.cost, call, drawing, Miss { index, slip: :level }) else continue
-    fit = cornered(drawing, found)
-    if flattens_only(call, drawing, fit, index) { closest = fit }
-  }
-
-  // A small move in a hurried hand is easily overlooked, so a line that seems to have every move
-  // gets the benefit of the doubt.
-  is_whole = score_fit(call, drawing, closest, [], :strict).ticks_all()
-  most = if is_whole { closest.cost / 3 } else { closest.cost }
-  for index, move in call.moves {
-    if move.kind == :hold { continue }
-    miss = Miss { index, slip: :left_out }
-    fit = align_under(min(closest.cost, most), call, drawing, miss) else continue
-    if lacks_only(call, drawing, fit, index) { closest = fit }
-  }
-
-  closest
-}
-
-// A reversed move changes the height of the line too, so it's then fitted to the call with each
-// rise, fall and break in turn going the other way.
-fn final_fit(call: Call, drawing: [Int], lifts: [Int]) -> Alignment {
-  proved require can_align(call, drawing)
-  claim fits(call, drawing, result) and ends_at_corners(drawing, result.cuts)
-  claim never panics
-  claim if result.miss is some(miss) and miss.slip == :reversed {
-    score_fit(call, drawing, result, lifts, :strict).shape <= 50
-  } else {
-    result == first_fit(call, drawing)
-  }
-
-  claim if left_out_by(result.miss) is some(absent) { lacks_only(call, drawing, result, absent) }
-  claim result.is_plain == (plain_cuts(call, drawing) is not none)
-  claim if result.is_plain {
-    has_moves(call, drawing, result.cuts, call.moves.size, drawing.size - 1)
-  }
-
-  var closest = first_fit(call, drawing)
-  if closest.is_plain { return closest }
-  review = score_fit(call, drawing, closest, [], :strict)
-  has_leftovers = review.cuts[0] > 0 or review.cuts[call.moves.size] < drawing.size - 1
-
-  // A line that's already accounted for gets the benefit of the doubt.
-  is_explained = closest.miss is not none or review.ticks_all()
-  most = if is_explained { closest.cost / 3 } else { closest.cost }
-  for index, move in call.moves {
-    if move.kind == :hold { continue }
-
-    // One long slide could be cut in two anywhere, so a slide that's missing from it stays missing.
-    if would_merge(call, index) and review.marks_only(index, :flattened) and not has_leftovers {
-      continue
-    }
-
-    miss = Miss { index, slip: :reversed }
-    found = align_under(min(closest.cost, most), call, drawing, miss) else continue
-    fit = cornered(drawing, found)
-    if reverses_only(call, drawing, fit, lifts, index) { closest = fit }
-  }
-
-  closest
-}
-
-// The alignment will trim a slide that's too large, and leave the rest of it over. But where a line
-// only carries on the same way, nothing was added.
-fn cornered(drawing: [Int], fit: Alignment) -> Alignment {
-  proved require stays_within(drawing, 2 * farthest_pitch) and fit.cuts.size > 1
-  proved require cut_in_order(fit.cuts, fit.cuts.size - 1, drawing.size - 1)
-
-  Alignment { ..fit, cuts: with_ends_at_corners(drawing, fit.cuts) }
-}
-
-spec fn ends_at_corners(drawing: [Int], cuts: [Int]) -> Bool {
-  require stays_within(drawing, 2 * farthest_pitch)
-  require cuts.size > 0 and are_cuts(cuts, drawing.size - 1)
-
-  is_corner(drawing, cuts[0]) and is_corner(drawing, cuts[cuts.size - 1])
-}
-
-// Whether the slide's piece is nearly level all along, and is the one miss that the fit finds.
-fn flattens_only(call: Call, drawing: [Int], fit: Alignment, slide: Int) -> Bool {
-  proved require fits(call, drawing, fit) and 0 <= slide < call.moves.size
-  claim never panics
-
-  leeway = max(call.moves[slide].semitones * cents_per_semitone / 4, cents_per_semitone * 3 / 2)
-  if span(drawing[fit.cuts[slide]..=fit.cuts[slide + 1]]) > leeway { return false }
-
-  // Neither lifts nor the standard can make a miss, or mend one.
-  notes = score_fit(call, drawing, fit, [], :lenient).notes
-  notes[slide].verdict == :flattened and notes.count(note => note.verdict.is_miss) == 1
-}
-
-// Whether the line has no sign of this move, and has all the others.
-fn lacks_only(call: Call, drawing: [Int], fit: Alignment, absent: Int) -> Bool {
-  proved require fits(call, drawing, fit) and 0 <= absent < call.moves.size
-  claim never panics
-
-  is_absent(call, drawing, fit.cuts, absent)
-    and score_fit(call, drawing, fit, [], :lenient).marks_only(absent, :flattened)
-}
-
-// Whether the line has this move the wrong way, and has all the others. A break has to be a jump,
-// or any stretch of a slide that goes the other way could be taken for it.
-fn reverses_only(call: Call, drawing: [Int], fit: Alignment, lifts: [Int], index: Int) -> Bool {
-  proved require fits(call, drawing, fit) and 0 <= index < call.moves.size
-  claim if result { score_fit(call, drawing, fit, lifts, :strict).shape <= 50 }
-
-  claim never panics
-
-  (start, end) = (fit.cuts[index], fit.cuts[index + 1])
-  is_slide = end - start > longest_flick_ticks or is_in_long_slide(drawing, start, end)
-  not (call.moves[index].kind.is_break and is_slide)
-    and score_fit(call, drawing, fit, lifts, :strict).marks_only(index, :reversed)
-}
-
-// Whether a slide would run into one beside it, if it were reversed.
-fn would_merge(call: Call, index: Int) -> Bool {
-  kind = call.moves[index].kind
-  kind is :rise | :fall and any beside in max(index - 1, 0)..min(index + 2, call.moves.size) {
-    call.moves[beside].kind is :rise | :fall and call.moves[beside].kind != kind
-  }
 }

@@ -1,32 +1,27 @@
 // Gives a line that has been cut into pieces its verdicts and its three scores.
 
-import ./alignment { Alignment, Miss, left_out_by }
+import ./alignment { Miss, left_out_by }
 import ./breaks { is_in_long_slide, leaps_between, paces_of_neighbors }
 import ./call { Call }
 import ./contour { are_cuts, farthest_pitch, span, stays_within, value_along, whole }
+import ./fit { Fit, fits }
 import ./piece { CutLine, piece_of }
-import ./review { Note, Review, Skill, fits }
+import ./review { Note, Review, Skill }
 import ./verdict { Standard, Verdict, judge }
 
 // `lifts` has the ticks of the line that the pen was lifted to reach.
-pub fn score_fit(
-  call: Call,
-  line: [Int],
-  fit: Alignment,
-  lifts: [Int],
-  standard: Standard,
-) -> Review {
+pub fn score_fit(call: Call, line: [Int], fit: Fit, lifts: [Int], standard: Standard) -> Review {
   proved require fits(call, line, fit)
   claim every skill: Skill { 0 <= result.score(skill) <= 100 }
-  claim result.notes.size == call.moves.size and result.cuts == fit.cuts
-  claim result.left_out == left_out_by(fit.miss) and result.is_plain == fit.is_plain
+  claim result.notes.size == call.moves.size and result.cuts == fit.cuts()
+  claim result.left_out == left_out_by(fit.miss()) and result.is_plain == (fit is :plain(_))
   claim every index, note in result.notes {
     note.verdict == verdict_on(call, line, fit, lifts, standard, index)
   }
 
   claim every index, move in call.moves {
     if standard == :strict and move.kind.is_break and result.notes[index].verdict == :caught {
-      is_leap_or_flick(line, fit.cuts, index, lifts, move.kind.direction)
+      is_leap_or_flick(line, fit.cuts(), index, lifts, move.kind.direction)
     }
   }
 
@@ -34,8 +29,8 @@ pub fn score_fit(
 
   pitches = call.contour()
   sung = CutLine(pitches, call.joints())
-  drawn = CutLine(line, fit.cuts)
-  semitone = cents_per_sung_semitone(call, changes_between(line, fit.cuts), fit.miss)
+  drawn = CutLine(line, fit.cuts())
+  semitone = cents_per_sung_semitone(call, changes_between(line, fit.cuts()), fit.miss())
   notes = List.filled_by(call.moves.size, index => {
     (move, piece) = (call.moves[index], piece_of(line, lifts, sung, drawn, index))
     Note {
@@ -52,15 +47,15 @@ pub fn score_fit(
     timing: timing_score(sung, drawn),
     notes,
     cuts: drawn.cuts,
-    left_out: left_out_by(fit.miss),
-    is_plain: fit.is_plain,
+    left_out: left_out_by(fit.miss()),
+    is_plain: fit is :plain(_),
   }
 }
 
 pub spec fn verdict_on(
   call: Call,
   line: [Int],
-  fit: Alignment,
+  fit: Fit,
   lifts: [Int],
   standard: Standard,
   index: Int,
@@ -68,8 +63,8 @@ pub spec fn verdict_on(
   require fits(call, line, fit) and 0 <= index < call.moves.size
 
   sung = CutLine(call.contour(), call.joints())
-  drawn = CutLine(line, fit.cuts)
-  semitone = cents_per_sung_semitone(call, changes_between(line, fit.cuts), fit.miss)
+  drawn = CutLine(line, fit.cuts())
+  semitone = cents_per_sung_semitone(call, changes_between(line, fit.cuts()), fit.miss())
   judge(call.moves[index], piece_of(line, lifts, sung, drawn, index), semitone, standard)
 }
 
