@@ -47,6 +47,8 @@ const dearest_step = 100_000
 // The cheapest way found to end a move at some tick, and the tick where that move starts.
 data Route { cost: Int, start: Int }
 
+// Tuning this, or any cost above, can lose somebody a saved wolf. Loading tells wolves apart by
+// these cuts (likeness.stet), and old_saves.tests only tries a few of the pairs that people have.
 pub fn align(call: Call, drawing: [Int]) -> Alignment {
   proved require can_align(call, drawing)
   claim cut_in_order(result.cuts, call.moves.size, drawing.size - 1) and result.miss is none

@@ -64,7 +64,7 @@ fn review_of(call: Call, ink: Sketch, pack: [Wolf]) -> Review {
 
   review = compare_past_hooks(call, ink.contour(), ink.lifts(), ink.gaps(), ink.brief_gaps())
   if review.is_good_copy() and repeats_any(pack, ink.contour(), ink.gaps()) {
-    Review { ..review, shape: 50 }
+    review.held_to_half_marks()
   } else {
     review
   }

@@ -1,10 +1,9 @@
 // Makes up new calls. Chance proposes them, and a small proved check decides which one is used.
 
 import random { Rng }
-import ./call { Call, Kind, Move, kinds_heard, most_moves }
+import ./call { Call, Kind, Move, most_moves }
 import ./ear { Ear }
-import ./overlay { lie_apart, never_overlap }
-import ./review { compare, lenient_shape, older_shape, shape_is_at_most_lenient }
+import ./likeness { differ_for_new_wolf, stands_out, turns }
 
 // Every move ends on a note of one pentatonic scale, so that the wolves sound well together.
 const scale: List<Int> = [3, 5, 7, 10, 12, 15, 17, 19, 22]
@@ -16,65 +15,14 @@ const proposals_per_length = 150
 // nothing.
 const most_searches = 20
 
-// Two calls are clearly different if they have different rises, falls and breaks, and even a
-// perfect drawing of either gets no more than half marks for shape as a copy of the other.
-pub fn are_clearly_different(a: Call, b: Call) -> Bool {
-  claim never panics
-  claim if result {
-    turns_heard(a.contour()) != turns_heard(b.contour())
-      and older_shape(a, b.contour()) <= 50
-      and older_shape(b, a.contour()) <= 50
-  }
-
-  turns(a) != turns(b) and likeness(a, b) <= 50 and likeness(b, a) <= 50
-}
-
-// A call that's already in the pack could only pass for a new wolf's if it plainly had that wolf's
-// moves, wherever the pen is lifted. Even then an attempt would refuse it (repeating_wins_nothing).
-pub proof fn old_calls_win_nothing(fresh: Call, known: Call, lifts: [Int]) {
-  require are_clearly_different(fresh, known)
-
-  spec review = compare(fresh, known.contour(), lifts: lifts)
-  claim if review.is_good_copy() { review.is_plain and review.ticks_all() }
-
-  // Its older score is at most 50, and no other such line wins.
-  shape_is_at_most_lenient(fresh, known.contour(), lifts)
-}
-
-fn turns(call: Call) -> List<Kind> {
-  call.moves.map(move => move.kind).filter(kind => kind != :hold)
-}
-
-spec fn turns_heard(pitches: [Int]) -> [Kind] { kinds_heard(pitches).filter(kind => kind != :hold) }
-
-fn likeness(call: Call, other: Call) -> Int { older_shape(call, other.contour()) }
-
-// A review also tries moves as level or left out, which can bring two calls closer. Only a fresh
-// call has to pass this as well, so that loading doesn't lose a wolf that was won without it.
-pub fn stay_apart_if_flattened(a: Call, b: Call) -> Bool {
-  claim never panics
-
-  lenient_shape(a, b.contour()) <= 50 and lenient_shape(b, a.contour()) <= 50
-}
-
-// The review itself gives no more than half marks to either as a copy of the other.
-pub proof fn old_calls_score_little(a: Call, b: Call, lifts: [Int]) {
-  require stay_apart_if_flattened(a, b)
-  claim compare(a, b.contour(), lifts: lifts).shape <= 50
-  claim compare(b, a.contour(), lifts: lifts).shape <= 50
-
-  shape_is_at_most_lenient(a, b.contour(), lifts)
-  shape_is_at_most_lenient(b, a.contour(), lifts)
-}
-
 // `waiting` is the call of a wolf that may yet join the pack. This gives none if no proposal
 // passes.
 pub fn fresh_call(edit rng: Rng, pack: [Call], ear: Ear, waiting: Call? = none) -> Call? {
   claim if result is some(call) {
-    every other in pack { are_well_apart(call, other) }
+    every other in pack { differ_for_new_wolf(call, other) }
   }
 
-  claim if result is some(call) and waiting is some(other) { are_well_apart(call, other) }
+  claim if result is some(call) and waiting is some(other) { differ_for_new_wolf(call, other) }
 
   claim if result is some(call) and ear.weakness() is some(kind) {
     call.moves.count(move => move.kind == kind) >= 2
@@ -85,13 +33,6 @@ pub fn fresh_call(edit rng: Rng, pack: [Call], ear: Ear, waiting: Call? = none) 
   }
 
   none
-}
-
-// All that's asked of a fresh call and a known one.
-pub spec fn are_well_apart(a: Call, b: Call) -> Bool {
-  are_clearly_different(a, b)
-    and stay_apart_if_flattened(a, b)
-    and never_overlap(a.contour(), b.contour())
 }
 
 // Calls get longer as the pack grows.
@@ -112,13 +53,6 @@ fn search(edit rng: Rng, pack: [Call], ear: Ear, waiting: Call?) -> Call? {
   }
 
   none
-}
-
-// The quickest check comes first.
-fn stands_out(call: Call, known: [Call]) -> Bool {
-  known.all(other => lie_apart(call.contour(), other.contour()))
-    and known.all(other => are_clearly_different(call, other))
-    and known.all(other => stay_apart_if_flattened(call, other))
 }
 
 // Gives none if the tune runs off the end of the scale.

@@ -1,4 +1,6 @@
 import ./contour { sky_cents, sky_ticks }
+import ./likeness { differ_for_loading, differ_in_new_wolf_shape }
+import ./review { compare }
 import ./samples {
   break_down, break_up, call_for, classic, drawn_by_hand, ear_after, ear_missing, fall, hold,
   pack_of_calls, rise, through,
@@ -10,24 +12,24 @@ test "the same tune, higher, slower or with its hold left out, isn't clearly dif
     [rise(5, 12), hold(60), break_down(3), fall(4, 12)],
     [rise(10, 30), break_down(5), fall(7, 40)],
   )
-  expect not are_clearly_different(classic(), Call { start: 9, moves })
+  expect not differ_for_loading(classic(), Call { start: 9, moves })
 }
 
 test "the same arch with a small break added isn't clearly different" {
   arch = Call { start: 3, moves: [rise(12, 40), fall(12, 40)] }
   notched = Call { start: 3, moves: [rise(12, 40), break_down(3), fall(9, 40)] }
-  expect not are_clearly_different(arch, notched)
+  expect not differ_for_loading(arch, notched)
 }
 
 test "two calls aren't told apart by a break that's only smoothed" {
   call = Call { start: 15, moves: [rise(4, 33), fall(12, 19), rise(12, 33), fall(12, 26)] }
   pack = pack_of_calls(17, Ear())
-  expect not pack[..2].all(known => are_clearly_different(call, known))
+  expect not pack[..2].all(known => differ_for_loading(call, known))
   expect pack[2] == Call { start: 10, moves: [rise(9, 23), break_down(4), hold(43), rise(7, 43)] }
 }
 
 test "a dip is clearly different from an arch" {
-  expect are_clearly_different(classic(), Call { start: 19, moves: [fall(9, 40), rise(9, 40)] })
+  expect differ_for_loading(classic(), Call { start: 19, moves: [fall(9, 40), rise(9, 40)] })
 }
 
 test "no call in a pack gets more than half marks for shape as a copy of another" {
@@ -297,6 +299,6 @@ test "calls that look alike are refused, even if their moves differ" {
 test "a call that lies along another is refused, though the shape score tells them apart" {
   call = Call { start: 5, moves: [rise(5, 28), hold(28), rise(7, 18), fall(10, 33)] }
   other = Call { start: 7, moves: [rise(7, 31), fall(4, 22), rise(7, 26), fall(10, 31)] }
-  expect are_clearly_different(call, other) and stay_apart_if_flattened(call, other)
+  expect differ_for_loading(call, other) and differ_in_new_wolf_shape(call, other)
   expect not stands_out(call, [other])
 }

@@ -21,6 +21,16 @@ pub const wobble_cents = 50
 // drawing is.
 pub fn is_beyond(cents: Int, limit: Int) -> Bool { cents > max(limit, cents_per_semitone) }
 
+// A drawing, moved to start at zero. Scoring sees only this, and calls it a line.
+pub fn grounded(drawing: [Int]) -> List<Int> {
+  proved require stays_within(drawing, farthest_pitch)
+  claim result.size == drawing.size and stays_within(result, 2 * farthest_pitch)
+  claim every tick, pitch in drawing { result[tick] == pitch - drawing[0] }
+  claim never panics
+
+  drawing.map(pitch => pitch - drawing[0])
+}
+
 pub spec fn stays_within(contour: [Int], cents: Int) -> Bool {
   every pitch in contour { -cents <= pitch <= cents }
 }

@@ -4,8 +4,9 @@
 import json { Json }
 import random
 import ./call { Call }
-import ./composer { are_clearly_different, are_well_apart, fresh_call }
+import ./composer { fresh_call }
 import ./ear { Ear }
+import ./likeness { differ_for_loading, differ_for_new_wolf }
 import ./review { Review }
 
 pub const full_pack = 8
@@ -26,14 +27,12 @@ pub type Night {
 }
   claim @pack.size < full_pack or (@pack.size == full_pack and @caller is none)
 
-  // Each wolf's contour is clearly different from those that were in the pack before it.
+  // Each wolf differs from those that were in the pack before it, so loading keeps them all.
   claim every later in 0..@pack.size {
-    every earlier in 0..later {
-      are_clearly_different(@pack[later].call, @pack[earlier].call)
-    }
+    every earlier in 0..later { differ_for_loading(@pack[later].call, @pack[earlier].call) }
   }
   claim if @caller is some(caller) {
-    every wolf in @pack { are_clearly_different(caller.call, wolf.call) }
+    every wolf in @pack { differ_for_loading(caller.call, wolf.call) }
   }
 
   // The wolf that waits can still join, even if the caller joins first.
@@ -62,8 +61,8 @@ pub fn Night.summon(edit self, seed: Int) {
   claim if @caller == old @caller { self == old self }
 
   claim if @caller != old @caller and @caller is some(caller) {
-    (every wolf in @pack { are_well_apart(caller.call, wolf.call) })
-      and if @sent_away is some(waiting) { are_well_apart(caller.call, waiting.call) }
+    (every wolf in @pack { differ_for_new_wolf(caller.call, wolf.call) })
+      and if @sent_away is some(waiting) { differ_for_new_wolf(caller.call, waiting.call) }
   }
 
   // A new wolf can't be taken for one in the pack, the one that it replaces, or one that waited.
@@ -158,8 +157,8 @@ spec fn after_retry(night: Night, wolf: Wolf, review: Review) -> Night {
   reloaded.saved().restored()
 }
 
-// What's saved has none of a night's claims, so the scoring can be tuned without making it
-// unreadable.
+// What's saved has none of a night's claims, so tuning the scoring can't make it
+// unreadable, though it can lose a wolf (likeness.stet).
 pub data SavedNight is Json {
   pack: List<Wolf>,
   caller: Wolf?,
@@ -213,17 +212,16 @@ pub fn SavedNight.restored(self) -> Night {
 
 spec fn is_valid_pack(pack: [Wolf]) -> Bool {
   pack.size <= full_pack and every later in 0..pack.size {
-    every earlier in 0..later { are_clearly_different(pack[later].call, pack[earlier].call) }
+    every earlier in 0..later { differ_for_loading(pack[later].call, pack[earlier].call) }
   }
 }
 
 spec fn can_follow(pack: [Wolf], wolf: Wolf) -> Bool {
-  pack.size < full_pack and every other in pack { are_clearly_different(wolf.call, other.call) }
+  pack.size < full_pack and every other in pack { differ_for_loading(wolf.call, other.call) }
 }
 
 spec fn can_wait(pack: [Wolf], caller: Wolf?, wolf: Wolf) -> Bool {
-  can_follow(pack, wolf)
-    and if caller is some(other) { are_clearly_different(wolf.call, other.call) }
+  can_follow(pack, wolf) and if caller is some(other) { differ_for_loading(wolf.call, other.call) }
 }
 
 // Loading loses nothing from any night that this version of the page can save.
@@ -240,10 +238,10 @@ fn Night.readmit(edit self, wolf: Wolf) {
 }
 
 fn Night.has_room_for(self, wolf: Wolf) -> Bool {
-  not @is_complete() and @pack.all(other => are_clearly_different(wolf.call, other.call))
+  not @is_complete() and @pack.all(other => differ_for_loading(wolf.call, other.call))
 }
 
 fn Night.has_room_to_wait(self, wolf: Wolf) -> Bool {
-  if @caller is some(caller) and not are_clearly_different(wolf.call, caller.call) { return false }
+  if @caller is some(caller) and not differ_for_loading(wolf.call, caller.call) { return false }
   @has_room_for(wolf)
 }

@@ -3,9 +3,10 @@
 // Don't replace them to get a test to pass.
 import json
 import test_tabs { BrowserTab, css, open_blank_tab, wait }
+import ./likeness { loading_shape }
 import ./night { SavedNight }
 import ./playing { SilentSpeaker, answer, corners_heard, record, results_beside }
-import ./review { compare, older_shape }
+import ./review { compare }
 import ./voice { Speaker }
 
 const whole_pack: Str = embed "old_saves/whole_pack.json"
@@ -48,7 +49,7 @@ test "loading finds no two saved wolves more alike than it did" {
   expect calls.size == 8
   for row, call in calls {
     for column, other in calls {
-      expect older_shape(call, other.contour()) <= scores[row][column]
+      expect loading_shape(call, other.contour()) <= scores[row][column]
     }
   }
 }

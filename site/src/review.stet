@@ -1,15 +1,18 @@
 // Scores a drawing against a call, and says what became of each move.
 
-import ./alignment { align, left_out_by }
+import ./alignment { left_out_by }
 import ./breaks {
   is_in_long_slide, leaps_between, pace_between, paces_of_neighbors, reach_into_neighbors,
 }
 import ./call { Call, Move, kinds_heard }
-import ./contour { are_cuts, cut_in_order_but, farthest_pitch, is_transposed, stays_within }
+import ./contour {
+  are_cuts, cut_in_order_but, farthest_pitch, grounded, is_transposed, stays_within,
+}
 import ./corners { is_corner }
 import ./fit { Fit, fits }
 import ./fitting { best_fit, best_unreversed_fit }
 import ./jumps { is_stepped }
+import ./likeness { differ_in_new_wolf_shape, loading_shape, new_wolf_shape }
 import ./piece { farthest_from_start }
 import ./plain { plain_cuts }
 import ./scoring { is_leap_or_flick, least_credit, score_fit, verdict_on }
@@ -50,6 +53,12 @@ pub fn Review.score(self, skill: Skill) -> Int {
 pub fn Review.is_good_copy(self) -> Bool {
   Skill.all.all(skill => @score(skill) >= skill.pass_mark)
 }
+
+// The most that one call may get for shape as a copy of another. It's under the pass mark.
+pub const half_marks = 50
+
+// The review of a line that would win, but is too like some other call to be allowed to.
+pub fn Review.held_to_half_marks(take self) -> Review { Review { ..self, shape: half_marks } }
 
 pub fn Review.ticks_all(self) -> Bool { @notes.all(note => note.verdict == :caught) }
 
@@ -100,11 +109,11 @@ pub fn compare(call: Call, drawing: [Int], lifts: [Int] = []) -> Review {
   line = grounded(drawing)
   review = score_fit(call, line, best_fit(call, line, lifts), lifts, :strict)
 
-  // Saved wolves were told apart by the older score, so it still has to rule out a win. But it can
+  // Saved wolves were told apart by loading's score, so it still has to rule out a win. But it can
   // misread a line that plainly has this call's moves.
   is_beyond_doubt = review.is_plain and review.ticks_all()
-  if review.is_good_copy() and not is_beyond_doubt and older_shape(call, drawing) <= 50 {
-    Review { ..review, shape: 50 }
+  if review.is_good_copy() and not is_beyond_doubt and loading_shape(call, drawing) <= half_marks {
+    review.held_to_half_marks()
   } else {
     review
   }
@@ -344,41 +353,35 @@ pub proof fn left_out_move_is_the_only_miss(call: Call, drawing: [Int], lifts: [
   leniency_only_adds(call, line, fit, lifts)
 }
 
-// The shape score by the lenient standard. Calls are told apart by this, since it takes more
-// than a break where the other has a slide to make one clearly different. No move is tried as
-// reversed, which would slow the search for a call, and can't score over 50.
-pub fn lenient_shape(call: Call, drawing: [Int]) -> Int {
-  require can_review(drawing)
-  claim never panics
+// A review gives a new wolf's call no more than half marks as a copy of a known one, or the
+// reverse.
+pub proof fn known_calls_score_little(a: Call, b: Call, lifts: [Int]) {
+  require differ_in_new_wolf_shape(a, b)
+  claim compare(a, b.contour(), lifts: lifts).shape <= 50
+  claim compare(b, a.contour(), lifts: lifts).shape <= 50
 
-  line = grounded(drawing)
-  score_fit(call, line, best_unreversed_fit(call, line), [], :lenient).shape
+  new_wolf_shape_bounds_reviews(a, b.contour(), lifts)
+  new_wolf_shape_bounds_reviews(b, a.contour(), lifts)
 }
 
-// The lenient score if no move is tried as level or left out, and the line may be cut anywhere.
-// Loading checks a pack by this, so raising it for any pair of calls could lose somebody a wolf.
-pub fn older_shape(call: Call, drawing: [Int]) -> Int {
+// A line only gets over half marks for shape if it gets as much by the score for a new wolf.
+pub proof fn new_wolf_shape_bounds_reviews(call: Call, drawing: [Int], lifts: [Int]) {
   require can_review(drawing)
-  claim never panics
-
-  line = grounded(drawing)
-  score_fit(call, line, :closest(align(call, line)), [], :lenient).shape
-}
-
-pub proof fn shape_is_at_most_lenient(call: Call, drawing: [Int], lifts: [Int]) {
-  require can_review(drawing)
-
-  spec review = compare(call, drawing, lifts: lifts)
-  claim review.shape <= max(lenient_shape(call, drawing), 50)
-
-  // A line that has no more than half marks by the older score only wins if it plainly has every
-  // move.
-  claim if older_shape(call, drawing) <= 50 and review.is_good_copy() {
-    review.is_plain and review.ticks_all()
-  }
+  claim compare(call, drawing, lifts: lifts).shape <= max(new_wolf_shape(call, drawing), 50)
 
   line = grounded(drawing)
   leniency_only_adds(call, line, best_unreversed_fit(call, line), lifts)
+}
+
+// A line that has no more than half marks by loading's score only wins if it plainly has every
+// move. `differ_for_loading` says that of any saved wolf's call, as a copy of another's.
+pub proof fn loading_shape_stops_doubtful_wins(call: Call, drawing: [Int], lifts: [Int]) {
+  require can_review(drawing)
+
+  spec review = compare(call, drawing, lifts: lifts)
+  claim if loading_shape(call, drawing) <= 50 and review.is_good_copy() {
+    review.is_plain and review.ticks_all()
+  }
 }
 
 proof fn leniency_only_adds(call: Call, line: [Int], fit: Fit, lifts: [Int]) {
@@ -416,14 +419,4 @@ proof fn leniency_only_ticks(call: Call, line: [Int], fit: Fit, lifts: [Int], in
   spec lenient = verdict_on(call, line, fit, [], :lenient, index)
   claim strict == lenient
     or (strict is :smoothed | :jumped | :drifted and lenient is :caught | :skipped)
-}
-
-// The drawing, moved to start at zero. Scoring sees only this.
-fn grounded(drawing: [Int]) -> List<Int> {
-  proved require stays_within(drawing, farthest_pitch)
-  claim result.size == drawing.size and stays_within(result, 2 * farthest_pitch)
-  claim every tick, pitch in drawing { result[tick] == pitch - drawing[0] }
-  claim never panics
-
-  drawing.map(pitch => pitch - drawing[0])
 }

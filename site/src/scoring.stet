@@ -1,4 +1,5 @@
-// Gives a line that has been cut into pieces its verdicts and its three scores.
+// Gives a line that has been cut into pieces its verdicts and its three scores. Tuning the score
+// for shape can lose somebody a saved wolf, since loading tells wolves apart by it (likeness.stet).
 
 import ./alignment { Miss, left_out_by }
 import ./breaks { is_in_long_slide, leaps_between, paces_of_neighbors }

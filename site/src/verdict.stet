@@ -20,7 +20,8 @@ pub table Verdict | credit: Int | is_miss: Bool {
 Verdict is Json
 
 // Whether a break has to be sudden, a slide gradual and a hold steady. Otherwise a break only has
-// to be brief, a slide not to be, and a hold to end where it began.
+// to be brief, a slide not to be, and a hold to end where it began. A review is strict, and
+// calls are told apart leniently.
 pub type Standard = strict | lenient
 
 // A slide that takes less of the line's time than this, in thousandths, may be called jumped.
@@ -31,6 +32,9 @@ const widest_hold = 3 * cents_per_semitone
 
 // `semitone` is how many cents the drawing as a whole gives to one of the call's semitones. Judging
 // by that leaves a drawing that's too tall or too short all over to the score for range.
+//
+// Tuning the lenient standard, or a verdict's credit, can lose somebody a saved wolf. Loading tells
+// wolves apart by these verdicts (likeness.stet).
 pub fn judge(move: Move, drawn: Piece, semitone: Int, standard: Standard) -> Verdict {
   proved require 0 <= semitone <= 32 * farthest_pitch and drawn.ticks >= 0
   proved require stays_within(
