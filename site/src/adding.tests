@@ -3,7 +3,7 @@ import random
 import test_tabs { css }
 import ./call { Call }
 import ./playing { SilentSpeaker, last_played, review_on_page, scores }
-import ./review { compare }
+import ./reviewer { review_line }
 import ./samples {
   arch, attempt_at, break_up, fall, hold, rise, rough_corners, through, traced, wolf_or_pup,
 }
@@ -73,7 +73,7 @@ test "however rough a line of straight strokes is, an addition is made of whole 
   for _ in 0..12 {
     call = wolf_or_pup(edit rng)
     corners = rough_corners(if rng.below(3) == 0 { wolf_or_pup(edit rng) } else { call }, edit rng)
-    (cuts, ticks) = (compare(call, through(corners)).cuts, corners.map(((tick, _)) => tick))
+    (cuts, ticks) = (review_line(call, through(corners)).cuts, corners.map(((tick, _)) => tick))
     expect ticks.has(cuts[0]) and ticks.has(cuts[call.moves.size])
   }
 }
@@ -84,7 +84,7 @@ test "a line that has every move, rough and with a tremor, is seldom told of an 
   for _ in 0..400 {
     call = wolf_or_pup(edit rng)
     line = through(rough_corners(call, edit rng)).map(pitch => pitch + rng.between(-15, 15))
-    cuts = compare(call, line).cuts
+    cuts = review_line(call, line).cuts
     if cuts[0] != 0 or cuts[call.moves.size] != line.size - 1 { told += 1 }
   }
 
@@ -101,7 +101,7 @@ test "a slide that only changes its pace has nothing added" {
     (ticks + 80, 0),
     (2 * ticks + 80, -cents),
   ])
-  review = compare(arch(), line)
+  review = review_line(arch(), line)
   expect (review.cuts[0], review.cuts[3]) == (0, line.size - 1)
   expect review.notes.all(note => note.verdict == :caught)
 }
@@ -113,5 +113,5 @@ test "a lead-in that ends with a lift of the pen is an addition, though it goes 
 
 test "a level lead-in is an addition even before the gentlest of swoops" {
   call = Call { start: 10, moves: [fall(4, 60), break_up(5), fall(4, 29)] }
-  expect compare(call, List.filled(25, 1000) + call.contour()).cuts == [25, 85, 86, 115]
+  expect review_line(call, List.filled(25, 1000) + call.contour()).cuts == [25, 85, 86, 115]
 }

@@ -6,7 +6,8 @@ import ./contour { cut_in_order_but, farthest_pitch, is_transposed, stays_within
 import ./hooks { compare_past_hooks, height_is_ignored_past_hooks }
 import ./night { Wolf }
 import ./overlay { retraces }
-import ./review { Review, Skill, can_review, has_plain_cuts, shortest_drawing }
+import ./review { Review, Skill, can_review, shortest_drawing }
+import ./reviewer { has_plain_cuts }
 import ./sketch { Sketch, contours_transpose, is_drawn_higher }
 
 // `pack` has the wolves that had already joined.

@@ -1,6 +1,6 @@
 import ./contour { sky_cents, sky_ticks }
 import ./likeness { differ_for_loading, differ_in_new_wolf_shape }
-import ./review { compare }
+import ./reviewer { review_line }
 import ./samples {
   break_down, break_up, call_for, classic, drawn_by_hand, ear_after, ear_missing, fall, hold,
   pack_of_calls, rise, through,
@@ -37,7 +37,7 @@ test "no call in a pack gets more than half marks for shape as a copy of another
   pack = pack_of_calls(each(8..12), Ear())
   for call in pack {
     for other in pack {
-      expect other == call or compare(call, other.contour()).shape <= 50
+      expect other == call or review_line(call, other.contour()).shape <= 50
     }
   }
 }
@@ -69,7 +69,7 @@ fn breaks_up_in_calls(ear: Ear) -> Int {
 test "an unsteady hand can win every wolf" {
   seed = each(0..12)
   for index, call in pack_of_calls(seed, Ear()) {
-    review = compare(call, drawn_by_hand(call, seed + index))
+    review = review_line(call, drawn_by_hand(call, seed + index))
     expect review.is_good_copy() and review.notes.all(note => note.verdict == :caught)
   }
 }
@@ -81,7 +81,7 @@ test "when an unsteady hand reverses one move, the review nearly always blames t
     for call in pack_of_calls(seed, Ear()) {
       for index, move in call.moves {
         if move.kind == :hold { continue }
-        review = compare(call, drawn_by_hand(call, tries, reversed: index))
+        review = review_line(call, drawn_by_hand(call, tries, reversed: index))
         expect not review.is_good_copy()
         tries += 1
 
@@ -110,7 +110,7 @@ test "a line that only slides and holds is never credited with a break" {
   set_time_limit(120s)
   for call in pack_of_calls(each(0..12), Ear()) {
     for percent in [100, 50, 25] {
-      review = compare(call, drawn_without_breaks(call, percent))
+      review = review_line(call, drawn_without_breaks(call, percent))
       expect not review.notes.any(note => note.move.kind.is_break and note.verdict == :caught)
     }
   }
@@ -135,7 +135,7 @@ test "a line whose every slide lasts over 0.3 s is never credited with a break" 
   var rng = random.new(seed)
   for call in pack_of_calls(seed, ear_missing([0, 0, 3, 3])) {
     for _ in 0..8 {
-      review = compare(call, drawn_with_slides_for_breaks(call, edit rng))
+      review = review_line(call, drawn_with_slides_for_breaks(call, edit rng))
       expect not review.notes.any(note => note.move.kind.is_break and note.verdict == :caught)
     }
   }
@@ -159,7 +159,7 @@ test "a flourish that's added to a faithful drawing is seldom blamed on one of i
   for seed in 0..6 {
     for call in pack_of_calls(seed, Ear()) {
       for _ in 0..4 {
-        review = compare(call, with_flourish(drawn_by_hand(call, tries), tries))
+        review = review_line(call, with_flourish(drawn_by_hand(call, tries), tries))
         tries += 1
         if review.notes.any(note => note.verdict.is_miss) { blamed += 1 }
       }

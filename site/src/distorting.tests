@@ -5,7 +5,8 @@ import test_tabs { css, wait }
 import ./call { Call }
 import ./gaps { compare_across_gaps }
 import ./playing { SilentSpeaker, record, review_on_page, scores }
-import ./review { Review, compare }
+import ./review { Review }
+import ./reviewer { review_line }
 import ./samples {
   any_call, arcs_through, break_up, corners_of_call, curved_and_straight, ear_missing, fall, hold,
   pack_of_calls, rise, rough_corners, through, turns_of, two_rises, with_late_landings, wolf_or_pup,
@@ -84,7 +85,7 @@ test "a curve inside a slide costs nothing but shape" {
     corners = corners_of_call(call)
     for percent in [25, 35, 65, 75] {
       line = arcs_through(corners, percent)
-      review = compare(call, line)
+      review = review_line(call, line)
       expect_judged_by_corners(call, review, corners, line.size - 1)
       expect review.range == 100 and review.timing >= 95 and review.is_good_copy()
     }
@@ -100,7 +101,7 @@ test "whichever move is halved or doubled, the line is cut at its corners and al
       for extra in [-change / 2, change] {
         corners = sung[..=index] + sung[index + 1..].map(((tick, pitch)) => (tick, pitch + extra))
         line = through(corners)
-        review = compare(call, line)
+        review = review_line(call, line)
         expect_judged_by_corners(call, review, corners, line.size - 1)
         expect review.cuts == call.joints() and review.shape < 100
       }
@@ -134,7 +135,7 @@ test "an exact copy is plain and cut at the call's joints, unless two breaks com
   }
 
   for line in curved_and_straight(call) {
-    review = compare(call, line)
+    review = review_line(call, line)
     expect review.ticks_all() and (review.is_plain or has_breaks_together)
     if review.is_plain { expect review.cuts == call.joints() }
   }

@@ -4,7 +4,7 @@ import test_tabs { css, role }
 import ./call { Call }
 import ./ear { Ear }
 import ./playing { SilentSpeaker, corners_heard, last_played, name_of_step, review_on_page }
-import ./review { compare }
+import ./reviewer { review_line }
 import ./samples {
   any_call, blames_only, break_up, classic, drawn_by_hand, fall, hold, pack_of_calls, rise,
   slides_of, through,
@@ -13,7 +13,7 @@ import ./verdict { Verdict }
 import ./voice { Speaker }
 
 fn verdicts(call: Call, corners: [(Int, Int)], lifts: [Int] = []) -> List<Verdict> {
-  compare(call, through(corners), lifts: lifts).notes.map(note => note.verdict)
+  review_line(call, through(corners), lifts: lifts).notes.map(note => note.verdict)
 }
 
 test "a level rise before a break is the only miss, and the record and the next call follow"
@@ -105,8 +105,8 @@ fn expect_each_level_slide_is_blamed(call: Call, height: Int) {
       curved.push(curved[tick - 1] + step)
     }
 
-    expect blames_only(compare(call, curved), level)
-    expect blames_only(compare(call, through(joints.map(tick => (tick, curved[tick])))), level)
+    expect blames_only(review_line(call, curved), level)
+    expect blames_only(review_line(call, through(joints.map(tick => (tick, curved[tick])))), level)
   }
 }
 
@@ -128,7 +128,7 @@ test "a slide that an unsteady hand draws nearly level is nearly always the only
   for seed in 0..8 {
     for call in pack_of_calls(seed, Ear()) {
       for level in slides_of(call) {
-        review = compare(call, drawn_by_hand(call, tries, level: level))
+        review = review_line(call, drawn_by_hand(call, tries, level: level))
         expect not review.is_good_copy()
         tries += 1
         if blames_only(review, level) { named += 1 }
@@ -146,7 +146,7 @@ test "a level lead-in or tail isn't taken for a flattened move" {
     line = drawn_by_hand(call, seed + index)
     (lead_in, tail) = (List.filled(ticks, line[0]), List.filled(ticks, line[line.size - 1]))
     for drawing in [lead_in + line, line + tail] {
-      expect not compare(call, drawing).notes.any(note => note.verdict.is_miss)
+      expect not review_line(call, drawing).notes.any(note => note.verdict.is_miss)
     }
   }
 }

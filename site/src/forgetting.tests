@@ -4,10 +4,11 @@ import test_tabs { css, role }
 import ./call { Call }
 import ./ear { Ear }
 import ./playing { SilentSpeaker, review_on_page }
-import ./review { compare, shortest_drawing }
+import ./review { shortest_drawing }
+import ./reviewer { review_line }
 import ./samples {
   any_call, attempt_at, blames_only, break_down, break_up, classic, curved_and_straight,
-  gaps_in_holds, traced, drawn_by_hand, ear_missing, fall, hold, pack_of_calls, rise, through,
+  drawn_by_hand, ear_missing, fall, gaps_in_holds, hold, pack_of_calls, rise, through, traced,
   turns_of,
 }
 import ./voice { Speaker }
@@ -115,7 +116,7 @@ fn expect_each_forgotten_move_is_blamed(call: Call, height: Int) {
     for pitches in curved_and_straight(call) {
       line = closed_up(pitches, joints[left_out], joints[left_out + 1])
       if line.size < shortest_drawing { continue }
-      review = compare(call, line.map(pitch => pitch + height))
+      review = review_line(call, line.map(pitch => pitch + height))
       expect not review.is_good_copy()
       expect blames_only(review, left_out) or leaves_a_guess(call, left_out)
     }
@@ -143,7 +144,7 @@ test "a move that an unsteady hand leaves out is nearly always the only one blam
   for seed in 0..10 {
     for call in pack_of_calls(seed, Ear()) {
       for left_out in turns_of(call).filter(index => not leaves_a_guess(call, index)) {
-        review = compare(call, drawn_by_hand(call, tries, left_out: left_out))
+        review = review_line(call, drawn_by_hand(call, tries, left_out: left_out))
         tries += 1
         if blames_only(review, left_out) { named += 1 }
         if review.is_good_copy() { won += 1 }
@@ -176,11 +177,11 @@ test "a move that's half its size, or a break that's a slide, is never taken for
   for call in pack_of_calls(each(0..4), ear_missing([0, 0, 3, 3])) {
     for index in turns_of(call) {
       move = call.moves[index]
-      small = compare(call, redrawn(call, index, move.ticks, move.semitones * 50))
+      small = review_line(call, redrawn(call, index, move.ticks, move.semitones * 50))
       expect small.left_out is none
       if not move.kind.is_break { continue }
       for ticks in [8, 14, 20] {
-        review = compare(call, redrawn(call, index, ticks, move.semitones * 100))
+        review = review_line(call, redrawn(call, index, ticks, move.semitones * 100))
         expect review.notes[index].verdict == :smoothed and review.is_good_copy()
       }
     }

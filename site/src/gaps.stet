@@ -4,10 +4,8 @@
 
 import ./call { Call }
 import ./contour { cut_in_order_but, is_transposed }
-import ./review {
-  Review, can_review, compare, has_plain_cuts, height_is_ignored, left_out_move_is_the_only_miss,
-  shortest_drawing,
-}
+import ./review { Review, can_review, shortest_drawing }
+import ./reviewer { has_plain_cuts, height_is_ignored, left_out_move_is_the_only_miss, review_line }
 
 // `gaps` has the ticks of the drawing that may be closed up.
 pub fn compare_across_gaps(call: Call, drawing: [Int], lifts: [Int], gaps: [Int]) -> Review {
@@ -17,7 +15,7 @@ pub fn compare_across_gaps(call: Call, drawing: [Int], lifts: [Int], gaps: [Int]
   claim cut_in_order_but(result.cuts, call.moves.size, drawing.size - 1, result.left_out)
 
   // Closing the gaps never loses a wolf, and a line that has none is read as it is.
-  spec as_held = compare(call, drawing, lifts: lifts)
+  spec as_held = review_line(call, drawing, lifts: lifts)
   claim if as_held.is_good_copy() { result.is_good_copy() }
   claim if gaps.is_empty() { result == as_held }
 
@@ -29,7 +27,7 @@ pub fn compare_across_gaps(call: Call, drawing: [Int], lifts: [Int], gaps: [Int]
   claim result == as_held
     or (left.size >= shortest_drawing
       and result == Review {
-        ..compare(call, pitches_at(drawing, left), lifts: places_in(left, lifts)),
+        ..review_line(call, pitches_at(drawing, left), lifts: places_in(left, lifts)),
         cuts: result.cuts,
       })
 
@@ -41,7 +39,7 @@ pub fn compare_across_gaps(call: Call, drawing: [Int], lifts: [Int], gaps: [Int]
 
   claim if as_held.is_plain { result.is_plain or result.misses_nothing() }
 
-  held = compare(call, drawing, lifts: lifts)
+  held = review_line(call, drawing, lifts: lifts)
   if held.left_out is some(absent) {
     proof left_out_move_is_the_only_miss(call, drawing, lifts, absent)
     return held
@@ -49,7 +47,7 @@ pub fn compare_across_gaps(call: Call, drawing: [Int], lifts: [Int], gaps: [Int]
 
   kept = ticks_kept(drawing.size, gaps)
   if gaps.is_empty() or kept.size < shortest_drawing { return held }
-  closed = compare(call, pitches_at(drawing, kept), lifts: places_in(kept, lifts))
+  closed = review_line(call, pitches_at(drawing, kept), lifts: places_in(kept, lifts))
   if merit(closed) <= merit(held) { return held }
   Review { ..closed, cuts: closed.cuts.map(cut => kept[cut]) }
 }

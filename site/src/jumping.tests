@@ -7,7 +7,7 @@ import ./night { SavedNight }
 import ./playing {
   SilentSpeaker, corners_heard, draw, open_with_tarn, record, review_on_page, scores,
 }
-import ./review { compare }
+import ./reviewer { review_line }
 import ./samples {
   any_call, arch, attempt_at, corners_of_call, ear_missing, fall, hold, pack_of_calls, rise,
   slides_of, through, traced, two_rises, wolf_or_pup,
@@ -116,7 +116,7 @@ test "whichever slide is drawn as a jump or a flick, it alone is marked, and not
     for slide in slides_of(call) {
       for (percent, ticks) in [(25, 1), (50, 1), (75, 1), (50, 2), (50, 4)] {
         line = with_slide_jumped(call, slide, percent, ticks)
-        review = compare(call, line)
+        review = review_line(call, line)
         expect (call, slide, review.marks_only(slide, :jumped)) == (call, slide, true)
         expect (review.cuts[0], review.cuts[call.moves.size]) == (0, line.size - 1)
       }
@@ -132,7 +132,7 @@ test "a line that only holds and breaks has no slide ticked, whatever the call" 
     line.grow_by(rng.between(4, 20), line[line.size - 1] + cents)
   }
 
-  review = compare(any_call(edit rng), line)
+  review = review_line(any_call(edit rng), line)
   expect not review.notes.any(note => note.move.kind is :rise | :fall and note.verdict == :caught)
 }
 

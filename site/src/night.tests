@@ -1,4 +1,4 @@
-import ./review { compare }
+import ./reviewer { review_line }
 import ./samples { attempt_at, break_down, break_up, fall, hold, rise, traced }
 
 fn caller_of(night: Night) -> Wolf { night.caller else panic("no wolf is calling") }
@@ -6,7 +6,7 @@ fn caller_of(night: Night) -> Wolf { night.caller else panic("no wolf is calling
 // Draws the caller's contour with every pitch multiplied by `factor`.
 fn reply(edit night: Night, factor: Int) {
   wolf = caller_of(night)
-  night.answer(wolf, compare(wolf.call, wolf.call.contour().map(pitch => pitch * factor)))
+  night.answer(wolf, review_line(wolf.call, wolf.call.contour().map(pitch => pitch * factor)))
 }
 
 fn night_with_caller() -> Night {
@@ -50,7 +50,7 @@ test "an answer to a wolf that has gone changes nothing" {
   gone = caller_of(night)
   night.summon(2)
   before = copy night
-  night.answer(gone, compare(gone.call, gone.call.contour()))
+  night.answer(gone, review_line(gone.call, gone.call.contour()))
   expect night == before
 }
 
@@ -81,7 +81,7 @@ test "a saved wolf isn't lost for being like another with a slide made level" {
     moves: [hold(40), fall(7, 19), break_down(7), hold(26), break_up(5), fall(7, 26)],
   }
 
-  review = compare(first, last.contour())
+  review = review_line(first, last.contour())
   expect review.shape > 50 and not review.is_good_copy()
   pack: List<Wolf> = [Wolf { name: "Tarn", call: first }, Wolf { name: "Moss", call: last }]
   expect SavedNight { pack, caller: none, ear: Ear(), has_seen_call: false }.restored().pack == pack
@@ -198,7 +198,7 @@ test "any run of answers, calls and reloads keeps the wolves and the record as a
   expect Set.of(pack.map(wolf => wolf.name)).size == 8
   for seat, later in pack {
     for earlier in pack[..seat] {
-      expect compare(later.call, earlier.call.contour()).shape <= 50
+      expect review_line(later.call, earlier.call.contour()).shape <= 50
     }
   }
 }

@@ -6,7 +6,7 @@ import test_tabs { BrowserTab, css, open_blank_tab, wait }
 import ./likeness { loading_shape }
 import ./night { SavedNight }
 import ./playing { SilentSpeaker, answer, corners_heard, record, results_beside }
-import ./review { compare }
+import ./reviewer { review_line }
 import ./voice { Speaker }
 
 const whole_pack: Str = embed "old_saves/whole_pack.json"
@@ -105,7 +105,7 @@ test "no saved wolf's call passes for another's, even with no pack to check it a
     saved.pack.map(wolf => wolf.call) + [saved.caller, saved.sent_away].filter_map(it => it?.call)
   for call in calls {
     for other in calls {
-      expect compare(call, other.contour()).is_good_copy() == (other == call)
+      expect review_line(call, other.contour()).is_good_copy() == (other == call)
     }
   }
 }

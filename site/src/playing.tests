@@ -5,7 +5,7 @@ import test_tabs { BrowserTab, css, open_blank_tab, wait }
 import ./call { Call }
 import ./ear { Ear }
 import ./night { Night, SavedNight, Wolf }
-import ./review { compare }
+import ./reviewer { review_line }
 import ./samples { classic }
 import ./voice { Speaker, Voice }
 
@@ -42,7 +42,7 @@ pub fn night_with(pack_size: Int) -> SavedNight {
   for seed in 0..pack_size {
     night.summon(seed)
     wolf = copy night.caller else panic("no wolf came")
-    night.answer(wolf, compare(wolf.call, wolf.call.contour()))
+    night.answer(wolf, review_line(wolf.call, wolf.call.contour()))
   }
 
   night.saved()

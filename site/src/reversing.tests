@@ -5,7 +5,8 @@ import ./call { Call }
 import ./ear { Ear, features }
 import ./playing { SilentSpeaker, corners_heard, last_played, name_of_step, review_on_page }
 import ./pup { pup_call }
-import ./review { Review, compare }
+import ./review { Review }
+import ./reviewer { review_line }
 import ./samples {
   any_call, attempt_at, blames_only, break_down, break_up, curved_and_straight, drawn_by_hand,
   ear_missing, fall, gaps_in_holds, hold, pack_of_calls, rise, traced, turns_of, with_late_landings,
@@ -103,7 +104,7 @@ fn expect_each_reversal_is_blamed(call: Call, height: Int) {
   for reversed in turns_of(call) {
     for pitches in curved_and_straight(call) {
       line = turned_over(pitches, joints[reversed], joints[reversed + 1])
-      review = compare(call, line.map(pitch => pitch + height))
+      review = review_line(call, line.map(pitch => pitch + height))
       expect not review.is_good_copy()
 
       // No wolf or pup sings two breaks together, and one reversed makes them a single jump.
@@ -166,7 +167,7 @@ test "a move that an unsteady hand reverses is nearly always the only one blamed
   for seed in 0..10 {
     for call in pack_of_calls(seed, Ear()) {
       for reversed in turns_of(call) {
-        review = compare(call, drawn_by_hand(call, tries, reversed: reversed))
+        review = review_line(call, drawn_by_hand(call, tries, reversed: reversed))
         tries += 1
         if blames_reversal(review, reversed) { named += 1 }
       }

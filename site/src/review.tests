@@ -1,12 +1,14 @@
+import ./call { Call }
+import ./reviewer { review_line }
 import ./samples { break_down, classic, rise, through }
 
 fn scores(drawing: [Int]) -> (Int, Int, Int) {
-  review = compare(classic(), drawing)
+  review = review_line(classic(), drawing)
   (review.shape, review.range, review.timing)
 }
 
 fn verdicts(corners: [(Int, Int)]) -> List<Verdict> {
-  compare(classic(), through(corners)).notes.map(note => note.verdict)
+  review_line(classic(), through(corners)).notes.map(note => note.verdict)
 }
 
 test "an exact copy scores full marks at any height" (cents: i16) {
@@ -37,7 +39,7 @@ test "a flat line flattens everything but the hold" {
 }
 
 test "an upside-down copy reverses everything but the hold" {
-  review = compare(classic(), classic().contour().map(pitch => -pitch))
+  review = review_line(classic(), classic().contour().map(pitch => -pitch))
   expect review.notes.map(note => note.verdict) == [:reversed, :caught, :reversed, :reversed]
   expect (review.shape, review.range, review.timing) == (0, 100, 100)
 }
@@ -69,14 +71,14 @@ test "a reversed move that makes the drawing taller doesn't make the others look
   }
 
   drawing = through([(0, 0), (30, 1200), (31, 2400), (61, 3600), (62, 4800), (92, 5200)])
-  expect compare(call, drawing).notes[4].verdict == :caught
+  expect review_line(call, drawing).notes[4].verdict == :caught
 }
 
 test "a swoop that the call doesn't have spoils a copy" {
   drawing = through([
     (0, 700), (30, 1700), (38, 1700), (44, 700), (50, 1700), (59, 1700), (60, 1200), (100, 500),
   ])
-  expect not compare(classic(), drawing).is_good_copy()
+  expect not review_line(classic(), drawing).is_good_copy()
 }
 
 test "a good copy reaches all three pass marks" {
@@ -88,6 +90,7 @@ test "a good copy reaches all three pass marks" {
 }
 
 test "any scribble gets scores from 0 to 100" (scribble: List<i16>) {
-  review = compare(classic(), scribble.map(pitch => Int(pitch)) + List.filled(shortest_drawing, 0))
+  review =
+    review_line(classic(), scribble.map(pitch => Int(pitch)) + List.filled(shortest_drawing, 0))
   for skill in Skill.all { expect 0 <= review.score(skill) <= 100 }
 }

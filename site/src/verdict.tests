@@ -2,24 +2,24 @@ import test_tabs { css }
 import ./call { Call }
 import ./ear { Ear }
 import ./playing { SilentSpeaker, review_on_page, scores }
-import ./review { compare }
+import ./reviewer { review_line }
 import ./samples {
   break_down, break_up, fall, hold, pack_of_calls, rise, soaring, through, two_rises,
 }
 import ./voice { Speaker }
 
 fn verdicts(call: Call, corners: [(Int, Int)]) -> List<Verdict> {
-  compare(call, through(corners)).notes.map(note => note.verdict)
+  review_line(call, through(corners)).notes.map(note => note.verdict)
 }
 
 test "the end of a straight rise isn't the break that follows it" {
-  review = compare(soaring(), through([(2, 300), (22, 1500), (62, 1500), (107, 600)]))
+  review = review_line(soaring(), through([(2, 300), (22, 1500), (62, 1500), (107, 600)]))
   expect review.notes.map(note => note.verdict) == [:caught, :flattened, :caught, :caught]
   expect review.shape <= 65
 }
 
 test "a straight rise that has the height of the break too has smoothed it" {
-  review = compare(soaring(), through([(2, 300), (23, 1900), (63, 1900), (108, 1000)]))
+  review = review_line(soaring(), through([(2, 300), (23, 1900), (63, 1900), (108, 1000)]))
   expect review.notes.map(note => note.verdict) == [:caught, :smoothed, :caught, :caught]
   expect review.shape <= 85 and review.is_good_copy()
 }
@@ -37,13 +37,13 @@ test "the end of a straight fall isn't the break that follows it" {
 test "of two breaks, only the one that was drawn is ticked" {
   call = Call { start: 7, moves: [fall(4, 22), break_up(7), rise(5, 32), break_up(4), fall(4, 52)] }
   drawing = through([(2, 700), (24, 300), (25, 1000), (57, 1500), (109, 1100)])
-  expect compare(call, drawing, lifts: [23]).notes.map(note => note.verdict)
+  expect review_line(call, drawing, lifts: [23]).notes.map(note => note.verdict)
     == [:caught, :caught, :caught, :flattened, :caught]
 }
 
 test "a flick is a break" {
   call = Call { start: 5, moves: [rise(7, 40), break_up(7), fall(9, 60)] }
-  review = compare(call, through([(2, 500), (42, 1200), (45, 1900), (103, 1000)]))
+  review = review_line(call, through([(2, 500), (42, 1200), (45, 1900), (103, 1000)]))
   expect review.is_good_copy() and review.notes.all(note => note.verdict == :caught)
 }
 
@@ -71,7 +71,7 @@ test "no stretch of an even slide is a break, however quick the slide is" {
     }
   }
 
-  review = compare(call, through(corners))
+  review = review_line(call, through(corners))
   expect not review.notes.any(note => note.move.kind.is_break and note.verdict == :caught)
 }
 
@@ -86,7 +86,7 @@ test "a lift is a break in a drawing that's low or narrow" {
   (lower, narrower) = (each(1..=3), each(1..=7))
   top = 20 / narrower
   corners = [(0, 0), (top, 1200), (top + 1, 1600), (61 / narrower, 1600), (106 / narrower, 700)]
-  review = compare(soaring(), through(corners).map(pitch => pitch / lower), lifts: [top + 1])
+  review = review_line(soaring(), through(corners).map(pitch => pitch / lower), lifts: [top + 1])
 
   // A rise in three ticks is just as steep as the jump, so together they're one straight line.
   expect review.notes[1].verdict == if top > 3 { :caught } else { :smoothed }
@@ -95,7 +95,7 @@ test "a lift is a break in a drawing that's low or narrow" {
 test "a flick is a break in a low drawing too, so long as it's clearly steeper than the slide" {
   (lower, ticks) = (each(1..=3), each(1, 2, 4))
   corners = [(0, 0), (20, 1200), (20 + ticks, 1600), (61, 1600), (106, 700)]
-  review = compare(soaring(), through(corners).map(pitch => pitch / lower))
+  review = review_line(soaring(), through(corners).map(pitch => pitch / lower))
   expect review.notes[1].verdict == if ticks <= 2 { :caught } else { :smoothed }
 }
 
@@ -109,7 +109,7 @@ test "wherever a hold is ticked, the line stays within three semitones of where 
         var corners = joints.map(tick => (tick, sung[tick]))
         corners.insert(index + 1, (joints[index] + move.ticks / 2, sung[joints[index]] + cents))
         drawing = through(corners)
-        review = compare(call, drawing)
+        review = review_line(call, drawing)
         piece = drawing[review.cuts[index]..=review.cuts[index + 1]]
         if review.notes[index].verdict == :caught {
           expect piece.all(pitch => (pitch - piece[0]).abs() <= 300)
