@@ -1,13 +1,14 @@
 // An attempt is a sketch that has been howled back, with its review. It's all that the page shows
 // of a review, and only this file can make one.
 
-import ./call { Call, kinds_heard }
-import ./contour { cut_in_order_but, farthest_pitch, is_transposed, stays_within }
-import ./hooks { compare_past_hooks, height_is_ignored_past_hooks }
+import ./call { kinds_heard }
+import ./contour { cut_in_order_but }
 import ./night { Wolf }
 import ./overlay { retraces }
 import ./review { Review, Skill, can_review, shortest_drawing }
-import ./reviewer { has_plain_cuts }
+import ./reviewer {
+  has_plain_cuts, height_is_ignored_past_hooks, repeats_any, repeats_at_any_height, review_ink,
+}
 import ./sketch { Sketch, contours_transpose, is_drawn_higher }
 
 // `pack` has the wolves that had already joined.
@@ -18,7 +19,7 @@ pub type Attempt {
   pack: List<Wolf>,
 }
   claim can_review(@ink.contour())
-  claim @review == review_of(@wolf.call, @ink, @pack)
+  claim @review == review_ink(@wolf.call, @ink, @pack)
   claim cut_in_order_but(
     @review.cuts,
     @wolf.call.moves.size,
@@ -52,32 +53,7 @@ pub fn Attempt.of(wolf: Wolf, ink: Sketch, pack: [Wolf]) -> Attempt? {
   }
 
   if ink.contour().size < shortest_drawing { return none }
-  Attempt { wolf, ink, review: review_of(wolf.call, ink, pack), pack }
-}
-
-// Calls are told apart by scoring one copy of each. Another copy, with straight strokes or with
-// gaps, can be aligned quite differently and scrape a win, so it's held to the same half marks.
-fn review_of(call: Call, ink: Sketch, pack: [Wolf]) -> Review {
-  proved require can_review(ink.contour())
-
-  spec scored = compare_past_hooks(call, ink.contour(), ink.lifts(), ink.gaps(), ink.brief_gaps())
-  claim result == scored or (scored.is_good_copy() and repeats_any(pack, ink.contour(), ink.gaps()))
-
-  review = compare_past_hooks(call, ink.contour(), ink.lifts(), ink.gaps(), ink.brief_gaps())
-  if review.is_good_copy() and repeats_any(pack, ink.contour(), ink.gaps()) {
-    review.held_to_half_marks()
-  } else {
-    review
-  }
-}
-
-fn repeats_any(pack: [Wolf], drawing: [Int], gaps: [Int]) -> Bool {
-  proved require stays_within(drawing, farthest_pitch)
-  claim result == any known in pack { retraces(known.call.contour(), drawing, gaps) }
-  claim never panics
-  claim terminates
-
-  pack.any(known => retraces(known.call.contour(), drawing, gaps))
+  Attempt { wolf, ink, review: review_ink(wolf.call, ink, pack), pack }
 }
 
 // Nobody can win a new wolf by copying the call of one in the pack, at any height, wherever they
@@ -114,22 +90,8 @@ pub proof fn drawing_higher_changes_nothing(
 
   contours_transpose(low, high, cents)
   if low.contour().size >= shortest_drawing {
-    (line, higher, gaps) = (low.contour(), high.contour(), low.gaps())
-    height_is_ignored_past_hooks(
-      wolf.call,
-      line,
-      higher,
-      low.lifts(),
-      gaps,
-      low.brief_gaps(),
-      cents,
-    )
-    repeats_at_any_height(pack, line, higher, gaps, cents)
+    (line, higher, seams) = (low.contour(), high.contour(), low.seams())
+    height_is_ignored_past_hooks(wolf.call, line, higher, seams, cents)
+    repeats_at_any_height(pack, line, higher, seams.gaps, cents)
   }
-}
-
-proof fn repeats_at_any_height(pack: [Wolf], low: [Int], high: [Int], gaps: [Int], cents: Int) {
-  require stays_within(low, farthest_pitch) and stays_within(high, farthest_pitch)
-  require is_transposed(low, high, cents)
-  claim repeats_any(pack, high, gaps) == repeats_any(pack, low, gaps)
 }

@@ -3,14 +3,14 @@
 import random
 import test_tabs { css, wait }
 import ./call { Call }
-import ./gaps { compare_across_gaps }
 import ./playing { SilentSpeaker, record, review_on_page, scores }
 import ./review { Review }
-import ./reviewer { review_line }
+import ./reviewer { review_across_gaps, review_line }
 import ./samples {
   any_call, arcs_through, break_up, corners_of_call, curved_and_straight, ear_missing, fall, hold,
   pack_of_calls, rise, rough_corners, through, turns_of, two_rises, with_late_landings, wolf_or_pup,
 }
+import ./sketch { Seams }
 import ./voice { Speaker }
 
 test "an exact break between two arcs is ticked, and the wolf joins"
@@ -120,7 +120,7 @@ test "a rough line with every move has none reversed, though it's curved or the 
     inked = List.filled_by(line.size, tick => tick).filter(tick => not gaps.has(tick))
     landings = turns_of(call).filter(index => call.moves[index].kind.is_break)
     lifts = landings.map(index => inked[corners[index + 1].0])
-    review = compare_across_gaps(call, line, lifts, gaps)
+    review = review_across_gaps(call, line, Seams { lifts, gaps, brief_gaps: gaps })
     expect_judged_by_corners(call, review, corners, line.size - 1)
   }
 }

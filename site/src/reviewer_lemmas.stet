@@ -6,10 +6,11 @@ import ./alignment { left_out_by }
 import ./breaks {
   is_in_long_slide, leaps_between, pace_between, paces_of_neighbors, reach_into_neighbors,
 }
-import ./contour { are_cuts, farthest_pitch, is_transposed, stays_within }
+import ./contour { are_cuts, is_transposed }
 import ./corners { is_corner }
 import ./fit { Fit, fits }
 import ./fitting { best_unreversed_fit }
+import ./hooks { centering_ignores_height }
 import ./jumps { is_stepped }
 import ./likeness { differ_in_new_wolf_shape, new_wolf_shape }
 import ./piece { farthest_from_start }
@@ -27,6 +28,43 @@ pub proof fn height_is_ignored(
   claim review_line(call, higher, lifts: lifts) == review_line(call, drawing, lifts: lifts)
 
   prove grounded(higher) == grounded(drawing)
+}
+
+pub proof fn height_is_ignored_across_gaps(
+  call: Call,
+  drawing: [Int],
+  higher: [Int],
+  seams: Seams,
+  cents: Int,
+) {
+  require can_review(drawing) and can_review(higher) and is_transposed(drawing, higher, cents)
+  claim review_across_gaps(call, higher, seams) == review_across_gaps(call, drawing, seams)
+
+  height_is_ignored(call, drawing, higher, seams.lifts, cents)
+  (low, high) = (closed_up(drawing, seams), closed_up(higher, seams))
+  if low.pitches.size >= shortest_drawing {
+    height_is_ignored(call, low.pitches, high.pitches, low.lifts, cents)
+  }
+}
+
+pub proof fn height_is_ignored_past_hooks(
+  call: Call,
+  drawing: [Int],
+  higher: [Int],
+  seams: Seams,
+  cents: Int,
+) {
+  require can_review(drawing) and can_review(higher) and is_transposed(drawing, higher, cents)
+  claim review_past_hooks(call, higher, seams) == review_past_hooks(call, drawing, seams)
+
+  height_is_ignored_across_gaps(call, drawing, higher, seams, cents)
+  centering_ignores_height(drawing, higher, cents)
+}
+
+pub proof fn repeats_at_any_height(pack: [Wolf], low: [Int], high: [Int], gaps: [Int], cents: Int) {
+  require stays_within(low, farthest_pitch) and stays_within(high, farthest_pitch)
+  require is_transposed(low, high, cents)
+  claim repeats_any(pack, high, gaps) == repeats_any(pack, low, gaps)
 }
 
 // A break is never ticked on a stretch of an even slide, whatever its pace, if that slide lasts

@@ -116,9 +116,16 @@ pub fn Sketch.tip(self) -> Spot? {
   Spot { tick, pitch: try @ink[tick] }
 }
 
+// Where a contour's strokes meet, which its pitches can't show. Each is a list of its ticks.
+pub data Seams { lifts: List<Int>, gaps: List<Int>, brief_gaps: List<Int> }
+
+pub fn Sketch.seams(self) -> Seams {
+  Seams { lifts: @lifts(), gaps: @gaps(), brief_gaps: @brief_gaps() }
+}
+
 // The ticks of the contour that the pen was lifted to reach. The pitches alone can't show that,
 // since a small jump is much like one more tick of a quick slide.
-pub fn Sketch.lifts(self) -> List<Int> {
+fn Sketch.lifts(self) -> List<Int> {
   strokes = @strokes[@start()..]
   List
     .filled_by(strokes.size - 1, index => index + 1)
@@ -137,7 +144,7 @@ pub fn Sketch.gaps(self) -> List<Int> {
 const longest_brief_gap = 12
 
 // The ticks of the contour that have no ink, where that's only for a moment.
-pub fn Sketch.brief_gaps(self) -> List<Int> {
+fn Sketch.brief_gaps(self) -> List<Int> {
   claim never panics
 
   strokes = @strokes[@start()..]
@@ -209,12 +216,11 @@ spec fn is_raised(spot: Spot, high: Spot, cents: Int) -> Bool {
   high.tick == spot.tick and high.pitch == spot.pitch + cents
 }
 
-// The same strokes, made higher up, give the same contour higher up, with the same lifts and gaps.
+// The same strokes, made higher up, give the same contour higher up, with the same seams.
 pub proof fn contours_transpose(low: Sketch, high: Sketch, cents: Int) {
   require is_drawn_higher(low, high, cents)
   claim is_transposed(low.contour(), high.contour(), cents)
-  claim low.lifts() == high.lifts() and low.gaps() == high.gaps()
-  claim low.brief_gaps() == high.brief_gaps()
+  claim low.seams() == high.seams()
 
   prove every tick in 0..=sky_ticks {
     high.ink[tick] == low.ink[tick].map(pitch => pitch + cents)
