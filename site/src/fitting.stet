@@ -148,7 +148,7 @@ fn flattens_only(call: Call, line: [Int], fit: Fit, slide: Int) -> Bool {
 }
 
 // Whether the line has no sign of this move, and has all the others.
-fn lacks_only(call: Call, line: [Int], fit: Fit, absent: Int) -> Bool {
+pub fn lacks_only(call: Call, line: [Int], fit: Fit, absent: Int) -> Bool {
   proved require fits(call, line, fit) and 0 <= absent < call.moves.size
   claim never panics
 

@@ -29,6 +29,8 @@ pub type CutLine { pub readonly heights: List<Int>, pub readonly cuts: List<Int>
 pub fn CutLine.new(line: [Int], take cuts: List<Int>) -> CutLine {
   proved require line.size > 1 and stays_within(line, 2 * farthest_pitch)
   proved require 1 < cuts.size <= most_moves + 1 and are_cuts(cuts, line.size - 1)
+  claim result.cuts == cuts and result.heights.size == line.size
+  claim never panics
 
   CutLine { heights: outline(line), cuts }
 }
@@ -51,6 +53,12 @@ pub fn piece_of(line: [Int], lifts: [Int], sung: CutLine, drawn: CutLine, index:
   proved require stays_within(line, 2 * farthest_pitch) and line.size == drawn.heights.size
   proved require 0 <= index < drawn.cuts.size - 1 and sung.cuts.size == drawn.cuts.size
   claim never panics
+
+  spec from = drawn.cuts[index]
+  spec to = drawn.cuts[index + 1]
+  claim result.ticks == to - from and result.cents == line[to] - line[from]
+  claim result.farthest == farthest_from_start(line[from..=to])
+  claim result.context == context_of(line, drawn.cuts, index, lifts)
 
   (start, end) = (drawn.cuts[index], drawn.cuts[index + 1])
   longest_jump = longest_jump_ticks(drawn.ticks(), sung.share_of_time(index))

@@ -9,7 +9,7 @@ import ./breaks {
 import ./contour { are_cuts, is_transposed }
 import ./corners { is_corner }
 import ./fit { Fit, fits }
-import ./fitting { best_unreversed_fit }
+import ./fitting { best_unreversed_fit, lacks_only }
 import ./hooks { centering_ignores_height }
 import ./jumps { is_stepped }
 import ./likeness { differ_in_new_wolf_shape, new_wolf_shape }
@@ -279,6 +279,10 @@ pub proof fn left_out_move_is_the_only_miss(call: Call, drawing: [Int], lifts: [
   prove review.notes == score_fit(call, line, fit, lifts, :strict).notes
   prove review.left_out == left_out_by(fit.miss())
   leniency_only_adds(call, line, fit, lifts)
+  if review.left_out == absent {
+    prove lacks_only(call, line, fit, absent)
+    prove score_fit(call, line, fit, [], :lenient).marks_only(absent, :flattened)
+  }
 }
 
 // A review gives a new wolf's call no more than half marks as a copy of a known one, or the

@@ -34,9 +34,16 @@ pub fn score_fit(call: Call, line: [Int], fit: Fit, lifts: [Int], standard: Stan
   semitone = cents_per_sung_semitone(call, changes_between(line, fit.cuts()), fit.miss())
   notes = List.filled_by(call.moves.size, index => {
     (move, piece) = (call.moves[index], piece_of(line, lifts, sung, drawn, index))
+    verdict = judge(move, piece, semitone, standard)
+
+    // Proving this of each move in turn is much quicker.
+    prove if standard == :strict and move.kind.is_break and verdict == :caught {
+      is_leap_or_flick(line, fit.cuts(), index, lifts, move.kind.direction)
+    }
+
     Note {
       move,
-      verdict: judge(move, piece, semitone, standard),
+      verdict,
       drawn_cents: if move.kind == :hold { piece.farthest } else { piece.cents },
       drawn_ticks: piece.ticks,
     }
@@ -69,6 +76,8 @@ pub spec fn verdict_on(
   judge(call.moves[index], piece_of(line, lifts, sung, drawn, index), semitone, standard)
 }
 
+// What a break that's ticked has to be. It's written apart from `passes_for_break`, which it
+// checks.
 pub spec fn is_leap_or_flick(
   line: [Int],
   cuts: [Int],
