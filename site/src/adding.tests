@@ -2,11 +2,10 @@
 import random
 import test_tabs { css }
 import ./call { Call }
+import ./drawings { attempt_at, rough_corners, through, traced }
 import ./playing { SilentSpeaker, last_played, review_on_page, scores }
 import ./reviewer { review_line }
-import ./samples {
-  arch, attempt_at, break_up, fall, hold, rise, rough_corners, through, traced, wolf_or_pup,
-}
+import ./samples { arch, break_up, fall, hold, rise, wolf_or_pup }
 import ./voice { Speaker }
 
 test "a first rise is quoted whole though a later break is reversed"

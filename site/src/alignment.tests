@@ -1,5 +1,6 @@
 import ./call { Move }
-import ./samples { break_down, break_up, classic, fall, hold, rise, through }
+import ./drawings { through }
+import ./samples { break_down, break_up, classic, fall, hold, rise }
 
 test "an exact copy is cut at the call's own joints" {
   expect align(classic(), classic().contour()).cuts == [0, 30, 59, 60, 100]

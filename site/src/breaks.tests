@@ -1,4 +1,4 @@
-import ./samples { through }
+import ./drawings { through }
 
 // The ticks at which each break in a line begins and ends.
 fn breaks_of(corners: [(Int, Int)]) -> List<(Int, Int)> {

@@ -1,9 +1,9 @@
 import ./contour { sky_cents, sky_ticks }
+import ./drawings { cents_in, corners_drawn, drawn_by_hand, through }
 import ./likeness { differ_for_loading, differ_in_new_wolf_shape }
 import ./reviewer { review_line }
 import ./samples {
-  break_down, break_up, call_for, classic, drawn_by_hand, ear_after, ear_missing, fall, hold,
-  pack_of_calls, rise, through,
+  break_down, break_up, call_for, classic, ear_after, ear_missing, fall, hold, pack_of_calls, rise,
 }
 
 test "the same tune, higher, slower or with its hold left out, isn't clearly different" {
@@ -96,14 +96,9 @@ test "when an unsteady hand reverses one move, the review nearly always blames t
 
 // Draws each slide and hold straight, in `percent` of its time, and leaves the breaks out.
 fn drawn_without_breaks(call: Call, percent: Int) -> List<Int> {
-  var corners: List<(Int, Int)> = [(0, 0)]
-  for index, move in call.moves.filter(it => not it.kind.is_break) {
-    (tick, pitch) = corners[index]
-    cents = move.kind.direction * move.semitones * 100
-    corners.push((tick + move.ticks * percent / 100, pitch + cents))
-  }
-
-  through(corners)
+  through(corners_drawn(call, (_, move) => {
+    if move.kind.is_break { none } else { (move.ticks * percent / 100, cents_in(move)) }
+  }))
 }
 
 test "a line that only slides and holds is never credited with a break" {
@@ -118,15 +113,10 @@ test "a line that only slides and holds is never credited with a break" {
 
 // Draws each move straight and at any size, with a slide of just over 0.3 s for each break.
 fn drawn_with_slides_for_breaks(call: Call, edit rng: Rng) -> List<Int> {
-  var corners: List<(Int, Int)> = [(0, 0)]
-  for index, move in call.moves {
-    (tick, pitch) = corners[index]
+  through(corners_drawn(call, (_, move) => {
     ticks = max(move.ticks * rng.between(50, 110) / 100, rng.between(8, 9))
-    cents = move.kind.direction * move.semitones * rng.between(60, 140)
-    corners.push((tick + ticks, pitch + cents))
-  }
-
-  through(corners)
+    (ticks, cents_in(move, percent: rng.between(60, 140)))
+  }))
 }
 
 test "a line whose every slide lasts over 0.3 s is never credited with a break" {

@@ -1,5 +1,5 @@
 import random
-import ./samples { through }
+import ./drawings { through }
 
 fn corners_of(line: [Int]) -> List<Int> {
   List.filled_by(line.size, tick => tick).filter(tick => is_corner(line, tick))

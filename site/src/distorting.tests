@@ -3,12 +3,16 @@
 import random
 import test_tabs { css, wait }
 import ./call { Call }
+import ./drawings {
+  arcs_through, corners_of_call, curved_and_straight, rough_corners, through, with_late_landings,
+  with_move_scaled,
+}
 import ./playing { SilentSpeaker, record, review_on_page, scores }
 import ./review { Review }
 import ./reviewer { review_across_gaps, review_line }
 import ./samples {
-  any_call, arcs_through, break_up, corners_of_call, curved_and_straight, ear_missing, fall, hold,
-  pack_of_calls, rise, rough_corners, through, turns_of, two_rises, with_late_landings, wolf_or_pup,
+  any_call, break_up, ear_missing, fall, has_breaks_together, hold, pack_of_calls, rise, turns_of,
+  two_rises, wolf_or_pup,
 }
 import ./sketch { Seams }
 import ./voice { Speaker }
@@ -95,11 +99,9 @@ test "a curve inside a slide costs nothing but shape" {
 test "whichever move is halved or doubled, the line is cut at its corners and all of it is ticked" {
   set_time_limit(120s)
   for call in pack_of_calls(each(0..4), ear_missing([0, 0, 2, 2])) {
-    sung = corners_of_call(call)
     for index in turns_of(call) {
-      change = sung[index + 1].1 - sung[index].1
-      for extra in [-change / 2, change] {
-        corners = sung[..=index] + sung[index + 1..].map(((tick, pitch)) => (tick, pitch + extra))
+      for percent in [50, 200] {
+        corners = with_move_scaled(corners_of_call(call), index, percent)
         line = through(corners)
         review = review_line(call, line)
         expect_judged_by_corners(call, review, corners, line.size - 1)
@@ -130,13 +132,9 @@ test "an exact copy is plain and cut at the call's joints, unless two breaks com
 ) {
   var rng = random.new(seed)
   call = any_call(edit rng)
-  has_breaks_together = any index in 1..call.moves.size {
-    call.moves[index - 1].kind.is_break and call.moves[index].kind.is_break
-  }
-
   for line in curved_and_straight(call) {
     review = review_line(call, line)
-    expect review.ticks_all() and (review.is_plain or has_breaks_together)
+    expect review.ticks_all() and (review.is_plain or has_breaks_together(call.moves))
     if review.is_plain { expect review.cuts == call.joints() }
   }
 }

@@ -1,9 +1,10 @@
 import test_tabs { BrowserTab, css, wait }
 import ./call { Call }
+import ./drawings { through }
 import ./playing {
   SilentSpeaker, forgotten_break, last_played, ready_to_draw, review_on_page, smoothed_break,
 }
-import ./samples { classic, climbing, fall, rise, through }
+import ./samples { classic, climbing, fall, rise }
 import ./voice { Speaker }
 
 with test_tabs, Speaker = SilentSpeaker {}

@@ -1,5 +1,6 @@
 import random
-import ./samples { any_call, attempt_at, through, traced }
+import ./drawings { attempt_at, through, traced }
+import ./samples { any_call }
 
 test "any scribble's aligned points are in the sky, and so are its call's" (seed: u32) {
   var rng = random.new(seed)

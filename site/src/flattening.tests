@@ -2,19 +2,14 @@
 import random
 import test_tabs { css, role }
 import ./call { Call }
+import ./drawings {
+  blames_only, curved_and_straight, drawn_by_hand, line_with_move_scaled, verdicts,
+}
 import ./ear { Ear }
 import ./playing { SilentSpeaker, corners_heard, last_played, name_of_step, review_on_page }
 import ./reviewer { review_line }
-import ./samples {
-  any_call, blames_only, break_up, classic, drawn_by_hand, fall, hold, pack_of_calls, rise,
-  slides_of, through,
-}
-import ./verdict { Verdict }
+import ./samples { any_call, break_up, classic, fall, hold, pack_of_calls, rise, slides_of }
 import ./voice { Speaker }
-
-fn verdicts(call: Call, corners: [(Int, Int)], lifts: [Int] = []) -> List<Verdict> {
-  review_line(call, through(corners), lifts: lifts).notes.map(note => note.verdict)
-}
 
 test "a level rise before a break is the only miss, and the record and the next call follow"
     with test_tabs, Speaker = SilentSpeaker {} {
@@ -97,16 +92,11 @@ test "a rise that's nearly level is flattened" {
 
 // Each slide in turn is drawn level, with the others curved like the wolf's and then straight.
 fn expect_each_level_slide_is_blamed(call: Call, height: Int) {
-  (sung, joints) = (call.contour(), call.joints())
   for level in slides_of(call) {
-    var curved: List<Int> = [height]
-    for tick in 1..sung.size {
-      step = if joints[level] < tick <= joints[level + 1] { 0 } else { sung[tick] - sung[tick - 1] }
-      curved.push(curved[tick - 1] + step)
+    for pitches in curved_and_straight(call) {
+      line = line_with_move_scaled(call, pitches, level, 0)
+      expect blames_only(review_line(call, line.map(pitch => pitch + height)), level)
     }
-
-    expect blames_only(review_line(call, curved), level)
-    expect blames_only(review_line(call, through(joints.map(tick => (tick, curved[tick])))), level)
   }
 }
 

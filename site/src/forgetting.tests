@@ -2,14 +2,17 @@
 import random
 import test_tabs { css, role }
 import ./call { Call }
+import ./drawings {
+  attempt_at, blames_only, cents_in, corners_drawn, curved_and_straight, drawn_by_hand,
+  gaps_in_holds, through, traced,
+}
 import ./ear { Ear }
-import ./playing { SilentSpeaker, review_on_page }
+import ./playing { SilentSpeaker, forgotten_break, review_on_page }
 import ./review { shortest_drawing }
 import ./reviewer { review_line }
 import ./samples {
-  any_call, attempt_at, blames_only, break_down, break_up, classic, curved_and_straight,
-  drawn_by_hand, ear_missing, fall, gaps_in_holds, hold, pack_of_calls, rise, through, traced,
-  turns_of,
+  any_call, break_down, break_up, classic, climbing, ear_missing, fall, has_breaks_together, hold,
+  pack_of_calls, rise, turns_of,
 }
 import ./voice { Speaker }
 
@@ -67,8 +70,7 @@ test "a fall that's only small is ticked, and wins" with test_tabs, Speaker = Si
 
 test "a break that's left out between two holds is the only miss, and wins no wolf"
     with test_tabs, Speaker = SilentSpeaker {} {
-  call = Call { start: 3, moves: [rise(7, 31), hold(17), break_up(5), hold(31), rise(7, 31)] }
-  tab = review_on_page(call, [[(2, 300), (33, 1000), (81, 1000), (112, 1700)]])
+  tab = review_on_page(climbing(), [forgotten_break])
   expect tab.texts(css(".remark")) == [
     "You drew 7 semitones in 1.2 s",
     "You held for 0.7 s",
@@ -100,13 +102,11 @@ test "a break that's drawn as a slide is smoothed, and wins"
 
 // Whether what's left without this move begins or ends with a break, or has two together.
 fn leaves_a_guess(call: Call, left_out: Int) -> Bool {
-  breaks = (call.moves[..left_out] + call.moves[left_out + 1..]).map(move => move.kind.is_break)
-  breaks[0]
-    or breaks[breaks.size - 1]
-    or any index in 1..breaks.size { breaks[index - 1] and breaks[index] }
+  rest = call.moves[..left_out] + call.moves[left_out + 1..]
+  rest[0].kind.is_break or rest[rest.size - 1].kind.is_break or has_breaks_together(rest)
 }
 
-fn closed_up(pitches: [Int], from: Int, to: Int) -> List<Int> {
+fn without_stretch(pitches: [Int], from: Int, to: Int) -> List<Int> {
   pitches[..from] + pitches[to..].map(pitch => pitch - pitches[to] + pitches[from])
 }
 
@@ -114,7 +114,7 @@ fn expect_each_forgotten_move_is_blamed(call: Call, height: Int) {
   joints = call.joints()
   for left_out in turns_of(call) {
     for pitches in curved_and_straight(call) {
-      line = closed_up(pitches, joints[left_out], joints[left_out + 1])
+      line = without_stretch(pitches, joints[left_out], joints[left_out + 1])
       if line.size < shortest_drawing { continue }
       review = review_line(call, line.map(pitch => pitch + height))
       expect not review.is_good_copy()
@@ -155,21 +155,14 @@ test "a move that an unsteady hand leaves out is nearly always the only one blam
   expect named * 100 >= tries * 96 and won * 100 <= tries
 }
 
-// Draws a call straight and true, but for one move, which is given this many ticks and cents.
-fn redrawn(call: Call, changed: Int, ticks: Int, cents: Int) -> List<Int> {
-  var corners: List<(Int, Int)> = [(0, 0)]
-  for index, move in call.moves {
-    (tick, pitch) = corners[index]
-    corners.push(
-      if index == changed {
-        (tick + ticks, pitch + move.kind.direction * cents)
-      } else {
-        (tick + move.ticks, pitch + move.kind.direction * move.semitones * 100)
-      }
-    )
-  }
-
-  through(corners)
+// Draws a call straight and true, but gives one move this many ticks and this percentage of its
+// size.
+fn redrawn(call: Call, changed: Int, ticks: Int, percent: Int) -> List<Int> {
+  through(corners_drawn(call, (index, move) => if index == changed {
+    (ticks, cents_in(move, percent: percent))
+  } else {
+    (move.ticks, cents_in(move))
+  }))
 }
 
 test "a move that's half its size, or a break that's a slide, is never taken for a forgotten one" {
@@ -177,11 +170,11 @@ test "a move that's half its size, or a break that's a slide, is never taken for
   for call in pack_of_calls(each(0..4), ear_missing([0, 0, 3, 3])) {
     for index in turns_of(call) {
       move = call.moves[index]
-      small = review_line(call, redrawn(call, index, move.ticks, move.semitones * 50))
+      small = review_line(call, redrawn(call, index, move.ticks, 50))
       expect small.left_out is none
       if not move.kind.is_break { continue }
       for ticks in [8, 14, 20] {
-        review = review_line(call, redrawn(call, index, ticks, move.semitones * 100))
+        review = review_line(call, redrawn(call, index, ticks, 100))
         expect review.notes[index].verdict == :smoothed and review.is_good_copy()
       }
     }
@@ -206,7 +199,7 @@ test "wherever the pen is lifted in the holds, the move that's left out is the o
   for call in pack_of_calls(each(0..6), Ear()) {
     (sung, joints) = (call.contour(), call.joints())
     for left_out in turns_of(call).filter(index => not leaves_a_guess(call, index)) {
-      line = closed_up(sung, joints[left_out], joints[left_out + 1])
+      line = without_stretch(sung, joints[left_out], joints[left_out + 1])
       for gap in [2, 12] {
         review = attempt_at(call, traced(line, gaps_in_holds(line, gap))).review
         expect blames_only(review, left_out) and not review.is_good_copy()

@@ -2,12 +2,12 @@
 import random { Rng }
 import test_tabs { css }
 import ./call { Call }
+import ./drawings {
+  attempt_at, corners_of_call, curved_and_straight, through, traced, with_move_scaled,
+}
 import ./playing { SilentSpeaker, review_on_page }
 import ./review { Review }
-import ./samples {
-  attempt_at, break_up, corners_of_call, curved_and_straight, fall, hold, rise, slides_of, through,
-  traced, wolf_or_pup,
-}
+import ./samples { break_up, fall, hold, rise, slides_of, wolf_or_pup }
 import ./voice { Speaker }
 
 fn hold_first() -> Call {
@@ -82,10 +82,8 @@ test "hooks cost no tick in a line that has one slide level either" {
   var rng = random.new(each(0..4))
   for _ in 0..20 {
     call = wolf_or_pup(edit rng)
-    sung = corners_of_call(call)
     for level in slides_of(call) {
-      lost = sung[level + 1].1 - sung[level].1
-      corners = sung[..=level] + sung[level + 1..].map(((tick, pitch)) => (tick, pitch - lost))
+      corners = with_move_scaled(corners_of_call(call), level, 0)
       review = review_with_hooks(call, through(corners), landings(call), edit rng)
       expect (call, level, review.marks_only(level, :flattened)) == (call, level, true)
     }

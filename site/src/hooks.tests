@@ -1,4 +1,4 @@
-import ./samples { through }
+import ./drawings { through }
 
 test "a hook is straightened, along with the gap that holds it" {
   hooked = through([(0, 0), (8, 0), (10, 100), (13, 100), (14, 500), (24, 900), (25, 840)])

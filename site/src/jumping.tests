@@ -3,14 +3,14 @@ import json
 import random
 import test_tabs { css, wait }
 import ./call { Call }
+import ./drawings { attempt_at, corners_of_call, through, traced }
 import ./night { SavedNight }
 import ./playing {
   SilentSpeaker, corners_heard, draw, open_with_tarn, record, review_on_page, scores,
 }
 import ./reviewer { review_line }
 import ./samples {
-  any_call, arch, attempt_at, corners_of_call, ear_missing, fall, hold, pack_of_calls, rise,
-  slides_of, through, traced, two_rises, wolf_or_pup,
+  any_call, arch, ear_missing, fall, hold, pack_of_calls, rise, slides_of, two_rises, wolf_or_pup,
 }
 import ./voice { Speaker }
 

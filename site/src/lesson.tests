@@ -1,5 +1,5 @@
+import ./drawings { through, traced }
 import ./ear { features }
-import ./samples { through, traced }
 
 fn copy_of(call: Call) -> Sketch { traced(call.contour(), []) }
 

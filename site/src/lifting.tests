@@ -1,10 +1,9 @@
 // A pen that's lifted for a break seldom comes down just where it left off.
 import test_tabs { css }
 import ./call { Call }
+import ./drawings { attempt_at }
 import ./playing { SilentSpeaker, draw, ready_to_draw, review_on_page, scores }
-import ./samples {
-  attempt_at, break_down, break_up, ear_missing, fall, hold, pack_of_calls, rise, two_rises,
-}
+import ./samples { break_down, break_up, ear_missing, fall, hold, pack_of_calls, rise, two_rises }
 import ./sketch { Sketch, Spot }
 import ./voice { Speaker }
 

@@ -1,5 +1,6 @@
+import ./drawings { attempt_at, traced }
 import ./reviewer { review_line }
-import ./samples { attempt_at, break_down, break_up, fall, hold, rise, traced }
+import ./samples { break_down, break_up, fall, hold, rise }
 
 fn caller_of(night: Night) -> Wolf { night.caller else panic("no wolf is calling") }
 

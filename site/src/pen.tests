@@ -1,9 +1,8 @@
-import test_tabs { css, wait }
+import test_tabs { css }
+import ./drawings { through }
 import ./playing {
   SilentSpeaker, draw, last_played, line, open_with_tarn, point, prompt, ready_to_draw,
 }
-import ./samples { through }
-import ./voice { Voice }
 
 with test_tabs, Speaker = SilentSpeaker {}
 

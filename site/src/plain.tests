@@ -1,4 +1,5 @@
-import ./samples { arcs_through, classic, fall, rise, through }
+import ./drawings { arcs_through, through }
+import ./samples { classic, fall, rise }
 
 fn cuts_of(corners: [(Int, Int)]) -> List<Int>? { plain_cuts(classic(), through(corners)) }
 

@@ -3,6 +3,7 @@
 import json
 import test_tabs { BrowserTab, css, open_blank_tab, wait }
 import ./call { Call }
+import ./drawings { with_move_scaled }
 import ./ear { Ear }
 import ./night { Night, SavedNight, Wolf }
 import ./reviewer { review_line }
@@ -144,10 +145,8 @@ pub table name_of_step(cents: Int) -> Str {
 pub fn answer_pup(tab: BrowserTab, is_level: Bool = false) -> Int {
   wait(3.5s)
   corners = corners_heard()
-  cents = corners[2].1 - corners[1].1
-  lost = if is_level { cents } else { 0 }
-  answer(tab, corners[..2] + corners[2..].map(((tick, pitch)) => (tick, pitch - lost)))
-  cents
+  answer(tab, with_move_scaled(corners, 1, if is_level { 0 } else { 100 }))
+  corners[2].1 - corners[1].1
 }
 
 // Answers some pups in turn, with a level middle move for each "_" and an exact copy for each "/".

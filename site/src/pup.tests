@@ -1,6 +1,9 @@
 import random
+import ./drawings {
+  attempt_at, corners_drawn, corners_of_call, curved_and_straight, drawn_by_hand, through, traced,
+  with_move_scaled,
+}
 import ./ear { features }
-import ./samples { attempt_at, curved_and_straight, drawn_by_hand, through, traced }
 import ./verdict { Verdict }
 
 // Some calls for each size of middle move that a lesson has.
@@ -32,11 +35,9 @@ test "an exact copy of a pup has its middle move ticked" {
 test "a middle move that's drawn level or the wrong way is never ticked" {
   set_time_limit(120s)
   for call in calls_around(features[each(0..4)]) {
-    (sung, joints) = (call.contour(), call.joints())
-    change = sung[joints[2]] - sung[joints[1]]
-    for lost in [change, 2 * change] {
-      corners = joints.map(tick => (tick, sung[tick] - if tick > joints[1] { lost } else { 0 }))
-      expect (call, lost, middle_verdict(call, through(corners)) == :caught) == (call, lost, false)
+    for percent in [0, -100] {
+      line = through(with_move_scaled(corners_of_call(call), 1, percent))
+      expect (call, percent, middle_verdict(call, line) == :caught) == (call, percent, false)
     }
   }
 }
@@ -50,15 +51,11 @@ test "a hand that's off by up to a fifth has its middle move ticked" {
 
 // An arrow draws two semitones in eight ticks, or a break of six.
 fn drawn_by_keys(call: Call) -> List<Int> {
-  var corners: List<(Int, Int)> = [(0, 1000)]
-  for move in call.moves {
-    (tick, pitch) = corners[corners.size - 1]
+  through(corners_drawn(call, (_, move) => {
     presses = if move.kind == :hold { move.ticks / 8 } else { move.semitones / 2 }
     (ticks, cents) = if move.kind.is_break { (1, 600) } else { (8 * presses, 200 * presses) }
-    corners.push((tick + ticks, pitch + cents * move.kind.direction))
-  }
-
-  through(corners)
+    (ticks, cents * move.kind.direction)
+  }))
 }
 
 test "the keys can catch a middle move of any size" {

@@ -2,13 +2,11 @@
 import random
 import test_tabs { css }
 import ./call { Call }
+import ./drawings { attempt_at, curved_and_straight, gaps_in_holds, traced }
 import ./ear { Ear }
 import ./overlay { retraces }
 import ./playing { SilentSpeaker, review_on_page, scores }
-import ./samples {
-  any_call, attempt_at, break_down, break_up, curved_and_straight, fall, gaps_in_holds, hold,
-  pack_of_calls, rise, traced,
-}
+import ./samples { any_call, break_down, break_up, fall, hold, pack_of_calls, rise }
 import ./voice { Speaker }
 
 test "an old call with a gap in its hold wins nothing" with test_tabs, Speaker = SilentSpeaker {} {

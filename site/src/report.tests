@@ -1,10 +1,11 @@
 import test_tabs { BrowserTab, css, wait }
 import ./call { Call }
+import ./drawings { through }
 import ./playing {
   SilentSpeaker, answer, draw, last_played, line, point, prompt, ready_to_draw, reversed_break,
   scores, tarns_corners,
 }
-import ./samples { classic, fall, hold, rise, soaring, through }
+import ./samples { classic, fall, hold, rise, soaring }
 import ./voice { Speaker, Voice }
 
 with test_tabs, Speaker = SilentSpeaker {}

@@ -2,14 +2,18 @@
 import random
 import test_tabs { css, role }
 import ./call { Call }
+import ./drawings {
+  attempt_at, blames_only, cents_in, curved_and_straight, drawn_by_hand, gaps_in_holds,
+  line_with_move_scaled, traced, with_late_landings,
+}
 import ./ear { Ear, features }
 import ./playing { SilentSpeaker, corners_heard, last_played, name_of_step, review_on_page }
 import ./pup { pup_call }
 import ./review { Review }
 import ./reviewer { review_line }
 import ./samples {
-  any_call, attempt_at, blames_only, break_down, break_up, curved_and_straight, drawn_by_hand,
-  ear_missing, fall, gaps_in_holds, hold, pack_of_calls, rise, traced, turns_of, with_late_landings,
+  any_call, break_down, break_up, ear_missing, fall, has_breaks_together, hold, pack_of_calls, rise,
+  turns_of,
 }
 import ./voice { Speaker }
 
@@ -72,17 +76,6 @@ test "a reversed opening fall is the only miss" with test_tabs, Speaker = Silent
   expect tab.texts(css(".leftover")) == [] and tab.is_visible("Your pack 0 of 8")
 }
 
-// A line that goes the wrong way between two ticks, and is otherwise the same.
-fn turned_over(pitches: [Int], from: Int, to: Int) -> List<Int> {
-  var line: List<Int> = [pitches[0]]
-  for tick in 1..pitches.size {
-    step = pitches[tick] - pitches[tick - 1]
-    line.push(line[tick - 1] + if from < tick <= to { -step } else { step })
-  }
-
-  line
-}
-
 // Whether this move is the one miss and the others are ticked. It has to be marked reversed, unless
 // it's a slide that has merged with one beside it.
 fn blames_reversal(review: Review, reversed: Int) -> Bool {
@@ -90,32 +83,26 @@ fn blames_reversal(review: Review, reversed: Int) -> Bool {
   neighbors = [kinds.get(reversed - 1), kinds.get(reversed + 1)]
   has_merged = (kinds[reversed] == :rise and neighbors.has(:fall))
     or (kinds[reversed] == :fall and neighbors.has(:rise))
-  (has_merged and blames_only(review, reversed)) or every index, note in review.notes {
-    note.verdict == if index == reversed { :reversed } else { :caught }
-  }
+  (has_merged and blames_only(review, reversed))
+    or blames_only(review, reversed, verdict: :reversed)
 }
 
 fn expect_each_reversal_is_blamed(call: Call, height: Int) {
-  (joints, moves) = (call.joints(), call.moves)
-  has_breaks_together = any index in 1..moves.size {
-    moves[index - 1].kind.is_break and moves[index].kind.is_break
-  }
-
   for reversed in turns_of(call) {
     for pitches in curved_and_straight(call) {
-      line = turned_over(pitches, joints[reversed], joints[reversed + 1])
+      line = line_with_move_scaled(call, pitches, reversed, -100)
       review = review_line(call, line.map(pitch => pitch + height))
       expect not review.is_good_copy()
 
       // No wolf or pup sings two breaks together, and one reversed makes them a single jump.
-      if has_breaks_together { continue }
+      if has_breaks_together(call.moves) { continue }
       expect (call, reversed, blames_reversal(review, reversed)) == (call, reversed, true)
-      expect (review.cuts[0], review.cuts[moves.size]) == (0, line.size - 1)
+      expect (review.cuts[0], review.cuts[call.moves.size]) == (0, line.size - 1)
 
       // The distance is quoted in whole semitones.
-      (note, move) = (review.notes[reversed], moves[reversed])
+      note = review.notes[reversed]
       if note.verdict == :reversed {
-        expect (note.drawn_cents + move.kind.direction * move.semitones * 100).abs() < 50
+        expect (note.drawn_cents + cents_in(call.moves[reversed])).abs() < 50
       }
     }
   }
@@ -148,9 +135,8 @@ test "whichever move of any call is reversed, it alone is blamed, and no wolf is
 test "a reversed move is the only one blamed, though the pen is lifted in the holds or lands late" {
   set_time_limit(120s)
   for call in pack_of_calls(each(0..4), ear_missing([0, 0, 3, 3])) {
-    (sung, joints) = (call.contour(), call.joints())
     for reversed in turns_of(call) {
-      line = turned_over(sung, joints[reversed], joints[reversed + 1])
+      line = line_with_move_scaled(call, call.contour(), reversed, -100)
 
       // Three gaps of three ticks still leave the longest call inside the sky.
       for (pitches, gaps) in [(line, gaps_in_holds(line, 12)), with_late_landings(line, 3)] {

@@ -1,14 +1,11 @@
 import ./call { Call }
+import ./drawings { through, verdicts }
 import ./reviewer { review_line }
-import ./samples { break_down, classic, rise, through }
+import ./samples { break_down, classic, rise }
 
 fn scores(drawing: [Int]) -> (Int, Int, Int) {
   review = review_line(classic(), drawing)
   (review.shape, review.range, review.timing)
-}
-
-fn verdicts(corners: [(Int, Int)]) -> List<Verdict> {
-  review_line(classic(), through(corners)).notes.map(note => note.verdict)
 }
 
 test "an exact copy scores full marks at any height" (cents: i16) {
@@ -34,7 +31,8 @@ test "a copy that's half as long loses a quarter of its timing" {
 }
 
 test "a flat line flattens everything but the hold" {
-  expect verdicts([(0, 900), (100, 900)]) == [:flattened, :caught, :flattened, :flattened]
+  expect verdicts(classic(), [(0, 900), (100, 900)])
+    == [:flattened, :caught, :flattened, :flattened]
   expect scores(through([(0, 900), (100, 900)])).1 == 0
 }
 
@@ -45,22 +43,22 @@ test "an upside-down copy reverses everything but the hold" {
 }
 
 test "one mistake is pinned on its own move" {
-  expect verdicts([(0, 700), (30, 1700), (59, 1700), (60, 2200), (100, 1500)])
+  expect verdicts(classic(), [(0, 700), (30, 1700), (59, 1700), (60, 2200), (100, 1500)])
     == [:caught, :caught, :reversed, :caught]
-  expect verdicts([(0, 700), (30, 1700), (59, 1700), (60, 1200), (100, 1150)])
+  expect verdicts(classic(), [(0, 700), (30, 1700), (59, 1700), (60, 1200), (100, 1150)])
     == [:caught, :caught, :caught, :flattened]
-  expect verdicts([(0, 700), (1, 1700), (59, 1700), (60, 1200), (100, 500)])
+  expect verdicts(classic(), [(0, 700), (1, 1700), (59, 1700), (60, 1200), (100, 500)])
     == [:jumped, :caught, :caught, :caught]
-  expect verdicts([(0, 700), (30, 1700), (50, 1700), (64, 1200), (100, 500)])
+  expect verdicts(classic(), [(0, 700), (30, 1700), (50, 1700), (64, 1200), (100, 500)])
     == [:caught, :caught, :smoothed, :caught]
-  expect verdicts([(0, 700), (30, 2000), (59, 1600), (60, 1100), (100, 500)])
+  expect verdicts(classic(), [(0, 700), (30, 2000), (59, 1600), (60, 1100), (100, 500)])
     == [:caught, :drifted, :caught, :caught]
-  expect verdicts([(0, 700), (40, 1700), (41, 1200), (100, 500)])
+  expect verdicts(classic(), [(0, 700), (40, 1700), (41, 1200), (100, 500)])
     == [:caught, :skipped, :caught, :caught]
 }
 
 test "the tremor in a flat line isn't taken for a move" {
-  shaky = verdicts([(0, 900), (30, 980), (59, 980), (60, 940), (100, 890)])
+  shaky = verdicts(classic(), [(0, 900), (30, 980), (59, 980), (60, 940), (100, 890)])
   expect shaky == [:flattened, :caught, :flattened, :flattened]
 }
 

@@ -1,14 +1,11 @@
-// Calls and drawings that several files' tests share.
+// Calls and ears that several files' tests share.
 import random { Rng }
-import ./attempt { Attempt }
 import ./call { Call, Kind, Move, most_moves }
 import ./composer { fresh_call }
 import ./contour { sky_ticks, ticks_per_second }
 import ./ear { Ear, features }
-import ./night { Wolf }
 import ./pup { pup_call }
-import ./review { Note, Review }
-import ./sketch { Sketch, Spot }
+import ./review { Note }
 import ./verdict { Verdict }
 
 pub fn rise(semitones: Int, ticks: Int) -> Move { Move { kind: :rise, semitones, ticks } }
@@ -44,89 +41,6 @@ pub fn arch() -> Call {
 // A break down comes between its two rises.
 pub fn two_rises() -> Call {
   Call { start: 10, moves: [rise(9, 48), break_down(4), rise(7, 60)] }
-}
-
-// A drawing made of straight lines between corners, each of which is a tick and a pitch.
-pub fn through(corners: [(Int, Int)]) -> List<Int> {
-  var pitches: List<Int> = [corners[0].1]
-  for index in 1..corners.size {
-    ((start, from), (end, to)) = (corners[index - 1], corners[index])
-    for tick in 1..=end - start { pitches.push(from + (to - from) * tick / (end - start)) }
-  }
-
-  pitches
-}
-
-// The same, but in arcs that have gone this percentage of the way at half time.
-pub fn arcs_through(corners: [(Int, Int)], percent: Int) -> List<Int> {
-  var pitches = through(corners)
-  for index in 1..corners.size {
-    ((start, from), (end, to)) = (corners[index - 1], corners[index])
-    for tick in start..end {
-      (gone, left, ticks) = (tick - start, end - tick, end - start)
-      pitches[tick - corners[0].0] =
-        from + (to - from) * gone * (25 * ticks + (percent - 50) * left) / (25 * ticks * ticks)
-    }
-  }
-
-  pitches
-}
-
-// The ticks and pitches at which a call's moves begin and end.
-pub fn corners_of_call(call: Call) -> List<(Int, Int)> {
-  sung = call.contour()
-  call.joints().map(tick => (tick, sung[tick]))
-}
-
-// The pitches that a wolf sings, and the same corners joined by straight lines.
-pub fn curved_and_straight(call: Call) -> List<List<Int>> {
-  [call.contour(), through(corners_of_call(call))]
-}
-
-// Inks every tick of a line but for those in `gaps`, which the pen is lifted over. It's lifted to
-// reach those in `lifts` too.
-pub fn traced(pitches: [Int], gaps: [Int], lifts: [Int] = []) -> Sketch {
-  var ink = Sketch()
-  for tick, pitch in pitches {
-    if gaps.has(tick) or lifts.has(tick) { ink.begin_stroke() }
-    if not gaps.has(tick) {
-      ink = ink.with_line(Spot { tick, pitch }, Spot { tick, pitch })
-    }
-  }
-
-  ink
-}
-
-// The ticks to skip so that the pen only touches down once after each `gap` ticks of a hold.
-pub fn gaps_in_holds(pitches: [Int], gap: Int) -> List<Int> {
-  var gaps = List<Int>(), skipped = 0
-  for tick in 1..pitches.size - 1 {
-    is_skipped = skipped < gap and pitches[tick - 1] == pitches[tick] == pitches[tick + 1]
-    skipped = if is_skipped { skipped + 1 } else { 0 }
-    if is_skipped { gaps.push(tick) }
-  }
-
-  gaps
-}
-
-// The line with the pen in the air for `gap` ticks before each break, and the ticks that it skips.
-pub fn with_late_landings(pitches: [Int], gap: Int) -> (List<Int>, List<Int>) {
-  var line: List<Int> = [pitches[0]], gaps = List<Int>()
-  for tick in 1..pitches.size {
-    if (pitches[tick] - pitches[tick - 1]).abs() >= 300 {
-      gaps.extend(List.filled_by(gap, index => line.size + index))
-      line.grow_by(gap, pitches[tick - 1])
-    }
-
-    line.push(pitches[tick])
-  }
-
-  (line, gaps)
-}
-
-pub fn attempt_at(call: Call, ink: Sketch, known: [Call] = []) -> Attempt {
-  pack = known.map(song => Wolf { name: "Moss", call: song })
-  Attempt.of(Wolf { name: "Tarn", call }, ink, pack) else panic("the line is too short")
 }
 
 pub fn ear_after(tries: [(Move, Verdict)]) -> Ear {
@@ -166,19 +80,6 @@ pub fn wolf_or_pup(edit rng: Rng) -> Call {
   pup_call(edit rng, features[rng.below(4)], rng.between(3, 9), [])
 }
 
-// The corners of a line that has every move, with each size and length wrong by up to half.
-pub fn rough_corners(call: Call, edit rng: Rng) -> List<(Int, Int)> {
-  var corners: List<(Int, Int)> = [(0, 0)]
-  for index, move in call.moves {
-    (tick, pitch) = corners[index]
-    ticks = max(move.ticks * rng.between(50, 150) / 100, 1)
-    cents = move.kind.direction * move.semitones * rng.between(50, 150)
-    corners.push((tick + ticks, pitch + cents))
-  }
-
-  corners
-}
-
 // Any call that can be sung, leaning toward the smallest, largest and quickest moves.
 pub fn any_call(edit rng: Rng) -> Call {
   loop {
@@ -210,41 +111,8 @@ pub fn slides_of(call: Call) -> List<Int> {
     .filter(index => call.moves[index].kind is :rise | :fall)
 }
 
-// Whether one move is flattened, and all the others are ticked.
-pub fn blames_only(review: Review, missed: Int) -> Bool {
-  every index, note in review.notes {
-    note.verdict == if index == missed { :flattened } else { :caught }
+pub fn has_breaks_together(moves: [Move]) -> Bool {
+  any index in 1..moves.size {
+    moves[index - 1].kind.is_break and moves[index].kind.is_break
   }
-}
-
-// Draws straight from corner to corner with a tremor, and gets each move's size and length wrong by
-// up to a fifth. The move at `reversed` goes the wrong way, the one at `level` goes no more than a
-// semitone either way, and the one at `left_out` isn't drawn.
-pub fn drawn_by_hand(
-  call: Call,
-  seed: Int,
-  reversed: Int? = none,
-  level: Int? = none,
-  left_out: Int? = none,
-) -> List<Int> {
-  var rng = random.new(seed), corners: List<(Int, Int)> = [(0, 0)]
-  for index, move in call.moves {
-    if index == left_out { continue }
-    (tick, pitch) = corners[corners.size - 1]
-    ticks = if move.kind.is_break {
-      rng.between(1, 4)
-    } else {
-      move.ticks * rng.between(80, 120) / 100
-    }
-
-    cents = if index == level {
-      rng.between(-100, 100)
-    } else {
-      move.kind.direction * move.semitones * rng.between(80, 120)
-    }
-
-    corners.push((tick + ticks, if index == reversed { pitch - cents } else { pitch + cents }))
-  }
-
-  through(corners).map(pitch => pitch + rng.between(-15, 15))
 }

@@ -1,16 +1,11 @@
 import test_tabs { css }
 import ./call { Call }
+import ./drawings { cents_in, corners_drawn, corners_of_call, through, verdicts }
 import ./ear { Ear }
 import ./playing { SilentSpeaker, review_on_page, scores }
 import ./reviewer { review_line }
-import ./samples {
-  break_down, break_up, fall, hold, pack_of_calls, rise, soaring, through, two_rises,
-}
+import ./samples { break_down, break_up, fall, hold, pack_of_calls, rise, soaring, two_rises }
 import ./voice { Speaker }
-
-fn verdicts(call: Call, corners: [(Int, Int)]) -> List<Verdict> {
-  review_line(call, through(corners)).notes.map(note => note.verdict)
-}
 
 test "the end of a straight rise isn't the break that follows it" {
   review = review_line(soaring(), through([(2, 300), (22, 1500), (62, 1500), (107, 600)]))
@@ -61,15 +56,11 @@ fn each_call_with_rise_and_break() -> Call {
 test "no stretch of an even slide is a break, however quick the slide is" {
   set_time_limit(120s)
   (call, slide_ticks) = (each_call_with_rise_and_break(), each(2..=40))
-  var corners: List<(Int, Int)> = [(0, 0)]
-  for move in call.moves {
-    (tick, pitch) = corners[corners.size - 1]
-    match move.kind {
-      :rise => {}
-      :break_up => corners.push((tick + slide_ticks, pitch + 1200))
-      else => corners.push((tick + move.ticks, pitch + move.kind.direction * move.semitones * 100))
-    }
-  }
+  corners = corners_drawn(call, (_, move) => match move.kind {
+    :rise => none
+    :break_up => (slide_ticks, 1200)
+    else => (move.ticks, cents_in(move))
+  })
 
   review = review_line(call, through(corners))
   expect not review.notes.any(note => note.move.kind.is_break and note.verdict == :caught)
@@ -106,7 +97,7 @@ test "wherever a hold is ticked, the line stays within three semitones of where 
     for index, move in call.moves {
       if move.kind != :hold { continue }
       for cents in [-600, -500, -400, 400, 500, 600] {
-        var corners = joints.map(tick => (tick, sung[tick]))
+        var corners = corners_of_call(call)
         corners.insert(index + 1, (joints[index] + move.ticks / 2, sung[joints[index]] + cents))
         drawing = through(corners)
         review = review_line(call, drawing)
