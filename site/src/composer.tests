@@ -3,7 +3,8 @@ import ./drawings { cents_in, corners_drawn, drawn_by_hand, through }
 import ./likeness { differ_for_loading, differ_in_new_wolf_shape }
 import ./reviewer { review_line }
 import ./samples {
-  break_down, break_up, call_for, classic, ear_after, ear_missing, fall, hold, pack_of_calls, rise,
+  break_down, break_up, call_for, classic, ear_after, ear_missing, fall, has_breaks_together, hold,
+  pack_of_calls, rise,
 }
 
 test "the same tune, higher, slower or with its hold left out, isn't clearly different" {
@@ -48,6 +49,18 @@ test "whatever the weakness, a whole pack's calls are found, and fit in the sky"
   for call in pack_of_calls(each(0..12), ear_after([(weak_move, :reversed)])) {
     expect call.contour().size <= sky_ticks
     expect call.contour().all(pitch => 0 < pitch < sky_cents)
+  }
+}
+
+// Every wolf's call is one of these proposals.
+test "no wolf sings two breaks together, whatever is missed and however long its call" (seed: u32) {
+  var rng = random.new(seed)
+  ear = ear_missing(List.filled_by(4, _ => rng.between(0, 6)))
+  for move_count in 3..=most_moves {
+    for _ in 0..20 {
+      call = propose(edit rng, move_count, ear) else continue
+      expect not has_breaks_together(call.moves)
+    }
   }
 }
 

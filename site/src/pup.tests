@@ -4,6 +4,7 @@ import ./drawings {
   with_move_scaled,
 }
 import ./ear { features }
+import ./samples { has_breaks_together }
 import ./verdict { Verdict }
 
 // Some calls for each size of middle move that a lesson has.
@@ -21,6 +22,10 @@ test "a pup's outer moves are every hold or slide that can be beside its middle 
   calls = calls_around(middle)
   expect Set.of(calls.map(call => (call.moves[0].kind, call.moves[2].kind))).size == pairs
   expect Set.of(calls.map(call => call.start)).size > 12
+}
+
+test "no pup sings two breaks together" {
+  for call in calls_around(features[each(0..4)]) { expect not has_breaks_together(call.moves) }
 }
 
 test "an exact copy of a pup has its middle move ticked" {

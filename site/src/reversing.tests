@@ -93,9 +93,6 @@ fn expect_each_reversal_is_blamed(call: Call, height: Int) {
       line = line_with_move_scaled(call, pitches, reversed, -100)
       review = review_line(call, line.map(pitch => pitch + height))
       expect not review.is_good_copy()
-
-      // No wolf or pup sings two breaks together, and one reversed makes them a single jump.
-      if has_breaks_together(call.moves) { continue }
       expect (call, reversed, blames_reversal(review, reversed)) == (call, reversed, true)
       expect (review.cuts[0], review.cuts[call.moves.size]) == (0, line.size - 1)
 
@@ -129,7 +126,11 @@ test "whichever move of any call is reversed, it alone is blamed, and no wolf is
 ) {
   set_time_limit(120s)
   var rng = random.new(seed)
-  expect_each_reversal_is_blamed(any_call(edit rng), height)
+  call = any_call(edit rng)
+
+  // Reversing one of two breaks together makes them a single break. composer.tests and pup.tests
+  // check that no wolf or pup sings such a call.
+  if not has_breaks_together(call.moves) { expect_each_reversal_is_blamed(call, height) }
 }
 
 test "a reversed move is the only one blamed, though the pen is lifted in the holds or lands late" {
