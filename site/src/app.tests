@@ -1,9 +1,6 @@
 import test_tabs { css, open_blank_tab, open_tab, wait }
-import ./playing {
-  SilentSpeaker, answer, corners_heard, draw, last_played, open_with_tarn, ready_to_draw,
-  reversed_break, scores, too_deep,
-}
-import ./samples { classic, shallow }
+import ./playing { SilentSpeaker, answer, corners_heard, last_played, open_with_tarn }
+import ./samples { classic }
 import ./voice { Voice }
 
 with test_tabs, Speaker = SilentSpeaker {}
@@ -41,28 +38,4 @@ test "the game can be played when its save is damaged, or there's no room to sav
   wait(6s)
   answer(tab, corners_heard())
   expect tab.is_visible("Your pack 1 of 8")
-}
-
-test "the page fits the window, and the sky stays still under the pen" {
-  tab = ready_to_draw()
-  tab.resize(each(320, 900), 700)
-  sky = tab.bounding_box(css("#sky"))
-  draw(tab, reversed_break[1..])
-  expect tab.bounding_box(css("#sky")) == sky
-  expect not tab.overflows_horizontally(css("html, header, .controls, aside"))
-  tab.click("Howl back")
-  expect not tab.overflows_horizontally(css("html, header, .controls, aside"))
-}
-
-test "on a phone the review is straight under the buttons, and its scores need no scrolling" {
-  tab = ready_to_draw(call: shallow())
-  tab.resize(390, 760)
-  draw(tab, too_deep)
-  tab.click("Howl back")
-  expect scores(tab) == ["94", "20", "100"]
-  (buttons, review) = (tab.bounding_box(css(".controls")), tab.bounding_box(css("aside")))
-  expect tab.bounding_box(css(".scene")).y == 0.0
-  expect 0.0 <= review.y - (buttons.y + buttons.height) <= 16.0
-  expect tab.bounding_boxes(css(".scores > div")).all(score => score.y + score.height <= 760.0)
-  expect tab.bounding_box(css(".valley")).y >= review.y + review.height
 }

@@ -1,8 +1,11 @@
-// Howling back never scrolls the page, and a long review leaves the sky and its scores in view.
+// The page fits its window. Howling back never scrolls it, and a long review leaves the sky and its
+// scores in view.
 import test_tabs { BrowserTab, css, wait }
 import ./call { Call }
-import ./playing { SilentSpeaker, draw, open_with_tarn, prompt, scores }
-import ./samples { break_down, fall, hold, rise }
+import ./playing {
+  SilentSpeaker, draw, open_with_tarn, prompt, ready_to_draw, reversed_break, scores, too_deep,
+}
+import ./samples { break_down, fall, hold, rise, shallow }
 import ./voice { Speaker }
 
 with test_tabs, Speaker = SilentSpeaker {}
@@ -90,4 +93,28 @@ test "in a window of any size, howling back scrolls nothing and loses nothing fr
   if was_in_view {
     expect is_in_view(tab, ".prompt, .scores, #sky, .controls", height)
   }
+}
+
+test "the page fits the window, and the sky stays still under the pen" {
+  tab = ready_to_draw()
+  tab.resize(each(320, 900), 700)
+  sky = tab.bounding_box(css("#sky"))
+  draw(tab, reversed_break[1..])
+  expect tab.bounding_box(css("#sky")) == sky
+  expect not tab.overflows_horizontally(css("html, header, .controls, aside"))
+  tab.click("Howl back")
+  expect not tab.overflows_horizontally(css("html, header, .controls, aside"))
+}
+
+test "on a phone the review is straight under the buttons, and its scores need no scrolling" {
+  tab = ready_to_draw(call: shallow())
+  tab.resize(390, 760)
+  draw(tab, too_deep)
+  tab.click("Howl back")
+  expect scores(tab) == ["94", "20", "100"]
+  (buttons, review) = (tab.bounding_box(css(".controls")), tab.bounding_box(css("aside")))
+  expect tab.bounding_box(css(".scene")).y == 0.0
+  expect 0.0 <= review.y - (buttons.y + buttons.height) <= 16.0
+  expect tab.bounding_boxes(css(".scores > div")).all(score => score.y + score.height <= 760.0)
+  expect tab.bounding_box(css(".valley")).y >= review.y + review.height
 }

@@ -1,10 +1,8 @@
-// Repeating the call of a wolf that's in the pack never wins a new wolf.
+// Which lines win a wolf. Repeating the call of one that's in the pack never does.
 import random
 import test_tabs { css }
-import ./call { Call }
 import ./drawings { attempt_at, curved_and_straight, gaps_in_holds, traced }
 import ./ear { Ear }
-import ./overlay { retraces }
 import ./playing { SilentSpeaker, review_on_page, scores }
 import ./samples { any_call, break_down, break_up, fall, hold, pack_of_calls, rise }
 import ./voice { Speaker }
