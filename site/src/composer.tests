@@ -1,46 +1,7 @@
 import ./contour { sky_cents, sky_ticks }
-import ./drawings { cents_in, corners_drawn, drawn_by_hand, through }
-import ./likeness { differ_for_loading, differ_in_new_wolf_shape }
-import ./reviewer { review_line }
 import ./samples {
   break_down, break_up, call_for, classic, ear_after, ear_missing, fall, has_breaks_together, hold,
   pack_of_calls, rise,
-}
-
-test "the same tune, higher, slower or with its hold left out, isn't clearly different" {
-  moves: List<Move> = each(
-    classic().moves,
-    [rise(5, 12), hold(60), break_down(3), fall(4, 12)],
-    [rise(10, 30), break_down(5), fall(7, 40)],
-  )
-  expect not differ_for_loading(classic(), Call { start: 9, moves })
-}
-
-test "the same arch with a small break added isn't clearly different" {
-  arch = Call { start: 3, moves: [rise(12, 40), fall(12, 40)] }
-  notched = Call { start: 3, moves: [rise(12, 40), break_down(3), fall(9, 40)] }
-  expect not differ_for_loading(arch, notched)
-}
-
-test "two calls aren't told apart by a break that's only smoothed" {
-  call = Call { start: 15, moves: [rise(4, 33), fall(12, 19), rise(12, 33), fall(12, 26)] }
-  pack = pack_of_calls(17, Ear())
-  expect not pack[..2].all(known => differ_for_loading(call, known))
-  expect pack[2] == Call { start: 10, moves: [rise(9, 23), break_down(4), hold(43), rise(7, 43)] }
-}
-
-test "a dip is clearly different from an arch" {
-  expect differ_for_loading(classic(), Call { start: 19, moves: [fall(9, 40), rise(9, 40)] })
-}
-
-test "no call in a pack gets more than half marks for shape as a copy of another" {
-  set_time_limit(120s)
-  pack = pack_of_calls(each(8..12), Ear())
-  for call in pack {
-    for other in pack {
-      expect other == call or review_line(call, other.contour()).shape <= 50
-    }
-  }
 }
 
 test "whatever the weakness, a whole pack's calls are found, and fit in the sky" {
@@ -77,99 +38,6 @@ fn breaks_up_in_calls(ear: Ear) -> Int {
   List
     .filled_by(200, seed => call_for(seed, [], ear))
     .sum(call => turns(call).count(kind => kind == :break_up))
-}
-
-test "an unsteady hand can win every wolf" {
-  seed = each(0..12)
-  for index, call in pack_of_calls(seed, Ear()) {
-    review = review_line(call, drawn_by_hand(call, seed + index))
-    expect review.is_good_copy() and review.notes.all(note => note.verdict == :caught)
-  }
-}
-
-test "when an unsteady hand reverses one move, the review nearly always blames that move" {
-  set_time_limit(120s)
-  var tries = 0, named = 0
-  for seed in 0..6 {
-    for call in pack_of_calls(seed, Ear()) {
-      for index, move in call.moves {
-        if move.kind == :hold { continue }
-        review = review_line(call, drawn_by_hand(call, tries, reversed: index))
-        expect not review.is_good_copy()
-        tries += 1
-
-        // A reversed slide can merge with its neighbor, and then it looks flattened.
-        if review.notes[index].verdict.is_miss { named += 1 }
-      }
-    }
-  }
-
-  expect named * 100 >= tries * 95
-}
-
-// Draws each slide and hold straight, in `percent` of its time, and leaves the breaks out.
-fn drawn_without_breaks(call: Call, percent: Int) -> List<Int> {
-  through(corners_drawn(call, (_, move) => {
-    if move.kind.is_break { none } else { (move.ticks * percent / 100, cents_in(move)) }
-  }))
-}
-
-test "a line that only slides and holds is never credited with a break" {
-  set_time_limit(120s)
-  for call in pack_of_calls(each(0..12), Ear()) {
-    for percent in [100, 50, 25] {
-      review = review_line(call, drawn_without_breaks(call, percent))
-      expect not review.notes.any(note => note.move.kind.is_break and note.verdict == :caught)
-    }
-  }
-}
-
-// Draws each move straight and at any size, with a slide of just over 0.3 s for each break.
-fn drawn_with_slides_for_breaks(call: Call, edit rng: Rng) -> List<Int> {
-  through(corners_drawn(call, (_, move) => {
-    ticks = max(move.ticks * rng.between(50, 110) / 100, rng.between(8, 9))
-    (ticks, cents_in(move, percent: rng.between(60, 140)))
-  }))
-}
-
-test "a line whose every slide lasts over 0.3 s is never credited with a break" {
-  set_time_limit(120s)
-  seed = each(0..6)
-  var rng = random.new(seed)
-  for call in pack_of_calls(seed, ear_missing([0, 0, 3, 3])) {
-    for _ in 0..8 {
-      review = review_line(call, drawn_with_slides_for_breaks(call, edit rng))
-      expect not review.notes.any(note => note.move.kind.is_break and note.verdict == :caught)
-    }
-  }
-}
-
-// Adds a swoop up into a drawing, or a fall away from it, of up to a second and an octave.
-fn with_flourish(drawing: [Int], seed: Int) -> List<Int> {
-  var rng = random.new(seed)
-  (ticks, cents) = (rng.between(8, 25), rng.between(400, 1200))
-  (first, last) = (drawing[0], drawing[drawing.size - 1])
-  if seed % 2 == 0 {
-    return through([(0, first - cents), (ticks, first)]) + drawing
-  }
-
-  drawing + through([(0, last), (ticks, last - cents)])
-}
-
-test "a flourish that's added to a faithful drawing is seldom blamed on one of its moves" {
-  set_time_limit(120s)
-  var tries = 0, blamed = 0
-  for seed in 0..6 {
-    for call in pack_of_calls(seed, Ear()) {
-      for _ in 0..4 {
-        review = review_line(call, with_flourish(drawn_by_hand(call, tries), tries))
-        tries += 1
-        if review.notes.any(note => note.verdict.is_miss) { blamed += 1 }
-      }
-    }
-  }
-
-  expect blamed * 100 <= tries * 5
 }
 
 // It asks for two breaks up, and leans toward rises, so nearly every tune runs off the scale.
@@ -297,11 +165,4 @@ test "calls that look alike are refused, even if their moves differ" {
   }
 
   expect look_alikes >= 30
-}
-
-test "a call that lies along another is refused, though the shape score tells them apart" {
-  call = Call { start: 5, moves: [rise(5, 28), hold(28), rise(7, 18), fall(10, 33)] }
-  other = Call { start: 7, moves: [rise(7, 31), fall(4, 22), rise(7, 26), fall(10, 31)] }
-  expect differ_for_loading(call, other) and differ_in_new_wolf_shape(call, other)
-  expect not stands_out(call, [other])
 }

@@ -2,10 +2,11 @@
 import random
 import test_tabs { css }
 import ./call { Call }
-import ./drawings { attempt_at, rough_corners, through, traced }
+import ./drawings { attempt_at, drawn_by_hand, rough_corners, through, traced }
+import ./ear { Ear }
 import ./playing { SilentSpeaker, last_played, review_on_page, scores }
 import ./reviewer { review_line }
-import ./samples { arch, break_up, fall, hold, rise, wolf_or_pup }
+import ./samples { arch, break_up, fall, hold, pack_of_calls, rise, wolf_or_pup }
 import ./voice { Speaker }
 
 fn corners_of(line: [Int]) -> List<Int> {
@@ -145,4 +146,32 @@ test "a lead-in that ends with a lift of the pen is an addition, though it goes 
 test "a level lead-in is an addition even before the gentlest of swoops" {
   call = Call { start: 10, moves: [fall(4, 60), break_up(5), fall(4, 29)] }
   expect review_line(call, List.filled(25, 1000) + call.contour()).cuts == [25, 85, 86, 115]
+}
+
+// Adds a swoop up into a drawing, or a fall away from it, of up to a second and an octave.
+fn with_flourish(drawing: [Int], seed: Int) -> List<Int> {
+  var rng = random.new(seed)
+  (ticks, cents) = (rng.between(8, 25), rng.between(400, 1200))
+  (first, last) = (drawing[0], drawing[drawing.size - 1])
+  if seed % 2 == 0 {
+    return through([(0, first - cents), (ticks, first)]) + drawing
+  }
+
+  drawing + through([(0, last), (ticks, last - cents)])
+}
+
+test "a flourish that's added to a faithful drawing is seldom blamed on one of its moves" {
+  set_time_limit(120s)
+  var tries = 0, blamed = 0
+  for seed in 0..6 {
+    for call in pack_of_calls(seed, Ear()) {
+      for _ in 0..4 {
+        review = review_line(call, with_flourish(drawn_by_hand(call, tries), tries))
+        tries += 1
+        if review.notes.any(note => note.verdict.is_miss) { blamed += 1 }
+      }
+    }
+  }
+
+  expect blamed * 100 <= tries * 5
 }

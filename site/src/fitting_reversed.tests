@@ -148,13 +148,14 @@ test "a reversed move is the only one blamed, though the pen is lifted in the ho
   }
 }
 
-test "a move that an unsteady hand reverses is nearly always the only one blamed" {
+test "a move that an unsteady hand reverses wins no wolf, and is nearly always the only one blamed" {
   set_time_limit(120s)
   var tries = 0, named = 0
   for seed in 0..10 {
     for call in pack_of_calls(seed, Ear()) {
       for reversed in turns_of(call) {
         review = review_line(call, drawn_by_hand(call, tries, reversed: reversed))
+        expect not review.is_good_copy()
         tries += 1
         if blames_reversal(review, reversed) { named += 1 }
       }

@@ -1,6 +1,5 @@
-// The page's first release wrote these saves, and people still have others like them. Loading
-// scores each pair of wolves again, so these were picked for having pairs right at the limit.
-// Don't replace them to get a test to pass.
+// Earlier releases wrote these saves, and people still have others like them. Don't replace them to
+// get a test to pass.
 import json
 import test_tabs { BrowserTab, css, open_blank_tab, wait }
 import ./likeness { loading_shape }
@@ -9,6 +8,8 @@ import ./playing { SilentSpeaker, answer, corners_heard, record, results_beside 
 import ./reviewer { review_line }
 import ./voice { Speaker }
 
+// These two are from the first release. Loading scores each pair of wolves again, so they were
+// picked for having pairs right at the limit.
 const whole_pack: Str = embed "old_saves/whole_pack.json"
 const last_caller: Str = embed "old_saves/last_caller.json"
 

@@ -1,7 +1,7 @@
 // Which lines win a wolf. Repeating the call of one that's in the pack never does.
 import random
 import test_tabs { css }
-import ./drawings { attempt_at, curved_and_straight, gaps_in_holds, traced }
+import ./drawings { attempt_at, curved_and_straight, drawn_by_hand, gaps_in_holds, traced }
 import ./ear { Ear }
 import ./playing { SilentSpeaker, review_on_page, scores }
 import ./samples { any_call, break_down, break_up, fall, hold, pack_of_calls, rise }
@@ -101,4 +101,12 @@ test "a line with a fault gets half marks for shape if loading's score gives it 
   ])
   expect tab.texts(css(".remark"))[0].starts_with("Jumped") and tab.count(css(".caught")) == 3
   expect scores(tab) == ["50", "100", "100"] and tab.is_visible("Your pack 0 of 8")
+}
+
+test "an unsteady hand can win every wolf" {
+  seed = each(0..12)
+  for index, call in pack_of_calls(seed, Ear()) {
+    review = review_line(call, drawn_by_hand(call, seed + index))
+    expect review.is_good_copy() and review.notes.all(note => note.verdict == :caught)
+  }
 }
