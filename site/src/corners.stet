@@ -4,8 +4,8 @@
 import ./breaks { is_break_corner }
 import ./contour { cut_in_order, farthest_pitch, stays_within, wobble_cents }
 
-// A line is level if it stays within a wobble for half a second, or for a fifth of a second
-// where it ends that soon. Anything briefer has to be dead level.
+// A line is level if it stays within a wobble for half a second, or for a fifth of a second where
+// it ends that soon. Anything briefer has to be dead level.
 pub const level_ticks = 12
 pub const briefest_level_ticks = 5
 

@@ -161,7 +161,6 @@ pub fn lacks_only(call: Call, line: [Int], fit: Fit, absent: Int) -> Bool {
 fn reverses_only(call: Call, line: [Int], fit: Fit, lifts: [Int], index: Int) -> Bool {
   proved require fits(call, line, fit) and 0 <= index < call.moves.size
   claim if result { score_fit(call, line, fit, lifts, :strict).shape <= 50 }
-
   claim never panics
 
   (start, end) = (fit.cuts()[index], fit.cuts()[index + 1])

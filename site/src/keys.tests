@@ -2,9 +2,9 @@ import test_tabs { css, role, wait }
 import ./call { Call }
 import ./playing {
   SilentSpeaker, answer, corners_heard, last_played, line, night_with, open_night, open_with_tarn,
-  ready_to_draw,
+  ready_to_draw, scores,
 }
-import ./samples { break_down, fall, hold, rise }
+import ./samples { arch, break_down, fall, hold, rise }
 import ./voice { Speaker }
 
 with test_tabs, Speaker = SilentSpeaker {}
@@ -27,6 +27,17 @@ test "a wolf can be won with the keyboard alone" {
   wait(1s)
   tab.press("enter")
   expect tab.is_focused(css("#sky")) and last_played()[0].singer == :caller
+}
+
+test "the round in README.md goes as it says" {
+  tab = ready_to_draw(call: arch())
+  for key in ["up", "right", "down"] {
+    for _ in 0..4 { tab.press(key) }
+  }
+
+  tab.press("enter")
+  expect tab.count(css(".caught")) == 3 and scores(tab) == ["94", "100", "84"]
+  expect tab.texts(css(".member")) == ["Tarn"]
 }
 
 test "an arrow without Shift draws a slide, which isn't ticked as a break" {

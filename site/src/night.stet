@@ -157,8 +157,8 @@ spec fn after_retry(night: Night, wolf: Wolf, review: Review) -> Night {
   reloaded.saved().restored()
 }
 
-// What's saved has none of a night's claims, so tuning the scoring can't make it
-// unreadable, though it can lose a wolf (likeness.stet).
+// What's saved has none of a night's claims, so tuning the scoring can't make it unreadable,
+// though it can lose a wolf (likeness.stet).
 pub data SavedNight is Json {
   pack: List<Wolf>,
   caller: Wolf?,
