@@ -3,7 +3,7 @@
 import ./breaks { Context, context_of }
 import ./call { most_moves }
 import ./contour { are_cuts, farthest_pitch, outline, stays_within, whole }
-import ./jumps { drift_between_breaks, longest_jump_ticks }
+import ./jumps { drift_between_breaks, is_stepped, longest_jump_ticks }
 
 // The piece of a drawing that's matched with a move. It ends `cents` from where it starts, and gets
 // `farthest` from there on the way. `time` is its share of the drawing and `sung_time` is the
@@ -58,6 +58,7 @@ pub fn piece_of(line: [Int], lifts: [Int], sung: CutLine, drawn: CutLine, index:
   spec to = drawn.cuts[index + 1]
   claim result.ticks == to - from and result.cents == line[to] - line[from]
   claim result.farthest == farthest_from_start(line[from..=to])
+  claim if is_stepped(line, from, to) { result.is_stepped }
   claim result.context == context_of(line, drawn.cuts, index, lifts)
 
   (start, end) = (drawn.cuts[index], drawn.cuts[index + 1])

@@ -48,6 +48,9 @@ fn review_past_hooks(call: Call, drawing: [Int], seams: Seams) -> Review {
   claim never panics
   claim terminates
   claim cut_in_order_but(result.cuts, call.moves.size, drawing.size - 1, result.left_out)
+  claim if result.is_good_copy() {
+    every note in result.notes { note.verdict is not :flattened | :reversed }
+  }
 
   // It's just the review of one line or the other, and a plain copy's own review stands.
   spec as_drawn = review_across_gaps(call, drawing, seams)
@@ -73,6 +76,9 @@ pub fn review_across_gaps(call: Call, drawing: [Int], seams: Seams) -> Review {
   claim never panics
   claim terminates
   claim cut_in_order_but(result.cuts, call.moves.size, drawing.size - 1, result.left_out)
+  claim if result.is_good_copy() {
+    every note in result.notes { note.verdict is not :flattened | :reversed }
+  }
 
   // Closing the gaps never loses a wolf, and a line that has none is read as it is.
   spec as_held = review_line(call, drawing, lifts: seams.lifts)

@@ -47,6 +47,9 @@ pub fn judge(move: Move, drawn: Piece, semitone: Int, standard: Standard) -> Ver
   // A move that was drawn level or the wrong way is always a miss.
   claim if move.kind != :hold and drawn.cents * move.kind.direction <= 0 { result.is_miss }
   claim if result == :reversed { drawn.cents * move.kind.direction < 0 }
+  claim if standard == :strict and move.kind is :rise | :fall and drawn.is_stepped {
+    result != :caught
+  }
 
   if move.kind == :hold {
     leeway = semitone * 5 / 2
