@@ -32,6 +32,7 @@ pub proof fn centering_ignores_height(drawing: [Int], higher: [Int], cents: Int)
   require stays_within(drawing, farthest_pitch) and stays_within(higher, farthest_pitch)
   claim centered(higher) == centered(drawing)
 
+  // The middle moves with the line.
   prove middle_of(higher) == middle_of(drawing) + cents
 }
 

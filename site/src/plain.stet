@@ -44,6 +44,7 @@ pub fn plain_cuts(call: Call, line: [Int]) -> List<Int>? {
   var routes: List<Route?> = List.filled(line.size, none)
   routes[0] = Route { cost: 0, cuts: [0] }
   for index in 0..call.moves.size {
+    // Each route has just the moves so far.
     invariant lead_on(call, line, routes, index)
 
     routes = extended(call, line, routes, index)

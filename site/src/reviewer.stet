@@ -113,6 +113,13 @@ pub fn review_across_gaps(call: Call, drawing: [Int], seams: Seams) -> Review {
   line = closed_up(drawing, seams)
   if line.pitches.size < shortest_drawing { return held }
   closed = review_line(call, line.pitches, lifts: line.lifts)
+
+  // Only a reading that wins, ticks every move or is plain can outrank a plain one.
+  prove if closed.is_good_copy() or closed.ticks_all() or closed.is_plain {
+    closed.reverses_nothing()
+  }
+
+  prove if held.is_good_copy() or held.ticks_all() or held.is_plain { held.reverses_nothing() }
   if gap_rank(closed) <= gap_rank(held) { return held }
   Review { ..closed, cuts: closed.cuts.map(cut => line.ticks[cut]) }
 }

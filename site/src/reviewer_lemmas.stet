@@ -118,11 +118,13 @@ proof fn nothing_outruns_its_own_slide(
   require is_stretch_of(cuts, index, from, to) and runs_on_beside(cuts, index, from, to)
   claim not is_leap_or_flick(line, cuts, index, lifts, direction)
 
-  // The piece and the line beside it have the same pace, so the piece is no flick.
   (start, end) = (cuts[index], cuts[index + 1])
+
+  // The piece and the line beside it have the same pace.
   if end - start <= 7 { even_slides_add_up(line, start, end, pace) }
   (earlier, later) = reach_into_neighbors(cuts, index, line.size - 1)
   if from <= earlier < start {
+    // The slide runs on before the break.
     even_slides_add_up(line, earlier, start, pace)
     prove pace <= pace_between(line, earlier, start) <= pace + 1
   } else {
@@ -133,6 +135,8 @@ proof fn nothing_outruns_its_own_slide(
   (before, after) = paces_of_neighbors(line, cuts, index)
   slide = max(before * direction, after * direction)
   made = (line[end] - line[start]) * direction
+
+  // So the piece is no flick.
   prove if end - start <= 7 and made > 100 { made <= 2 * slide * (end - start) }
 
   // Nor does any leap outrun the slide beside the piece.
@@ -238,7 +242,6 @@ pub proof fn additions_split_nothing(call: Call, drawing: [Int], lifts: [Int]) {
   claim not carries_on(drawing, cuts[0]) and not carries_on(drawing, cuts[call.moves.size])
 
   line = grounded(drawing)
-  prove cuts == best_fit(call, line, lifts).cuts()
 
   // Both outer cuts are at corners, and no line carries on through one.
   corners_change_the_line(line, cuts[0])
@@ -293,6 +296,8 @@ pub proof fn known_calls_score_little(a: Call, b: Call, lifts: [Int]) {
   claim review_line(b, a.contour(), lifts: lifts).shape <= 50
 
   new_wolf_shape_bounds_reviews(a, b.contour(), lifts)
+
+  // It's the same the other way round.
   new_wolf_shape_bounds_reviews(b, a.contour(), lifts)
 }
 
@@ -332,8 +337,6 @@ proof fn leniency_only_adds(call: Call, line: [Int], fit: Fit, lifts: [Int]) {
       or (strict.notes[i].verdict is :smoothed | :jumped | :drifted
         and lenient.notes[i].verdict is :caught | :skipped)
   } by {
-    prove strict.notes[i].verdict == verdict_on(call, line, fit, lifts, :strict, i)
-    prove lenient.notes[i].verdict == verdict_on(call, line, fit, [], :lenient, i)
     leniency_only_ticks(call, line, fit, lifts, i)
   }
 
