@@ -71,7 +71,7 @@ fn steepest_pace_near(line: [Int], from: Int, to: Int, direction: Int) -> Int {
 }
 
 // How the line runs in and around one of its pieces. The paces are those of its neighbors, and
-// `leaps` has the cents that each lift of the pen jumped within it. `is_in_long_slide` says that
+// `leaps` has the cents that each lift of the pen crossed within it. `is_in_long_slide` says that
 // the line keeps up the piece's pace for longer than a flick can last.
 pub data Context { pace_before: Int, pace_after: Int, leaps: List<Int>, is_in_long_slide: Bool }
 

@@ -15,7 +15,7 @@ pub table Kind | label: Str   | direction: Int | is_break: Bool {
 
 Kind is Json
 
-// A change of this many cents in one tick is heard as a jump, and anything less as a slide.
+// A change of this many cents in one tick is heard as a break, and anything less as a slide.
 const smallest_break = 300
 
 pub data Move is Json { kind: Kind, semitones: Int, ticks: Int }

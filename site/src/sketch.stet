@@ -124,7 +124,7 @@ pub fn Sketch.seams(self) -> Seams {
 }
 
 // The ticks of the contour that the pen was lifted to reach. The pitches alone can't show that,
-// since a small jump is much like one more tick of a quick slide.
+// since a small break is much like one more tick of a quick slide.
 fn Sketch.lifts(self) -> List<Int> {
   strokes = @strokes[@start()..]
   List
